@@ -1,0 +1,23 @@
+// The stored data, and the rules that every change to it has to pass.
+import server/saved_state { Tx }
+import server/store
+import ./train { Train }
+
+pub type State { pub trains: store.Table<Text, Train> = store.Table() }
+pub State is store.Tables
+
+pub const database = saved_state.Database<State>.new()
+
+pub State is saved_state.Stored {
+  keeps_members = true
+
+  fn rules(before: State, after: State, edit tx: Tx) {
+    State { trains } = after  // A new table won't compile until it's listed here.
+
+    same_limits = trains.all_changes(before.trains, (_, was, now) => {
+      was is none or now?.wagons == was?.wagons
+    })
+
+    tx.guard_rule("a train keeps the wagons and limits that were supplied", same_limits)
+  }
+}

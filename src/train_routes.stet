@@ -1,0 +1,57 @@
+// The routes for the timetable.
+import error
+import json { Json }
+import server/http { Created, Reply, Request, Response, Staff }
+import server/verbs { Verbs }
+import ./state { database }
+import ./train { max_wagons, Station, Train, TrainName }
+import ./wagon { Kilograms, Limits, Wagon, WagonNumber }
+
+pub fn add_routes(edit router: http.Router<Text>) { router.write("POST /trains", schedule) }
+
+data NewWagon { number: WagonNumber, max_load_kg: Kilograms, max_imbalance_kg: Kilograms }
+type NewWagons = List<NewWagon> where 1 <= it.size <= max_wagons
+type Stops = List<Station> where 1 <= it.size <= max_wagons
+
+data NewTrain is Json {
+  name: TrainName,
+  cutoff_at: Moment,
+  departs_at: Moment,
+  stops: Stops,
+  wagons: NewWagons,
+}
+
+data TrainView is Json {
+  id: Text,
+  name: Text,
+  cutoff_at: Moment,
+  departs_at: Moment,
+  stops: List<Station>,
+  wagon_count: Int,
+}
+
+fn train_view(id: Str, train: Train) -> TrainView {
+  Train { name, cutoff_at, departs_at, stops, .. } = train
+  TrainView { id, name, cutoff_at, departs_at, stops, wagon_count: train.wagons.size }
+}
+
+fn NewTrain.to_train(self, now: Moment) -> Train {
+  error.check(now < @cutoff_at, "The cutoff has already passed.", code: "cutoff_passed")
+  error.check(@cutoff_at <= @departs_at, "The cutoff is after the departure.", code: "cutoff_late")
+  numbers = Set.of(@wagons.map(wagon => wagon.number))
+  error.check(numbers.size == @wagons.size, "A wagon is listed twice.", code: "duplicate_wagon")
+
+  wagons = @wagons.map(NewWagon { number, max_load_kg, max_imbalance_kg } => {
+    Wagon { number, limits: Limits { max_load_kg, max_imbalance_kg } }
+  })
+
+  Train { name: @name, cutoff_at: @cutoff_at, departs_at: @departs_at, stops: @stops, wagons }
+}
+
+fn schedule(caller: Staff<Text>, request: Request, new: NewTrain) -> Response {
+  database.write(request, caller, (state, tx) => {
+    (id, train) = (tx.new_id(), new.to_train(tx.now))
+    state.trains.insert(id, train)
+    Created(train_view(id, train)).respond()
+  })
+}
