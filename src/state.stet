@@ -3,7 +3,16 @@ import server/saved_state { Tx }
 import server/store
 import ./train { Train }
 
-pub type State { pub trains: store.Table<Text, Train> = store.Table() }
+pub data TrainIndexes { timetable: store.Index<Moment> }
+
+pub TrainIndexes is store.Indexes<Text, Train> {
+  fn add_keys(edit self, _id: Text, train: Train) { @timetable.add(train.departs_at) }
+}
+
+pub type State {
+  pub trains: store.Table<Text, Train, store.InMemory, TrainIndexes> = store.Table(),
+}
+
 pub State is store.Tables
 
 pub const database = saved_state.Database<State>.new()

@@ -1,13 +1,19 @@
 // The routes for the timetable.
 import error
 import json { Json }
-import server/http { Created, Reply, Request, Response, Staff }
+import server/http { Created, Reply, Request, Response, SignedIn }
 import server/verbs { Verbs }
+import ./access
+import ./paging { Listing, Wanted }
 import ./state { database }
 import ./train { max_wagons, Station, Train, TrainName }
 import ./wagon { Kilograms, Limits, Wagon, WagonNumber }
 
-pub fn add_routes(edit router: http.Router<Text>) { router.write("POST /trains", schedule) }
+pub fn add_routes(edit router: http.Router<Text>) {
+  router.write("POST /trains", schedule)
+  router.read("GET /trains", list)
+  router.read("GET /trains/:id", show)
+}
 
 data NewWagon { number: WagonNumber, max_load_kg: Kilograms, max_imbalance_kg: Kilograms }
 type NewWagons = List<NewWagon> where 1 <= it.size <= max_wagons
@@ -48,10 +54,24 @@ fn NewTrain.to_train(self, now: Moment) -> Train {
   Train { name: @name, cutoff_at: @cutoff_at, departs_at: @departs_at, stops: @stops, wagons }
 }
 
-fn schedule(caller: Staff<Text>, request: Request, new: NewTrain) -> Response {
+fn schedule(caller: SignedIn<Text>, request: Request, new: NewTrain) -> Response {
+  access.permit(caller, :run_trains)
   database.write(request, caller, (state, tx) => {
     (id, train) = (tx.new_id(), new.to_train(tx.now))
     state.trains.insert(id, train)
     Created(train_view(id, train)).respond()
   })
+}
+
+fn list(caller: SignedIn<Text>, request: Request, wanted: Wanted) -> Listing<TrainView> {
+  access.permit(caller, :see_timetable)
+  database.read(request, state => {
+    trains = state.trains.all_by(it => it.timetable)
+    paging.listing(trains.page(wanted.from, wanted.limit, (id, train) => train_view(id, train)))
+  })
+}
+
+fn show(caller: SignedIn<Text>, request: Request, id: Str) -> TrainView {
+  access.permit(caller, :see_timetable)
+  database.read(request, state => train_view(id, error.found(state.trains.get(id))))
 }
