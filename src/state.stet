@@ -2,6 +2,7 @@
 import server/saved_state { Tx }
 import server/store
 import ./train { Train }
+import ./wagon { Wagon }
 
 pub data TrainIndexes { timetable: store.Index<Moment> }
 
@@ -24,9 +25,12 @@ pub State is saved_state.Stored {
     State { trains } = after  // A new table won't compile until it's listed here.
 
     same_limits = trains.all_changes(before.trains, (_, was, now) => {
-      was is none or now?.wagons == was?.wagons
+      was is not some(earlier)
+        or (now is some(later) and empty_wagons(later) == empty_wagons(earlier))
     })
 
     tx.guard_rule("a train keeps the wagons and limits that were supplied", same_limits)
   }
 }
+
+fn empty_wagons(train: Train) -> List<Wagon> { train.wagons.map(it => Wagon(it.number, it.limits)) }

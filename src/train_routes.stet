@@ -4,10 +4,11 @@ import json { Json }
 import server/http { Created, Reply, Request, Response, SignedIn }
 import server/verbs { Verbs }
 import ./access
+import ./cargo { Kilograms, Station }
 import ./paging { Listing, Wanted }
 import ./state { database }
-import ./train { max_wagons, Station, Train, TrainName }
-import ./wagon { Kilograms, Limits, Wagon, WagonNumber }
+import ./train { max_wagons, Train, TrainName }
+import ./wagon { Limits, Wagon, WagonNumber }
 
 pub fn add_routes(edit router: http.Router<Text>) {
   router.write("POST /trains", schedule)
@@ -48,7 +49,7 @@ fn NewTrain.to_train(self, now: Moment) -> Train {
   error.check(numbers.size == @wagons.size, "A wagon is listed twice.", code: "duplicate_wagon")
 
   wagons = @wagons.map(NewWagon { number, max_load_kg, max_imbalance_kg } => {
-    Wagon { number, limits: Limits { max_load_kg, max_imbalance_kg } }
+    Wagon(number, Limits { max_load_kg, max_imbalance_kg })
   })
 
   Train { name: @name, cutoff_at: @cutoff_at, departs_at: @departs_at, stops: @stops, wagons }

@@ -1,7 +1,6 @@
-// A wagon, and the limits on what it carries.
-
-// The upper bound is far above any real wagon. It only keeps sums of weights in range.
-pub type Kilograms = Int where 0 <= it <= 1_000_000
+// A wagon and its load. Only this module can load one, and it never does so unsafely.
+import server/store
+import ./cargo { Container, Kilograms }
 
 pub type WagonNumber = Text where 1 <= it.char_count() <= 32
 
@@ -10,4 +9,84 @@ pub data Limits {
   max_imbalance_kg: Kilograms,  // between the front and the rear position
 }
 
-pub data Wagon { number: WagonNumber, limits: Limits }
+// A single long container takes both positions, and a single short one takes the front.
+pub type Load = empty | single(Container) | pair(front: Container, rear: Container)
+
+pub type Wagon {
+  pub readonly number: WagonNumber,
+  pub readonly limits: Limits,
+  pub readonly load: Load = :empty,
+}
+  claim is_safe(@load, @limits)
+
+pub Wagon is store.Row
+
+// The rule that the claims use. The code has its own version below, so that one slip can't change
+// both.
+pub fn is_safe(load: Load, limits: Limits) -> Bool {
+  match load {
+    :empty => true
+    :single(only) => only.weight_kg <= limits.max_load_kg
+      and (only.length is :long or only.weight_kg <= limits.max_imbalance_kg)
+    :pair(front, rear) => front.length is :short
+      and rear.length is :short
+      and front.destination == rear.destination
+      and front.weight_kg + rear.weight_kg <= limits.max_load_kg
+      and front.weight_kg <= rear.weight_kg + limits.max_imbalance_kg
+      and rear.weight_kg <= front.weight_kg + limits.max_imbalance_kg
+  }
+}
+
+fn Limits.allow_weights(self, front_kg: Kilograms, rear_kg: Kilograms) -> Bool {
+  front_kg + rear_kg <= @max_load_kg and (front_kg - rear_kg).abs() <= @max_imbalance_kg
+}
+
+pub fn Limits.allow_alone(self, container: Container) -> Bool {
+  claim result == is_safe(:single(container), self)
+
+  match container.length {
+    :long => container.weight_kg <= @max_load_kg
+    :short => @allow_weights(container.weight_kg, 0)
+  }
+}
+
+pub fn Limits.allow_pair(self, front: Container, rear: Container) -> Bool {
+  claim result == is_safe(:pair(front, rear), self)
+
+  front.length.positions + rear.length.positions == 2
+    and @allow_weights(front.weight_kg, rear.weight_kg)
+    and front.destination == rear.destination
+}
+
+pub fn Wagon.new(take number: WagonNumber, limits: Limits) -> Wagon { Wagon { number, limits } }
+
+// Returns false, and leaves the wagon as it was, if the load isn't safe on it.
+pub fn Wagon.set_load(edit self, take load: Load) -> Bool {
+  claim result == is_safe(old load, @limits)
+  claim @load == if result { old load } else { old @load }
+  claim @number == old @number and @limits == old @limits
+
+  is_allowed = match load {
+    :empty => true
+    :single(only) => @limits.allow_alone(only)
+    :pair(front, rear) => @limits.allow_pair(front, rear)
+  }
+
+  if is_allowed { @load = load }
+  is_allowed
+}
+
+// Front first.
+pub fn Wagon.containers(self) -> List<Container> {
+  match @load {
+    :empty => []
+    :single(only) => [only]
+    :pair(front, rear) => [front, rear]
+  }
+}
+
+// The harm, apart from how the rule is worded: no wagon has more on it than it can bear or hold.
+pub proof fn no_wagon_is_overloaded(wagon: Wagon) {
+  claim wagon.containers().sum(it => it.weight_kg) <= wagon.limits.max_load_kg
+  claim wagon.containers().sum(it => it.length.positions) <= 2
+}
