@@ -33,4 +33,4 @@ pub State is saved_state.Stored {
   }
 }
 
-fn empty_wagons(train: Train) -> List<Wagon> { train.wagons.map(it => Wagon(it.number, it.limits)) }
+fn empty_wagons(train: Train) -> List<Wagon> { train.wagons.map(it => it.emptied()) }

@@ -60,6 +60,8 @@ pub fn Limits.allow_pair(self, front: Container, rear: Container) -> Bool {
 
 pub fn Wagon.new(take number: WagonNumber, limits: Limits) -> Wagon { Wagon { number, limits } }
 
+pub fn Wagon.emptied(self) -> Wagon { Wagon(@number, @limits) }
+
 // Returns false, and leaves the wagon as it was, if the load isn't safe on it.
 pub fn Wagon.set_load(edit self, take load: Load) -> Bool {
   claim result == is_safe(old load, @limits)

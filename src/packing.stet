@@ -1,0 +1,73 @@
+// Puts containers on wagons. It knows nothing of shipments or customs.
+import ./cargo { Container }
+import ./wagon { Load, Wagon }
+
+pub data Packing { wagons: List<Wagon>, left_over: List<Container> }
+
+pub fn containers_on(wagons: [Wagon]) -> List<Container> { wagons.flat_map(it => it.containers()) }
+
+// Adds containers to the wagons, without moving any that are already on one.
+//
+// The long ones go first, and then the short ones from the heaviest down, each with the heaviest
+// partner that it can have. On empty wagons that all have the same limits, that places everything
+// whenever anything could. Mixed wagons make the problem NP-hard, and there it's a good guess.
+pub fn pack(take wagons: List<Wagon>, containers: [Container]) -> Packing {
+  order = weakest_first(wagons)
+  var waiting = containers.reversed(), left_over = List<Container>()
+  waiting.sort_by(it => (it.length.positions, it.weight_kg))
+
+  while waiting.pop() is some(container) {
+    match find_spot(wagons, order, container, waiting) {
+      some(:with_partner(at, partner)) =>
+        put(edit wagons[at], :pair(container, waiting.remove(partner)))
+      some(:beside(at)) => {
+        :single(front) = wagons[at].load else panic("the wagon has one container")
+        put(edit wagons[at], :pair(front, container))
+      }
+      some(:alone(at)) => put(edit wagons[at], :single(container))
+      none => left_over.push(container)
+    }
+  }
+
+  Packing { wagons, left_over }
+}
+
+// Like `pack`, but it takes everything off first, and so may change any pairing.
+pub fn repack(wagons: [Wagon], containers: [Container]) -> Packing {
+  pack(wagons.map(it => it.emptied()), containers_on(wagons) + containers)
+}
+
+// Trying the wagons in this order saves the strong ones for the loads that need them.
+fn weakest_first(wagons: [Wagon]) -> List<Size> {
+  var order = List.filled_by(wagons.size, at => Size(at))
+  order.sort_by(at => (wagons[at].limits.max_load_kg, wagons[at].limits.max_imbalance_kg))
+  order
+}
+
+type Spot = with_partner(wagon: Size, partner: Size) | beside(wagon: Size) | alone(wagon: Size)
+
+fn find_spot(wagons: [Wagon], order: [Size], container: Container, waiting: [Container]) -> Spot? {
+  for at in order {
+    wagon = wagons[at]
+    if container.length is :long or wagon.load is not :empty { continue }
+    if waiting.find_last_where(it => wagon.limits.allow_pair(container, it)) is some(partner) {
+      return :with_partner(at, partner)
+    }
+  }
+
+  for at in order {
+    if wagons[at].load is :single(front) and wagons[at].limits.allow_pair(front, container) {
+      return :beside(at)
+    }
+  }
+
+  for at in order {
+    if wagons[at].load is :empty and wagons[at].limits.allow_alone(container) { return :alone(at) }
+  }
+
+  none
+}
+
+fn put(edit wagon: Wagon, take load: Load) {
+  if not wagon.set_load(load) { panic("the spot was chosen for this load") }
+}
