@@ -78,6 +78,14 @@ pub fn Wagon.set_load(edit self, take load: Load) -> Bool {
   is_allowed
 }
 
+pub fn Wagon.free_positions(self) -> Int {
+  match @load {
+    :empty => 2
+    :single(only) => 2 - only.length.positions
+    :pair(_, _) => 0
+  }
+}
+
 // Front first.
 pub fn Wagon.containers(self) -> List<Container> {
   match @load {

@@ -1,0 +1,144 @@
+// Decides which of a train's shipments ride, and on which wagons. A shipment rides whole or not at
+// all, so one that drops out can take its partners' shipments with it, and those theirs.
+import ./cargo { Container }
+import ./packing { containers_on, Packing }
+import ./wagon { Wagon }
+
+pub type Freedom = rearrange | keep_pairs
+
+// Returns the wagons with as many of the `booked` shipments on them as it can find places for, and
+// nothing else. Those that have places now come first, and then the others in the order given.
+pub fn plan(take wagons: List<Wagon>, booked: [Container], freedom: Freedom) -> List<Wagon> {
+  promised = shipments_of(containers_on(wagons))
+  is_booked = Set.of(booked)
+  unload(edit wagons, it => not is_booked.has(it))
+
+  // Shipments may pair up in a ring, which looking for one partner at a time could miss.
+  if board(wagons, ashore(wagons, booked), [], freedom) is some(loaded) { return loaded }
+  orphans = ashore(wagons, booked).filter(it => promised.has(it.shipment))
+  if board(wagons, orphans, [], freedom) is some(loaded) { wagons = loaded }
+
+  mend(edit wagons, booked, promised, freedom)
+  fill(edit wagons, booked, promised, freedom)
+  wagons
+}
+
+// Finds new partners for the containers that have lost theirs. If it can't, it takes their whole
+// shipment off, and goes on to the containers that this leaves alone.
+fn mend(edit wagons: List<Wagon>, booked: [Container], promised: Set<Text>, freedom: Freedom) {
+  var dropped = Set<Text>()  // These can't come back until `fill`, or this might never end.
+  loop {
+    waiting = ashore(wagons, booked)
+    aboard = shipments_of(containers_on(wagons))
+    orphan = waiting.first_where(it => {
+      aboard.has(it.shipment) or (promised.has(it.shipment) and not dropped.has(it.shipment))
+    }) else break
+
+    others = waiting.filter(it => it.shipment != orphan.shipment and not dropped.has(it.shipment))
+    missing = waiting.filter(it => it.shipment == orphan.shipment)
+    if board(wagons, missing, best_partners_first(others, promised), freedom) is some(loaded) {
+      wagons = loaded
+    } else {
+      unload(edit wagons, it => it.shipment == orphan.shipment)
+      dropped.add(orphan.shipment)
+    }
+  }
+}
+
+// Gives each shipment that has no places a turn at those that are left. One that gets on can change
+// the pairings, so the others then get another turn.
+fn fill(edit wagons: List<Wagon>, booked: [Container], promised: Set<Text>, freedom: Freedom) {
+  turns = shipments_of(booked).keys().sorted_by(it => not promised.has(it))
+  var waiting = best_partners_first(ashore(wagons, booked), promised), has_changed = true
+  while has_changed {
+    has_changed = false
+    for shipment in turns {
+      missing = waiting.filter(it => it.shipment == shipment)
+      if missing.is_empty() { continue }
+      wagons = board(wagons, missing, waiting, freedom) else continue
+      waiting = ashore(wagons, waiting)
+      has_changed = true
+    }
+  }
+}
+
+// One that has lost its place comes first. After those, a small shipment is the likeliest to fit,
+// and takes the least room from others.
+fn best_partners_first(containers: [Container], promised: Set<Text>) -> List<Container> {
+  var sizes = Map<Text, Int>()
+  for container in containers { sizes.increment(container.shipment) }
+  containers.sorted_by(it => (not promised.has(it.shipment), sizes[it.shipment]))
+}
+
+// Returns the wagons with all of `missing` added, and any shipments from `pool` that they need as
+// partners. Nothing comes off.
+fn board(
+  wagons: [Wagon],
+  missing: [Container],
+  pool: [Container],
+  freedom: Freedom,
+) -> List<Wagon>? {
+  if missing.sum(it => it.length.positions) > wagons.sum(it => it.free_positions()) { return none }
+
+  added = packing.pack(copy wagons, missing)
+  if added.left_over.is_empty() { return added.wagons }
+  joined = missing.map(it => it.shipment)
+  if freedom is :keep_pairs { return find_partners(added, pool, joined) }
+
+  rearranged = packing.repack(wagons, missing)
+  if rearranged.left_over.is_empty() { return rearranged.wagons }
+  find_partners(added, pool, joined) else find_partners(rearranged, pool, joined)
+}
+
+// A partner's shipment may need partners in turn, so the search could take exponential time. It
+// gives up after this many steps that led nowhere, or left as many containers without a partner.
+const max_detours = 8
+
+fn find_partners(packed: Packing, pool: [Container], joined: [Text]) -> List<Wagon>? {
+  var detours: Int = max_detours
+  search(packed, pool, joined, edit detours)
+}
+
+// `joined` is the shipments that are already in `packed`.
+fn search(packed: Packing, pool: [Container], joined: [Text], edit detours: Int) -> List<Wagon>? {
+  stranded = packed.left_over.first() else return packed.wagons
+  var spare_limits = packed.wagons.filter(it => it.load is :empty).map(it => it.limits)
+  spare_limits.dedup()
+
+  var tried = List<Text>()
+  for partner in pool {
+    if not spare_limits.any(it => it.allow_pair(stranded, partner)) { continue }
+    if joined.has(partner.shipment) or tried.has(partner.shipment) { continue }
+    if detours <= 0 { break }
+
+    joining = pool.filter(it => it.shipment == partner.shipment)
+    next = packing.pack(packed.wagons, packed.left_over + joining)
+    if next.left_over.size == packed.left_over.size { detours -= 1 }
+    if next.left_over.size <= packed.left_over.size
+        and search(next, pool, joined + [partner.shipment], edit detours) is some(loaded) {
+      return loaded
+    }
+
+    tried.push(partner.shipment)
+    detours -= 1
+  }
+
+  none
+}
+
+// Takes off the containers that are leaving, and any partner that can't ride alone.
+fn unload(edit wagons: List<Wagon>, is_leaving: fn(Container) -> Bool) {
+  for edit wagon in wagons {
+    if not wagon.containers().any(it => is_leaving(it)) { continue }
+    staying = wagon.containers().filter(it => not is_leaving(it))
+    wagon = wagon.emptied()
+    if staying is [only] { _ = wagon.set_load(:single(only)) }
+  }
+}
+
+fn ashore(wagons: [Wagon], containers: [Container]) -> List<Container> {
+  aboard = Set.of(containers_on(wagons))
+  containers.filter(it => not aboard.has(it))
+}
+
+fn shipments_of(containers: [Container]) -> Set<Text> { Set.of(containers.map(it => it.shipment)) }

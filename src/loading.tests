@@ -1,0 +1,108 @@
+import sim
+import ./samples { empty_wagon, long, sample, short }
+
+fn planned(wagon_count: Size, booked: [Container]) -> List<Wagon> {
+  plan(List.filled(wagon_count, empty_wagon()), booked, :rearrange)
+}
+
+fn riders(wagons: [Wagon]) -> List<Text> { shipments_of(containers_on(wagons)).keys().sorted() }
+
+test "a heavy container waits for a partner, and the oldest booking gets the first" {
+  expect riders(planned(2, [short(1, 19)])) == []
+  expect riders(planned(2, [short(1, 19), short(2, 20), short(3, 21)])) == ["1", "2"]
+}
+
+test "a shipment that doesn't fit whole leaves the room to a later one" {
+  expect riders(planned(2, [long(1, 20), long(2, 20, "A"), long(3, 20, "A"), long(4, 20)]))
+    == ["1", "4"]
+}
+
+test "a shipment that has places keeps them against an older one" {
+  expect riders(plan(planned(1, [long(2, 20)]), [long(1, 20), long(2, 20)], :rearrange)) == ["2"]
+}
+
+test "a container that loses its partner gets another, or else comes off too" {
+  wagons = planned(1, [short(1, 20), short(2, 20)])
+  expect riders(plan(wagons, [short(1, 20), short(3, 9), short(4, 18)], :rearrange)) == ["1", "4"]
+  expect riders(plan(wagons, [short(1, 20), short(3, 9)], :rearrange)) == []
+}
+
+test "a light container stays when it loses its partner" {
+  expect riders(plan(planned(1, [short(1, 8), short(2, 5)]), [short(2, 5)], :keep_pairs)) == ["2"]
+}
+
+test "two containers that lose their partners pair up, ahead of one that never had a place" {
+  wagons =
+    planned(3, [short(1, 22), short(2, 21), short(3, 20), short(4, 19), short(5, 9), short(6, 9)])
+  expect riders(plan(wagons, [short(7, 22), short(1, 22), short(3, 20), short(5, 9)], :rearrange))
+    == ["1", "3"]
+}
+
+test "a lost partner can take a chain of shipments off, and one new partner keeps them all" {
+  chain = [short(2, 28, "A"), short(3, 20, "A"), short(4, 20, "B"), short(5, 10, "B"), short(6, 10)]
+  wagons = planned(4, [short(1, 28), long(7, 30)] + chain)
+  expect riders(wagons) == ["1", "6", "7", "A", "B"]
+  expect riders(plan(wagons, [long(7, 30)] + chain, :rearrange)) == ["7"]
+  expect riders(plan(wagons, [long(7, 30), short(8, 27)] + chain, :rearrange))
+    == ["6", "7", "8", "A", "B"]
+}
+
+test "a partner may bring a container that needs a partner of its own" {
+  booked = [short(1, 28), short(2, 28, "A"), short(3, 12, "A"), short(4, 12), short(5, 20)]
+  expect riders(planned(3, booked)) == ["1", "4", "A"]
+}
+
+test "other wagons are paired afresh only if that's allowed" {
+  wagons = plan(
+    planned(3, [short(1, 15), short(2, 11)]),
+    [short(1, 15), short(2, 11), short(3, 20), short(4, 20), short(5, 7), short(6, 7)],
+    :keep_pairs,
+  )
+  rest = [short(1, 15), short(2, 11), short(3, 20), short(5, 7)]
+  expect riders(plan(wagons, rest, :rearrange)) == ["1", "2", "3", "5"]
+  expect riders(plan(wagons, rest, :keep_pairs)) == ["1", "2"]
+}
+
+test "on mixed wagons, a shipment gets another turn once its partner is on" {
+  booked = [short(1, 2, "A"), short(2, 2, "A"), short(3, 2, "A"), short(4, 1)]
+  expect riders(plan([empty_wagon(11, 0), empty_wagon(10, 1)], booked, :rearrange)) == ["4", "A"]
+}
+
+fn any_shipment(id: Int) -> List<Container> {
+  to = if Sim.below(5) == 0 { "UZTAS" } else { "KZALA" }
+  List.filled_by(1 + Sim.below(3), i => {
+    sample(
+      id * 10 + i,
+      if Sim.below(6) == 0 { :long } else { :short },
+      1 + Sim.below(12),
+      "{id}",
+      to,
+    )
+  })
+}
+
+test "as shipments come and go, each rides whole, and none waits for no reason" (_seed: u32) {
+  var wagons = List.filled_by(1 + Sim.below(6), _ => empty_wagon(10 + Sim.below(15), Sim.below(6)))
+  var booked = List<Container>()
+  for id in 0..12 {
+    before = copy wagons
+    is_booking = Sim.below(3) > 0
+    leaving = "{Sim.below(id + 1)}"
+    if is_booking {
+      booked.append(any_shipment(id))
+    } else {
+      booked.retain(it => it.shipment != leaving)
+    }
+
+    wagons = plan(wagons, booked, if Sim.below(4) == 0 { :keep_pairs } else { :rearrange })
+
+    riding = riders(wagons)
+    expect containers_on(wagons).sorted_by(it => it.number)
+      == booked.filter(it => riding.has(it.shipment))
+    if is_booking { expect riders(before).all(it => riding.has(it)) }
+    for shipment in shipments_of(ashore(wagons, booked)) {
+      expect not packing.pack(wagons, booked.filter(it => it.shipment == shipment)).left_over
+        .is_empty()
+    }
+  }
+}
