@@ -2,6 +2,10 @@
 import error
 import json { Json }
 import server/http { SignedIn }
+import server/store
+import ./paging { Wanted }
+import ./shipment { Shipment }
+import ./state { State }
 
 // The ranks are saved with the accounts, so they can't be changed. A higher rank doesn't include a
 // lower one's rights: in particular, nobody but customs clears a container.
@@ -19,17 +23,47 @@ pub fn role_at(rank: Int) -> Role {
   Role.all.first_where(role => role.rank == rank) else panic("an account's rank is a role's")
 }
 
-pub type Action = see_timetable | run_trains
+pub type Action = see_timetable | run_trains | book | see_shipments | see_all_shipments
 
 table may(role: Role, action: Action) -> Bool {
-  :applicant | _              => false
-  _          | :see_timetable => true
-  :planner   | :run_trains    => true
-  _          | _              => false
+  :applicant           | _                                    => false
+  _                    | :see_timetable                       => true
+  :declarant           | :book or :see_shipments              => true
+  :customs or :planner | :see_shipments or :see_all_shipments => true
+  :planner             | :run_trains                          => true
+  _                    | _                                    => false
 }
 
 pub fn permit(caller: SignedIn<Text>, action: Action) {
   if not may(role_at(caller.role), action) {
     fail error.forbidden("Your role doesn't allow this.", code: "not_allowed")
   }
+}
+
+fn sees_all_shipments(caller: SignedIn<Text>) -> Bool {
+  may(role_at(caller.role), :see_all_shipments)
+}
+
+// Another declarant's shipment gets 404, as if it didn't exist.
+pub fn shipment(state: State, caller: SignedIn<Text>, id: Str) -> Shipment {
+  found = error.found(state.shipments.get(id))
+  if found.declarant != caller.id and not sees_all_shipments(caller) { fail error.not_found() }
+  found
+}
+
+// A page of the shipments that the caller may see, newest first.
+pub fn shipments<View: Owned>(
+  state: State,
+  caller: SignedIn<Text>,
+  wanted: Wanted,
+  view: fn(Text, Shipment) -> View,
+) -> store.Page<View> {
+  if sees_all_shipments(caller) {
+    return state.shipments.all()
+      .reversed()
+      .page(wanted.from, wanted.limit, (id, it) => view(id, it))
+  }
+
+  own = state.shipments.all_with_key(it => it.declarant, caller.id)
+  own.reversed().page(wanted.from, wanted.limit, (id, it) => view(id, it))
 }

@@ -25,7 +25,7 @@ pub type Kilograms = Int where 0 <= it <= 1_000_000
 pub type GrossWeight = Int where 1 <= it <= 1_000_000
 
 // A wagon has two positions.
-pub table Length | positions: Int {
+pub table Length | positions: Size {
   short          | 1
   long           | 2
 }

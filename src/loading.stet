@@ -23,6 +23,19 @@ pub fn plan(take wagons: List<Wagon>, booked: [Container], freedom: Freedom) -> 
   wagons
 }
 
+pub type Obstacle = no_partner | no_room
+
+// Why a shipment that `plan` left off isn't on these wagons.
+pub fn obstacle(wagons: [Wagon], shipment: [Container]) -> Obstacle {
+  packed = packing.pack(copy wagons, shipment)
+  spare = packed.wagons.filter(it => it.load is :empty)
+  has_room = packed.left_over.size <= spare.size and packed.left_over.all(container => {
+    spare.any(it => it.limits.could_take(container.length, container.weight_kg))
+  })
+
+  if has_room { :no_partner } else { :no_room }
+}
+
 // Finds new partners for the containers that have lost theirs. If it can't, it takes their whole
 // shipment off, and goes on to the containers that this leaves alone.
 fn mend(edit wagons: List<Wagon>, booked: [Container], promised: Set<Text>, freedom: Freedom) {
@@ -112,7 +125,7 @@ fn search(packed: Packing, pool: [Container], joined: [Text], edit detours: Int)
     if detours <= 0 { break }
 
     joining = pool.filter(it => it.shipment == partner.shipment)
-    next = packing.pack(packed.wagons, packed.left_over + joining)
+    next = packing.pack(copy packed.wagons, copy packed.left_over + joining)
     if next.left_over.size == packed.left_over.size { detours -= 1 }
     if next.left_over.size <= packed.left_over.size
         and search(next, pool, joined + [partner.shipment], edit detours) is some(loaded) {

@@ -10,12 +10,14 @@ import server/members
 import server/saved_state
 import ./access { Role }
 import ./accounts
+import ./shipment_routes
 import ./state { database }
 import ./train_routes
 
 fn add_routes(edit router: http.Router<Text>) {
   accounts.add_routes(edit router)
   train_routes.add_routes(edit router)
+  shipment_routes.add_routes(edit router)
   router.health("/healthz", () => true)
 }
 

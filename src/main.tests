@@ -1,6 +1,7 @@
 // These tests run the real server on a simulated network, disk and clock.
 import json
-import server/scenarios { Reply, TestClient, anonymous, as_user, kill, start }
+import server/scenarios { Reply, TestClient, anonymous, as_user, kill, start, wait }
+import ./samples { number }
 
 fn with_server(scene: fn()) {
   scenarios.run(main, settings: ["ADMIN_NAME=admin", "ADMIN_PASSWORD=admin password"], scene)
@@ -30,6 +31,39 @@ fn train_body(hours: Int, wagon_count: Int = 2, stops: [Str] = ["KZALA", "UZTAS"
 
   times = "\"cutoff_at\":\"{cutoff}\",\"departs_at\":\"{cutoff + 2h}\""
   "\{\"name\":\"T{hours}\",{times},\"stops\":{json.encode(stops)},\"wagons\":[{wagons.join(",")}]}"
+}
+
+fn schedule(
+  planner: TestClient,
+  hours: Int,
+  wagon_count: Int = 2,
+  stops: [Str] = ["KZALA", "UZTAS"],
+) -> Text {
+  planner.post("/trains", train_body(hours, wagon_count, stops)).text_at("id")
+}
+
+fn container(serial: Int, length: Str, tonnes: Int) -> Text {
+  json.object()
+    .put("number", number(serial))
+    .put("length", length)
+    .put("weight_kg", tonnes * 1000)
+    .finish()
+}
+
+fn short(serial: Int, tonnes: Int) -> Text { container(serial, "short", tonnes) }
+
+fn long(serial: Int, tonnes: Int = 25) -> Text { container(serial, "long", tonnes) }
+
+fn book(declarant: TestClient, train: Str, containers: [Text], to: Str = "KZALA") -> Reply {
+  declarant.post(
+    "/trains/{train}/shipments",
+    "\{\"destination\":\"{to}\",\"containers\":[{containers.join(",")}]}",
+  )
+}
+
+// The shipment that `booking` made, as it is now.
+fn latest(client: TestClient, booking: Reply) -> Reply {
+  client.get("/shipments/{booking.text_at("id")}")
 }
 
 test "a planner schedules a train, and a bad one is refused" with scenarios {
@@ -80,5 +114,56 @@ test "a member can do nothing without a role, which only an admin gives" with sc
       expect set_role(admin, id, role).status() == 200
       expect ann.get("/trains").status() == status
     }
+  })
+}
+
+test "a heavy container stands by until another declarant's can balance it" with scenarios {
+  with_server(() => {
+    (ann, bo) = (appoint("ann", "declarant"), appoint("bo", "declarant"))
+    train = schedule(appoint("pat", "planner"), 10, wagon_count: 1)
+    first = book(ann, train, [short(1, 22)])
+    expect first.status() == 201 and first.text_at("standby_reason") == "no_partner"
+    expect book(bo, train, [short(2, 22)], to: "UZTAS").text_at("status") == "standby"
+
+    second = book(bo, train, [short(3, 18)])
+    expect second.json_at("containers.0.place") == `{"wagon":"W1","position":"rear"}`
+    expect latest(ann, first).json_at("containers.0.place") == `{"wagon":"W1","position":"front"}`
+    expect book(ann, train, [long(4)]).text_at("standby_reason") == "no_room"
+
+    expect latest(bo, first).status() == 404
+    expect ann.get("/shipments").int_at("items.size") == 2
+    expect appoint("cy", "customs").get("/shipments").int_at("items.size") == 4
+  })
+}
+
+test "a booking that could never ride is refused" with scenarios {
+  with_server(() => {
+    (planner, ann) = (appoint("pat", "planner"), appoint("ann", "declarant"))
+    (train, other) = (schedule(planner, 10), schedule(planner, 20))
+    expect book(planner, train, [long(1)]).status() == 403
+    expect book(ann, "nothing", [long(1)]).status() == 404
+    expect book(ann, train, []).status() == 400 and book(ann, train, [long(1, 0)]).status() == 400
+    expect book(ann, train, [long(1), long(1)]).text_at("error") == "duplicate_container"
+    expect book(ann, train, [long(1)], to: "CNXIA").text_at("error") == "not_a_stop"
+    for containers in [[long(1, 61)][..], [short(1, 33)], [long(1), long(2), short(3, 4)]] {
+      expect book(ann, train, containers).text_at("error") == "does_not_fit"
+    }
+
+    expect book(ann, train, [long(1, 60), short(2, 32)]).status() == 201
+    expect book(ann, other, [long(3), long(1)]).text_at("error") == "already_booked"
+    wait(10h)
+    expect book(ann, train, [long(3)]).text_at("error") == "train_closed"
+  })
+}
+
+test "a train's standby list has a limit" with scenarios {
+  with_server(() => {
+    ann = appoint("ann", "declarant")
+    train = schedule(appoint("pat", "planner"), 10, wagon_count: 80)
+    for first in [0, 80] {
+      expect book(ann, train, List.filled_by(80, i => long(first + i))).status() == 201
+    }
+
+    expect book(ann, train, [short(999, 4)]).text_at("error") == "standby_full"
   })
 }

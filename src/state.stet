@@ -1,6 +1,7 @@
 // The stored data, and the rules that every change to it has to pass.
 import server/saved_state { Tx }
 import server/store
+import ./shipment { Shipment }
 import ./train { Train }
 import ./wagon { Wagon }
 
@@ -10,7 +11,26 @@ pub TrainIndexes is store.Indexes<Text, Train> {
   fn add_keys(edit self, _id: Text, train: Train) { @timetable.add(train.departs_at) }
 }
 
+pub data ShipmentIndexes {
+  declarant: store.Index<Text>,
+  train: store.Index<Text>,
+  train_positions: store.Index<Text>,
+  container: store.Index<Text>,
+}
+
+pub ShipmentIndexes is store.Indexes<Text, Shipment> {
+  fn add_keys(edit self, _id: Text, shipment: Shipment) {
+    @declarant.add(shipment.declarant)
+    :booked(train) = shipment.stage
+    @train.add(train)
+    @train_positions.add_amount(train, shipment.positions())
+    for item in shipment.items { @container.add_unique(item.number) }
+  }
+}
+
+// The keys come from `tx.new_id()`, so each table is in the order that its rows were added.
 pub type State {
+  pub shipments: store.Table<Text, Shipment, store.InMemory, ShipmentIndexes> = store.Table(),
   pub trains: store.Table<Text, Train, store.InMemory, TrainIndexes> = store.Table(),
 }
 
@@ -18,11 +38,27 @@ pub State is store.Tables
 
 pub const database = saved_state.Database<State>.new()
 
+// These two are for ids that come from stored rows, which are never removed.
+pub fn State.train(self, id: Str) -> Train { @trains.get(id) else panic("the train is stored") }
+
+pub fn State.shipment(self, id: Str) -> Shipment {
+  @shipments.get(id) else panic("the shipment is stored")
+}
+
+// The shipments that are booked on a train, with their ids, oldest first.
+pub fn State.bookings(self, train_id: Str) -> List<(Text, Shipment)> {
+  @shipments.all_with_key(it => it.train, train_id).to_list()
+}
+
+pub fn State.booked_positions(self, train_id: Str) -> Size {
+  @shipments.sum_by(it => it.train_positions, train_id)
+}
+
 pub State is saved_state.Stored {
   keeps_members = true
 
   fn rules(before: State, after: State, edit tx: Tx) {
-    State { trains } = after  // A new table won't compile until it's listed here.
+    State { shipments: _, trains } = after  // A new table won't compile until it's listed here.
 
     same_limits = trains.all_changes(before.trains, (_, was, now) => {
       was is not some(earlier)

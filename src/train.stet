@@ -1,9 +1,14 @@
 // A scheduled departure.
 import ./cargo { Station }
+import ./loading
+import ./shipment { Shipment }
 import ./wagon { Wagon }
 
 // The longest trains on the region's lines have about 70 wagons.
 pub const max_wagons = 80
+
+// Counting those that stand by, it's twice what the longest train holds. It bounds a plan's work.
+pub const max_booked_positions = 4 * max_wagons
 
 pub type TrainName = Text where 1 <= it.char_count() <= 80
 
@@ -13,4 +18,31 @@ pub data Train {
   departs_at: Moment,
   stops: List<Station>,
   wagons: List<Wagon>,
+}
+
+pub table Refusal | message: Literal {
+  train_closed    | "The train is closed to bookings."
+  not_a_stop      | "The train doesn't call at that destination."
+  does_not_fit    | "The shipment is too large or too heavy for this train, even when it's empty."
+}
+
+pub fn Train.positions(self) -> Int { 2 * @wagons.size }
+
+pub fn Train.is_open(self, now: Moment) -> Bool { now < @cutoff_at }
+
+// Why the shipment can't be booked on this train, whatever else is.
+pub fn Train.refusal(self, shipment: Shipment, now: Moment) -> Refusal? {
+  if not @is_open(now) { return :train_closed }
+  if not @stops.has(shipment.destination) { return :not_a_stop }
+  fits = shipment.positions() <= @positions()
+    and shipment.items.all(
+      item => @wagons.any(it => it.limits.could_take(item.length, item.weight_kg))
+    )
+  if fits { none } else { :does_not_fit }
+}
+
+// Plans the wagons for these shipments, which come with their ids, oldest first.
+pub fn Train.load(edit self, bookings: [(Text, Shipment)]) {
+  booked = bookings.flat_map(((id, shipment)) => shipment.containers(id))
+  @wagons = loading.plan(@wagons, booked, :rearrange)
 }

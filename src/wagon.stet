@@ -1,6 +1,6 @@
 // A wagon and its load. Only this module can load one, and it never does so unsafely.
 import server/store
-import ./cargo { Container, Kilograms }
+import ./cargo { Container, Kilograms, Length }
 
 pub type WagonNumber = Text where 1 <= it.char_count() <= 32
 
@@ -58,6 +58,12 @@ pub fn Limits.allow_pair(self, front: Container, rear: Container) -> Bool {
     and front.destination == rear.destination
 }
 
+// Whether it could ride here, given the best partner that there could be.
+pub fn Limits.could_take(self, length: Length, weight_kg: Kilograms) -> Bool {
+  partner_kg = if length is :long { 0 } else { max(weight_kg - @max_imbalance_kg, 0) }
+  weight_kg + partner_kg <= @max_load_kg
+}
+
 pub fn Wagon.new(take number: WagonNumber, limits: Limits) -> Wagon { Wagon { number, limits } }
 
 pub fn Wagon.emptied(self) -> Wagon { Wagon(@number, @limits) }
@@ -83,6 +89,16 @@ pub fn Wagon.free_positions(self) -> Int {
     :empty => 2
     :single(only) => 2 - only.length.positions
     :pair(_, _) => 0
+  }
+}
+
+pub type Position = front | rear | whole
+
+pub fn Wagon.positions(self) -> List<(Position, Container)> {
+  match @load {
+    :empty => []
+    :single(only) => [(if only.length is :long { :whole } else { :front }, only)]
+    :pair(front, rear) => [(:front, front), (:rear, rear)]
   }
 }
 

@@ -1,0 +1,17 @@
+// A declarant's booking: one or more containers that have to travel together.
+import ./cargo { Container, ContainerNumber, GrossWeight, Length, Station }
+
+pub data Item { number: ContainerNumber, length: Length, weight_kg: GrossWeight }
+
+// A shipment that's booked on a train either has places on its wagons, or stands by for them.
+pub type Stage = booked(train: Text)
+
+pub data Shipment { declarant: Text, destination: Station, items: List<Item>, stage: Stage }
+
+pub fn Shipment.positions(self) -> Size { @items.sum(it => it.length.positions) }
+
+pub fn Shipment.containers(self, id: Str) -> List<Container> {
+  @items.map(Item { number, length, weight_kg, .. } => {
+    Container { number, shipment: id, destination: @destination, length, weight_kg }
+  })
+}

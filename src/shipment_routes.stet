@@ -1,0 +1,67 @@
+// The routes for booking shipments and following them.
+import error
+import json { Json }
+import server/http { Created, Reply, Request, Response, SignedIn }
+import server/verbs { Verbs }
+import ./access
+import ./cargo { ContainerNumber, GrossWeight, Length, Station }
+import ./dispatch
+import ./paging { Listing, Wanted }
+import ./shipment { Item, Shipment }
+import ./shipment_view { shipment_view, ShipmentView }
+import ./state { database }
+import ./train { max_wagons }
+
+pub fn add_routes(edit router: http.Router<Text>) {
+  router.write("POST /trains/:id/shipments", book)
+  router.read("GET /shipments", list)
+  router.read("GET /shipments/:id", show)
+}
+
+data NewContainer { number: ContainerNumber, length: Length, weight_kg: GrossWeight }
+type NewContainers = List<NewContainer> where 1 <= it.size <= 2 * max_wagons
+data NewShipment is Json { destination: Station, containers: NewContainers }
+
+fn book(caller: SignedIn<Text>, request: Request, id: Str, new: NewShipment) -> Response {
+  access.permit(caller, :book)
+  numbers = Set.of(new.containers.map(it => it.number))
+  error.check(
+    numbers.size == new.containers.size,
+    "A container is listed twice.",
+    code: "duplicate_container",
+  )
+
+  database.write(request, caller, (state, tx) => {
+    items = new.containers.map(it => Item {
+      number: it.number,
+      length: it.length,
+      weight_kg: it.weight_kg,
+    })
+
+    shipment = Shipment {
+      declarant: tx.user_id,
+      destination: new.destination,
+      items,
+      stage: :booked(id),
+    }
+
+    shipment_id = tx.new_id()
+    dispatch.book(edit state, shipment_id, shipment, id, tx.now)
+    Created(shipment_view(state, shipment_id, state.shipment(shipment_id))).respond()
+  })
+}
+
+// Newest first.
+fn list(caller: SignedIn<Text>, request: Request, wanted: Wanted) -> Listing<ShipmentView> {
+  access.permit(caller, :see_shipments)
+  database.read(request, state => {
+    paging.listing(
+      access.shipments(state, caller, wanted, (id, it) => shipment_view(state, id, it))
+    )
+  })
+}
+
+fn show(caller: SignedIn<Text>, request: Request, id: Str) -> ShipmentView {
+  access.permit(caller, :see_shipments)
+  database.read(request, state => shipment_view(state, id, access.shipment(state, caller, id)))
+}

@@ -1,0 +1,63 @@
+// A shipment as it's shown to callers. It says nothing of whose containers share its wagons.
+import json { Json }
+import ./cargo { Length }
+import ./loading { Obstacle }
+import ./shipment { Shipment }
+import ./state { State }
+import ./wagon { Position, Wagon }
+
+pub type Status = placed | standby
+
+pub data ShipmentView {
+  id: Text,
+  declarant: Text,
+  destination: Text,
+  status: Status,
+  train: Text?,
+  standby_reason: Obstacle?,
+  containers: List<ContainerView>,
+}
+
+pub ShipmentView is Json
+
+pub data ContainerView { number: Text, length: Length, weight_kg: Int, place: Place? }
+pub data Place { wagon: Text, position: Position }
+
+pub fn shipment_view(state: State, id: Str, shipment: Shipment) -> ShipmentView {
+  :booked(train_id) = shipment.stage
+  wagons = state.train(train_id).wagons
+  places = places_of(id, wagons)
+  status: Status = if places.is_empty() { :standby } else { :placed }
+  ShipmentView {
+    id,
+    declarant: shipment.declarant,
+    destination: shipment.destination,
+    status,
+    train: train_id,
+    standby_reason: if status is :standby {
+      loading.obstacle(wagons, shipment.containers(id))
+    } else {
+      none
+    },
+    containers: shipment.items.map(item => ContainerView {
+      number: item.number,
+      length: item.length,
+      weight_kg: item.weight_kg,
+      place: places.get(item.number),
+    }),
+  }
+}
+
+// By container number.
+fn places_of(id: Str, wagons: [Wagon]) -> Map<Text, Place> {
+  var places = Map<Text, Place>()
+  for wagon in wagons {
+    for (position, container) in wagon.positions() {
+      if container.shipment == id {
+        places[container.number] = Place { wagon: wagon.number, position }
+      }
+    }
+  }
+
+  places
+}
