@@ -1,9 +1,9 @@
-// The stored data, and the rules that every change to it has to pass.
+// The stored data. Every change to it has to pass the rules in rules.stet.
 import server/saved_state { Tx }
 import server/store
+import ./rules
 import ./shipment { Shipment }
 import ./train { Train }
-import ./wagon { Wagon }
 
 pub data TrainIndexes { timetable: store.Index<Moment> }
 
@@ -57,16 +57,5 @@ pub fn State.booked_positions(self, train_id: Str) -> Size {
 pub State is saved_state.Stored {
   keeps_members = true
 
-  fn rules(before: State, after: State, edit tx: Tx) {
-    State { shipments: _, trains } = after  // A new table won't compile until it's listed here.
-
-    same_limits = trains.all_changes(before.trains, (_, was, now) => {
-      was is not some(earlier)
-        or (now is some(later) and empty_wagons(later) == empty_wagons(earlier))
-    })
-
-    tx.guard_rule("a train keeps the wagons and limits that were supplied", same_limits)
-  }
+  fn rules(before: State, after: State, edit tx: Tx) { rules.guard(before, after, edit tx) }
 }
-
-fn empty_wagons(train: Train) -> List<Wagon> { train.wagons.map(it => it.emptied()) }

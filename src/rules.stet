@@ -1,0 +1,56 @@
+// The rules that every change has to pass, whichever route or job made it. If one is broken,
+// nothing is saved. They're a check on the planning code, so they don't call it.
+import server/saved_state { Tx }
+import ./state { State }
+import ./train { Train }
+import ./wagon { Wagon }
+
+pub fn guard(before: State, after: State, edit tx: Tx) {
+  State { shipments, trains } = after  // A new table won't compile until it's listed here.
+
+  same_limits = trains.all_changes(before.trains, (_, was, now) => {
+    was is not some(earlier) or (now is some(later) and supplied(later) == supplied(earlier))
+  })
+
+  tx.guard_rule("a train keeps the wagons and limits that were supplied", same_limits)
+
+  same_cargo = shipments.all_changes(before.shipments, (id, was, now) => {
+    earlier = was else return now?.declarant == tx.user_id
+    later = now else return false
+    later.declarant == earlier.declarant and later.containers(id) == earlier.containers(id)
+  })
+
+  tx.guard_rule("a shipment is kept as its declarant booked it", same_cargo)
+
+  for id in affected_trains(before, after) {
+    tx.guard_rule("a train carries whole shipments that are booked on it", is_whole(after, id))
+  }
+}
+
+fn supplied(train: Train) -> List<Wagon> { train.wagons.map(it => it.emptied()) }
+
+fn affected_trains(before: State, after: State) -> Set<Text> {
+  var ids = Set<Text>()
+  _ = after.trains.all_changes(before.trains, (id, _, _) => {
+    ids.add(id)
+    true
+  })
+
+  _ = after.shipments.all_changes(before.shipments, (_, was, now) => {
+    if was?.stage is some(:booked(id)) { ids.add(id) }
+    if now?.stage is some(:booked(id)) { ids.add(id) }
+    true
+  })
+
+  ids
+}
+
+fn is_whole(state: State, train_id: Str) -> Bool {
+  train = state.trains.get(train_id) else return false
+  carried = train.wagons.flat_map(it => it.containers())
+  riders = Set.of(carried.map(it => it.shipment))
+  expected = state.bookings(train_id)
+    .filter(((id, _)) => riders.has(id))
+    .flat_map(((id, shipment)) => shipment.containers(id))
+  carried.sorted_by(it => it.number) == expected.sorted_by(it => it.number)
+}

@@ -1,0 +1,70 @@
+// These break each rule on purpose. The routes never do, so nothing else would notice a weak rule.
+import server/saved_state
+import ./dispatch
+import ./samples { empty_wagon, number }
+import ./shipment { Item, Shipment }
+
+fn booking(serials: [Int]) -> Shipment {
+  items = serials.map(it => Item { number: number(it), length: :long, weight_kg: 20_000 })
+  Shipment { declarant: "ann", destination: "KZALA", items, stage: :booked("T") }
+}
+
+// Train T has three wagons, and the first two carry Ann's shipment A.
+fn sample_state() -> State {
+  var state = State {}
+  (cutoff_at, wagons) = (Moment.epoch() + 1h, List.filled(3, empty_wagon()))
+  for id in ["T", "U"] {
+    state.trains.put(id, Train {
+      name: id,
+      cutoff_at,
+      departs_at: cutoff_at,
+      stops: ["KZALA"],
+      wagons,
+    })
+  }
+
+  dispatch.book(edit state, "A", booking([1, 2]), "T", Moment.epoch())
+  state
+}
+
+// The name of the rule that Ann's edit breaks, or "" if there's none.
+fn broken_rule(make_edit: fn(edit State)) -> Text {
+  before = sample_state()
+  var after = copy before, tx = saved_state.fake_tx("ann", Moment.epoch())
+  make_edit(edit after)
+  saved_state.run_rules(before, after, edit tx)
+  tx.broken_rule.map(it => "{it.text()}") else ""
+}
+
+fn State.edit_train(edit self, id: Str, change: fn(edit Train)) {
+  expect @trains.update(id, change)
+}
+
+fn State.edit_a(edit self, change: fn(edit Shipment)) { expect @shipments.update("A", change) }
+
+test "a fair booking breaks no rule" {
+  expect broken_rule(state => dispatch.book(edit state, "B", booking([3]), "T", Moment.epoch()))
+    == ""
+}
+
+test "a wagon's limits can't be raised" {
+  expect broken_rule(state => state.edit_train("T", it => it.wagons[2] = empty_wagon(99)))
+    .contains("limits")
+}
+
+test "a shipment can't be lost, altered or booked for someone else" {
+  expect broken_rule(state => state.shipments.remove("A")).contains("is kept")
+  expect broken_rule(state => state.edit_a(it => it.items[0].weight_kg = 1)).contains("is kept")
+  expect broken_rule(state => state.shipments.put("B", Shipment {
+    ..booking([3]),
+    declarant: "bo",
+  })).contains("is kept")
+}
+
+test "a shipment can't be split, doubled or left on another train" {
+  expect broken_rule(state => state.edit_train("T", it => it.wagons[0] = empty_wagon()))
+    .contains("whole")
+  expect broken_rule(state => state.edit_train("T", it => it.wagons[2] = it.wagons[0]))
+    .contains("whole")
+  expect broken_rule(state => state.edit_a(it => it.stage = :booked("U"))).contains("whole")
+}
