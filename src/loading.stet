@@ -154,4 +154,6 @@ fn ashore(wagons: [Wagon], containers: [Container]) -> List<Container> {
   containers.filter(it => not aboard.has(it))
 }
 
-fn shipments_of(containers: [Container]) -> Set<Text> { Set.of(containers.map(it => it.shipment)) }
+pub fn shipments_of(containers: [Container]) -> Set<Text> {
+  Set.of(containers.map(it => it.shipment))
+}

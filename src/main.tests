@@ -66,6 +66,17 @@ fn latest(client: TestClient, booking: Reply) -> Reply {
   client.get("/shipments/{booking.text_at("id")}")
 }
 
+// The serial numbers of the containers on each wagon.
+fn loads(planner: TestClient, train: Str) -> List<List<Int>> {
+  list = planner.get("/trains/{train}/wagons")
+  List.filled_by(list.int_at("wagons.size"), wagon => {
+    List.filled_by(list.int_at("wagons.{wagon}.containers.size"), at => {
+      list.text_at("wagons.{wagon}.containers.{at}.number")[4..].to_int()
+        else panic("it's a serial number")
+    })
+  })
+}
+
 test "a planner schedules a train, and a bad one is refused" with scenarios {
   with_server(() => {
     planner = appoint("pat", "planner")
@@ -165,5 +176,23 @@ test "a train's standby list has a limit" with scenarios {
     }
 
     expect book(ann, train, [short(999, 4)]).text_at("error") == "standby_full"
+  })
+}
+
+test "the planner gets a wagon list, which declarants can't see" with scenarios {
+  with_server(() => {
+    (planner, ann) = (appoint("pat", "planner"), appoint("ann", "declarant"))
+    train = schedule(planner, 10, wagon_count: 3)
+    _ = book(ann, train, [short(1, 20), long(2), short(3, 23)], to: "UZTAS")
+    waiting = book(ann, train, [short(4, 20)])
+    expect loads(planner, train) == [[2], [3, 1], []]
+
+    list = planner.get("/trains/{train}/wagons")
+    expect list.int_at("wagons.1.load_kg") == 43_000
+      and list.text_at("wagons.1.destination") == "UZTAS"
+    expect list.text_at("wagons.0.containers.0.position") == "whole"
+    expect list.int_at("standby.size") == 1
+      and list.text_at("standby.0.shipment") == waiting.text_at("id")
+    expect ann.get("/trains/{train}/wagons").status() == 403
   })
 }

@@ -1,6 +1,7 @@
 // A scheduled departure.
 import ./cargo { Station }
 import ./loading
+import ./packing
 import ./shipment { Shipment }
 import ./wagon { Wagon }
 
@@ -29,6 +30,10 @@ pub table Refusal | message: Literal {
 pub fn Train.positions(self) -> Int { 2 * @wagons.size }
 
 pub fn Train.is_open(self, now: Moment) -> Bool { now < @cutoff_at }
+
+pub fn Train.shipments_aboard(self) -> Set<Text> {
+  loading.shipments_of(packing.containers_on(@wagons))
+}
 
 // Why the shipment can't be booked on this train, whatever else is.
 pub fn Train.refusal(self, shipment: Shipment, now: Moment) -> Refusal? {

@@ -9,11 +9,13 @@ import ./paging { Listing, Wanted }
 import ./state { database }
 import ./train { max_wagons, Train, TrainName }
 import ./wagon { Limits, Wagon, WagonNumber }
+import ./wagon_list { wagon_list, WagonList }
 
 pub fn add_routes(edit router: http.Router<Text>) {
   router.write("POST /trains", schedule)
   router.read("GET /trains", list)
   router.read("GET /trains/:id", show)
+  router.read("GET /trains/:id/wagons", show_wagons)
 }
 
 data NewWagon { number: WagonNumber, max_load_kg: Kilograms, max_imbalance_kg: Kilograms }
@@ -75,4 +77,9 @@ fn list(caller: SignedIn<Text>, request: Request, wanted: Wanted) -> Listing<Tra
 fn show(caller: SignedIn<Text>, request: Request, id: Str) -> TrainView {
   access.permit(caller, :see_timetable)
   database.read(request, state => train_view(id, error.found(state.trains.get(id))))
+}
+
+fn show_wagons(caller: SignedIn<Text>, request: Request, id: Str) -> WagonList {
+  access.permit(caller, :see_all_shipments)
+  database.read(request, state => wagon_list(state, id, error.found(state.trains.get(id))))
 }

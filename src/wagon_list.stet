@@ -1,0 +1,67 @@
+// The planner's wagon list for one departure.
+import json { Json }
+import ./cargo { Container, Length }
+import ./loading { Obstacle }
+import ./state { State }
+import ./train { Train }
+import ./wagon { Position, Wagon }
+
+pub data WagonList {
+  train: Text,
+  name: Text,
+  departs_at: Moment,
+  wagons: List<WagonLine>,
+  standby: List<StandbyLine>,
+}
+
+pub WagonList is Json
+
+pub data WagonLine {
+  number: Text,
+  max_load_kg: Int,
+  max_imbalance_kg: Int,
+  destination: Text?,
+  load_kg: Int,
+  containers: List<ContainerLine>,
+}
+
+pub data ContainerLine {
+  position: Position,
+  number: Text,
+  shipment: Text,
+  length: Length,
+  weight_kg: Int,
+}
+
+pub data StandbyLine { shipment: Text, reason: Obstacle }
+
+pub fn wagon_list(state: State, id: Str, train: Train) -> WagonList {
+  bookings = state.bookings(id)
+  aboard = train.shipments_aboard()
+  WagonList {
+    train: id,
+    name: train.name,
+    departs_at: train.departs_at,
+    wagons: train.wagons.map(wagon => wagon_line(wagon)),
+    standby: bookings.filter_map(((shipment_id, shipment)) => {
+      if aboard.has(shipment_id) { return none }
+      reason = loading.obstacle(train.wagons, shipment.containers(shipment_id))
+      StandbyLine { shipment: shipment_id, reason }
+    }),
+  }
+}
+
+fn wagon_line(wagon: Wagon) -> WagonLine {
+  containers = wagon.containers()
+  WagonLine {
+    number: wagon.number,
+    max_load_kg: wagon.limits.max_load_kg,
+    max_imbalance_kg: wagon.limits.max_imbalance_kg,
+    destination: containers.first()?.destination,
+    load_kg: containers.sum(it => it.weight_kg),
+    containers: wagon.positions().map(((position, container)) => {
+      Container { number, shipment, length, weight_kg, .. } = container
+      ContainerLine { position, number, shipment, length, weight_kg }
+    }),
+  }
+}
