@@ -23,7 +23,13 @@ pub fn role_at(rank: Int) -> Role {
   Role.all.first_where(role => role.rank == rank) else panic("an account's rank is a role's")
 }
 
-pub type Action = see_timetable | run_trains | book | see_shipments | see_all_shipments
+pub type Action =
+  | see_timetable
+  | run_trains
+  | run_customs
+  | book
+  | see_shipments
+  | see_all_shipments
 
 table may(role: Role, action: Action) -> Bool {
   :applicant           | _                                    => false
@@ -31,6 +37,7 @@ table may(role: Role, action: Action) -> Bool {
   :declarant           | :book or :see_shipments              => true
   :customs or :planner | :see_shipments or :see_all_shipments => true
   :planner             | :run_trains                          => true
+  :customs             | :run_customs                         => true
   _                    | _                                    => false
 }
 

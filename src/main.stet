@@ -10,6 +10,7 @@ import server/members
 import server/saved_state
 import ./access { Role }
 import ./accounts
+import ./customs_routes
 import ./shipment_routes
 import ./state { database }
 import ./train_routes
@@ -18,6 +19,7 @@ fn add_routes(edit router: http.Router<Text>) {
   accounts.add_routes(edit router)
   train_routes.add_routes(edit router)
   shipment_routes.add_routes(edit router)
+  customs_routes.add_routes(edit router)
   router.health("/healthz", () => true)
 }
 
@@ -29,7 +31,11 @@ fn main() {
   system.private_file_modes()  // so that this machine's other users can't read what it saves
   host = settings.host("HOST") else "127.0.0.1"
   port = settings.port("PORT") else 8080
-  http_config = http.Config { max_body: 65_536, logged_params: ["id"], staff_role: Role.admin.rank }
+  http_config = http.Config {
+    max_body: 65_536,
+    logged_params: ["id", "number"],
+    staff_role: Role.admin.rank,
+  }
 
   // Check the settings first, since opening the data may upgrade it, and that can't be undone.
   http_config.validate(host)

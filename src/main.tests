@@ -66,6 +66,11 @@ fn latest(client: TestClient, booking: Reply) -> Reply {
   client.get("/shipments/{booking.text_at("id")}")
 }
 
+fn decide(officer: TestClient, booking: Reply, serial: Int, decision: Str) -> Reply {
+  path = "/shipments/{booking.text_at("id")}/containers/{number(serial)}/customs"
+  officer.post(path, json.object().put("decision", decision).finish())
+}
+
 // The serial numbers of the containers on each wagon.
 fn loads(planner: TestClient, train: Str) -> List<List<Int>> {
   list = planner.get("/trains/{train}/wagons")
@@ -194,5 +199,25 @@ test "the planner gets a wagon list, which declarants can't see" with scenarios 
     expect list.int_at("standby.size") == 1
       and list.text_at("standby.0.shipment") == waiting.text_at("id")
     expect ann.get("/trains/{train}/wagons").status() == 403
+  })
+}
+
+test "only customs clears a container, and may hold it again" with scenarios {
+  with_server(() => {
+    (planner, officer, ann) =
+      (appoint("pat", "planner"), appoint("cy", "customs"), appoint("ann", "declarant"))
+    train = schedule(planner, 10)
+    booking = book(ann, train, [long(1), long(2)])
+    for other in [ann, planner, enter("/login", "admin")] {
+      expect decide(other, booking, 1, "clear").status() == 403
+    }
+
+    expect decide(officer, booking, 3, "clear").status() == 404
+
+    expect decide(officer, booking, 1, "clear").json_at("containers.0.is_cleared") == "true"
+    list = planner.get("/trains/{train}/wagons")
+    expect list.json_at("wagons.0.containers.0.is_cleared") == "true"
+    expect list.json_at("wagons.1.containers.0.is_cleared") == "false"
+    expect decide(officer, booking, 1, "hold").json_at("containers.0.is_cleared") == "false"
   })
 }

@@ -1,6 +1,7 @@
 // The rules that every change has to pass, whichever route or job made it. If one is broken,
 // nothing is saved. They're a check on the planning code, so they don't call it.
 import server/saved_state { Tx }
+import ./access { Role }
 import ./state { State }
 import ./train { Train }
 import ./wagon { Wagon }
@@ -21,6 +22,13 @@ pub fn guard(before: State, after: State, edit tx: Tx) {
   })
 
   tx.guard_rule("a shipment is kept as its declarant booked it", same_cargo)
+
+  cleared_by_customs = tx.role == Role.customs.rank
+    or shipments.all_changes(before.shipments, (_, was, now) => {
+      (now?.cleared_numbers() else []) == (was?.cleared_numbers() else [])
+    })
+
+  tx.guard_rule("only customs gives or withdraws a clearance", cleared_by_customs)
 
   for id in affected_trains(before, after) {
     tx.guard_rule("a train carries whole shipments that are booked on it", is_whole(after, id))

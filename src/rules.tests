@@ -28,9 +28,9 @@ fn sample_state() -> State {
 }
 
 // The name of the rule that Ann's edit breaks, or "" if there's none.
-fn broken_rule(make_edit: fn(edit State)) -> Text {
+fn broken_rule(role: Role = :declarant, make_edit: fn(edit State)) -> Text {
   before = sample_state()
-  var after = copy before, tx = saved_state.fake_tx("ann", Moment.epoch())
+  var after = copy before, tx = saved_state.fake_tx("ann", Moment.epoch(), role.rank)
   make_edit(edit after)
   saved_state.run_rules(before, after, edit tx)
   tx.broken_rule.map(it => "{it.text()}") else ""
@@ -67,4 +67,10 @@ test "a shipment can't be split, doubled or left on another train" {
   expect broken_rule(state => state.edit_train("T", it => it.wagons[2] = it.wagons[0]))
     .contains("whole")
   expect broken_rule(state => state.edit_a(it => it.stage = :booked("U"))).contains("whole")
+}
+
+test "only customs clears a container" {
+  role = each(Role.all)
+  broken = broken_rule(role, state => state.edit_a(it => it.items[0].is_cleared = true))
+  expect if role is :customs { broken == "" } else { broken.contains("only customs") }
 }

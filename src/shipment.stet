@@ -1,7 +1,12 @@
 // A declarant's booking: one or more containers that have to travel together.
 import ./cargo { Container, ContainerNumber, GrossWeight, Length, Station }
 
-pub data Item { number: ContainerNumber, length: Length, weight_kg: GrossWeight }
+pub data Item {
+  number: ContainerNumber,
+  length: Length,
+  weight_kg: GrossWeight,
+  is_cleared: Bool = false,
+}
 
 // A shipment that's booked on a train either has places on its wagons, or stands by for them.
 pub type Stage = booked(train: Text)
@@ -9,6 +14,12 @@ pub type Stage = booked(train: Text)
 pub data Shipment { declarant: Text, destination: Station, items: List<Item>, stage: Stage }
 
 pub fn Shipment.positions(self) -> Size { @items.sum(it => it.length.positions) }
+
+pub fn Shipment.is_cleared(self) -> Bool { @items.all(it => it.is_cleared) }
+
+pub fn Shipment.cleared_numbers(self) -> List<Text> {
+  @items.filter(it => it.is_cleared).map(it => it.number)
+}
 
 pub fn Shipment.containers(self, id: Str) -> List<Container> {
   @items.map(Item { number, length, weight_kg, .. } => {

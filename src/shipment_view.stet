@@ -20,7 +20,14 @@ pub data ShipmentView {
 
 pub ShipmentView is Json
 
-pub data ContainerView { number: Text, length: Length, weight_kg: Int, place: Place? }
+pub data ContainerView {
+  number: Text,
+  length: Length,
+  weight_kg: Int,
+  is_cleared: Bool,
+  place: Place?,
+}
+
 pub data Place { wagon: Text, position: Position }
 
 pub fn shipment_view(state: State, id: Str, shipment: Shipment) -> ShipmentView {
@@ -43,6 +50,7 @@ pub fn shipment_view(state: State, id: Str, shipment: Shipment) -> ShipmentView 
       number: item.number,
       length: item.length,
       weight_kg: item.weight_kg,
+      is_cleared: item.is_cleared,
       place: places.get(item.number),
     }),
   }

@@ -31,6 +31,7 @@ pub data ContainerLine {
   shipment: Text,
   length: Length,
   weight_kg: Int,
+  is_cleared: Bool,
 }
 
 pub data StandbyLine { shipment: Text, reason: Obstacle }
@@ -38,11 +39,12 @@ pub data StandbyLine { shipment: Text, reason: Obstacle }
 pub fn wagon_list(state: State, id: Str, train: Train) -> WagonList {
   bookings = state.bookings(id)
   aboard = train.shipments_aboard()
+  cleared = Set.of(bookings.flat_map(((_, shipment)) => shipment.cleared_numbers()))
   WagonList {
     train: id,
     name: train.name,
     departs_at: train.departs_at,
-    wagons: train.wagons.map(wagon => wagon_line(wagon)),
+    wagons: train.wagons.map(wagon => wagon_line(wagon, cleared)),
     standby: bookings.filter_map(((shipment_id, shipment)) => {
       if aboard.has(shipment_id) { return none }
       reason = loading.obstacle(train.wagons, shipment.containers(shipment_id))
@@ -51,7 +53,7 @@ pub fn wagon_list(state: State, id: Str, train: Train) -> WagonList {
   }
 }
 
-fn wagon_line(wagon: Wagon) -> WagonLine {
+fn wagon_line(wagon: Wagon, cleared: Set<Text>) -> WagonLine {
   containers = wagon.containers()
   WagonLine {
     number: wagon.number,
@@ -61,7 +63,14 @@ fn wagon_line(wagon: Wagon) -> WagonLine {
     load_kg: containers.sum(it => it.weight_kg),
     containers: wagon.positions().map(((position, container)) => {
       Container { number, shipment, length, weight_kg, .. } = container
-      ContainerLine { position, number, shipment, length, weight_kg }
+      ContainerLine {
+        position,
+        number,
+        shipment,
+        length,
+        weight_kg,
+        is_cleared: cleared.has(number),
+      }
     }),
   }
 }
