@@ -1,6 +1,7 @@
 // Customs' decisions about a container.
 import error
 import json { Json }
+import ./dispatch
 import ./state { State }
 
 pub type Decision = clear | hold
@@ -15,4 +16,9 @@ pub fn decide(edit state: State, shipment_id: Str, number: Str, decision: Decisi
   }
 
   state.shipments.put(shipment_id, shipment)
+  if shipment.stage is :booked(train)
+      and state.train(train).stage is :final
+      and not shipment.is_cleared() {
+    dispatch.revise(edit state, train)
+  }
 }

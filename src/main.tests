@@ -71,13 +71,36 @@ fn decide(officer: TestClient, booking: Reply, serial: Int, decision: Str) -> Re
   officer.post(path, json.object().put("decision", decision).finish())
 }
 
+// Books containers, and has customs clear them all.
+fn book_cleared(
+  declarant: TestClient,
+  officer: TestClient,
+  train: Str,
+  containers: [Text],
+) -> Reply {
+  booking = book(declarant, train, containers)
+  for at in 0..containers.size {
+    expect decide(officer, booking, serial_at(booking, "containers.{at}"), "clear").status() == 200
+  }
+
+  booking
+}
+
+fn serial_at(reply: Reply, path: Str) -> Int {
+  reply.text_at("{path}.number")[4..].to_int() else panic("it's a serial number")
+}
+
+// A planner, a customs officer and a declarant.
+fn appoint_all() -> (TestClient, TestClient, TestClient) {
+  (appoint("pat", "planner"), appoint("cy", "customs"), appoint("ann", "declarant"))
+}
+
 // The serial numbers of the containers on each wagon.
 fn loads(planner: TestClient, train: Str) -> List<List<Int>> {
   list = planner.get("/trains/{train}/wagons")
   List.filled_by(list.int_at("wagons.size"), wagon => {
     List.filled_by(list.int_at("wagons.{wagon}.containers.size"), at => {
-      list.text_at("wagons.{wagon}.containers.{at}.number")[4..].to_int()
-        else panic("it's a serial number")
+      serial_at(list, "wagons.{wagon}.containers.{at}")
     })
   })
 }
@@ -204,8 +227,7 @@ test "the planner gets a wagon list, which declarants can't see" with scenarios 
 
 test "only customs clears a container, and may hold it again" with scenarios {
   with_server(() => {
-    (planner, officer, ann) =
-      (appoint("pat", "planner"), appoint("cy", "customs"), appoint("ann", "declarant"))
+    (planner, officer, ann) = appoint_all()
     train = schedule(planner, 10)
     booking = book(ann, train, [long(1), long(2)])
     for other in [ann, planner, enter("/login", "admin")] {
@@ -219,5 +241,47 @@ test "only customs clears a container, and may hold it again" with scenarios {
     expect list.json_at("wagons.0.containers.0.is_cleared") == "true"
     expect list.json_at("wagons.1.containers.0.is_cleared") == "false"
     expect decide(officer, booking, 1, "hold").json_at("containers.0.is_cleared") == "false"
+  })
+}
+
+test "at the cutoff, a late container's partner is paired with one that stood by" with scenarios {
+  with_server(() => {
+    (planner, officer, ann) = appoint_all()
+    train = schedule(planner, 10, wagon_count: 1)
+    late = book(ann, train, [short(1, 22)])
+    partner = book_cleared(ann, officer, train, [short(2, 20)])
+    _ = book_cleared(ann, officer, train, [short(3, 18)])
+    spare = book_cleared(ann, officer, train, [long(4)])
+    wait(599m)
+    expect loads(planner, train) == [[1, 2]]
+
+    wait(2m)
+    expect loads(planner, train) == [[2, 3]]
+    expect latest(ann, partner).text_at("status") == "on_final_list"
+    expect latest(ann, late).text_at("last_miss.reason") == "not_cleared"
+    expect latest(ann, spare).text_at("last_miss.reason") == "no_room"
+    expect planner.get("/trains/{train}/wagons").int_at("left_behind.size") == 2
+    expect ann.get("/trains?stage=final").int_at("items.size") == 1
+    expect ann.get("/trains").int_at("items.size") == 0
+  })
+}
+
+test "a hold after the list is final revises it, and moves no other container" with scenarios {
+  with_server(() => {
+    (planner, officer, ann) = appoint_all()
+    train = schedule(planner, 10, wagon_count: 3)
+    held = book_cleared(ann, officer, train, [long(1), short(2, 4)])
+    partner = book_cleared(ann, officer, train, [short(3, 9)])
+    _ = book_cleared(ann, officer, train, [long(4)])
+    expect ann.post("/trains/{train}/close", "").status() == 403
+    expect planner.post("/trains/{train}/close", "").int_at("revision") == 1
+    expect planner.post("/trains/{train}/close", "").text_at("error") == "train_closed"
+    expect book(ann, train, [short(5, 4)]).text_at("error") == "train_closed"
+    expect loads(planner, train) == [[1], [2, 3], [4]]
+
+    expect decide(officer, held, 1, "hold").text_at("status") == "unscheduled"
+    expect loads(planner, train) == [[], [], [4]]
+    expect planner.get("/trains/{train}/wagons").int_at("revision") == 2
+    expect latest(ann, partner).text_at("last_miss.reason") == "no_partner"
   })
 }

@@ -32,6 +32,10 @@ pub fn guard(before: State, after: State, edit tx: Tx) {
 
   for id in affected_trains(before, after) {
     tx.guard_rule("a train carries whole shipments that are booked on it", is_whole(after, id))
+    tx.guard_rule(
+      "a final list has every shipment that's booked, and all are cleared",
+      is_settled(after, id),
+    )
   }
 }
 
@@ -61,4 +65,12 @@ fn is_whole(state: State, train_id: Str) -> Bool {
     .filter(((id, _)) => riders.has(id))
     .flat_map(((id, shipment)) => shipment.containers(id))
   carried.sorted_by(it => it.number) == expected.sorted_by(it => it.number)
+}
+
+fn is_settled(state: State, train_id: Str) -> Bool {
+  train = state.trains.get(train_id) else return false
+  items = state.bookings(train_id).flat_map(((_, shipment)) => shipment.items)
+  train.stage is :open
+    or (items.all(it => it.is_cleared)
+      and items.size == train.wagons.sum(it => it.containers().size))
 }

@@ -74,3 +74,11 @@ test "only customs clears a container" {
   broken = broken_rule(role, state => state.edit_a(it => it.items[0].is_cleared = true))
   expect if role is :customs { broken == "" } else { broken.contains("only customs") }
 }
+
+test "a final list can't have an uncleared container, or leave a shipment standing by" {
+  expect broken_rule(state => state.edit_train("T", it => it.stage = :final)).contains("final list")
+  expect broken_rule(:customs, state => {
+    state.edit_a(it => for edit item in it.items { item.is_cleared = true })
+    state.edit_train("T", it => it = Train { ..it, stage: :final, wagons: supplied(it) })
+  }).contains("final list")
+}

@@ -1,4 +1,5 @@
 // A declarant's booking: one or more containers that have to travel together.
+import json { Json }
 import ./cargo { Container, ContainerNumber, GrossWeight, Length, Station }
 
 pub data Item {
@@ -9,9 +10,27 @@ pub data Item {
 }
 
 // A shipment that's booked on a train either has places on its wagons, or stands by for them.
-pub type Stage = booked(train: Text)
+pub type Stage = booked(train: Text) | unscheduled
 
-pub data Shipment { declarant: Text, destination: Station, items: List<Item>, stage: Stage }
+pub type MissReason = not_cleared | no_partner | no_room
+pub MissReason is Json
+pub data Miss { train: Text, reason: MissReason }
+
+pub data Shipment {
+  declarant: Text,
+  destination: Station,
+  items: List<Item>,
+  stage: Stage,
+  trains_missed: Int = 0,
+  last_miss: Miss? = none,
+}
+
+pub fn Shipment.train(self) -> Text? {
+  match @stage {
+    :booked(train) => train
+    :unscheduled => none
+  }
+}
 
 pub fn Shipment.positions(self) -> Size { @items.sum(it => it.length.positions) }
 
@@ -25,4 +44,10 @@ pub fn Shipment.containers(self, id: Str) -> List<Container> {
   @items.map(Item { number, length, weight_kg, .. } => {
     Container { number, shipment: id, destination: @destination, length, weight_kg }
   })
+}
+
+pub fn Shipment.miss_train(edit self, take miss: Miss) {
+  @stage = :unscheduled
+  @trains_missed += 1
+  @last_miss = miss
 }

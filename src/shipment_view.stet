@@ -2,11 +2,11 @@
 import json { Json }
 import ./cargo { Length }
 import ./loading { Obstacle }
-import ./shipment { Shipment }
+import ./shipment { Miss, Shipment }
 import ./state { State }
 import ./wagon { Position, Wagon }
 
-pub type Status = placed | standby
+pub type Status = placed | standby | on_final_list | unscheduled
 
 pub data ShipmentView {
   id: Text,
@@ -15,6 +15,8 @@ pub data ShipmentView {
   status: Status,
   train: Text?,
   standby_reason: Obstacle?,
+  trains_missed: Int,
+  last_miss: Miss?,
   containers: List<ContainerView>,
 }
 
@@ -31,21 +33,28 @@ pub data ContainerView {
 pub data Place { wagon: Text, position: Position }
 
 pub fn shipment_view(state: State, id: Str, shipment: Shipment) -> ShipmentView {
-  :booked(train_id) = shipment.stage
-  wagons = state.train(train_id).wagons
+  train = shipment.train().map(it => state.train(it))
+  wagons: [Wagon] = if train is some(found) { found.wagons } else { [] }
   places = places_of(id, wagons)
-  status: Status = if places.is_empty() { :standby } else { :placed }
+  status: Status = match shipment.stage {
+    :booked(_) if train?.stage is some(:final) => :on_final_list
+    :booked(_) => if places.is_empty() { :standby } else { :placed }
+    :unscheduled => :unscheduled
+  }
+
   ShipmentView {
     id,
     declarant: shipment.declarant,
     destination: shipment.destination,
     status,
-    train: train_id,
+    train: shipment.train(),
     standby_reason: if status is :standby {
       loading.obstacle(wagons, shipment.containers(id))
     } else {
       none
     },
+    trains_missed: shipment.trains_missed,
+    last_miss: shipment.last_miss,
     containers: shipment.items.map(item => ContainerView {
       number: item.number,
       length: item.length,

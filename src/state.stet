@@ -5,10 +5,16 @@ import ./rules
 import ./shipment { Shipment }
 import ./train { Train }
 
-pub data TrainIndexes { timetable: store.Index<Moment> }
+pub data TrainIndexes {
+  timetable: store.Index<(Text, Moment)>,  // by the name of the stage
+  cutoff: store.Due,
+}
 
 pub TrainIndexes is store.Indexes<Text, Train> {
-  fn add_keys(edit self, _id: Text, train: Train) { @timetable.add(train.departs_at) }
+  fn add_keys(edit self, _id: Text, train: Train) {
+    @timetable.add((train.stage.name, train.departs_at))
+    if train.stage is :open { @cutoff.add(train.cutoff_at) }
+  }
 }
 
 pub data ShipmentIndexes {
@@ -21,9 +27,11 @@ pub data ShipmentIndexes {
 pub ShipmentIndexes is store.Indexes<Text, Shipment> {
   fn add_keys(edit self, _id: Text, shipment: Shipment) {
     @declarant.add(shipment.declarant)
-    :booked(train) = shipment.stage
-    @train.add(train)
-    @train_positions.add_amount(train, shipment.positions())
+    if shipment.stage is :booked(train) {
+      @train.add(train)
+      @train_positions.add_amount(train, shipment.positions())
+    }
+
     for item in shipment.items { @container.add_unique(item.number) }
   }
 }

@@ -1,8 +1,8 @@
 // A scheduled departure.
-import ./cargo { Station }
-import ./loading
+import ./cargo { Container, Station }
+import ./loading { Freedom }
 import ./packing
-import ./shipment { Shipment }
+import ./shipment { MissReason, Shipment }
 import ./wagon { Wagon }
 
 // The longest trains on the region's lines have about 70 wagons.
@@ -13,12 +13,20 @@ pub const max_booked_positions = 4 * max_wagons
 
 pub type TrainName = Text where 1 <= it.char_count() <= 80
 
+// While a train is open, its wagon list is provisional, and may have uncleared containers.
+pub type TrainStage = open | final
+
+pub data LeftBehind { shipment: Text, reason: MissReason }
+
 pub data Train {
   name: TrainName,
   cutoff_at: Moment,  // Bookings and clearances are due by then.
   departs_at: Moment,
   stops: List<Station>,
   wagons: List<Wagon>,
+  stage: TrainStage = :open,
+  revision: Int = 0,  // How many final lists it has had.
+  left_behind: List<LeftBehind> = [],
 }
 
 pub table Refusal | message: Literal {
@@ -29,7 +37,8 @@ pub table Refusal | message: Literal {
 
 pub fn Train.positions(self) -> Int { 2 * @wagons.size }
 
-pub fn Train.is_open(self, now: Moment) -> Bool { now < @cutoff_at }
+// The job that closes a train can run late, so this tests the time as well.
+pub fn Train.is_open(self, now: Moment) -> Bool { @stage is :open and now < @cutoff_at }
 
 pub fn Train.shipments_aboard(self) -> Set<Text> {
   loading.shipments_of(packing.containers_on(@wagons))
@@ -47,7 +56,20 @@ pub fn Train.refusal(self, shipment: Shipment, now: Moment) -> Refusal? {
 }
 
 // Plans the wagons for these shipments, which come with their ids, oldest first.
-pub fn Train.load(edit self, bookings: [(Text, Shipment)]) {
-  booked = bookings.flat_map(((id, shipment)) => shipment.containers(id))
-  @wagons = loading.plan(@wagons, booked, :rearrange)
+pub fn Train.load(edit self, bookings: [(Text, Shipment)], freedom: Freedom) {
+  var booked = List<Container>()
+  for (id, shipment) in bookings {
+    if @stage is :open or shipment.is_cleared() { booked.append(shipment.containers(id)) }
+  }
+
+  @wagons = loading.plan(@wagons, booked, freedom)
+}
+
+// Why a shipment isn't on the final list.
+pub fn Train.miss_reason(self, id: Str, shipment: Shipment) -> MissReason {
+  if not shipment.is_cleared() { return :not_cleared }
+  match loading.obstacle(@wagons, shipment.containers(id)) {
+    :no_partner => :no_partner
+    :no_room => :no_room
+  }
 }

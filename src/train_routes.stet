@@ -2,12 +2,15 @@
 import error
 import json { Json }
 import server/http { Created, Reply, Request, Response, SignedIn }
+import server/jobs
+import server/saved_state { Tx }
 import server/verbs { Verbs }
 import ./access
 import ./cargo { Kilograms, Station }
+import ./dispatch
 import ./paging { Listing, Wanted }
-import ./state { database }
-import ./train { max_wagons, Train, TrainName }
+import ./state { database, State }
+import ./train { max_wagons, Train, TrainName, TrainStage }
 import ./wagon { Limits, Wagon, WagonNumber }
 import ./wagon_list { wagon_list, WagonList }
 
@@ -16,6 +19,10 @@ pub fn add_routes(edit router: http.Router<Text>) {
   router.read("GET /trains", list)
   router.read("GET /trains/:id", show)
   router.read("GET /trains/:id/wagons", show_wagons)
+  router.write("POST /trains/:id/close", close)
+  router.background(() => {
+    jobs.when_due(database, state => state.trains.times(it => it.cutoff), close_at_cutoff)
+  })
 }
 
 data NewWagon { number: WagonNumber, max_load_kg: Kilograms, max_imbalance_kg: Kilograms }
@@ -36,12 +43,23 @@ data TrainView is Json {
   cutoff_at: Moment,
   departs_at: Moment,
   stops: List<Station>,
+  stage: TrainStage,
   wagon_count: Int,
+  booked_positions: Int,  // A wagon has two. This counts the shipments that stand by too.
 }
 
-fn train_view(id: Str, train: Train) -> TrainView {
-  Train { name, cutoff_at, departs_at, stops, .. } = train
-  TrainView { id, name, cutoff_at, departs_at, stops, wagon_count: train.wagons.size }
+fn train_view(state: State, id: Str, train: Train) -> TrainView {
+  Train { name, cutoff_at, departs_at, stops, stage, .. } = train
+  TrainView {
+    id,
+    name,
+    cutoff_at,
+    departs_at,
+    stops,
+    stage,
+    wagon_count: train.wagons.size,
+    booked_positions: state.booked_positions(id),
+  }
 }
 
 fn NewTrain.to_train(self, now: Moment) -> Train {
@@ -62,24 +80,43 @@ fn schedule(caller: SignedIn<Text>, request: Request, new: NewTrain) -> Response
   database.write(request, caller, (state, tx) => {
     (id, train) = (tx.new_id(), new.to_train(tx.now))
     state.trains.insert(id, train)
-    Created(train_view(id, train)).respond()
+    Created(train_view(state, id, train)).respond()
   })
 }
 
-fn list(caller: SignedIn<Text>, request: Request, wanted: Wanted) -> Listing<TrainView> {
+data Filter is http.Query { stage: TrainStage = :open }
+
+fn list(
+  caller: SignedIn<Text>,
+  request: Request,
+  filter: Filter,
+  wanted: Wanted,
+) -> Listing<TrainView> {
   access.permit(caller, :see_timetable)
   database.read(request, state => {
-    trains = state.trains.all_by(it => it.timetable)
-    paging.listing(trains.page(wanted.from, wanted.limit, (id, train) => train_view(id, train)))
+    trains = state.trains.all_by(it => it.timetable).under(filter.stage.name)
+    paging.listing(
+      trains.page(wanted.from, wanted.limit, (id, train) => train_view(state, id, train))
+    )
   })
 }
 
 fn show(caller: SignedIn<Text>, request: Request, id: Str) -> TrainView {
   access.permit(caller, :see_timetable)
-  database.read(request, state => train_view(id, error.found(state.trains.get(id))))
+  database.read(request, state => train_view(state, id, error.found(state.trains.get(id))))
 }
 
 fn show_wagons(caller: SignedIn<Text>, request: Request, id: Str) -> WagonList {
   access.permit(caller, :see_all_shipments)
   database.read(request, state => wagon_list(state, id, error.found(state.trains.get(id))))
 }
+
+fn close(caller: SignedIn<Text>, request: Request, id: Str) -> Response {
+  access.permit(caller, :run_trains)
+  database.write(request, caller, (state, _) => {
+    dispatch.close(edit state, id)
+    http.json_of(200, wagon_list(state, id, state.train(id)))
+  })
+}
+
+fn close_at_cutoff(edit state: State, edit _tx: Tx, id: Str) { dispatch.close(edit state, id) }

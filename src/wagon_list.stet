@@ -3,15 +3,18 @@ import json { Json }
 import ./cargo { Container, Length }
 import ./loading { Obstacle }
 import ./state { State }
-import ./train { Train }
+import ./train { LeftBehind, Train, TrainStage }
 import ./wagon { Position, Wagon }
 
 pub data WagonList {
   train: Text,
   name: Text,
   departs_at: Moment,
+  stage: TrainStage,
+  revision: Int,
   wagons: List<WagonLine>,
   standby: List<StandbyLine>,
+  left_behind: List<LeftBehind>,
 }
 
 pub WagonList is Json
@@ -44,6 +47,9 @@ pub fn wagon_list(state: State, id: Str, train: Train) -> WagonList {
     train: id,
     name: train.name,
     departs_at: train.departs_at,
+    stage: train.stage,
+    revision: train.revision,
+    left_behind: train.left_behind,
     wagons: train.wagons.map(wagon => wagon_line(wagon, cleared)),
     standby: bookings.filter_map(((shipment_id, shipment)) => {
       if aboard.has(shipment_id) { return none }
