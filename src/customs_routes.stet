@@ -21,8 +21,8 @@ fn decide(
   new: NewDecision,
 ) -> Response {
   access.permit(caller, :run_customs)
-  database.write(request, caller, (state, _) => {
-    customs.decide(edit state, id, number, new.decision)
+  database.write(request, caller, (state, tx) => {
+    customs.decide(edit state, id, number, new.decision, tx.now)
     http.json_of(200, shipment_view(state, id, state.shipment(id)))
   })
 }

@@ -3,7 +3,16 @@ import error
 import ./loading { Freedom }
 import ./shipment { Miss, Shipment }
 import ./state { State }
-import ./train { LeftBehind, max_booked_positions }
+import ./train { LeftBehind, max_booked_positions, max_open_trains, Train }
+
+pub fn schedule(edit state: State, id: Str, take train: Train, now: Moment) {
+  if state.open_trains().size >= max_open_trains {
+    fail error.conflict("There are already {max_open_trains} open trains.", code: "too_many_trains")
+  }
+
+  state.trains.insert(id, train)
+  roll_forward(edit state, state.unscheduled(), [id], now)
+}
 
 pub fn book(edit state: State, id: Str, take shipment: Shipment, train_id: Str, now: Moment) {
   train = error.found(state.trains.get(train_id))
@@ -30,21 +39,21 @@ fn replan(edit state: State, train_id: Str) {
 }
 
 // Makes the final list. It happens at the cutoff, unless the planner asks for it sooner.
-pub fn close(edit state: State, train_id: Str) {
+pub fn close(edit state: State, train_id: Str, now: Moment) {
   if error.found(state.trains.get(train_id)).stage is not :open {
     fail error.conflict("The train is already closed.", code: "train_closed")
   }
 
-  issue_final_list(edit state, train_id, :rearrange)
+  issue_final_list(edit state, train_id, :rearrange, now)
 }
 
 // Call this after a change to one of the train's shipments that may take it off a final list.
-pub fn revise(edit state: State, train_id: Str) {
+pub fn revise(edit state: State, train_id: Str, now: Moment) {
   // Loading may have begun, so the containers that aren't affected stay where they are.
-  issue_final_list(edit state, train_id, :keep_pairs)
+  issue_final_list(edit state, train_id, :keep_pairs, now)
 }
 
-fn issue_final_list(edit state: State, train_id: Str, freedom: Freedom) {
+fn issue_final_list(edit state: State, train_id: Str, freedom: Freedom, now: Moment) {
   var train = state.train(train_id)
   bookings = state.bookings(train_id)
   train.stage = :final
@@ -52,8 +61,8 @@ fn issue_final_list(edit state: State, train_id: Str, freedom: Freedom) {
   train.load(bookings, freedom)
 
   aboard = train.shipments_aboard()
-  for (id, booked) in bookings {
-    if aboard.has(id) { continue }
+  missed = bookings.filter(((id, _)) => not aboard.has(id))
+  for (id, booked) in missed {
     reason = train.miss_reason(id, booked)
     train.left_behind.push(LeftBehind { shipment: id, reason })
     var shipment = copy booked
@@ -62,4 +71,42 @@ fn issue_final_list(edit state: State, train_id: Str, freedom: Freedom) {
   }
 
   state.trains.put(train_id, train)
+  roll_forward(edit state, missed.map(((id, _)) => id), state.open_trains(), now)
+}
+
+// Books each of these unscheduled shipments on one of these trains, if any can take it. It passes
+// over a train that's fully booked, since it could go on missing one after another. If they all
+// are, it stands by for the first.
+fn roll_forward(edit state: State, shipment_ids: [Text], train_ids: [Text], now: Moment) {
+  trains = state.trains.get_all(train_ids)
+  var chosen = Set<Text>()
+  for id in shipment_ids {
+    var shipment = state.shipment(id)
+    train_id = first_with_room(state, trains, shipment, now, train => train.positions())
+      else first_with_room(state, trains, shipment, now, _ => max_booked_positions)
+      else continue
+    shipment.stage = :booked(train_id)
+    state.shipments.put(id, shipment)
+    chosen.add(train_id)
+  }
+
+  for train_id in chosen { replan(edit state, train_id) }
+}
+
+fn first_with_room(
+  state: State,
+  trains: [(Text, Train)],
+  shipment: Shipment,
+  now: Moment,
+  room: fn(Train) -> Int,
+) -> Text? {
+  positions = shipment.positions()
+  for (id, train) in trains {
+    if state.booked_positions(id) + positions <= room(train)
+        and train.refusal(shipment, now) is none {
+      return id
+    }
+  }
+
+  none
 }

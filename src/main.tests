@@ -285,3 +285,59 @@ test "a hold after the list is final revises it, and moves no other container" w
     expect latest(ann, partner).text_at("last_miss.reason") == "no_partner"
   })
 }
+
+test "a late container and its partner both move to the next train that goes their way"
+    with scenarios {
+  with_server(() => {
+    (planner, officer, ann) = appoint_all()
+    (next, first) = (schedule(planner, 30), schedule(planner, 10))
+    _ = (schedule(planner, 20, stops: ["UZTAS"]), schedule(planner, 40))
+    late = book(ann, first, [short(1, 22), long(2)])
+    _ = decide(officer, late, 2, "clear")
+    partner = book_cleared(ann, officer, first, [short(3, 20)])
+
+    wait(11h)
+    expect loads(planner, first) == [[], []] and loads(planner, next) == [[2], [1, 3]]
+    expect latest(ann, partner).text_at("train") == next
+    expect latest(ann, partner).json_at("last_miss")
+      == "\{\"train\":\"{first}\",\"reason\":\"no_partner\"}"
+
+    _ = decide(officer, late, 1, "clear")
+    wait(20h)
+    expect latest(ann, late).text_at("status") == "on_final_list"
+    expect latest(ann, late).int_at("trains_missed") == 1
+  })
+}
+
+test "a late shipment passes over full and earlier trains, and never takes a place from another"
+    with scenarios {
+  with_server(() => {
+    (planner, _, ann) = appoint_all()
+    trains = [5, 10, 20, 30].map(hours => schedule(planner, hours, wagon_count: 1))
+    late = [1, 2].map(serial => book(ann, trains[1], [long(serial)]))
+    _ = book(ann, trains[2], [long(3)])
+    expect planner.post("/trains/{trains[1]}/close", "").status() == 200
+
+    expect trains.map(train => loads(planner, train)[0]) == [[], [], [3], [1]]
+    expect latest(ann, late[1]).text_at("train") == trains[2]
+    expect latest(ann, late[1]).text_at("status") == "standby"
+  })
+}
+
+test "a shipment with no train to go to gets the next that's scheduled, even after downtime"
+    with scenarios {
+  with_server(() => {
+    (planner, _, ann) = appoint_all()
+    late = book(ann, schedule(planner, 10), [long(1)])
+    _ = schedule(planner, 20)
+    kill()
+    wait(21h)
+    start([])
+    wait(1m)
+    expect latest(ann, late).text_at("status") == "unscheduled"
+    expect latest(ann, late).int_at("trains_missed") == 1
+
+    _ = schedule(planner, 5, stops: ["UZTAS"])
+    expect loads(planner, schedule(planner, 10)) == [[1], []]
+  })
+}

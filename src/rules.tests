@@ -6,7 +6,13 @@ import ./shipment { Item, Shipment }
 
 fn booking(serials: [Int]) -> Shipment {
   items = serials.map(it => Item { number: number(it), length: :long, weight_kg: 20_000 })
-  Shipment { declarant: "ann", destination: "KZALA", items, stage: :booked("T") }
+  Shipment {
+    declarant: "ann",
+    destination: "KZALA",
+    items,
+    not_before: Moment.epoch(),
+    stage: :booked("T"),
+  }
 }
 
 // Train T has three wagons, and the first two carry Ann's shipment A.

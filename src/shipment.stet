@@ -9,7 +9,8 @@ pub data Item {
   is_cleared: Bool = false,
 }
 
-// A shipment that's booked on a train either has places on its wagons, or stands by for them.
+// A shipment that's booked on a train either has places on its wagons, or stands by for them. One
+// that has missed a train is unscheduled until there's another that can take it.
 pub type Stage = booked(train: Text) | unscheduled
 
 pub type MissReason = not_cleared | no_partner | no_room
@@ -20,6 +21,8 @@ pub data Shipment {
   declarant: Text,
   destination: Station,
   items: List<Item>,
+  // The departure that was first booked. The cargo may not be ready any sooner.
+  not_before: Moment,
   stage: Stage,
   trains_missed: Int = 0,
   last_miss: Miss? = none,

@@ -42,6 +42,7 @@ fn book(caller: SignedIn<Text>, request: Request, id: Str, new: NewShipment) -> 
       declarant: tx.user_id,
       destination: new.destination,
       items,
+      not_before: error.found(state.trains.get(id)).departs_at,
       stage: :booked(id),
     }
 

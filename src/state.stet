@@ -3,7 +3,7 @@ import server/saved_state { Tx }
 import server/store
 import ./rules
 import ./shipment { Shipment }
-import ./train { Train }
+import ./train { Train, TrainStage }
 
 pub data TrainIndexes {
   timetable: store.Index<(Text, Moment)>,  // by the name of the stage
@@ -21,12 +21,14 @@ pub data ShipmentIndexes {
   declarant: store.Index<Text>,
   train: store.Index<Text>,
   train_positions: store.Index<Text>,
+  is_unscheduled: store.Index<Bool>,
   container: store.Index<Text>,
 }
 
 pub ShipmentIndexes is store.Indexes<Text, Shipment> {
   fn add_keys(edit self, _id: Text, shipment: Shipment) {
     @declarant.add(shipment.declarant)
+    @is_unscheduled.add(shipment.stage is :unscheduled)
     if shipment.stage is :booked(train) {
       @train.add(train)
       @train_positions.add_amount(train, shipment.positions())
@@ -56,6 +58,16 @@ pub fn State.shipment(self, id: Str) -> Shipment {
 // The shipments that are booked on a train, with their ids, oldest first.
 pub fn State.bookings(self, train_id: Str) -> List<(Text, Shipment)> {
   @shipments.all_with_key(it => it.train, train_id).to_list()
+}
+
+// Oldest first.
+pub fn State.unscheduled(self) -> List<Text> {
+  @shipments.all_with_key(it => it.is_unscheduled, true).keys()
+}
+
+// In order of departure.
+pub fn State.open_trains(self) -> List<Text> {
+  @trains.all_by(it => it.timetable).under(TrainStage.open.name).keys()
 }
 
 pub fn State.booked_positions(self, train_id: Str) -> Size {

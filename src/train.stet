@@ -11,6 +11,9 @@ pub const max_wagons = 80
 // Counting those that stand by, it's twice what the longest train holds. It bounds a plan's work.
 pub const max_booked_positions = 4 * max_wagons
 
+// It bounds the search for a shipment's next train.
+pub const max_open_trains = 500
+
 pub type TrainName = Text where 1 <= it.char_count() <= 80
 
 // While a train is open, its wagon list is provisional, and may have uncleared containers.
@@ -31,6 +34,7 @@ pub data Train {
 
 pub table Refusal | message: Literal {
   train_closed    | "The train is closed to bookings."
+  too_early       | "The train leaves before the shipment is ready."
   not_a_stop      | "The train doesn't call at that destination."
   does_not_fit    | "The shipment is too large or too heavy for this train, even when it's empty."
 }
@@ -47,6 +51,7 @@ pub fn Train.shipments_aboard(self) -> Set<Text> {
 // Why the shipment can't be booked on this train, whatever else is.
 pub fn Train.refusal(self, shipment: Shipment, now: Moment) -> Refusal? {
   if not @is_open(now) { return :train_closed }
+  if @departs_at < shipment.not_before { return :too_early }
   if not @stops.has(shipment.destination) { return :not_a_stop }
   fits = shipment.positions() <= @positions()
     and shipment.items.all(

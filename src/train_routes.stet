@@ -79,7 +79,7 @@ fn schedule(caller: SignedIn<Text>, request: Request, new: NewTrain) -> Response
   access.permit(caller, :run_trains)
   database.write(request, caller, (state, tx) => {
     (id, train) = (tx.new_id(), new.to_train(tx.now))
-    state.trains.insert(id, train)
+    dispatch.schedule(edit state, id, train, tx.now)
     Created(train_view(state, id, train)).respond()
   })
 }
@@ -113,10 +113,12 @@ fn show_wagons(caller: SignedIn<Text>, request: Request, id: Str) -> WagonList {
 
 fn close(caller: SignedIn<Text>, request: Request, id: Str) -> Response {
   access.permit(caller, :run_trains)
-  database.write(request, caller, (state, _) => {
-    dispatch.close(edit state, id)
+  database.write(request, caller, (state, tx) => {
+    dispatch.close(edit state, id, tx.now)
     http.json_of(200, wagon_list(state, id, state.train(id)))
   })
 }
 
-fn close_at_cutoff(edit state: State, edit _tx: Tx, id: Str) { dispatch.close(edit state, id) }
+fn close_at_cutoff(edit state: State, edit tx: Tx, id: Str) {
+  dispatch.close(edit state, id, tx.now)
+}
