@@ -2,20 +2,45 @@
 import error
 import json { Json }
 import ./dispatch
+import ./inspections
 import ./state { State }
 
-pub type Decision = clear | hold
+pub type Decision = clear | hold | order_inspection | record_inspection
 pub Decision is Json
 
 pub fn decide(edit state: State, shipment_id: Str, number: Str, decision: Decision, now: Moment) {
   var shipment = error.found(state.shipments.get(shipment_id))
   edit item = shipment.items[error.found(shipment.items.find_where(it => it.number == number))]
   match decision {
-    :clear => item.is_cleared = true
+    :clear => {
+      if item.inspection.is_outstanding() {
+        fail error.conflict(
+          "The container has yet to be inspected.",
+          code: "inspection_outstanding",
+        )
+      }
+
+      item.is_cleared = true
+    }
     :hold => item.is_cleared = false
+    :order_inspection => {
+      item.is_cleared = false
+      if item.inspection is not :reserved(_)
+          or inspections.has_lapsed(state, item.inspection, now) {
+        item.inspection = :awaiting_slot
+      }
+    }
+    :record_inspection => {
+      if item.inspection is :not_required {
+        fail error.conflict("No inspection was required.", code: "no_inspection")
+      }
+
+      item.inspection = :done
+    }
   }
 
   state.shipments.put(shipment_id, shipment)
+  inspections.reserve_for_waiting(edit state, now)
   if shipment.stage is :booked(train)
       and state.train(train).stage is :final
       and not shipment.is_cleared() {

@@ -1,5 +1,6 @@
 // What happens to shipments and trains together. Each function is all or part of one change.
 import error
+import ./inspections
 import ./loading { Freedom }
 import ./shipment { Miss, Shipment }
 import ./state { State }
@@ -29,6 +30,11 @@ pub fn book(edit state: State, id: Str, take shipment: Shipment, train_id: Str, 
   }
 
   state.shipments.insert(id, shipment)
+  inspections.reserve_for_waiting(edit state, now)
+  if not inspections.can_finish_by(state, state.shipment(id), train.cutoff_at) {
+    fail error.conflict("No inspection slot is free before the cutoff.", code: "no_inspection_slot")
+  }
+
   replan(edit state, train_id)
 }
 
@@ -86,10 +92,15 @@ fn roll_forward(edit state: State, shipment_ids: [Text], train_ids: [Text], now:
       else first_with_room(state, trains, shipment, now, _ => max_booked_positions)
       else continue
     shipment.stage = :booked(train_id)
+    for edit item in shipment.items {
+      if inspections.has_lapsed(state, item.inspection, now) { item.inspection = :awaiting_slot }
+    }
+
     state.shipments.put(id, shipment)
     chosen.add(train_id)
   }
 
+  inspections.reserve_for_waiting(edit state, now)
   for train_id in chosen { replan(edit state, train_id) }
 }
 

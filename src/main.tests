@@ -54,6 +54,15 @@ fn short(serial: Int, tonnes: Int) -> Text { container(serial, "short", tonnes) 
 
 fn long(serial: Int, tonnes: Int = 25) -> Text { container(serial, "long", tonnes) }
 
+fn inspected(serial: Int) -> Text { long(serial).replace("}", `,"needs_inspection":true}`) }
+
+// A slot of one hour, which starts `hours` from now.
+fn add_slot(officer: TestClient, hours: Int, capacity: Int) -> Reply {
+  starts = Clock.now() + 1h * hours
+  body = json.object().put("starts_at", "{starts}").put("ends_at", "{starts + 1h}")
+  officer.post("/slots", body.put("capacity", capacity).finish())
+}
+
 fn book(declarant: TestClient, train: Str, containers: [Text], to: Str = "KZALA") -> Reply {
   declarant.post(
     "/trains/{train}/shipments",
@@ -339,5 +348,52 @@ test "a shipment with no train to go to gets the next that's scheduled, even aft
 
     _ = schedule(planner, 5, stops: ["UZTAS"])
     expect loads(planner, schedule(planner, 10)) == [[1], []]
+  })
+}
+
+test "a booking gets the soonest inspection slots, or is refused if they'd be too late"
+    with scenarios {
+  with_server(() => {
+    (planner, officer, ann) = appoint_all()
+    (train, later) = (schedule(planner, 10, wagon_count: 5), schedule(planner, 20))
+    expect add_slot(planner, 2, 1).status() == 403 and add_slot(officer, -1, 1).status() == 400
+    slots = [add_slot(officer, 10, 1), add_slot(officer, 5, 1), add_slot(officer, 2, 2)].map(
+      it => it.text_at("id")
+    )
+
+    too_many = book(ann, train, [1, 2, 3, 4].map(it => inspected(it)))
+    expect too_many.text_at("error") == "no_inspection_slot"
+    booking = book(ann, train, [inspected(1), inspected(2), inspected(3), long(4)])
+    expect [0, 1, 2].map(at => booking.text_at("containers.{at}.slot.id"))
+      == [slots[2], slots[2], slots[1]]
+    expect booking.text_at("containers.3.inspection") == "not_required"
+    expect ann.get("/slots").int_at("items.0.reserved") == 2
+    expect book(ann, later, [inspected(5)]).text_at("containers.0.slot.id") == slots[0]
+
+    expect decide(officer, booking, 1, "clear").text_at("error") == "inspection_outstanding"
+    expect decide(officer, booking, 4, "record_inspection").text_at("error") == "no_inspection"
+    expect decide(officer, booking, 1, "record_inspection").text_at("containers.0.inspection")
+      == "done"
+    expect decide(officer, booking, 1, "clear").status() == 200
+  })
+}
+
+test "an ordered inspection withdraws a clearance, and a missed one is rebooked" with scenarios {
+  with_server(() => {
+    (planner, officer, ann) = appoint_all()
+    (train, _) = (schedule(planner, 10), schedule(planner, 20))
+    booking = book_cleared(ann, officer, train, [long(1)])
+    ordered = decide(officer, booking, 1, "order_inspection")
+    expect ordered.text_at("containers.0.inspection") == "awaiting_slot"
+    expect ordered.json_at("containers.0.is_cleared") == "false"
+
+    slots = [2, 4, 15].map(hours => add_slot(officer, hours, 1).text_at("id"))
+    expect decide(officer, booking, 1, "order_inspection").text_at("containers.0.slot.id")
+      == slots[0]
+    wait(210m)
+    expect decide(officer, booking, 1, "order_inspection").text_at("containers.0.slot.id")
+      == slots[1]
+    wait(7h)
+    expect latest(ann, booking).text_at("containers.0.slot.id") == slots[2]
   })
 }

@@ -7,7 +7,7 @@ import ./train { Train }
 import ./wagon { Wagon }
 
 pub fn guard(before: State, after: State, edit tx: Tx) {
-  State { shipments, trains } = after  // A new table won't compile until it's listed here.
+  State { shipments, slots, trains } = after  // A new table won't compile until it's listed here.
 
   same_limits = trains.all_changes(before.trains, (_, was, now) => {
     was is not some(earlier) or (now is some(later) and supplied(later) == supplied(earlier))
@@ -29,6 +29,17 @@ pub fn guard(before: State, after: State, edit tx: Tx) {
     })
 
   tx.guard_rule("only customs gives or withdraws a clearance", cleared_by_customs)
+
+  tx.guard_rule("a slot never changes", slots.all_old_rows(before.slots, _ => false))
+  within_capacity = shipments.all_changes(before.shipments, (_, _, now) => {
+    shipment = now else return true
+    shipment.items.all(item => {
+      :reserved(id) = item.inspection else return true
+      slots.get(id) is some(slot) and after.reserved_places(id) <= slot.capacity
+    })
+  })
+
+  tx.guard_rule("a slot isn't overbooked", within_capacity)
 
   for id in affected_trains(before, after) {
     tx.guard_rule("a train carries whole shipments that are booked on it", is_whole(after, id))

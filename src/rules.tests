@@ -1,6 +1,7 @@
 // These break each rule on purpose. The routes never do, so nothing else would notice a weak rule.
 import server/saved_state
 import ./dispatch
+import ./inspections { Slot }
 import ./samples { empty_wagon, number }
 import ./shipment { Item, Shipment }
 
@@ -87,4 +88,14 @@ test "a final list can't have an uncleared container, or leave a shipment standi
     state.edit_a(it => for edit item in it.items { item.is_cleared = true })
     state.edit_train("T", it => it = Train { ..it, stage: :final, wagons: supplied(it) })
   }).contains("final list")
+}
+
+test "a slot can't be overbooked" {
+  capacity = each(1, 2)
+  broken = broken_rule(state => {
+    state.slots.put("S", Slot { starts_at: Moment.epoch(), ends_at: Moment.epoch(), capacity })
+    state.edit_a(it => for edit item in it.items { item.inspection = :reserved("S") })
+  })
+
+  expect broken == if capacity == 2 { "" } else { "a slot isn't overbooked" }
 }

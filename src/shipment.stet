@@ -2,12 +2,17 @@
 import json { Json }
 import ./cargo { Container, ContainerNumber, GrossWeight, Length, Station }
 
+pub type Inspection = not_required | awaiting_slot | reserved(slot: Text) | done
+
+pub fn Inspection.is_outstanding(self) -> Bool { self is :awaiting_slot | :reserved(_) }
+
 pub data Item {
   number: ContainerNumber,
   length: Length,
   weight_kg: GrossWeight,
+  inspection: Inspection = :not_required,
   is_cleared: Bool = false,
-}
+} where not (is_cleared and inspection.is_outstanding())
 
 // A shipment that's booked on a train either has places on its wagons, or stands by for them. One
 // that has missed a train is unscheduled until there's another that can take it.

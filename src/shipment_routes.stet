@@ -18,7 +18,13 @@ pub fn add_routes(edit router: http.Router<Text>) {
   router.read("GET /shipments/:id", show)
 }
 
-data NewContainer { number: ContainerNumber, length: Length, weight_kg: GrossWeight }
+data NewContainer {
+  number: ContainerNumber,
+  length: Length,
+  weight_kg: GrossWeight,
+  needs_inspection: Bool = false,
+}
+
 type NewContainers = List<NewContainer> where 1 <= it.size <= 2 * max_wagons
 data NewShipment is Json { destination: Station, containers: NewContainers }
 
@@ -36,6 +42,7 @@ fn book(caller: SignedIn<Text>, request: Request, id: Str, new: NewShipment) -> 
       number: it.number,
       length: it.length,
       weight_kg: it.weight_kg,
+      inspection: if it.needs_inspection { :awaiting_slot } else { :not_required },
     })
 
     shipment = Shipment {

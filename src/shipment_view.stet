@@ -2,7 +2,7 @@
 import json { Json }
 import ./cargo { Length }
 import ./loading { Obstacle }
-import ./shipment { Miss, Shipment }
+import ./shipment { Inspection, Miss, Shipment }
 import ./state { State }
 import ./wagon { Position, Wagon }
 
@@ -26,10 +26,13 @@ pub data ContainerView {
   number: Text,
   length: Length,
   weight_kg: Int,
+  inspection: Text,
+  slot: Reservation?,
   is_cleared: Bool,
   place: Place?,
 }
 
+pub data Reservation { id: Text, starts_at: Moment, ends_at: Moment }
 pub data Place { wagon: Text, position: Position }
 
 pub fn shipment_view(state: State, id: Str, shipment: Shipment) -> ShipmentView {
@@ -59,6 +62,8 @@ pub fn shipment_view(state: State, id: Str, shipment: Shipment) -> ShipmentView 
       number: item.number,
       length: item.length,
       weight_kg: item.weight_kg,
+      inspection: inspection_name(item.inspection),
+      slot: reservation(state, item.inspection),
       is_cleared: item.is_cleared,
       place: places.get(item.number),
     }),
@@ -77,4 +82,17 @@ fn places_of(id: Str, wagons: [Wagon]) -> Map<Text, Place> {
   }
 
   places
+}
+
+table inspection_name(inspection: Inspection) -> Str {
+  :not_required  => "not_required"
+  :awaiting_slot => "awaiting_slot"
+  :reserved(_)   => "reserved"
+  :done          => "done"
+}
+
+fn reservation(state: State, inspection: Inspection) -> Reservation? {
+  :reserved(id) = inspection else return none
+  slot = state.slot(id)
+  Reservation { id, starts_at: slot.starts_at, ends_at: slot.ends_at }
 }

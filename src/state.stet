@@ -1,6 +1,7 @@
 // The stored data. Every change to it has to pass the rules in rules.stet.
 import server/saved_state { Tx }
 import server/store
+import ./inspections { Slot }
 import ./rules
 import ./shipment { Shipment }
 import ./train { Train, TrainStage }
@@ -23,6 +24,8 @@ pub data ShipmentIndexes {
   train_positions: store.Index<Text>,
   is_unscheduled: store.Index<Bool>,
   container: store.Index<Text>,
+  awaits_slot: store.Index<Bool>,
+  slot_places: store.Index<Text>,
 }
 
 pub ShipmentIndexes is store.Indexes<Text, Shipment> {
@@ -34,13 +37,27 @@ pub ShipmentIndexes is store.Indexes<Text, Shipment> {
       @train_positions.add_amount(train, shipment.positions())
     }
 
-    for item in shipment.items { @container.add_unique(item.number) }
+    @awaits_slot.add(shipment.items.any(it => it.inspection is :awaiting_slot))
+    var places = Map<Text, Int>()
+    for item in shipment.items {
+      @container.add_unique(item.number)
+      if item.inspection is :reserved(slot) { places.increment(slot) }
+    }
+
+    for slot, count in places { @slot_places.add_amount(slot, count) }
   }
+}
+
+pub data SlotIndexes { ends_at: store.Index<Moment> }
+
+pub SlotIndexes is store.Indexes<Text, Slot> {
+  fn add_keys(edit self, _id: Text, slot: Slot) { @ends_at.add(slot.ends_at) }
 }
 
 // The keys come from `tx.new_id()`, so each table is in the order that its rows were added.
 pub type State {
   pub shipments: store.Table<Text, Shipment, store.InMemory, ShipmentIndexes> = store.Table(),
+  pub slots: store.Table<Text, Slot, store.InMemory, SlotIndexes> = store.Table(),
   pub trains: store.Table<Text, Train, store.InMemory, TrainIndexes> = store.Table(),
 }
 
@@ -48,8 +65,10 @@ pub State is store.Tables
 
 pub const database = saved_state.Database<State>.new()
 
-// These two are for ids that come from stored rows, which are never removed.
+// These three are for ids that come from stored rows, which are never removed.
 pub fn State.train(self, id: Str) -> Train { @trains.get(id) else panic("the train is stored") }
+
+pub fn State.slot(self, id: Str) -> Slot { @slots.get(id) else panic("the slot is stored") }
 
 pub fn State.shipment(self, id: Str) -> Shipment {
   @shipments.get(id) else panic("the shipment is stored")
@@ -72,6 +91,10 @@ pub fn State.open_trains(self) -> List<Text> {
 
 pub fn State.booked_positions(self, train_id: Str) -> Size {
   @shipments.sum_by(it => it.train_positions, train_id)
+}
+
+pub fn State.reserved_places(self, slot_id: Str) -> Size {
+  @shipments.sum_by(it => it.slot_places, slot_id)
 }
 
 pub State is saved_state.Stored {

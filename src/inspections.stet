@@ -1,0 +1,76 @@
+// Inspection slots, and which containers get them.
+import error
+import ./shipment { Inspection, Shipment }
+import ./state { State }
+
+pub type Capacity = Int where 1 <= it <= 1_000
+pub data Slot { starts_at: Moment, ends_at: Moment, capacity: Capacity }
+
+// It bounds the search for a free place.
+const max_upcoming_slots = 10_000
+
+pub fn add_slot(edit state: State, id: Str, slot: Slot, now: Moment) {
+  error.check(now < slot.starts_at, "The slot has already started.", code: "slot_started")
+  error.check(
+    slot.starts_at < slot.ends_at,
+    "The slot has to end after it starts.",
+    code: "slot_empty",
+  )
+  if state.slots.all_by(it => it.ends_at).after(now).count() >= max_upcoming_slots {
+    fail error.conflict(
+      "There are already {max_upcoming_slots} slots to come.",
+      code: "too_many_slots",
+    )
+  }
+
+  state.slots.insert(id, slot)
+  reserve_for_waiting(edit state, now)
+}
+
+// Gives the containers that await a slot the soonest places that are free, oldest shipment first.
+// Call it whenever a container starts to wait or a place comes free, so that nobody jumps the
+// queue.
+pub fn reserve_for_waiting(edit state: State, now: Moment) {
+  waiting = state.shipments.all_with_key(it => it.awaits_slot, true).keys()
+  if waiting.is_empty() { return }
+
+  var vacancies = vacancies_after(state, now)
+  for id in waiting {
+    if vacancies.is_empty() { return }
+    var shipment = state.shipment(id)
+    for edit item in shipment.items {
+      if item.inspection is not :awaiting_slot { continue }
+      edit soonest = vacancies.last() else break
+      item.inspection = :reserved(soonest.slot)
+      soonest.places -= 1
+      if soonest.places == 0 { _ = vacancies.pop() }
+    }
+
+    state.shipments.put(id, shipment)
+  }
+}
+
+data Vacancy { slot: Text, places: Int }
+
+// The one that ends soonest is last.
+fn vacancies_after(state: State, now: Moment) -> List<Vacancy> {
+  upcoming = state.slots.all_by(it => it.ends_at).after(now).reversed().to_list()
+  upcoming.filter_map(((id, slot)) => {
+    places = slot.capacity - state.reserved_places(id)
+    if now < slot.starts_at and places > 0 { Vacancy { slot: id, places } } else { none }
+  })
+}
+
+// Whether every inspection that's outstanding has a slot that ends by then.
+pub fn can_finish_by(state: State, shipment: Shipment, deadline: Moment) -> Bool {
+  shipment.items.all(item => match item.inspection {
+    :not_required | :done => true
+    :awaiting_slot => false
+    :reserved(slot) => state.slot(slot).ends_at <= deadline
+  })
+}
+
+// Whether the container's slot has come and gone without an inspection.
+pub fn has_lapsed(state: State, inspection: Inspection, now: Moment) -> Bool {
+  inspection is :reserved(slot) and state.slot(slot).ends_at <= now
+}
