@@ -28,17 +28,19 @@ pub type Action =
   | run_trains
   | run_customs
   | book
+  | cancel_shipments
   | see_shipments
   | see_all_shipments
 
 table may(role: Role, action: Action) -> Bool {
-  :applicant           | _                                    => false
-  _                    | :see_timetable                       => true
-  :declarant           | :book or :see_shipments              => true
-  :customs or :planner | :see_shipments or :see_all_shipments => true
-  :planner             | :run_trains                          => true
-  :customs             | :run_customs                         => true
-  _                    | _                                    => false
+  :applicant             | _                                    => false
+  _                      | :see_timetable                       => true
+  :declarant             | :book or :see_shipments              => true
+  :customs or :planner   | :see_shipments or :see_all_shipments => true
+  :planner               | :run_trains                          => true
+  :customs               | :run_customs                         => true
+  :declarant or :planner | :cancel_shipments                    => true
+  _                      | _                                    => false
 }
 
 pub fn permit(caller: SignedIn<Text>, action: Action) {
@@ -56,6 +58,19 @@ pub fn shipment(state: State, caller: SignedIn<Text>, id: Str) -> Shipment {
   found = error.found(state.shipments.get(id))
   if found.declarant != caller.id and not sees_all_shipments(caller) { fail error.not_found() }
   found
+}
+
+// After the cutoff, a cancellation can take others' containers off the train, so it's the
+// planner's.
+pub fn permit_canceling(state: State, caller: SignedIn<Text>, id: Str, now: Moment) {
+  permit(caller, :cancel_shipments)
+  :booked(train) = shipment(state, caller, id).stage else return
+  if not state.train(train).is_open(now) and not may(role_at(caller.role), :run_trains) {
+    fail error.conflict(
+      "The train is closed, so only a planner can cancel this.",
+      code: "train_closed",
+    )
+  }
 }
 
 // A page of the shipments that the caller may see, newest first.

@@ -10,6 +10,7 @@ pub Decision is Json
 
 pub fn decide(edit state: State, shipment_id: Str, number: Str, decision: Decision, now: Moment) {
   var shipment = error.found(state.shipments.get(shipment_id))
+  shipment.check_live()
   edit item = shipment.items[error.found(shipment.items.find_where(it => it.number == number))]
   match decision {
     :clear => {

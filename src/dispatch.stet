@@ -68,16 +68,26 @@ fn issue_final_list(edit state: State, train_id: Str, freedom: Freedom, now: Mom
 
   aboard = train.shipments_aboard()
   missed = bookings.filter(((id, _)) => not aboard.has(id))
-  for (id, booked) in missed {
-    reason = train.miss_reason(id, booked)
-    train.left_behind.push(LeftBehind { shipment: id, reason })
-    var shipment = copy booked
-    shipment.miss_train(Miss { train: train_id, reason })
-    state.shipments.put(id, shipment)
-  }
+  left_behind = missed.map(((id, shipment)) => LeftBehind {
+    shipment: id,
+    reason: train.miss_reason(id, shipment),
+  })
 
   state.trains.put(train_id, train)
-  roll_forward(edit state, missed.map(((id, _)) => id), state.open_trains(), now)
+  leave_behind(edit state, train_id, left_behind, now)
+}
+
+fn leave_behind(edit state: State, train_id: Str, missed: [LeftBehind], now: Moment) {
+  for it in missed {
+    var shipment = state.shipment(it.shipment)
+    shipment.miss_train(Miss { train: train_id, reason: it.reason })
+    state.shipments.put(it.shipment, shipment)
+  }
+
+  var train = state.train(train_id)
+  train.left_behind.extend(missed)
+  state.trains.put(train_id, train)
+  roll_forward(edit state, missed.map(it => it.shipment), state.open_trains(), now)
 }
 
 // Books each of these unscheduled shipments on one of these trains, if any can take it. It passes
@@ -120,4 +130,43 @@ fn first_with_room(
   }
 
   none
+}
+
+pub fn depart(edit state: State, train_id: Str) {
+  var train = error.found(state.trains.get(train_id))
+  if train.stage is not :final {
+    fail error.conflict("The train is {train.stage}.", code: "not_final")
+  }
+
+  train.stage = :departed
+  state.trains.put(train_id, train)
+  for (id, shipment) in state.bookings(train_id) {
+    state.shipments.put(id, Shipment { ..shipment, stage: :departed(train_id) })
+  }
+}
+
+pub fn cancel_train(edit state: State, train_id: Str, now: Moment) {
+  var train = error.found(state.trains.get(train_id))
+  if train.stage is :departed | :canceled {
+    fail error.conflict("The train is {train.stage}.", code: "train_over")
+  }
+
+  train.stage = :canceled
+  train.wagons = train.wagons.map(it => it.emptied())
+  state.trains.put(train_id, train)
+  missed =
+    state.bookings(train_id).map(((id, _)) => LeftBehind { shipment: id, reason: :train_canceled })
+  leave_behind(edit state, train_id, missed, now)
+}
+
+pub fn cancel_shipment(edit state: State, id: Str, now: Moment) {
+  shipment = state.shipment(id)
+  shipment.check_live()
+  state.shipments.put(id, Shipment { ..shipment, stage: :canceled })
+  inspections.reserve_for_waiting(edit state, now)
+
+  train_id = shipment.train() else return
+  if state.train(train_id).stage is :final { return revise(edit state, train_id, now) }
+  replan(edit state, train_id)
+  roll_forward(edit state, state.unscheduled(), [train_id], now)
 }

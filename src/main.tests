@@ -75,6 +75,10 @@ fn latest(client: TestClient, booking: Reply) -> Reply {
   client.get("/shipments/{booking.text_at("id")}")
 }
 
+fn cancel(client: TestClient, booking: Reply) -> Reply {
+  client.post("/shipments/{booking.text_at("id")}/cancel", "")
+}
+
 fn decide(officer: TestClient, booking: Reply, serial: Int, decision: Str) -> Reply {
   path = "/shipments/{booking.text_at("id")}/containers/{number(serial)}/customs"
   officer.post(path, json.object().put("decision", decision).finish())
@@ -395,5 +399,58 @@ test "an ordered inspection withdraws a clearance, and a missed one is rebooked"
       == slots[1]
     wait(7h)
     expect latest(ann, booking).text_at("containers.0.slot.id") == slots[2]
+  })
+}
+
+test "a canceled shipment frees its places, its slot and its containers" with scenarios {
+  with_server(() => {
+    (planner, officer, ann) = appoint_all()
+    train = schedule(planner, 10, wagon_count: 1)
+    _ = add_slot(officer, 2, 1)
+    (first, second) = (book(ann, train, [inspected(1)]), book(ann, train, [long(2)]))
+    _ = decide(officer, second, 2, "order_inspection")
+    expect cancel(appoint("bo", "declarant"), first).status() == 404
+    expect cancel(officer, first).status() == 403
+
+    expect cancel(ann, first).text_at("status") == "canceled"
+    expect cancel(ann, first).text_at("error") == "shipment_over"
+    expect loads(planner, train) == [[2]]
+    expect latest(ann, second).text_at("containers.0.inspection") == "reserved"
+    expect book(ann, train, [long(1)]).status() == 201
+  })
+}
+
+test "only the planner cancels from a final list, and nothing changes once the train has left"
+    with scenarios {
+  with_server(() => {
+    (planner, officer, ann) = appoint_all()
+    (train, next) = (schedule(planner, 10), schedule(planner, 20))
+    bookings = [1, 2].map(serial => book_cleared(ann, officer, train, [long(serial)]))
+    expect planner.post("/trains/{train}/depart", "").text_at("error") == "not_final"
+    wait(11h)
+    expect cancel(ann, bookings[0]).text_at("error") == "train_closed"
+    expect cancel(planner, bookings[0]).status() == 200
+    expect book(ann, next, [long(2)]).text_at("error") == "already_booked"
+
+    expect planner.post("/trains/{train}/depart", "").text_at("stage") == "departed"
+    expect latest(ann, bookings[1]).text_at("status") == "departed"
+    expect decide(officer, bookings[1], 2, "hold").text_at("error") == "shipment_over"
+    expect cancel(planner, bookings[1]).text_at("error") == "shipment_over"
+    expect planner.post("/trains/{train}/cancel", "").text_at("error") == "train_over"
+    expect book(ann, next, [long(2)]).status() == 201
+    expect loads(planner, train) == [[], [2]]
+  })
+}
+
+test "a canceled train's shipments move to the next" with scenarios {
+  with_server(() => {
+    (planner, _, ann) = appoint_all()
+    (train, next) = (schedule(planner, 10), schedule(planner, 20))
+    booking = book(ann, train, [long(1), long(2)])
+    expect planner.post("/trains/{train}/cancel", "").text_at("left_behind.0.reason")
+      == "train_canceled"
+    expect loads(planner, train) == [[], []] and loads(planner, next) == [[1], [2]]
+    wait(11h)
+    expect latest(ann, booking).int_at("trains_missed") == 1
   })
 }

@@ -23,6 +23,10 @@ pub fn guard(before: State, after: State, edit tx: Tx) {
 
   tx.guard_rule("a shipment is kept as its declarant booked it", same_cargo)
 
+  is_history_fixed = shipments.all_old_rows(before.shipments, it => it.is_live())
+    and trains.all_old_rows(before.trains, it => it.stage is :open | :final)
+  tx.guard_rule("what has departed or been canceled never changes", is_history_fixed)
+
   cleared_by_customs = tx.role == Role.customs.rank
     or shipments.all_changes(before.shipments, (_, was, now) => {
       (now?.cleared_numbers() else []) == (was?.cleared_numbers() else [])
@@ -60,8 +64,8 @@ fn affected_trains(before: State, after: State) -> Set<Text> {
   })
 
   _ = after.shipments.all_changes(before.shipments, (_, was, now) => {
-    if was?.stage is some(:booked(id)) { ids.add(id) }
-    if now?.stage is some(:booked(id)) { ids.add(id) }
+    if was?.train() is some(id) { ids.add(id) }
+    if now?.train() is some(id) { ids.add(id) }
     true
   })
 

@@ -16,11 +16,11 @@ fn booking(serials: [Int]) -> Shipment {
   }
 }
 
-// Train T has three wagons, and the first two carry Ann's shipment A.
+// Train T has three wagons, and the first two carry Ann's shipment A. V and Z are canceled.
 fn sample_state() -> State {
   var state = State {}
   (cutoff_at, wagons) = (Moment.epoch() + 1h, List.filled(3, empty_wagon()))
-  for id in ["T", "U"] {
+  for id in ["T", "U", "V"] {
     state.trains.put(id, Train {
       name: id,
       cutoff_at,
@@ -30,6 +30,8 @@ fn sample_state() -> State {
     })
   }
 
+  state.shipments.put("Z", Shipment { ..booking([9]), stage: :canceled })
+  dispatch.cancel_train(edit state, "V", Moment.epoch())
   dispatch.book(edit state, "A", booking([1, 2]), "T", Moment.epoch())
   state
 }
@@ -98,4 +100,10 @@ test "a slot can't be overbooked" {
   })
 
   expect broken == if capacity == 2 { "" } else { "a slot isn't overbooked" }
+}
+
+test "what's over stays over" {
+  expect broken_rule(state => state.shipments.put("Z", booking([9]))).contains("never changes")
+  expect broken_rule(state => state.edit_train("V", it => it.stage = :open))
+    .contains("never changes")
 }

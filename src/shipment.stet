@@ -1,4 +1,5 @@
 // A declarant's booking: one or more containers that have to travel together.
+import error
 import json { Json }
 import ./cargo { Container, ContainerNumber, GrossWeight, Length, Station }
 
@@ -16,9 +17,9 @@ pub data Item {
 
 // A shipment that's booked on a train either has places on its wagons, or stands by for them. One
 // that has missed a train is unscheduled until there's another that can take it.
-pub type Stage = booked(train: Text) | unscheduled
+pub type Stage = booked(train: Text) | unscheduled | departed(train: Text) | canceled
 
-pub type MissReason = not_cleared | no_partner | no_room
+pub type MissReason = not_cleared | no_partner | no_room | train_canceled
 pub MissReason is Json
 pub data Miss { train: Text, reason: MissReason }
 
@@ -35,8 +36,17 @@ pub data Shipment {
 
 pub fn Shipment.train(self) -> Text? {
   match @stage {
-    :booked(train) => train
-    :unscheduled => none
+    :booked(train) | :departed(train) => train
+    :unscheduled | :canceled => none
+  }
+}
+
+// One that has departed or been canceled is only a record, and its containers can be booked again.
+pub fn Shipment.is_live(self) -> Bool { @stage is :booked(_) | :unscheduled }
+
+pub fn Shipment.check_live(self) {
+  if not @is_live() {
+    fail error.conflict("The shipment has departed or been canceled.", code: "shipment_over")
   }
 }
 

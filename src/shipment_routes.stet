@@ -16,6 +16,7 @@ pub fn add_routes(edit router: http.Router<Text>) {
   router.write("POST /trains/:id/shipments", book)
   router.read("GET /shipments", list)
   router.read("GET /shipments/:id", show)
+  router.write("POST /shipments/:id/cancel", cancel)
 }
 
 data NewContainer {
@@ -72,4 +73,12 @@ fn list(caller: SignedIn<Text>, request: Request, wanted: Wanted) -> Listing<Shi
 fn show(caller: SignedIn<Text>, request: Request, id: Str) -> ShipmentView {
   access.permit(caller, :see_shipments)
   database.read(request, state => shipment_view(state, id, access.shipment(state, caller, id)))
+}
+
+fn cancel(caller: SignedIn<Text>, request: Request, id: Str) -> Response {
+  database.write(request, caller, (state, tx) => {
+    access.permit_canceling(state, caller, id, tx.now)
+    dispatch.cancel_shipment(edit state, id, tx.now)
+    http.json_of(200, shipment_view(state, id, state.shipment(id)))
+  })
 }

@@ -6,7 +6,7 @@ import ./shipment { Inspection, Miss, Shipment }
 import ./state { State }
 import ./wagon { Position, Wagon }
 
-pub type Status = placed | standby | on_final_list | unscheduled
+pub type Status = placed | standby | on_final_list | unscheduled | departed | canceled
 
 pub data ShipmentView {
   id: Text,
@@ -43,6 +43,8 @@ pub fn shipment_view(state: State, id: Str, shipment: Shipment) -> ShipmentView 
     :booked(_) if train?.stage is some(:final) => :on_final_list
     :booked(_) => if places.is_empty() { :standby } else { :placed }
     :unscheduled => :unscheduled
+    :departed(_) => :departed
+    :canceled => :canceled
   }
 
   ShipmentView {

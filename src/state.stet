@@ -32,11 +32,12 @@ pub ShipmentIndexes is store.Indexes<Text, Shipment> {
   fn add_keys(edit self, _id: Text, shipment: Shipment) {
     @declarant.add(shipment.declarant)
     @is_unscheduled.add(shipment.stage is :unscheduled)
-    if shipment.stage is :booked(train) {
+    if shipment.train() is some(train) {
       @train.add(train)
       @train_positions.add_amount(train, shipment.positions())
     }
 
+    if not shipment.is_live() { return }
     @awaits_slot.add(shipment.items.any(it => it.inspection is :awaiting_slot))
     var places = Map<Text, Int>()
     for item in shipment.items {
@@ -74,7 +75,7 @@ pub fn State.shipment(self, id: Str) -> Shipment {
   @shipments.get(id) else panic("the shipment is stored")
 }
 
-// The shipments that are booked on a train, with their ids, oldest first.
+// The shipments that are booked on a train or left on it, with their ids, oldest first.
 pub fn State.bookings(self, train_id: Str) -> List<(Text, Shipment)> {
   @shipments.all_with_key(it => it.train, train_id).to_list()
 }

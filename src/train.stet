@@ -17,7 +17,7 @@ pub const max_open_trains = 500
 pub type TrainName = Text where 1 <= it.char_count() <= 80
 
 // While a train is open, its wagon list is provisional, and may have uncleared containers.
-pub type TrainStage = open | final
+pub type TrainStage = open | final | departed | canceled
 
 pub data LeftBehind { shipment: Text, reason: MissReason }
 

@@ -20,6 +20,8 @@ pub fn add_routes(edit router: http.Router<Text>) {
   router.read("GET /trains/:id", show)
   router.read("GET /trains/:id/wagons", show_wagons)
   router.write("POST /trains/:id/close", close)
+  router.write("POST /trains/:id/depart", depart)
+  router.write("POST /trains/:id/cancel", cancel)
   router.background(() => {
     jobs.when_due(database, state => state.trains.times(it => it.cutoff), close_at_cutoff)
   })
@@ -112,9 +114,29 @@ fn show_wagons(caller: SignedIn<Text>, request: Request, id: Str) -> WagonList {
 }
 
 fn close(caller: SignedIn<Text>, request: Request, id: Str) -> Response {
+  advance(caller, request, id, :close)
+}
+
+fn depart(caller: SignedIn<Text>, request: Request, id: Str) -> Response {
+  advance(caller, request, id, :depart)
+}
+
+fn cancel(caller: SignedIn<Text>, request: Request, id: Str) -> Response {
+  advance(caller, request, id, :cancel)
+}
+
+type Step = close | depart | cancel
+
+// Responds with the wagon list as it is afterward.
+fn advance(caller: SignedIn<Text>, request: Request, id: Str, step: Step) -> Response {
   access.permit(caller, :run_trains)
   database.write(request, caller, (state, tx) => {
-    dispatch.close(edit state, id, tx.now)
+    match step {
+      :close => dispatch.close(edit state, id, tx.now)
+      :depart => dispatch.depart(edit state, id)
+      :cancel => dispatch.cancel_train(edit state, id, tx.now)
+    }
+
     http.json_of(200, wagon_list(state, id, state.train(id)))
   })
 }
