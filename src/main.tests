@@ -1,5 +1,8 @@
 // These tests run the real server on a simulated network, disk and clock.
 import json
+import tasks
+import server/access_test { Customer }
+import server/request_search
 import server/scenarios { Reply, TestClient, anonymous, as_user, kill, start, wait }
 import ./samples { number }
 
@@ -452,5 +455,125 @@ test "a canceled train's shipments move to the next" with scenarios {
     expect loads(planner, train) == [[], []] and loads(planner, next) == [[1], [2]]
     wait(11h)
     expect latest(ann, booking).int_at("trains_missed") == 1
+  })
+}
+
+test "of several who book at once, one gets the container and one the last slot" with scenarios {
+  with_server(() => {
+    (planner, officer, ann) = appoint_all()
+    declarants = [ann, appoint("bo", "declarant")]
+    train = schedule(planner, 10, wagon_count: 4)
+    _ = add_slot(officer, 2, 1)
+    wanted = [long(1), long(1), inspected(2), inspected(3)]
+    statuses = simulate(
+      only: [],
+      () => tasks.map_index(4, i => book(declarants[i % 2], train, [wanted[i]]).status()),
+    )
+    expect statuses[..2].sorted() == [201, 409] and statuses[2..].sorted() == [201, 409]
+    expect loads(planner, train).count(it => not it.is_empty()) == 2
+  })
+}
+
+test "a hold that races with closing the train always takes both partners off" with scenarios {
+  with_server(() => {
+    (planner, officer, ann) = appoint_all()
+    (train, next) = (schedule(planner, 10), schedule(planner, 20))
+    bookings = [1, 2].map(serial => book_cleared(ann, officer, train, [short(serial, 20)]))
+    statuses = simulate(only: [], () => tasks.map_index(2, i => {
+      if i == 0 { return planner.post("/trains/{train}/close", "").status() }
+      decide(officer, bookings[0], 1, "hold").status()
+    }))
+
+    expect statuses == [200, 200]
+    expect loads(planner, train) == [[], []] and loads(planner, next) == [[1, 2], []]
+  })
+}
+
+// `simulate` tries a crash, a power loss, a full disk or a failed sync at each write in turn.
+test "whatever fails, an acknowledged booking is kept and a retry doesn't repeat it"
+    with scenarios {
+  set_time_limit(5m)
+  with_server(() => {
+    (planner, _, ann) = appoint_all()
+    train = schedule(planner, 1)
+    keyed = [1, 2].map(serial => ann.with_header("idempotency-key", "key-{serial}"))
+    replies = simulate(() => tasks.map_index(2, i => book(keyed[i], train, [short(i + 1, 20)])))
+    for reply in replies {
+      if reply.end is :status(201) { expect latest(ann, reply).status() == 200 }
+    }
+
+    // A client that got no reply can't tell if it has booked, so it tries again.
+    for i in 0..2 {
+      expect book(keyed[i], train, [short(i + 1, 20)]).status() == 201
+    }
+
+    expect ann.get("/shipments").int_at("items.size") == 2
+    expect loads(planner, train)[0].sorted() == [1, 2]
+  })
+}
+
+test "whatever fails at the cutoff, each shipment is rolled forward once" with scenarios {
+  set_time_limit(5m)
+  with_server(() => {
+    (planner, officer, ann) = appoint_all()
+    (train, next) = (schedule(planner, 1), schedule(planner, 20))
+    bookings = [book(ann, train, [short(1, 20)]), book_cleared(ann, officer, train, [short(2, 19)])]
+    wait(3598s)
+    expect loads(planner, train) == [[1, 2], []]
+    simulate(() => wait(3s))
+
+    wait(5m)
+    expect loads(planner, train) == [[], []] and loads(planner, next) == [[1, 2], []]
+    expect bookings.all(booking => latest(ann, booking).int_at("trains_missed") == 1)
+  })
+}
+
+// One declarant, with shipments at several stages, and the terminal's staff.
+fn set_up_customer(name: Str) -> Customer {
+  declarant = appoint(name, "declarant")
+  (planner, officer) =
+    (appoint("pat{name.bytes[0]}", "planner"), appoint("cy{name.bytes[0]}", "customs"))
+  (first, second, third) = (schedule(planner, 1), schedule(planner, 5), schedule(planner, 30))
+  serial = Int(name.bytes[0]) * 100
+  _ = add_slot(officer, 1, 1)
+  _ = book_cleared(declarant, officer, first, [short(serial, 20)])
+  _ = book_cleared(declarant, officer, first, [short(serial + 1, 20), long(serial + 2)])
+  _ = book(declarant, second, [inspected(serial + 3)])
+  _ = cancel(declarant, book(declarant, third, [long(serial + 4)]))
+  _ = planner.post("/trains/{first}/close", "")
+  Customer {
+    people: [declarant],
+    staff: [planner, officer, enter("/login", "admin")],
+    staff_only: [
+      "/members/*",
+      "POST /trains",
+      "POST /slots",
+      "/trains/:id/wagons",
+      "/trains/:id/close",
+      "/trains/:id/depart",
+      "/trains/:id/cancel",
+      "/shipments/:id/containers/*",
+    ],
+  }
+}
+
+test "each route keeps declarants apart" with scenarios {
+  set_time_limit(5m)
+
+  // Declarants share the timetable, the slots and the wagons.
+  access_test.run(with_server, set_up_customer, [
+    :shared("GET /trains"),
+    :shared("GET /trains/:id"),
+    :shared("GET /slots"),
+    :shared_input("POST /trains/:id/shipments", "id"),
+    :shared_table("trains"),
+  ])
+}
+
+test "no sequence of requests breaks a rule" (seed: request_search.Seed) with scenarios {
+  set_time_limit(5m)
+  request_search.run(with_server, seed, name => {
+    customer = set_up_customer(name)
+    Customer { people: customer.people + customer.staff }
   })
 }
