@@ -2,7 +2,7 @@
 // all, so one that drops out can take its partners' shipments with it, and those theirs.
 import ./cargo { Container }
 import ./packing { containers_on, Packing }
-import ./wagon { Wagon }
+import ./wagon { Limits, Wagon }
 
 pub type Freedom = rearrange | keep_pairs
 
@@ -115,11 +115,17 @@ fn find_partners(packed: Packing, pool: [Container], joined: [Text]) -> List<Wag
 // `joined` is the shipments that are already in `packed`.
 fn search(packed: Packing, pool: [Container], joined: [Text], edit detours: Int) -> List<Wagon>? {
   stranded = packed.left_over.first() else return packed.wagons
-  var spare_limits = packed.wagons.filter(it => it.load is :empty).map(it => it.limits)
-  spare_limits.dedup()
+  spare_limits = packed.wagons.filter_map(it => if it.load is :empty { it.limits } else { none })
+
+  // Most of the pool is ruled out by this, without trying each wagon.
+  loosest = Limits {
+    max_load_kg: try spare_limits.map(it => it.max_load_kg).max(),
+    max_imbalance_kg: try spare_limits.map(it => it.max_imbalance_kg).max(),
+  }
 
   var tried = List<Text>()
   for partner in pool {
+    if not loosest.allow_pair(stranded, partner) { continue }
     if not spare_limits.any(it => it.allow_pair(stranded, partner)) { continue }
     if joined.has(partner.shipment) or tried.has(partner.shipment) { continue }
     if detours <= 0 { break }

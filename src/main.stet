@@ -17,9 +17,14 @@ import ./train_routes
 
 fn add_routes(edit router: http.Router<Text>) {
   accounts.add_routes(edit router)
-  train_routes.add_routes(edit router)
-  shipment_routes.add_routes(edit router)
-  customs_routes.add_routes(edit router)
+
+  // Planning a full train with a long, awkward standby list can come near the usual CPU limit.
+  router.with(http.Options { cpu: 1s }, group => {
+    train_routes.add_routes(edit group)
+    shipment_routes.add_routes(edit group)
+    customs_routes.add_routes(edit group)
+  })
+
   router.health("/healthz", () => true)
 }
 

@@ -1,6 +1,6 @@
 // Puts containers on wagons. It knows nothing of shipments or customs.
 import ./cargo { Container }
-import ./wagon { Load, Wagon }
+import ./wagon { Limits, Load, Wagon }
 
 pub data Packing { wagons: List<Wagon>, left_over: List<Container> }
 
@@ -50,7 +50,7 @@ fn find_spot(wagons: [Wagon], order: [Size], container: Container, waiting: [Con
   for at in order {
     wagon = wagons[at]
     if container.length is :long or wagon.load is not :empty { continue }
-    if waiting.find_last_where(it => wagon.limits.allow_pair(container, it)) is some(partner) {
+    if heaviest_partner(wagon.limits, container, waiting) is some(partner) {
       return :with_partner(at, partner)
     }
   }
@@ -63,6 +63,18 @@ fn find_spot(wagons: [Wagon], order: [Size], container: Container, waiting: [Con
 
   for at in order {
     if wagons[at].load is :empty and wagons[at].limits.allow_alone(container) { return :alone(at) }
+  }
+
+  none
+}
+
+// `waiting` has only short containers by now, lightest first.
+fn heaviest_partner(limits: Limits, container: Container, waiting: [Container]) -> Size? {
+  too_heavy =
+    waiting.partition_point(it => it.weight_kg + container.weight_kg <= limits.max_load_kg)
+  for at in reverse 0..too_heavy {
+    if limits.allow_pair(container, waiting[at]) { return at }
+    if container.weight_kg - waiting[at].weight_kg > limits.max_imbalance_kg { break }
   }
 
   none
