@@ -44,6 +44,15 @@ fn replan(edit state: State, train_id: Str) {
   state.trains.put(train_id, train)
 }
 
+// Does what's due for an open train, which is to close it or else to bring its plan up to date.
+pub fn attend(edit state: State, train_id: Str, now: Moment) {
+  if state.train(train_id).is_open(now) {
+    replan(edit state, train_id)
+  } else {
+    close(edit state, train_id, now)
+  }
+}
+
 // Makes the final list. It happens at the cutoff, unless the planner asks for it sooner.
 pub fn close(edit state: State, train_id: Str, now: Moment) {
   if error.found(state.trains.get(train_id)).stage is not :open {
@@ -90,6 +99,11 @@ fn leave_behind(edit state: State, train_id: Str, missed: [LeftBehind], now: Mom
   roll_forward(edit state, missed.map(it => it.shipment), state.open_trains(), now)
 }
 
+// One train's shipments may scatter over hundreds of others, and planning them all in one change
+// could pass its CPU limit, so that the train could never close. `attend` plans the rest just
+// after.
+const max_plans_per_roll = 3
+
 // Books each of these unscheduled shipments on one of these trains, if any can take it. It passes
 // over a train that's fully booked, since it could go on missing one after another. If they all
 // are, it stands by for the first.
@@ -111,7 +125,13 @@ fn roll_forward(edit state: State, shipment_ids: [Text], train_ids: [Text], now:
   }
 
   inspections.reserve_for_waiting(edit state, now)
-  for train_id in chosen { replan(edit state, train_id) }
+  for at, train_id in chosen.keys() {
+    if at < max_plans_per_roll {
+      replan(edit state, train_id)
+    } else {
+      state.trains.put(train_id, Train { ..state.train(train_id), replan_at: now })
+    }
+  }
 }
 
 fn first_with_room(

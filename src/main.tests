@@ -340,6 +340,19 @@ test "a late shipment passes over full and earlier trains, and never takes a pla
   })
 }
 
+test "shipments that scatter over many trains all get places" with scenarios {
+  with_server(() => {
+    (planner, _, ann) = appoint_all()
+    first = schedule(planner, 1, wagon_count: 6)
+    later = List.filled_by(6, i => schedule(planner, 10 + i, wagon_count: 1))
+    for serial in 0..6 { _ = book(ann, first, [long(serial)]) }
+
+    wait(61m)
+    for serial, train in later { expect loads(planner, train) == [[serial]] }
+    expect ann.get("/trains").int_at("items.size") == 6
+  })
+}
+
 test "a shipment with no train to go to gets the next that's scheduled, even after downtime"
     with scenarios {
   with_server(() => {

@@ -84,8 +84,7 @@ fn is_whole(state: State, train_id: Str) -> Bool {
 
 fn is_settled(state: State, train_id: Str) -> Bool {
   train = state.trains.get(train_id) else return false
+  if train.stage is :open { return true }
   items = state.bookings(train_id).flat_map(((_, shipment)) => shipment.items)
-  train.stage is :open
-    or (items.all(it => it.is_cleared)
-      and items.size == train.wagons.sum(it => it.containers().size))
+  items.all(it => it.is_cleared) and items.size == train.wagons.sum(it => it.containers().size)
 }

@@ -8,13 +8,13 @@ import ./train { Train, TrainStage }
 
 pub data TrainIndexes {
   timetable: store.Index<(Text, Moment)>,  // by the name of the stage
-  cutoff: store.Due,
+  due: store.Due,
 }
 
 pub TrainIndexes is store.Indexes<Text, Train> {
   fn add_keys(edit self, _id: Text, train: Train) {
     @timetable.add((train.stage.name, train.departs_at))
-    if train.stage is :open { @cutoff.add(train.cutoff_at) }
+    if train.stage is :open { @due.add(train.replan_at else train.cutoff_at) }
   }
 }
 

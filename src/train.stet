@@ -28,7 +28,8 @@ pub data Train {
   stops: List<Station>,
   wagons: List<Wagon>,
   stage: TrainStage = :open,
-  revision: Int = 0,  // How many final lists it has had.
+  revision: Int = 0,          // How many final lists it has had.
+  replan_at: Moment? = none,  // Set while it has bookings that its plan hasn't considered.
   left_behind: List<LeftBehind> = [],
 }
 
@@ -68,6 +69,7 @@ pub fn Train.load(edit self, bookings: [(Text, Shipment)], freedom: Freedom) {
   }
 
   @wagons = loading.plan(@wagons, booked, freedom)
+  @replan_at = none
 }
 
 // Why a shipment isn't on the final list.

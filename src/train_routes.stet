@@ -23,7 +23,7 @@ pub fn add_routes(edit router: http.Router<Text>) {
   router.write("POST /trains/:id/depart", depart)
   router.write("POST /trains/:id/cancel", cancel)
   router.background(() => {
-    jobs.when_due(database, state => state.trains.times(it => it.cutoff), close_at_cutoff)
+    jobs.when_due(database, state => state.trains.times(it => it.due), attend)
   })
 }
 
@@ -141,6 +141,4 @@ fn advance(caller: SignedIn<Text>, request: Request, id: Str, step: Step) -> Res
   })
 }
 
-fn close_at_cutoff(edit state: State, edit tx: Tx, id: Str) {
-  dispatch.close(edit state, id, tx.now)
-}
+fn attend(edit state: State, edit tx: Tx, id: Str) { dispatch.attend(edit state, id, tx.now) }
