@@ -43,6 +43,8 @@ table may(role: Role, action: Action) -> Bool {
   _                      | _                                    => false
 }
 
+claim every role: Role { may(role, :run_customs) == (role is :customs) }
+
 pub fn permit(caller: SignedIn<Text>, action: Action) {
   if not may(role_at(caller.role), action) {
     fail error.forbidden("Your role doesn't allow this.", code: "not_allowed")
@@ -55,6 +57,10 @@ fn sees_all_shipments(caller: SignedIn<Text>) -> Bool {
 
 // Another declarant's shipment gets 404, as if it didn't exist.
 pub fn shipment(state: State, caller: SignedIn<Text>, id: Str) -> Shipment {
+  claim if succeeds and caller.role != Role.customs.rank and caller.role != Role.planner.rank {
+    result.declarant == caller.id
+  }
+
   found = error.found(state.shipments.get(id))
   if found.declarant != caller.id and not sees_all_shipments(caller) { fail error.not_found() }
   found

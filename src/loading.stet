@@ -1,14 +1,49 @@
 // Decides which of a train's shipments ride, and on which wagons. A shipment rides whole or not at
 // all, so one that drops out can take its partners' shipments with it, and those theirs.
 import ./cargo { Container }
-import ./packing { containers_on, Packing }
+import ./packing { carries, containers_on, Packing }
 import ./wagon { Limits, Wagon }
 
 pub type Freedom = rearrange | keep_pairs
 
+pub spec fn carries_only(wagons: [Wagon], booked: [Container]) -> Bool {
+  every it: Container {
+    if carries(wagons, it) { booked.has(it) }
+  }
+}
+
+pub spec fn splits_no_shipment(wagons: [Wagon], booked: [Container]) -> Bool {
+  every one in booked {
+    every other in booked {
+      if one.shipment == other.shipment and carries(wagons, one) { carries(wagons, other) }
+    }
+  }
+}
+
+// Whether `after` has all of `missing` and of what's on `wagons`, and otherwise just whole
+// shipments from `pool`.
+spec fn completes(
+  after: [Wagon],
+  wagons: [Wagon],
+  missing: [Container],
+  pool: [Container],
+) -> Bool {
+  every it: Container {
+    if carries(wagons, it) or missing.has(it) {
+      carries(after, it)
+    } else if carries(after, it) {
+      pool.has(it) and every other in pool {
+        if other.shipment == it.shipment { carries(after, other) }
+      }
+    }
+  }
+}
+
 // Returns the wagons with as many of the `booked` shipments on them as it can find places for, and
 // nothing else. Those that have places now come first, and then the others in the order given.
 pub fn plan(take wagons: List<Wagon>, booked: [Container], freedom: Freedom) -> List<Wagon> {
+  claim carries_only(result, booked), splits_no_shipment(result, booked)
+
   promised = shipments_of(containers_on(wagons))
   is_booked = Set.of(booked)
   unload(edit wagons, it => not is_booked.has(it))
@@ -39,8 +74,13 @@ pub fn obstacle(wagons: [Wagon], shipment: [Container]) -> Obstacle {
 // Finds new partners for the containers that have lost theirs. If it can't, it takes their whole
 // shipment off, and goes on to the containers that this leaves alone.
 fn mend(edit wagons: List<Wagon>, booked: [Container], promised: Set<Text>, freedom: Freedom) {
+  proved require carries_only(wagons, booked)
+  claim carries_only(wagons, booked), splits_no_shipment(wagons, booked)
+
   var dropped = Set<Text>()  // These can't come back until `fill`, or this might never end.
   loop {
+    invariant carries_only(wagons, booked)
+
     waiting = ashore(wagons, booked)
     aboard = shipments_of(containers_on(wagons))
     orphan = waiting.first_where(it => {
@@ -61,11 +101,24 @@ fn mend(edit wagons: List<Wagon>, booked: [Container], promised: Set<Text>, free
 // Gives each shipment that has no places a turn at those that are left. One that gets on can change
 // the pairings, so the others then get another turn.
 fn fill(edit wagons: List<Wagon>, booked: [Container], promised: Set<Text>, freedom: Freedom) {
+  proved require carries_only(wagons, booked), splits_no_shipment(wagons, booked)
+  claim carries_only(wagons, booked), splits_no_shipment(wagons, booked)
+
   turns = shipments_of(booked).keys().sorted_by(it => not promised.has(it))
   var waiting = best_partners_first(ashore(wagons, booked), promised), has_changed = true
   while has_changed {
+    invariant carries_only(wagons, booked), splits_no_shipment(wagons, booked)
+    invariant every it: Container {
+      waiting.has(it) == (booked.has(it) and not carries(wagons, it))
+    }
+
     has_changed = false
     for shipment in turns {
+      invariant carries_only(wagons, booked), splits_no_shipment(wagons, booked)
+      invariant every it: Container {
+        waiting.has(it) == (booked.has(it) and not carries(wagons, it))
+      }
+
       missing = waiting.filter(it => it.shipment == shipment)
       if missing.is_empty() { continue }
       wagons = board(wagons, missing, waiting, freedom) else continue
@@ -78,6 +131,8 @@ fn fill(edit wagons: List<Wagon>, booked: [Container], promised: Set<Text>, free
 // One that has lost its place comes first. After those, a small shipment is the likeliest to fit,
 // and takes the least room from others.
 fn best_partners_first(containers: [Container], promised: Set<Text>) -> List<Container> {
+  claim every it: Container { result.has(it) == containers.has(it) }
+
   var sizes = Map<Text, Int>()
   for container in containers { sizes.increment(container.shipment) }
   containers.sorted_by(it => (not promised.has(it.shipment), sizes[it.shipment]))
@@ -91,6 +146,8 @@ fn board(
   pool: [Container],
   freedom: Freedom,
 ) -> List<Wagon>? {
+  claim if result is some(after) { completes(after, wagons, missing, pool) }
+
   if missing.sum(it => it.length.positions) > wagons.sum(it => it.free_positions()) { return none }
 
   added = packing.pack(copy wagons, missing)
@@ -108,12 +165,16 @@ fn board(
 const max_detours = 8
 
 fn find_partners(packed: Packing, pool: [Container], joined: [Text]) -> List<Wagon>? {
+  claim if result is some(after) { completes(after, packed.wagons, packed.left_over, pool) }
+
   var detours: Int = max_detours
   search(packed, pool, joined, edit detours)
 }
 
 // `joined` is the shipments that are already in `packed`.
 fn search(packed: Packing, pool: [Container], joined: [Text], edit detours: Int) -> List<Wagon>? {
+  claim if result is some(after) { completes(after, packed.wagons, packed.left_over, pool) }
+
   stranded = packed.left_over.first() else return packed.wagons
   spare_limits = packed.wagons.filter_map(it => if it.load is :empty { it.limits } else { none })
 
@@ -133,6 +194,8 @@ fn search(packed: Packing, pool: [Container], joined: [Text], edit detours: Int)
     joining = pool.filter(it => it.shipment == partner.shipment)
     next = packing.pack(copy packed.wagons, copy packed.left_over + joining)
     if next.left_over.size == packed.left_over.size { detours -= 1 }
+
+    // allow(may-not-terminate): each level adds another of the pool's shipments to `joined`.
     if next.left_over.size <= packed.left_over.size
         and search(next, pool, joined + [partner.shipment], edit detours) is some(loaded) {
       return loaded
@@ -147,6 +210,10 @@ fn search(packed: Packing, pool: [Container], joined: [Text], edit detours: Int)
 
 // Takes off the containers that are leaving, and any partner that can't ride alone.
 fn unload(edit wagons: List<Wagon>, is_leaving: fn(Container) -> Bool) {
+  claim every it: Container {
+    if carries(wagons, it) { carries(old wagons, it) and not is_leaving(it) }
+  }
+
   for edit wagon in wagons {
     if not wagon.containers().any(it => is_leaving(it)) { continue }
     staying = wagon.containers().filter(it => not is_leaving(it))
@@ -156,6 +223,10 @@ fn unload(edit wagons: List<Wagon>, is_leaving: fn(Container) -> Bool) {
 }
 
 fn ashore(wagons: [Wagon], containers: [Container]) -> List<Container> {
+  claim every it: Container {
+    result.has(it) == (containers.has(it) and not carries(wagons, it))
+  }
+
   aboard = Set.of(containers_on(wagons))
   containers.filter(it => not aboard.has(it))
 }

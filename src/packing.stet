@@ -4,7 +4,27 @@ import ./wagon { Limits, Load, Wagon }
 
 pub data Packing { wagons: List<Wagon>, left_over: List<Container> }
 
-pub fn containers_on(wagons: [Wagon]) -> List<Container> { wagons.flat_map(it => it.containers()) }
+spec fn holds(load: Load, container: Container) -> Bool {
+  match load {
+    :empty => false
+    :single(only) => only == container
+    :pair(front, rear) => front == container or rear == container
+  }
+}
+
+pub spec fn carries(wagons: [Wagon], container: Container) -> Bool {
+  any wagon in wagons { holds(wagon.load, container) }
+}
+
+pub spec fn Packing.has(self, container: Container) -> Bool {
+  carries(@wagons, container) or @left_over.has(container)
+}
+
+pub fn containers_on(wagons: [Wagon]) -> List<Container> {
+  claim every it: Container { result.has(it) == carries(wagons, it) }
+
+  wagons.flat_map(it => it.containers())
+}
 
 // Adds containers to the wagons, without moving any that are already on one.
 //
@@ -12,11 +32,20 @@ pub fn containers_on(wagons: [Wagon]) -> List<Container> { wagons.flat_map(it =>
 // partner that it can have. On empty wagons that all have the same limits, that places everything
 // whenever anything could. Mixed wagons make the problem NP-hard, and there it's a good guess.
 pub fn pack(take wagons: List<Wagon>, containers: [Container]) -> Packing {
+  claim every it: Container {
+    result.has(it) == (carries(old wagons, it) or containers.has(it))
+  }
+
   order = weakest_first(wagons)
   var waiting = containers.reversed(), left_over = List<Container>()
   waiting.sort_by(it => (it.length.positions, it.weight_kg))
 
   while waiting.pop() is some(container) {
+    invariant every it: Container {
+      (carries(wagons, it) or left_over.has(it) or waiting.has(it))
+        == (carries(old wagons, it) or containers.has(it))
+    }
+
     match find_spot(wagons, order, container, waiting) {
       some(:with_partner(at, partner)) =>
         put(edit wagons[at], :pair(container, waiting.remove(partner)))
@@ -34,6 +63,10 @@ pub fn pack(take wagons: List<Wagon>, containers: [Container]) -> Packing {
 
 // Like `pack`, but it takes everything off first, and so may change any pairing.
 pub fn repack(wagons: [Wagon], containers: [Container]) -> Packing {
+  claim every it: Container {
+    result.has(it) == (carries(wagons, it) or containers.has(it))
+  }
+
   pack(wagons.map(it => it.emptied()), containers_on(wagons) + containers)
 }
 
@@ -47,6 +80,10 @@ fn weakest_first(wagons: [Wagon]) -> List<Size> {
 type Spot = with_partner(wagon: Size, partner: Size) | beside(wagon: Size) | alone(wagon: Size)
 
 fn find_spot(wagons: [Wagon], order: [Size], container: Container, waiting: [Container]) -> Spot? {
+  claim if result is some(:with_partner(at, _) | :alone(at)) {
+    at < wagons.size and wagons[at].load is :empty
+  }
+
   for at in order {
     wagon = wagons[at]
     if container.length is :long or wagon.load is not :empty { continue }

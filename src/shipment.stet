@@ -59,6 +59,10 @@ pub fn Shipment.cleared_numbers(self) -> List<Text> {
 }
 
 pub fn Shipment.containers(self, id: Str) -> List<Container> {
+  claim every it in result {
+    it.shipment == id and @items.any(item => item.number == it.number)
+  }
+
   @items.map(Item { number, length, weight_kg, .. } => {
     Container { number, shipment: id, destination: @destination, length, weight_kg }
   })

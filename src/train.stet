@@ -1,7 +1,7 @@
 // A scheduled departure.
 import ./cargo { Container, Station }
 import ./loading { Freedom }
-import ./packing
+import ./packing { carries }
 import ./shipment { MissReason, Shipment }
 import ./wagon { Wagon }
 
@@ -61,10 +61,26 @@ pub fn Train.refusal(self, shipment: Shipment, now: Moment) -> Refusal? {
   if fits { none } else { :does_not_fit }
 }
 
+spec fn is_from_cleared_shipment(container: Container, bookings: [(Text, Shipment)]) -> Bool {
+  any booking in bookings {
+    container.shipment == booking.0
+      and booking.1.items.any(item => item.number == container.number)
+      and booking.1.items.all(item => item.is_cleared)
+  }
+}
+
 // Plans the wagons for these shipments, which come with their ids, oldest first.
 pub fn Train.load(edit self, bookings: [(Text, Shipment)], freedom: Freedom) {
+  claim every it: Container {
+    if @stage is not :open and carries(@wagons, it) { is_from_cleared_shipment(it, bookings) }
+  }
+
   var booked = List<Container>()
   for (id, shipment) in bookings {
+    invariant if @stage is not :open {
+      every it in booked { is_from_cleared_shipment(it, bookings) }
+    }
+
     if @stage is :open or shipment.is_cleared() { booked.append(shipment.containers(id)) }
   }
 
