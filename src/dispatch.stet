@@ -44,13 +44,11 @@ fn replan(edit state: State, train_id: Str) {
   state.trains.put(train_id, train)
 }
 
-// Does what's due for an open train, which is to close it or else to bring its plan up to date.
+// Does what's due for an open train. It doesn't test the time, since `now` is in whole milliseconds
+// and so can fall just short of a cutoff that has come.
 pub fn attend(edit state: State, train_id: Str, now: Moment) {
-  if state.train(train_id).is_open(now) {
-    replan(edit state, train_id)
-  } else {
-    close(edit state, train_id, now)
-  }
+  if state.train(train_id).replan_at is none { return close(edit state, train_id, now) }
+  replan(edit state, train_id)
 }
 
 // Makes the final list. It happens at the cutoff, unless the planner asks for it sooner.
