@@ -2,6 +2,7 @@
 // records name them. To shut someone out, an admin makes them an applicant again.
 import error
 import json { Json }
+import server/account { Password }
 import server/http { Anyone, NoLimit, Request, Response, SignedIn, Staff }
 import server/members
 import server/verbs { Verbs }
@@ -18,6 +19,7 @@ pub fn add_routes(edit router: http.Router<Text>) {
   router.with(members.slow, group => {
     group.write("POST /join", join)
     group.write("POST /login", log_in)
+    group.write("POST /password", change_password)
   })
 }
 
@@ -32,6 +34,20 @@ fn log_in(_: Anyone<NoLimit>, request: Request) -> Response {
 
 fn log_out(caller: SignedIn<Text>, request: Request) -> Response {
   members.log_out(request, caller, database)
+}
+
+data NewPassword is Json { old_password: Password, password: Password }
+
+// It ends all of the caller's sessions, and the response has a new token.
+fn change_password(caller: SignedIn<Text>, request: Request, new: NewPassword) -> Response {
+  members.new_password(
+    request,
+    caller,
+    new.old_password,
+    new.password,
+    database,
+    (_, member) => member.to_response(),
+  )
 }
 
 data MemberView is Json { id: Text, name: Text, role: Role }

@@ -172,6 +172,17 @@ test "a member can do nothing without a role, which only an admin gives" with sc
   })
 }
 
+test "a new password takes the old one, and ends the old sessions" with scenarios {
+  with_server(() => {
+    ann = appoint("ann", "declarant")
+    expect ann.post("/password", `{"old_password":"a guess","password":"a new phrase"}`).status()
+      == 403
+    changed = ann.post("/password", `{"old_password":"ann password","password":"a new phrase"}`)
+    expect ann.get("/trains").status() == 401
+    expect as_user("ann").with_login(changed).get("/trains").status() == 200
+  })
+}
+
 test "a heavy container stands by until another declarant's can balance it" with scenarios {
   with_server(() => {
     (ann, bo) = (appoint("ann", "declarant"), appoint("bo", "declarant"))
@@ -543,7 +554,8 @@ test "whatever fails at the cutoff, each shipment is rolled forward once" with s
 
 // One declarant, with shipments at several stages, and the terminal's staff.
 fn set_up_customer(name: Str) -> Customer {
-  declarant = appoint(name, "declarant")
+  unchanged = "\{\"old_password\":\"{name} password\",\"password\":\"{name} password\"}"
+  declarant = as_user(name).with_login(appoint(name, "declarant").post("/password", unchanged))
   (planner, officer) =
     (appoint("pat{name.bytes[0]}", "planner"), appoint("cy{name.bytes[0]}", "customs"))
   (first, second, third) = (schedule(planner, 1), schedule(planner, 5), schedule(planner, 30))
