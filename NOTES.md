@@ -20,3 +20,45 @@
 5. Only customs clears a container, and never while an inspection of it is outstanding.
 6. An inspection slot is never promised to more containers than it can take.
 7. A declarant can't see or change another declarant's shipments.
+
+## Other rules
+**Booking**
+- A shipment has one destination. A station is a code of up to 16 capitals or digits.
+- A container's number is 4 capitals and 7 digits. Its check digit isn't tested.
+- A booking that has no room or no partner stands by for its train. One is refused if it's larger than
+  the whole train, or if it has a container that none of the wagons could take.
+- A booking can't be edited, only canceled and made again. The new one starts uncleared, and doesn't
+  inherit an inspection that customs ordered.
+- A container can be booked again once the planner records that its train has left.
+
+**Places**
+- A new or rolled booking never takes another shipment's places, though until the cutoff it may change
+  their wagons and partners.
+- Shipments that have places come first, and then those that stand by, oldest first. One that's needed
+  as a partner goes ahead of its turn, smallest shipment first.
+- Partners come only from shipments that are booked on the same train.
+- If a partner is canceled before the cutoff and there's no other, the shipment goes back to standby.
+- A revised final list gains no shipments, and keeps each pair whose shipments aren't affected.
+
+**Rolling forward**
+- A shipment that misses its train moves to the first open one that could carry it and isn't fully
+  booked. If all of them are, it stands by for the first. If there's none, it's unscheduled until a
+  train is added or a booking is canceled.
+- It never moves to a train that leaves before the one that it was first booked on.
+- Once it has moved, it stays, even if it's cleared a moment later or a sooner train is added.
+- It goes on rolling until it leaves or is canceled.
+- If the server is down at a cutoff, the train closes when the server is back.
+
+**Inspections**
+- A container gets the soonest-ending slot that has room and hasn't started, oldest shipment first.
+- A booking is refused unless its inspections can end by the cutoff. An inspection that customs orders
+  waits for a slot, however late, and withdraws any clearance.
+- Customs can record an inspection at any time. A container that misses its slot gets another when its
+  shipment moves to another train, or when customs orders the inspection again.
+- A slot can't be changed or removed. Nor can a train be changed, only canceled.
+
+**Accounts and limits**
+- An admin only gives out roles, and can't change another admin's. Accounts aren't deleted.
+- Members who have a role are trusted not to fill the store, and have no quota. Old records are kept.
+- A train has up to 80 wagons, and 320 positions booked, counting standby. A wagon has two positions.
+- There can be 500 open trains, and 10,000 slots to come, each for up to 1,000 containers.

@@ -1,4 +1,16 @@
 // Books containers onto departing trains at a dry port.
+//
+// wagon, packing and loading plan one train, and are pure. dispatch, customs and inspections change
+// the stored State, and the _routes modules put them on HTTP.
+//
+// What enforces each of the rules in NOTES.md:
+// 1. Wagon limits: the claim on `Wagon`.
+// 2. Whole shipments: the claim on `loading.plan`, and rules.stet.
+// 3. A cleared final list: the claim on `Train.load`, and rules.stet.
+// 4. Nothing lost or doubled: rules.stet, and the unique index of containers in state.stet.
+// 5. Who clears, and when: rules.stet, and the `where` on `Item`.
+// 6. Slots' capacity: rules.stet.
+// 7. Declarants kept apart: access.stet, and the access test in main.tests.
 
 import cores
 import settings
