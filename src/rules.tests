@@ -30,6 +30,7 @@ fn sample_state() -> State {
     })
   }
 
+  state.slots.put("R", Slot { starts_at: Moment.epoch(), ends_at: cutoff_at, capacity: 1 })
   state.shipments.put("Z", Shipment { ..booking([9]), stage: :canceled })
   dispatch.cancel_train(edit state, "V", Moment.epoch())
   dispatch.book(edit state, "A", booking([1, 2]), "T", Moment.epoch())
@@ -90,6 +91,12 @@ test "a final list can't have an uncleared container, or leave a shipment standi
     state.edit_a(it => for edit item in it.items { item.is_cleared = true })
     state.edit_train("T", it => it = Train { ..it, stage: :final, wagons: supplied(it) })
   }).contains("final list")
+}
+
+test "a slot can't be changed or removed" {
+  expect broken_rule(state => state.slots.remove("R")) == "a slot never changes"
+  expect broken_rule(state => state.slots.put("R", Slot { ..state.slot("R"), capacity: 2 }))
+    == "a slot never changes"
 }
 
 test "a slot can't be overbooked" {
