@@ -2,6 +2,8 @@
 // nothing is saved. They're a check on the planning code, so they don't call it.
 import server/saved_state { Tx }
 import ./access { Role }
+import ./cargo { Container }
+import ./shipment { Shipment }
 import ./state { State }
 import ./train { Train }
 import ./wagon { Wagon }
@@ -18,7 +20,7 @@ pub fn guard(before: State, after: State, edit tx: Tx) {
   same_cargo = shipments.all_changes(before.shipments, (id, was, now) => {
     earlier = was else return now?.declarant == tx.user_id
     later = now else return false
-    later.declarant == earlier.declarant and later.containers(id) == earlier.containers(id)
+    later.declarant == earlier.declarant and declared(id, later) == declared(id, earlier)
   })
 
   tx.guard_rule("a shipment is kept as its declarant booked it", same_cargo)
@@ -56,6 +58,17 @@ pub fn guard(before: State, after: State, edit tx: Tx) {
 
 fn supplied(train: Train) -> List<Wagon> { train.wagons.map(it => it.emptied()) }
 
+// The planner gets these from `Shipment.containers`. Sharing that would hide a slip in it.
+fn declared(id: Str, shipment: Shipment) -> List<Container> {
+  shipment.items.map(item => Container {
+    number: item.number,
+    shipment: id,
+    destination: shipment.destination,
+    length: item.length,
+    weight_kg: item.weight_kg,
+  })
+}
+
 fn affected_trains(before: State, after: State) -> Set<Text> {
   var ids = Set<Text>()
   _ = after.trains.all_changes(before.trains, (id, _, _) => {
@@ -78,7 +91,7 @@ fn is_whole(state: State, train_id: Str) -> Bool {
   riders = Set.of(carried.map(it => it.shipment))
   expected = state.bookings(train_id)
     .filter(((id, _)) => riders.has(id))
-    .flat_map(((id, shipment)) => shipment.containers(id))
+    .flat_map(((id, shipment)) => declared(id, shipment))
   carried.sorted_by(it => it.number) == expected.sorted_by(it => it.number)
 }
 

@@ -2,8 +2,8 @@
 import server/saved_state
 import ./dispatch
 import ./inspections { Slot }
-import ./samples { empty_wagon, number }
-import ./shipment { Item, Shipment }
+import ./samples { empty_wagon, long, number }
+import ./shipment { Item }
 
 fn booking(serials: [Int]) -> Shipment {
   items = serials.map(it => Item { number: number(it), length: :long, weight_kg: 20_000 })
@@ -77,6 +77,24 @@ test "a shipment can't be split, doubled or left on another train" {
   expect broken_rule(state => state.edit_train("T", it => it.wagons[2] = it.wagons[0]))
     .contains("whole")
   expect broken_rule(state => state.edit_a(it => it.stage = :booked("U"))).contains("whole")
+}
+
+test "a wagon can't carry a container with other figures than were booked" {
+  booked = long(1, 20, "A")
+  carried = each(
+    booked,
+    Container { ..booked, weight_kg: 19_999 },
+    Container { ..booked, destination: "UZTAS" },
+    Container { ..booked, number: number(3) },
+  )
+
+  broken = broken_rule(state => state.edit_train("T", train => {
+    train.wagons = supplied(train)
+    expect train.wagons[1].set_load(:single(long(2, 20, "A")))
+    expect train.wagons[2].set_load(:single(carried))
+  }))
+
+  expect if carried == booked { broken == "" } else { broken.contains("whole") }
 }
 
 test "only customs clears a container" {

@@ -58,10 +58,21 @@ pub fn Shipment.cleared_numbers(self) -> List<Text> {
   @items.filter(it => it.is_cleared).map(it => it.number)
 }
 
+pub spec fn Item.describes(self, container: Container) -> Bool {
+  container.number == @number and container.length == @length and container.weight_kg == @weight_kg
+}
+
+// Whether it's one of this shipment's containers, with the figures that were booked.
+pub spec fn Shipment.declares(self, id: Text, container: Container) -> Bool {
+  container.shipment == id
+    and container.destination == @destination
+    and any item in @items { item.describes(container) }
+}
+
 pub fn Shipment.containers(self, id: Str) -> List<Container> {
-  claim every it in result {
-    it.shipment == id and @items.any(item => item.number == it.number)
-  }
+  claim result.size == @items.size
+  claim every at, item in @items { item.describes(result[at]) }
+  claim every it: Container { result.has(it) == @declares(id, it) }
 
   @items.map(Item { number, length, weight_kg, .. } => {
     Container { number, shipment: id, destination: @destination, length, weight_kg }

@@ -61,25 +61,33 @@ pub fn Train.refusal(self, shipment: Shipment, now: Moment) -> Refusal? {
   if fits { none } else { :does_not_fit }
 }
 
-spec fn is_from_cleared_shipment(container: Container, bookings: [(Text, Shipment)]) -> Bool {
+// Whether a plan for these bookings may have the container: it has to be as it was booked, and once
+// the train has closed, all of its shipment has to be cleared.
+spec fn may_ride(container: Container, bookings: [(Text, Shipment)], stage: TrainStage) -> Bool {
   any booking in bookings {
-    container.shipment == booking.0
-      and booking.1.items.any(item => item.number == container.number)
-      and booking.1.items.all(item => item.is_cleared)
+    booking.1.declares(booking.0, container)
+      and (stage is :open or every item in booking.1.items { item.is_cleared })
   }
 }
 
 // Plans the wagons for these shipments, which come with their ids, oldest first.
 pub fn Train.load(edit self, bookings: [(Text, Shipment)], freedom: Freedom) {
   claim every it: Container {
-    if @stage is not :open and carries(@wagons, it) { is_from_cleared_shipment(it, bookings) }
+    if carries(@wagons, it) { may_ride(it, bookings, @stage) }
+  }
+
+  // If one of a shipment's containers rides, they all do.
+  claim every one: Container {
+    every other: Container {
+      if carries(@wagons, one) and other.shipment == one.shipment {
+        carries(@wagons, other) == may_ride(other, bookings, @stage)
+      }
+    }
   }
 
   var booked = List<Container>()
-  for (id, shipment) in bookings {
-    invariant if @stage is not :open {
-      every it in booked { is_from_cleared_shipment(it, bookings) }
-    }
+  for done, (id, shipment) in bookings {
+    invariant every it: Container { booked.has(it) == may_ride(it, bookings[..done], @stage) }
 
     if @stage is :open or shipment.is_cleared() { booked.append(shipment.containers(id)) }
   }
