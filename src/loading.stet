@@ -1,7 +1,7 @@
 // Decides which of a train's shipments ride, and on which wagons. A shipment rides whole or not at
 // all, so one that drops out can take its partners' shipments with it, and those theirs.
 import ./cargo { Container }
-import ./packing { carries, containers_on, Packing }
+import ./packing { are_same_wagons, carries, containers_on, Packing, places }
 import ./wagon { Limits, Wagon }
 
 pub type Freedom = rearrange | keep_pairs
@@ -17,6 +17,21 @@ pub spec fn splits_no_shipment(wagons: [Wagon], booked: [Container]) -> Bool {
     every other in booked {
       if one.shipment == other.shipment and carries(wagons, one) { carries(wagons, other) }
     }
+  }
+}
+
+pub spec fn doubles_nothing(wagons: [Wagon]) -> Bool {
+  every it: Container { places(wagons, it) <= 1 }
+}
+
+pub spec fn has_no_repeats(containers: [Container]) -> Bool {
+  every it: Container { containers.count_of(it) <= 1 }
+}
+
+// Whether a search can add any of `pool`'s shipments but those in `joined`, and double nothing.
+spec fn is_apart(packed: Packing, pool: [Container], joined: [Text]) -> Bool {
+  has_no_repeats(pool) and every it: Container {
+    packed.copies(it) <= 1 and (if packed.has(it) and pool.has(it) { joined.has(it.shipment) })
   }
 }
 
@@ -43,6 +58,8 @@ spec fn completes(
 // nothing else. Those that have places now come first, and then the others in the order given.
 pub fn plan(take wagons: List<Wagon>, booked: [Container], freedom: Freedom) -> List<Wagon> {
   claim carries_only(result, booked), splits_no_shipment(result, booked)
+  claim if doubles_nothing(old wagons) and has_no_repeats(booked) { doubles_nothing(result) }
+  claim are_same_wagons(result, old wagons)
 
   promised = shipments_of(containers_on(wagons))
   is_booked = Set.of(booked)
@@ -76,10 +93,14 @@ pub fn obstacle(wagons: [Wagon], shipment: [Container]) -> Obstacle {
 fn mend(edit wagons: List<Wagon>, booked: [Container], promised: Set<Text>, freedom: Freedom) {
   proved require carries_only(wagons, booked)
   claim carries_only(wagons, booked), splits_no_shipment(wagons, booked)
+  claim if doubles_nothing(old wagons) and has_no_repeats(booked) { doubles_nothing(wagons) }
+  claim are_same_wagons(wagons, old wagons)
 
   var dropped = Set<Text>()  // These can't come back until `fill`, or this might never end.
   loop {
     invariant carries_only(wagons, booked)
+    invariant if doubles_nothing(old wagons) and has_no_repeats(booked) { doubles_nothing(wagons) }
+    invariant are_same_wagons(wagons, old wagons)
 
     waiting = ashore(wagons, booked)
     aboard = shipments_of(containers_on(wagons))
@@ -103,10 +124,15 @@ fn mend(edit wagons: List<Wagon>, booked: [Container], promised: Set<Text>, free
 fn fill(edit wagons: List<Wagon>, booked: [Container], promised: Set<Text>, freedom: Freedom) {
   proved require carries_only(wagons, booked), splits_no_shipment(wagons, booked)
   claim carries_only(wagons, booked), splits_no_shipment(wagons, booked)
+  claim if doubles_nothing(old wagons) and has_no_repeats(booked) { doubles_nothing(wagons) }
+  claim are_same_wagons(wagons, old wagons)
 
   turns = shipments_of(booked).keys().sorted_by(it => not promised.has(it))
   var waiting = best_partners_first(ashore(wagons, booked), promised), has_changed = true
   while has_changed {
+    invariant if doubles_nothing(old wagons) and has_no_repeats(booked) { doubles_nothing(wagons) }
+    invariant are_same_wagons(wagons, old wagons)
+    invariant if has_no_repeats(booked) { has_no_repeats(waiting) }
     invariant carries_only(wagons, booked), splits_no_shipment(wagons, booked)
     invariant every it: Container {
       waiting.has(it) == (booked.has(it) and not carries(wagons, it))
@@ -114,6 +140,12 @@ fn fill(edit wagons: List<Wagon>, booked: [Container], promised: Set<Text>, free
 
     has_changed = false
     for shipment in turns {
+      invariant if doubles_nothing(old wagons) and has_no_repeats(booked) {
+        doubles_nothing(wagons)
+      }
+
+      invariant are_same_wagons(wagons, old wagons)
+      invariant if has_no_repeats(booked) { has_no_repeats(waiting) }
       invariant carries_only(wagons, booked), splits_no_shipment(wagons, booked)
       invariant every it: Container {
         waiting.has(it) == (booked.has(it) and not carries(wagons, it))
@@ -132,6 +164,7 @@ fn fill(edit wagons: List<Wagon>, booked: [Container], promised: Set<Text>, free
 // and takes the least room from others.
 fn best_partners_first(containers: [Container], promised: Set<Text>) -> List<Container> {
   claim every it: Container { result.has(it) == containers.has(it) }
+  claim if has_no_repeats(containers) { has_no_repeats(result) }
 
   var sizes = Map<Text, Int>()
   for container in containers { sizes.increment(container.shipment) }
@@ -146,7 +179,18 @@ fn board(
   pool: [Container],
   freedom: Freedom,
 ) -> List<Wagon>? {
+  proved require every it: Container {
+    if missing.has(it) or pool.has(it) { not carries(wagons, it) }
+  }
+
   claim if result is some(after) { completes(after, wagons, missing, pool) }
+  claim if result is some(after) { are_same_wagons(after, wagons) }
+  claim if result is some(after)
+      and doubles_nothing(wagons)
+      and has_no_repeats(missing)
+      and has_no_repeats(pool) {
+    doubles_nothing(after)
+  }
 
   if missing.sum(it => it.length.positions) > wagons.sum(it => it.free_positions()) { return none }
 
@@ -166,6 +210,8 @@ const max_detours = 8
 
 fn find_partners(packed: Packing, pool: [Container], joined: [Text]) -> List<Wagon>? {
   claim if result is some(after) { completes(after, packed.wagons, packed.left_over, pool) }
+  claim if result is some(after) { are_same_wagons(after, packed.wagons) }
+  claim if result is some(after) and is_apart(packed, pool, joined) { doubles_nothing(after) }
 
   var detours: Int = max_detours
   search(packed, pool, joined, edit detours)
@@ -174,6 +220,8 @@ fn find_partners(packed: Packing, pool: [Container], joined: [Text]) -> List<Wag
 // `joined` is the shipments that are already in `packed`.
 fn search(packed: Packing, pool: [Container], joined: [Text], edit detours: Int) -> List<Wagon>? {
   claim if result is some(after) { completes(after, packed.wagons, packed.left_over, pool) }
+  claim if result is some(after) { are_same_wagons(after, packed.wagons) }
+  claim if result is some(after) and is_apart(packed, pool, joined) { doubles_nothing(after) }
 
   stranded = packed.left_over.first() else return packed.wagons
   spare_limits = packed.wagons.filter_map(it => if it.load is :empty { it.limits } else { none })
@@ -214,6 +262,9 @@ fn unload(edit wagons: List<Wagon>, is_leaving: fn(Container) -> Bool) {
     if carries(wagons, it) { carries(old wagons, it) and not is_leaving(it) }
   }
 
+  claim every it: Container { places(wagons, it) <= places(old wagons, it) }
+  claim are_same_wagons(wagons, old wagons)
+
   for edit wagon in wagons {
     if not wagon.containers().any(it => is_leaving(it)) { continue }
     staying = wagon.containers().filter(it => not is_leaving(it))
@@ -226,6 +277,8 @@ fn ashore(wagons: [Wagon], containers: [Container]) -> List<Container> {
   claim every it: Container {
     result.has(it) == (containers.has(it) and not carries(wagons, it))
   }
+
+  claim if has_no_repeats(containers) { has_no_repeats(result) }
 
   aboard = Set.of(containers_on(wagons))
   containers.filter(it => not aboard.has(it))

@@ -20,8 +20,34 @@ pub spec fn Packing.has(self, container: Container) -> Bool {
   carries(@wagons, container) or @left_over.has(container)
 }
 
+pub spec fn places_in(load: Load, container: Container) -> Int {
+  match load {
+    :empty => 0
+    :single(only) => Int(only == container)
+    :pair(front, rear) => Int(front == container) + Int(rear == container)
+  }
+}
+
+// How many times the container is on the wagons.
+pub spec fn places(wagons: [Wagon], container: Container) -> Int {
+  claim result >= 0 and (result > 0) == carries(wagons, container)
+
+  wagons.sum(wagon => places_in(wagon.load, container))
+}
+
+pub spec fn Packing.copies(self, container: Container) -> Int {
+  places(@wagons, container) + @left_over.count_of(container)
+}
+
+pub spec fn are_same_wagons(wagons: [Wagon], before: [Wagon]) -> Bool {
+  wagons.size == before.size and every at in 0..before.size {
+    wagons[at].number == before[at].number and wagons[at].limits == before[at].limits
+  }
+}
+
 pub fn containers_on(wagons: [Wagon]) -> List<Container> {
   claim every it: Container { result.has(it) == carries(wagons, it) }
+  claim every it: Container { result.count_of(it) == places(wagons, it) }
 
   wagons.flat_map(it => it.containers())
 }
@@ -36,6 +62,12 @@ pub fn pack(take wagons: List<Wagon>, containers: [Container]) -> Packing {
     result.has(it) == (carries(old wagons, it) or containers.has(it))
   }
 
+  claim every it: Container {
+    result.copies(it) == places(old wagons, it) + containers.count_of(it)
+  }
+
+  claim are_same_wagons(result.wagons, old wagons)
+
   order = weakest_first(wagons)
   var waiting = containers.reversed(), left_over = List<Container>()
   waiting.sort_by(it => (it.length.positions, it.weight_kg))
@@ -45,6 +77,13 @@ pub fn pack(take wagons: List<Wagon>, containers: [Container]) -> Packing {
       (carries(wagons, it) or left_over.has(it) or waiting.has(it))
         == (carries(old wagons, it) or containers.has(it))
     }
+
+    invariant every it: Container {
+      places(wagons, it) + left_over.count_of(it) + waiting.count_of(it)
+        == places(old wagons, it) + containers.count_of(it)
+    }
+
+    invariant are_same_wagons(wagons, old wagons)
 
     match find_spot(wagons, order, container, waiting) {
       some(:with_partner(at, partner)) =>
@@ -66,6 +105,12 @@ pub fn repack(wagons: [Wagon], containers: [Container]) -> Packing {
   claim every it: Container {
     result.has(it) == (carries(wagons, it) or containers.has(it))
   }
+
+  claim every it: Container {
+    result.copies(it) == places(wagons, it) + containers.count_of(it)
+  }
+
+  claim are_same_wagons(result.wagons, wagons)
 
   pack(wagons.map(it => it.emptied()), containers_on(wagons) + containers)
 }

@@ -69,10 +69,15 @@ pub spec fn Shipment.declares(self, id: Text, container: Container) -> Bool {
     and any item in @items { item.describes(container) }
 }
 
+pub spec fn Shipment.lists_each_once(self) -> Bool { @items.all_distinct(item => item.number) }
+
 pub fn Shipment.containers(self, id: Str) -> List<Container> {
   claim result.size == @items.size
   claim every at, item in @items { item.describes(result[at]) }
   claim every it: Container { result.has(it) == @declares(id, it) }
+  claim if @lists_each_once() {
+    every it: Container { result.count_of(it) <= 1 }
+  }
 
   @items.map(Item { number, length, weight_kg, .. } => {
     Container { number, shipment: id, destination: @destination, length, weight_kg }

@@ -1,7 +1,7 @@
 // A scheduled departure.
 import ./cargo { Container, Station }
-import ./loading { Freedom }
-import ./packing { carries }
+import ./loading { doubles_nothing, Freedom, has_no_repeats }
+import ./packing { are_same_wagons, carries }
 import ./shipment { MissReason, Shipment }
 import ./wagon { Wagon }
 
@@ -70,6 +70,11 @@ spec fn may_ride(container: Container, bookings: [(Text, Shipment)], stage: Trai
   }
 }
 
+pub spec fn lists_each_once(bookings: [(Text, Shipment)]) -> Bool {
+  bookings.all_distinct(booking => booking.0)
+    and every booking in bookings { booking.1.lists_each_once() }
+}
+
 // Plans the wagons for these shipments, which come with their ids, oldest first.
 pub fn Train.load(edit self, bookings: [(Text, Shipment)], freedom: Freedom) {
   claim every it: Container {
@@ -85,9 +90,13 @@ pub fn Train.load(edit self, bookings: [(Text, Shipment)], freedom: Freedom) {
     }
   }
 
+  claim if doubles_nothing(old @wagons) and lists_each_once(bookings) { doubles_nothing(@wagons) }
+  claim are_same_wagons(@wagons, old @wagons)
+
   var booked = List<Container>()
   for done, (id, shipment) in bookings {
     invariant every it: Container { booked.has(it) == may_ride(it, bookings[..done], @stage) }
+    invariant if lists_each_once(bookings) { has_no_repeats(booked) }
 
     if @stage is :open or shipment.is_cleared() { booked.append(shipment.containers(id)) }
   }
