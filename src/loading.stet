@@ -1,8 +1,10 @@
 // Decides which of a train's shipments ride, and on which wagons. A shipment rides whole or not at
 // all, so one that drops out can take its partners' shipments with it, and those theirs.
 import ./cargo { Container }
-import ./packing { are_same_wagons, carries, containers_on, Packing, places }
-import ./wagon { Limits, Wagon }
+import ./packing {
+  are_same_wagons, carries, containers_on, is_undisturbed, moves_nothing, Packing, places,
+}
+import ./wagon { is_safe, Limits, Wagon }
 
 pub type Freedom = rearrange | keep_pairs
 
@@ -26,6 +28,35 @@ pub spec fn doubles_nothing(wagons: [Wagon]) -> Bool {
 
 pub spec fn has_no_repeats(containers: [Container]) -> Bool {
   every it: Container { containers.count_of(it) <= 1 }
+}
+
+pub spec fn takes_nothing_off(wagons: [Wagon], before: [Wagon]) -> Bool {
+  every it: Container {
+    if carries(before, it) { carries(wagons, it) }
+  }
+}
+
+// Whether these shipments are aboard just as they're booked, and lean on no others: any that shares
+// a wagon with one of them is in the group too.
+pub spec fn is_unaffected(group: [Text], wagons: [Wagon], booked: [Container]) -> Bool {
+  are_all_aboard(group, wagons, booked) and every wagon in wagons {
+    if wagon.load is :pair(front, rear) { group.has(front.shipment) == group.has(rear.shipment) }
+  }
+}
+
+spec fn are_all_aboard(group: [Text], wagons: [Wagon], booked: [Container]) -> Bool {
+  every it: Container {
+    if group.has(it.shipment) { carries(wagons, it) == booked.has(it) }
+  }
+}
+
+// Whether these shipments' containers are on the same wagons as before, in the same pairs.
+pub spec fn stays_put(group: [Text], wagons: [Wagon], before: [Wagon]) -> Bool {
+  wagons.size == before.size and every at in 0..before.size {
+    if before[at].load is :single(front) | :pair(front, _) and group.has(front.shipment) {
+      is_undisturbed(wagons[at].load, before[at].load)
+    }
+  }
 }
 
 // Whether a search can add any of `pool`'s shipments but those in `joined`, and double nothing.
@@ -61,14 +92,48 @@ pub fn plan(take wagons: List<Wagon>, booked: [Container], freedom: Freedom) -> 
   claim if doubles_nothing(old wagons) and has_no_repeats(booked) { doubles_nothing(result) }
   claim are_same_wagons(result, old wagons)
 
+  // If shipments have only been added, none loses its places.
+  claim if carries_only(old wagons, booked) and splits_no_shipment(old wagons, booked) {
+    takes_nothing_off(result, old wagons)
+  }
+
+  // A revision moves no shipment unless a chain of shared wagons links it to one that has changed.
+  claim every group: List<Text> {
+    if freedom is :keep_pairs and is_unaffected(group, old wagons, booked) {
+      stays_put(group, result, old wagons)
+    }
+  }
+
   promised = shipments_of(containers_on(wagons))
   is_booked = Set.of(booked)
   unload(edit wagons, it => not is_booked.has(it))
+  prove every group: List<Text> {
+    if is_unaffected(group, old wagons, booked) { is_in_place(group, wagons, old wagons, booked) }
+  }
+
+  spec only_added = carries_only(old wagons, booked) and splits_no_shipment(old wagons, booked)
+  prove if only_added { identical(wagons, old wagons) }
+  prove every it in booked {
+    if promised.has(it.shipment) {
+      any other: Container { other.shipment == it.shipment and carries(old wagons, other) }
+    }
+  }
+
+  prove if only_added { has_no_orphans(wagons, booked, promised) }
 
   // Shipments may pair up in a ring, which looking for one partner at a time could miss.
   if board(wagons, ashore(wagons, booked), [], freedom) is some(loaded) { return loaded }
   orphans = ashore(wagons, booked).filter(it => promised.has(it.shipment))
   if board(wagons, orphans, [], freedom) is some(loaded) { wagons = loaded }
+  prove if only_added {
+    every it: Container { not orphans.has(it) }
+  }
+
+  prove if only_added {
+    every it: Container { carries(wagons, it) == carries(old wagons, it) }
+  }
+
+  prove if only_added { has_no_orphans(wagons, booked, promised) }
 
   mend(edit wagons, booked, promised, freedom)
   fill(edit wagons, booked, promised, freedom)
@@ -88,19 +153,79 @@ pub fn obstacle(wagons: [Wagon], shipment: [Container]) -> Obstacle {
   if has_room { :no_partner } else { :no_room }
 }
 
+// The same wagons, with no container doubled unless it was already.
+spec fn is_reloading(wagons: [Wagon], before: [Wagon], booked: [Container]) -> Bool {
+  are_same_wagons(wagons, before)
+    and if doubles_nothing(before) and has_no_repeats(booked) { doubles_nothing(wagons) }
+}
+
+// Whether a group that was unaffected on the `first` wagons is still as it was there.
+spec fn is_in_place(group: [Text], wagons: [Wagon], first: [Wagon], booked: [Container]) -> Bool {
+  opaque
+  is_unaffected(group, first, booked)
+    and are_same_wagons(wagons, first)
+    and stays_put(group, wagons, first)
+}
+
+proof fn adding_leaves_in_place(
+  group: [Text],
+  after: [Wagon],
+  wagons: [Wagon],
+  first: [Wagon],
+  booked: [Container],
+) {
+  about is_in_place(group, wagons, first, booked), moves_nothing(after, wagons)
+
+  require is_in_place(group, wagons, first, booked)
+  require are_same_wagons(after, wagons), moves_nothing(after, wagons)
+
+  claim is_in_place(group, after, first, booked)
+}
+
+proof fn in_place_is_aboard(group: [Text], wagons: [Wagon], first: [Wagon], booked: [Container]) {
+  about is_in_place(group, wagons, first, booked)
+
+  require is_in_place(group, wagons, first, booked)
+
+  claim every it in booked {
+    if group.has(it.shipment) { carries(wagons, it) }
+  }
+}
+
+spec fn has_no_orphans(wagons: [Wagon], booked: [Container], promised: Set<Text>) -> Bool {
+  splits_no_shipment(wagons, booked) and every it in booked {
+    if promised.has(it.shipment) { carries(wagons, it) }
+  }
+}
+
 // Finds new partners for the containers that have lost theirs. If it can't, it takes their whole
 // shipment off, and goes on to the containers that this leaves alone.
 fn mend(edit wagons: List<Wagon>, booked: [Container], promised: Set<Text>, freedom: Freedom) {
   proved require carries_only(wagons, booked)
   claim carries_only(wagons, booked), splits_no_shipment(wagons, booked)
-  claim if doubles_nothing(old wagons) and has_no_repeats(booked) { doubles_nothing(wagons) }
-  claim are_same_wagons(wagons, old wagons)
+  claim is_reloading(wagons, old wagons, booked)
+  claim if has_no_orphans(old wagons, booked, promised) { identical(wagons, old wagons) }
+
+  claim every group: List<Text> {
+    every first: List<Wagon> {
+      if freedom is :keep_pairs and is_in_place(group, old wagons, first, booked) {
+        is_in_place(group, wagons, first, booked)
+      }
+    }
+  }
 
   var dropped = Set<Text>()  // These can't come back until `fill`, or this might never end.
   loop {
     invariant carries_only(wagons, booked)
-    invariant if doubles_nothing(old wagons) and has_no_repeats(booked) { doubles_nothing(wagons) }
-    invariant are_same_wagons(wagons, old wagons)
+    invariant is_reloading(wagons, old wagons, booked)
+    invariant if has_no_orphans(old wagons, booked, promised) { identical(wagons, old wagons) }
+    invariant every group: List<Text> {
+      every first: List<Wagon> {
+        if freedom is :keep_pairs and is_in_place(group, old wagons, first, booked) {
+          is_in_place(group, wagons, first, booked)
+        }
+      }
+    }
 
     waiting = ashore(wagons, booked)
     aboard = shipments_of(containers_on(wagons))
@@ -108,6 +233,12 @@ fn mend(edit wagons: List<Wagon>, booked: [Container], promised: Set<Text>, free
       aboard.has(it.shipment) or (promised.has(it.shipment) and not dropped.has(it.shipment))
     }) else break
 
+    prove booked.has(orphan) and not carries(wagons, orphan)
+    prove if aboard.has(orphan.shipment) {
+      any it in booked { it.shipment == orphan.shipment and carries(wagons, it) }
+    }
+
+    prove not has_no_orphans(wagons, booked, promised)
     others = waiting.filter(it => it.shipment != orphan.shipment and not dropped.has(it.shipment))
     missing = waiting.filter(it => it.shipment == orphan.shipment)
     if board(wagons, missing, best_partners_first(others, promised), freedom) is some(loaded) {
@@ -124,14 +255,14 @@ fn mend(edit wagons: List<Wagon>, booked: [Container], promised: Set<Text>, free
 fn fill(edit wagons: List<Wagon>, booked: [Container], promised: Set<Text>, freedom: Freedom) {
   proved require carries_only(wagons, booked), splits_no_shipment(wagons, booked)
   claim carries_only(wagons, booked), splits_no_shipment(wagons, booked)
-  claim if doubles_nothing(old wagons) and has_no_repeats(booked) { doubles_nothing(wagons) }
-  claim are_same_wagons(wagons, old wagons)
+  claim is_reloading(wagons, old wagons, booked), takes_nothing_off(wagons, old wagons)
+  claim if freedom is :keep_pairs { moves_nothing(wagons, old wagons) }
 
   turns = shipments_of(booked).keys().sorted_by(it => not promised.has(it))
   var waiting = best_partners_first(ashore(wagons, booked), promised), has_changed = true
   while has_changed {
-    invariant if doubles_nothing(old wagons) and has_no_repeats(booked) { doubles_nothing(wagons) }
-    invariant are_same_wagons(wagons, old wagons)
+    invariant is_reloading(wagons, old wagons, booked), takes_nothing_off(wagons, old wagons)
+    invariant if freedom is :keep_pairs { moves_nothing(wagons, old wagons) }
     invariant if has_no_repeats(booked) { has_no_repeats(waiting) }
     invariant carries_only(wagons, booked), splits_no_shipment(wagons, booked)
     invariant every it: Container {
@@ -140,11 +271,8 @@ fn fill(edit wagons: List<Wagon>, booked: [Container], promised: Set<Text>, free
 
     has_changed = false
     for shipment in turns {
-      invariant if doubles_nothing(old wagons) and has_no_repeats(booked) {
-        doubles_nothing(wagons)
-      }
-
-      invariant are_same_wagons(wagons, old wagons)
+      invariant is_reloading(wagons, old wagons, booked), takes_nothing_off(wagons, old wagons)
+      invariant if freedom is :keep_pairs { moves_nothing(wagons, old wagons) }
       invariant if has_no_repeats(booked) { has_no_repeats(waiting) }
       invariant carries_only(wagons, booked), splits_no_shipment(wagons, booked)
       invariant every it: Container {
@@ -185,6 +313,7 @@ fn board(
 
   claim if result is some(after) { completes(after, wagons, missing, pool) }
   claim if result is some(after) { are_same_wagons(after, wagons) }
+  claim if result is some(after) and freedom is :keep_pairs { moves_nothing(after, wagons) }
   claim if result is some(after)
       and doubles_nothing(wagons)
       and has_no_repeats(missing)
@@ -211,6 +340,7 @@ const max_detours = 8
 fn find_partners(packed: Packing, pool: [Container], joined: [Text]) -> List<Wagon>? {
   claim if result is some(after) { completes(after, packed.wagons, packed.left_over, pool) }
   claim if result is some(after) { are_same_wagons(after, packed.wagons) }
+  claim if result is some(after) { moves_nothing(after, packed.wagons) }
   claim if result is some(after) and is_apart(packed, pool, joined) { doubles_nothing(after) }
 
   var detours: Int = max_detours
@@ -221,6 +351,7 @@ fn find_partners(packed: Packing, pool: [Container], joined: [Text]) -> List<Wag
 fn search(packed: Packing, pool: [Container], joined: [Text], edit detours: Int) -> List<Wagon>? {
   claim if result is some(after) { completes(after, packed.wagons, packed.left_over, pool) }
   claim if result is some(after) { are_same_wagons(after, packed.wagons) }
+  claim if result is some(after) { moves_nothing(after, packed.wagons) }
   claim if result is some(after) and is_apart(packed, pool, joined) { doubles_nothing(after) }
 
   stranded = packed.left_over.first() else return packed.wagons
@@ -265,11 +396,39 @@ fn unload(edit wagons: List<Wagon>, is_leaving: fn(Container) -> Bool) {
   claim every it: Container { places(wagons, it) <= places(old wagons, it) }
   claim are_same_wagons(wagons, old wagons)
 
+  claim if every it: Container { not (carries(old wagons, it) and is_leaving(it)) } {
+    identical(wagons, old wagons)
+  }
+
+  claim every group: List<Text> {
+    every first: List<Wagon> {
+      every booked: List<Container> {
+        if is_in_place(group, old wagons, first, booked)
+            and every it in booked { not (group.has(it.shipment) and is_leaving(it)) } {
+          is_in_place(group, wagons, first, booked)
+        }
+      }
+    }
+  }
+
   for edit wagon in wagons {
     if not wagon.containers().any(it => is_leaving(it)) { continue }
     staying = wagon.containers().filter(it => not is_leaving(it))
     wagon = wagon.emptied()
     if staying is [only] { _ = wagon.set_load(:single(only)) }
+  }
+
+  prove every at, was in old wagons {
+    match was.load {
+      :empty => true
+      :single(only) => is_leaving(only) or wagons[at].load == was.load
+      :pair(front, rear) => is_leaving(front)
+        or if is_leaving(rear) {
+          if is_safe(:single(front), was.limits) { wagons[at].load == :single(front) }
+        } else {
+          wagons[at].load == was.load
+        }
+    }
   }
 }
 
@@ -285,5 +444,9 @@ fn ashore(wagons: [Wagon], containers: [Container]) -> List<Container> {
 }
 
 pub fn shipments_of(containers: [Container]) -> Set<Text> {
+  claim every id: Text {
+    result.has(id) == any it in containers { it.shipment == id }
+  }
+
   Set.of(containers.map(it => it.shipment))
 }

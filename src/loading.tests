@@ -81,6 +81,20 @@ fn any_shipment(id: Int) -> List<Container> {
   })
 }
 
+// The shipment, those that share a wagon with it, those that share one with them, and so on.
+fn linked_to(shipment: Str, wagons: [Wagon]) -> Set<Text> {
+  var linked = Set<Text>()
+  linked.add(shipment)
+  for _ in wagons {
+    for wagon in wagons {
+      sharing = wagon.containers().map(it => it.shipment)
+      if sharing.any(it => linked.has(it)) { linked.extend(sharing) }
+    }
+  }
+
+  linked
+}
+
 test "as shipments come and go, each rides whole, and none waits for no reason" (_seed: u32) {
   var wagons = List.filled_by(1 + Sim.below(6), _ => empty_wagon(10 + Sim.below(15), Sim.below(6)))
   var booked = List<Container>()
@@ -94,7 +108,16 @@ test "as shipments come and go, each rides whole, and none waits for no reason" 
       booked.retain(it => it.shipment != leaving)
     }
 
-    wagons = plan(wagons, booked, if Sim.below(4) == 0 { :keep_pairs } else { :rearrange })
+    freedom: Freedom = if Sim.below(4) == 0 { :keep_pairs } else { :rearrange }
+    wagons = plan(wagons, booked, freedom)
+    if freedom is :keep_pairs {
+      affected = if is_booking { Set<Text>() } else { linked_to(leaving, before) }
+      for at, wagon in before {
+        if wagon.load is :pair(front, _) and not affected.has(front.shipment) {
+          expect wagons[at] == wagon
+        }
+      }
+    }
 
     riding = riders(wagons)
     expect containers_on(wagons).sorted_by(it => it.number)

@@ -45,6 +45,20 @@ pub spec fn are_same_wagons(wagons: [Wagon], before: [Wagon]) -> Bool {
   }
 }
 
+// Whether every container is where it was. A lone one may have gained a partner.
+pub spec fn is_undisturbed(load: Load, before: Load) -> Bool {
+  match before {
+    :empty => true
+    :single(only) => load == before or (load is :pair(front, _) and front == only)
+    :pair(_, _) => load == before
+  }
+}
+
+pub spec fn moves_nothing(wagons: [Wagon], before: [Wagon]) -> Bool {
+  wagons.size == before.size
+    and every at in 0..before.size { is_undisturbed(wagons[at].load, before[at].load) }
+}
+
 pub fn containers_on(wagons: [Wagon]) -> List<Container> {
   claim every it: Container { result.has(it) == carries(wagons, it) }
   claim every it: Container { result.count_of(it) == places(wagons, it) }
@@ -66,7 +80,7 @@ pub fn pack(take wagons: List<Wagon>, containers: [Container]) -> Packing {
     result.copies(it) == places(old wagons, it) + containers.count_of(it)
   }
 
-  claim are_same_wagons(result.wagons, old wagons)
+  claim are_same_wagons(result.wagons, old wagons), moves_nothing(result.wagons, old wagons)
 
   order = weakest_first(wagons)
   var waiting = containers.reversed(), left_over = List<Container>()
@@ -83,7 +97,7 @@ pub fn pack(take wagons: List<Wagon>, containers: [Container]) -> Packing {
         == places(old wagons, it) + containers.count_of(it)
     }
 
-    invariant are_same_wagons(wagons, old wagons)
+    invariant are_same_wagons(wagons, old wagons), moves_nothing(wagons, old wagons)
 
     match find_spot(wagons, order, container, waiting) {
       some(:with_partner(at, partner)) =>
