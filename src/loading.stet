@@ -294,8 +294,7 @@ fn best_partners_first(containers: [Container], promised: Set<Text>) -> List<Con
   claim every it: Container { result.has(it) == containers.has(it) }
   claim if has_no_repeats(containers) { has_no_repeats(result) }
 
-  var sizes = Map<Text, Int>()
-  for container in containers { sizes.increment(container.shipment) }
+  sizes = shipment_sizes(containers)
   containers.sorted_by(it => (not promised.has(it.shipment), sizes[it.shipment]))
 }
 
@@ -326,11 +325,15 @@ fn board(
   added = packing.pack(copy wagons, missing)
   if added.left_over.is_empty() { return added.wagons }
   joined = missing.map(it => it.shipment)
-  if freedom is :keep_pairs { return find_partners(added, pool, joined) }
+  if freedom is :keep_pairs {
+    return find_partners(added, pool, joined) else pair_off(added, pool, joined)
+  }
 
   rearranged = packing.repack(wagons, missing)
   if rearranged.left_over.is_empty() { return rearranged.wagons }
-  find_partners(added, pool, joined) else find_partners(rearranged, pool, joined)
+  find_partners(added, pool, joined)
+    else find_partners(rearranged, pool, joined)
+    else pair_off(added, pool, joined)
 }
 
 // A partner's shipment may need partners in turn, so the search could take exponential time. It
@@ -347,6 +350,68 @@ fn find_partners(packed: Packing, pool: [Container], joined: [Text]) -> List<Wag
   search(packed, pool, joined, edit detours)
 }
 
+// Gives the one container that's left over a partner that brings no others. The search may have
+// spent its detours on larger shipments, and given up before it came to this one.
+fn pair_off(packed: Packing, pool: [Container], joined: [Text]) -> List<Wagon>? {
+  claim if result is some(after) { completes(after, packed.wagons, packed.left_over, pool) }
+  claim if result is some(after) { are_same_wagons(after, packed.wagons) }
+  claim if result is some(after) { moves_nothing(after, packed.wagons) }
+  claim if result is some(after) and is_apart(packed, pool, joined) { doubles_nothing(after) }
+
+  [stranded] = packed.left_over else return none
+  loosest = try loosest_of(spare_limits_of(packed.wagons))
+  near = pool.filter(it => loosest.allow_pair(stranded, it) and not joined.has(it.shipment))
+  for partner in lone_among(near, pool) {
+    at = packed.wagons.find_where(it => {
+      it.load is :empty and it.limits.allow_pair(stranded, partner)
+    }) else continue
+
+    var wagons = copy packed.wagons
+    packing.put(edit wagons[at], :pair(stranded, partner))
+    return wagons
+  }
+
+  none
+}
+
+fn spare_limits_of(wagons: [Wagon]) -> List<Limits> {
+  wagons.filter_map(it => if it.load is :empty { it.limits } else { none })
+}
+
+// Most of a pool is ruled out by these, without trying each wagon.
+fn loosest_of(limits: [Limits]) -> Limits? {
+  Limits {
+    max_load_kg: try limits.map(it => it.max_load_kg).max(),
+    max_imbalance_kg: try limits.map(it => it.max_imbalance_kg).max(),
+  }
+}
+
+// Whether it's the only one of its shipment among these.
+pub spec fn is_lone(container: Container, containers: [Container]) -> Bool {
+  containers.has(container) and every other in containers {
+    if other.shipment == container.shipment { other == container }
+  }
+}
+
+fn lone_among(some_of_pool: [Container], pool: [Container]) -> List<Container> {
+  proved require every it in some_of_pool { pool.has(it) }
+  claim every it in result { some_of_pool.has(it) and is_lone(it, pool) }
+
+  if some_of_pool.is_empty() { return [] }
+  sizes = shipment_sizes(pool)
+  some_of_pool.filter(it => sizes[it.shipment] == 1)
+}
+
+fn shipment_sizes(containers: [Container]) -> Map<Text, Int> {
+  claim every id: Text {
+    (result.get(id) else 0) == containers.count(it => it.shipment == id)
+  }
+
+  var sizes = Map<Text, Int>()
+  for container in containers { sizes.increment(container.shipment) }
+  sizes
+}
+
 // `joined` is the shipments that are already in `packed`.
 fn search(packed: Packing, pool: [Container], joined: [Text], edit detours: Int) -> List<Wagon>? {
   claim if result is some(after) { completes(after, packed.wagons, packed.left_over, pool) }
@@ -355,13 +420,8 @@ fn search(packed: Packing, pool: [Container], joined: [Text], edit detours: Int)
   claim if result is some(after) and is_apart(packed, pool, joined) { doubles_nothing(after) }
 
   stranded = packed.left_over.first() else return packed.wagons
-  spare_limits = packed.wagons.filter_map(it => if it.load is :empty { it.limits } else { none })
-
-  // Most of the pool is ruled out by this, without trying each wagon.
-  loosest = Limits {
-    max_load_kg: try spare_limits.map(it => it.max_load_kg).max(),
-    max_imbalance_kg: try spare_limits.map(it => it.max_imbalance_kg).max(),
-  }
+  spare_limits = spare_limits_of(packed.wagons)
+  loosest = try loosest_of(spare_limits)
 
   var tried = List<Text>()
   for partner in pool {

@@ -68,6 +68,17 @@ test "on mixed wagons, a shipment gets another turn once its partner is on" {
   expect riders(plan([empty_wagon(11, 0), empty_wagon(10, 1)], booked, :rearrange)) == ["4", "A"]
 }
 
+test "shipments that can't ride don't keep a container from a partner that can" {
+  // Each of these loses the partner of its heavier container, and no other is light enough.
+  stuck = [0, 1, 2, 3, 4].flat_map(i => [short(10 + i, 20, "S{i}"), short(20 + i, 31, "S{i}")])
+  late = List.filled_by(5, i => short(30 + i, 29)) + List.filled_by(5, i => short(40 + i, 20))
+  wagons = planned(11, stuck + late + [short(1, 20), short(2, 20)])
+  expect containers_on(wagons).size == 22
+
+  freedom = each(Freedom.all)
+  expect riders(plan(wagons, stuck + [short(3, 20), short(4, 20)], freedom)) == ["3", "4"]
+}
+
 fn any_shipment(id: Int) -> List<Container> {
   to = if Sim.below(5) == 0 { "UZTAS" } else { "KZALA" }
   List.filled_by(1 + Sim.below(3), i => {

@@ -176,6 +176,6 @@ fn heaviest_partner(limits: Limits, container: Container, waiting: [Container]) 
   none
 }
 
-fn put(edit wagon: Wagon, take load: Load) {
+pub fn put(edit wagon: Wagon, take load: Load) {
   if not wagon.set_load(load) { panic("the spot was chosen for this load") }
 }
