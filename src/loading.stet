@@ -2,7 +2,8 @@
 // all, so one that drops out can take its partners' shipments with it, and those theirs.
 import ./cargo { Container }
 import ./packing {
-  are_same_wagons, carries, containers_on, is_undisturbed, moves_nothing, Packing, places,
+  are_same_wagons, carries, containers_on, has_spot_for, has_wagon_for, is_undisturbed,
+  moves_nothing, Packing, places,
 }
 import ./wagon { is_safe, Limits, Wagon }
 
@@ -59,6 +60,36 @@ pub spec fn stays_put(group: [Text], wagons: [Wagon], before: [Wagon]) -> Bool {
   }
 }
 
+// Whether it's the only one of its shipment among these.
+pub spec fn is_lone(container: Container, containers: [Container]) -> Bool {
+  containers.has(container) and every other in containers {
+    if other.shipment == container.shipment { other == container }
+  }
+}
+
+// Whether a container that's a shipment by itself could get on without moving any other: alone,
+// beside one that's alone now, or with another such shipment that's waiting.
+pub spec fn could_board(container: Container, wagons: [Wagon], booked: [Container]) -> Bool {
+  opaque
+  has_spot_for(wagons, container) or any partner in booked {
+    partner.shipment != container.shipment
+      and is_lone(partner, booked)
+      and not carries(wagons, partner)
+      and has_wagon_for(wagons, container, partner)
+  }
+}
+
+spec fn is_stuck_needlessly(container: Container, wagons: [Wagon], booked: [Container]) -> Bool {
+  opaque
+  is_lone(container, booked)
+    and not carries(wagons, container)
+    and could_board(container, wagons, booked)
+}
+
+pub spec fn leaves_no_lone_one_waiting(wagons: [Wagon], booked: [Container]) -> Bool {
+  every it in booked { not is_stuck_needlessly(it, wagons, booked) }
+}
+
 // Whether a search can add any of `pool`'s shipments but those in `joined`, and double nothing.
 spec fn is_apart(packed: Packing, pool: [Container], joined: [Text]) -> Bool {
   has_no_repeats(pool) and every it: Container {
@@ -91,6 +122,9 @@ pub fn plan(take wagons: List<Wagon>, booked: [Container], freedom: Freedom) -> 
   claim carries_only(result, booked), splits_no_shipment(result, booked)
   claim if doubles_nothing(old wagons) and has_no_repeats(booked) { doubles_nothing(result) }
   claim are_same_wagons(result, old wagons)
+
+  // An empty plan would meet all the other claims, if the wagons began empty.
+  claim if has_no_repeats(booked) { leaves_no_lone_one_waiting(result, booked) }
 
   // If shipments have only been added, none loses its places.
   claim if carries_only(old wagons, booked) and splits_no_shipment(old wagons, booked) {
@@ -257,10 +291,15 @@ fn fill(edit wagons: List<Wagon>, booked: [Container], promised: Set<Text>, free
   claim carries_only(wagons, booked), splits_no_shipment(wagons, booked)
   claim is_reloading(wagons, old wagons, booked), takes_nothing_off(wagons, old wagons)
   claim if freedom is :keep_pairs { moves_nothing(wagons, old wagons) }
+  claim if has_no_repeats(booked) { leaves_no_lone_one_waiting(wagons, booked) }
 
   turns = shipments_of(booked).keys().sorted_by(it => not promised.has(it))
   var waiting = best_partners_first(ashore(wagons, booked), promised), has_changed = true
   while has_changed {
+    invariant if has_no_repeats(booked) and not has_changed {
+      leaves_no_lone_one_waiting(wagons, booked)
+    }
+
     invariant is_reloading(wagons, old wagons, booked), takes_nothing_off(wagons, old wagons)
     invariant if freedom is :keep_pairs { moves_nothing(wagons, old wagons) }
     invariant if has_no_repeats(booked) { has_no_repeats(waiting) }
@@ -270,7 +309,13 @@ fn fill(edit wagons: List<Wagon>, booked: [Container], promised: Set<Text>, free
     }
 
     has_changed = false
-    for shipment in turns {
+    for done, shipment in turns {
+      invariant if has_no_repeats(booked) and not has_changed {
+        every it in booked {
+          if turns[..done].has(it.shipment) { not is_stuck_needlessly(it, wagons, booked) }
+        }
+      }
+
       invariant is_reloading(wagons, old wagons, booked), takes_nothing_off(wagons, old wagons)
       invariant if freedom is :keep_pairs { moves_nothing(wagons, old wagons) }
       invariant if has_no_repeats(booked) { has_no_repeats(waiting) }
@@ -280,12 +325,42 @@ fn fill(edit wagons: List<Wagon>, booked: [Container], promised: Set<Text>, free
       }
 
       missing = waiting.filter(it => it.shipment == shipment)
+      prove every it in booked {
+        if has_no_repeats(booked)
+            and it.shipment == shipment
+            and is_stuck_needlessly(it, wagons, booked) {
+          missing == [it] and could_board(it, wagons, waiting)
+        }
+      } by {
+        lone_one_is_missing(it, wagons, booked, waiting)
+      }
+
       if missing.is_empty() { continue }
       wagons = board(wagons, missing, waiting, freedom) else continue
       waiting = ashore(wagons, waiting)
       has_changed = true
     }
   }
+}
+
+proof fn lone_one_is_missing(
+  lone: Container,
+  wagons: [Wagon],
+  booked: [Container],
+  waiting: [Container],
+) {
+  require is_stuck_needlessly(lone, wagons, booked), has_no_repeats(waiting)
+  require every it: Container {
+    waiting.has(it) == (booked.has(it) and not carries(wagons, it))
+  }
+
+  claim waiting.filter(it => it.shipment == lone.shipment) == [lone]
+  claim could_board(lone, wagons, waiting)
+
+  spec missing = waiting.filter(it => it.shipment == lone.shipment)
+  prove every it in missing { it == lone }
+  prove missing.count_of(lone) == missing.size
+  prove missing.count_of(lone) == 1
 }
 
 // One that has lost its place comes first. After those, a small shipment is the likeliest to fit,
@@ -320,17 +395,36 @@ fn board(
     doubles_nothing(after)
   }
 
+  claim if missing is [only] and has_no_repeats(pool) and could_board(only, wagons, pool) {
+    result is not none
+  }
+
+  prove if missing is [only] and could_board(only, wagons, pool) {
+    any wagon in wagons { only.length.positions <= wagon.free_positions() }
+  }
+
   if missing.sum(it => it.length.positions) > wagons.sum(it => it.free_positions()) { return none }
 
   added = packing.pack(copy wagons, missing)
   if added.left_over.is_empty() { return added.wagons }
   joined = missing.map(it => it.shipment)
+  prove if missing is [only] and could_board(only, wagons, pool) {
+    added.left_over == [only] and any partner in pool {
+      is_lone(partner, pool)
+        and not joined.has(partner.shipment)
+        and has_wagon_for(added.wagons, only, partner)
+    }
+  }
+
+  spec is_sound = doubles_nothing(wagons) and has_no_repeats(missing) and has_no_repeats(pool)
+  prove if is_sound { is_apart(added, pool, joined) }
   if freedom is :keep_pairs {
     return find_partners(added, pool, joined) else pair_off(added, pool, joined)
   }
 
   rearranged = packing.repack(wagons, missing)
   if rearranged.left_over.is_empty() { return rearranged.wagons }
+  prove if is_sound { is_apart(rearranged, pool, joined) }
   find_partners(added, pool, joined)
     else find_partners(rearranged, pool, joined)
     else pair_off(added, pool, joined)
@@ -357,6 +451,13 @@ fn pair_off(packed: Packing, pool: [Container], joined: [Text]) -> List<Wagon>? 
   claim if result is some(after) { are_same_wagons(after, packed.wagons) }
   claim if result is some(after) { moves_nothing(after, packed.wagons) }
   claim if result is some(after) and is_apart(packed, pool, joined) { doubles_nothing(after) }
+  claim if packed.left_over is [only] and has_no_repeats(pool) and result is none {
+    every partner in pool {
+      if is_lone(partner, pool) and not joined.has(partner.shipment) {
+        not has_wagon_for(packed.wagons, only, partner)
+      }
+    }
+  }
 
   [stranded] = packed.left_over else return none
   loosest = try loosest_of(spare_limits_of(packed.wagons))
@@ -386,16 +487,12 @@ fn loosest_of(limits: [Limits]) -> Limits? {
   }
 }
 
-// Whether it's the only one of its shipment among these.
-pub spec fn is_lone(container: Container, containers: [Container]) -> Bool {
-  containers.has(container) and every other in containers {
-    if other.shipment == container.shipment { other == container }
-  }
-}
-
 fn lone_among(some_of_pool: [Container], pool: [Container]) -> List<Container> {
   proved require every it in some_of_pool { pool.has(it) }
   claim every it in result { some_of_pool.has(it) and is_lone(it, pool) }
+  claim every it in some_of_pool {
+    if is_lone(it, pool) and has_no_repeats(pool) { result.has(it) }
+  }
 
   if some_of_pool.is_empty() { return [] }
   sizes = shipment_sizes(pool)

@@ -1,6 +1,6 @@
 // Puts containers on wagons. It knows nothing of shipments or customs.
 import ./cargo { Container }
-import ./wagon { Limits, Load, Wagon }
+import ./wagon { is_safe, Limits, Load, Wagon }
 
 pub data Packing { wagons: List<Wagon>, left_over: List<Container> }
 
@@ -59,6 +59,23 @@ pub spec fn moves_nothing(wagons: [Wagon], before: [Wagon]) -> Bool {
     and every at in 0..before.size { is_undisturbed(wagons[at].load, before[at].load) }
 }
 
+// Whether the container could go on one of these wagons as they are, with no partner from ashore.
+pub spec fn has_spot_for(wagons: [Wagon], container: Container) -> Bool {
+  any wagon in wagons {
+    match wagon.load {
+      :empty => is_safe(:single(container), wagon.limits)
+      :single(front) => is_safe(:pair(front, container), wagon.limits)
+      :pair(_, _) => false
+    }
+  }
+}
+
+pub spec fn has_wagon_for(wagons: [Wagon], front: Container, rear: Container) -> Bool {
+  any wagon in wagons {
+    wagon.load is :empty and is_safe(:pair(front, rear), wagon.limits)
+  }
+}
+
 pub fn containers_on(wagons: [Wagon]) -> List<Container> {
   claim every it: Container { result.has(it) == carries(wagons, it) }
   claim every it: Container { result.count_of(it) == places(wagons, it) }
@@ -81,6 +98,11 @@ pub fn pack(take wagons: List<Wagon>, containers: [Container]) -> Packing {
   }
 
   claim are_same_wagons(result.wagons, old wagons), moves_nothing(result.wagons, old wagons)
+  claim if containers is [only] and not result.left_over.is_empty() {
+    result.left_over == [only]
+      and identical(result.wagons, old wagons)
+      and not has_spot_for(old wagons, only)
+  }
 
   order = weakest_first(wagons)
   var waiting = containers.reversed(), left_over = List<Container>()
@@ -98,6 +120,11 @@ pub fn pack(take wagons: List<Wagon>, containers: [Container]) -> Packing {
     }
 
     invariant are_same_wagons(wagons, old wagons), moves_nothing(wagons, old wagons)
+    invariant if containers is [only] and waiting.size + left_over.size > 0 {
+      waiting + left_over == [only]
+        and identical(wagons, old wagons)
+        and (left_over.is_empty() or not has_spot_for(old wagons, only))
+    }
 
     match find_spot(wagons, order, container, waiting) {
       some(:with_partner(at, partner)) =>
@@ -131,6 +158,8 @@ pub fn repack(wagons: [Wagon], containers: [Container]) -> Packing {
 
 // Trying the wagons in this order saves the strong ones for the loads that need them.
 fn weakest_first(wagons: [Wagon]) -> List<Size> {
+  claim every at in 0..wagons.size { result.has(at) }
+
   var order = List.filled_by(wagons.size, at => Size(at))
   order.sort_by(at => (wagons[at].limits.max_load_kg, wagons[at].limits.max_imbalance_kg))
   order
@@ -141,6 +170,10 @@ type Spot = with_partner(wagon: Size, partner: Size) | beside(wagon: Size) | alo
 fn find_spot(wagons: [Wagon], order: [Size], container: Container, waiting: [Container]) -> Spot? {
   claim if result is some(:with_partner(at, _) | :alone(at)) {
     at < wagons.size and wagons[at].load is :empty
+  }
+
+  claim if result is none and every at in 0..wagons.size { order.has(at) } {
+    not has_spot_for(wagons, container)
   }
 
   for at in order {
