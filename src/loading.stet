@@ -275,7 +275,11 @@ fn mend(edit wagons: List<Wagon>, booked: [Container], promised: Set<Text>, free
     prove not has_no_orphans(wagons, booked, promised)
     others = waiting.filter(it => it.shipment != orphan.shipment and not dropped.has(it.shipment))
     missing = waiting.filter(it => it.shipment == orphan.shipment)
-    if board(wagons, missing, best_partners_first(others, promised), freedom) is some(loaded) {
+    pool = best_partners_first(others, promised)
+    if board(wagons, missing, pool, freedom) is some(loaded) {
+      wagons = loaded
+    } else if freedom is :rearrange
+        and swap_partners(wagons, missing, pool, promised) is some(loaded) {
       wagons = loaded
     } else {
       unload(edit wagons, it => it.shipment == orphan.shipment)
@@ -473,6 +477,75 @@ fn pair_off(packed: Packing, pool: [Container], joined: [Text]) -> List<Wagon>? 
   }
 
   none
+}
+
+// Each try packs the whole train again.
+const max_swap_tries = 3
+
+// Boards a container that has lost its place and can have none of the pool as a partner, by giving
+// it another wagon's. That starts a chain of swaps, which ends with a lone container that stood by:
+// either one gets on as the last partner, or one that has only just got on comes off again.
+fn swap_partners(
+  wagons: [Wagon],
+  missing: [Container],
+  pool: [Container],
+  promised: Set<Text>,
+) -> List<Wagon>? {
+  proved require every it: Container {
+    if missing.has(it) or pool.has(it) { not carries(wagons, it) }
+  }
+
+  proved require every it in missing { not pool.has(it) }
+  claim if result is some(after) {
+    every it: Container {
+      if carries(after, it) { carries(wagons, it) or missing.has(it) or pool.has(it) }
+    }
+  }
+
+  claim if result is some(after) { are_same_wagons(after, wagons) }
+  claim if result is some(after) and doubles_nothing(wagons) { doubles_nothing(after) }
+
+  [orphan] = missing else return none
+  if not promised.has(orphan.shipment) { return none }
+  loosest = try loosest_of(spare_limits_of(wagons))
+  freed = freed_by_swaps(wagons, orphan)
+  near = pool.filter(partner => freed.any(it => loosest.allow_pair(it, partner)))
+  for partner in lone_among(near, pool).first_items(max_swap_tries) {
+    repacked = packing.repack(wagons, [orphan, partner])
+    if repacked.left_over.is_empty() { return repacked.wagons }
+  }
+
+  aboard = containers_on(wagons)
+  newcomers = aboard.filter(it => not promised.has(it.shipment) and freed.has(it))
+  for leaving in lone_among(newcomers, aboard).first_items(max_swap_tries) {
+    staying = aboard.filter(it => it != leaving)
+    repacked = packing.pack(wagons.map(it => it.emptied()), staying + [orphan])
+    if repacked.left_over.is_empty() { return repacked.wagons }
+  }
+
+  none
+}
+
+// The containers whose place the newcomer could take, those whose place one of these could take,
+// and so on. A chain may use a wagon twice, so this is only a guide.
+fn freed_by_swaps(wagons: [Wagon], newcomer: Container) -> List<Container> {
+  var freed = List<Container>(), to_follow: List<Container> = [newcomer]
+  var seats = wagons.flat_map(wagon => match wagon.load {
+    :pair(front, rear) => [(wagon.limits, front, rear), (wagon.limits, rear, front)]
+    :empty | :single(_) => []
+  })
+
+  while to_follow.pop() is some(mover) {
+    for at in reverse 0..seats.size {
+      (limits, staying, leaving) = seats[at]
+      if not limits.allow_pair(mover, staying) or mover == staying { continue }
+      freed.push(leaving)
+      to_follow.push(leaving)
+      _ = seats.swap_remove(at)
+    }
+  }
+
+  freed
 }
 
 fn spare_limits_of(wagons: [Wagon]) -> List<Limits> {

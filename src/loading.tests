@@ -68,6 +68,26 @@ test "on mixed wagons, a shipment gets another turn once its partner is on" {
   expect riders(plan([empty_wagon(11, 0), empty_wagon(10, 1)], booked, :rearrange)) == ["4", "A"]
 }
 
+test "a container takes another wagon's partner, if one that stands by can replace that" {
+  wagons = planned(2, [short(1, 12), short(2, 13), short(3, 17), short(4, 20)])
+  rest = [short(1, 12), short(3, 17), short(4, 20), long(5, 20), short(6, 25)]
+  expect riders(plan(wagons, rest, :rearrange)) == ["1", "3", "4", "6"]
+  expect riders(plan(wagons, rest, :keep_pairs)) == ["3", "4", "5"]
+}
+
+test "one that stood by gives way again, if two that had places can do without it" {
+  staying = [short(1, 10), short(2, 3), short(3, 6), short(4, 4), short(5, 3)]
+  var wagons = List.filled(4, empty_wagon(18, 2))
+  pairs = [
+    (short(1, 10), short(11, 8)),
+    (short(2, 3), short(12, 3)),
+    (short(3, 6), short(13, 5)),
+    (short(4, 4), short(5, 3)),
+  ]
+  for at, (front, rear) in pairs { expect wagons[at].set_load(:pair(front, rear)) }
+  expect riders(plan(wagons, staying + [short(6, 3)], :rearrange)) == ["2", "3", "4", "5"]
+}
+
 test "shipments that can't ride don't keep a container from a partner that can" {
   // Each of these loses the partner of its heavier container, and no other is light enough.
   stuck = [0, 1, 2, 3, 4].flat_map(i => [short(10 + i, 20, "S{i}"), short(20 + i, 31, "S{i}")])

@@ -1,6 +1,6 @@
 import sim
+import ./exhaustive { can_all_ride }
 import ./samples { empty_wagon, long, sample, short }
-import ./wagon { is_safe }
 
 test "short containers are paired by weight and destination" {
   containers = [short(1, 24), short(2, 9), short(3, 24, to: "UZTAS"), short(4, 21), short(5, 12)]
@@ -22,26 +22,6 @@ test "a newcomer joins a lone container, and only a repack changes a pairing" {
   expect pack(second, [short(3, 12)]).left_over == [short(3, 12)]
   expect repack(second, [short(3, 12)]).wagons.map(it => it.load)
     == [:pair(short(3, 12), short(2, 8)), :single(short(1, 4))]
-}
-
-// Tries every way of loading the first container.
-fn can_all_ride(wagons: [Wagon], containers: [Container]) -> Bool {
-  first = containers.first() else return true
-  for at, wagon in wagons {
-    others = wagons[..at] + wagons[at + 1..]
-    if is_safe(:single(first), wagon.limits) and can_all_ride(others, containers[1..]) {
-      return true
-    }
-
-    for i in 1..containers.size {
-      if is_safe(:pair(first, containers[i]), wagon.limits)
-          and can_all_ride(others, containers[1..i] + containers[i + 1..]) {
-        return true
-      }
-    }
-  }
-
-  false
 }
 
 test "on identical wagons, everything is placed whenever that's possible" (_seed: u32) {

@@ -1,0 +1,36 @@
+// Slow searches that miss nothing, to compare the planner with. They share no code with it.
+import ./cargo { Container }
+import ./wagon { is_safe, Wagon }
+
+// Tries every way of loading the first container.
+pub fn can_all_ride(wagons: [Wagon], containers: [Container]) -> Bool {
+  first = containers.first() else return true
+  for at, wagon in wagons {
+    if wagons[..at].has(wagon) { continue }  // One just like it has been tried.
+    others = wagons[..at] + wagons[at + 1..]
+    if is_safe(:single(first), wagon.limits) and can_all_ride(others, containers[1..]) {
+      return true
+    }
+
+    for i in 1..containers.size {
+      if is_safe(:pair(first, containers[i]), wagon.limits)
+          and can_all_ride(others, containers[1..i] + containers[i + 1..]) {
+        return true
+      }
+    }
+  }
+
+  false
+}
+
+// Whether `needed` can all ride, with the help of any of these whole shipments.
+pub fn can_ride_with_help(
+  wagons: [Wagon],
+  needed: [Container],
+  helpers: [List<Container>],
+) -> Bool {
+  if needed.sum(it => it.length.positions) > 2 * wagons.size { return false }
+  first = helpers.first() else return can_all_ride(wagons, needed)
+  can_ride_with_help(wagons, needed, helpers[1..])
+    or can_ride_with_help(wagons, needed + first, helpers[1..])
+}

@@ -1,0 +1,94 @@
+// Compares final lists with an exhaustive search, on small trains of identical wagons.
+import sim
+import ./exhaustive { can_ride_with_help }
+import ./samples { empty_wagon, number }
+import ./shipment { Item }
+
+fn any_booking(id: Int, size: Size) -> (Text, Shipment) {
+  items = List.filled_by(size, i => Item {
+    number: number(10 * id + i),
+    length: if Sim.below(8) == 0 { :long } else { :short },
+    weight_kg: 1000 * (3 + Sim.below(10)),
+    is_cleared: true,
+  })
+
+  destination = if Sim.below(10) == 0 { "UZTAS" } else { "KZALA" }
+  (
+    "{id}",
+    Shipment {
+      declarant: "ann",
+      destination,
+      items,
+      not_before: Moment.epoch(),
+      stage: :booked("T"),
+    },
+  )
+}
+
+// An open train, which was planned after each booking.
+fn any_train(bookings: [(Text, Shipment)]) -> Train {
+  var train = Train {
+    name: "T",
+    cutoff_at: Moment.epoch(),
+    departs_at: Moment.epoch(),
+    stops: ["KZALA", "UZTAS"],
+    wagons: List.filled(2 + Sim.below(3), empty_wagon(16 + Sim.below(10), 1 + Sim.below(4))),
+  }
+
+  for count in 1..=bookings.size { train.load(bookings[..count], :rearrange) }
+  train
+}
+
+// The shipments on the final list.
+fn Train.close(edit self, bookings: [(Text, Shipment)]) -> Set<Text> {
+  @stage = :final
+  @load(bookings, :rearrange)
+  @shipments_aboard()
+}
+
+// Whether the `needed` shipments could all ride, with any of the other cleared ones as partners.
+fn Train.could_carry(self, bookings: [(Text, Shipment)], needed: Set<Text>) -> Bool {
+  helpers = bookings.filter(((id, it)) => it.is_cleared() and not needed.has(id))
+  can_ride_with_help(
+    @wagons.map(it => it.emptied()),
+    bookings.filter(((id, _)) => needed.has(id)).flat_map(((id, it)) => it.containers(id)),
+    helpers.map(((id, it)) => it.containers(id)),
+  )
+}
+
+// A miss is rare, so each run of a test tries this many trains.
+const trains_per_run = 40
+
+test "a cleared container loses its place only if no loading has it and the others that had one" (
+  _seed: u32,
+) {
+  for _ in 0..trains_per_run {
+    var bookings = List.filled_by(5 + Sim.below(6), id => any_booking(id, 1))
+    var train = any_train(bookings)
+    placed = train.shipments_aboard()
+    for edit booking in bookings { booking.1.items[0].is_cleared = Sim.below(4) > 0 }
+
+    kept = train.close(bookings).intersection(placed)
+    for (id, shipment) in bookings {
+      if not shipment.is_cleared() or not placed.has(id) or kept.has(id) { continue }
+      expect not train.could_carry(bookings, kept.union(Set.of([id])))
+    }
+  }
+}
+
+test "one late container costs no shipment its place, if lone containers can make up for it" (
+  _seed: u32,
+) {
+  for _ in 0..trains_per_run {
+    var bookings = List.filled_by(5 + Sim.below(5), id => any_booking(id, max(Sim.below(4), 1)))
+    var train = any_train(bookings)
+    var others = train.shipments_aboard()
+    edit late =
+      bookings.first_where(((id, it)) => others.has(id) and it.items.size == 1) else continue
+    late.1.items[0].is_cleared = false
+    _ = others.swap_remove(late.0)
+
+    usable = bookings.filter(((id, it)) => others.has(id) or it.items.size == 1)
+    if train.could_carry(usable, others) { expect train.close(bookings).has_all(others) }
+  }
+}
