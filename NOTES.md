@@ -17,9 +17,12 @@
 3. A final loading list never has a container that isn't cleared.
 4. No booking is lost or doubled: a shipment that misses its train is kept for a later one, and a
    container is never in two places.
-5. Only customs clears a container, and never while an inspection of it is outstanding.
+5. Only customs clears a container, and never while an inspection of it is outstanding. Only customs
+   ends an inspection.
 6. An inspection slot is never promised to more containers than it can take.
-7. A declarant can't see or change another declarant's shipments.
+7. A declarant can't see or change another declarant's shipments. Only its own declarant or a planner
+   cancels one.
+8. A shipment is only ever booked on a train that calls at its destination.
 
 ## Other rules
 **Booking**

@@ -10,7 +10,8 @@
 // 4. Nothing lost or doubled: rules.stet, and the unique index of containers in state.stet.
 // 5. Who clears, and when: rules.stet, and the `where` on `Item`.
 // 6. Slots' capacity: rules.stet.
-// 7. Declarants kept apart: access.stet, and the access test in main.tests.
+// 7. Declarants kept apart: access.stet, rules.stet, and the access test in main.tests.
+// 8. The right train: rules.stet.
 
 import cores
 import settings

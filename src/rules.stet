@@ -24,11 +24,23 @@ pub fn guard(before: State, after: State, edit tx: Tx) {
     "only customs gives or withdraws a clearance",
     tx.role == Role.customs.rank or keeps_clearances(before, after),
   )
+  tx.guard_rule(
+    "only customs ends an inspection",
+    tx.role == Role.customs.rank or keeps_inspections(before, after),
+  )
+  tx.guard_rule(
+    "only its declarant or a planner cancels a shipment",
+    tx.role == Role.planner.rank or cancels_only_own(before, after, tx.user_id, tx.role),
+  )
   tx.guard_rule("a slot never changes", after.slots.all_old_rows(before.slots, _ => false))
   tx.guard_rule("a slot isn't overbooked", overbooks_no_slot(before, after))
 
   for id in affected_trains(before, after) {
     (train, bookings) = (after.trains.get(id), after.bookings(id))
+    tx.guard_rule(
+      "a shipment's train calls at its destination",
+      train is some(found) and bookings.all(((_, it)) => found.stops.has(it.destination)),
+    )
     tx.guard_rule(
       "a train carries whole shipments that are booked on it",
       train is some(found) and is_whole(found, bookings),
@@ -75,6 +87,25 @@ fn keeps_history(before: State, after: State) -> Bool {
 fn keeps_clearances(before: State, after: State) -> Bool {
   after.shipments.all_changes(before.shipments, (_, was, now) => {
     (now?.cleared_numbers() else []) == (was?.cleared_numbers() else [])
+  })
+}
+
+// An inspection may move to another slot, but it stays outstanding.
+fn keeps_inspections(before: State, after: State) -> Bool {
+  after.shipments.all_changes(before.shipments, (_, was, now) => {
+    earlier = was else return true
+    every at, item in earlier.items {
+      item.inspection is :not_required | :done
+        or (now is some(later)
+          and later.items.get(at)?.inspection is some(:awaiting_slot | :reserved(_)))
+    }
+  })
+}
+
+fn cancels_only_own(before: State, after: State, user: Str, role: Int) -> Bool {
+  after.shipments.all_changes(before.shipments, (_, was, now) => {
+    if now?.stage is not some(:canceled) { return true }
+    role == Role.declarant.rank and was?.declarant == user
   })
 }
 

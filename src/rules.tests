@@ -3,7 +3,7 @@ import server/saved_state
 import ./dispatch
 import ./inspections { Slot }
 import ./samples { empty_wagon, long, number }
-import ./shipment { Item }
+import ./shipment { Inspection, Item }
 
 fn booking(serials: [Int]) -> Shipment {
   items = serials.map(it => Item { number: number(it), length: :long, weight_kg: 20_000 })
@@ -37,10 +37,14 @@ fn sample_state() -> State {
   state
 }
 
-// The name of the rule that Ann's edit breaks, or "" if there's none.
-fn broken_rule(role: Role = :declarant, make_edit: fn(edit State)) -> Text {
-  before = sample_state()
-  var after = copy before, tx = saved_state.fake_tx("ann", Moment.epoch(), role.rank)
+// The name of the rule that the user's edit breaks, or "" if there's none.
+fn broken_rule(
+  role: Role = :declarant,
+  user: Str = "ann",
+  before: State = sample_state(),
+  make_edit: fn(edit State),
+) -> Text {
+  var after = copy before, tx = saved_state.fake_tx(user, Moment.epoch(), role.rank)
   make_edit(edit after)
   saved_state.run_rules(before, after, edit tx)
   tx.broken_rule.map(it => "{it.text()}") else ""
@@ -101,6 +105,34 @@ test "only customs clears a container" {
   role = each(Role.all)
   broken = broken_rule(role, state => state.edit_a(it => it.items[0].is_cleared = true))
   expect if role is :customs { broken == "" } else { broken.contains("only customs") }
+}
+
+test "only customs ends an inspection, though any change may give it a slot" {
+  var before = sample_state()
+  from = each(Inspection.awaiting_slot, :reserved("R"))
+  before.edit_a(it => it.items[1].inspection = from)
+
+  role = each(Role.all)
+  to = each(Inspection.not_required, :awaiting_slot, :reserved("R"), :done)
+  broken =
+    broken_rule(role, before: before, state => state.edit_a(it => it.items[1].inspection = to))
+  is_fair = role is :customs or to is :awaiting_slot | :reserved(_)
+  expect broken == if is_fair { "" } else { "only customs ends an inspection" }
+}
+
+test "only its declarant or a planner cancels a shipment" {
+  (role, user) = (each(Role.all), each("ann", "bo", ""))
+  broken =
+    broken_rule(role, user, state => dispatch.cancel_shipment(edit state, "A", Moment.epoch()))
+  is_fair = role is :planner or (role is :declarant and user == "ann")
+  expect if is_fair { broken == "" } else { broken.contains("cancels") }
+}
+
+test "a shipment can't be on a train that doesn't call at its destination" {
+  stray = Shipment { ..booking([3]), destination: "UZTAS" }
+  expect broken_rule(state => state.shipments.put("B", stray)).contains("destination")
+  expect broken_rule(state => state.edit_train("T", it => it.stops = ["UZTAS"]))
+    .contains("destination")
 }
 
 test "a final list can't have an uncleared container, or leave a shipment standing by" {
