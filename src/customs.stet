@@ -4,11 +4,14 @@ import json { Json }
 import ./dispatch
 import ./inspections
 import ./state { State }
+import ./validity { is_valid }
 
 pub type Decision = clear | hold | order_inspection | record_inspection
 pub Decision is Json
 
 pub fn decide(edit state: State, shipment_id: Str, number: Str, decision: Decision, now: Moment) {
+  claim if succeeds and is_valid(old state) { is_valid(state) }
+
   var shipment = error.found(state.shipments.get(shipment_id))
   shipment.check_live()
   edit item = shipment.items[error.found(shipment.items.find_where(it => it.number == number))]

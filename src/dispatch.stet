@@ -1,12 +1,19 @@
 // What happens to shipments and trains together. Each function is all or part of one change.
 import error
 import ./inspections
-import ./loading { Freedom }
+import ./loading { doubles_nothing, Freedom }
 import ./shipment { Miss, Shipment }
 import ./state { State }
 import ./train { LeftBehind, max_booked_positions, max_open_trains, Train }
+import ./validity {
+  carries_only_bookings, is_ashore, is_linked, is_loaded, is_placed, is_valid, spoils_no_other,
+  spoils_nothing,
+}
 
 pub fn schedule(edit state: State, id: Str, take train: Train, now: Moment) {
+  proved require train.stage is :open and every wagon in train.wagons { wagon.load is :empty }
+  claim if succeeds and is_valid(old state) { is_valid(state) }
+
   if state.open_trains().size >= max_open_trains {
     fail error.conflict("There are already {max_open_trains} open trains.", code: "too_many_trains")
   }
@@ -16,6 +23,9 @@ pub fn schedule(edit state: State, id: Str, take train: Train, now: Moment) {
 }
 
 pub fn book(edit state: State, id: Str, take shipment: Shipment, train_id: Str, now: Moment) {
+  proved require shipment.stage == :booked(train_id) and shipment.lists_each_once()
+  claim if succeeds and is_valid(old state) { is_valid(state) }
+
   train = error.found(state.trains.get(train_id))
   if train.refusal(shipment, now) is some(refusal) {
     fail error.conflict("{refusal.message}", code: "{refusal}")
@@ -39,6 +49,15 @@ pub fn book(edit state: State, id: Str, take shipment: Shipment, train_id: Str, 
 }
 
 fn replan(edit state: State, train_id: Str) {
+  claim if is_linked(old state) and (old state).trains.row(train_id)?.stage is some(:open) {
+    spoils_nothing(state, old state) and is_loaded(state, train_id)
+  }
+
+  claim identical(state.shipments, (old state).shipments)
+  claim every id: Text {
+    state.trains.row(id)?.stage == (old state).trains.row(id)?.stage
+  }
+
   var train = state.train(train_id)
   train.load(state.bookings(train_id), :rearrange)
   state.trains.put(train_id, train)
@@ -47,12 +66,17 @@ fn replan(edit state: State, train_id: Str) {
 // Does what's due for an open train. It doesn't test the time, since `now` is in whole milliseconds
 // and so can fall just short of a cutoff that has come.
 pub fn attend(edit state: State, train_id: Str, now: Moment) {
-  if state.train(train_id).replan_at is none { return close(edit state, train_id, now) }
-  replan(edit state, train_id)
+  claim if succeeds and is_valid(old state) { is_valid(state) }
+
+  train = state.train(train_id)
+  if train.stage is :open and train.replan_at is not none { return replan(edit state, train_id) }
+  close(edit state, train_id, now)
 }
 
 // Makes the final list. It happens at the cutoff, unless the planner asks for it sooner.
 pub fn close(edit state: State, train_id: Str, now: Moment) {
+  claim if succeeds and is_valid(old state) { is_valid(state) }
+
   if error.found(state.trains.get(train_id)).stage is not :open {
     fail error.conflict("The train is already closed.", code: "train_closed")
   }
@@ -62,11 +86,21 @@ pub fn close(edit state: State, train_id: Str, now: Moment) {
 
 // Call this after a change to one of the train's shipments that may take it off a final list.
 pub fn revise(edit state: State, train_id: Str, now: Moment) {
+  claim if is_linked(old state)
+      and (old state).trains.row(train_id)?.stage is some(:open | :final) {
+    spoils_nothing(state, old state) and is_loaded(state, train_id)
+  }
+
   // Loading may have begun, so the containers that aren't affected stay where they are.
   issue_final_list(edit state, train_id, :keep_pairs, now)
 }
 
 fn issue_final_list(edit state: State, train_id: Str, freedom: Freedom, now: Moment) {
+  claim if is_linked(old state)
+      and (old state).trains.row(train_id)?.stage is some(:open | :final) {
+    spoils_nothing(state, old state) and is_loaded(state, train_id)
+  }
+
   var train = state.train(train_id)
   bookings = state.bookings(train_id)
   train.stage = :final
@@ -80,20 +114,85 @@ fn issue_final_list(edit state: State, train_id: Str, freedom: Freedom, now: Mom
     reason: train.miss_reason(id, shipment),
   })
 
+  spec closed = train
   state.trains.put(train_id, train)
+  spec is_ready =
+    is_linked(old state) and (old state).trains.row(train_id)?.stage is some(:open | :final)
+  prove if is_ready {
+    closed.stops == (old state).trains.row(train_id)?.stops and doubles_nothing(closed.wagons)
+  }
+
+  prove if is_ready { is_linked(state) }
+  prove if is_ready { spoils_no_other(state, old state, train_id) }
+  prove carries_only_bookings(state, train_id, closed)
+  prove every (id, shipment) in bookings {
+    if aboard.has(id) { is_placed(closed, id, shipment) } else { is_ashore(closed, id) }
+  }
+
+  prove every (id, _) in bookings {
+    aboard.has(id) or any it in left_behind { it.shipment == id }
+  }
+
+  prove every it in left_behind {
+    any booking in bookings { booking.0 == it.shipment and not aboard.has(it.shipment) }
+  }
+
+  prove if is_ready { is_loaded_without(state, train_id, left_behind) }
   leave_behind(edit state, train_id, left_behind, now)
 }
 
+// Whether the train's wagons would agree with its bookings, if these were no longer among them.
+spec fn is_loaded_without(state: State, train_id: Text, missed: [LeftBehind]) -> Bool {
+  train = state.trains.row(train_id) else return false
+  carries_only_bookings(state, train_id, train)
+    and (every it in missed {
+      state.shipments.row(it.shipment)?.stage == :booked(train_id) and is_ashore(train, it.shipment)
+    })
+    and every id: Text {
+      if state.shipments.row(id) is some(shipment) and shipment.train() == train_id {
+        is_placed(train, id, shipment) or any it in missed { it.shipment == id }
+      }
+    }
+}
+
+spec fn unschedules(state: State, before: State, missed: [LeftBehind]) -> Bool {
+  every id: Text {
+    if any it in missed { it.shipment == id } {
+      state.shipments.row(id) is some(now)
+        and before.shipments.row(id) is some(was)
+        and now.stage is :unscheduled
+        and now.is_like(was)
+    } else {
+      identical(state.shipments.row(id), before.shipments.row(id))
+    }
+  }
+}
+
 fn leave_behind(edit state: State, train_id: Str, missed: [LeftBehind], now: Moment) {
-  for it in missed {
+  claim if is_linked(old state) and is_loaded_without(old state, train_id, missed) {
+    spoils_nothing(state, old state) and is_loaded(state, train_id)
+  }
+
+  for done, it in missed {
+    invariant identical(state.trains, (old state).trains)
+    invariant unschedules(state, old state, missed[..done])
+
     var shipment = state.shipment(it.shipment)
     shipment.miss_train(Miss { train: train_id, reason: it.reason })
     state.shipments.put(it.shipment, shipment)
   }
 
+  spec is_ready = is_linked(old state) and is_loaded_without(old state, train_id, missed)
+  prove unschedules(state, old state, missed)
+  prove if is_ready { is_linked(state) }
+  prove if is_ready { is_loaded(state, train_id) }
+  prove if is_ready { spoils_no_other(state, old state, train_id) }
+  spec unbooked = state
+
   var train = state.train(train_id)
   train.left_behind.extend(missed)
   state.trains.put(train_id, train)
+  prove spoils_nothing(state, unbooked)
   roll_forward(edit state, missed.map(it => it.shipment), state.open_trains(), now)
 }
 
@@ -102,19 +201,46 @@ fn leave_behind(edit state: State, train_id: Str, missed: [LeftBehind], now: Mom
 // after.
 const max_plans_per_roll = 3
 
+// Whether the only change is that some of these shipments are now booked on open trains.
+spec fn rebooks(state: State, before: State, ids: [Text]) -> Bool {
+  every id: Text {
+    identical(state.shipments.row(id), before.shipments.row(id))
+      or (ids.has(id)
+        and state.shipments.row(id) is some(now)
+        and before.shipments.row(id) is some(was)
+        and now.is_like(was)
+        and now.stage is :booked(train_id)
+        and before.trains.row(train_id) is some(train)
+        and train.stage is :open
+        and train.stops.has(now.destination))
+  }
+}
+
 // Books each of these unscheduled shipments on one of these trains, if any can take it. It passes
 // over a train that's fully booked, since it could go on missing one after another. If they all
 // are, it stands by for the first.
 fn roll_forward(edit state: State, shipment_ids: [Text], train_ids: [Text], now: Moment) {
+  claim if every id in shipment_ids { (old state).shipments.row(id)?.stage is some(:unscheduled) } {
+    spoils_nothing(state, old state)
+  }
+
   trains = state.trains.get_all(train_ids)
+  prove every (id, train) in trains { identical(state.trains.row(id), some(train)) }
   var chosen = Set<Text>()
   for id in shipment_ids {
+    invariant identical(state.trains, (old state).trains)
+    invariant rebooks(state, old state, shipment_ids)
+    invariant every it in chosen { state.trains.row(it)?.stage is some(:open) }
+
     var shipment = state.shipment(id)
+    spec was = shipment
     train_id = first_with_room(state, trains, shipment, now, train => train.positions())
       else first_with_room(state, trains, shipment, now, _ => max_booked_positions)
       else continue
     shipment.stage = :booked(train_id)
     for edit item in shipment.items {
+      invariant shipment.stage == :booked(train_id) and shipment.is_like(was)
+
       if inspections.has_lapsed(state, item.inspection, now) { item.inspection = :awaiting_slot }
     }
 
@@ -122,8 +248,17 @@ fn roll_forward(edit state: State, shipment_ids: [Text], train_ids: [Text], now:
     chosen.add(train_id)
   }
 
+  spec is_ready = every id in shipment_ids {
+    (old state).shipments.row(id)?.stage is some(:unscheduled)
+  }
+
+  prove if is_ready and is_linked(old state) { is_linked(state) }
+  prove if is_ready { spoils_nothing(state, old state) }
   inspections.reserve_for_waiting(edit state, now)
   for at, train_id in chosen.keys() {
+    invariant if is_ready { spoils_nothing(state, old state) }
+    invariant every it in chosen { state.trains.row(it)?.stage is some(:open) }
+
     if at < max_plans_per_roll {
       replan(edit state, train_id)
     } else {
@@ -139,6 +274,12 @@ fn first_with_room(
   now: Moment,
   room: fn(Train) -> Int,
 ) -> Text? {
+  claim if result is some(id) {
+    any row in trains {
+      row.0 == id and row.1.stage is :open and row.1.stops.has(shipment.destination)
+    }
+  }
+
   positions = shipment.positions()
   for (id, train) in trains {
     if state.booked_positions(id) + positions <= room(train)
@@ -150,7 +291,22 @@ fn first_with_room(
   none
 }
 
+spec fn departs(state: State, before: State, train_id: Text, bookings: [(Text, Shipment)]) -> Bool {
+  every id: Text {
+    if any booking in bookings { booking.0 == id } {
+      state.shipments.row(id) is some(now)
+        and before.shipments.row(id) is some(was)
+        and now.stage == :departed(train_id)
+        and now.is_like(was)
+    } else {
+      identical(state.shipments.row(id), before.shipments.row(id))
+    }
+  }
+}
+
 pub fn depart(edit state: State, train_id: Str) {
+  claim if succeeds and is_valid(old state) { is_valid(state) }
+
   var train = error.found(state.trains.get(train_id))
   if train.stage is not :final {
     fail error.conflict("The train is {train.stage}.", code: "not_final")
@@ -158,12 +314,32 @@ pub fn depart(edit state: State, train_id: Str) {
 
   train.stage = :departed
   state.trains.put(train_id, train)
-  for (id, shipment) in state.bookings(train_id) {
+  bookings = state.bookings(train_id)
+  spec left = state
+  for done, (id, shipment) in bookings {
+    invariant identical(state.trains, left.trains)
+    invariant departs(state, left, train_id, bookings[..done])
+
     state.shipments.put(id, Shipment { ..shipment, stage: :departed(train_id) })
   }
+
+  prove departs(state, left, train_id, bookings)
+  prove every id: Text {
+    if (old state).shipments.row(id) is some(was) and was.train() == train_id {
+      state.shipments.row(id) is some(now) and now.stage == :departed(train_id) and now.is_like(was)
+    } else {
+      identical(state.shipments.row(id), (old state).shipments.row(id))
+    }
+  }
+
+  prove if is_valid(old state) { is_linked(state) }
+  prove if is_valid(old state) { is_loaded(state, train_id) }
+  prove if is_valid(old state) { spoils_no_other(state, old state, train_id) }
 }
 
 pub fn cancel_train(edit state: State, train_id: Str, now: Moment) {
+  claim if succeeds and is_valid(old state) { is_valid(state) }
+
   var train = error.found(state.trains.get(train_id))
   if train.stage is :departed | :canceled {
     fail error.conflict("The train is {train.stage}.", code: "train_over")
@@ -178,6 +354,8 @@ pub fn cancel_train(edit state: State, train_id: Str, now: Moment) {
 }
 
 pub fn cancel_shipment(edit state: State, id: Str, now: Moment) {
+  claim if succeeds and is_valid(old state) { is_valid(state) }
+
   shipment = state.shipment(id)
   shipment.check_live()
   state.shipments.put(id, Shipment { ..shipment, stage: :canceled })

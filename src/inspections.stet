@@ -2,6 +2,7 @@
 import error
 import ./shipment { Inspection, Shipment }
 import ./state { State }
+import ./validity { is_valid, only_reserves }
 
 pub type Capacity = Int where 1 <= it <= 1_000
 pub data Slot { starts_at: Moment, ends_at: Moment, capacity: Capacity }
@@ -10,6 +11,8 @@ pub data Slot { starts_at: Moment, ends_at: Moment, capacity: Capacity }
 const max_upcoming_slots = 10_000
 
 pub fn add_slot(edit state: State, id: Str, slot: Slot, now: Moment) {
+  claim if succeeds and is_valid(old state) { is_valid(state) }
+
   error.check(now < slot.starts_at, "The slot has already started.", code: "slot_started")
   error.check(
     slot.starts_at < slot.ends_at,
@@ -31,14 +34,21 @@ pub fn add_slot(edit state: State, id: Str, slot: Slot, now: Moment) {
 // Call it whenever a container starts to wait or a place comes free, so that nobody jumps the
 // queue.
 pub fn reserve_for_waiting(edit state: State, now: Moment) {
+  claim only_reserves(state, old state)
+
   waiting = state.shipments.all_with_key(it => it.awaits_slot, true).keys()
   if waiting.is_empty() { return }
 
   var vacancies = vacancies_after(state, now)
   for id in waiting {
+    invariant only_reserves(state, old state)
+
     if vacancies.is_empty() { return }
     var shipment = state.shipment(id)
+    spec was = shipment
     for edit item in shipment.items {
+      invariant shipment.stage == was.stage and shipment.is_like(was)
+
       if item.inspection is not :awaiting_slot { continue }
       edit soonest = vacancies.last() else break
       item.inspection = :reserved(soonest.slot)

@@ -71,6 +71,38 @@ pub spec fn Shipment.declares(self, id: Text, container: Container) -> Bool {
 
 pub spec fn Shipment.lists_each_once(self) -> Bool { @items.all_distinct(item => item.number) }
 
+pub spec fn Shipment.has_cargo_of(self, earlier: Shipment) -> Bool {
+  opaque
+  @declarant == earlier.declarant
+    and @destination == earlier.destination
+    and @items.size == earlier.items.size
+    and every at, was in earlier.items {
+      @items[at].number == was.number
+        and @items[at].length == was.length
+        and @items[at].weight_kg == was.weight_kg
+    }
+}
+
+proof fn same_cargo_is_declared(later: Shipment, earlier: Shipment) {
+  about later.has_cargo_of(earlier)
+
+  require later.has_cargo_of(earlier)
+
+  claim later.destination == earlier.destination
+  claim later.lists_each_once() == earlier.lists_each_once()
+  claim every id: Text {
+    every it: Container { later.declares(id, it) == earlier.declares(id, it) }
+  }
+}
+
+// Whether it has the same cargo, and stands the same with customs. Its slots and train may differ.
+pub spec fn Shipment.is_like(self, earlier: Shipment) -> Bool {
+  @has_cargo_of(earlier) and @items.size == earlier.items.size and every at, was in earlier.items {
+    @items[at].is_cleared == was.is_cleared
+      and @items[at].inspection.is_outstanding() == was.inspection.is_outstanding()
+  }
+}
+
 pub fn Shipment.containers(self, id: Str) -> List<Container> {
   claim result.size == @items.size
   claim every at, item in @items { item.describes(result[at]) }

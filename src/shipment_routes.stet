@@ -31,14 +31,14 @@ data NewShipment is Json { destination: Station, containers: NewContainers }
 
 fn book(caller: SignedIn<Text>, request: Request, id: Str, new: NewShipment) -> Response {
   access.permit(caller, :book)
-  numbers = Set.of(new.containers.map(it => it.number))
-  error.check(
-    numbers.size == new.containers.size,
-    "A container is listed twice.",
-    code: "duplicate_container",
-  )
-
   database.write(request, caller, (state, tx) => {
+    numbers = Set.of(new.containers.map(it => it.number))
+    error.check(
+      numbers.size == new.containers.size,
+      "A container is listed twice.",
+      code: "duplicate_container",
+    )
+
     items = new.containers.map(it => Item {
       number: it.number,
       length: it.length,

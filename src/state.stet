@@ -5,6 +5,7 @@ import ./inspections { Slot }
 import ./rules
 import ./shipment { Shipment }
 import ./train { Train, TrainStage }
+import ./validity { is_valid }
 
 pub data TrainIndexes {
   timetable: store.Index<(Text, Moment)>,  // by the name of the stage
@@ -30,6 +31,15 @@ pub data ShipmentIndexes {
 
 pub ShipmentIndexes is store.Indexes<Text, Shipment> {
   fn add_keys(edit self, _id: Text, shipment: Shipment) {
+    claim every key: Text {
+      @train.has(key) == ((old @train).has(key) or shipment.train() == key)
+    }
+
+    claim every key: Bool {
+      @is_unscheduled.has(key)
+        == ((old @is_unscheduled).has(key) or key == (shipment.stage is :unscheduled))
+    }
+
     @declarant.add(shipment.declarant)
     @is_unscheduled.add(shipment.stage is :unscheduled)
     if shipment.train() is some(train) {
@@ -77,11 +87,25 @@ pub fn State.shipment(self, id: Str) -> Shipment {
 
 // The shipments that are booked on a train or left on it, with their ids, oldest first.
 pub fn State.bookings(self, train_id: Str) -> List<(Text, Shipment)> {
+  claim every (id, shipment) in result {
+    identical(@shipments.row(id), some(shipment)) and shipment.train() == train_id
+  }
+
+  claim every id: Text {
+    if @shipments.row(id)?.train() == train_id {
+      any booking in result { booking.0 == id }
+    }
+  }
+
+  claim result.all_distinct(booking => booking.0)
+
   @shipments.all_with_key(it => it.train, train_id).to_list()
 }
 
 // Oldest first.
 pub fn State.unscheduled(self) -> List<Text> {
+  claim every id in result { @shipments.row(id)?.stage is some(:unscheduled) }
+
   @shipments.all_with_key(it => it.is_unscheduled, true).keys()
 }
 
@@ -101,5 +125,12 @@ pub fn State.reserved_places(self, slot_id: Str) -> Size {
 pub State is saved_state.Stored {
   keeps_members = true
 
-  fn rules(before: State, after: State, edit tx: Tx) { rules.guard(before, after, edit tx) }
+  fn rules(before: State, after: State, edit tx: Tx) {
+    rules.guard(before, after, edit tx)
+
+    // Every route and job has to prove this. Only the tests of the guards skip it.
+    if not tx.skips_proof {
+      proved require if is_valid(before) { is_valid(after) }
+    }
+  }
 }

@@ -1,0 +1,110 @@
+// What's proved of the saved data. None of this runs. `State.rules` has every route and job prove
+// that it keeps `is_valid` true, and the claims in dispatch, customs and inspections are the steps.
+import ./cargo { Container }
+import ./loading { doubles_nothing }
+import ./packing { carries }
+import ./shipment { Shipment }
+import ./state { State }
+import ./train { Train }
+
+pub spec fn is_valid(state: State) -> Bool {
+  is_linked(state) and every id: Text { is_loaded(state, id) }
+}
+
+pub proof fn new_state_is_valid() { claim is_valid(State {}) }
+
+// The part that holds even while a change is replanning a train.
+pub spec fn is_linked(state: State) -> Bool {
+  opaque
+  (every id: Text {
+    if state.trains.row(id) is some(train) { doubles_nothing(train.wagons) }
+  })
+    and every id: Text {
+      if state.shipments.row(id) is some(shipment) {
+        shipment.lists_each_once()
+          and if shipment.train() is some(train_id) {
+            state.trains.row(train_id) is some(train)
+              and train.stops.has(shipment.destination)
+              and (train.stage is :departed) == (shipment.stage is :departed(_))
+          }
+      }
+    }
+}
+
+// Whether the train's wagons agree with its bookings.
+pub spec fn is_loaded(state: State, train_id: Text) -> Bool {
+  opaque
+  train = state.trains.row(train_id) else return true
+  carries_only_bookings(state, train_id, train) and every id: Text {
+    if state.shipments.row(id) is some(shipment) and shipment.train() == train_id {
+      is_placed(train, id, shipment)
+    }
+  }
+}
+
+pub spec fn carries_only_bookings(state: State, train_id: Text, train: Train) -> Bool {
+  every it: Container {
+    if carries(train.wagons, it) {
+      state.shipments.row(it.shipment) is some(shipment)
+        and shipment.train() == train_id
+        and shipment.declares(it.shipment, it)
+    }
+  }
+}
+
+// Whether the shipment is as it should be on the train that it's booked on.
+pub spec fn is_placed(train: Train, id: Text, shipment: Shipment) -> Bool {
+  match train.stage {
+    :open => rides_whole(train, id, shipment) or is_ashore(train, id)
+    :final | :departed => rides_whole(train, id, shipment)
+      and every item in shipment.items { item.is_cleared }
+    :canceled => false
+  }
+}
+
+pub spec fn rides_whole(train: Train, id: Text, shipment: Shipment) -> Bool {
+  every it: Container {
+    if shipment.declares(id, it) { carries(train.wagons, it) }
+  }
+}
+
+pub spec fn is_ashore(train: Train, id: Text) -> Bool {
+  every it: Container {
+    if carries(train.wagons, it) { it.shipment != id }
+  }
+}
+
+// Whether a step in a change leaves right whatever was right before it.
+pub spec fn spoils_nothing(state: State, before: State) -> Bool {
+  if is_linked(before) {
+    is_linked(state) and every id: Text {
+      if is_loaded(before, id) { is_loaded(state, id) }
+    }
+  }
+}
+
+pub spec fn spoils_no_other(state: State, before: State, train_id: Text) -> Bool {
+  every id: Text {
+    if id != train_id and is_loaded(before, id) { is_loaded(state, id) }
+  }
+}
+
+// Whether nothing has changed but the slots that inspections have.
+pub spec fn only_reserves(state: State, before: State) -> Bool {
+  identical(state.trains, before.trains)
+    and identical(state.slots, before.slots)
+    and every id: Text {
+      match (state.shipments.row(id), before.shipments.row(id)) {
+        (some(now), some(was)) => now.stage == was.stage and now.is_like(was)
+        (now, was) => now is none and was is none
+      }
+    }
+}
+
+proof fn reserving_spoils_nothing(state: State, before: State) {
+  about only_reserves(state, before)
+
+  require only_reserves(state, before)
+
+  claim spoils_nothing(state, before)
+}
