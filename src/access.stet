@@ -2,7 +2,9 @@
 import error
 import json { Json }
 import server/http { SignedIn }
+import server/saved_state { Tx }
 import server/store
+import ./changes { may_cancel }
 import ./paging { Wanted }
 import ./shipment { Shipment }
 import ./state { State }
@@ -45,33 +47,44 @@ table may(role: Role, action: Action) -> Bool {
 
 claim every role: Role { may(role, :run_customs) == (role is :customs) }
 
-pub fn permit(caller: SignedIn<Text>, action: Action) {
-  if not may(role_at(caller.role), action) {
+pub fn permit(caller: SignedIn<Text>, action: Action) { permit_rank(caller.role, action) }
+
+// For an action that the store's rules are about. They know the role only from the change.
+pub fn permit_change(tx: Tx, action: Action) { permit_rank(tx.role, action) }
+
+fn permit_rank(rank: Int, action: Action) {
+  claim if succeeds {
+    any role in Role.all { role.rank == rank and may(role, action) }
+  }
+
+  if not may(role_at(rank), action) {
     fail error.forbidden("Your role doesn't allow this.", code: "not_allowed")
   }
 }
 
-fn sees_all_shipments(caller: SignedIn<Text>) -> Bool {
-  may(role_at(caller.role), :see_all_shipments)
-}
+fn sees_all_shipments(rank: Int) -> Bool { may(role_at(rank), :see_all_shipments) }
 
 // Another declarant's shipment gets 404, as if it didn't exist.
-pub fn shipment(state: State, caller: SignedIn<Text>, id: Str) -> Shipment {
-  claim if succeeds and caller.role != Role.customs.rank and caller.role != Role.planner.rank {
-    result.declarant == caller.id
+pub fn shipment(state: State, user: Str, rank: Int, id: Str) -> Shipment {
+  claim if succeeds and rank != Role.customs.rank and rank != Role.planner.rank {
+    result.declarant == user
   }
 
   found = error.found(state.shipments.get(id))
-  if found.declarant != caller.id and not sees_all_shipments(caller) { fail error.not_found() }
+  if found.declarant != user and not sees_all_shipments(rank) { fail error.not_found() }
   found
 }
 
 // After the cutoff, a cancellation can take others' containers off the train, so it's the
 // planner's.
-pub fn permit_canceling(state: State, caller: SignedIn<Text>, id: Str, now: Moment) {
-  permit(caller, :cancel_shipments)
-  :booked(train) = shipment(state, caller, id).stage else return
-  if not state.train(train).is_open(now) and not may(role_at(caller.role), :run_trains) {
+pub fn permit_canceling(state: State, tx: Tx, id: Str) {
+  claim if succeeds {
+    state.shipments.row(id) is some(found) and may_cancel(found, tx.user_id, tx.role)
+  }
+
+  permit_change(tx, :cancel_shipments)
+  :booked(train) = shipment(state, tx.user_id, tx.role, id).stage else return
+  if not state.train(train).is_open(tx.now) and not may(role_at(tx.role), :run_trains) {
     fail error.conflict(
       "The train is closed, so only a planner can cancel this.",
       code: "train_closed",
@@ -86,7 +99,7 @@ pub fn shipments<View: Owned>(
   wanted: Wanted,
   view: fn(Text, Shipment) -> View,
 ) -> store.Page<View> {
-  if sees_all_shipments(caller) {
+  if sees_all_shipments(caller.role) {
     return state.shipments.all()
       .reversed()
       .page(wanted.from, wanted.limit, (id, it) => view(id, it))

@@ -1,6 +1,8 @@
 // Customs' decisions about a container.
 import error
 import json { Json }
+import ./access { Role }
+import ./changes { is_fair }
 import ./dispatch
 import ./inspections
 import ./state { State }
@@ -11,6 +13,9 @@ pub Decision is Json
 
 pub fn decide(edit state: State, shipment_id: Str, number: Str, decision: Decision, now: Moment) {
   claim if succeeds and is_valid(old state) { is_valid(state) }
+  claim every user: Text {
+    if succeeds and is_valid(old state) { is_fair(state, old state, user, Role.customs.rank) }
+  }
 
   var shipment = error.found(state.shipments.get(shipment_id))
   shipment.check_live()
@@ -44,6 +49,7 @@ pub fn decide(edit state: State, shipment_id: Str, number: Str, decision: Decisi
   }
 
   state.shipments.put(shipment_id, shipment)
+  prove every user: Text { is_fair(state, old state, user, Role.customs.rank) }
   inspections.reserve_for_waiting(edit state, now)
   if shipment.stage is :booked(train)
       and state.train(train).stage is :final

@@ -26,6 +26,7 @@ fn decide(
 ) -> Response {
   access.permit(caller, :run_customs)
   database.write(request, caller, (state, tx) => {
+    access.permit_change(tx, :run_customs)
     customs.decide(edit state, id, number, new.decision, tx.now)
     http.json_of(200, shipment_view(state, id, state.shipment(id)))
   })

@@ -1,5 +1,6 @@
 // What happens to shipments and trains together. Each function is all or part of one change.
 import error
+import ./changes { is_fair, is_new, may_cancel, only_moves }
 import ./inspections
 import ./loading { doubles_nothing, Freedom }
 import ./shipment { Miss, Shipment }
@@ -12,19 +13,25 @@ import ./validity {
 
 pub fn schedule(edit state: State, id: Str, take train: Train, now: Moment) {
   proved require train.stage is :open and every wagon in train.wagons { wagon.load is :empty }
-  claim if succeeds and is_valid(old state) { is_valid(state) }
+  claim if succeeds and is_valid(old state) { is_valid(state) and only_moves(state, old state) }
 
   if state.open_trains().size >= max_open_trains {
     fail error.conflict("There are already {max_open_trains} open trains.", code: "too_many_trains")
   }
 
   state.trains.insert(id, train)
+  prove only_moves(state, old state)
   roll_forward(edit state, state.unscheduled(), [id], now)
 }
 
 pub fn book(edit state: State, id: Str, take shipment: Shipment, train_id: Str, now: Moment) {
-  proved require shipment.stage == :booked(train_id) and shipment.lists_each_once()
+  proved require shipment.stage == :booked(train_id)
+    and shipment.lists_each_once()
+    and is_new(shipment)
   claim if succeeds and is_valid(old state) { is_valid(state) }
+  claim every role: Int {
+    if succeeds and is_valid(old state) { is_fair(state, old state, old shipment.declarant, role) }
+  }
 
   train = error.found(state.trains.get(train_id))
   if train.refusal(shipment, now) is some(refusal) {
@@ -40,6 +47,7 @@ pub fn book(edit state: State, id: Str, take shipment: Shipment, train_id: Str, 
   }
 
   state.shipments.insert(id, shipment)
+  prove every role: Int { is_fair(state, old state, old shipment.declarant, role) }
   inspections.reserve_for_waiting(edit state, now)
   if not inspections.can_finish_by(state, state.shipment(id), train.cutoff_at) {
     fail error.conflict("No inspection slot is free before the cutoff.", code: "no_inspection_slot")
@@ -53,6 +61,7 @@ fn replan(edit state: State, train_id: Str) {
     spoils_nothing(state, old state) and is_loaded(state, train_id)
   }
 
+  claim if (old state).trains.row(train_id)?.stage is some(:open) { only_moves(state, old state) }
   claim identical(state.shipments, (old state).shipments)
   claim every id: Text {
     state.trains.row(id)?.stage == (old state).trains.row(id)?.stage
@@ -66,7 +75,7 @@ fn replan(edit state: State, train_id: Str) {
 // Does what's due for an open train. It doesn't test the time, since `now` is in whole milliseconds
 // and so can fall just short of a cutoff that has come.
 pub fn attend(edit state: State, train_id: Str, now: Moment) {
-  claim if succeeds and is_valid(old state) { is_valid(state) }
+  claim if succeeds and is_valid(old state) { is_valid(state) and only_moves(state, old state) }
 
   train = state.train(train_id)
   if train.stage is :open and train.replan_at is not none { return replan(edit state, train_id) }
@@ -75,7 +84,7 @@ pub fn attend(edit state: State, train_id: Str, now: Moment) {
 
 // Makes the final list. It happens at the cutoff, unless the planner asks for it sooner.
 pub fn close(edit state: State, train_id: Str, now: Moment) {
-  claim if succeeds and is_valid(old state) { is_valid(state) }
+  claim if succeeds and is_valid(old state) { is_valid(state) and only_moves(state, old state) }
 
   if error.found(state.trains.get(train_id)).stage is not :open {
     fail error.conflict("The train is already closed.", code: "train_closed")
@@ -88,7 +97,7 @@ pub fn close(edit state: State, train_id: Str, now: Moment) {
 pub fn revise(edit state: State, train_id: Str, now: Moment) {
   claim if is_linked(old state)
       and (old state).trains.row(train_id)?.stage is some(:open | :final) {
-    spoils_nothing(state, old state) and is_loaded(state, train_id)
+    spoils_nothing(state, old state) and is_loaded(state, train_id) and only_moves(state, old state)
   }
 
   // Loading may have begun, so the containers that aren't affected stay where they are.
@@ -98,7 +107,7 @@ pub fn revise(edit state: State, train_id: Str, now: Moment) {
 fn issue_final_list(edit state: State, train_id: Str, freedom: Freedom, now: Moment) {
   claim if is_linked(old state)
       and (old state).trains.row(train_id)?.stage is some(:open | :final) {
-    spoils_nothing(state, old state) and is_loaded(state, train_id)
+    spoils_nothing(state, old state) and is_loaded(state, train_id) and only_moves(state, old state)
   }
 
   var train = state.train(train_id)
@@ -114,6 +123,7 @@ fn issue_final_list(edit state: State, train_id: Str, freedom: Freedom, now: Mom
     reason: train.miss_reason(id, shipment),
   })
 
+  train.left_behind.extend(left_behind)
   spec closed = train
   state.trains.put(train_id, train)
   spec is_ready =
@@ -123,6 +133,7 @@ fn issue_final_list(edit state: State, train_id: Str, freedom: Freedom, now: Mom
   }
 
   prove if is_ready { is_linked(state) }
+  prove if is_ready { only_moves(state, old state) }
   prove if is_ready { spoils_no_other(state, old state, train_id) }
   prove carries_only_bookings(state, train_id, closed)
   prove every (id, shipment) in bookings {
@@ -170,11 +181,11 @@ spec fn unschedules(state: State, before: State, missed: [LeftBehind]) -> Bool {
 
 fn leave_behind(edit state: State, train_id: Str, missed: [LeftBehind], now: Moment) {
   claim if is_linked(old state) and is_loaded_without(old state, train_id, missed) {
-    spoils_nothing(state, old state) and is_loaded(state, train_id)
+    spoils_nothing(state, old state) and is_loaded(state, train_id) and only_moves(state, old state)
   }
 
   for done, it in missed {
-    invariant identical(state.trains, (old state).trains)
+    invariant identical(state.trains, (old state).trains), identical(state.slots, (old state).slots)
     invariant unschedules(state, old state, missed[..done])
 
     var shipment = state.shipment(it.shipment)
@@ -187,12 +198,7 @@ fn leave_behind(edit state: State, train_id: Str, missed: [LeftBehind], now: Mom
   prove if is_ready { is_linked(state) }
   prove if is_ready { is_loaded(state, train_id) }
   prove if is_ready { spoils_no_other(state, old state, train_id) }
-  spec unbooked = state
-
-  var train = state.train(train_id)
-  train.left_behind.extend(missed)
-  state.trains.put(train_id, train)
-  prove spoils_nothing(state, unbooked)
+  prove if is_ready { only_moves(state, old state) }
   roll_forward(edit state, missed.map(it => it.shipment), state.open_trains(), now)
 }
 
@@ -221,14 +227,14 @@ spec fn rebooks(state: State, before: State, ids: [Text]) -> Bool {
 // are, it stands by for the first.
 fn roll_forward(edit state: State, shipment_ids: [Text], train_ids: [Text], now: Moment) {
   claim if every id in shipment_ids { (old state).shipments.row(id)?.stage is some(:unscheduled) } {
-    spoils_nothing(state, old state)
+    spoils_nothing(state, old state) and only_moves(state, old state)
   }
 
   trains = state.trains.get_all(train_ids)
   prove every (id, train) in trains { identical(state.trains.row(id), some(train)) }
   var chosen = Set<Text>()
   for id in shipment_ids {
-    invariant identical(state.trains, (old state).trains)
+    invariant identical(state.trains, (old state).trains), identical(state.slots, (old state).slots)
     invariant rebooks(state, old state, shipment_ids)
     invariant every it in chosen { state.trains.row(it)?.stage is some(:open) }
 
@@ -253,10 +259,16 @@ fn roll_forward(edit state: State, shipment_ids: [Text], train_ids: [Text], now:
   }
 
   prove if is_ready and is_linked(old state) { is_linked(state) }
-  prove if is_ready { spoils_nothing(state, old state) }
+  prove if is_ready {
+    spoils_nothing(state, old state) and only_moves(state, old state)
+  }
+
   inspections.reserve_for_waiting(edit state, now)
   for at, train_id in chosen.keys() {
-    invariant if is_ready { spoils_nothing(state, old state) }
+    invariant if is_ready {
+      spoils_nothing(state, old state) and only_moves(state, old state)
+    }
+
     invariant every it in chosen { state.trains.row(it)?.stage is some(:open) }
 
     if at < max_plans_per_roll {
@@ -305,7 +317,7 @@ spec fn departs(state: State, before: State, train_id: Text, bookings: [(Text, S
 }
 
 pub fn depart(edit state: State, train_id: Str) {
-  claim if succeeds and is_valid(old state) { is_valid(state) }
+  claim if succeeds and is_valid(old state) { is_valid(state) and only_moves(state, old state) }
 
   var train = error.found(state.trains.get(train_id))
   if train.stage is not :final {
@@ -317,7 +329,7 @@ pub fn depart(edit state: State, train_id: Str) {
   bookings = state.bookings(train_id)
   spec left = state
   for done, (id, shipment) in bookings {
-    invariant identical(state.trains, left.trains)
+    invariant identical(state.trains, left.trains), identical(state.slots, left.slots)
     invariant departs(state, left, train_id, bookings[..done])
 
     state.shipments.put(id, Shipment { ..shipment, stage: :departed(train_id) })
@@ -338,27 +350,45 @@ pub fn depart(edit state: State, train_id: Str) {
 }
 
 pub fn cancel_train(edit state: State, train_id: Str, now: Moment) {
-  claim if succeeds and is_valid(old state) { is_valid(state) }
+  claim if succeeds and is_valid(old state) { is_valid(state) and only_moves(state, old state) }
 
   var train = error.found(state.trains.get(train_id))
   if train.stage is :departed | :canceled {
     fail error.conflict("The train is {train.stage}.", code: "train_over")
   }
 
-  train.stage = :canceled
-  train.wagons = train.wagons.map(it => it.emptied())
-  state.trains.put(train_id, train)
   missed =
     state.bookings(train_id).map(((id, _)) => LeftBehind { shipment: id, reason: :train_canceled })
+  train.stage = :canceled
+  train.wagons = train.wagons.map(it => it.emptied())
+  train.left_behind.extend(missed)
+  state.trains.put(train_id, train)
+  prove only_moves(state, old state)
   leave_behind(edit state, train_id, missed, now)
 }
 
 pub fn cancel_shipment(edit state: State, id: Str, now: Moment) {
   claim if succeeds and is_valid(old state) { is_valid(state) }
+  claim every user: Text {
+    every role: Int {
+      if succeeds
+          and is_valid(old state)
+          and (old state).shipments.row(id) is some(was)
+          and may_cancel(was, user, role) {
+        is_fair(state, old state, user, role)
+      }
+    }
+  }
 
   shipment = state.shipment(id)
   shipment.check_live()
   state.shipments.put(id, Shipment { ..shipment, stage: :canceled })
+  prove every user: Text {
+    every role: Int {
+      if may_cancel(shipment, user, role) { is_fair(state, old state, user, role) }
+    }
+  }
+
   inspections.reserve_for_waiting(edit state, now)
 
   train_id = shipment.train() else return

@@ -1,5 +1,6 @@
 // Inspection slots, and which containers get them.
 import error
+import ./changes { only_moves }
 import ./shipment { Inspection, Shipment }
 import ./state { State }
 import ./validity { is_valid, only_reserves }
@@ -12,6 +13,7 @@ const max_upcoming_slots = 10_000
 
 pub fn add_slot(edit state: State, id: Str, slot: Slot, now: Moment) {
   claim if succeeds and is_valid(old state) { is_valid(state) }
+  claim if succeeds { only_moves(state, old state) }
 
   error.check(now < slot.starts_at, "The slot has already started.", code: "slot_started")
   error.check(
@@ -34,14 +36,18 @@ pub fn add_slot(edit state: State, id: Str, slot: Slot, now: Moment) {
 // Call it whenever a container starts to wait or a place comes free, so that nobody jumps the
 // queue.
 pub fn reserve_for_waiting(edit state: State, now: Moment) {
-  claim only_reserves(state, old state)
+  claim only_reserves(state, old state), only_moves(state, old state)
 
   waiting = state.shipments.all_with_key(it => it.awaits_slot, true).keys()
+  prove every id in waiting {
+    state.shipments.row(id)?.stage is some(:booked(_) | :unscheduled)
+  }
+
   if waiting.is_empty() { return }
 
   var vacancies = vacancies_after(state, now)
   for id in waiting {
-    invariant only_reserves(state, old state)
+    invariant only_reserves(state, old state), only_moves(state, old state)
 
     if vacancies.is_empty() { return }
     var shipment = state.shipment(id)

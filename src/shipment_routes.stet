@@ -72,12 +72,15 @@ fn list(caller: SignedIn<Text>, request: Request, wanted: Wanted) -> Listing<Shi
 
 fn show(caller: SignedIn<Text>, request: Request, id: Str) -> ShipmentView {
   access.permit(caller, :see_shipments)
-  database.read(request, state => shipment_view(state, id, access.shipment(state, caller, id)))
+  database.read(
+    request,
+    state => shipment_view(state, id, access.shipment(state, caller.id, caller.role, id)),
+  )
 }
 
 fn cancel(caller: SignedIn<Text>, request: Request, id: Str) -> Response {
   database.write(request, caller, (state, tx) => {
-    access.permit_canceling(state, caller, id, tx.now)
+    access.permit_canceling(state, tx, id)
     dispatch.cancel_shipment(edit state, id, tx.now)
     http.json_of(200, shipment_view(state, id, state.shipment(id)))
   })

@@ -1,6 +1,7 @@
 // The stored data. Every change to it has to pass the rules in rules.stet.
 import server/saved_state { Tx }
 import server/store
+import ./changes { is_fair }
 import ./inspections { Slot }
 import ./rules
 import ./shipment { Shipment }
@@ -38,6 +39,10 @@ pub ShipmentIndexes is store.Indexes<Text, Shipment> {
     claim every key: Bool {
       @is_unscheduled.has(key)
         == ((old @is_unscheduled).has(key) or key == (shipment.stage is :unscheduled))
+    }
+
+    claim every key: Bool {
+      if @awaits_slot.has(key) { (old @awaits_slot).has(key) or shipment.is_live() }
     }
 
     @declarant.add(shipment.declarant)
@@ -131,6 +136,7 @@ pub State is saved_state.Stored {
     // Every route and job has to prove this. Only the tests of the guards skip it.
     if not tx.skips_proof {
       proved require if is_valid(before) { is_valid(after) }
+      proved require if is_valid(before) { is_fair(after, before, tx.user_id, tx.role) }
     }
   }
 }

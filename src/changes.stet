@@ -1,0 +1,80 @@
+// What's proved of each change to the saved data. None of this runs. `State.rules` has every route
+// and job prove `is_fair`.
+import ./access { Role }
+import ./packing { are_same_wagons }
+import ./shipment { Shipment }
+import ./state { State }
+
+// Whether this user, who has this role, may have made the change.
+pub spec fn is_fair(state: State, before: State, user: Text, role: Int) -> Bool {
+  opaque
+  keeps_records(state, before) and every id: Text {
+    if state.shipments.row(id) is some(now) {
+      match before.shipments.row(id) {
+        none => now.declarant == user and is_new(now)
+        some(was) => (now.is_like(was) or role == Role.customs.rank)
+          and if now.stage is :canceled and was.stage is not :canceled {
+            may_cancel(was, user, role)
+          }
+      }
+    }
+  }
+}
+
+pub spec fn is_new(shipment: Shipment) -> Bool {
+  shipment.stage is not :canceled and every item in shipment.items { not item.is_cleared }
+}
+
+pub spec fn may_cancel(shipment: Shipment, user: Text, role: Int) -> Bool {
+  role == Role.planner.rank or (role == Role.declarant.rank and user == shipment.declarant)
+}
+
+// Whether nothing is lost, no figures are altered, and what's over is just as it was.
+pub spec fn keeps_records(state: State, before: State) -> Bool {
+  (every id: Text {
+    if before.shipments.row(id) is some(was) {
+      state.shipments.row(id) is some(now)
+        and now.has_cargo_of(was)
+        and if was.stage is :departed(_) | :canceled { identical(now, was) }
+    }
+  })
+    and (every id: Text {
+      if before.trains.row(id) is some(was) {
+        state.trains.row(id) is some(now)
+          and are_same_wagons(now.wagons, was.wagons)
+          and if was.stage is :departed | :canceled { identical(now, was) }
+      }
+    })
+    and every id: Text {
+      if before.slots.row(id) is some(was) { state.slots.row(id) == was }
+    }
+}
+
+// Whether a step does just what anyone's change may set off: it moves shipments between trains,
+// wagons and slots, and adds, cancels and clears none.
+pub spec fn only_moves(state: State, before: State) -> Bool {
+  opaque
+  keeps_records(state, before) and every id: Text {
+    if state.shipments.row(id) is some(now) {
+      before.shipments.row(id) is some(was)
+        and now.is_like(was)
+        and if now.stage is :canceled { was.stage is :canceled }
+    }
+  }
+}
+
+proof fn moves_add_up(state: State, between: State, before: State) {
+  about only_moves(state, between), only_moves(between, before)
+
+  require only_moves(state, between), only_moves(between, before)
+
+  claim only_moves(state, before)
+}
+
+proof fn moves_stay_fair(state: State, between: State, before: State, user: Text, role: Int) {
+  about only_moves(state, between), is_fair(between, before, user, role)
+
+  require only_moves(state, between), is_fair(between, before, user, role)
+
+  claim is_fair(state, before, user, role)
+}
