@@ -4,6 +4,7 @@ import ./access { Role }
 import ./packing { are_same_wagons }
 import ./shipment { Shipment }
 import ./state { State }
+import ./validity { books_nothing_twice, is_in_shipment }
 
 // Whether this user, who has this role, may have made the change.
 pub spec fn is_fair(state: State, before: State, user: Text, role: Int) -> Bool {
@@ -77,4 +78,18 @@ proof fn moves_stay_fair(state: State, between: State, before: State, user: Text
   require only_moves(state, between), is_fair(between, before, user, role)
 
   claim is_fair(state, before, user, role)
+}
+
+proof fn moves_book_nothing_twice(state: State, before: State) {
+  about only_moves(state, before)
+
+  require only_moves(state, before), books_nothing_twice(before)
+
+  claim books_nothing_twice(state)
+
+  prove every number: Text {
+    every id: Text {
+      if is_in_shipment(state, number, id) { is_in_shipment(before, number, id) }
+    }
+  }
 }

@@ -6,7 +6,7 @@ import ./changes { is_fair }
 import ./dispatch
 import ./inspections
 import ./state { State }
-import ./validity { is_valid }
+import ./validity { books_nothing_twice, is_valid }
 
 pub type Decision = clear | hold | order_inspection | record_inspection
 pub Decision is Json
@@ -49,6 +49,7 @@ pub fn decide(edit state: State, shipment_id: Str, number: Str, decision: Decisi
   }
 
   state.shipments.put(shipment_id, shipment)
+  prove if books_nothing_twice(old state) { books_nothing_twice(state) }
   prove every user: Text { is_fair(state, old state, user, Role.customs.rank) }
   inspections.reserve_for_waiting(edit state, now)
   if shipment.stage is :booked(train)

@@ -7,8 +7,8 @@ import ./shipment { Miss, Shipment }
 import ./state { State }
 import ./train { LeftBehind, max_booked_positions, max_open_trains, Train }
 import ./validity {
-  carries_only_bookings, is_ashore, is_linked, is_loaded, is_placed, is_valid, spoils_no_other,
-  spoils_nothing,
+  books_nothing_twice, carries_only_bookings, is_ashore, is_linked, is_loaded, is_placed, is_valid,
+  spoils_no_other, spoils_nothing,
 }
 
 pub fn schedule(edit state: State, id: Str, take train: Train, now: Moment) {
@@ -42,11 +42,12 @@ pub fn book(edit state: State, id: Str, take shipment: Shipment, train_id: Str, 
     fail error.conflict("The train's standby list is full.", code: "standby_full")
   }
 
-  if state.shipments.has_conflict(id, shipment) {
+  if shipment.items.any(it => state.is_booked(it.number)) {
     fail error.conflict("One of the containers is already booked.", code: "already_booked")
   }
 
   state.shipments.insert(id, shipment)
+  prove if books_nothing_twice(old state) { books_nothing_twice(state) }
   prove every role: Int { is_fair(state, old state, old shipment.declarant, role) }
   inspections.reserve_for_waiting(edit state, now)
   if not inspections.can_finish_by(state, state.shipment(id), train.cutoff_at) {
@@ -383,6 +384,7 @@ pub fn cancel_shipment(edit state: State, id: Str, now: Moment) {
   shipment = state.shipment(id)
   shipment.check_live()
   state.shipments.put(id, Shipment { ..shipment, stage: :canceled })
+  prove if books_nothing_twice(old state) { books_nothing_twice(state) }
   prove every user: Text {
     every role: Int {
       if may_cancel(shipment, user, role) { is_fair(state, old state, user, role) }

@@ -69,6 +69,11 @@ pub spec fn Shipment.declares(self, id: Text, container: Container) -> Bool {
     and any item in @items { item.describes(container) }
 }
 
+// Whether it's live, and has a container with this number.
+pub spec fn Shipment.holds(self, number: Text) -> Bool {
+  @stage is :booked(_) | :unscheduled and any item in @items { item.number == number }
+}
+
 pub spec fn Shipment.lists_each_once(self) -> Bool { @items.all_distinct(item => item.number) }
 
 pub spec fn Shipment.has_cargo_of(self, earlier: Shipment) -> Bool {
@@ -90,6 +95,10 @@ proof fn same_cargo_is_declared(later: Shipment, earlier: Shipment) {
 
   claim later.destination == earlier.destination
   claim later.lists_each_once() == earlier.lists_each_once()
+  claim every number: Text {
+    if later.holds(number) and earlier.is_live() { earlier.holds(number) }
+  }
+
   claim every id: Text {
     every it: Container { later.declares(id, it) == earlier.declares(id, it) }
   }

@@ -45,6 +45,10 @@ pub ShipmentIndexes is store.Indexes<Text, Shipment> {
       if @awaits_slot.has(key) { (old @awaits_slot).has(key) or shipment.is_live() }
     }
 
+    claim every item in shipment.items {
+      if shipment.is_live() { @container.has(item.number) }
+    }
+
     @declarant.add(shipment.declarant)
     @is_unscheduled.add(shipment.stage is :unscheduled)
     if shipment.train() is some(train) {
@@ -112,6 +116,15 @@ pub fn State.unscheduled(self) -> List<Text> {
   claim every id in result { @shipments.row(id)?.stage is some(:unscheduled) }
 
   @shipments.all_with_key(it => it.is_unscheduled, true).keys()
+}
+
+// Whether the container is in a shipment that's live.
+pub fn State.is_booked(self, number: Str) -> Bool {
+  claim every id: Text {
+    if @shipments.row(id) is some(shipment) and shipment.holds(number) { result }
+  }
+
+  @shipments.count_by(it => it.container, number) > 0
 }
 
 // In order of departure.

@@ -8,10 +8,27 @@ import ./state { State }
 import ./train { Train }
 
 pub spec fn is_valid(state: State) -> Bool {
-  is_linked(state) and every id: Text { is_loaded(state, id) }
+  is_linked(state) and books_nothing_twice(state) and every id: Text { is_loaded(state, id) }
 }
 
 pub proof fn new_state_is_valid() { claim is_valid(State {}) }
+
+pub spec fn books_nothing_twice(state: State) -> Bool {
+  opaque
+  every number: Text {
+    every one: Text {
+      every other: Text {
+        if is_in_shipment(state, number, one) and is_in_shipment(state, number, other) {
+          one == other
+        }
+      }
+    }
+  }
+}
+
+pub spec fn is_in_shipment(state: State, number: Text, id: Text) -> Bool {
+  state.shipments.row(id) is some(shipment) and shipment.holds(number)
+}
 
 // The part that holds even while a change is replanning a train.
 pub spec fn is_linked(state: State) -> Bool {
