@@ -3,12 +3,24 @@
 import server/saved_state { Tx }
 import ./access { Role }
 import ./cargo { Container }
+import ./changes { is_fair, keeps_records }
+import ./loading { doubles_nothing }
+import ./packing { carries, places }
 import ./shipment { Shipment }
 import ./state { State }
 import ./train { Train }
+import ./validity { is_placed, is_valid }
 import ./wagon { Wagon }
 
 pub fn guard(before: State, after: State, edit tx: Tx) {
+  // A rule that failed at a cutoff would leave the train unable to close. Every change is proved to
+  // be valid and fair, so none can fail but the one on slots, whose totals a proof can't read.
+  claim if is_valid(after)
+      and is_fair(after, before, tx.user_id, tx.role)
+      and overbooks_no_slot(before, after) {
+    identical(tx.broken_rule, old tx.broken_rule)
+  }
+
   State { shipments: _, slots: _, trains: _ } = after  // A new table won't compile until it's here.
 
   tx.guard_rule(
@@ -36,23 +48,31 @@ pub fn guard(before: State, after: State, edit tx: Tx) {
   tx.guard_rule("a slot isn't overbooked", overbooks_no_slot(before, after))
 
   for id in affected_trains(before, after) {
-    (train, bookings) = (after.trains.get(id), after.bookings(id))
+    bookings = after.bookings(id)
+    train = after.trains.get(id) else {
+      tx.guard_rule("a shipment is booked on a train that exists", bookings.is_empty())
+      continue
+    }
+
+    prove if is_valid(after) { are_valid(train, bookings) }
     tx.guard_rule(
       "a shipment's train calls at its destination",
-      train is some(found) and bookings.all(((_, it)) => found.stops.has(it.destination)),
+      bookings.all(((_, it)) => train.stops.has(it.destination)),
     )
     tx.guard_rule(
       "a train carries whole shipments that are booked on it",
-      train is some(found) and is_whole(found, bookings),
+      is_whole(train, bookings),
     )
     tx.guard_rule(
       "a final list has every shipment that's booked, and all are cleared",
-      train is some(found) and is_settled(found, bookings),
+      is_settled(train, bookings),
     )
   }
 }
 
 fn keeps_wagons(before: State, after: State) -> Bool {
+  claim if keeps_records(after, before) { result }
+
   after.trains.all_changes(before.trains, (_, was, now) => {
     was is not some(earlier) or (now is some(later) and supplied(later) == supplied(earlier))
   })
@@ -61,6 +81,10 @@ fn keeps_wagons(before: State, after: State) -> Bool {
 fn supplied(train: Train) -> List<Wagon> { train.wagons.map(it => it.emptied()) }
 
 fn keeps_cargo(before: State, after: State, user: Str) -> Bool {
+  claim every role: Int {
+    if is_fair(after, before, user, role) { result }
+  }
+
   after.shipments.all_changes(before.shipments, (id, was, now) => {
     earlier = was else return now?.declarant == user
     later = now else return false
@@ -70,6 +94,8 @@ fn keeps_cargo(before: State, after: State, user: Str) -> Bool {
 
 // The planner gets these from `Shipment.containers`. Sharing that would hide a slip in it.
 fn declared(id: Str, shipment: Shipment) -> List<Container> {
+  claim every it: Container { result.has(it) == shipment.declares(id, it) }
+
   shipment.items.map(item => Container {
     number: item.number,
     shipment: id,
@@ -80,18 +106,35 @@ fn declared(id: Str, shipment: Shipment) -> List<Container> {
 }
 
 fn keeps_history(before: State, after: State) -> Bool {
+  claim if keeps_records(after, before) { result }
+
   after.shipments.all_old_rows(before.shipments, it => it.is_live())
     and after.trains.all_old_rows(before.trains, it => it.stage is :open | :final)
 }
 
 fn keeps_clearances(before: State, after: State) -> Bool {
+  claim every user: Text {
+    every role: Int {
+      if is_fair(after, before, user, role) and role != Role.customs.rank { result }
+    }
+  }
+
   after.shipments.all_changes(before.shipments, (_, was, now) => {
-    (now?.cleared_numbers() else []) == (was?.cleared_numbers() else [])
+    later = now else return true  // `keeps_cargo` refuses that, and keeps the items in their order.
+    every at, item in later.items {
+      item.is_cleared == (was is some(earlier) and earlier.items.get(at)?.is_cleared == true)
+    }
   })
 }
 
 // An inspection may move to another slot, but it stays outstanding.
 fn keeps_inspections(before: State, after: State) -> Bool {
+  claim every user: Text {
+    every role: Int {
+      if is_fair(after, before, user, role) and role != Role.customs.rank { result }
+    }
+  }
+
   after.shipments.all_changes(before.shipments, (_, was, now) => {
     earlier = was else return true
     every at, item in earlier.items {
@@ -103,6 +146,8 @@ fn keeps_inspections(before: State, after: State) -> Bool {
 }
 
 fn cancels_only_own(before: State, after: State, user: Str, role: Int) -> Bool {
+  claim if is_fair(after, before, user, role) and role != Role.planner.rank { result }
+
   after.shipments.all_changes(before.shipments, (_, was, now) => {
     if now?.stage is not some(:canceled) { return true }
     role == Role.declarant.rank and was?.declarant == user
@@ -135,17 +180,54 @@ fn affected_trains(before: State, after: State) -> Set<Text> {
   ids
 }
 
+// Whether these are the bookings of this train, in a valid state.
+spec fn are_valid(train: Train, bookings: [(Text, Shipment)]) -> Bool {
+  doubles_nothing(train.wagons)
+    and (every it: Container {
+      if carries(train.wagons, it) {
+        any booking in bookings { booking.1.declares(booking.0, it) }
+      }
+    })
+    and every (id, shipment) in bookings {
+      shipment.lists_each_once() and is_placed(train, id, shipment)
+    }
+}
+
 fn is_whole(train: Train, bookings: [(Text, Shipment)]) -> Bool {
+  claim if are_valid(train, bookings) { result }
+
   carried = train.wagons.flat_map(it => it.containers())
   riders = Set.of(carried.map(it => it.shipment))
   expected = bookings
     .filter(((id, _)) => riders.has(id))
     .flat_map(((id, shipment)) => declared(id, shipment))
-  carried.sorted_by(it => it.number) == expected.sorted_by(it => it.number)
+  aboard = Set.of(carried)
+  prove every it: Container { carried.count_of(it) == places(train.wagons, it) }
+  prove every it: Container { carried.has(it) == carries(train.wagons, it) }
+  prove every it: Container {
+    expected.has(it)
+      == any booking in bookings { riders.has(booking.0) and booking.1.declares(booking.0, it) }
+  }
+
+  prove every it in carried { riders.has(it.shipment) }
+  prove if are_valid(train, bookings) { carried.all_distinct(it => it) }
+  prove if are_valid(train, bookings) {
+    every it: Container { carried.has(it) == expected.has(it) }
+  }
+
+  aboard.size == carried.size
+    and aboard.has_all(Set.of(expected))
+    and Set.of(expected).has_all(aboard)
+    and bookings.all(((_, it)) => Set.of(it.items.map(item => item.number)).size == it.items.size)
 }
 
 fn is_settled(train: Train, bookings: [(Text, Shipment)]) -> Bool {
+  claim if are_valid(train, bookings) { result }
+
   if train.stage is :open { return true }
-  items = bookings.flat_map(((_, shipment)) => shipment.items)
-  items.all(it => it.is_cleared) and items.size == train.wagons.sum(it => it.containers().size)
+  aboard = Set.of(train.wagons.flat_map(it => it.containers()))
+  prove every it: Container { aboard.has(it) == carries(train.wagons, it) }
+  bookings.all(((id, shipment)) => {
+    shipment.items.all(it => it.is_cleared) and declared(id, shipment).all(it => aboard.has(it))
+  })
 }

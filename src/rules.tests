@@ -101,10 +101,34 @@ test "a wagon can't carry a container with other figures than were booked" {
   expect if carried == booked { broken == "" } else { broken.contains("whole") }
 }
 
+test "a shipment can't list a container twice, or be booked on a train that doesn't exist" {
+  expect broken_rule(state => state.shipments.put("B", booking([3, 3]))).contains("whole")
+  expect broken_rule(state => state.shipments.put("B", Shipment {
+    ..booking([3]),
+    stage: :booked("X"),
+  })).contains("exists")
+
+  expect broken_rule(state => state.trains.remove("U")).contains("keeps the wagons")
+}
+
 test "only customs clears a container" {
   role = each(Role.all)
   broken = broken_rule(role, state => state.edit_a(it => it.items[0].is_cleared = true))
   expect if role is :customs { broken == "" } else { broken.contains("only customs") }
+}
+
+test "only customs withdraws a clearance, and no shipment is booked with one" {
+  var before = sample_state()
+  before.edit_a(it => it.items[1].is_cleared = true)
+  expect broken_rule(
+    :planner,
+    before: before,
+    state => state.edit_a(it => it.items[1].is_cleared = false),
+  ).contains("only customs")
+
+  var cleared = booking([3])
+  cleared.items[0].is_cleared = true
+  expect broken_rule(state => state.shipments.put("B", cleared)).contains("only customs")
 }
 
 test "only customs ends an inspection, though any change may give it a slot" {
