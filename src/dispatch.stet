@@ -5,15 +5,16 @@ import ./inspections
 import ./loading { doubles_nothing, Freedom }
 import ./shipment { Miss, Shipment }
 import ./state { State }
-import ./train { LeftBehind, max_booked_positions, max_open_trains, Train }
+import ./train { has_whole_bookings, LeftBehind, max_booked_positions, max_open_trains, Train }
 import ./validity {
   books_nothing_twice, carries_only_bookings, is_ashore, is_linked, is_loaded, is_placed, is_valid,
-  spoils_no_other, spoils_nothing,
+  keeps_places, spoils_no_other, spoils_nothing,
 }
 
 pub fn schedule(edit state: State, id: Str, take train: Train, now: Moment) {
   proved require train.stage is :open and every wagon in train.wagons { wagon.load is :empty }
   claim if succeeds and is_valid(old state) { is_valid(state) and only_moves(state, old state) }
+  claim if succeeds and is_valid(old state) { keeps_places(state, old state) }
 
   if state.open_trains().size >= max_open_trains {
     fail error.conflict("There are already {max_open_trains} open trains.", code: "too_many_trains")
@@ -29,6 +30,7 @@ pub fn book(edit state: State, id: Str, take shipment: Shipment, train_id: Str, 
     and shipment.lists_each_once()
     and is_new(shipment)
   claim if succeeds and is_valid(old state) { is_valid(state) }
+  claim if succeeds and is_valid(old state) { keeps_places(state, old state) }
   claim every role: Int {
     if succeeds and is_valid(old state) { is_fair(state, old state, old shipment.declarant, role) }
   }
@@ -63,13 +65,19 @@ fn replan(edit state: State, train_id: Str) {
   }
 
   claim if (old state).trains.row(train_id)?.stage is some(:open) { only_moves(state, old state) }
+  claim if (old state).trains.row(train_id)?.stage is some(:open) { keeps_places(state, old state) }
   claim identical(state.shipments, (old state).shipments)
   claim every id: Text {
     state.trains.row(id)?.stage == (old state).trains.row(id)?.stage
   }
 
   var train = state.train(train_id)
-  train.load(state.bookings(train_id), :rearrange)
+  bookings = state.bookings(train_id)
+  prove if is_loaded(state, train_id) and train.stage is :open {
+    has_whole_bookings(train.wagons, bookings, train.stage)
+  }
+
+  train.load(bookings, :rearrange)
   state.trains.put(train_id, train)
 }
 
@@ -86,6 +94,7 @@ pub fn attend(edit state: State, train_id: Str, now: Moment) {
 // Makes the final list. It happens at the cutoff, unless the planner asks for it sooner.
 pub fn close(edit state: State, train_id: Str, now: Moment) {
   claim if succeeds and is_valid(old state) { is_valid(state) and only_moves(state, old state) }
+  claim succeeds == ((old state).trains.row(train_id)?.stage is some(:open))
 
   if error.found(state.trains.get(train_id)).stage is not :open {
     fail error.conflict("The train is already closed.", code: "train_closed")
@@ -228,7 +237,9 @@ spec fn rebooks(state: State, before: State, ids: [Text]) -> Bool {
 // are, it stands by for the first.
 fn roll_forward(edit state: State, shipment_ids: [Text], train_ids: [Text], now: Moment) {
   claim if every id in shipment_ids { (old state).shipments.row(id)?.stage is some(:unscheduled) } {
-    spoils_nothing(state, old state) and only_moves(state, old state)
+    spoils_nothing(state, old state)
+      and only_moves(state, old state)
+      and if is_linked(old state) { keeps_places(state, old state) }
   }
 
   trains = state.trains.get_all(train_ids)
@@ -266,6 +277,7 @@ fn roll_forward(edit state: State, shipment_ids: [Text], train_ids: [Text], now:
 
   inspections.reserve_for_waiting(edit state, now)
   for at, train_id in chosen.keys() {
+    invariant if is_ready and is_linked(old state) { keeps_places(state, old state) }
     invariant if is_ready {
       spoils_nothing(state, old state) and only_moves(state, old state)
     }

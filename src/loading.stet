@@ -40,7 +40,11 @@ pub spec fn takes_nothing_off(wagons: [Wagon], before: [Wagon]) -> Bool {
 // Whether these shipments are aboard just as they're booked, and lean on no others: any that shares
 // a wagon with one of them is in the group too.
 pub spec fn is_unaffected(group: [Text], wagons: [Wagon], booked: [Container]) -> Bool {
-  are_all_aboard(group, wagons, booked) and every wagon in wagons {
+  are_all_aboard(group, wagons, booked) and shares_no_wagon(group, wagons)
+}
+
+pub spec fn shares_no_wagon(group: [Text], wagons: [Wagon]) -> Bool {
+  every wagon in wagons {
     if wagon.load is :pair(front, rear) { group.has(front.shipment) == group.has(rear.shipment) }
   }
 }

@@ -1,6 +1,8 @@
 // A scheduled departure.
 import ./cargo { Container, Station }
-import ./loading { doubles_nothing, Freedom, has_no_repeats }
+import ./loading {
+  doubles_nothing, Freedom, has_no_repeats, shares_no_wagon, stays_put, takes_nothing_off,
+}
 import ./packing { are_same_wagons, carries }
 import ./shipment { MissReason, Shipment }
 import ./wagon { Wagon }
@@ -75,23 +77,51 @@ pub spec fn lists_each_once(bookings: [(Text, Shipment)]) -> Bool {
     and every booking in bookings { booking.1.lists_each_once() }
 }
 
-// Plans the wagons for these shipments, which come with their ids, oldest first.
-pub fn Train.load(edit self, bookings: [(Text, Shipment)], freedom: Freedom) {
-  claim every it: Container {
-    if carries(@wagons, it) { may_ride(it, bookings, @stage) }
-  }
-
-  // If one of a shipment's containers rides, they all do.
-  claim every one: Container {
+// Whether each shipment that's aboard is there in full, and may still ride.
+pub spec fn has_whole_bookings(
+  wagons: [Wagon],
+  bookings: [(Text, Shipment)],
+  stage: TrainStage,
+) -> Bool {
+  every one: Container {
     every other: Container {
-      if carries(@wagons, one) and other.shipment == one.shipment {
-        carries(@wagons, other) == may_ride(other, bookings, @stage)
+      if carries(wagons, one) and other.shipment == one.shipment {
+        carries(wagons, other) == may_ride(other, bookings, stage)
       }
     }
   }
+}
 
+spec fn is_up_to_date(
+  group: [Text],
+  wagons: [Wagon],
+  bookings: [(Text, Shipment)],
+  stage: TrainStage,
+) -> Bool {
+  every it: Container {
+    if group.has(it.shipment) { carries(wagons, it) == may_ride(it, bookings, stage) }
+  }
+}
+
+// Plans the wagons for these shipments, which come with their ids, oldest first.
+pub fn Train.load(edit self, bookings: [(Text, Shipment)], freedom: Freedom) {
+  claim has_whole_bookings(@wagons, bookings, @stage)
   claim if doubles_nothing(old @wagons) and lists_each_once(bookings) { doubles_nothing(@wagons) }
   claim are_same_wagons(@wagons, old @wagons)
+
+  // If bookings have only been added, none loses its places.
+  claim if has_whole_bookings(old @wagons, bookings, @stage) {
+    takes_nothing_off(@wagons, old @wagons)
+  }
+
+  // A revision leaves alone each group of shipments that's still aboard in full, and cleared.
+  claim every group: List<Text> {
+    if freedom is :keep_pairs
+        and shares_no_wagon(group, old @wagons)
+        and is_up_to_date(group, old @wagons, bookings, @stage) {
+      stays_put(group, @wagons, old @wagons)
+    }
+  }
 
   var booked = List<Container>()
   for done, (id, shipment) in bookings {

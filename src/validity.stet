@@ -1,7 +1,7 @@
 // What's proved of the saved data. None of this runs. `State.rules` has every route and job prove
 // that it keeps `is_valid` true, and the claims in dispatch, customs and inspections are the steps.
 import ./cargo { Container }
-import ./loading { doubles_nothing }
+import ./loading { doubles_nothing, takes_nothing_off }
 import ./packing { carries }
 import ./shipment { Shipment }
 import ./state { State }
@@ -103,6 +103,15 @@ pub spec fn spoils_nothing(state: State, before: State) -> Bool {
 pub spec fn spoils_no_other(state: State, before: State, train_id: Text) -> Bool {
   every id: Text {
     if id != train_id and is_loaded(before, id) { is_loaded(state, id) }
+  }
+}
+
+// Whether every train that was right before still has all the containers that it had.
+pub spec fn keeps_places(state: State, before: State) -> Bool {
+  every id: Text {
+    if is_loaded(before, id) and before.trains.row(id) is some(was) {
+      state.trains.row(id) is some(now) and takes_nothing_off(now.wagons, was.wagons)
+    }
   }
 }
 
