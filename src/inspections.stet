@@ -32,11 +32,29 @@ pub fn add_slot(edit state: State, id: Str, slot: Slot, now: Moment) {
   reserve_for_waiting(edit state, now)
 }
 
+// How many places have been promised, going by the shipments themselves.
+pub spec fn promised(state: State, slot_id: Text) -> Int {
+  state.shipments.sum(shipment => shipment.places_in(slot_id))
+}
+
+// How many more can be, going by the store's total for the slot.
+spec fn free_places(state: State, slot_id: Text, now: Moment) -> Int {
+  slot = state.slots.row(slot_id) else return 0
+  if now < slot.starts_at { max(slot.capacity - state.reserved_places(slot_id), 0) } else { 0 }
+}
+
+spec fn offered(vacancies: [Vacancy], slot_id: Text) -> Int {
+  vacancies.sum(it => if it.slot == slot_id { it.places } else { 0 })
+}
+
 // Gives the containers that await a slot the soonest places that are free, oldest shipment first.
 // Call it whenever a container starts to wait or a place comes free, so that nobody jumps the
 // queue.
 pub fn reserve_for_waiting(edit state: State, now: Moment) {
   claim only_reserves(state, old state), only_moves(state, old state)
+  claim every slot: Text {
+    promised(state, slot) <= promised(old state, slot) + free_places(old state, slot, now)
+  }
 
   waiting = state.shipments.all_with_key(it => it.awaits_slot, true).keys()
   prove every id in waiting {
@@ -48,12 +66,23 @@ pub fn reserve_for_waiting(edit state: State, now: Moment) {
   var vacancies = vacancies_after(state, now)
   for id in waiting {
     invariant only_reserves(state, old state), only_moves(state, old state)
+    invariant every it in vacancies { it.places > 0 }
+    invariant every slot: Text {
+      promised(state, slot) + offered(vacancies, slot)
+        <= promised(old state, slot) + free_places(old state, slot, now)
+    }
 
     if vacancies.is_empty() { return }
     var shipment = state.shipment(id)
     spec was = shipment
+    spec earlier = vacancies
     for edit item in shipment.items {
       invariant shipment.stage == was.stage and shipment.is_like(was)
+      invariant every it in vacancies { it.places > 0 }
+      invariant every slot: Text {
+        shipment.places_in(slot) + offered(vacancies, slot)
+          <= was.places_in(slot) + offered(earlier, slot)
+      }
 
       if item.inspection is not :awaiting_slot { continue }
       edit soonest = vacancies.last() else break
@@ -70,11 +99,22 @@ data Vacancy { slot: Text, places: Int }
 
 // The one that ends soonest is last.
 fn vacancies_after(state: State, now: Moment) -> List<Vacancy> {
-  upcoming = state.slots.all_by(it => it.ends_at).after(now).reversed().to_list()
-  upcoming.filter_map(((id, slot)) => {
+  claim every it in result { it.places > 0 }
+  claim every slot: Text { offered(result, slot) <= free_places(state, slot, now) }
+
+  upcoming = state.slots.all_by(it => it.ends_at).after(now).reversed().to_map()
+  var vacancies = List<Vacancy>()
+  for id, slot in upcoming {
+    invariant every it in vacancies { it.places > 0 }
+    invariant every other: Text {
+      offered(vacancies, other) <= if _rest.has(other) { 0 } else { free_places(state, other, now) }
+    }
+
     places = slot.capacity - state.reserved_places(id)
-    if now < slot.starts_at and places > 0 { Vacancy { slot: id, places } } else { none }
-  })
+    if now < slot.starts_at and places > 0 { vacancies.push(Vacancy { slot: id, places }) }
+  }
+
+  vacancies
 }
 
 // Whether every inspection that's outstanding has a slot that ends by then.

@@ -50,6 +50,11 @@ pub fn Shipment.check_live(self) {
   }
 }
 
+// How many of the slot's places it has.
+pub spec fn Shipment.places_in(self, slot: Text) -> Int {
+  if @is_live() { @items.count(item => item.inspection == :reserved(slot)) } else { 0 }
+}
+
 pub fn Shipment.positions(self) -> Size { @items.sum(it => it.length.positions) }
 
 pub fn Shipment.is_cleared(self) -> Bool { @items.all(it => it.is_cleared) }

@@ -1,0 +1,126 @@
+// Runs a drawn day at the terminal, and checks after each change what the proofs leave out: the
+// store's totals, and that nothing waits for a slot or a train that it could have.
+import sim
+import server/saved_state
+import ./access { Role }
+import ./customs { Decision }
+import ./inspections { Slot }
+import ./samples { empty_wagon, number }
+import ./shipment { Item }
+
+type Step = schedule | add_slot | book | decide | cancel_shipment | close | depart | cancel_train
+
+// Bookings and decisions are the commonest, so that trains and slots fill up.
+const steps: List<Step> =
+  Step.all + [:schedule, :add_slot, :book, :book, :book, :book, :book, :decide, :decide, :decide]
+
+table role_for(step: Step) -> Role {
+  :book or :cancel_shipment                       => :declarant
+  :add_slot or :decide                            => :customs
+  :schedule or :close or :depart or :cancel_train => :planner
+}
+
+fn any_train(now: Moment) -> Train {
+  cutoff_at = now + 1h * (1 + Sim.below(8))
+  Train {
+    name: "T",
+    cutoff_at,
+    departs_at: cutoff_at,
+    stops: if Sim.below(3) == 0 { ["KZALA"] } else { ["KZALA", "UZTAS"] },
+    wagons: List.filled_by(1 + Sim.below(3), _ => empty_wagon(20 + Sim.below(5), 4)),
+  }
+}
+
+fn any_shipment(train_id: Str, train: Train) -> Shipment {
+  first = Sim.below(30)
+  items = List.filled_by(1 + Sim.below(2), i => Item {
+    number: number(first + i),
+    length: if Sim.below(4) == 0 { :long } else { :short },
+    weight_kg: 1000 * (2 + Sim.below(10)),
+    inspection: if Sim.below(3) == 0 { :awaiting_slot } else { :not_required },
+  })
+
+  Shipment {
+    declarant: "ann",
+    destination: if Sim.below(4) == 0 { "UZTAS" } else { "KZALA" },
+    items,
+    not_before: train.departs_at,
+    stage: :booked(train_id),
+  }
+}
+
+fn take_step(edit state: State, step: Step, new_id: Str, now: Moment) {
+  if step is :schedule { return schedule(edit state, new_id, any_train(now), now) }
+  if step is :add_slot {
+    starts_at = now + 20m * (1 + Sim.below(9))
+    slot = Slot { starts_at, ends_at: starts_at + 1h, capacity: 1 + Sim.below(2) }
+    return inspections.add_slot(edit state, new_id, slot, now)
+  }
+
+  if step is :decide | :cancel_shipment {
+    live = state.shipments.all().to_list().filter(((_, it)) => it.is_live())
+    if live.is_empty() { return }
+    (id, shipment) = live[Sim.below(live.size)]
+    if step is :cancel_shipment { return cancel_shipment(edit state, id, now) }
+    decision = if Sim.below(2) == 0 { Decision.clear } else { sim.one_of(Decision.all) }
+    return customs.decide(edit state, id, sim.one_of(shipment.items).number, decision, now)
+  }
+
+  trains = state.trains.all().to_list().filter(((_, it)) => it.stage is :open | :final)
+  if trains.is_empty() { return }
+  (id, train) = trains[Sim.below(trains.size)]
+  match step {
+    :book => book(edit state, new_id, any_shipment(id, train), id, now)
+    :close => close(edit state, id, now)
+    :depart => depart(edit state, id)
+    else => cancel_train(edit state, id, now)
+  }
+}
+
+fn check_slots(state: State, now: Moment) {
+  items = state.shipments.all().values().filter(it => it.is_live()).flat_map(it => it.items)
+  for (id, slot) in state.slots.all().to_list() {
+    promised = items.count(it => it.inspection == :reserved(id))
+    expect state.reserved_places(id) == promised and promised <= slot.capacity
+    if now < slot.starts_at and promised < slot.capacity {
+      expect not items.any(it => it.inspection is :awaiting_slot)
+    }
+  }
+}
+
+fn check_trains(state: State, now: Moment) {
+  shipments = state.shipments.all().values()
+  for (id, train) in state.trains.all().to_list() {
+    booked = shipments.filter(it => it.train() == id)
+    expect state.booked_positions(id) == booked.sum(it => it.positions())
+    expect booked.all(it => it.not_before <= train.departs_at)
+    for waiting in shipments.filter(it => it.stage is :unscheduled) {
+      expect train.refusal(waiting, now) is not none
+    }
+  }
+}
+
+test "no slot is overbooked, and nothing waits for a slot or a train that it could have" (
+  _seed: u32,
+) {
+  var state = State {}, now = Moment.epoch()
+  for serial in 0..80 {
+    now += 5m * Sim.below(4)
+    step = sim.one_of(steps)
+    var after = copy state, tx = saved_state.fake_tx("ann", now, role_for(step).rank)
+    for id in state.open_trains() {
+      if state.train(id).cutoff_at <= now { attend(edit after, id, now) }
+    }
+
+    take_step(edit after, step, serial.zero_pad(2), now) catch refusal {
+      expect refusal.status == 409
+      continue
+    }
+
+    saved_state.run_rules(state, after, edit tx)
+    expect tx.broken_rule is none
+    state = after
+    check_slots(state, now)
+    check_trains(state, now)
+  }
+}
