@@ -24,6 +24,7 @@ import server/saved_state
 import ./access { Role }
 import ./accounts
 import ./customs_routes
+import ./privacy
 import ./promises
 import ./shipment_routes
 import ./state { database }

@@ -4,6 +4,7 @@ import tasks
 import server/access_test { Customer }
 import server/request_search
 import server/scenarios { Reply, TestClient, anonymous, as_user, kill, start, wait }
+import server/two_worlds
 import ./samples { number }
 
 fn with_server(scene: fn()) {
@@ -593,6 +594,47 @@ test "each route keeps declarants apart" with scenarios {
     :shared_input("POST /trains/:id/shipments", "id"),
     :shared_table("trains"),
   ])
+}
+
+// Declarants share the timetable, so how many positions are booked is no secret. Nor is it that a
+// container is booked, to one who tries to book it again.
+test "a declarant can't tell what another has booked, or how it stands with customs"
+    with scenarios {
+  set_time_limit(5m)
+  secret = each("cargo", "customs")
+  two_worlds.run(
+    with_server,
+    worlds => {
+      (planner, officer, ann) = appoint_all()
+      bo = appoint("bo", "declarant")
+      outsiders = [bo, enter("/join", "di"), anonymous()]
+      (train, _) = (schedule(planner, 10, wagon_count: 3), schedule(planner, 20))
+
+      // Ann's short container shares a wagon with Bo's.
+      _ = book_cleared(bo, officer, train, [short(1, 20)])
+      hidden = if secret == "cargo" {
+        worlds.secretly_either(
+          owner: ann,
+          outsiders,
+          () => book(ann, train, [short(2, 19), long(3, 25)]),
+          () => book(ann, train, [short(4, 17), long(5, 31)]),
+        )
+      } else {
+        booking = book(ann, train, [short(2, 19), long(3, 25)])
+        worlds.secretly_either(
+          owner: ann,
+          outsiders,
+          () => decide(officer, booking, 2, "clear"),
+          () => decide(officer, booking, 2, "order_inspection"),
+        )
+      }
+
+      expect latest(bo, hidden).status() == 404 and cancel(bo, hidden).status() == 404
+      expect bo.get("/shipments").text_at("items.0.status") == "placed"
+      expect book(bo, train, [short(6, 4)]).text_at("status") == "placed"
+    },
+    except: ["POST /trains/:id/shipments"],
+  )
 }
 
 test "no sequence of requests breaks a rule" (seed: request_search.Seed) with scenarios {

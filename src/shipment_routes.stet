@@ -72,10 +72,7 @@ fn list(caller: SignedIn<Text>, request: Request, wanted: Wanted) -> Listing<Shi
 
 fn show(caller: SignedIn<Text>, request: Request, id: Str) -> ShipmentView {
   access.permit(caller, :see_shipments)
-  database.read(
-    request,
-    state => shipment_view(state, id, access.shipment(state, caller.id, caller.role, id)),
-  )
+  database.read(request, state => shipment_view.show(state, caller.id, caller.role, id))
 }
 
 fn cancel(caller: SignedIn<Text>, request: Request, id: Str) -> Response {

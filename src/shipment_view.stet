@@ -1,5 +1,6 @@
 // A shipment as it's shown to callers. It says nothing of whose containers share its wagons.
 import json { Json }
+import ./access
 import ./cargo { Length }
 import ./loading { Obstacle }
 import ./shipment { Inspection, Miss, Shipment }
@@ -34,6 +35,11 @@ pub data ContainerView {
 
 pub data Reservation { id: Text, starts_at: Moment, ends_at: Moment }
 pub data Place { wagon: Text, position: Position }
+
+// The reply to a request for one shipment. privacy.stet proves that it gives away no other.
+pub fn show(state: State, user: Str, rank: Int, id: Str) -> ShipmentView {
+  shipment_view(state, id, access.shipment(state, user, rank, id))
+}
 
 pub fn shipment_view(state: State, id: Str, shipment: Shipment) -> ShipmentView {
   train = shipment.train().map(it => state.train(it))

@@ -49,6 +49,10 @@ pub ShipmentIndexes is store.Indexes<Text, Shipment> {
       if shipment.is_live() { @container.has(item.number) }
     }
 
+    claim every key: Text {
+      @declarant.has(key) == ((old @declarant).has(key) or key == shipment.declarant)
+    }
+
     @declarant.add(shipment.declarant)
     @is_unscheduled.add(shipment.stage is :unscheduled)
     if shipment.train() is some(train) {
