@@ -1,4 +1,6 @@
 // Customs' decisions about a container.
+must only panic explicitly
+
 import error
 import json { Json }
 import ./access { Role }

@@ -29,23 +29,37 @@ data NewContainer {
 type NewContainers = List<NewContainer> where 1 <= it.size <= 2 * max_wagons
 data NewShipment is Json { destination: Station, containers: NewContainers }
 
+fn NewShipment.items(self) -> List<Item> {
+  claim succeeds == @containers.all_distinct(it => it.number)
+  claim if succeeds { result.size == @containers.size }
+  claim if succeeds {
+    every at, sent in @containers {
+      result[at].number == sent.number
+        and result[at].length == sent.length
+        and result[at].weight_kg == sent.weight_kg
+        and result[at].inspection.is_outstanding() == sent.needs_inspection
+    }
+  }
+
+  numbers = Set.of(@containers.map(it => it.number))
+  error.check(
+    numbers.size == @containers.size,
+    "A container is listed twice.",
+    code: "duplicate_container",
+  )
+
+  @containers.map(it => Item {
+    number: it.number,
+    length: it.length,
+    weight_kg: it.weight_kg,
+    inspection: if it.needs_inspection { :awaiting_slot } else { :not_required },
+  })
+}
+
 fn book(caller: SignedIn<Text>, request: Request, id: Str, new: NewShipment) -> Response {
   access.permit(caller, :book)
   database.write(request, caller, (state, tx) => {
-    numbers = Set.of(new.containers.map(it => it.number))
-    error.check(
-      numbers.size == new.containers.size,
-      "A container is listed twice.",
-      code: "duplicate_container",
-    )
-
-    items = new.containers.map(it => Item {
-      number: it.number,
-      length: it.length,
-      weight_kg: it.weight_kg,
-      inspection: if it.needs_inspection { :awaiting_slot } else { :not_required },
-    })
-
+    items = new.items()
     shipment = Shipment {
       declarant: tx.user_id,
       destination: new.destination,

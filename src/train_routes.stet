@@ -65,6 +65,18 @@ fn train_view(state: State, id: Str, train: Train) -> TrainView {
 }
 
 fn NewTrain.to_train(self, now: Moment) -> Train {
+  claim if succeeds {
+    result.stops == @stops and result.wagons.size == @wagons.size
+  }
+
+  claim if succeeds {
+    every at, supplied in @wagons {
+      result.wagons[at].number == supplied.number
+        and result.wagons[at].limits.max_load_kg == supplied.max_load_kg
+        and result.wagons[at].limits.max_imbalance_kg == supplied.max_imbalance_kg
+    }
+  }
+
   error.check(now < @cutoff_at, "The cutoff has already passed.", code: "cutoff_passed")
   error.check(@cutoff_at <= @departs_at, "The cutoff is after the departure.", code: "cutoff_late")
   numbers = Set.of(@wagons.map(wagon => wagon.number))

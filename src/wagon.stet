@@ -116,3 +116,10 @@ pub proof fn no_wagon_is_overloaded(wagon: Wagon) {
   claim wagon.containers().sum(it => it.weight_kg) <= wagon.limits.max_load_kg
   claim wagon.containers().sum(it => it.length.positions) <= 2
 }
+
+// Nor is either end heavier than the other by more than its limit, as the wagon list places them.
+pub proof fn no_wagon_is_lopsided(wagon: Wagon) {
+  spec front_kg = wagon.positions().sum(((at, it)) => if at is :front { it.weight_kg } else { 0 })
+  spec rear_kg = wagon.positions().sum(((at, it)) => if at is :rear { it.weight_kg } else { 0 })
+  claim max(front_kg - rear_kg, rear_kg - front_kg) <= wagon.limits.max_imbalance_kg
+}

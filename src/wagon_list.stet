@@ -39,7 +39,36 @@ pub data ContainerLine {
 
 pub data StandbyLine { shipment: Text, reason: Obstacle }
 
+spec fn WagonLine.shows(self, wagon: Wagon) -> Bool {
+  @number == wagon.number
+    and @max_load_kg == wagon.limits.max_load_kg
+    and @max_imbalance_kg == wagon.limits.max_imbalance_kg
+    and match wagon.load {
+      :empty => @containers.is_empty() and @load_kg == 0
+      :single(only) => @containers is [line]
+        and line.shows(only, if only.length is :long { :whole } else { :front })
+        and @load_kg == only.weight_kg
+        and @destination == only.destination
+      :pair(front, rear) => @containers is [first, second]
+        and first.shows(front, :front)
+        and second.shows(rear, :rear)
+        and @load_kg == front.weight_kg + rear.weight_kg
+        and @destination == front.destination
+    }
+}
+
+spec fn ContainerLine.shows(self, container: Container, position: Position) -> Bool {
+  @position == position
+    and @number == container.number
+    and @shipment == container.shipment
+    and @length == container.length
+    and @weight_kg == container.weight_kg
+}
+
 pub fn wagon_list(state: State, id: Str, train: Train) -> WagonList {
+  claim result.stage == train.stage and result.wagons.size == train.wagons.size
+  claim every at, wagon in train.wagons { result.wagons[at].shows(wagon) }
+
   bookings = state.bookings(id)
   aboard = train.shipments_aboard()
   cleared = Set.of(bookings.flat_map(((_, shipment)) => shipment.cleared_numbers()))
@@ -60,6 +89,8 @@ pub fn wagon_list(state: State, id: Str, train: Train) -> WagonList {
 }
 
 fn wagon_line(wagon: Wagon, cleared: Set<Text>) -> WagonLine {
+  claim result.shows(wagon)
+
   containers = wagon.containers()
   WagonLine {
     number: wagon.number,
