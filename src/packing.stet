@@ -168,8 +168,18 @@ fn weakest_first(wagons: [Wagon]) -> List<Size> {
 type Spot = with_partner(wagon: Size, partner: Size) | beside(wagon: Size) | alone(wagon: Size)
 
 fn find_spot(wagons: [Wagon], order: [Size], container: Container, waiting: [Container]) -> Spot? {
-  claim if result is some(:with_partner(at, _) | :alone(at)) {
-    at < wagons.size and wagons[at].load is :empty
+  claim match result {
+    some(:with_partner(at, partner)) => at < wagons.size
+      and partner < waiting.size
+      and wagons[at].load is :empty
+      and is_safe(:pair(container, waiting[partner]), wagons[at].limits)
+    some(:beside(at)) => at < wagons.size
+      and wagons[at].load is :single(front)
+      and is_safe(:pair(front, container), wagons[at].limits)
+    some(:alone(at)) => at < wagons.size
+      and wagons[at].load is :empty
+      and is_safe(:single(container), wagons[at].limits)
+    none => true
   }
 
   claim if result is none and every at in 0..wagons.size { order.has(at) } {
@@ -210,5 +220,7 @@ fn heaviest_partner(limits: Limits, container: Container, waiting: [Container]) 
 }
 
 pub fn put(edit wagon: Wagon, take load: Load) {
+  proved require is_safe(load, wagon.limits)
+
   if not wagon.set_load(load) { panic("the spot was chosen for this load") }
 }
