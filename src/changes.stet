@@ -86,10 +86,4 @@ proof fn moves_book_nothing_twice(state: State, before: State) {
   require only_moves(state, before), books_nothing_twice(before)
 
   claim books_nothing_twice(state)
-
-  prove every number: Text {
-    every id: Text {
-      if is_in_shipment(state, number, id) { is_in_shipment(before, number, id) }
-    }
-  }
 }

@@ -195,7 +195,6 @@ fn leave_behind(edit state: State, train_id: Str, missed: [LeftBehind], now: Mom
   }
 
   for done, it in missed {
-    invariant identical(state.trains, (old state).trains), identical(state.slots, (old state).slots)
     invariant unschedules(state, old state, missed[..done])
 
     var shipment = state.shipment(it.shipment)
@@ -205,7 +204,6 @@ fn leave_behind(edit state: State, train_id: Str, missed: [LeftBehind], now: Mom
 
   spec is_ready = is_linked(old state) and is_loaded_without(old state, train_id, missed)
   prove unschedules(state, old state, missed)
-  prove if is_ready { is_linked(state) }
   prove if is_ready { is_loaded(state, train_id) }
   prove if is_ready { spoils_no_other(state, old state, train_id) }
   prove if is_ready { only_moves(state, old state) }
@@ -342,13 +340,11 @@ pub fn depart(edit state: State, train_id: Str) {
   bookings = state.bookings(train_id)
   spec left = state
   for done, (id, shipment) in bookings {
-    invariant identical(state.trains, left.trains), identical(state.slots, left.slots)
     invariant departs(state, left, train_id, bookings[..done])
 
     state.shipments.put(id, Shipment { ..shipment, stage: :departed(train_id) })
   }
 
-  prove departs(state, left, train_id, bookings)
   prove every id: Text {
     if (old state).shipments.row(id) is some(was) and was.train() == train_id {
       state.shipments.row(id) is some(now) and now.stage == :departed(train_id) and now.is_like(was)

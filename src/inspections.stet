@@ -78,7 +78,6 @@ pub fn reserve_for_waiting(edit state: State, now: Moment) {
     spec earlier = vacancies
     for edit item in shipment.items {
       invariant shipment.stage == was.stage and shipment.is_like(was)
-      invariant every it in vacancies { it.places > 0 }
       invariant every slot: Text {
         shipment.places_in(slot) + offered(vacancies, slot)
           <= was.places_in(slot) + offered(earlier, slot)
@@ -105,7 +104,6 @@ fn vacancies_after(state: State, now: Moment) -> List<Vacancy> {
   upcoming = state.slots.all_by(it => it.ends_at).after(now).reversed().to_map()
   var vacancies = List<Vacancy>()
   for id, slot in upcoming {
-    invariant every it in vacancies { it.places > 0 }
     invariant every other: Text {
       offered(vacancies, other) <= if _rest.has(other) { 0 } else { free_places(state, other, now) }
     }

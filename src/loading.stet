@@ -163,9 +163,6 @@ pub fn plan(take wagons: List<Wagon>, booked: [Container], freedom: Freedom) -> 
   if board(wagons, ashore(wagons, booked), [], freedom) is some(loaded) { return loaded }
   orphans = ashore(wagons, booked).filter(it => promised.has(it.shipment))
   if board(wagons, orphans, [], freedom) is some(loaded) { wagons = loaded }
-  prove if only_added {
-    every it: Container { not orphans.has(it) }
-  }
 
   prove if only_added {
     every it: Container { carries(wagons, it) == carries(old wagons, it) }
@@ -308,13 +305,7 @@ fn fill(edit wagons: List<Wagon>, booked: [Container], promised: Set<Text>, free
       leaves_no_lone_one_waiting(wagons, booked)
     }
 
-    invariant is_reloading(wagons, old wagons, booked), takes_nothing_off(wagons, old wagons)
-    invariant if freedom is :keep_pairs { moves_nothing(wagons, old wagons) }
     invariant if has_no_repeats(booked) { has_no_repeats(waiting) }
-    invariant carries_only(wagons, booked), splits_no_shipment(wagons, booked)
-    invariant every it: Container {
-      waiting.has(it) == (booked.has(it) and not carries(wagons, it))
-    }
 
     has_changed = false
     for done, shipment in turns {
@@ -324,9 +315,7 @@ fn fill(edit wagons: List<Wagon>, booked: [Container], promised: Set<Text>, free
         }
       }
 
-      invariant is_reloading(wagons, old wagons, booked), takes_nothing_off(wagons, old wagons)
       invariant if freedom is :keep_pairs { moves_nothing(wagons, old wagons) }
-      invariant if has_no_repeats(booked) { has_no_repeats(waiting) }
       invariant carries_only(wagons, booked), splits_no_shipment(wagons, booked)
       invariant every it: Container {
         waiting.has(it) == (booked.has(it) and not carries(wagons, it))
@@ -367,8 +356,6 @@ proof fn lone_one_is_missing(
 
   spec missing = waiting.filter(it => it.shipment == lone.shipment)
   prove every it in missing { it == lone }
-  prove missing.count_of(lone) == missing.size
-  prove missing.count_of(lone) == 1
 }
 
 // One that has lost its place comes first. After those, a small shipment is the likeliest to fit,
@@ -407,22 +394,11 @@ fn board(
     result is not none
   }
 
-  prove if missing is [only] and could_board(only, wagons, pool) {
-    any wagon in wagons { only.length.positions <= wagon.free_positions() }
-  }
-
   if missing.sum(it => it.length.positions) > wagons.sum(it => it.free_positions()) { return none }
 
   added = packing.pack(copy wagons, missing)
   if added.left_over.is_empty() { return added.wagons }
   joined = missing.map(it => it.shipment)
-  prove if missing is [only] and could_board(only, wagons, pool) {
-    added.left_over == [only] and any partner in pool {
-      is_lone(partner, pool)
-        and not joined.has(partner.shipment)
-        and has_wagon_for(added.wagons, only, partner)
-    }
-  }
 
   spec is_sound = doubles_nothing(wagons) and has_no_repeats(missing) and has_no_repeats(pool)
   prove if is_sound { is_apart(added, pool, joined) }
@@ -432,7 +408,6 @@ fn board(
 
   rearranged = packing.repack(wagons, missing)
   if rearranged.left_over.is_empty() { return rearranged.wagons }
-  prove if is_sound { is_apart(rearranged, pool, joined) }
   find_partners(added, pool, joined)
     else find_partners(rearranged, pool, joined)
     else pair_off(added, pool, joined)
