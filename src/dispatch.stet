@@ -1,4 +1,6 @@
 // What happens to shipments and trains together. Each function is all or part of one change.
+part proofs/dispatch
+
 import error
 import ./changes { is_fair, is_new, may_cancel, only_moves }
 import ./inspections
@@ -162,33 +164,6 @@ fn issue_final_list(edit state: State, train_id: Str, freedom: Freedom, now: Mom
   leave_behind(edit state, train_id, left_behind, now)
 }
 
-// Whether the train's wagons would agree with its bookings, if these were no longer among them.
-spec fn is_loaded_without(state: State, train_id: Text, missed: [LeftBehind]) -> Bool {
-  train = state.trains.row(train_id) else return false
-  carries_only_bookings(state, train_id, train)
-    and (every it in missed {
-      state.shipments.row(it.shipment)?.stage == :booked(train_id) and is_ashore(train, it.shipment)
-    })
-    and every id: Text {
-      if state.shipments.row(id) is some(shipment) and shipment.train() == train_id {
-        is_placed(train, id, shipment) or any it in missed { it.shipment == id }
-      }
-    }
-}
-
-spec fn unschedules(state: State, before: State, missed: [LeftBehind]) -> Bool {
-  every id: Text {
-    if any it in missed { it.shipment == id } {
-      state.shipments.row(id) is some(now)
-        and before.shipments.row(id) is some(was)
-        and now.stage is :unscheduled
-        and now.is_like(was)
-    } else {
-      identical(state.shipments.row(id), before.shipments.row(id))
-    }
-  }
-}
-
 fn leave_behind(edit state: State, train_id: Str, missed: [LeftBehind], now: Moment) {
   claim if is_linked(old state) and is_loaded_without(old state, train_id, missed) {
     spoils_nothing(state, old state) and is_loaded(state, train_id) and only_moves(state, old state)
@@ -214,21 +189,6 @@ fn leave_behind(edit state: State, train_id: Str, missed: [LeftBehind], now: Mom
 // could pass its CPU limit, so that the train could never close. `attend` plans the rest just
 // after.
 const max_plans_per_roll = 3
-
-// Whether the only change is that some of these shipments are now booked on open trains.
-spec fn rebooks(state: State, before: State, ids: [Text]) -> Bool {
-  every id: Text {
-    identical(state.shipments.row(id), before.shipments.row(id))
-      or (ids.has(id)
-        and state.shipments.row(id) is some(now)
-        and before.shipments.row(id) is some(was)
-        and now.is_like(was)
-        and now.stage is :booked(train_id)
-        and before.trains.row(train_id) is some(train)
-        and train.stage is :open
-        and train.stops.has(now.destination))
-  }
-}
 
 // Books each of these unscheduled shipments on one of these trains, if any can take it. It passes
 // over a train that's fully booked, since it could go on missing one after another. If they all
@@ -312,19 +272,6 @@ fn first_with_room(
   }
 
   none
-}
-
-spec fn departs(state: State, before: State, train_id: Text, bookings: [(Text, Shipment)]) -> Bool {
-  every id: Text {
-    if any booking in bookings { booking.0 == id } {
-      state.shipments.row(id) is some(now)
-        and before.shipments.row(id) is some(was)
-        and now.stage == :departed(train_id)
-        and now.is_like(was)
-    } else {
-      identical(state.shipments.row(id), before.shipments.row(id))
-    }
-  }
 }
 
 pub fn depart(edit state: State, train_id: Str) {

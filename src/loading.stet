@@ -1,5 +1,7 @@
 // Decides which of a train's shipments ride, and on which wagons. A shipment rides whole or not at
 // all, so one that drops out can take its partners' shipments with it, and those theirs.
+part proofs/loading
+
 import ./cargo { Container }
 import ./packing {
   are_same_wagons, carries, containers_on, has_spot_for, has_wagon_for, is_undisturbed,
@@ -94,32 +96,6 @@ pub spec fn leaves_no_lone_one_waiting(wagons: [Wagon], booked: [Container]) -> 
   every it in booked { not is_stuck_needlessly(it, wagons, booked) }
 }
 
-// Whether a search can add any of `pool`'s shipments but those in `joined`, and double nothing.
-spec fn is_apart(packed: Packing, pool: [Container], joined: [Text]) -> Bool {
-  has_no_repeats(pool) and every it: Container {
-    packed.copies(it) <= 1 and (if packed.has(it) and pool.has(it) { joined.has(it.shipment) })
-  }
-}
-
-// Whether `after` has all of `missing` and of what's on `wagons`, and otherwise just whole
-// shipments from `pool`.
-spec fn completes(
-  after: [Wagon],
-  wagons: [Wagon],
-  missing: [Container],
-  pool: [Container],
-) -> Bool {
-  every it: Container {
-    if carries(wagons, it) or missing.has(it) {
-      carries(after, it)
-    } else if carries(after, it) {
-      pool.has(it) and every other in pool {
-        if other.shipment == it.shipment { carries(after, other) }
-      }
-    }
-  }
-}
-
 // Returns the wagons with as many of the `booked` shipments on them as it can find places for, and
 // nothing else. Those that have places now come first, and then the others in the order given.
 pub fn plan(take wagons: List<Wagon>, booked: [Container], freedom: Freedom) -> List<Wagon> {
@@ -186,51 +162,6 @@ pub fn obstacle(wagons: [Wagon], shipment: [Container]) -> Obstacle {
   })
 
   if has_room { :no_partner } else { :no_room }
-}
-
-// The same wagons, with no container doubled unless it was already.
-spec fn is_reloading(wagons: [Wagon], before: [Wagon], booked: [Container]) -> Bool {
-  are_same_wagons(wagons, before)
-    and if doubles_nothing(before) and has_no_repeats(booked) { doubles_nothing(wagons) }
-}
-
-// Whether a group that was unaffected on the `first` wagons is still as it was there.
-spec fn is_in_place(group: [Text], wagons: [Wagon], first: [Wagon], booked: [Container]) -> Bool {
-  opaque
-  is_unaffected(group, first, booked)
-    and are_same_wagons(wagons, first)
-    and stays_put(group, wagons, first)
-}
-
-proof fn adding_leaves_in_place(
-  group: [Text],
-  after: [Wagon],
-  wagons: [Wagon],
-  first: [Wagon],
-  booked: [Container],
-) {
-  about is_in_place(group, wagons, first, booked), moves_nothing(after, wagons)
-
-  require is_in_place(group, wagons, first, booked)
-  require are_same_wagons(after, wagons), moves_nothing(after, wagons)
-
-  claim is_in_place(group, after, first, booked)
-}
-
-proof fn in_place_is_aboard(group: [Text], wagons: [Wagon], first: [Wagon], booked: [Container]) {
-  about is_in_place(group, wagons, first, booked)
-
-  require is_in_place(group, wagons, first, booked)
-
-  claim every it in booked {
-    if group.has(it.shipment) { carries(wagons, it) }
-  }
-}
-
-spec fn has_no_orphans(wagons: [Wagon], booked: [Container], promised: Set<Text>) -> Bool {
-  splits_no_shipment(wagons, booked) and every it in booked {
-    if promised.has(it.shipment) { carries(wagons, it) }
-  }
 }
 
 // Finds new partners for the containers that have lost theirs. If it can't, it takes their whole
@@ -338,24 +269,6 @@ fn fill(edit wagons: List<Wagon>, booked: [Container], promised: Set<Text>, free
       has_changed = true
     }
   }
-}
-
-proof fn lone_one_is_missing(
-  lone: Container,
-  wagons: [Wagon],
-  booked: [Container],
-  waiting: [Container],
-) {
-  require is_stuck_needlessly(lone, wagons, booked), has_no_repeats(waiting)
-  require every it: Container {
-    waiting.has(it) == (booked.has(it) and not carries(wagons, it))
-  }
-
-  claim waiting.filter(it => it.shipment == lone.shipment) == [lone]
-  claim could_board(lone, wagons, waiting)
-
-  spec missing = waiting.filter(it => it.shipment == lone.shipment)
-  prove every it in missing { it == lone }
 }
 
 // One that has lost its place comes first. After those, a small shipment is the likeliest to fit,
