@@ -124,3 +124,34 @@ test "no slot is overbooked, and nothing waits for a slot or a train that it cou
     check_trains(state, now)
   }
 }
+
+test "the 500th open train is scheduled, and the next is refused until one closes" {
+  var state = State {}
+  now = Moment.epoch()
+  train = Train {
+    name: "T",
+    cutoff_at: now + 1h,
+    departs_at: now + 1h,
+    stops: ["KZALA"],
+    wagons: [empty_wagon()],
+  }
+
+  for serial in 0..500 { schedule(edit state, "{serial}", train, now) }
+  expect schedule(edit state, "next", train, now) fails error.Error { status: 409, .. }
+
+  close(edit state, "0", now)
+  expect schedule(edit state, "next", train, now) succeeds
+}
+
+test "the 10,000th slot to come is added, and the next is refused until some have ended" {
+  var state = State {}
+  now = Moment.epoch()
+  for serial in 1..10_000 {
+    state.slots.put("{serial}", Slot { starts_at: now + 1h, ends_at: now + 2h, capacity: 1 })
+  }
+
+  slot = Slot { starts_at: now + 3h, ends_at: now + 4h, capacity: 1 }
+  expect inspections.add_slot(edit state, "last", slot, now) succeeds
+  expect inspections.add_slot(edit state, "next", slot, now) fails error.Error { status: 409, .. }
+  expect inspections.add_slot(edit state, "next", slot, now + 2h) succeeds
+}
