@@ -10,7 +10,7 @@ import ./state { State }
 import ./train { has_whole_bookings, LeftBehind, max_booked_positions, max_open_trains, Train }
 import ./validity {
   books_nothing_twice, carries_only_bookings, is_ashore, is_linked, is_loaded, is_placed, is_valid,
-  keeps_places, spoils_no_other, spoils_nothing,
+  keeps_other_places, keeps_places, spoils_no_other, spoils_nothing,
 }
 
 pub fn schedule(edit state: State, id: Str, take train: Train, now: Moment) {
@@ -87,6 +87,7 @@ fn replan(edit state: State, train_id: Str) {
 // and so can fall just short of a cutoff that has come.
 pub fn attend(edit state: State, train_id: Str, now: Moment) {
   claim if succeeds and is_valid(old state) { is_valid(state) and only_moves(state, old state) }
+  claim if succeeds and is_valid(old state) { keeps_other_places(state, old state, train_id) }
 
   train = state.train(train_id)
   if train.stage is :open and train.replan_at is not none { return replan(edit state, train_id) }
@@ -96,6 +97,7 @@ pub fn attend(edit state: State, train_id: Str, now: Moment) {
 // Makes the final list. It happens at the cutoff, unless the planner asks for it sooner.
 pub fn close(edit state: State, train_id: Str, now: Moment) {
   claim if succeeds and is_valid(old state) { is_valid(state) and only_moves(state, old state) }
+  claim if succeeds and is_valid(old state) { keeps_other_places(state, old state, train_id) }
   claim succeeds == ((old state).trains.row(train_id)?.stage is some(:open))
 
   if error.found(state.trains.get(train_id)).stage is not :open {
@@ -109,7 +111,10 @@ pub fn close(edit state: State, train_id: Str, now: Moment) {
 pub fn revise(edit state: State, train_id: Str, now: Moment) {
   claim if is_linked(old state)
       and (old state).trains.row(train_id)?.stage is some(:open | :final) {
-    spoils_nothing(state, old state) and is_loaded(state, train_id) and only_moves(state, old state)
+    spoils_nothing(state, old state)
+      and is_loaded(state, train_id)
+      and only_moves(state, old state)
+      and keeps_other_places(state, old state, train_id)
   }
 
   // Loading may have begun, so the containers that aren't affected stay where they are.
@@ -119,7 +124,10 @@ pub fn revise(edit state: State, train_id: Str, now: Moment) {
 fn issue_final_list(edit state: State, train_id: Str, freedom: Freedom, now: Moment) {
   claim if is_linked(old state)
       and (old state).trains.row(train_id)?.stage is some(:open | :final) {
-    spoils_nothing(state, old state) and is_loaded(state, train_id) and only_moves(state, old state)
+    spoils_nothing(state, old state)
+      and is_loaded(state, train_id)
+      and only_moves(state, old state)
+      and keeps_other_places(state, old state, train_id)
   }
 
   var train = state.train(train_id)
@@ -166,7 +174,10 @@ fn issue_final_list(edit state: State, train_id: Str, freedom: Freedom, now: Mom
 
 fn leave_behind(edit state: State, train_id: Str, missed: [LeftBehind], now: Moment) {
   claim if is_linked(old state) and is_loaded_without(old state, train_id, missed) {
-    spoils_nothing(state, old state) and is_loaded(state, train_id) and only_moves(state, old state)
+    spoils_nothing(state, old state)
+      and is_loaded(state, train_id)
+      and only_moves(state, old state)
+      and keeps_other_places(state, old state, train_id)
   }
 
   for done, it in missed {
@@ -307,6 +318,7 @@ pub fn depart(edit state: State, train_id: Str) {
 
 pub fn cancel_train(edit state: State, train_id: Str, now: Moment) {
   claim if succeeds and is_valid(old state) { is_valid(state) and only_moves(state, old state) }
+  claim if succeeds and is_valid(old state) { keeps_other_places(state, old state, train_id) }
 
   var train = error.found(state.trains.get(train_id))
   if train.stage is :departed | :canceled {

@@ -96,6 +96,17 @@ pub spec fn leaves_no_lone_one_waiting(wagons: [Wagon], booked: [Container]) -> 
   every it in booked { not is_stuck_needlessly(it, wagons, booked) }
 }
 
+pub proof fn waiting_ignores_order(wagons: [Wagon], booked: [Container], reordered: [Container]) {
+  require every it: Container { booked.has(it) == reordered.has(it) }
+  require leaves_no_lone_one_waiting(wagons, booked)
+  claim leaves_no_lone_one_waiting(wagons, reordered)
+
+  prove every it: Container { is_lone(it, booked) == is_lone(it, reordered) }
+  prove every it: Container {
+    if could_board(it, wagons, reordered) { could_board(it, wagons, booked) }
+  }
+}
+
 // Returns the wagons with as many of the `booked` shipments on them as it can find places for, and
 // nothing else. Those that have places now come first, and then the others in the order given.
 pub fn plan(take wagons: List<Wagon>, booked: [Container], freedom: Freedom) -> List<Wagon> {

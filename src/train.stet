@@ -1,7 +1,8 @@
 // A scheduled departure.
 import ./cargo { Container, Station }
 import ./loading {
-  doubles_nothing, Freedom, has_no_repeats, shares_no_wagon, stays_put, takes_nothing_off,
+  doubles_nothing, Freedom, has_no_repeats, leaves_no_lone_one_waiting, shares_no_wagon, stays_put,
+  takes_nothing_off,
 }
 import ./packing { are_same_wagons, carries }
 import ./shipment { MissReason, Shipment }
@@ -109,6 +110,14 @@ pub fn Train.load(edit self, bookings: [(Text, Shipment)], freedom: Freedom) {
   claim if doubles_nothing(old @wagons) and lists_each_once(bookings) { doubles_nothing(@wagons) }
   claim are_same_wagons(@wagons, old @wagons)
 
+  // No shipment of one container that may ride is left off while a place or a partner is free.
+  claim every allowed: List<Container> {
+    if lists_each_once(bookings)
+        and every it: Container { allowed.has(it) == may_ride(it, bookings, @stage) } {
+      leaves_no_lone_one_waiting(@wagons, allowed)
+    }
+  }
+
   // If bookings have only been added, none loses its places.
   claim if has_whole_bookings(old @wagons, bookings, @stage) {
     takes_nothing_off(@wagons, old @wagons)
@@ -132,6 +141,14 @@ pub fn Train.load(edit self, bookings: [(Text, Shipment)], freedom: Freedom) {
   }
 
   @wagons = loading.plan(@wagons, booked, freedom)
+  prove every allowed: List<Container> {
+    if has_no_repeats(booked) and every it: Container { booked.has(it) == allowed.has(it) } {
+      leaves_no_lone_one_waiting(@wagons, allowed)
+    }
+  } by {
+    loading.waiting_ignores_order(@wagons, booked, allowed)
+  }
+
   @replan_at = none
 }
 

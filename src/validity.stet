@@ -108,10 +108,16 @@ pub spec fn spoils_no_other(state: State, before: State, train_id: Text) -> Bool
 
 // Whether every train that was right before still has all the containers that it had.
 pub spec fn keeps_places(state: State, before: State) -> Bool {
-  every id: Text {
-    if is_loaded(before, id) and before.trains.row(id) is some(was) {
-      state.trains.row(id) is some(now) and takes_nothing_off(now.wagons, was.wagons)
-    }
+  every id: Text { keeps_places_on(state, before, id) }
+}
+
+pub spec fn keeps_other_places(state: State, before: State, train_id: Text) -> Bool {
+  every id: Text { id == train_id or keeps_places_on(state, before, id) }
+}
+
+spec fn keeps_places_on(state: State, before: State, train_id: Text) -> Bool {
+  if is_loaded(before, train_id) and before.trains.row(train_id) is some(was) {
+    state.trains.row(train_id) is some(now) and takes_nothing_off(now.wagons, was.wagons)
   }
 }
 
