@@ -10,6 +10,11 @@
 - **Who says that an inspection is required?** Either the declarant, when booking, or customs, later.
 - **May customs withdraw a clearance once the list is final?** Taken to be yes, until the train has
   left. The list is then revised, since the other choice is to load a container that customs holds.
+- **How much may a declarant learn of others' bookings?** Taken to be what sharing a terminal can't
+  hide: how full a train or a slot is, that a container is already booked, and whether their own
+  has a place, which hints at its partner's weight and destination.
+- **Should an inspection that customs ordered outlast its booking?** Today it doesn't, so a declarant
+  can shed one by canceling and booking again. The new booking still needs customs to clear it.
 
 ## Rules that must always hold
 1. No wagon is overloaded or out of balance, and its containers all go to one place.
@@ -39,6 +44,8 @@
   their wagons and partners.
 - Shipments that have places come first, and then those that stand by, oldest first. One that's needed
   as a partner goes ahead of its turn, smallest shipment first.
+- To keep a container whose partner is late or canceled, other wagons may swap partners, up to and
+  including the first final list.
 - Partners come only from shipments that are booked on the same train.
 - If a partner is canceled before the cutoff and there's no other, the shipment goes back to standby.
 - A revised final list gains no shipments, and keeps each pair whose shipments aren't affected.

@@ -3,15 +3,16 @@
 // wagon, packing and loading plan one train, and are pure. dispatch, customs and inspections change
 // the stored State, and the _routes modules put them on HTTP.
 //
-// What enforces each of the rules in NOTES.md:
-// 1. Wagon limits: the claim on `Wagon`.
-// 2. Whole shipments: the claim on `loading.plan`, and rules.stet.
-// 3. A cleared final list: the claim on `Train.load`, and rules.stet.
-// 4. Nothing lost or doubled: rules.stet, and the unique index of containers in state.stet.
-// 5. Who clears, and when: rules.stet, and the `where` on `Item`.
-// 6. Slots' capacity: rules.stet.
-// 7. Declarants kept apart: access.stet, rules.stet, and the access test in main.tests.
-// 8. The right train: rules.stet.
+// What enforces each of the rules in NOTES.md. Every route and job is proved to keep validity.stet
+// and changes.stet true, and rules.stet checks each change again as it's made.
+// 1. Wagon limits: the claim on `Wagon`. validity.stet ties the weights to those that were booked.
+// 2. Whole shipments: validity.stet, from the claims on `loading.plan`.
+// 3. A cleared final list: validity.stet, from the claims on `Train.load`.
+// 4. Nothing lost or doubled: changes.stet, validity.stet, and the unique index in state.stet.
+// 5. Who clears, and when: changes.stet, and the `where` on `Item`.
+// 6. Slots' capacity: rules.stet, and the claim on `inspections.reserve_for_waiting`.
+// 7. Declarants kept apart: access.stet, changes.stet, privacy.stet, and the tests in main.tests.
+// 8. The right train: validity.stet.
 
 import cores
 import settings
