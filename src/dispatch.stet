@@ -158,6 +158,8 @@ fn issue_final_list(edit state: State, train_id: Str, freedom: Freedom, now: Mom
   prove carries_only_bookings(state, train_id, closed)
   prove every (id, shipment) in bookings {
     if aboard.has(id) { is_placed(closed, id, shipment) } else { is_ashore(closed, id) }
+  } by {
+    rider_is_placed(closed, bookings, id, shipment)
   }
 
   prove every (id, _) in bookings {

@@ -102,9 +102,6 @@ pub proof fn waiting_ignores_order(wagons: [Wagon], booked: [Container], reorder
   claim leaves_no_lone_one_waiting(wagons, reordered)
 
   prove every it: Container { is_lone(it, booked) == is_lone(it, reordered) }
-  prove every it: Container {
-    if could_board(it, wagons, reordered) { could_board(it, wagons, booked) }
-  }
 }
 
 // Returns the wagons with as many of the `booked` shipments on them as it can find places for, and

@@ -1,4 +1,4 @@
-// The terms that only the proofs inside dispatch.stet use.
+// The terms and lemmas that only the proofs inside dispatch.stet use.
 part of dispatch
 
 // Whether the train's wagons would agree with its bookings, if these were no longer among them.
@@ -56,4 +56,15 @@ spec fn departs(state: State, before: State, train_id: Text, bookings: [(Text, S
       identical(state.shipments.row(id), before.shipments.row(id))
     }
   }
+}
+
+// A shipment that has any container on a final list has them all there, and is cleared.
+proof fn rider_is_placed(train: Train, bookings: [(Text, Shipment)], id: Text, shipment: Shipment) {
+  require train.stage is :final, has_whole_bookings(train.wagons, bookings, train.stage)
+  require any booking in bookings { booking.0 == id }
+  require every booking in bookings {
+    if booking.0 == id { identical(booking.1, shipment) }
+  }
+
+  claim is_placed(train, id, shipment) or is_ashore(train, id)
 }
