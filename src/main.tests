@@ -46,6 +46,19 @@ fn schedule(
   planner.post("/trains", train_body(hours, wagon_count, stops)).text_at("id")
 }
 
+// Like `schedule`, but each wagon has its own limits on load and balance, in tonnes.
+fn schedule_mixed(planner: TestClient, hours: Int, limits: [(Int, Int)]) -> Text {
+  var body = train_body(hours, limits.size)
+  for at, (load, imbalance) in limits {
+    body = body.replace(
+      "W{at + 1}\",\"max_load_kg\":60000,\"max_imbalance_kg\":5000",
+      "W{at + 1}\",\"max_load_kg\":{1000 * load},\"max_imbalance_kg\":{1000 * imbalance}",
+    )
+  }
+
+  planner.post("/trains", body).text_at("id")
+}
+
 fn container(serial: Int, length: Str, tonnes: Int) -> Text {
   json.object()
     .put("number", number(serial))
@@ -200,6 +213,30 @@ test "a heavy container stands by until another declarant's can balance it" with
     expect latest(bo, first).status() == 404
     expect ann.get("/shipments").int_at("items.size") == 2
     expect appoint("cy", "customs").get("/shipments").int_at("items.size") == 4
+  })
+}
+
+test "a long container leaves a short one the only wagon that can balance it" with scenarios {
+  with_server(() => {
+    (planner, officer, ann) = appoint_all()
+    train = schedule_mixed(planner, 10, [(60, 10), (69, 4)])
+    booking = book_cleared(ann, officer, train, [long(1, 15), short(2, 6)])
+    wait(11h)
+    expect latest(ann, booking).text_at("status") == "on_final_list"
+    expect loads(planner, train) == [[2], [1]]
+  })
+}
+
+test "a long container moves over for two short ones that need its wagon" with scenarios {
+  with_server(() => {
+    (planner, officer, ann) = appoint_all()
+    train = schedule_mixed(planner, 10, [(60, 10), (69, 4)])
+    for it in [long(1, 15), short(2, 32), short(3, 20), short(4, 12)] {
+      _ = book_cleared(ann, officer, train, [it])
+    }
+
+    wait(11h)
+    expect loads(planner, train) == [[3, 4], [1]]
   })
 }
 
