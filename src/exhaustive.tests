@@ -1,6 +1,6 @@
 // Slow searches that miss nothing, to compare the planner with. They share no code with it.
 import ./cargo { Container }
-import ./wagon { is_safe, Wagon }
+import ./wagon { is_safe, Load, Wagon }
 
 // Tries every way of loading the first container.
 pub fn can_all_ride(wagons: [Wagon], containers: [Container]) -> Bool {
@@ -33,4 +33,17 @@ pub fn can_ride_with_help(
   first = helpers.first() else return can_all_ride(wagons, needed)
   can_ride_with_help(wagons, needed, helpers[1..])
     or can_ride_with_help(wagons, needed + first, helpers[1..])
+}
+
+// Tries every way of giving each load a wagon of its own.
+pub fn can_all_be_carried(wagons: [Wagon], loads: [Load]) -> Bool {
+  first = loads.first() else return true
+  for at, wagon in wagons {
+    if is_safe(first, wagon.limits)
+        and can_all_be_carried(wagons[..at] + wagons[at + 1..], loads[1..]) {
+      return true
+    }
+  }
+
+  false
 }

@@ -1,6 +1,6 @@
-// Compares final lists with an exhaustive search, on small trains of identical wagons.
+// Compares final lists with an exhaustive search, on small trains.
 import sim
-import ./exhaustive { can_ride_with_help }
+import ./exhaustive { can_all_be_carried, can_all_ride, can_ride_with_help }
 import ./samples { empty_wagon, number }
 import ./shipment { Item }
 
@@ -25,14 +25,22 @@ fn any_booking(id: Int, size: Size) -> (Text, Shipment) {
   )
 }
 
+fn identical_wagons() -> List<Wagon> {
+  List.filled(2 + Sim.below(3), empty_wagon(16 + Sim.below(10), 1 + Sim.below(4)))
+}
+
+fn mixed_wagons() -> List<Wagon> {
+  List.filled_by(2 + Sim.below(3), _ => empty_wagon(8 + Sim.below(18), Sim.below(9)))
+}
+
 // An open train, which was planned after each booking.
-fn any_train(bookings: [(Text, Shipment)]) -> Train {
+fn any_train(bookings: [(Text, Shipment)], wagons: [Wagon]) -> Train {
   var train = Train {
     name: "T",
     cutoff_at: Moment.epoch(),
     departs_at: Moment.epoch(),
     stops: ["KZALA", "UZTAS"],
-    wagons: List.filled(2 + Sim.below(3), empty_wagon(16 + Sim.below(10), 1 + Sim.below(4))),
+    wagons,
   }
 
   for count in 1..=bookings.size { train.load(bookings[..count], :rearrange) }
@@ -64,7 +72,7 @@ test "a cleared container loses its place only if no loading has it and the othe
 ) {
   for _ in 0..trains_per_run {
     var bookings = List.filled_by(5 + Sim.below(6), id => any_booking(id, 1))
-    var train = any_train(bookings)
+    var train = any_train(bookings, identical_wagons())
     placed = train.shipments_aboard()
     for edit booking in bookings { booking.1.items[0].is_cleared = Sim.below(4) > 0 }
 
@@ -81,7 +89,7 @@ test "one late container costs no shipment its place, if lone containers can mak
 ) {
   for _ in 0..trains_per_run {
     var bookings = List.filled_by(5 + Sim.below(5), id => any_booking(id, max(Sim.below(4), 1)))
-    var train = any_train(bookings)
+    var train = any_train(bookings, identical_wagons())
     var others = train.shipments_aboard()
     edit late =
       bookings.first_where(((id, it)) => others.has(id) and it.items.size == 1) else continue
@@ -90,5 +98,33 @@ test "one late container costs no shipment its place, if lone containers can mak
 
     usable = bookings.filter(((id, it)) => others.has(id) or it.items.size == 1)
     if train.could_carry(usable, others) { expect train.close(bookings).has_all(others) }
+  }
+}
+
+test "on mixed wagons, no cleared shipment is left off that could ride with those on the list" (
+  _seed: u32,
+) {
+  for _ in 0..trains_per_run {
+    var bookings = List.filled_by(1 + Sim.below(7), id => any_booking(id, max(Sim.below(5), 1)))
+    var train = any_train(bookings, mixed_wagons())
+    for edit booking in bookings { booking.1.items[0].is_cleared = Sim.below(4) > 0 }
+
+    aboard = train.close(bookings)
+    wagons = train.wagons.map(it => it.emptied())
+    left_off = bookings
+      .filter(((id, it)) => it.is_cleared() and not aboard.has(id))
+      .map(((id, it)) => it.containers(id))
+    for shipment in left_off {
+      expect not can_all_ride(wagons, packing.containers_on(train.wagons) + shipment)
+    }
+
+    // Nor are two lone containers that could share a wagon, if the other loads took other wagons.
+    loads = train.wagons.map(it => it.load).filter(it => it is not :empty)
+    lone = left_off.filter(it => it.size == 1).map(it => it[0])
+    for at, front in lone {
+      for rear in lone[..at] {
+        expect not can_all_be_carried(wagons, loads + [:pair(front, rear)])
+      }
+    }
   }
 }
