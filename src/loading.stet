@@ -7,6 +7,7 @@ import ./packing {
   are_same_wagons, carries, containers_on, has_spot_for, has_wagon_for, is_undisturbed,
   moves_nothing, Packing, places,
 }
+import ./shifting
 import ./wagon { is_safe, Limits, Wagon }
 
 pub type Freedom = rearrange | keep_pairs
@@ -332,6 +333,7 @@ fn board(
   find_partners(added, pool, joined)
     else find_partners(rearranged, pool, joined)
     else pair_off(added, pool, joined)
+    else pair_by_shifting(added, pool, joined)
 }
 
 // A partner's shipment may need partners in turn, so the search could take exponential time. It
@@ -377,6 +379,18 @@ fn pair_off(packed: Packing, pool: [Container], joined: [Text]) -> List<Wagon>? 
   }
 
   none
+}
+
+// Like `pair_off`, but other loads may shift to free a wagon that suits the pair.
+fn pair_by_shifting(packed: Packing, pool: [Container], joined: [Text]) -> List<Wagon>? {
+  claim if result is some(after) { completes(after, packed.wagons, packed.left_over, pool) }
+  claim if result is some(after) { are_same_wagons(after, packed.wagons) }
+  claim if result is some(after) and is_apart(packed, pool, joined) { doubles_nothing(after) }
+
+  [stranded] = packed.left_over else return none
+  loosest = try loosest_of(packed.wagons.map(it => it.limits))
+  near = pool.filter(it => loosest.allow_pair(stranded, it) and not joined.has(it.shipment))
+  shifting.add_pair(packed.wagons, stranded, lone_among(near, pool))
 }
 
 // Each try packs the whole train again.

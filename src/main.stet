@@ -1,7 +1,7 @@
 // Books containers onto departing trains at a dry port.
 //
-// wagon, packing and loading plan one train, and are pure. dispatch, customs and inspections change
-// the stored State, and the _routes modules put them on HTTP.
+// wagon, packing, shifting and loading plan one train, and are pure. dispatch, customs and
+// inspections change the stored State, and the _routes modules put them on HTTP.
 //
 // What enforces each of the rules in NOTES.md. Every route and job is proved to keep validity.stet
 // and changes.stet true, and rules.stet checks each change again as it's made.

@@ -1,5 +1,6 @@
 // Puts containers on wagons. It knows nothing of shipments or customs.
 import ./cargo { Container }
+import ./shifting
 import ./wagon { is_safe, Limits, Load, Wagon }
 
 pub data Packing { wagons: List<Wagon>, left_over: List<Container> }
@@ -141,7 +142,8 @@ pub fn pack(take wagons: List<Wagon>, containers: [Container]) -> Packing {
   Packing { wagons, left_over }
 }
 
-// Like `pack`, but it takes everything off first, and so may change any pairing.
+// Like `pack`, but it takes everything off first, and so may change any pairing. Where the wagons
+// differ and `pack` leaves some over, it searches for a way to load them all.
 pub fn repack(wagons: [Wagon], containers: [Container]) -> Packing {
   claim every it: Container {
     result.has(it) == (carries(wagons, it) or containers.has(it))
@@ -153,8 +155,16 @@ pub fn repack(wagons: [Wagon], containers: [Container]) -> Packing {
 
   claim are_same_wagons(result.wagons, wagons)
 
-  pack(wagons.map(it => it.emptied()), containers_on(wagons) + containers)
+  (emptied, all) = (wagons.map(it => it.emptied()), containers_on(wagons) + containers)
+  packed = pack(emptied, all)
+  if packed.left_over.is_empty() or are_alike(wagons) { return packed }
+  loaded = shifting.add_all(packed.wagons, packed.left_over)
+    else shifting.add_all(emptied, all)
+    else return packed
+  Packing { wagons: loaded, left_over: [] }
 }
+
+fn are_alike(wagons: [Wagon]) -> Bool { wagons.all(it => it.limits == wagons[0].limits) }
 
 // Trying the wagons in this order saves the strong ones for the loads that need them.
 fn weakest_first(wagons: [Wagon]) -> List<Size> {

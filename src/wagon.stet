@@ -58,6 +58,16 @@ pub fn Limits.allow_pair(self, front: Container, rear: Container) -> Bool {
     and front.destination == rear.destination
 }
 
+pub fn Limits.allow(self, load: Load) -> Bool {
+  claim result == is_safe(load, self)
+
+  match load {
+    :empty => true
+    :single(only) => @allow_alone(only)
+    :pair(front, rear) => @allow_pair(front, rear)
+  }
+}
+
 // Whether it could ride here, given the best partner that there could be.
 pub fn Limits.could_take(self, length: Length, weight_kg: Kilograms) -> Bool {
   partner_kg = if length is :long { 0 } else { max(weight_kg - @max_imbalance_kg, 0) }
@@ -74,12 +84,7 @@ pub fn Wagon.set_load(edit self, take load: Load) -> Bool {
   claim @load == if result { old load } else { old @load }
   claim @number == old @number and @limits == old @limits
 
-  is_allowed = match load {
-    :empty => true
-    :single(only) => @limits.allow_alone(only)
-    :pair(front, rear) => @limits.allow_pair(front, rear)
-  }
-
+  is_allowed = @limits.allow(load)
   if is_allowed { @load = load }
   is_allowed
 }
