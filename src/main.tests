@@ -389,6 +389,18 @@ test "a late shipment passes over full and earlier trains, and never takes a pla
   })
 }
 
+test "a late shipment passes over a train that couldn't carry it even when empty" with scenarios {
+  with_server(() => {
+    (planner, _, ann) = appoint_all()
+    first = schedule(planner, 10)
+    (_, able) = (schedule_mixed(planner, 20, [(60, 5), (30, 5)]), schedule(planner, 30))
+    late = book(ann, first, [long(1, 40), long(2, 40)])
+    wait(11h)
+    expect latest(ann, late).text_at("train") == able
+    expect loads(planner, able) == [[1], [2]]
+  })
+}
+
 test "shipments that scatter over many trains all get places" with scenarios {
   with_server(() => {
     (planner, _, ann) = appoint_all()
