@@ -47,3 +47,27 @@ pub fn can_all_be_carried(wagons: [Wagon], loads: [Load]) -> Bool {
 
   false
 }
+
+// Whether they could all ride if any partner at all turned up. Weights are in whole tonnes.
+pub fn can_ride_with_luck(wagons: [Wagon], containers: [Container]) -> Bool {
+  first = containers.first() else return true
+  strangers = List.filled_by(first.weight_kg / 1000, at => {
+    Container { ..first, weight_kg: 1000 * (at + 1) }
+  })
+
+  for at, wagon in wagons {
+    others = wagons[..at] + wagons[at + 1..]
+    has_place = is_safe(:single(first), wagon.limits)
+      or strangers.any(it => is_safe(:pair(first, it), wagon.limits))
+    if has_place and can_ride_with_luck(others, containers[1..]) { return true }
+
+    for i in 1..containers.size {
+      if is_safe(:pair(first, containers[i]), wagon.limits)
+          and can_ride_with_luck(others, containers[1..i] + containers[i + 1..]) {
+        return true
+      }
+    }
+  }
+
+  false
+}

@@ -1,6 +1,6 @@
-// Compares final lists with an exhaustive search, on small trains.
+// Compares final lists and refusals with an exhaustive search, on small trains.
 import sim
-import ./exhaustive { can_all_be_carried, can_all_ride, can_ride_with_help }
+import ./exhaustive { can_all_be_carried, can_all_ride, can_ride_with_help, can_ride_with_luck }
 import ./samples { empty_wagon, number }
 import ./shipment { Item }
 
@@ -125,6 +125,26 @@ test "on mixed wagons, no cleared shipment is left off that could ride with thos
       for rear in lone[..at] {
         expect not can_all_be_carried(wagons, loads + [:pair(front, rear)])
       }
+    }
+  }
+}
+
+test "a train takes every shipment that it could carry, and refuses those that it plainly can't" (
+  _seed: u32,
+) {
+  for _ in 0..trains_per_run {
+    are_identical = Sim.below(2) == 0
+    train = any_train([], if are_identical { identical_wagons() } else { mixed_wagons() })
+    var shipment = any_booking(0, 1 + Sim.below(7)).1
+    if Sim.below(3) == 0 {
+      for edit item in shipment.items { item.length = :long }
+    }
+
+    refusal = train.refusal(shipment, train.cutoff_at - 1h)
+    if can_ride_with_luck(train.wagons, shipment.containers("0")) {
+      expect refusal is none
+    } else if are_identical or shipment.items.all(it => it.length is :long) {
+      expect refusal is some(:does_not_fit)
     }
   }
 }
