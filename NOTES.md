@@ -33,8 +33,9 @@
 **Booking**
 - A shipment has one destination. A station is a code of up to 16 capitals or digits.
 - A container's number is 4 capitals and 7 digits. Its check digit isn't tested.
-- A booking that has no room or no partner stands by for its train. One is refused if it's larger than
-  the whole train, or if it has a container that none of the wagons could take.
+- A booking that has no room or no partner stands by for its train. One is refused if the train
+  couldn't carry it even when empty: too few of its containers can share a wagon, or too few wagons
+  are strong enough.
 - A booking can't be edited, only canceled and made again. The new one starts uncleared, and doesn't
   inherit an inspection that customs ordered.
 - A container can be booked again once the planner records that its train has left.

@@ -173,6 +173,12 @@ pub fn obstacle(wagons: [Wagon], shipment: [Container]) -> Obstacle {
   if has_room { :no_partner } else { :no_room }
 }
 
+// Whether the shipment would need no more wagons than these, if each were as good as the best.
+pub fn could_pair_up(wagons: [Wagon], shipment: [Container]) -> Bool {
+  loosest = loosest_of(wagons.map(it => it.limits)) else return false
+  obstacle(wagons.map(it => Wagon(it.number, loosest)), shipment) is :no_partner
+}
+
 // Finds new partners for the containers that have lost theirs. If it can't, it takes their whole
 // shipment off, and goes on to the containers that this leaves alone.
 fn mend(edit wagons: List<Wagon>, booked: [Container], promised: Set<Text>, freedom: Freedom) {

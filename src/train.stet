@@ -1,5 +1,5 @@
 // A scheduled departure.
-import ./cargo { Container, Station }
+import ./cargo { Container, Kilograms, Station }
 import ./loading {
   doubles_nothing, Freedom, has_no_repeats, leaves_no_lone_one_waiting, shares_no_wagon, stays_put,
   takes_nothing_off,
@@ -57,11 +57,27 @@ pub fn Train.refusal(self, shipment: Shipment, now: Moment) -> Refusal? {
   if not @is_open(now) { return :train_closed }
   if @departs_at < shipment.not_before { return :too_early }
   if not @stops.has(shipment.destination) { return :not_a_stop }
-  fits = shipment.positions() <= @positions()
-    and shipment.items.all(
-      item => @wagons.any(it => it.limits.could_take(item.length, item.weight_kg))
-    )
-  if fits { none } else { :does_not_fit }
+  if @has_strength_for(shipment) and @has_wagons_for(shipment) { none } else { :does_not_fit }
+}
+
+// Whether its stronger wagons have positions for all the containers that no weaker one could take.
+fn Train.has_strength_for(self, shipment: Shipment) -> Bool {
+  var needs = List<(Kilograms, Size)>()
+  for item in shipment.items {
+    able = @wagons.map(it => it.limits).filter(it => it.could_take(item.length, item.weight_kg))
+    weakest_kg = able.map(it => it.max_load_kg).min() else return false
+    needs.push((weakest_kg, item.length.positions))
+  }
+
+  needs.all(((load_kg, _)) => {
+    needed = needs.sum(((at_least, positions)) => if at_least >= load_kg { positions } else { 0 })
+    needed <= 2 * @wagons.count(it => it.limits.max_load_kg >= load_kg)
+  })
+}
+
+// Whether enough of the containers can share a wagon, if there aren't wagons for one each.
+fn Train.has_wagons_for(self, shipment: Shipment) -> Bool {
+  shipment.items.size <= @wagons.size or loading.could_pair_up(@wagons, shipment.containers(""))
 }
 
 // Whether a plan for these bookings may have the container: it has to be as it was booked, and once
