@@ -479,6 +479,27 @@ test "an ordered inspection withdraws a clearance, and a missed one is rebooked"
   })
 }
 
+test "an inspection that customs ordered outlasts canceling and booking again" with scenarios {
+  with_server(() => {
+    (planner, officer, ann) = appoint_all()
+    train = schedule(planner, 10)
+    _ = add_slot(officer, 2, 1)
+    first = book(ann, train, [long(1), long(2)])
+    _ = decide(officer, first, 1, "order_inspection")
+    expect cancel(ann, first).status() == 200
+
+    second = book(appoint("bo", "declarant"), train, [long(1), long(2)])
+    expect decide(officer, second, 1, "clear").status() == 409
+    expect second.text_at("containers.0.inspection") == "reserved"
+    expect second.text_at("containers.1.inspection") == "not_required"
+
+    // Once it's done, the next booking starts afresh.
+    _ = decide(officer, second, 1, "record_inspection")
+    expect cancel(planner, second).status() == 200
+    expect book(ann, train, [long(1)]).text_at("containers.0.inspection") == "not_required"
+  })
+}
+
 test "a canceled shipment frees its places, its slot and its containers" with scenarios {
   with_server(() => {
     (planner, officer, ann) = appoint_all()
