@@ -49,7 +49,8 @@ fn any_shipment(train_id: Str, train: Train) -> Shipment {
   }
 }
 
-fn take_step(edit state: State, step: Step, new_id: Str, now: Moment) {
+// `ordered` has the containers that customs has ordered to be inspected, and has yet to inspect.
+fn take_step(edit state: State, edit ordered: Set<Text>, step: Step, new_id: Str, now: Moment) {
   if step is :schedule { return schedule(edit state, new_id, any_train(now), now) }
   if step is :add_slot {
     starts_at = now + 20m * (1 + Sim.below(9))
@@ -63,7 +64,11 @@ fn take_step(edit state: State, step: Step, new_id: Str, now: Moment) {
     (id, shipment) = live[Sim.below(live.size)]
     if step is :cancel_shipment { return cancel_shipment(edit state, id, now) }
     decision = if Sim.below(2) == 0 { Decision.clear } else { sim.one_of(Decision.all) }
-    return customs.decide(edit state, id, sim.one_of(shipment.items).number, decision, now)
+    container = sim.one_of(shipment.items).number
+    customs.decide(edit state, id, container, decision, now)
+    if decision is :order_inspection { ordered.add(container) }
+    if decision is :record_inspection { _ = ordered.swap_remove(container) }
+    return
   }
 
   trains = state.trains.all().to_list().filter(((_, it)) => it.stage is :open | :final)
@@ -88,6 +93,12 @@ fn check_slots(state: State, now: Moment) {
   }
 }
 
+fn check_orders(state: State, ordered: Set<Text>) {
+  for item in state.shipments.all().values().filter(it => it.is_live()).flat_map(it => it.items) {
+    if ordered.has(item.number) { expect item.inspection.is_outstanding() }
+  }
+}
+
 fn check_trains(state: State, now: Moment) {
   shipments = state.shipments.all().values()
   for (id, train) in state.trains.all().to_list() {
@@ -100,10 +111,10 @@ fn check_trains(state: State, now: Moment) {
   }
 }
 
-test "no slot is overbooked, and nothing waits for a slot or a train that it could have" (
+test "no slot is overbooked, no inspection is shed, and nothing waits for a free slot or train" (
   _seed: u32,
 ) {
-  var state = State {}, now = Moment.epoch()
+  var state = State {}, ordered = Set<Text>(), now = Moment.epoch()
   for serial in 0..80 {
     now += 5m * Sim.below(4)
     step = sim.one_of(steps)
@@ -112,7 +123,7 @@ test "no slot is overbooked, and nothing waits for a slot or a train that it cou
       if state.train(id).cutoff_at <= now { attend(edit after, id, now) }
     }
 
-    take_step(edit after, step, serial.zero_pad(2), now) catch refusal {
+    take_step(edit after, edit ordered, step, serial.zero_pad(2), now) catch refusal {
       expect refusal.status == 409
       continue
     }
@@ -121,6 +132,7 @@ test "no slot is overbooked, and nothing waits for a slot or a train that it cou
     expect tx.broken_rule is none
     state = after
     check_slots(state, now)
+    check_orders(state, ordered)
     check_trains(state, now)
   }
 }
