@@ -13,8 +13,9 @@
 - **How much may a declarant learn of others' bookings?** Taken to be what sharing a terminal can't
   hide: how full a train or a slot is, that a container is already booked, and whether their own
   has a place, which hints at its partner's weight and destination.
-- **Should an inspection that customs ordered outlast its booking?** Today it doesn't, so a declarant
-  can shed one by canceling and booking again. The new booking still needs customs to clear it.
+- **How long does customs' order for an inspection last?** Taken to be until customs records the
+  inspection, whoever books the container next and however much later. That declarant can see that
+  it's needed. An inspection that only a declarant asked for ends with its booking.
 
 ## Rules that must always hold
 1. No wagon is overloaded or out of balance, and its containers all go to one place.
@@ -23,7 +24,7 @@
 4. No booking is lost or doubled: a shipment that misses its train is kept for a later one, and a
    container is never in two places.
 5. Only customs clears a container, and never while an inspection of it is outstanding. Only customs
-   ends an inspection.
+   ends an inspection, and one that it has ordered outlasts canceling and booking again.
 6. An inspection slot is never promised to more containers than it can take.
 7. A declarant can't see or change another declarant's shipments. Only its own declarant or a planner
    cancels one.
@@ -36,8 +37,8 @@
 - A booking that has no room or no partner stands by for its train. One is refused if the train
   couldn't carry it even when empty: too few of its containers can share a wagon, or too few wagons
   are strong enough.
-- A booking can't be edited, only canceled and made again. The new one starts uncleared, and doesn't
-  inherit an inspection that customs ordered.
+- A booking can't be edited, only canceled and made again. The new one starts uncleared. If it
+  inherits an inspection that customs ordered, it needs a slot that ends by the cutoff, like any other.
 - A container can be booked again once the planner records that its train has left.
 
 **Places**

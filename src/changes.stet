@@ -4,22 +4,24 @@ import ./access { Role }
 import ./packing { are_same_wagons }
 import ./shipment { Shipment }
 import ./state { State }
-import ./validity { books_nothing_twice, is_in_shipment }
+import ./validity { books_nothing_twice, honors_orders, is_in_shipment }
 
 // Whether this user, who has this role, may have made the change.
 pub spec fn is_fair(state: State, before: State, user: Text, role: Int) -> Bool {
   opaque
-  keeps_records(state, before) and every id: Text {
-    if state.shipments.row(id) is some(now) {
-      match before.shipments.row(id) {
-        none => now.declarant == user and is_new(now)
-        some(was) => (now.is_like(was) or role == Role.customs.rank)
-          and if now.stage is :canceled and was.stage is not :canceled {
-            may_cancel(was, user, role)
-          }
+  keeps_records(state, before)
+    and (role == Role.customs.rank or identical(state.orders, before.orders))
+    and every id: Text {
+      if state.shipments.row(id) is some(now) {
+        match before.shipments.row(id) {
+          none => now.declarant == user and is_new(now)
+          some(was) => (now.is_like(was) or role == Role.customs.rank)
+            and if now.stage is :canceled and was.stage is not :canceled {
+              may_cancel(was, user, role)
+            }
+        }
       }
     }
-  }
 }
 
 pub spec fn is_new(shipment: Shipment) -> Bool {
@@ -55,7 +57,7 @@ pub spec fn keeps_records(state: State, before: State) -> Bool {
 // wagons and slots, and adds, cancels and clears none.
 pub spec fn only_moves(state: State, before: State) -> Bool {
   opaque
-  keeps_records(state, before) and every id: Text {
+  keeps_records(state, before) and identical(state.orders, before.orders) and every id: Text {
     if state.shipments.row(id) is some(now) {
       before.shipments.row(id) is some(was)
         and now.is_like(was)
@@ -86,4 +88,12 @@ proof fn moves_book_nothing_twice(state: State, before: State) {
   require only_moves(state, before), books_nothing_twice(before)
 
   claim books_nothing_twice(state)
+}
+
+proof fn moves_honor_orders(state: State, before: State) {
+  about only_moves(state, before)
+
+  require only_moves(state, before), honors_orders(before)
+
+  claim honors_orders(state)
 }

@@ -1,6 +1,8 @@
 // Customs' decisions about a container.
 must only panic explicitly
 
+part proofs/customs
+
 import error
 import json { Json }
 import ./access { Role }
@@ -8,7 +10,7 @@ import ./changes { is_fair }
 import ./dispatch
 import ./inspections
 import ./state { State }
-import ./validity { books_nothing_twice, is_valid }
+import ./validity { books_nothing_twice, honors_orders, is_in_shipment, is_valid }
 
 pub type Decision = clear | hold | order_inspection | record_inspection
 pub Decision is Json
@@ -21,7 +23,8 @@ pub fn decide(edit state: State, shipment_id: Str, number: Str, decision: Decisi
 
   var shipment = error.found(state.shipments.get(shipment_id))
   shipment.check_live()
-  edit item = shipment.items[error.found(shipment.items.find_where(it => it.number == number))]
+  at = error.found(shipment.items.find_where(it => it.number == number))
+  edit item = shipment.items[at]
   match decision {
     :clear => {
       if item.inspection.is_outstanding() {
@@ -40,6 +43,8 @@ pub fn decide(edit state: State, shipment_id: Str, number: Str, decision: Decisi
           or inspections.has_lapsed(state, item.inspection, now) {
         item.inspection = :awaiting_slot
       }
+
+      state.orders.put(number, now)
     }
     :record_inspection => {
       if item.inspection is :not_required {
@@ -47,11 +52,16 @@ pub fn decide(edit state: State, shipment_id: Str, number: Str, decision: Decisi
       }
 
       item.inspection = :done
+      state.orders.remove(number)
     }
   }
 
   state.shipments.put(shipment_id, shipment)
   prove if books_nothing_twice(old state) { books_nothing_twice(state) }
+  prove if is_valid(old state) { honors_orders(state) } by {
+    decision_honors_orders(state, old state, shipment_id, at)
+  }
+
   prove every user: Text { is_fair(state, old state, user, Role.customs.rank) }
   inspections.reserve_for_waiting(edit state, now)
   if shipment.stage is :booked(train)

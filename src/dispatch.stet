@@ -9,8 +9,8 @@ import ./shipment { Miss, Shipment }
 import ./state { State }
 import ./train { has_whole_bookings, LeftBehind, max_booked_positions, max_open_trains, Train }
 import ./validity {
-  books_nothing_twice, carries_only_bookings, is_ashore, is_linked, is_loaded, is_placed, is_valid,
-  keeps_other_places, keeps_places, spoils_no_other, spoils_nothing,
+  books_nothing_twice, carries_only_bookings, honors_orders, is_ashore, is_linked, is_loaded,
+  is_placed, is_valid, keeps_other_places, keeps_places, spoils_no_other, spoils_nothing,
 }
 
 pub fn schedule(edit state: State, id: Str, take train: Train, now: Moment) {
@@ -50,7 +50,8 @@ pub fn book(edit state: State, id: Str, take shipment: Shipment, train_id: Str, 
     fail error.conflict("One of the containers is already booked.", code: "already_booked")
   }
 
-  state.shipments.insert(id, shipment)
+  state.shipments.insert(id, inspections.with_orders(state, shipment))
+  prove if honors_orders(old state) { honors_orders(state) }
   prove if books_nothing_twice(old state) { books_nothing_twice(state) }
   prove every role: Int { is_fair(state, old state, old shipment.declarant, role) }
   inspections.reserve_for_waiting(edit state, now)
@@ -353,6 +354,7 @@ pub fn cancel_shipment(edit state: State, id: Str, now: Moment) {
   shipment = state.shipment(id)
   shipment.check_live()
   state.shipments.put(id, Shipment { ..shipment, stage: :canceled })
+  prove if honors_orders(old state) { honors_orders(state) }
   prove if books_nothing_twice(old state) { books_nothing_twice(state) }
   prove every user: Text {
     every role: Int {

@@ -1,7 +1,7 @@
 // Inspection slots, and which containers get them.
 import error
 import ./changes { only_moves }
-import ./shipment { Inspection, Shipment }
+import ./shipment { Inspection, Item, Shipment }
 import ./state { State }
 import ./validity { is_valid, only_reserves }
 
@@ -30,6 +30,17 @@ pub fn add_slot(edit state: State, id: Str, slot: Slot, now: Moment) {
 
   state.slots.insert(id, slot)
   reserve_for_waiting(edit state, now)
+}
+
+// A new shipment, with the inspections that customs ordered under its containers' earlier bookings.
+pub fn with_orders(state: State, shipment: Shipment) -> Shipment {
+  items = shipment.items.map(item => if state.orders.has(item.number) {
+    Item { ..item, inspection: :awaiting_slot, is_cleared: false }
+  } else {
+    item
+  })
+
+  Shipment { ..shipment, items }
 }
 
 // How many places have been promised, going by the shipments themselves.

@@ -9,7 +9,7 @@
 // 2. Whole shipments: validity.stet, from the claims on `loading.plan`.
 // 3. A cleared final list: validity.stet, from the claims on `Train.load`.
 // 4. Nothing lost or doubled: changes.stet, validity.stet, and the unique index in state.stet.
-// 5. Who clears, and when: changes.stet, and the `where` on `Item`.
+// 5. Who clears, and when: changes.stet, the `where` on `Item`, and `validity.honors_orders`.
 // 6. Slots' capacity: rules.stet, and the claim on `inspections.reserve_for_waiting`.
 // 7. Declarants kept apart: access.stet, changes.stet, privacy.stet, and the tests in main.tests.
 // 8. The right train: validity.stet.

@@ -19,6 +19,15 @@ pub proof fn final_list_is_cleared(state: State, train_id: Text, container: Cont
   }
 }
 
+// No container that customs is waiting to inspect is on a final list, however it was booked.
+pub proof fn final_list_has_no_order(state: State, train_id: Text, container: Container) {
+  require is_valid(state)
+  require state.trains.row(train_id) is some(train)
+    and train.stage is :final
+    and carries(train.wagons, container)
+  claim state.orders.row(container.number) is none
+}
+
 // No container leaves part of its shipment behind, or goes on a train that can't deliver it.
 pub proof fn shipment_travels_together(state: State, train_id: Text, container: Container) {
   require is_valid(state)

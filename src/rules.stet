@@ -21,7 +21,8 @@ pub fn guard(before: State, after: State, edit tx: Tx) {
     identical(tx.broken_rule, old tx.broken_rule)
   }
 
-  State { shipments: _, slots: _, trains: _ } = after  // A new table won't compile until it's here.
+  // A new table won't compile until it's here.
+  State { orders: _, shipments: _, slots: _, trains: _ } = after
 
   tx.guard_rule(
     "a train keeps the wagons and limits that were supplied",
@@ -135,7 +136,8 @@ fn keeps_inspections(before: State, after: State) -> Bool {
     }
   }
 
-  after.shipments.all_changes(before.shipments, (_, was, now) => {
+  keeps_orders = after.orders.all_old_rows(before.orders, _ => false)
+  keeps_orders and after.shipments.all_changes(before.shipments, (_, was, now) => {
     earlier = was else return true
     every at, item in earlier.items {
       item.inspection is :not_required | :done

@@ -144,6 +144,14 @@ test "only customs ends an inspection, though any change may give it a slot" {
   expect broken == if is_fair { "" } else { "only customs ends an inspection" }
 }
 
+test "only customs lifts its order for an inspection" {
+  var before = sample_state()
+  before.orders.put(number(9), Moment.epoch())
+  role = each(Role.all)
+  broken = broken_rule(role, before: before, state => state.orders.remove(number(9)))
+  expect broken == if role is :customs { "" } else { "only customs ends an inspection" }
+}
+
 test "only its declarant or a planner cancels a shipment" {
   (role, user) = (each(Role.all), each("ann", "bo", ""))
   broken =

@@ -78,8 +78,11 @@ pub SlotIndexes is store.Indexes<Text, Slot> {
   fn add_keys(edit self, _id: Text, slot: Slot) { @ends_at.add(slot.ends_at) }
 }
 
-// The keys come from `tx.new_id()`, so each table is in the order that its rows were added.
+// Ids come from `tx.new_id()`, so a table that's keyed by them is in the order its rows were added.
 pub type State {
+  // When customs ordered each inspection that it has yet to record. They're kept by container
+  // number, so that an order outlasts a booking.
+  pub orders: store.Table<Text, Moment> = store.Table(),
   pub shipments: store.Table<Text, Shipment, store.InMemory, ShipmentIndexes> = store.Table(),
   pub slots: store.Table<Text, Slot, store.InMemory, SlotIndexes> = store.Table(),
   pub trains: store.Table<Text, Train, store.InMemory, TrainIndexes> = store.Table(),

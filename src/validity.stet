@@ -8,7 +8,10 @@ import ./state { State }
 import ./train { Train }
 
 pub spec fn is_valid(state: State) -> Bool {
-  is_linked(state) and books_nothing_twice(state) and every id: Text { is_loaded(state, id) }
+  is_linked(state)
+    and books_nothing_twice(state)
+    and honors_orders(state)
+    and every id: Text { is_loaded(state, id) }
 }
 
 pub proof fn new_state_is_valid() { claim is_valid(State {}) }
@@ -28,6 +31,19 @@ pub spec fn books_nothing_twice(state: State) -> Bool {
 
 pub spec fn is_in_shipment(state: State, number: Text, id: Text) -> Bool {
   state.shipments.row(id) is some(shipment) and shipment.holds(number)
+}
+
+// Whether each inspection that customs has ordered is outstanding, wherever the container is
+// booked.
+pub spec fn honors_orders(state: State) -> Bool {
+  opaque
+  every id: Text {
+    if state.shipments.row(id) is some(shipment) and shipment.is_live() {
+      every item in shipment.items {
+        if state.orders.row(item.number) is not none { item.inspection.is_outstanding() }
+      }
+    }
+  }
 }
 
 // The part that holds even while a change is replanning a train.
@@ -125,6 +141,7 @@ spec fn keeps_places_on(state: State, before: State, train_id: Text) -> Bool {
 pub spec fn only_reserves(state: State, before: State) -> Bool {
   identical(state.trains, before.trains)
     and identical(state.slots, before.slots)
+    and identical(state.orders, before.orders)
     and every id: Text {
       match (state.shipments.row(id), before.shipments.row(id)) {
         (some(now), some(was)) => now.stage == was.stage and now.is_like(was)
