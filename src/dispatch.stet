@@ -5,6 +5,7 @@ import error
 import ./changes { is_fair, is_new, may_cancel, only_moves }
 import ./inspections
 import ./loading { doubles_nothing, Freedom }
+import ./packing { are_same_wagons }
 import ./shipment { Miss, Shipment }
 import ./state { State }
 import ./train { has_whole_bookings, LeftBehind, max_booked_positions, max_open_trains, Train }
@@ -17,6 +18,9 @@ pub fn schedule(edit state: State, id: Str, take train: Train, now: Moment) {
   proved require train.stage is :open and every wagon in train.wagons { wagon.load is :empty }
   claim if succeeds and is_valid(old state) { is_valid(state) and only_moves(state, old state) }
   claim if succeeds and is_valid(old state) { keeps_places(state, old state) }
+  claim if succeeds and is_valid(old state) {
+    state.trains.row(id) is some(saved) and are_same_wagons(saved.wagons, (old train).wagons)
+  }
 
   if state.open_trains().size >= max_open_trains {
     fail error.conflict("There are already {max_open_trains} open trains.", code: "too_many_trains")
@@ -35,6 +39,10 @@ pub fn book(edit state: State, id: Str, take shipment: Shipment, train_id: Str, 
   claim if succeeds and is_valid(old state) { keeps_places(state, old state) }
   claim every role: Int {
     if succeeds and is_valid(old state) { is_fair(state, old state, old shipment.declarant, role) }
+  }
+
+  claim if succeeds and is_valid(old state) {
+    state.shipments.row(id) is some(saved) and saved.has_cargo_of(old shipment)
   }
 
   train = error.found(state.trains.get(train_id))
