@@ -16,6 +16,14 @@
 - **How long does customs' order for an inspection last?** Taken to be until customs records the
   inspection, whoever books the container next and however much later. That declarant can see that
   it's needed. An inspection that only a declarant asked for ends with its booking.
+- **Should an urgent booking get an inspection slot ahead of one that can wait?** Today it doesn't. A
+  booking for next week takes today's slot, and one for tonight's train is then refused.
+- **Should a shipment that stands by move to a relief train?** Today it stays until its own train's
+  cutoff, so a second train with the same cutoff can leave empty while it's left behind.
+- **Should recording a departure name the list that was loaded?** Today it takes the latest revision.
+  If customs holds a container after the train has really left, it's recorded as left behind.
+- **Who may book a container?** Any declarant, first come first served. One who mistypes a number
+  blocks the real booking until they or a planner cancel.
 
 ## Rules that must always hold
 1. No wagon is overloaded or out of balance, and its containers all go to one place.
