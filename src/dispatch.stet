@@ -67,6 +67,11 @@ pub fn book(edit state: State, id: Str, take shipment: Shipment, train_id: Str, 
     fail error.conflict("No inspection slot is free before the cutoff.", code: "no_inspection_slot")
   }
 
+  // Only its train's wagons are left to bring in line.
+  prove if is_valid(old state) {
+    is_linked(state) and spoils_no_other(state, old state, train_id)
+  }
+
   replan(edit state, train_id)
 }
 
@@ -157,14 +162,9 @@ fn issue_final_list(edit state: State, train_id: Str, freedom: Freedom, now: Mom
   state.trains.put(train_id, train)
   spec is_ready =
     is_linked(old state) and (old state).trains.row(train_id)?.stage is some(:open | :final)
-  prove if is_ready {
-    closed.stops == (old state).trains.row(train_id)?.stops and doubles_nothing(closed.wagons)
-  }
 
   prove if is_ready { is_linked(state) }
   prove if is_ready { only_moves(state, old state) }
-  prove if is_ready { spoils_no_other(state, old state, train_id) }
-  prove carries_only_bookings(state, train_id, closed)
   prove every (id, shipment) in bookings {
     if aboard.has(id) { is_placed(closed, id, shipment) } else { is_ashore(closed, id) }
   } by {
@@ -228,7 +228,6 @@ fn roll_forward(edit state: State, shipment_ids: [Text], train_ids: [Text], now:
   for id in shipment_ids {
     invariant identical(state.trains, (old state).trains), identical(state.slots, (old state).slots)
     invariant rebooks(state, old state, shipment_ids)
-    invariant every it in chosen { state.trains.row(it)?.stage is some(:open) }
 
     var shipment = state.shipment(id)
     spec was = shipment

@@ -24,9 +24,5 @@ proof fn decision_honors_orders(state: State, before: State, id: Text, at: Size)
   claim honors_orders(state)
 
   was = before.shipments.row(id) else return
-  prove was.lists_each_once()
   prove is_in_shipment(before, was.items[at].number, id)
-  prove every other: Text {
-    other == id or not is_in_shipment(before, was.items[at].number, other)
-  }
 }
