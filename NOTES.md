@@ -1,30 +1,5 @@
 # Notes
 
-## Open questions about the spec
-- **What is a wagon's balance limit?** Taken to be the most that its two short containers may differ
-  in weight. An empty position weighs nothing, so a short container that's heavier than the limit
-  can't ride alone. A long container is taken to be centered, and so always balanced.
-- **Do wagons come in other lengths?** Each is taken to hold one long (40 ft) container or two short
-  (20 ft) ones. There's no limit on a whole train's weight.
-- **When is clearance late?** Each train has a cutoff, which the planner sets.
-- **Who says that an inspection is required?** Either the declarant, when booking, or customs, later.
-- **May customs withdraw a clearance once the list is final?** Taken to be yes, until the train has
-  left. The list is then revised, since the other choice is to load a container that customs holds.
-- **How much may a declarant learn of others' bookings?** Taken to be what sharing a terminal can't
-  hide: how full a train or a slot is, that a container is already booked, and whether their own
-  has a place, which hints at its partner's weight and destination.
-- **How long does customs' order for an inspection last?** Taken to be until customs records the
-  inspection, whoever books the container next and however much later. That declarant can see that
-  it's needed. An inspection that only a declarant asked for ends with its booking.
-- **Should an urgent booking get an inspection slot ahead of one that can wait?** Today it doesn't. A
-  booking for next week takes today's slot, and one for tonight's train is then refused.
-- **Should a shipment that stands by move to a relief train?** Today it stays until its own train's
-  cutoff, so a second train with the same cutoff can leave empty while it's left behind.
-- **Should recording a departure name the list that was loaded?** Today it takes the latest revision.
-  If customs holds a container after the train has really left, it's recorded as left behind.
-- **Who may book a container?** Any declarant, first come first served. One who mistypes a number
-  blocks the real booking until they or a planner cancel.
-
 ## Rules that must always hold
 1. No wagon is overloaded or out of balance, and its containers all go to one place.
 2. The containers of a shipment all travel on the same train, or none of them does.
@@ -37,9 +12,24 @@
 7. A declarant can't see or change another declarant's shipments. Only its own declarant or a planner
    cancels one.
 8. A shipment is only ever booked on a train that calls at its destination.
+9. A container that gives way always has a slot that ends by its own cutoff.
+10. Adding a train never costs a shipment its places, its clearance or its slot.
+11. A departure is only ever recorded against the revision that the planner named.
 
 ## Other rules
+**Wagons**
+- A wagon holds one long (40 ft) container or two short (20 ft) ones. There's no limit on a whole
+  train's weight.
+- Its balance limit is the most that its two short containers may differ in weight. An empty position
+  weighs nothing, so a short container that's heavier than the limit can't ride alone. A long container
+  is centered, and so always balanced.
+
 **Booking**
+- Any declarant may book any container, first come first served. One who mistypes a number blocks the
+  real booking until they or a planner cancel.
+- Of others' bookings, a declarant learns only what sharing a terminal can't hide: how full a train or
+  a slot is, that a container is already booked, and whether their own has a place, which hints at its
+  partner's weight and destination.
 - A shipment has one destination. A station is a code of up to 16 capitals or digits.
 - A container's number is 4 capitals and 7 digits. Its check digit isn't tested.
 - A booking that has no room or no partner stands by for its train. One is refused if the train
@@ -58,23 +48,55 @@
   including the first final list.
 - Partners come only from shipments that are booked on the same train.
 - If a partner is canceled before the cutoff and there's no other, the shipment goes back to standby.
+
+**Final lists and departures**
+- Clearance is late once the train's cutoff has come. The planner sets the cutoff.
+- Customs may withdraw a clearance until the train's departure is recorded. A final list is then revised.
 - A revised final list gains no shipments, and keeps each pair whose shipments aren't affected.
+- A departure names the revision that was loaded, which is 1 if it names none. It's refused, and nothing
+  changes, unless that's the latest.
 
 **Rolling forward**
 - A shipment that misses its train moves to the first open one that could carry it and isn't fully
   booked. If all of them are, it stands by for the first. If there's none, it's unscheduled until a
   train is added or a booking is canceled.
 - It never moves to a train that leaves before the one that it was first booked on.
-- Once it has moved, it stays, even if it's cleared a moment later or a sooner train is added.
+- Once it has moved, it stays, even if it's cleared a moment later or a sooner train is added, unless it
+  stands by and a relief train takes it.
 - It goes on rolling until it leaves or is canceled.
 - If the server is down at a cutoff, the train closes when the server is back.
 
+**Relief trains**
+- A new train first takes unscheduled shipments. It then takes those that stand by on other open trains,
+  oldest first, if all of these are true:
+  - It calls there, could carry the shipment, has room among its 320 booked positions, and doesn't leave
+    before the train that the shipment was first booked on.
+  - Its cutoff is the same as that of the shipment's train, or is earlier and the whole shipment is cleared.
+  - The shipment gets places on it. Those that move may be partners of each other, or of the shipments
+    that it already has. One that's needed as a partner may go ahead of its turn.
+- The others stay where they stand by, and a shipment that has places never moves.
+- One that moves keeps its clearances and its slots, even one that it has missed, and hasn't missed a train.
+- The room that it leaves on a full standby list goes to unscheduled shipments, as after a cancellation.
+
 **Inspections**
+- Either the declarant, when booking, or customs, later, says that an inspection is required.
+- Customs' order lasts until customs records the inspection, whoever books the container next and however
+  much later. That declarant can see that it's needed. An inspection that only a declarant asked for ends
+  with its booking.
 - A container gets the soonest-ending slot that has room and hasn't started, oldest shipment first.
-- A booking is refused unless its inspections can end by the cutoff. An inspection that customs orders
-  waits for a slot, however late, and withdraws any clearance.
+- If it's on an open train, and no such slot ends by its cutoff, another container gives way. Of those in
+  slots that haven't started and that end by that cutoff, it's the one whose own train is open and has the
+  latest cutoff. On a tie, it's the newest shipment's, and of those the one whose slot ends last. That
+  container moves to the soonest-ending free slot that ends by its own cutoff, or has another give way in turn.
+- That's so whenever a container is given a slot, even when a new train takes its unscheduled shipment. The
+  one that gives way then has another slot in time, which is what rule 10 asks. A container that an order
+  takes off a final list rolls forward first, so its new train's cutoff counts.
+- If giving way can't leave each of them inside its own cutoff, nothing moves. A booking is then refused, and
+  moves nobody. Any other inspection takes a late slot, or waits for one.
+- A container that gives way changes only its slot, and the declarant who caused that is told nothing of it.
+- An inspection that customs orders withdraws any clearance.
 - Customs can record an inspection at any time. A container that misses its slot gets another when its
-  shipment moves to another train, or when customs orders the inspection again.
+  shipment rolls forward to another train, or when customs orders the inspection again.
 - A slot can't be changed or removed. Nor can a train be changed, only canceled.
 
 **Accounts and limits**
