@@ -295,12 +295,29 @@ fn first_with_room(
   none
 }
 
-pub fn depart(edit state: State, train_id: Str) {
+// `revision` is the final list that the planner loaded.
+pub fn depart(edit state: State, train_id: Str, revision: Int) {
   claim if succeeds and is_valid(old state) { is_valid(state) and only_moves(state, old state) }
+  claim succeeds
+    == ((old state).trains.row(train_id) is some(was)
+      and was.stage is :final
+      and was.revision == revision)
+
+  claim if fails { identical(state, old state) }
+  claim if succeeds and (old state).trains.row(train_id) is some(was) {
+    identical(state.trains.row(train_id), some(Train { ..was, stage: :departed }))
+  }
 
   var train = error.found(state.trains.get(train_id))
   if train.stage is not :final {
     fail error.conflict("The train is {train.stage}.", code: "not_final")
+  }
+
+  if revision != train.revision {
+    fail error.conflict(
+      "The final list's latest revision is {train.revision}.",
+      code: "wrong_revision",
+    )
   }
 
   train.stage = :departed

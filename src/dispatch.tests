@@ -77,7 +77,7 @@ fn take_step(edit state: State, edit ordered: Set<Text>, step: Step, new_id: Str
   match step {
     :book => book(edit state, new_id, any_shipment(id, train), id, now)
     :close => close(edit state, id, now)
-    :depart => depart(edit state, id)
+    :depart => depart(edit state, id, train.revision - Sim.below(2))
     else => cancel_train(edit state, id, now)
   }
 }
@@ -111,6 +111,16 @@ fn check_trains(state: State, now: Moment) {
   }
 }
 
+// A revision only names a list if the wagons never change under the same number.
+fn check_revisions(state: State, before: State) {
+  for (id, was) in before.trains.all().to_list() {
+    train = state.train(id)
+    if was.stage is :final and train.stage is not :canceled and train.wagons != was.wagons {
+      expect train.revision > was.revision
+    }
+  }
+}
+
 test "no slot is overbooked, no inspection is shed, and nothing waits for a free slot or train" (
   _seed: u32,
 ) {
@@ -130,6 +140,7 @@ test "no slot is overbooked, no inspection is shed, and nothing waits for a free
 
     saved_state.run_rules(state, after, edit tx)
     expect tx.broken_rule is none
+    check_revisions(after, state)
     state = after
     check_slots(state, now)
     check_orders(state, ordered)

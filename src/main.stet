@@ -13,6 +13,7 @@
 // 6. Slots' capacity: rules.stet, and the claim on `inspections.reserve_for_waiting`.
 // 7. Declarants kept apart: access.stet, changes.stet, privacy.stet, and the tests in main.tests.
 // 8. The right train: validity.stet.
+// 11. The list that departs: the claims on `dispatch.depart`.
 
 import cores
 import settings

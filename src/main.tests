@@ -530,13 +530,71 @@ test "only the planner cancels from a final list, and nothing changes once the t
     expect cancel(planner, bookings[0]).status() == 200
     expect book(ann, next, [long(2)]).text_at("error") == "already_booked"
 
-    expect planner.post("/trains/{train}/depart", "").text_at("stage") == "departed"
+    expect planner.post("/trains/{train}/depart", `{"revision":2}`).text_at("stage") == "departed"
     expect latest(ann, bookings[1]).text_at("status") == "departed"
     expect decide(officer, bookings[1], 2, "hold").text_at("error") == "shipment_over"
     expect cancel(planner, bookings[1]).text_at("error") == "shipment_over"
     expect planner.post("/trains/{train}/cancel", "").text_at("error") == "train_over"
     expect book(ann, next, [long(2)]).status() == 201
     expect loads(planner, train) == [[], [2]]
+  })
+}
+
+test "a departure is refused unless it names the final list's latest revision" with scenarios {
+  with_server(() => {
+    (planner, officer, ann) = appoint_all()
+    train = schedule(planner, 10)
+    path = "/trains/{train}/depart"
+    bookings = [1, 2].map(serial => book_cleared(ann, officer, train, [long(serial)]))
+    expect planner.post(path, `{"revision":2}`).text_at("error") == "not_final"
+    expect planner.post("/trains/{train}/close", "").int_at("revision") == 1
+    _ = decide(officer, bookings[0], 1, "hold")
+
+    for body in [`{"revision":1}`, "", `{}`, `{"revision":3}`] {
+      refused = planner.post(path, body)
+      expect refused.status() == 409 and refused.text_at("error") == "wrong_revision"
+      expect refused.text_at("message") == "The final list's latest revision is 2."
+    }
+
+    for revision in ["0", "-1", "1.5", `"2"`, "null", "true"] {
+      expect planner.post(path, "\{\"revision\":{revision}}").status() == 400
+    }
+
+    expect planner.get("/trains/{train}").text_at("stage") == "final"
+    expect planner.post(path, `{"revision":2}`).text_at("stage") == "departed"
+    expect loads(planner, train) == [[], [2]]
+    expect planner.post(path, `{"revision":2}`).text_at("error") == "not_final"
+  })
+}
+
+test "a train whose final list was never revised departs with no body" with scenarios {
+  with_server(() => {
+    (planner, officer, ann) = appoint_all()
+    train = schedule(planner, 10)
+    booking = book_cleared(ann, officer, train, [long(1)])
+    wait(11h)
+    expect planner.post("/trains/{train}/depart", "").text_at("stage") == "departed"
+    expect latest(ann, booking).text_at("status") == "departed"
+  })
+}
+
+test "of a hold and a departure that race, just one is recorded" with scenarios {
+  with_server(() => {
+    (planner, officer, ann) = appoint_all()
+    train = schedule(planner, 10)
+    booking = book_cleared(ann, officer, train, [long(1)])
+    _ = planner.post("/trains/{train}/close", "")
+    statuses = simulate(only: [], () => tasks.map_index(2, i => {
+      if i == 0 {
+        return planner.post("/trains/{train}/depart", `{"revision":1}`).status()
+      }
+
+      decide(officer, booking, 1, "hold").status()
+    }))
+
+    expect statuses.sorted() == [200, 409]
+    expect latest(ann, booking).text_at("status")
+      == if statuses[0] == 200 { "departed" } else { "unscheduled" }
   })
 }
 

@@ -129,15 +129,26 @@ fn close(caller: SignedIn<Text>, request: Request, id: Str) -> Response {
   advance(caller, request, id, :close)
 }
 
-fn depart(caller: SignedIn<Text>, request: Request, id: Str) -> Response {
-  advance(caller, request, id, :depart)
+type Revision = Int where it >= 1
+data Departure is Json { revision: Revision = 1 }
+
+// The body may be left out, so it's only read as JSON if there is one.
+fn depart(
+  caller: SignedIn<Text>,
+  request: Request,
+  id: Str,
+  body: http.Body,
+  sent: http.Later<Departure>,
+) -> Response {
+  departure = if body.bytes.is_empty() { Departure {} } else { sent.read() }
+  advance(caller, request, id, :depart(departure.revision))
 }
 
 fn cancel(caller: SignedIn<Text>, request: Request, id: Str) -> Response {
   advance(caller, request, id, :cancel)
 }
 
-type Step = close | depart | cancel
+type Step = close | depart(Revision) | cancel
 
 // Responds with the wagon list as it is afterward.
 fn advance(caller: SignedIn<Text>, request: Request, id: Str, step: Step) -> Response {
@@ -145,7 +156,7 @@ fn advance(caller: SignedIn<Text>, request: Request, id: Str, step: Step) -> Res
   database.write(request, caller, (state, tx) => {
     match step {
       :close => dispatch.close(edit state, id, tx.now)
-      :depart => dispatch.depart(edit state, id)
+      :depart(revision) => dispatch.depart(edit state, id, revision)
       :cancel => dispatch.cancel_train(edit state, id, tx.now)
     }
 
