@@ -63,10 +63,12 @@ pub fn decide(edit state: State, shipment_id: Str, number: Str, decision: Decisi
   }
 
   prove every user: Text { is_fair(state, old state, user, Role.customs.rank) }
-  inspections.reserve_for_waiting(edit state, now)
   if shipment.stage is :booked(train)
       and state.train(train).stage is :final
       and not shipment.is_cleared() {
     dispatch.revise(edit state, train, now)
   }
+
+  // This comes last, since how urgent an inspection is depends on the train that it has rolled to.
+  inspections.reserve_for_waiting(edit state, now)
 }

@@ -1,6 +1,7 @@
 // Inspection slots, and which containers get them.
 import error
 import ./changes { only_moves }
+import ./giving_way
 import ./shipment { Inspection, Item, Shipment }
 import ./state { State }
 import ./validity { is_valid, only_reserves }
@@ -58,10 +59,22 @@ spec fn offered(vacancies: [Vacancy], slot_id: Text) -> Int {
   vacancies.sum(it => if it.slot == slot_id { it.places } else { 0 })
 }
 
-// Gives the containers that await a slot the soonest places that are free, oldest shipment first.
-// Call it whenever a container starts to wait or a place comes free, so that nobody jumps the
-// queue.
+// Gives slots to the containers that await one, oldest shipment first, and has others give way to
+// those that are urgent. Call it whenever a container starts to wait or a place comes free, so that
+// nobody jumps the queue.
 pub fn reserve_for_waiting(edit state: State, now: Moment) {
+  claim only_reserves(state, old state), only_moves(state, old state)
+  claim every slot: Text {
+    promised(state, slot) <= promised(old state, slot) + free_places(old state, slot, now)
+  }
+
+  urgent = hand_out_free_places(edit state, now)
+  giving_way.make_way(edit state, urgent, now)
+}
+
+// Gives each the soonest place that's free. Returns the numbers of those whose place is too late
+// for their train.
+fn hand_out_free_places(edit state: State, now: Moment) -> Set<Text> {
   claim only_reserves(state, old state), only_moves(state, old state)
   claim every slot: Text {
     promised(state, slot) <= promised(old state, slot) + free_places(old state, slot, now)
@@ -72,9 +85,9 @@ pub fn reserve_for_waiting(edit state: State, now: Moment) {
     state.shipments.row(id)?.stage is some(:booked(_) | :unscheduled)
   }
 
-  if waiting.is_empty() { return }
+  if waiting.is_empty() { return Set() }
 
-  var vacancies = vacancies_after(state, now)
+  var vacancies = vacancies_after(state, now), urgent = Set<Text>()
   for id in waiting {
     invariant only_reserves(state, old state), only_moves(state, old state)
     invariant every it in vacancies { it.places > 0 }
@@ -83,8 +96,9 @@ pub fn reserve_for_waiting(edit state: State, now: Moment) {
         <= promised(old state, slot) + free_places(old state, slot, now)
     }
 
-    if vacancies.is_empty() { return }
+    if vacancies.is_empty() { break }
     var shipment = state.shipment(id)
+    cutoff = state.open_cutoff(shipment)
     spec was = shipment
     spec earlier = vacancies
     for edit item in shipment.items {
@@ -97,15 +111,18 @@ pub fn reserve_for_waiting(edit state: State, now: Moment) {
       if item.inspection is not :awaiting_slot { continue }
       edit soonest = vacancies.last() else break
       item.inspection = :reserved(soonest.slot)
+      if cutoff is some(deadline) and deadline < soonest.ends_at { urgent.add(item.number) }
       soonest.places -= 1
       if soonest.places == 0 { _ = vacancies.pop() }
     }
 
     state.shipments.put(id, shipment)
   }
+
+  urgent
 }
 
-data Vacancy { slot: Text, places: Int }
+data Vacancy { slot: Text, ends_at: Moment, places: Int }
 
 // The one that ends soonest is last.
 fn vacancies_after(state: State, now: Moment) -> List<Vacancy> {
@@ -120,7 +137,9 @@ fn vacancies_after(state: State, now: Moment) -> List<Vacancy> {
     }
 
     places = slot.capacity - state.reserved_places(id)
-    if now < slot.starts_at and places > 0 { vacancies.push(Vacancy { slot: id, places }) }
+    if now < slot.starts_at and places > 0 {
+      vacancies.push(Vacancy { slot: id, ends_at: slot.ends_at, places })
+    }
   }
 
   vacancies

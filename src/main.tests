@@ -459,6 +459,106 @@ test "a booking gets the soonest inspection slots, or is refused if they'd be to
   })
 }
 
+// The slot of the shipment's first container, as it is now.
+fn slot_of(client: TestClient, booking: Reply) -> Text {
+  latest(client, booking).text_at("containers.0.slot.id")
+}
+
+test "a booking that can wait gives way to an urgent one, but not to one that's refused"
+    with scenarios {
+  with_server(() => {
+    (planner, officer, ann) = appoint_all()
+    bo = appoint("bo", "declarant")
+    (tonight, next_week) = (schedule(planner, 10), schedule(planner, 10 + 7 * 24))
+    (monday, tuesday) =
+      (add_slot(officer, 4, 1).text_at("id"), add_slot(officer, 28, 1).text_at("id"))
+    a = book(ann, next_week, [inspected(1)])
+    expect slot_of(ann, a) == monday
+
+    refused = book(bo, tonight, [inspected(2), inspected(3)])
+    expect refused.status() == 409 and refused.text_at("error") == "no_inspection_slot"
+    expect latest(ann, a).body == a.body
+
+    b = book(bo, tonight, [inspected(2)])
+    expect b.text_at("containers.0.slot.id") == monday and slot_of(ann, a) == tuesday
+    expect [a.text_at("id"), number(1), next_week, tuesday].all(it => not b.contains(it))
+    moved = latest(ann, a)
+    expect moved.body.replace(moved.json_at("containers.0.slot"), a.json_at("containers.0.slot"))
+      == a.body
+  })
+}
+
+test "containers give way in turn, if each can stay inside its own cutoff" with scenarios {
+  slot_count = each(2, 3)
+  with_server(() => {
+    (planner, officer, ann) = appoint_all()
+    trains = [10, 34, 58].map(hours => schedule(planner, hours))
+    slots = List.filled_by(slot_count, day => add_slot(officer, 4 + 24 * day, 1).text_at("id"))
+    (a, b) = (book(ann, trains[1], [inspected(1)]), book(ann, trains[2], [inspected(2)]))
+    expect [a, b].map(it => slot_of(ann, it)) == slots[..2]
+
+    c = book(ann, trains[0], [inspected(3)])
+    if slot_count == 3 {
+      expect [c, a, b].map(it => slot_of(ann, it)) == slots
+    } else {
+      expect c.text_at("error") == "no_inspection_slot"
+      expect [a, b].map(it => slot_of(ann, it)) == slots
+    }
+  })
+}
+
+test "the newest shipment gives way to an inspection that customs orders" with scenarios {
+  with_server(() => {
+    (planner, officer, ann) = appoint_all()
+    (tonight, next_week) = (schedule(planner, 10), schedule(planner, 10 + 7 * 24))
+    (monday, tuesday) =
+      (add_slot(officer, 4, 2).text_at("id"), add_slot(officer, 28, 1).text_at("id"))
+    (a, b) = (book(ann, next_week, [inspected(1)]), book(ann, next_week, [inspected(2)]))
+    c = book(ann, tonight, [long(3)])
+    _ = decide(officer, c, 3, "order_inspection")
+    expect [a, b, c].map(it => slot_of(ann, it)) == [monday, tuesday, monday]
+  })
+}
+
+test "a container that waits, rolls forward or comes off a final list can be urgent too"
+    with scenarios {
+  cause = each("a new slot", "a missed slot", "an order")
+  with_server(() => {
+    (planner, officer, ann) = appoint_all()
+    trains = [5, 10, 100].map(hours => schedule(planner, hours))
+    urgent =
+      book_cleared(ann, officer, trains[if cause == "a new slot" { 1 } else { 0 }], [long(1)])
+    if cause == "a missed slot" {
+      _ = add_slot(officer, 1, 1)
+      _ = decide(officer, urgent, 1, "order_inspection")
+    }
+
+    soon = add_slot(officer, 7, 1).text_at("id")
+    patient = book(ann, trains[2], [inspected(2)])
+    if cause == "a new slot" { _ = decide(officer, urgent, 1, "order_inspection") }
+    later = add_slot(officer, 28, 1).text_at("id")
+    wait(6h)
+    if cause == "an order" { _ = decide(officer, urgent, 1, "order_inspection") }
+
+    expect latest(ann, urgent).text_at("train") == trains[1]
+    expect slot_of(ann, urgent) == soon and slot_of(ann, patient) == later
+  })
+}
+
+test "of two urgent bookings at once, one gets the place that another gives up" with scenarios {
+  with_server(() => {
+    (planner, officer, ann) = appoint_all()
+    (tonight, next_week) = (schedule(planner, 10), schedule(planner, 200))
+    slots = [4, 28, 52].map(hours => add_slot(officer, hours, 1).text_at("id"))
+    patient = book(ann, next_week, [inspected(1)])
+    statuses = simulate(
+      only: [],
+      () => tasks.map_index(2, i => book(ann, tonight, [inspected(2 + i)]).status()),
+    )
+    expect statuses.sorted() == [201, 409] and slot_of(ann, patient) == slots[1]
+  })
+}
+
 test "an ordered inspection withdraws a clearance, and a missed one is rebooked" with scenarios {
   with_server(() => {
     (planner, officer, ann) = appoint_all()

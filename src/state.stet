@@ -27,6 +27,7 @@ pub data ShipmentIndexes {
   is_unscheduled: store.Index<Bool>,
   container: store.Index<Text>,
   awaits_slot: store.Index<Bool>,
+  has_slot: store.Index<Bool>,
   slot_places: store.Index<Text>,
 }
 
@@ -68,6 +69,7 @@ pub ShipmentIndexes is store.Indexes<Text, Shipment> {
       if item.inspection is :reserved(slot) { places.increment(slot) }
     }
 
+    if not places.is_empty() { @has_slot.add(true) }
     for slot, count in places { @slot_places.add_amount(slot, count) }
   }
 }
@@ -137,6 +139,13 @@ pub fn State.is_booked(self, number: Str) -> Bool {
 // In order of departure.
 pub fn State.open_trains(self) -> List<Text> {
   @trains.all_by(it => it.timetable).under(TrainStage.open.name).keys()
+}
+
+// The cutoff of the shipment's train, if it's booked on one that's open.
+pub fn State.open_cutoff(self, shipment: Shipment) -> Moment? {
+  :booked(id) = shipment.stage else return none
+  (stage, cutoff_at) = try @trains.read(id, it => (it.stage, it.cutoff_at))
+  if stage is :open { cutoff_at } else { none }
 }
 
 pub fn State.booked_positions(self, train_id: Str) -> Size {
