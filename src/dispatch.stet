@@ -6,6 +6,7 @@ import ./changes { is_fair, is_new, may_cancel, only_moves }
 import ./inspections
 import ./loading { doubles_nothing, Freedom }
 import ./packing { are_same_wagons }
+import ./relief
 import ./shipment { Miss, Shipment }
 import ./state { State }
 import ./train { has_whole_bookings, LeftBehind, max_booked_positions, max_open_trains, Train }
@@ -29,6 +30,16 @@ pub fn schedule(edit state: State, id: Str, take train: Train, now: Moment) {
   state.trains.insert(id, train)
   prove only_moves(state, old state)
   roll_forward(edit state, state.unscheduled(), [id], now)
+  relieved = relief.relieve(edit state, id, now)
+  if relieved.is_empty() { return }
+
+  // A full standby list may have room now.
+  roll_forward(
+    edit state,
+    state.unscheduled(),
+    state.open_trains().filter(it => relieved.has(it)),
+    now,
+  )
 }
 
 pub fn book(edit state: State, id: Str, take shipment: Shipment, train_id: Str, now: Moment) {

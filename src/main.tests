@@ -29,12 +29,22 @@ fn set_role(admin: TestClient, id: Str, role: Str) -> Reply {
 // A train whose cutoff is `hours` from now. Each wagon takes 60 t, at most 5 t out of balance.
 fn train_body(hours: Int, wagon_count: Int = 2, stops: [Str] = ["KZALA", "UZTAS"]) -> Text {
   cutoff = Clock.now() + 1h * hours
+  train_body_at("T{hours}", cutoff, cutoff + 2h, wagon_count, stops)
+}
+
+fn train_body_at(
+  name: Str,
+  cutoff: Moment,
+  departure: Moment,
+  wagon_count: Int,
+  stops: [Str],
+) -> Text {
   wagons = List.filled_by(wagon_count, i => {
     "\{\"number\":\"W{i + 1}\",\"max_load_kg\":60000,\"max_imbalance_kg\":5000}"
   })
 
-  times = "\"cutoff_at\":\"{cutoff}\",\"departs_at\":\"{cutoff + 2h}\""
-  "\{\"name\":\"T{hours}\",{times},\"stops\":{json.encode(stops)},\"wagons\":[{wagons.join(",")}]}"
+  times = "\"cutoff_at\":\"{cutoff}\",\"departs_at\":\"{departure}\""
+  "\{\"name\":\"{name}\",{times},\"stops\":{json.encode(stops)},\"wagons\":[{wagons.join(",")}]}"
 }
 
 fn schedule(
@@ -429,6 +439,78 @@ test "a shipment with no train to go to gets the next that's scheduled, even aft
 
     _ = schedule(planner, 5, stops: ["UZTAS"])
     expect loads(planner, schedule(planner, 10)) == [[1], []]
+  })
+}
+
+// Like `schedule`, but its cutoff and departure are these hours of one day, so that trains can tie.
+fn schedule_at(planner: TestClient, cutoff: Int, departure: Int, wagon_count: Int) -> Text {
+  day = Moment.epoch() + 24h * 21_000
+  body = train_body_at("T", day + 1h * cutoff, day + 1h * departure, wagon_count, ["KZALA"])
+  planner.post("/trains", body).text_at("id")
+}
+
+test "a relief train takes those who stand by, if its times suit them and it has places"
+    with scenarios {
+  cases: List<(Int, Int, List<List<Int>>)> = [
+    (10, 13, [[2], [5, 3], []]),
+    (10, 13, [[2]]),
+    (9, 13, [[2], [], []]),
+    (11, 13, [[], [], []]),
+    (10, 11, [[], [], []]),
+  ]
+
+  (cutoff, departure, expected) = each(cases)
+  with_server(() => {
+    (planner, officer, ann) = appoint_all()
+    first = schedule_at(planner, 10, 12, 1)
+    bookings = [long(1, 20), long(2, 20), short(3, 20), short(4, 9), short(5, 22)].map(it => {
+      book(ann, first, [it])
+    })
+
+    _ = decide(officer, bookings[1], 2, "clear")
+    second = schedule_at(planner, cutoff, departure, expected.size)
+    expect loads(planner, first) == [[1]] and loads(planner, second) == expected
+    for at, booking in bookings {
+      shipment = latest(ann, booking)
+      has_moved = expected.any(it => it.has(at + 1))
+      expect shipment.text_at("train") == if has_moved { second } else { first }
+      expect shipment.text_at("status") == if has_moved or at == 0 { "placed" } else { "standby" }
+      expect shipment.int_at("trains_missed") == 0
+      expect shipment.json_at("containers.0.is_cleared") == "{at == 1}"
+    }
+  })
+}
+
+test "a relief train takes the unscheduled first, and then the oldest from any train"
+    with scenarios {
+  with_server(() => {
+    (planner, officer, ann) = appoint_all()
+    trains = [12, 11].map(departure => schedule_at(planner, 10, departure, 1))
+    missed = schedule_at(planner, 13, 13, 1)
+    _ = book(ann, missed, [short(1, 20)])
+    _ = planner.post("/trains/{missed}/close", "")
+    slot = add_slot(officer, 2, 1).text_at("id")
+    for at, train in trains { _ = book(ann, train, [long(2 + at)]) }
+    oldest = book(ann, trains[0], [inspected(4)])
+    _ = (book(ann, trains[1], [long(5)]), book(ann, trains[0], [short(6, 17)]))
+
+    expect loads(planner, schedule_at(planner, 10, 13, 2)) == [[1, 6], [4]]
+    expect slot_of(ann, oldest) == slot
+  })
+}
+
+test "of two relief trains and a cancellation at once, each shipment ends up in one place"
+    with scenarios {
+  with_server(() => {
+    (planner, _, ann) = appoint_all()
+    first = schedule_at(planner, 10, 12, 1)
+    bookings = [1, 2, 3, 4].map(serial => book(ann, first, [long(serial)]))
+    trains = simulate(only: [], () => tasks.map_index(3, i => {
+      if i > 0 { return schedule_at(planner, 10, 13, 1) }
+      cancel(ann, bookings[0]).text_at("status")
+    }))
+
+    expect [first, trains[1], trains[2]].flat_map(it => loads(planner, it)[0]).sorted() == [2, 3, 4]
   })
 }
 
