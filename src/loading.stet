@@ -468,12 +468,12 @@ fn freed_by_swaps(wagons: [Wagon], newcomer: Container) -> List<Container> {
   freed
 }
 
-fn spare_limits_of(wagons: [Wagon]) -> List<Limits> {
+pub fn spare_limits_of(wagons: [Wagon]) -> List<Limits> {
   wagons.filter_map(it => if it.load is :empty { it.limits } else { none })
 }
 
 // Most of a pool is ruled out by these, without trying each wagon.
-fn loosest_of(limits: [Limits]) -> Limits? {
+pub fn loosest_of(limits: [Limits]) -> Limits? {
   Limits {
     max_load_kg: try limits.map(it => it.max_load_kg).max(),
     max_imbalance_kg: try limits.map(it => it.max_imbalance_kg).max(),
@@ -582,7 +582,7 @@ fn unload(edit wagons: List<Wagon>, is_leaving: fn(Container) -> Bool) {
   }
 }
 
-fn ashore(wagons: [Wagon], containers: [Container]) -> List<Container> {
+pub fn ashore(wagons: [Wagon], containers: [Container]) -> List<Container> {
   claim every it: Container {
     result.has(it) == (containers.has(it) and not carries(wagons, it))
   }

@@ -1,29 +1,32 @@
 // Moves shipments that stand by onto a train that has just been scheduled.
 import ./cargo { Container }
-import ./loading
+import ./loading { Freedom }
 import ./shipment { Shipment }
+import ./shortlist
 import ./state { State }
 import ./train { max_booked_positions, Train }
 
 // Returns the trains that they came from.
 pub fn relieve(edit state: State, train_id: Str, now: Moment) -> Set<Text> {
-  var sources = Set<Text>()
-  waiting = movable(state, state.train(train_id), train_id, now)
-  offered = oldest(waiting, max_booked_positions - state.booked_positions(train_id))
-  if not offered.is_empty() { offer(edit state, train_id, offered, edit sources) }
-  sources
-}
+  var waiting = movable(state, state.train(train_id), train_id, now)
+  var sources = Set<Text>(), offered = Set<Text>()
 
-// As many whole shipments as take no more than `room` positions.
-fn oldest(waiting: [Container], room: Int) -> List<Container> {
-  var found = List<Container>(), left = room
-  for shipment in waiting.chunks_by(it => it.shipment[..]) {
-    left -= shipment.sum(it => it.length.positions)
-    if left < 0 { break }
-    found.extend(shipment)
+  // One plan is enough, unless more stand by than a shortlist has room for. Then it goes on until a
+  // shortlist has nobody new, and ends with those that suit the places which are left.
+  for freedom in [Freedom.rearrange, :keep_pairs] {
+    loop {
+      booked = state.bookings(train_id).flat_map(((id, it)) => it.containers(id))
+      room = max_booked_positions - state.booked_positions(train_id)
+      chosen = shortlist.choose(state.train(train_id).wagons, booked, waiting, room, freedom)
+      if offered.has_all(chosen) { break }
+      offered = chosen
+      offer(edit state, train_id, waiting.filter(it => offered.has(it.shipment)), edit sources)
+      aboard = state.train(train_id).shipments_aboard()
+      waiting.retain(it => not aboard.has(it.shipment))
+    }
   }
 
-  found
+  sources
 }
 
 // The containers of the shipments that may move to the train if it has places, oldest first.
