@@ -235,16 +235,18 @@ fn roll_forward(edit state: State, shipment_ids: [Text], train_ids: [Text], now:
 
   trains = state.trains.get_all(train_ids)
   prove every (id, train) in trains { identical(state.trains.row(id), some(train)) }
-  var chosen = Set<Text>()
+  var chosen = Set<Text>(), booked = trains.map(((id, _)) => Int(state.booked_positions(id)))
   for id in shipment_ids {
     invariant identical(state.trains, (old state).trains), identical(state.slots, (old state).slots)
     invariant rebooks(state, old state, shipment_ids)
 
     var shipment = state.shipment(id)
     spec was = shipment
-    train_id = first_with_room(state, trains, shipment, now, train => train.positions())
-      else first_with_room(state, trains, shipment, now, _ => max_booked_positions)
+    first = first_with_room(trains, booked, shipment, now, train => train.positions())
+      else first_with_room(trains, booked, shipment, now, _ => max_booked_positions)
       else continue
+    train_id = trains[first].0
+    booked[first] += shipment.positions()
     shipment.stage = :booked(train_id)
     for edit item in shipment.items {
       invariant shipment.stage == :booked(train_id) and shipment.is_like(was)
@@ -282,25 +284,23 @@ fn roll_forward(edit state: State, shipment_ids: [Text], train_ids: [Text], now:
   }
 }
 
+// `booked` has each train's booked positions.
 fn first_with_room(
-  state: State,
   trains: [(Text, Train)],
+  booked: [Int],
   shipment: Shipment,
   now: Moment,
   room: fn(Train) -> Int,
-) -> Text? {
-  claim if result is some(id) {
-    any row in trains {
-      row.0 == id and row.1.stage is :open and row.1.stops.has(shipment.destination)
-    }
+) -> Size? {
+  claim if result is some(at) {
+    at < trains.size
+      and trains[at].1.stage is :open
+      and trains[at].1.stops.has(shipment.destination)
   }
 
   positions = shipment.positions()
-  for (id, train) in trains {
-    if state.booked_positions(id) + positions <= room(train)
-        and train.refusal(shipment, now) is none {
-      return id
-    }
+  for at, (_, train) in trains {
+    if booked[at] + positions <= room(train) and train.refusal(shipment, now) is none { return at }
   }
 
   none

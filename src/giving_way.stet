@@ -31,10 +31,11 @@ pub fn make_way(edit state: State, urgent: Set<Text>, now: Moment) {
 
 // Oldest shipment first.
 fn holders(state: State, urgent: Set<Text>, now: Moment) -> List<Holder> {
-  var found = List<Holder>()
+  var found = List<Holder>(), cutoffs = Map<Text, Moment?>()  // A train is slow to read.
   for serial, id in state.shipments.all_with_key(it => it.has_slot, true).keys() {
     shipment = state.shipment(id)
-    cutoff_at = state.open_cutoff(shipment) else continue
+    :booked(train_id) = shipment.stage else continue
+    cutoff_at = cutoffs.get_or_insert_by(train_id, () => state.open_cutoff(train_id)) else continue
     for at, item in shipment.items {
       :reserved(slot_id) = item.inspection else continue
       slot = state.slot(slot_id)

@@ -98,7 +98,7 @@ fn hand_out_free_places(edit state: State, now: Moment) -> Set<Text> {
 
     if vacancies.is_empty() { break }
     var shipment = state.shipment(id)
-    cutoff = state.open_cutoff(shipment)
+    cutoff = if shipment.stage is :booked(train) { state.open_cutoff(train) } else { none }
     spec was = shipment
     spec earlier = vacancies
     for edit item in shipment.items {

@@ -6,7 +6,7 @@ import ./cargo { Container }
 import ./changes { is_fair, keeps_records }
 import ./loading { doubles_nothing }
 import ./packing { carries, places }
-import ./shipment { Shipment }
+import ./shipment { Item, Shipment }
 import ./state { State }
 import ./train { Train }
 import ./validity { is_placed, is_valid }
@@ -174,12 +174,21 @@ fn affected_trains(before: State, after: State) -> Set<Text> {
   })
 
   _ = after.shipments.all_changes(before.shipments, (_, was, now) => {
+    // One booking can move slots on every open train, and no rule on trains looks at those.
+    if was.map(it => without_inspections(it)) == now.map(it => without_inspections(it)) {
+      return true
+    }
+
     if was?.train() is some(id) { ids.add(id) }
     if now?.train() is some(id) { ids.add(id) }
     true
   })
 
   ids
+}
+
+fn without_inspections(shipment: Shipment) -> Shipment {
+  Shipment { ..shipment, items: shipment.items.map(it => Item { ..it, inspection: :not_required }) }
 }
 
 // Whether these are the bookings of this train, in a valid state.

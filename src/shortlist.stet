@@ -1,6 +1,6 @@
 // Chooses which of the shipments that stand by on other trains a relief train is planned with.
 // There can be hundreds of times as many as one plan can handle, and the oldest may be of no use.
-import ./cargo { Container }
+import ./cargo { Container, Kilograms }
 import ./loading { Freedom }
 import ./packing
 import ./wagon { Limits, Wagon }
@@ -66,25 +66,26 @@ fn Space.allows_pair(self, front: Container, rear: Container) -> Bool {
 
 // Keeps the shipments whose containers each have a spot, or a partner among these or `others`.
 fn Space.sift(self, others: [Container], shipments: [[Container]]) -> List<[Container]> {
-  var shorts = List<read Container>()
+  var shorts = Map<Text, List<Kilograms>>()  // their weights, by destination
   for group in shipments + [others] {
-    for container in group {
-      if container.length is :short { shorts.push(container) }
+    for it in group {
+      if it.length is :short { shorts.get_or_insert(it.destination, []).push(it.weight_kg) }
     }
   }
 
-  shorts.sort_by(it => (it.destination[..], it.weight_kg))
-  shipments.filter(shipment => shipment.all(container => {
-    @has_spot_for(container) or @any_spare(limits => has_partner(container, shorts, limits))
+  for _, edit weights in shorts { weights.sort_by_int(it => it) }
+  shipments.filter(shipment => shipment.all(it => {
+    @has_spot_for(it)
+      or (it.length is :short
+        and @any_spare(limits => has_partner(it.weight_kg, shorts[it.destination], limits)))
   }))
 }
 
-// `shorts` is sorted by destination and weight. The lightest that would balance the container is
-// the likeliest to be light enough, though that may be the container itself.
-fn has_partner(container: Container, shorts: [read Container], limits: Limits) -> Bool {
-  lightest = (container.destination[..], container.weight_kg - limits.max_imbalance_kg)
-  first = shorts.partition_point(it => (it.destination[..], Int(it.weight_kg)) < lightest)
-  shorts[first..].first_items(2).any(it => it != container and limits.allow_pair(container, it))
+// `weights` is sorted, and includes the container's own. Those that suit it are all in one run.
+fn has_partner(weight_kg: Kilograms, weights: [Kilograms], limits: Limits) -> Bool {
+  first = weights.partition_point(it => it < weight_kg - limits.max_imbalance_kg)
+  suitable = weights[first..].first_items(2).count(it => limits.allow_weights(weight_kg, it))
+  suitable > Int(limits.allow_weights(weight_kg, weight_kg))
 }
 
 // Takes shipments in turn until the room runs out. Before each, it takes a partner for any

@@ -141,11 +141,10 @@ pub fn State.open_trains(self) -> List<Text> {
   @trains.all_by(it => it.timetable).under(TrainStage.open.name).keys()
 }
 
-// The cutoff of the shipment's train, if it's booked on one that's open.
-pub fn State.open_cutoff(self, shipment: Shipment) -> Moment? {
-  :booked(id) = shipment.stage else return none
-  (stage, cutoff_at) = try @trains.read(id, it => (it.stage, it.cutoff_at))
-  if stage is :open { cutoff_at } else { none }
+// The cutoff of the train, if it's open.
+pub fn State.open_cutoff(self, train_id: Str) -> Moment? {
+  train = try @trains.get(train_id)
+  if train.stage is :open { train.cutoff_at } else { none }
 }
 
 pub fn State.booked_positions(self, train_id: Str) -> Size {

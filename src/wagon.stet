@@ -37,7 +37,7 @@ pub fn is_safe(load: Load, limits: Limits) -> Bool {
   }
 }
 
-fn Limits.allow_weights(self, front_kg: Kilograms, rear_kg: Kilograms) -> Bool {
+pub fn Limits.allow_weights(self, front_kg: Kilograms, rear_kg: Kilograms) -> Bool {
   front_kg + rear_kg <= @max_load_kg and (front_kg - rear_kg).abs() <= @max_imbalance_kg
 }
 
