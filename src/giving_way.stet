@@ -2,7 +2,13 @@
 //
 // However many give way in turn, the last of them takes the soonest place that's free. So the
 // urgent container is given that place first, as any other would be, and this only trades places.
+part proofs/giving_way
+
+import ./changes { only_moves }
+import ./inspections { promised }
+import ./shipment { Shipment }
 import ./state { State }
+import ./validity { gives_way_in_time, is_in_time, only_reserves }
 
 // A container that's on an open train, and has a place in a slot that hasn't started.
 data Holder {
@@ -19,24 +25,60 @@ data Move { holder: Holder, to: Text }
 
 // `urgent` has the numbers of the containers that were just given slots which end too late.
 pub fn make_way(edit state: State, urgent: Set<Text>, now: Moment) {
+  claim only_reserves(state, old state), only_moves(state, old state)
+  claim gives_way_in_time(state, old state)
+  claim every slot: Text { promised(state, slot) == promised(old state, slot) }
+
   if urgent.is_empty() { return }
   places = holders(state, urgent, now).sorted_by(it => it.ends_at)
   var moves = List<Move>()
-  for at, holder in trade(places) {
+  takers = trade(places)
+  prove every it in places { it.is_true_of(state) }
+  prove every it in takers { it.is_true_of(state) }
+  prove are_distinct(places)
+  prove are_distinct(takers)
+  for at, holder in takers {
+    invariant every it in moves { it.is_sound(state) }
+    invariant every it in moves { takers[..at].has(it.holder) }
+    invariant moves.all_distinct(it => (it.holder.shipment, it.holder.item))
+    invariant every slot: Text {
+      gain(moves, slot)
+        == places[..at].count(it => it.slot == slot) - takers[..at].count(it => it.slot == slot)
+    }
+
     if holder.slot != places[at].slot { moves.push(Move { holder, to: places[at].slot }) }
   }
 
+  prove every slot: Text { gain(moves, slot) == 0 }
   save(edit state, moves.sorted_by(it => it.holder.serial))
 }
 
 // Oldest shipment first.
 fn holders(state: State, urgent: Set<Text>, now: Moment) -> List<Holder> {
+  claim every it in result { it.is_true_of(state) }
+  claim are_distinct(result)
+
   var found = List<Holder>(), cutoffs = Map<Text, Moment?>()  // A train is slow to read.
-  for serial, id in state.shipments.all_with_key(it => it.has_slot, true).keys() {
+  ids = state.shipments.all_with_key(it => it.has_slot, true).keys()
+  prove ids.all_distinct(it => it)
+  for serial, id in ids {
+    invariant every train, cutoff in cutoffs {
+      if cutoff is some(at) { closes_at(state, train, at) }
+    }
+
+    invariant every it in found { it.is_true_of(state) }
+    invariant every it in found { it.serial < serial and it.shipment == ids[it.serial] }
+    invariant are_distinct(found)
+
     shipment = state.shipment(id)
     :booked(train_id) = shipment.stage else continue
     cutoff_at = cutoffs.get_or_insert_by(train_id, () => state.open_cutoff(train_id)) else continue
     for at, item in shipment.items {
+      invariant every it in found { it.is_true_of(state) }
+      invariant every it in found { it.serial <= serial and it.shipment == ids[it.serial] }
+      invariant every it in found { it.serial < serial or it.item < at }
+      invariant are_distinct(found)
+
       :reserved(slot_id) = item.inspection else continue
       slot = state.slot(slot_id)
       if slot.starts_at <= now { continue }
@@ -58,10 +100,25 @@ fn holders(state: State, urgent: Set<Text>, now: Moment) -> List<Holder> {
 // Returns who ends up in each holder's place. The places are in the order that they end, which for
 // the urgent ones is also the order that they were given in.
 fn trade(places: [Holder]) -> List<Holder> {
+  claim is_permutation(result, places)
+  claim every at, place in places { may_have(result[at], place) }
+
   var takers = copy places
   for at, place in places {
+    invariant is_permutation(takers, places)
+    invariant every i, it in places { may_have(takers[i], it) }
+
     if not place.is_urgent { continue }
-    for giver in find_chain(places, takers, at) else continue { takers.swap(giver, at) }
+    chain = find_chain(places, takers, at) else continue
+    spec before = takers
+    for done, giver in chain {
+      invariant is_permutation(takers, places)
+      invariant every i, it in places { i == at or may_have(takers[i], it) }
+      invariant takers[at] == before[if done == 0 { at } else { chain[done - 1] }]
+      invariant every k in done..chain.size { takers[chain[k]] == before[chain[k]] }
+
+      takers.swap(giver, at)
+    }
   }
 
   takers
@@ -70,15 +127,27 @@ fn trade(places: [Holder]) -> List<Holder> {
 // The places whose containers give way, in turn, to the one at `late`. The last of them takes its
 // place. Returns none if that can't leave each inside its own cutoff.
 fn find_chain(places: [Holder], takers: [Holder], late: Size) -> List<Size>? {
+  proved require late < places.size == takers.size
+  claim if result is some(chain) {
+    is_chain(chain, places, takers, late)
+      and places[late].ends_at <= takers[chain.last() else late].cutoff_at
+  }
+
   var chain = List<Size>(), deadline = takers[late].cutoff_at
   var best: Size? = none  // Of the places that end by the deadline, the first to give way.
-  for at in 0..=late {
+  for at in 0..late + 1 {
+    invariant is_chain(chain, places, takers, late)
+    invariant deadline == takers[chain.last() else late].cutoff_at
+    invariant every it in chain { takers[it].cutoff_at <= deadline }
+    invariant if best is some(it) { it < at and places[it].ends_at <= deadline }
+    invariant if at > late { places[late].ends_at <= deadline }
+
     if places[at].ends_at > deadline {
       giver = try best
+      if takers[giver].cutoff_at < places[at].ends_at { return none }
       chain.push(giver)
       deadline = takers[giver].cutoff_at
       if places[late].ends_at <= deadline { break }
-      if places[at].ends_at > deadline { return none }
     }
 
     if best is not some(other)
@@ -97,11 +166,50 @@ fn rank(taker: Holder, place: Holder) -> (Moment, Size, Moment, Size) {
 
 // Saving a shipment indexes all its containers again, so a run of moves in one is saved once.
 fn save(edit state: State, moves: [Move]) {
+  proved require every it in moves { it.is_sound(state) }
+  proved require moves.all_distinct(it => (it.holder.shipment, it.holder.item))
+  claim only_reserves(state, old state), only_moves(state, old state)
+  claim gives_way_in_time(state, old state)
+  claim every slot: Text {
+    promised(state, slot) == promised(old state, slot) + gain(moves, slot)
+  }
+
   var at: Size = 0
   while at < moves.size {
+    invariant at <= moves.size
+    invariant only_reserves(state, old state), only_moves(state, old state)
+    invariant gives_way_in_time(state, old state)
+    invariant every k in at..moves.size {
+      state.shipments.row(moves[k].holder.shipment) is some(it) and moves[k].holder.is_in(it)
+    }
+
+    invariant every slot: Text {
+      promised(state, slot) == promised(old state, slot) + gain(moves[..at], slot)
+    }
+
     id = moves[at].holder.shipment
     var shipment = state.shipment(id)
+    spec was = shipment
+    spec first = at
     while at < moves.size and moves[at].holder.shipment == id {
+      invariant first <= at <= moves.size
+      invariant shipment.stage == was.stage and shipment.is_like(was)
+      invariant every i, item in was.items {
+        shipment.items[i].inspection == item.inspection
+          or (item.inspection is :reserved(_)
+            and shipment.items[i].inspection is :reserved(slot)
+            and is_in_time(old state, was, slot))
+      }
+
+      invariant every k in at..moves.size {
+        if moves[k].holder.shipment == id { moves[k].holder.is_in(shipment) }
+      }
+
+      invariant every slot: Text {
+        shipment.places_in(slot)
+          == was.places_in(slot) + gain(moves[..at], slot) - gain(moves[..first], slot)
+      }
+
       shipment.items[moves[at].holder.item].inspection = :reserved(moves[at].to)
       at += 1
     }

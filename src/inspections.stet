@@ -4,7 +4,7 @@ import ./changes { only_moves }
 import ./giving_way
 import ./shipment { Inspection, Item, Shipment }
 import ./state { State }
-import ./validity { is_valid, only_reserves }
+import ./validity { gives_way_in_time, is_valid, only_reserves }
 
 pub type Capacity = Int where 1 <= it <= 1_000
 pub data Slot { starts_at: Moment, ends_at: Moment, capacity: Capacity }
@@ -59,6 +59,20 @@ spec fn offered(vacancies: [Vacancy], slot_id: Text) -> Int {
   vacancies.sum(it => if it.slot == slot_id { it.places } else { 0 })
 }
 
+spec fn takes_no_slot(state: State, before: State) -> Bool {
+  every id: Text {
+    if before.shipments.row(id) is some(was) {
+      state.shipments.row(id) is some(now) and keeps_its_slots(now, was)
+    }
+  }
+}
+
+spec fn keeps_its_slots(now: Shipment, was: Shipment) -> Bool {
+  now.items.size == was.items.size and every at, item in was.items {
+    if item.inspection is :reserved(_) { now.items[at].inspection == item.inspection }
+  }
+}
+
 // Gives slots to the containers that await one, oldest shipment first, and has others give way to
 // those that are urgent. Call it whenever a container starts to wait or a place comes free, so that
 // nobody jumps the queue.
@@ -67,6 +81,8 @@ pub fn reserve_for_waiting(edit state: State, now: Moment) {
   claim every slot: Text {
     promised(state, slot) <= promised(old state, slot) + free_places(old state, slot, now)
   }
+
+  claim gives_way_in_time(state, old state)
 
   urgent = hand_out_free_places(edit state, now)
   giving_way.make_way(edit state, urgent, now)
@@ -80,6 +96,8 @@ fn hand_out_free_places(edit state: State, now: Moment) -> Set<Text> {
     promised(state, slot) <= promised(old state, slot) + free_places(old state, slot, now)
   }
 
+  claim takes_no_slot(state, old state)
+
   waiting = state.shipments.all_with_key(it => it.awaits_slot, true).keys()
   prove every id in waiting {
     state.shipments.row(id)?.stage is some(:booked(_) | :unscheduled)
@@ -90,6 +108,7 @@ fn hand_out_free_places(edit state: State, now: Moment) -> Set<Text> {
   var vacancies = vacancies_after(state, now), urgent = Set<Text>()
   for id in waiting {
     invariant only_reserves(state, old state), only_moves(state, old state)
+    invariant takes_no_slot(state, old state)
     invariant every it in vacancies { it.places > 0 }
     invariant every slot: Text {
       promised(state, slot) + offered(vacancies, slot)
@@ -103,6 +122,7 @@ fn hand_out_free_places(edit state: State, now: Moment) -> Set<Text> {
     spec earlier = vacancies
     for edit item in shipment.items {
       invariant shipment.stage == was.stage and shipment.is_like(was)
+      invariant keeps_its_slots(shipment, was)
       invariant every slot: Text {
         shipment.places_in(slot) + offered(vacancies, slot)
           <= was.places_in(slot) + offered(earlier, slot)

@@ -157,3 +157,28 @@ proof fn reserving_spoils_nothing(state: State, before: State) {
 
   claim spoils_nothing(state, before)
 }
+
+// Whether each container that had a slot still has it, or has one that ends by the cutoff of its
+// own train, which is open.
+pub spec fn gives_way_in_time(state: State, before: State) -> Bool {
+  every id: Text {
+    if before.shipments.row(id) is some(was) {
+      state.shipments.row(id) is some(now)
+        and now.items.size == was.items.size
+        and every at, item in was.items {
+          if item.inspection is :reserved(had) {
+            now.items[at].inspection is :reserved(slot)
+              and (slot == had or is_in_time(before, was, slot))
+          }
+        }
+    }
+  }
+}
+
+pub spec fn is_in_time(state: State, shipment: Shipment, slot_id: Text) -> Bool {
+  shipment.stage is :booked(train_id)
+    and state.trains.row(train_id) is some(train)
+    and train.stage is :open
+    and state.slots.row(slot_id) is some(slot)
+    and slot.ends_at <= train.cutoff_at
+}
