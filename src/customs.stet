@@ -69,6 +69,12 @@ pub fn decide(edit state: State, shipment_id: Str, number: Str, decision: Decisi
     dispatch.revise(edit state, train, now)
   }
 
+  // The proof is slow without these steps.
+  prove if is_valid(old state) { is_valid(state) }
+  prove every user: Text {
+    if is_valid(old state) { is_fair(state, old state, user, Role.customs.rank) }
+  }
+
   // This comes last, since how urgent an inspection is depends on the train that it has rolled to.
   inspections.reserve_for_waiting(edit state, now)
 }

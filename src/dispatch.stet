@@ -12,13 +12,15 @@ import ./state { State }
 import ./train { has_whole_bookings, LeftBehind, max_booked_positions, max_open_trains, Train }
 import ./validity {
   books_nothing_twice, carries_only_bookings, honors_orders, is_ashore, is_linked, is_loaded,
-  is_placed, is_valid, keeps_other_places, keeps_places, spoils_no_other, spoils_nothing,
+  is_placed, is_valid, keeps_other_places, keeps_places, keeps_slots, spoils_no_other,
+  spoils_nothing,
 }
 
 pub fn schedule(edit state: State, id: Str, take train: Train, now: Moment) {
   proved require train.stage is :open and every wagon in train.wagons { wagon.load is :empty }
   claim if succeeds and is_valid(old state) { is_valid(state) and only_moves(state, old state) }
   claim if succeeds and is_valid(old state) { keeps_places(state, old state) }
+  claim if succeeds and is_valid(old state) { keeps_slots(state, old state) }
   claim if succeeds and is_valid(old state) {
     state.trains.row(id) is some(saved) and are_same_wagons(saved.wagons, (old train).wagons)
   }
@@ -28,18 +30,35 @@ pub fn schedule(edit state: State, id: Str, take train: Train, now: Moment) {
   }
 
   state.trains.insert(id, train)
-  prove only_moves(state, old state)
+  prove only_moves(state, old state), keeps_slots(state, old state)
   roll_forward(edit state, state.unscheduled(), [id], now)
-  relieved = relief.relieve(edit state, id, now)
+  prove if is_valid(old state) { is_valid(state) and only_moves(state, old state) }
+  prove if is_valid(old state) {
+    keeps_places(state, old state) and keeps_slots(state, old state)
+  }
+
+  prove if is_valid(old state) {
+    state.trains.row(id) is some(saved)
+      and saved.stage is :open
+      and are_same_wagons(saved.wagons, (old train).wagons)
+  }
+
+  take_standby(edit state, id, now)
+}
+
+fn take_standby(edit state: State, train_id: Str, now: Moment) {
+  spec is_ready = is_valid(old state) and (old state).trains.row(train_id)?.stage is some(:open)
+  claim if is_ready { is_valid(state) and only_moves(state, old state) }
+  claim if is_ready {
+    keeps_places(state, old state) and keeps_slots(state, old state)
+  }
+
+  relieved = relief.relieve(edit state, train_id, now)
   if relieved.is_empty() { return }
 
   // A full standby list may have room now.
-  roll_forward(
-    edit state,
-    state.unscheduled(),
-    state.open_trains().filter(it => relieved.has(it)),
-    now,
-  )
+  with_room = state.open_trains().filter(it => relieved.has(it))
+  roll_forward(edit state, state.unscheduled(), with_room, now)
 }
 
 pub fn book(edit state: State, id: Str, take shipment: Shipment, train_id: Str, now: Moment) {
@@ -233,6 +252,14 @@ fn roll_forward(edit state: State, shipment_ids: [Text], train_ids: [Text], now:
       and if is_linked(old state) { keeps_places(state, old state) }
   }
 
+  claim if every id in shipment_ids { (old state).shipments.row(id)?.stage is some(:unscheduled) } {
+    keeps_slots(state, old state)
+  }
+
+  claim every id: Text {
+    state.trains.row(id)?.stage == (old state).trains.row(id)?.stage
+  }
+
   trains = state.trains.get_all(train_ids)
   prove every (id, train) in trains { identical(state.trains.row(id), some(train)) }
   var chosen = Set<Text>(), booked = trains.map(((id, _)) => Int(state.booked_positions(id)))
@@ -267,8 +294,14 @@ fn roll_forward(edit state: State, shipment_ids: [Text], train_ids: [Text], now:
     spoils_nothing(state, old state) and only_moves(state, old state)
   }
 
+  prove if is_ready { keeps_slots(state, old state) }
   inspections.reserve_for_waiting(edit state, now)
   for at, train_id in chosen.keys() {
+    invariant if is_ready { keeps_slots(state, old state) }
+    invariant every id: Text {
+      state.trains.row(id)?.stage == (old state).trains.row(id)?.stage
+    }
+
     invariant if is_ready and is_linked(old state) { keeps_places(state, old state) }
     invariant if is_ready {
       spoils_nothing(state, old state) and only_moves(state, old state)

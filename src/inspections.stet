@@ -4,7 +4,7 @@ import ./changes { only_moves }
 import ./giving_way
 import ./shipment { Inspection, Item, Shipment }
 import ./state { State }
-import ./validity { gives_way_in_time, is_valid, only_reserves }
+import ./validity { gives_way_in_time, is_valid, keeps_slots, only_reserves }
 
 pub type Capacity = Int where 1 <= it <= 1_000
 pub data Slot { starts_at: Moment, ends_at: Moment, capacity: Capacity }
@@ -82,7 +82,7 @@ pub fn reserve_for_waiting(edit state: State, now: Moment) {
     promised(state, slot) <= promised(old state, slot) + free_places(old state, slot, now)
   }
 
-  claim gives_way_in_time(state, old state)
+  claim gives_way_in_time(state, old state), keeps_slots(state, old state)
 
   urgent = hand_out_free_places(edit state, now)
   giving_way.make_way(edit state, urgent, now)

@@ -182,3 +182,26 @@ pub spec fn is_in_time(state: State, shipment: Shipment, slot_id: Text) -> Bool 
     and state.slots.row(slot_id) is some(slot)
     and slot.ends_at <= train.cutoff_at
 }
+
+// Whether each shipment that was booked on a train still is, and has a slot wherever it had one.
+pub spec fn keeps_slots(state: State, before: State) -> Bool {
+  opaque
+  every id: Text {
+    if before.shipments.row(id) is some(was) and was.stage is :booked(_) {
+      state.shipments.row(id) is some(now)
+        and now.stage is :booked(_)
+        and now.items.size == was.items.size
+        and every at, item in was.items {
+          if item.inspection is :reserved(_) { now.items[at].inspection is :reserved(_) }
+        }
+    }
+  }
+}
+
+proof fn kept_slots_add_up(state: State, between: State, before: State) {
+  about keeps_slots(state, between), keeps_slots(between, before)
+
+  require keeps_slots(state, between), keeps_slots(between, before)
+
+  claim keeps_slots(state, before)
+}
