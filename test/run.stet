@@ -1,5 +1,6 @@
 // Runs the longest train through the built server, on real sockets and files: a full standby list,
-// the largest shipment, a kill, and a cutoff that rolls most of it forward.
+// the largest shipment, a kill, a cutoff that rolls most of it forward, and then the largest urgent
+// booking and a relief train.
 import exec
 import json { Json }
 import settings
@@ -29,6 +30,9 @@ data NewContainer {
 }
 
 data NewShipment is Json { destination: Text = "KZALA", containers: List<NewContainer> }
+
+data Inspected { slot: Saved }
+data Shipment is Json { containers: List<Inspected> }
 
 data Loaded { weight_kg: Int, is_cleared: Bool }
 data Wagon { max_load_kg: Int, max_imbalance_kg: Int, containers: List<Loaded> }
@@ -72,8 +76,7 @@ fn appoint(admin: web.Client, role: Str) -> web.Client {
 }
 
 // No two of its wagons have the same limits.
-fn schedule(planner: web.Client, wait: Duration) -> Text {
-  at = Clock.now() + wait
+fn schedule(planner: web.Client, at: Moment) -> Text {
   wagons = List.filled_by(80, i => NewWagon {
     number: "W{i}",
     max_load_kg: 60_000 + i,
@@ -92,6 +95,25 @@ fn book(declarant: web.Client, train: Str, take containers: List<NewContainer>) 
 
 fn number(serial: Int) -> Text { "TEST{serial.zero_pad(7)}" }
 
+// It fills a train, and a slot.
+fn book_largest(declarant: web.Client, train: Str, first_serial: Int) -> Text {
+  book(declarant, train, List.filled_by(160, i => NewContainer {
+    number: number(first_serial + i),
+    weight_kg: 9_000 + 100 * i,
+    needs_inspection: true,
+  }))
+}
+
+fn add_slot(officer: web.Client, starts_at: Moment) -> Text {
+  slot = NewSlot { starts_at, ends_at: starts_at + 1h, capacity: 160 }
+  officer.post_json<Saved>("/slots", json.encode(slot)).id
+}
+
+fn check_slot(declarant: web.Client, shipment: Str, slot: Str) {
+  containers = declarant.get_json<Shipment>("/shipments/{shipment}").containers
+  if not containers.all(it => it.slot.id == slot) { panic("a container has the wrong slot") }
+}
+
 fn check_full(list: WagonList) {
   for wagon in list.wagons {
     [front, rear] = wagon.containers else panic("a wagon isn't full")
@@ -107,16 +129,12 @@ fn main() {
   admin = enter("/login", "admin").1
   (planner, officer, declarant) =
     (appoint(admin, "planner"), appoint(admin, "customs"), appoint(admin, "declarant"))
-  (first, second) = (schedule(planner, 10h), schedule(planner, 20h))
+  now = Clock.now()
+  (first, second) = (schedule(planner, now + 10h), schedule(planner, now + 20h))
 
   // The largest shipment fills the first train, and is never cleared.
-  slot = NewSlot { starts_at: Clock.now() + 1h, ends_at: Clock.now() + 2h, capacity: 160 }
-  _ = officer.post_json<Saved>("/slots", json.encode(slot))
-  _ = book(declarant, first, List.filled_by(160, i => NewContainer {
-    number: number(i),
-    weight_kg: 9_000 + 100 * i,
-    needs_inspection: true,
-  }))
+  early = add_slot(officer, now + 1h)
+  largest = book_largest(declarant, first, 0)
 
   // As many stand by, each cleared, and each too heavy to ride alone.
   for serial in 160..320 {
@@ -144,6 +162,28 @@ fn main() {
   if final.left_behind.size != 1 { panic("the wrong shipments are left behind") }
   check_full(planner.get_json<WagonList>("/trains/{second}/wagons"))
 
-  _ = planner.post_json<WagonList>("/trains/{first}/depart", "\{}")
+  _ = planner.post_json<WagonList>("/trains/{first}/depart", `{"revision":1}`)
+
+  // The shipment that rolled forward can wait, so all of it gives way.
+  late = add_slot(officer, now + 15h)
+  check_slot(declarant, book_largest(declarant, schedule(planner, now + 5h), 1000), early)
+  check_slot(declarant, largest, late)
+
+  // More stand by on three trains than one plan takes, and the oldest of them can't share a wagon.
+  for at, weight_kg in [30_500, 30_500, 20_000] {
+    crowded = schedule(planner, now + 30h)
+    _ = book(declarant, crowded, List.filled_by(160, i => NewContainer {
+      number: number(2000 + 320 * at + i),
+      weight_kg: 9_000,
+    }))
+
+    for serial in 160..320 {
+      _ = book(declarant, crowded, [
+        NewContainer { number: number(2000 + 320 * at + serial), weight_kg },
+      ])
+    }
+  }
+
+  check_full(planner.get_json<WagonList>("/trains/{schedule(planner, now + 30h)}/wagons"))
   if exec.stop(server, :term, 10s) is not :exited(0) { panic("the server didn't stop cleanly") }
 }
