@@ -9,8 +9,8 @@
 5. Only customs clears a container, and never while an inspection of it is outstanding. Only customs
    ends an inspection, and one that it has ordered outlasts canceling and booking again.
 6. An inspection slot is never promised to more containers than it can take.
-7. A declarant can't see or change another declarant's shipments. Only its own declarant or a planner
-   cancels one.
+7. A declarant can't see or change another declarant's shipments, though a booking may move their wagons
+   or slots. Only its own declarant or a planner cancels one.
 8. A shipment is only ever booked on a train that calls at its destination.
 9. A container that gives way always has a slot that ends by its own cutoff.
 10. Adding a train never costs a shipment its places, its clearance or its slot.

@@ -121,6 +121,17 @@ fn check_revisions(state: State, before: State) {
   }
 }
 
+// A container only loses its slot to another slot, unless the slot has ended.
+fn check_new_train(state: State, before: State, now: Moment) {
+  for (id, was) in before.shipments.all().to_list() {
+    for at, item in was.items {
+      if item.inspection is :reserved(slot) and now < before.slot(slot).ends_at {
+        expect state.shipment(id).items[at].inspection is :reserved(_)
+      }
+    }
+  }
+}
+
 test "no slot is overbooked, no inspection is shed, and nothing waits for a free slot or train" (
   _seed: u32,
 ) {
@@ -141,6 +152,7 @@ test "no slot is overbooked, no inspection is shed, and nothing waits for a free
     saved_state.run_rules(state, after, edit tx)
     expect tx.broken_rule is none
     check_revisions(after, state)
+    if step is :schedule { check_new_train(after, state, now) }
     state = after
     check_slots(state, now)
     check_orders(state, ordered)

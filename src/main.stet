@@ -1,7 +1,8 @@
 // Books containers onto departing trains at a dry port.
 //
-// wagon, packing, shifting and loading plan one train, and are pure. dispatch, customs and
-// inspections change the stored State, and the _routes modules put them on HTTP.
+// wagon, packing, shifting, loading and shortlist plan one train, and are pure. dispatch, relief,
+// customs, inspections and giving_way change the stored State, and the _routes modules put them on
+// HTTP.
 //
 // What enforces each of the rules in NOTES.md. Every route and job is proved to keep validity.stet
 // and changes.stet true, and rules.stet checks each change again as it's made.
@@ -13,6 +14,8 @@
 // 6. Slots' capacity: rules.stet, and the claim on `inspections.reserve_for_waiting`.
 // 7. Declarants kept apart: access.stet, changes.stet, privacy.stet, and the tests in main.tests.
 // 8. The right train: validity.stet.
+// 9. Giving way in time: the claims on `inspections.reserve_for_waiting`.
+// 10. A new train costs nothing: the claims on `dispatch.schedule` and `relief.relieve`.
 // 11. The list that departs: the claims on `dispatch.depart`.
 
 import cores
