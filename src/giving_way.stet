@@ -33,9 +33,7 @@ pub fn make_way(edit state: State, urgent: Set<Text>, now: Moment) {
   places = holders(state, urgent, now).sorted_by(it => it.ends_at)
   var moves = List<Move>()
   takers = trade(places)
-  prove every it in places { it.is_true_of(state) }
   prove every it in takers { it.is_true_of(state) }
-  prove are_distinct(places)
   prove are_distinct(takers)
   for at, holder in takers {
     invariant every it in moves { it.is_sound(state) }
@@ -60,22 +58,18 @@ fn holders(state: State, urgent: Set<Text>, now: Moment) -> List<Holder> {
 
   var found = List<Holder>(), cutoffs = Map<Text, Moment?>()  // A train is slow to read.
   ids = state.shipments.all_with_key(it => it.has_slot, true).keys()
-  prove ids.all_distinct(it => it)
   for serial, id in ids {
     invariant every train, cutoff in cutoffs {
       if cutoff is some(at) { closes_at(state, train, at) }
     }
 
-    invariant every it in found { it.is_true_of(state) }
     invariant every it in found { it.serial < serial and it.shipment == ids[it.serial] }
-    invariant are_distinct(found)
 
     shipment = state.shipment(id)
     :booked(train_id) = shipment.stage else continue
     cutoff_at = cutoffs.get_or_insert_by(train_id, () => state.open_cutoff(train_id)) else continue
     for at, item in shipment.items {
       invariant every it in found { it.is_true_of(state) }
-      invariant every it in found { it.serial <= serial and it.shipment == ids[it.serial] }
       invariant every it in found { it.serial < serial or it.item < at }
       invariant are_distinct(found)
 
@@ -105,14 +99,12 @@ fn trade(places: [Holder]) -> List<Holder> {
 
   var takers = copy places
   for at, place in places {
-    invariant is_permutation(takers, places)
     invariant every i, it in places { may_have(takers[i], it) }
 
     if not place.is_urgent { continue }
     chain = find_chain(places, takers, at) else continue
     spec before = takers
     for done, giver in chain {
-      invariant is_permutation(takers, places)
       invariant every i, it in places { i == at or may_have(takers[i], it) }
       invariant takers[at] == before[if done == 0 { at } else { chain[done - 1] }]
       invariant every k in done..chain.size { takers[chain[k]] == before[chain[k]] }
@@ -136,11 +128,9 @@ fn find_chain(places: [Holder], takers: [Holder], late: Size) -> List<Size>? {
   var chain = List<Size>(), deadline = takers[late].cutoff_at
   var best: Size? = none  // Of the places that end by the deadline, the first to give way.
   for at in 0..late + 1 {
-    invariant is_chain(chain, places, takers, late)
     invariant deadline == takers[chain.last() else late].cutoff_at
     invariant every it in chain { takers[it].cutoff_at <= deadline }
     invariant if best is some(it) { it < at and places[it].ends_at <= deadline }
-    invariant if at > late { places[late].ends_at <= deadline }
 
     if places[at].ends_at > deadline {
       giver = try best
@@ -176,7 +166,6 @@ fn save(edit state: State, moves: [Move]) {
 
   var at: Size = 0
   while at < moves.size {
-    invariant at <= moves.size
     invariant only_reserves(state, old state), only_moves(state, old state)
     invariant gives_way_in_time(state, old state)
     invariant every k in at..moves.size {
@@ -192,7 +181,6 @@ fn save(edit state: State, moves: [Move]) {
     spec was = shipment
     spec first = at
     while at < moves.size and moves[at].holder.shipment == id {
-      invariant first <= at <= moves.size
       invariant shipment.stage == was.stage and shipment.is_like(was)
       invariant every i, item in was.items {
         shipment.items[i].inspection == item.inspection

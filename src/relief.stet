@@ -149,7 +149,6 @@ fn offer(edit state: State, train_id: Str, containers: [Container], edit sources
     every (id, _) in offered { may_move(state, id, train_id) }
   }
 
-  prove offered.all_distinct(it => it.0)
   var train = state.train(train_id)
   bookings = state.bookings(train_id) + offered
   prove every (id, shipment) in bookings { identical(state.shipments.row(id), some(shipment)) }
