@@ -43,7 +43,8 @@
 - A new or rolled booking never takes another shipment's places, though until the cutoff it may change
   their wagons and partners.
 - Shipments that have places come first, and then those that stand by, oldest first. One that's needed
-  as a partner goes ahead of its turn, smallest shipment first.
+  as a partner goes ahead of its turn, smallest shipment first. If a later one frees a wagon by pairing
+  up, those after it have their turn before any that had no room gets another.
 - To keep a container whose partner is late or canceled, other wagons may swap partners, up to and
   including the first final list.
 - Partners come only from shipments that are booked on the same train.
