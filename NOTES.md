@@ -15,36 +15,57 @@
 9. A container that gives way always has a slot that ends by its own cutoff.
 10. Adding a train never costs a shipment its places, its clearance or its slot.
 11. A departure is only ever recorded against the revision that the planner named.
+12. A train can always run as listed, whether the list is provisional, final or revised: it's never over
+    its weight limit, and if it's in blocks, never out of order.
+13. A new or rolled booking never takes another shipment's places.
+14. The largest train, in blocks and with a weight limit, closes at its cutoff.
 
 ## Other rules
 **Wagons**
-- A wagon holds one long (40 ft) container or two short (20 ft) ones. There's no limit on a whole
-  train's weight.
+- A wagon holds one long (40 ft) container or two short (20 ft) ones.
 - Its balance limit is the most that its two short containers may differ in weight. An empty position
   weighs nothing, so a short container that's heavier than the limit can't ride alone. A long container
   is centered, and so always balanced.
+
+**A train's weight**
+- A train weighs all its wagons' tares, empty or not, plus its containers, and may weigh exactly its
+  limit, if it has one. A tare doesn't count against its wagon's load. Tares alone can't exceed the limit.
+- A shipment that would put the train over as it's loaded stands by, and a lighter, newer one may get on.
+  Weight that's freed goes to standby in the usual order.
+- A partner's whole shipment counts too. If it would put the train over, a lighter one is looked for.
+- The reason is `train_weight` if the shipment's own containers would put the train over. Only
+  `not_cleared` and `train_canceled` come before it.
+- Declarants see a train's limit, but never what it weighs.
+
+**Blocks**
+- A train in blocks lists its wagons from the locomotive back, and its stops in calling order, each once.
+  Every loaded wagon is ahead of all those that are loaded for an earlier stop. Only loads move.
+- Empty wagons may stand anywhere. If all wagons have the same limits, whatever their tares, the empty
+  ones are last until a final list is revised.
+- Up to and including the first final list, loads shift to make room in a block. Blocks never keep a
+  shipment off if moving whole loads would let it on. One that they do keep off has the reason `no_room`.
+- On a revised list, a container that lost its partner stays aboard only where the order holds.
 
 **Booking**
 - Any declarant may book any container, first come first served. One who mistypes a number blocks the
   real booking until they or a planner cancel.
 - Of others' bookings, a declarant learns only what sharing a terminal can't hide: how full a train or
   a slot is, that a container is already booked, and whether their own has a place, which hints at its
-  partner's weight and destination.
+  partner's weight and destination. The reason `train_weight` hints at the train's weight likewise.
 - A shipment has one destination. A station is a code of up to 16 capitals or digits.
 - A container's number is 4 capitals and 7 digits. Its check digit isn't tested.
 - A booking that has no room or no partner stands by for its train. One is refused if the train
-  couldn't carry it even when empty: too few of its containers can share a wagon, or too few wagons
-  are strong enough.
+  couldn't carry it even when empty: too few of its containers can share a wagon, too few wagons
+  are strong enough, or it would put the train over its weight limit.
 - A booking can't be edited, only canceled and made again. The new one starts uncleared. If it
   inherits an inspection that customs ordered, it needs a slot that ends by the cutoff, like any other.
 - A container can be booked again once the planner records that its train has left.
 
 **Places**
-- A new or rolled booking never takes another shipment's places, though until the cutoff it may change
-  their wagons and partners.
+- Until the cutoff, a new or rolled booking may change other shipments' wagons and partners.
 - Shipments that have places come first, and then those that stand by, oldest first. One that's needed
   as a partner goes ahead of its turn, smallest shipment first. If a later one frees a wagon by pairing
-  up, those after it have their turn before any that had no room gets another.
+  up, that wagon goes to the oldest that can use it.
 - To keep a container whose partner is late or canceled, other wagons may swap partners, up to and
   including the first final list.
 - Partners come only from shipments that are booked on the same train.
@@ -61,6 +82,8 @@
 - A shipment that misses its train moves to the first open one that could carry it and isn't fully
   booked. If all of them are, it stands by for the first. If there's none, it's unscheduled until a
   train is added or a booking is canceled.
+- A train also counts as fully booked if its tares, its bookings (standby included) and this shipment
+  would exceed its weight limit.
 - It never moves to a train that leaves before the one that it was first booked on.
 - Once it has moved, it stays, even if it's cleared a moment later or a sooner train is added, unless it
   stands by and a relief train takes it.
@@ -73,8 +96,9 @@
   - It calls there, could carry the shipment, has room among its 320 booked positions, and doesn't leave
     before the train that the shipment was first booked on.
   - Its cutoff is the same as that of the shipment's train, or is earlier and the whole shipment is cleared.
-  - The shipment gets places on it. Those that move may be partners of each other, or of the shipments
-    that it already has. One that's needed as a partner may go ahead of its turn.
+  - The shipment gets places on it, within its weight limit and its blocks. Those that move may be
+    partners of each other, or of the shipments that it already has. One that's needed as a partner may go
+    ahead of its turn.
 - The others stay where they stand by, and a shipment that has places never moves.
 - One that moves keeps its clearances and its slots, even one that it has missed, and hasn't missed a train.
 - The room that it leaves on a full standby list goes to unscheduled shipments, as after a cancellation.
