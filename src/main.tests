@@ -300,6 +300,53 @@ test "the planner gets a wagon list, which declarants can't see" with scenarios 
   })
 }
 
+// A train that calls at A, B and C. `wagons` has the tonnes that each takes, and `options` has more
+// fields of the body, each followed by a comma.
+fn abc_body(wagons: [Int], options: Str, tare_kg: Int = 0, day: Int = 0) -> Text {
+  cutoff = Moment.epoch() + 24h * (21_000 + day)
+  var body = train_body_at("T", cutoff, cutoff + 2h, wagons.size, ["A", "B", "C"])
+  for at, tonnes in wagons {
+    body = body.replace(
+      "W{at + 1}\",\"max_load_kg\":60000",
+      "W{at + 1}\",\"tare_kg\":{tare_kg},\"max_load_kg\":{1000 * tonnes}",
+    )
+  }
+
+  "\{{options}{body[1..]}"
+}
+
+fn schedule_abc(
+  planner: TestClient,
+  wagons: [Int],
+  options: Str,
+  tare_kg: Int = 0,
+  day: Int = 0,
+) -> Text {
+  planner.post("/trains", abc_body(wagons, options, tare_kg, day)).text_at("id")
+}
+
+fn train_kg(planner: TestClient, train: Str) -> Int {
+  planner.get("/trains/{train}/wagons").int_at("train_kg")
+}
+
+test "a train weighs its containers and all its tares, which don't count against a wagon's load"
+    with scenarios {
+  with_server(() => {
+    (planner, _, ann) = appoint_all()
+    train = schedule_abc(planner, [60, 60], "", tare_kg: 1_000_000)
+    expect book(ann, train, [long(1, 60)], "A").text_at("status") == "placed"
+    expect train_kg(planner, train) == 2_060_000
+
+    canceled = planner.post("/trains/{train}/cancel", "")
+    expect canceled.int_at("wagons.0.tare_kg") == 1_000_000
+    expect canceled.int_at("train_kg") == 2_000_000
+    expect planner.get("/trains/{schedule(planner, 10)}/wagons").int_at("wagons.0.tare_kg") == 0
+    for tare_kg in [-1, 1_000_001] {
+      expect planner.post("/trains", abc_body([60], "", tare_kg)).status() == 400
+    }
+  })
+}
+
 test "only customs clears a container, and may hold it again" with scenarios {
   with_server(() => {
     (planner, officer, ann) = appoint_all()

@@ -42,7 +42,9 @@ pub spec fn Packing.copies(self, container: Container) -> Int {
 
 pub spec fn are_same_wagons(wagons: [Wagon], before: [Wagon]) -> Bool {
   wagons.size == before.size and every at in 0..before.size {
-    wagons[at].number == before[at].number and wagons[at].limits == before[at].limits
+    wagons[at].number == before[at].number
+      and wagons[at].limits == before[at].limits
+      and wagons[at].tare_kg == before[at].tare_kg
   }
 }
 

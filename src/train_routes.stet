@@ -27,7 +27,13 @@ pub fn add_routes(edit router: http.Router<Text>) {
   })
 }
 
-data NewWagon { number: WagonNumber, max_load_kg: Kilograms, max_imbalance_kg: Kilograms }
+data NewWagon {
+  number: WagonNumber,
+  max_load_kg: Kilograms,
+  max_imbalance_kg: Kilograms,
+  tare_kg: Kilograms = 0,
+}
+
 type NewWagons = List<NewWagon> where 1 <= it.size <= max_wagons
 type Stops = List<Station> where 1 <= it.size <= max_wagons
 
@@ -74,6 +80,7 @@ fn NewTrain.to_train(self, now: Moment) -> Train {
       result.wagons[at].number == supplied.number
         and result.wagons[at].limits.max_load_kg == supplied.max_load_kg
         and result.wagons[at].limits.max_imbalance_kg == supplied.max_imbalance_kg
+        and result.wagons[at].tare_kg == supplied.tare_kg
     }
   }
 
@@ -82,8 +89,8 @@ fn NewTrain.to_train(self, now: Moment) -> Train {
   numbers = Set.of(@wagons.map(wagon => wagon.number))
   error.check(numbers.size == @wagons.size, "A wagon is listed twice.", code: "duplicate_wagon")
 
-  wagons = @wagons.map(NewWagon { number, max_load_kg, max_imbalance_kg } => {
-    Wagon(number, Limits { max_load_kg, max_imbalance_kg })
+  wagons = @wagons.map(NewWagon { number, max_load_kg, max_imbalance_kg, tare_kg } => {
+    Wagon(number, Limits { max_load_kg, max_imbalance_kg }, tare_kg)
   })
 
   Train { name: @name, cutoff_at: @cutoff_at, departs_at: @departs_at, stops: @stops, wagons }

@@ -16,6 +16,7 @@ pub type Wagon {
   pub readonly number: WagonNumber,
   pub readonly limits: Limits,
   pub readonly load: Load = :empty,
+  pub readonly tare_kg: Kilograms = 0,  // Its own weight, which doesn't count against its limits.
 }
   claim is_safe(@load, @limits)
 
@@ -74,15 +75,17 @@ pub fn Limits.could_take(self, length: Length, weight_kg: Kilograms) -> Bool {
   weight_kg + partner_kg <= @max_load_kg
 }
 
-pub fn Wagon.new(take number: WagonNumber, limits: Limits) -> Wagon { Wagon { number, limits } }
+pub fn Wagon.new(take number: WagonNumber, limits: Limits, tare_kg: Kilograms = 0) -> Wagon {
+  Wagon { number, limits, tare_kg }
+}
 
-pub fn Wagon.emptied(self) -> Wagon { Wagon(@number, @limits) }
+pub fn Wagon.emptied(self) -> Wagon { Wagon(@number, @limits, @tare_kg) }
 
 // Returns false, and leaves the wagon as it was, if the load isn't safe on it.
 pub fn Wagon.set_load(edit self, take load: Load) -> Bool {
   claim result == is_safe(old load, @limits)
   claim @load == if result { old load } else { old @load }
-  claim @number == old @number and @limits == old @limits
+  claim @number == old @number and @limits == old @limits and @tare_kg == old @tare_kg
 
   is_allowed = @limits.allow(load)
   if is_allowed { @load = load }
@@ -94,6 +97,14 @@ pub fn Wagon.free_positions(self) -> Int {
     :empty => 2
     :single(only) => 2 - only.length.positions
     :pair(_, _) => 0
+  }
+}
+
+pub fn Load.weight_kg(self) -> Int {
+  match self {
+    :empty => 0
+    :single(only) => only.weight_kg
+    :pair(front, rear) => front.weight_kg + rear.weight_kg
   }
 }
 

@@ -2,6 +2,7 @@
 import json { Json }
 import ./cargo { Container, Length }
 import ./loading { Obstacle }
+import ./makeup
 import ./state { State }
 import ./train { LeftBehind, Train, TrainStage }
 import ./wagon { Position, Wagon }
@@ -12,6 +13,7 @@ pub data WagonList {
   departs_at: Moment,
   stage: TrainStage,
   revision: Int,
+  train_kg: Int,
   wagons: List<WagonLine>,
   standby: List<StandbyLine>,
   left_behind: List<LeftBehind>,
@@ -23,6 +25,7 @@ pub data WagonLine {
   number: Text,
   max_load_kg: Int,
   max_imbalance_kg: Int,
+  tare_kg: Int,
   destination: Text?,
   load_kg: Int,
   containers: List<ContainerLine>,
@@ -43,6 +46,7 @@ spec fn WagonLine.shows(self, wagon: Wagon) -> Bool {
   @number == wagon.number
     and @max_load_kg == wagon.limits.max_load_kg
     and @max_imbalance_kg == wagon.limits.max_imbalance_kg
+    and @tare_kg == wagon.tare_kg
     and match wagon.load {
       :empty => @containers.is_empty() and @load_kg == 0
       :single(only) => @containers is [line]
@@ -78,6 +82,7 @@ pub fn wagon_list(state: State, id: Str, train: Train) -> WagonList {
     departs_at: train.departs_at,
     stage: train.stage,
     revision: train.revision,
+    train_kg: makeup.train_kg(train.wagons),
     left_behind: train.left_behind,
     wagons: train.wagons.map(wagon => wagon_line(wagon, cleared)),
     standby: bookings.filter_map(((shipment_id, shipment)) => {
@@ -96,6 +101,7 @@ fn wagon_line(wagon: Wagon, cleared: Set<Text>) -> WagonLine {
     number: wagon.number,
     max_load_kg: wagon.limits.max_load_kg,
     max_imbalance_kg: wagon.limits.max_imbalance_kg,
+    tare_kg: wagon.tare_kg,
     destination: containers.first()?.destination,
     load_kg: containers.sum(it => it.weight_kg),
     containers: wagon.positions().map(((position, container)) => {
