@@ -39,3 +39,5 @@ pub data Container {
   length: Length,
   weight_kg: GrossWeight,
 }
+
+pub fn weight_of(containers: [Container]) -> Int { containers.sum(it => it.weight_kg) }

@@ -2,7 +2,8 @@
 // all, so one that drops out can take its partners' shipments with it, and those theirs.
 part proofs/loading
 
-import ./cargo { Container }
+import ./cargo { Container, weight_of }
+import ./makeup { Makeup }
 import ./packing {
   are_same_wagons, carries, containers_on, has_spot_for, has_wagon_for, is_undisturbed,
   moves_nothing, Packing, places,
@@ -107,7 +108,12 @@ pub proof fn waiting_ignores_order(wagons: [Wagon], booked: [Container], reorder
 
 // Returns the wagons with as many of the `booked` shipments on them as it can find places for, and
 // nothing else. Those that have places now come first, and then the others in the order given.
-pub fn plan(take wagons: List<Wagon>, booked: [Container], freedom: Freedom) -> List<Wagon> {
+pub fn plan(
+  take wagons: List<Wagon>,
+  booked: [Container],
+  freedom: Freedom,
+  makeup: Makeup = Makeup {},
+) -> List<Wagon> {
   claim carries_only(result, booked), splits_no_shipment(result, booked)
   claim if doubles_nothing(old wagons) and has_no_repeats(booked) { doubles_nothing(result) }
   claim are_same_wagons(result, old wagons)
@@ -145,9 +151,14 @@ pub fn plan(take wagons: List<Wagon>, booked: [Container], freedom: Freedom) -> 
   prove if only_added { has_no_orphans(wagons, booked, promised) }
 
   // Shipments may pair up in a ring, which looking for one partner at a time could miss.
-  if board(wagons, ashore(wagons, booked), [], freedom) is some(loaded) { return loaded }
+  if board(wagons, ashore(wagons, booked), [], freedom, makeup.spare_kg(wagons)) is some(loaded) {
+    return loaded
+  }
+
   orphans = ashore(wagons, booked).filter(it => promised.has(it.shipment))
-  if board(wagons, orphans, [], freedom) is some(loaded) { wagons = loaded }
+  if board(wagons, orphans, [], freedom, makeup.spare_kg(wagons)) is some(loaded) {
+    wagons = loaded
+  }
 
   prove if only_added {
     every it: Container { carries(wagons, it) == carries(old wagons, it) }
@@ -155,33 +166,43 @@ pub fn plan(take wagons: List<Wagon>, booked: [Container], freedom: Freedom) -> 
 
   prove if only_added { has_no_orphans(wagons, booked, promised) }
 
-  mend(edit wagons, booked, promised, freedom)
-  fill(edit wagons, booked, promised, freedom)
+  mend(edit wagons, booked, promised, freedom, makeup)
+  fill(edit wagons, booked, promised, freedom, makeup)
   wagons
 }
 
-pub type Obstacle = no_partner | no_room
+pub type Obstacle = no_partner | no_room | train_weight
 
 // Why a shipment that `plan` left off isn't on these wagons.
-pub fn obstacle(wagons: [Wagon], shipment: [Container]) -> Obstacle {
+pub fn obstacle(wagons: [Wagon], shipment: [Container], makeup: Makeup) -> Obstacle {
+  if weight_of(shipment) > makeup.spare_kg(wagons) { return :train_weight }
+  if has_room(wagons, shipment) { :no_partner } else { :no_room }
+}
+
+// Whether the shipment would fit, given partners.
+fn has_room(wagons: [Wagon], shipment: [Container]) -> Bool {
   packed = packing.pack(copy wagons, shipment)
   spare = packed.wagons.filter(it => it.load is :empty)
-  has_room = packed.left_over.size <= spare.size and packed.left_over.all(container => {
+  packed.left_over.size <= spare.size and packed.left_over.all(container => {
     spare.any(it => it.limits.could_take(container.length, container.weight_kg))
   })
-
-  if has_room { :no_partner } else { :no_room }
 }
 
 // Whether the shipment would need no more wagons than these, if each were as good as the best.
 pub fn could_pair_up(wagons: [Wagon], shipment: [Container]) -> Bool {
   loosest = loosest_of(wagons.map(it => it.limits)) else return false
-  obstacle(wagons.map(it => Wagon(it.number, loosest)), shipment) is :no_partner
+  has_room(wagons.map(it => Wagon(it.number, loosest)), shipment)
 }
 
 // Finds new partners for the containers that have lost theirs. If it can't, it takes their whole
 // shipment off, and goes on to the containers that this leaves alone.
-fn mend(edit wagons: List<Wagon>, booked: [Container], promised: Set<Text>, freedom: Freedom) {
+fn mend(
+  edit wagons: List<Wagon>,
+  booked: [Container],
+  promised: Set<Text>,
+  freedom: Freedom,
+  makeup: Makeup,
+) {
   proved require carries_only(wagons, booked)
   claim carries_only(wagons, booked), splits_no_shipment(wagons, booked)
   claim is_reloading(wagons, old wagons, booked)
@@ -223,10 +244,11 @@ fn mend(edit wagons: List<Wagon>, booked: [Container], promised: Set<Text>, free
     others = waiting.filter(it => it.shipment != orphan.shipment and not dropped.has(it.shipment))
     missing = waiting.filter(it => it.shipment == orphan.shipment)
     pool = best_partners_first(others, promised)
-    if board(wagons, missing, pool, freedom) is some(loaded) {
+    spare_kg = makeup.spare_kg(wagons)
+    if board(wagons, missing, pool, freedom, spare_kg) is some(loaded) {
       wagons = loaded
     } else if freedom is :rearrange
-        and swap_partners(wagons, missing, pool, promised) is some(loaded) {
+        and swap_partners(wagons, missing, pool, promised, spare_kg) is some(loaded) {
       wagons = loaded
     } else {
       unload(edit wagons, it => it.shipment == orphan.shipment)
@@ -237,7 +259,13 @@ fn mend(edit wagons: List<Wagon>, booked: [Container], promised: Set<Text>, free
 
 // Gives each shipment that has no places a turn at those that are left. One that gets on can change
 // the pairings, so the others then get another turn.
-fn fill(edit wagons: List<Wagon>, booked: [Container], promised: Set<Text>, freedom: Freedom) {
+fn fill(
+  edit wagons: List<Wagon>,
+  booked: [Container],
+  promised: Set<Text>,
+  freedom: Freedom,
+  makeup: Makeup,
+) {
   proved require carries_only(wagons, booked), splits_no_shipment(wagons, booked)
   claim carries_only(wagons, booked), splits_no_shipment(wagons, booked)
   claim is_reloading(wagons, old wagons, booked), takes_nothing_off(wagons, old wagons)
@@ -279,7 +307,7 @@ fn fill(edit wagons: List<Wagon>, booked: [Container], promised: Set<Text>, free
       }
 
       if missing.is_empty() { continue }
-      wagons = board(wagons, missing, waiting, freedom) else continue
+      wagons = board(wagons, missing, waiting, freedom, makeup.spare_kg(wagons)) else continue
       waiting = ashore(wagons, waiting)
       has_changed = true
     }
@@ -297,12 +325,13 @@ fn best_partners_first(containers: [Container], promised: Set<Text>) -> List<Con
 }
 
 // Returns the wagons with all of `missing` added, and any shipments from `pool` that they need as
-// partners. Nothing comes off.
+// partners, if all those weigh no more than `spare_kg`. Nothing comes off.
 fn board(
   wagons: [Wagon],
   missing: [Container],
   pool: [Container],
   freedom: Freedom,
+  spare_kg: Int,
 ) -> List<Wagon>? {
   proved require every it: Container {
     if missing.has(it) or pool.has(it) { not carries(wagons, it) }
@@ -323,6 +352,8 @@ fn board(
   }
 
   if missing.sum(it => it.length.positions) > wagons.sum(it => it.free_positions()) { return none }
+  if weight_of(missing) > spare_kg { return none }
+  partners_kg = spare_kg - weight_of(missing)
 
   added = packing.pack(copy wagons, missing)
   if added.left_over.is_empty() { return added.wagons }
@@ -331,34 +362,40 @@ fn board(
   spec is_sound = doubles_nothing(wagons) and has_no_repeats(missing) and has_no_repeats(pool)
   prove if is_sound { is_apart(added, pool, joined) }
   if freedom is :keep_pairs {
-    return find_partners(added, pool, joined) else pair_off(added, pool, joined)
+    return find_partners(added, pool, joined, partners_kg)
+      else pair_off(added, pool, joined, partners_kg)
   }
 
   rearranged = packing.repack(wagons, missing)
   if rearranged.left_over.is_empty() { return rearranged.wagons }
-  find_partners(added, pool, joined)
-    else find_partners(rearranged, pool, joined)
-    else pair_off(added, pool, joined)
-    else pair_by_shifting(added, pool, joined)
+  find_partners(added, pool, joined, partners_kg)
+    else find_partners(rearranged, pool, joined, partners_kg)
+    else pair_off(added, pool, joined, partners_kg)
+    else pair_by_shifting(added, pool, joined, partners_kg)
 }
 
 // A partner's shipment may need partners in turn, so the search could take exponential time. It
 // gives up after this many steps that led nowhere, or left as many containers without a partner.
 const max_detours = 8
 
-fn find_partners(packed: Packing, pool: [Container], joined: [Text]) -> List<Wagon>? {
+fn find_partners(
+  packed: Packing,
+  pool: [Container],
+  joined: [Text],
+  spare_kg: Int,
+) -> List<Wagon>? {
   claim if result is some(after) { completes(after, packed.wagons, packed.left_over, pool) }
   claim if result is some(after) { are_same_wagons(after, packed.wagons) }
   claim if result is some(after) { moves_nothing(after, packed.wagons) }
   claim if result is some(after) and is_apart(packed, pool, joined) { doubles_nothing(after) }
 
   var detours: Int = max_detours
-  search(packed, pool, joined, edit detours)
+  search(packed, pool, joined, spare_kg, edit detours)
 }
 
 // Gives the one container that's left over a partner that brings no others. The search may have
 // spent its detours on larger shipments, and given up before it came to this one.
-fn pair_off(packed: Packing, pool: [Container], joined: [Text]) -> List<Wagon>? {
+fn pair_off(packed: Packing, pool: [Container], joined: [Text], spare_kg: Int) -> List<Wagon>? {
   claim if result is some(after) { completes(after, packed.wagons, packed.left_over, pool) }
   claim if result is some(after) { are_same_wagons(after, packed.wagons) }
   claim if result is some(after) { moves_nothing(after, packed.wagons) }
@@ -373,7 +410,11 @@ fn pair_off(packed: Packing, pool: [Container], joined: [Text]) -> List<Wagon>? 
 
   [stranded] = packed.left_over else return none
   loosest = try loosest_of(spare_limits_of(packed.wagons))
-  near = pool.filter(it => loosest.allow_pair(stranded, it) and not joined.has(it.shipment))
+  near = pool.filter(
+    it => loosest.allow_pair(stranded, it)
+      and it.weight_kg <= spare_kg
+      and not joined.has(it.shipment)
+  )
   for partner in lone_among(near, pool) {
     at = packed.wagons.find_where(it => {
       it.load is :empty and it.limits.allow_pair(stranded, partner)
@@ -388,14 +429,23 @@ fn pair_off(packed: Packing, pool: [Container], joined: [Text]) -> List<Wagon>? 
 }
 
 // Like `pair_off`, but other loads may shift to free a wagon that suits the pair.
-fn pair_by_shifting(packed: Packing, pool: [Container], joined: [Text]) -> List<Wagon>? {
+fn pair_by_shifting(
+  packed: Packing,
+  pool: [Container],
+  joined: [Text],
+  spare_kg: Int,
+) -> List<Wagon>? {
   claim if result is some(after) { completes(after, packed.wagons, packed.left_over, pool) }
   claim if result is some(after) { are_same_wagons(after, packed.wagons) }
   claim if result is some(after) and is_apart(packed, pool, joined) { doubles_nothing(after) }
 
   [stranded] = packed.left_over else return none
   loosest = try loosest_of(packed.wagons.map(it => it.limits))
-  near = pool.filter(it => loosest.allow_pair(stranded, it) and not joined.has(it.shipment))
+  near = pool.filter(
+    it => loosest.allow_pair(stranded, it)
+      and it.weight_kg <= spare_kg
+      and not joined.has(it.shipment)
+  )
   shifting.add_pair(packed.wagons, stranded, lone_among(near, pool))
 }
 
@@ -410,6 +460,7 @@ fn swap_partners(
   missing: [Container],
   pool: [Container],
   promised: Set<Text>,
+  spare_kg: Int,
 ) -> List<Wagon>? {
   proved require every it: Container {
     if missing.has(it) or pool.has(it) { not carries(wagons, it) }
@@ -429,14 +480,21 @@ fn swap_partners(
   if not promised.has(orphan.shipment) { return none }
   loosest = try loosest_of(spare_limits_of(wagons))
   freed = freed_by_swaps(wagons, orphan)
-  near = pool.filter(partner => freed.any(it => loosest.allow_pair(it, partner)))
+  near = pool.filter(
+    partner => orphan.weight_kg + partner.weight_kg <= spare_kg
+      and freed.any(it => loosest.allow_pair(it, partner))
+  )
   for partner in lone_among(near, pool).first_items(max_swap_tries) {
     repacked = packing.repack(wagons, [orphan, partner])
     if repacked.left_over.is_empty() { return repacked.wagons }
   }
 
   aboard = containers_on(wagons)
-  newcomers = aboard.filter(it => not promised.has(it.shipment) and freed.has(it))
+  newcomers = aboard.filter(
+    it => not promised.has(it.shipment)
+      and freed.has(it)
+      and orphan.weight_kg - it.weight_kg <= spare_kg
+  )
   for leaving in lone_among(newcomers, aboard).first_items(max_swap_tries) {
     staying = aboard.filter(it => it != leaving)
     repacked = packing.pack(wagons.map(it => it.emptied()), staying + [orphan])
@@ -503,7 +561,13 @@ fn shipment_sizes(containers: [Container]) -> Map<Text, Int> {
 }
 
 // `joined` is the shipments that are already in `packed`.
-fn search(packed: Packing, pool: [Container], joined: [Text], edit detours: Int) -> List<Wagon>? {
+fn search(
+  packed: Packing,
+  pool: [Container],
+  joined: [Text],
+  spare_kg: Int,
+  edit detours: Int,
+) -> List<Wagon>? {
   claim if result is some(after) { completes(after, packed.wagons, packed.left_over, pool) }
   claim if result is some(after) { are_same_wagons(after, packed.wagons) }
   claim if result is some(after) { moves_nothing(after, packed.wagons) }
@@ -515,18 +579,20 @@ fn search(packed: Packing, pool: [Container], joined: [Text], edit detours: Int)
 
   var tried = List<Text>()
   for partner in pool {
-    if not loosest.allow_pair(stranded, partner) { continue }
+    if not loosest.allow_pair(stranded, partner) or partner.weight_kg > spare_kg { continue }
     if not spare_limits.any(it => it.allow_pair(stranded, partner)) { continue }
     if joined.has(partner.shipment) or tried.has(partner.shipment) { continue }
     if detours <= 0 { break }
 
     joining = pool.filter(it => it.shipment == partner.shipment)
+    if weight_of(joining) > spare_kg { continue }
+    left_kg = spare_kg - weight_of(joining)
     next = packing.pack(copy packed.wagons, copy packed.left_over + joining)
     if next.left_over.size == packed.left_over.size { detours -= 1 }
 
     // allow(may-not-terminate): each level adds another of the pool's shipments to `joined`.
     if next.left_over.size <= packed.left_over.size
-        and search(next, pool, joined + [partner.shipment], edit detours) is some(loaded) {
+        and search(next, pool, joined + [partner.shipment], left_kg, edit detours) is some(loaded) {
       return loaded
     }
 

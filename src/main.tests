@@ -117,8 +117,9 @@ fn book_cleared(
   officer: TestClient,
   train: Str,
   containers: [Text],
+  to: Str = "KZALA",
 ) -> Reply {
-  booking = book(declarant, train, containers)
+  booking = book(declarant, train, containers, to)
   for at in 0..containers.size {
     expect decide(officer, booking, serial_at(booking, "containers.{at}"), "clear").status() == 200
   }
@@ -343,6 +344,82 @@ test "a train weighs its containers and all its tares, which don't count against
     expect planner.get("/trains/{schedule(planner, 10)}/wagons").int_at("wagons.0.tare_kg") == 0
     for tare_kg in [-1, 1_000_001] {
       expect planner.post("/trains", abc_body([60], "", tare_kg)).status() == 400
+    }
+  })
+}
+
+fn limit(max_train_kg: Int) -> Text { "\"max_train_kg\":{max_train_kg}," }
+
+test "a shipment that would put the train over stands by, until a cancellation frees the weight"
+    with scenarios {
+  with_server(() => {
+    (planner, _, ann) = appoint_all()
+    train = schedule_abc(planner, [60, 60, 60, 60], limit(140_000), tare_kg: 20_000)
+    [_, q, r, _] = [long(1, 30), long(2, 25), long(3, 10), long(4, 5)].map(
+      it => book(ann, train, [it], "A")
+    ) else panic("there are four")
+    expect loads(planner, train) == [[1], [2], [4], []] and train_kg(planner, train) == 140_000
+    expect latest(ann, r).text_at("standby_reason") == "train_weight"
+    list = planner.get("/trains/{train}/wagons")
+    expect list.text_at("standby.0.reason") == "train_weight"
+    expect list.int_at("max_train_kg") == 140_000
+
+    _ = cancel(ann, q)
+    expect latest(ann, r).text_at("status") == "placed" and train_kg(planner, train) == 125_000
+    too_heavy = book(ann, train, [long(5, 30), long(6, 30).replace("30000", "30001")], "A")
+    expect too_heavy.status() == 409 and too_heavy.text_at("error") == "does_not_fit"
+    expect book(ann, train, [long(5, 30), long(6, 30)], "A").text_at("standby_reason")
+      == "train_weight"
+
+    timetable = ann.get("/trains")
+    expect timetable.int_at("items.0.max_train_kg") == 140_000
+    expect not timetable.contains(`"train_kg"`) and not timetable.contains("125000")
+  })
+}
+
+test "a train's weight limit has to cover its tares" with scenarios {
+  with_server(() => {
+    planner = appoint("pat", "planner")
+    refused = planner.post("/trains", abc_body([60, 60, 60, 60], limit(79_999), 20_000))
+    expect refused.status() == 400 and refused.text_at("error") == "over_train_weight"
+    for kg in [80_000, 6_000_000, 100_000_000] {
+      expect planner.post("/trains", abc_body([60, 60, 60, 60], limit(kg), 20_000)).status() == 201
+    }
+
+    for kg in [0, 100_000_001] {
+      expect planner.post("/trains", abc_body([60], limit(kg))).status() == 400
+    }
+
+    unlimited = schedule(planner, 10)
+    expect not planner.get("/trains/{unlimited}").contains("max_train_kg")
+    expect not planner.get("/trains/{unlimited}/wagons").contains("max_train_kg")
+  })
+}
+
+// Why each shipment was left behind, oldest first.
+fn reasons(list: Reply) -> List<Text> {
+  List.filled_by(list.int_at("left_behind.size"), at => list.text_at("left_behind.{at}.reason"))
+}
+
+test "a partner that would put the train over is passed over for a lighter one" with scenarios {
+  has_lighter = each(true, false)
+  with_server(() => {
+    (planner, officer, ann) = appoint_all()
+    train = schedule_abc(planner, [60, 60], limit(100_000), tare_kg: 20_000)
+    _ = book_cleared(ann, officer, train, [long(1, 20)], "A")
+    _ = book_cleared(ann, officer, train, [short(2, 20)], "A")
+    _ = book(ann, train, [short(3, 20)], "A")
+    _ = book_cleared(ann, officer, train, [short(4, 21)], "A")
+    if has_lighter { _ = book_cleared(ann, officer, train, [short(5, 19)], "A") }
+    expect loads(planner, train).map(it => it.sorted()) == [[1], [2, 3]]
+
+    list = planner.post("/trains/{train}/close", "")
+    if has_lighter {
+      expect loads(planner, train) == [[1], [2, 5]] and list.int_at("train_kg") == 99_000
+      expect reasons(list) == ["not_cleared", "train_weight"]
+    } else {
+      expect loads(planner, train) == [[1], []]
+      expect reasons(list) == ["no_partner", "not_cleared", "no_partner"]
     }
   })
 }

@@ -19,7 +19,7 @@ pub data Item {
 // that has missed a train is unscheduled until there's another that can take it.
 pub type Stage = booked(train: Text) | unscheduled | departed(train: Text) | canceled
 
-pub type MissReason = not_cleared | no_partner | no_room | train_canceled
+pub type MissReason = not_cleared | no_partner | no_room | train_canceled | train_weight
 pub MissReason is Json
 pub data Miss { train: Text, reason: MissReason }
 
@@ -56,6 +56,8 @@ pub spec fn Shipment.places_in(self, slot: Text) -> Int {
 }
 
 pub fn Shipment.positions(self) -> Size { @items.sum(it => it.length.positions) }
+
+pub fn Shipment.weight_kg(self) -> Size { @items.sum(it => it.weight_kg) }
 
 pub fn Shipment.is_cleared(self) -> Bool { @items.all(it => it.is_cleared) }
 

@@ -60,7 +60,7 @@ pub fn shipment_view(state: State, id: Str, shipment: Shipment) -> ShipmentView 
     status,
     train: shipment.train(),
     standby_reason: if status is :standby {
-      loading.obstacle(wagons, shipment.containers(id))
+      train.map(it => it.obstacle(id, shipment))
     } else {
       none
     },

@@ -1,9 +1,10 @@
 // A scheduled departure.
 import ./cargo { Container, Kilograms, Station }
 import ./loading {
-  doubles_nothing, Freedom, has_no_repeats, leaves_no_lone_one_waiting, shares_no_wagon, stays_put,
-  takes_nothing_off,
+  doubles_nothing, Freedom, has_no_repeats, leaves_no_lone_one_waiting, Obstacle, shares_no_wagon,
+  stays_put, takes_nothing_off,
 }
+import ./makeup { Makeup, TrainWeight }
 import ./packing { are_same_wagons, carries }
 import ./shipment { MissReason, Shipment }
 import ./wagon { Wagon }
@@ -34,6 +35,7 @@ pub data Train {
   revision: Int = 0,          // How many final lists it has had.
   replan_at: Moment? = none,  // Set while it has bookings that its plan hasn't considered.
   left_behind: List<LeftBehind> = [],
+  max_train_kg: TrainWeight? = none,
 }
 
 pub table Refusal | message: Literal {
@@ -44,6 +46,14 @@ pub table Refusal | message: Literal {
 }
 
 pub fn Train.positions(self) -> Int { 2 * @wagons.size }
+
+pub fn Train.makeup(self) -> Makeup { Makeup { max_train_kg: @max_train_kg } }
+
+// Whether containers that weigh this much in all would leave it within any weight limit.
+pub fn Train.can_haul(self, cargo_kg: Int) -> Bool {
+  limit = @max_train_kg else return true
+  @wagons.sum(it => it.tare_kg) + cargo_kg <= limit
+}
 
 // The job that closes a train can run late, so this tests the time as well.
 pub fn Train.is_open(self, now: Moment) -> Bool { @stage is :open and now < @cutoff_at }
@@ -57,6 +67,7 @@ pub fn Train.refusal(self, shipment: Shipment, now: Moment) -> Refusal? {
   if not @is_open(now) { return :train_closed }
   if @departs_at < shipment.not_before { return :too_early }
   if not @stops.has(shipment.destination) { return :not_a_stop }
+  if not @can_haul(shipment.weight_kg()) { return :does_not_fit }
   if @has_strength_for(shipment) and @has_wagons_for(shipment) { none } else { :does_not_fit }
 }
 
@@ -156,7 +167,7 @@ pub fn Train.load(edit self, bookings: [(Text, Shipment)], freedom: Freedom) {
     if @stage is :open or shipment.is_cleared() { booked.append(shipment.containers(id)) }
   }
 
-  @wagons = loading.plan(@wagons, booked, freedom)
+  @wagons = loading.plan(@wagons, booked, freedom, @makeup())
   prove every allowed: List<Container> {
     if has_no_repeats(booked) and every it: Container { booked.has(it) == allowed.has(it) } {
       leaves_no_lone_one_waiting(@wagons, allowed)
@@ -168,11 +179,17 @@ pub fn Train.load(edit self, bookings: [(Text, Shipment)], freedom: Freedom) {
   @replan_at = none
 }
 
+// Why a shipment that the plan left off has no places.
+pub fn Train.obstacle(self, id: Str, shipment: Shipment) -> Obstacle {
+  loading.obstacle(@wagons, shipment.containers(id), @makeup())
+}
+
 // Why a shipment isn't on the final list.
 pub fn Train.miss_reason(self, id: Str, shipment: Shipment) -> MissReason {
   if not shipment.is_cleared() { return :not_cleared }
-  match loading.obstacle(@wagons, shipment.containers(id)) {
+  match @obstacle(id, shipment) {
     :no_partner => :no_partner
     :no_room => :no_room
+    :train_weight => :train_weight
   }
 }

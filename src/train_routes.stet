@@ -8,6 +8,7 @@ import server/verbs { Verbs }
 import ./access
 import ./cargo { Kilograms, Station }
 import ./dispatch
+import ./makeup { TrainWeight }
 import ./paging { Listing, Wanted }
 import ./state { database, State }
 import ./train { max_wagons, Train, TrainName, TrainStage }
@@ -43,6 +44,7 @@ data NewTrain is Json {
   departs_at: Moment,
   stops: Stops,
   wagons: NewWagons,
+  max_train_kg: TrainWeight? = none,
 }
 
 data TrainView is Json {
@@ -54,10 +56,11 @@ data TrainView is Json {
   stage: TrainStage,
   wagon_count: Int,
   booked_positions: Int,  // A wagon has two. This counts the shipments that stand by too.
+  max_train_kg: TrainWeight?,
 }
 
 fn train_view(state: State, id: Str, train: Train) -> TrainView {
-  Train { name, cutoff_at, departs_at, stops, stage, .. } = train
+  Train { name, cutoff_at, departs_at, stops, stage, max_train_kg, .. } = train
   TrainView {
     id,
     name,
@@ -67,12 +70,15 @@ fn train_view(state: State, id: Str, train: Train) -> TrainView {
     stage,
     wagon_count: train.wagons.size,
     booked_positions: state.booked_positions(id),
+    max_train_kg,
   }
 }
 
 fn NewTrain.to_train(self, now: Moment) -> Train {
   claim if succeeds {
-    result.stops == @stops and result.wagons.size == @wagons.size
+    result.stops == @stops
+      and result.wagons.size == @wagons.size
+      and result.max_train_kg == @max_train_kg
   }
 
   claim if succeeds {
@@ -93,7 +99,21 @@ fn NewTrain.to_train(self, now: Moment) -> Train {
     Wagon(number, Limits { max_load_kg, max_imbalance_kg }, tare_kg)
   })
 
-  Train { name: @name, cutoff_at: @cutoff_at, departs_at: @departs_at, stops: @stops, wagons }
+  train = Train {
+    name: @name,
+    cutoff_at: @cutoff_at,
+    departs_at: @departs_at,
+    stops: @stops,
+    wagons,
+    max_train_kg: @max_train_kg,
+  }
+
+  error.check(
+    train.can_haul(0),
+    "The wagons alone are over the train's weight limit.",
+    code: "over_train_weight",
+  )
+  train
 }
 
 fn schedule(caller: SignedIn<Text>, request: Request, new: NewTrain) -> Response {

@@ -2,7 +2,7 @@
 import json { Json }
 import ./cargo { Container, Length }
 import ./loading { Obstacle }
-import ./makeup
+import ./makeup { TrainWeight }
 import ./state { State }
 import ./train { LeftBehind, Train, TrainStage }
 import ./wagon { Position, Wagon }
@@ -14,6 +14,7 @@ pub data WagonList {
   stage: TrainStage,
   revision: Int,
   train_kg: Int,
+  max_train_kg: TrainWeight?,
   wagons: List<WagonLine>,
   standby: List<StandbyLine>,
   left_behind: List<LeftBehind>,
@@ -83,12 +84,12 @@ pub fn wagon_list(state: State, id: Str, train: Train) -> WagonList {
     stage: train.stage,
     revision: train.revision,
     train_kg: makeup.train_kg(train.wagons),
+    max_train_kg: train.max_train_kg,
     left_behind: train.left_behind,
     wagons: train.wagons.map(wagon => wagon_line(wagon, cleared)),
     standby: bookings.filter_map(((shipment_id, shipment)) => {
       if aboard.has(shipment_id) { return none }
-      reason = loading.obstacle(train.wagons, shipment.containers(shipment_id))
-      StandbyLine { shipment: shipment_id, reason }
+      StandbyLine { shipment: shipment_id, reason: train.obstacle(shipment_id, shipment) }
     }),
   }
 }
