@@ -262,18 +262,23 @@ fn roll_forward(edit state: State, shipment_ids: [Text], train_ids: [Text], now:
 
   trains = state.trains.get_all(train_ids)
   prove every (id, train) in trains { identical(state.trains.row(id), some(train)) }
-  var chosen = Set<Text>(), booked = trains.map(((id, _)) => Int(state.booked_positions(id)))
+  var chosen = Set<Text>()
+  var booked = trains.map(((id, _)) => Booked {
+    positions: state.booked_positions(id),
+    weight_kg: state.booked_kg(id),
+  })
+
   for id in shipment_ids {
     invariant identical(state.trains, (old state).trains), identical(state.slots, (old state).slots)
     invariant rebooks(state, old state, shipment_ids)
 
     var shipment = state.shipment(id)
     spec was = shipment
-    first = first_with_room(trains, booked, shipment, now, train => train.positions())
-      else first_with_room(trains, booked, shipment, now, _ => max_booked_positions)
+    first = first_with_room(trains, booked, shipment, now, can_carry_all)
+      else first_with_room(trains, booked, shipment, now, can_list_all)
       else continue
     train_id = trains[first].0
-    booked[first] += shipment.positions()
+    booked[first] = booked[first].plus(Booked.of(shipment))
     shipment.stage = :booked(train_id)
     for edit item in shipment.items {
       invariant shipment.stage == :booked(train_id) and shipment.is_like(was)
@@ -317,13 +322,30 @@ fn roll_forward(edit state: State, shipment_ids: [Text], train_ids: [Text], now:
   }
 }
 
-// `booked` has each train's booked positions.
+// What some shipments come to, whether they have places or stand by.
+data Booked { positions: Int, weight_kg: Int }
+
+fn Booked.of(shipment: Shipment) -> Booked {
+  Booked { positions: shipment.positions(), weight_kg: shipment.weight_kg() }
+}
+
+fn Booked.plus(self, other: Booked) -> Booked {
+  Booked { positions: @positions + other.positions, weight_kg: @weight_kg + other.weight_kg }
+}
+
+fn can_carry_all(train: Train, booked: Booked) -> Bool {
+  booked.positions <= train.positions() and train.can_haul(booked.weight_kg)
+}
+
+fn can_list_all(_train: Train, booked: Booked) -> Bool { booked.positions <= max_booked_positions }
+
+// `booked` has what each train has now, and `has_room` is given what it would have.
 fn first_with_room(
   trains: [(Text, Train)],
-  booked: [Int],
+  booked: [Booked],
   shipment: Shipment,
   now: Moment,
-  room: fn(Train) -> Int,
+  has_room: fn(Train, Booked) -> Bool,
 ) -> Size? {
   claim if result is some(at) {
     at < trains.size
@@ -331,9 +353,11 @@ fn first_with_room(
       and trains[at].1.stops.has(shipment.destination)
   }
 
-  positions = shipment.positions()
+  added = Booked.of(shipment)
   for at, (_, train) in trains {
-    if booked[at] + positions <= room(train) and train.refusal(shipment, now) is none { return at }
+    if has_room(train, booked[at].plus(added)) and train.refusal(shipment, now) is none {
+      return at
+    }
   }
 
   none

@@ -28,6 +28,7 @@ fn any_train(now: Moment) -> Train {
     departs_at: cutoff_at,
     stops: if Sim.below(3) == 0 { ["KZALA"] } else { ["KZALA", "UZTAS"] },
     wagons: List.filled_by(1 + Sim.below(3), _ => empty_wagon(20 + Sim.below(5), 4)),
+    max_train_kg: if Sim.below(3) == 0 { 1000 * (10 + Sim.below(30)) } else { none },
   }
 }
 
@@ -104,6 +105,7 @@ fn check_trains(state: State, now: Moment) {
   for (id, train) in state.trains.all().to_list() {
     booked = shipments.filter(it => it.train() == id)
     expect state.booked_positions(id) == booked.sum(it => it.positions())
+    expect state.booked_kg(id) == booked.sum(it => it.items.sum(item => item.weight_kg))
     expect booked.all(it => it.not_before <= train.departs_at)
     for waiting in shipments.filter(it => it.stage is :unscheduled) {
       expect train.refusal(waiting, now) is not none

@@ -535,6 +535,42 @@ test "a late shipment passes over a train that couldn't carry it even when empty
   })
 }
 
+test "a late shipment passes over a train that's booked up to its weight limit" with scenarios {
+  has_wednesday = each(true, false)
+  with_server(() => {
+    (planner, _, ann) = appoint_all()
+    wagons = [60, 60, 60, 60]
+    monday = schedule_abc(planner, wagons, "")
+    tuesday = schedule_abc(planner, wagons, limit(50_000), day: 1)
+    last = if has_wednesday { schedule_abc(planner, wagons, "", day: 2) } else { tuesday }
+    _ = book(ann, tuesday, [long(1, 40)], "A")
+    late = book(ann, monday, [long(2, 20)], "A")
+    _ = planner.post("/trains/{monday}/close", "")
+
+    expect latest(ann, late).text_at("train") == last
+    if has_wednesday {
+      expect latest(ann, late).text_at("status") == "placed"
+    } else {
+      expect latest(ann, late).text_at("standby_reason") == "train_weight"
+    }
+  })
+}
+
+test "tares, standby and others that roll all count toward a weight limit" with scenarios {
+  with_server(() => {
+    (planner, _, ann) = appoint_all()
+    first = schedule_abc(planner, [60], "")
+    limited = schedule_abc(planner, [60, 60, 60, 60], limit(50_000), tare_kg: 5_000, day: 1)
+    _ = book(ann, limited, [short(1, 10)], "A")
+    late = [long(2, 15), long(3, 6), long(4, 5), long(5, 31)].map(it => book(ann, first, [it], "A"))
+    last = schedule_abc(planner, [60], limit(30_000), day: 2)
+    _ = planner.post("/trains/{first}/close", "")
+
+    expect late[..3].map(it => latest(ann, it).text_at("train")) == [limited, last, limited]
+    expect latest(ann, late[3]).text_at("status") == "unscheduled"
+  })
+}
+
 test "shipments that scatter over many trains all get places" with scenarios {
   with_server(() => {
     (planner, _, ann) = appoint_all()

@@ -24,6 +24,7 @@ pub data ShipmentIndexes {
   declarant: store.Index<Text>,
   train: store.Index<Text>,
   train_positions: store.Index<Text>,
+  train_kg: store.Index<Text>,
   is_unscheduled: store.Index<Bool>,
   container: store.Index<Text>,
   awaits_slot: store.Index<Bool>,
@@ -59,6 +60,7 @@ pub ShipmentIndexes is store.Indexes<Text, Shipment> {
     if shipment.train() is some(train) {
       @train.add(train)
       @train_positions.add_amount(train, shipment.positions())
+      @train_kg.add_amount(train, shipment.weight_kg())
     }
 
     if not shipment.is_live() { return }
@@ -149,6 +151,10 @@ pub fn State.open_cutoff(self, train_id: Str) -> Moment? {
 
 pub fn State.booked_positions(self, train_id: Str) -> Size {
   @shipments.sum_by(it => it.train_positions, train_id)
+}
+
+pub fn State.booked_kg(self, train_id: Str) -> Size {
+  @shipments.sum_by(it => it.train_kg, train_id)
 }
 
 pub fn State.reserved_places(self, slot_id: Str) -> Size {
