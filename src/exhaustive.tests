@@ -1,5 +1,5 @@
 // Slow searches that miss nothing, to compare the planner with. They share no code with it.
-import ./cargo { Container }
+import ./cargo { Container, Station }
 import ./wagon { is_safe, Load, Wagon }
 
 // Tries every way of loading the first container.
@@ -46,6 +46,26 @@ pub fn can_all_be_carried(wagons: [Wagon], loads: [Load]) -> Bool {
   }
 
   false
+}
+
+// Tries every way of giving each load a wagon of its own, with those for later stops ahead.
+pub fn can_run_in_blocks(wagons: [Wagon], loads: [Load], stops: [Station]) -> Bool {
+  if loads.is_empty() { return true }
+  if loads.size > wagons.size { return false }
+  for at, load in loads {
+    if loads.all(it => stop_of(it, stops) <= stop_of(load, stops))
+        and is_safe(load, wagons[0].limits)
+        and can_run_in_blocks(wagons[1..], loads[..at] + loads[at + 1..], stops) {
+      return true
+    }
+  }
+
+  can_run_in_blocks(wagons[1..], loads, stops)
+}
+
+fn stop_of(load: Load, stops: [Station]) -> Size {
+  :single(front) | :pair(front, _) = load else panic("it isn't empty")
+  stops.find(front.destination) else panic("the train calls there")
 }
 
 // Whether they could all ride if any partner at all turned up. Weights are in whole tonnes.

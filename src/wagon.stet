@@ -108,6 +108,21 @@ pub fn Load.weight_kg(self) -> Int {
   }
 }
 
+// The least limits that allow a load, which has to be safe on some wagon.
+pub fn Load.needs(self) -> Limits {
+  max_imbalance_kg: Kilograms = match self {
+    :empty => 0
+    :single(only) => if only.length is :long { 0 } else { only.weight_kg }
+    :pair(front, rear) => (front.weight_kg - rear.weight_kg).abs()
+  }
+
+  Limits { max_load_kg: @weight_kg(), max_imbalance_kg }
+}
+
+pub fn Limits.cover(self, needs: Limits) -> Bool {
+  needs.max_load_kg <= @max_load_kg and needs.max_imbalance_kg <= @max_imbalance_kg
+}
+
 pub type Position = front | rear | whole
 
 pub fn Wagon.positions(self) -> List<(Position, Container)> {

@@ -1,0 +1,134 @@
+// Keeps a train's loads in blocks. Each stop uncouples from the rear, so the last stop's block is
+// at the front. Loads move whole, and wagons never do.
+import ./cargo { Container, Station }
+import ./packing { are_same_wagons, places }
+import ./wagon { Limits, Wagon }
+
+// Where the wagon's destination comes in the calling order, if it's loaded.
+fn stop_of(wagon: Wagon, stops: [Station]) -> Size? {
+  :single(front) | :pair(front, _) = wagon.load else return none
+  stops.find(front.destination)
+}
+
+pub fn is_in_order(wagons: [Wagon], stops: [Station]) -> Bool {
+  wagons.filter_map(it => stop_of(it, stops)).reversed().is_sorted()
+}
+
+// Returns the wagons with their loads in order, and as far forward as they can be. It's none only
+// if there's no way to put them in order.
+pub fn close_up(wagons: [Wagon], stops: [Station]) -> List<Wagon>? {
+  claim if result is some(after) { has_same_loads(after, wagons) }
+
+  var moves = List<Move>()
+  _ = try line_up(wagons, blocks_of(wagons, stops).reversed(), span(0, wagons.size), edit moves)
+  moved(wagons, moves)
+}
+
+// Returns a train that's in order with the other blocks pushed to its ends, which leaves this
+// destination's block the longest stretch that it can have.
+pub fn make_way(wagons: [Wagon], stops: [Station], destination: Station) -> List<Wagon> {
+  claim has_same_loads(result, wagons)
+
+  stop = stops.find(destination) else panic("the train calls there")
+  (blocks, line) = (blocks_of(wagons, stops), span(0, wagons.size))
+  var moves = List<Move>()
+  ahead = line_up(wagons, blocks[stop + 1..].reversed(), line, edit moves)
+    else panic("the train is in order")
+  behind =
+    line_up(wagons, blocks[..stop], line.reversed(), edit moves) else panic("the train is in order")
+  moves.append(seat(wagons, blocks[stop], span(ahead, wagons.size - behind)))
+  moved(wagons, moves)
+}
+
+// A train in three parts. Only the middle one may be loaded for some destination.
+pub data Cut { ahead: List<Wagon> = [], stretch: List<Wagon>, behind: List<Wagon> = [] }
+
+pub fn Cut.around(self, stretch: [Wagon]) -> List<Wagon> { @ahead + stretch + @behind }
+
+// Cuts a train that's in order between this destination's block, with the empty wagons on both
+// sides of it, and the others.
+pub fn cut(wagons: [Wagon], stops: [Station], destination: Station) -> Cut {
+  claim identical(result.ahead + result.stretch + result.behind, wagons)
+
+  stop = stops.find(destination) else panic("the train calls there")
+  calls = wagons.map(it => stop_of(it, stops))
+  start = calls.find_last_where(it => it is some(other) and other > stop).map(it => it + 1) else 0
+  end = calls.find_where(it => it is some(other) and other < stop) else wagons.size
+  Cut { ahead: wagons[..start], stretch: wagons[start..end], behind: wagons[end..] }
+}
+
+pub spec fn has_same_loads(wagons: [Wagon], before: [Wagon]) -> Bool {
+  are_same_wagons(wagons, before)
+    and every it: Container { places(wagons, it) == places(before, it) }
+}
+
+fn span(start: Size, end: Size) -> List<Size> {
+  List.filled_by(end - start, at => Size(start + at))
+}
+
+// A load, by the wagon that it's on now and the least limits that allow it.
+data Rider { from: Size, needs: Limits }
+data Move { from: Size, to: Size }
+
+// Each stop's loads, in calling order. Within a block, the least balanced come first.
+fn blocks_of(wagons: [Wagon], stops: [Station]) -> List<List<Rider>> {
+  var blocks = List.filled(stops.size, List<Rider>())
+  for from, wagon in wagons {
+    blocks[stop_of(wagon, stops) else continue].push(Rider { from, needs: wagon.load.needs() })
+  }
+
+  for edit block in blocks { block.sort_by(it => -it.needs.max_imbalance_kg) }
+  blocks
+}
+
+// Gives each block in turn the shortest run of the wagons in `line` that can carry it, which leaves
+// the most for the rest. Returns how far along the line they reach.
+fn line_up(wagons: [Wagon], blocks: [List<Rider>], line: [Size], edit moves: List<Move>) -> Size? {
+  var end: Size = 0
+  for block in blocks {
+    start = end
+    var seated = List<Move>()
+
+    // One more wagon seats at most one more load, so this never goes too far.
+    while seated.size < block.size {
+      end += block.size - seated.size
+      if end > line.size { return none }
+      seated = seat(wagons, block, line[start..end])
+    }
+
+    moves.append(seated)
+  }
+
+  end
+}
+
+// Seats as many of the loads on these wagons as there's any way to. A wagon that can balance one
+// load can balance all those after it, so each need only take the weakest that bears it.
+fn seat(wagons: [Wagon], block: [Rider], run: [Size]) -> List<Move> {
+  var free = run.sorted_by(at => wagons[at].limits.max_load_kg), moves = List<Move>()
+  for Rider { from, needs } in block {
+    weakest = free.find_where(at => wagons[at].limits.cover(needs)) else continue
+    moves.push(Move { from, to: free.remove(weakest) })
+  }
+
+  moves
+}
+
+fn moved(wagons: [Wagon], moves: [Move]) -> List<Wagon> {
+  claim has_same_loads(result, wagons)
+
+  var targets = List<Size?>.filled(wagons.size, none), after = wagons.map(it => it.emptied())
+  for Move { from, to } in moves { targets[from] = to }
+  for from, wagon in wagons {
+    invariant are_same_wagons(after, wagons)
+    invariant every it: Container { places(after, it) == places(wagons[..from], it) }
+
+    if wagon.load is :empty { continue }
+    to = targets[from] else panic("every load was given a wagon")
+    if after[to].load is not :empty or not after[to].set_load(wagon.load) {
+      panic("the wagon was chosen for this load")
+    }
+  }
+
+  after
+}
