@@ -2,6 +2,7 @@
 // all, so one that drops out can take its partners' shipments with it, and those theirs.
 part proofs/loading
 
+import ./blocks
 import ./cargo { Container, weight_of }
 import ./makeup { Makeup }
 import ./packing {
@@ -151,14 +152,12 @@ pub fn plan(
   prove if only_added { has_no_orphans(wagons, booked, promised) }
 
   // Shipments may pair up in a ring, which looking for one partner at a time could miss.
-  if board(wagons, ashore(wagons, booked), [], freedom, makeup.spare_kg(wagons)) is some(loaded) {
-    return loaded
+  if admit(wagons, ashore(wagons, booked), [], freedom, makeup) is some(loaded) {
+    return closed_up(loaded, freedom, makeup)
   }
 
   orphans = ashore(wagons, booked).filter(it => promised.has(it.shipment))
-  if board(wagons, orphans, [], freedom, makeup.spare_kg(wagons)) is some(loaded) {
-    wagons = loaded
-  }
+  if admit(wagons, orphans, [], freedom, makeup) is some(loaded) { wagons = loaded }
 
   prove if only_added {
     every it: Container { carries(wagons, it) == carries(old wagons, it) }
@@ -168,15 +167,32 @@ pub fn plan(
 
   mend(edit wagons, booked, promised, freedom, makeup)
   fill(edit wagons, booked, promised, freedom, makeup)
+  closed_up(wagons, freedom, makeup)
+}
+
+// Closes the gaps that planning has left in and between a train's blocks, if loads may still move.
+fn closed_up(take wagons: List<Wagon>, freedom: Freedom, makeup: Makeup) -> List<Wagon> {
+  stops = makeup.block_stops else return wagons
+  if freedom is :rearrange {
+    wagons = blocks.close_up(wagons, stops) else panic("it's in order")
+  }
+
+  if not blocks.is_in_order(wagons, stops) { panic("each step kept the train in order") }
   wagons
 }
 
 pub type Obstacle = no_partner | no_room | train_weight
 
 // Why a shipment that `plan` left off isn't on these wagons.
-pub fn obstacle(wagons: [Wagon], shipment: [Container], makeup: Makeup) -> Obstacle {
+pub fn obstacle(
+  wagons: [Wagon],
+  shipment: [Container],
+  freedom: Freedom,
+  makeup: Makeup,
+) -> Obstacle {
   if weight_of(shipment) > makeup.spare_kg(wagons) { return :train_weight }
-  if has_room(wagons, shipment) { :no_partner } else { :no_room }
+  cut = makeup.cut(wagons, shipment[0].destination, freedom)
+  if has_room(cut.stretch, shipment) { :no_partner } else { :no_room }
 }
 
 // Whether the shipment would fit, given partners.
@@ -244,11 +260,10 @@ fn mend(
     others = waiting.filter(it => it.shipment != orphan.shipment and not dropped.has(it.shipment))
     missing = waiting.filter(it => it.shipment == orphan.shipment)
     pool = best_partners_first(others, promised)
-    spare_kg = makeup.spare_kg(wagons)
-    if board(wagons, missing, pool, freedom, spare_kg) is some(loaded) {
+    if admit(wagons, missing, pool, freedom, makeup) is some(loaded) {
       wagons = loaded
     } else if freedom is :rearrange
-        and swap_partners(wagons, missing, pool, promised, spare_kg) is some(loaded) {
+        and swap_in_block(wagons, missing, pool, promised, makeup) is some(loaded) {
       wagons = loaded
     } else {
       unload(edit wagons, it => it.shipment == orphan.shipment)
@@ -307,7 +322,7 @@ fn fill(
       }
 
       if missing.is_empty() { continue }
-      wagons = board(wagons, missing, waiting, freedom, makeup.spare_kg(wagons)) else continue
+      wagons = admit(wagons, missing, waiting, freedom, makeup) else continue
       waiting = ashore(wagons, waiting)
       has_changed = true
     }
@@ -322,6 +337,41 @@ fn best_partners_first(containers: [Container], promised: Set<Text>) -> List<Con
 
   sizes = shipment_sizes(containers)
   containers.sorted_by(it => (not promised.has(it.shipment), sizes[it.shipment]))
+}
+
+// Like `board`, but the train stays within its weight limit, and in order.
+fn admit(
+  wagons: [Wagon],
+  missing: [Container],
+  pool: [Container],
+  freedom: Freedom,
+  makeup: Makeup,
+) -> List<Wagon>? {
+  spare_kg = makeup.spare_kg(wagons)
+  anywhere = board(wagons, missing, pool, freedom, spare_kg)
+  stops = makeup.block_stops else return anywhere
+  if anywhere is some(loaded) {
+    if blocks.is_in_order(loaded, stops) { return loaded }
+    if freedom is :rearrange and blocks.close_up(loaded, stops) is some(ordered) { return ordered }
+  } else if packing.are_alike(wagons) or not might_fit(wagons, missing, spare_kg) {
+    return none
+  }
+
+  // Other pairings may suit the wagons that its own block can have.
+  destination = missing[0].destination
+  if missing.any(it => it.destination != destination) { return none }
+  cut = makeup.cut(wagons, destination, freedom)
+  if board(cut.stretch, missing, pool, freedom, spare_kg) is some(loaded) {
+    return cut.around(loaded)
+  }
+
+  if freedom is :keep_pairs { return none }
+  cut.around(try shifting.add_to_block(cut.stretch, missing))
+}
+
+fn might_fit(wagons: [Wagon], containers: [Container], spare_kg: Int) -> Bool {
+  containers.sum(it => it.length.positions) <= wagons.sum(it => it.free_positions())
+    and weight_of(containers) <= spare_kg
 }
 
 // Returns the wagons with all of `missing` added, and any shipments from `pool` that they need as
@@ -351,8 +401,7 @@ fn board(
     result is not none
   }
 
-  if missing.sum(it => it.length.positions) > wagons.sum(it => it.free_positions()) { return none }
-  if weight_of(missing) > spare_kg { return none }
+  if not might_fit(wagons, missing, spare_kg) { return none }
   partners_kg = spare_kg - weight_of(missing)
 
   added = packing.pack(copy wagons, missing)
@@ -447,6 +496,18 @@ fn pair_by_shifting(
       and not joined.has(it.shipment)
   )
   shifting.add_pair(packed.wagons, stranded, lone_among(near, pool))
+}
+
+// Like `swap_partners`, but the train stays within its weight limit, and in order.
+fn swap_in_block(
+  wagons: [Wagon],
+  missing: [Container],
+  pool: [Container],
+  promised: Set<Text>,
+  makeup: Makeup,
+) -> List<Wagon>? {
+  cut = makeup.cut(wagons, missing[0].destination, :rearrange)
+  cut.around(try swap_partners(cut.stretch, missing, pool, promised, makeup.spare_kg(wagons)))
 }
 
 // Each try packs the whole train again.

@@ -396,6 +396,71 @@ test "a train's weight limit has to cover its tares" with scenarios {
   })
 }
 
+const in_blocks = `"in_blocks":true,`
+
+test "loads shift to keep a train in blocks, until its final list is revised" with scenarios {
+  with_server(() => {
+    (planner, officer, ann) = appoint_all()
+    train = schedule_abc(planner, [60, 60, 60, 60, 60, 60], in_blocks)
+    _ = book_cleared(ann, officer, train, [long(1, 20)], "A")
+    _ = book(ann, train, [long(2, 21)], "C")
+    held = book_cleared(ann, officer, train, [short(3, 20)], "B")
+    _ = book_cleared(ann, officer, train, [long(4, 22)], "A")
+    partner = book_cleared(ann, officer, train, [short(5, 18)], "B")
+    _ = book_cleared(ann, officer, train, [long(6, 23)], "C")
+    expect loads(planner, train) == [[2], [6], [3, 5], [1], [4], []]
+    expect train_kg(planner, train) == 124_000
+
+    _ = planner.post("/trains/{train}/close", "")
+    expect loads(planner, train) == [[6], [3, 5], [1], [4], [], []]
+
+    _ = decide(officer, held, 3, "hold")
+    expect loads(planner, train) == [[6], [], [1], [4], [], []]
+    expect latest(ann, partner).text_at("last_miss.reason") == "no_partner"
+    list = planner.get("/trains/{train}/wagons")
+    expect list.int_at("revision") == 2 and list.int_at("train_kg") == 65_000
+  })
+}
+
+test "only a train in blocks has to list each stop once" with scenarios {
+  with_server(() => {
+    planner = appoint("pat", "planner")
+    refused = planner.post("/trains", abc_body([60], in_blocks).replace(`"C"`, `"A"`))
+    expect refused.status() == 400 and refused.text_at("error") == "duplicate_stop"
+    plain = planner.post("/trains", abc_body([60], "").replace(`"C"`, `"A"`))
+    expect plain.json_at("in_blocks") == "false"
+    expect planner.post("/trains", abc_body([60], in_blocks)).json_at("in_blocks") == "true"
+  })
+}
+
+test "a strong wagon in the middle decides how many fit ahead of it and behind" with scenarios {
+  is_in_blocks = each(true, false)
+  with_server(() => {
+    (planner, _, ann) = appoint_all()
+    train = schedule_abc(planner, [30, 60, 30], if is_in_blocks { in_blocks } else { "" })
+    _ = (book(ann, train, [long(1, 40)], "B"), book(ann, train, [long(2, 20)], "A"))
+    (r, s) = (book(ann, train, [long(3, 20)], "A"), book(ann, train, [long(4, 20)], "C"))
+    expect loads(planner, train) == if is_in_blocks { [[4], [1], [2]] } else { [[2], [1], [3]] }
+    expect (if is_in_blocks { r } else { s }).text_at("standby_reason") == "no_room"
+  })
+}
+
+test "an empty wagon between two blocks is only for those that belong there" with scenarios {
+  with_server(() => {
+    (planner, _, ann) = appoint_all()
+    train = schedule_abc(planner, [60, 30, 60], in_blocks)
+    _ = (book(ann, train, [long(1, 40)], "B"), book(ann, train, [long(2, 40)], "C"))
+    r = book(ann, train, [long(3, 20)], "A")
+    expect r.text_at("standby_reason") == "no_room"
+    expect book(ann, train, [short(5, 10)], "A").text_at("standby_reason") == "no_room"
+    expect book(ann, train, [short(6, 10)], "C").text_at("standby_reason") == "no_partner"
+
+    _ = book(ann, train, [long(4, 20)], "B")
+    expect loads(planner, train) == [[2], [4], [1]]
+    expect latest(ann, r).text_at("standby_reason") == "no_room"
+  })
+}
+
 // Why each shipment was left behind, oldest first.
 fn reasons(list: Reply) -> List<Text> {
   List.filled_by(list.int_at("left_behind.size"), at => list.text_at("left_behind.{at}.reason"))

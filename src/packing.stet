@@ -166,7 +166,7 @@ pub fn repack(wagons: [Wagon], containers: [Container]) -> Packing {
   Packing { wagons: loaded, left_over: [] }
 }
 
-fn are_alike(wagons: [Wagon]) -> Bool { wagons.all(it => it.limits == wagons[0].limits) }
+pub fn are_alike(wagons: [Wagon]) -> Bool { wagons.all(it => it.limits == wagons[0].limits) }
 
 // Trying the wagons in this order saves the strong ones for the loads that need them.
 fn weakest_first(wagons: [Wagon]) -> List<Size> {

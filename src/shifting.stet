@@ -89,7 +89,26 @@ pub fn add_all(wagons: [Wagon], containers: [Container]) -> List<Wagon>? {
   claim if result is some(after) { adds(after, wagons, containers) }
 
   var effort: Int = max_effort
-  search(wagons, containers.sorted_by(it => (it.length.positions, it.weight_kg)), edit effort)
+  search(wagons, lightest_first(containers), false, edit effort)
+}
+
+// Like `add_all`, but a container may also join one that's alone, and the search doesn't give up
+// before it has had to go back on a choice. So it misses no way to add one container, or long ones.
+pub fn add_to_block(wagons: [Wagon], containers: [Container]) -> List<Wagon>? {
+  claim if result is some(after) { are_same_wagons(after, wagons) }
+  claim if result is some(after) { adds(after, wagons, containers) }
+
+  steps = containers.size + wagons.count(it => it.free_positions() == 1)
+  var effort = max_effort + steps * step_effort(wagons.size, wagons, containers)
+  search(wagons, lightest_first(containers), true, edit effort)
+}
+
+fn lightest_first(containers: [Container]) -> List<Container> {
+  containers.sorted_by(it => (it.length.positions, it.weight_kg))
+}
+
+fn step_effort(openings: Size, wagons: [Wagon], waiting: [Container]) -> Int {
+  (openings + copy_effort) * (wagons.size + waiting.size)
 }
 
 spec fn adds(after: [Wagon], wagons: [Wagon], containers: [Container]) -> Bool {
@@ -100,18 +119,22 @@ spec fn adds(after: [Wagon], wagons: [Wagon], containers: [Container]) -> Bool {
 
 // Tries the last container with each partner, from the heaviest down, and then alone. Which wagon
 // it takes doesn't matter, since it can be shifted later.
-fn search(wagons: [Wagon], waiting: [Container], edit effort: Int) -> List<Wagon>? {
+fn search(
+  wagons: [Wagon],
+  waiting: [Container],
+  joins_lone: Bool,
+  edit effort: Int,
+) -> List<Wagon>? {
   claim if result is some(after) { are_same_wagons(after, wagons) }
   claim if result is some(after) { adds(after, wagons, waiting) }
 
   container = waiting.last() else return copy wagons
   others = waiting[..waiting.size - 1]
-  if waiting.sum(it => it.length.positions) > 2 * wagons.count(it => it.load is :empty) {
-    return none
-  }
+  room = wagons.sum(it => if joins_lone or it.load is :empty { it.free_positions() } else { 0 })
+  if waiting.sum(it => it.length.positions) > room { return none }
 
   openings = find_openings(wagons)
-  effort -= (openings.size + copy_effort) * (wagons.size + waiting.size)
+  effort -= step_effort(openings.size, wagons, waiting)
   for at in reverse 0..others.size {
     if effort < 0 { return none }
 
@@ -120,9 +143,22 @@ fn search(wagons: [Wagon], waiting: [Container], edit effort: Int) -> List<Wagon
     next = shift_in(wagons, openings, :pair(container, others[at])) else continue
 
     // allow(may-not-terminate): each level has fewer containers waiting.
-    return search(next, others[..at] + others[at + 1..], edit effort) else continue
+    return search(next, others[..at] + others[at + 1..], joins_lone, edit effort) else continue
+  }
+
+  for at, wagon in wagons {
+    if not joins_lone or effort < 0 { break }
+    :single(lone) = wagon.load else continue
+    if not wagons.any(it => it.limits.allow_pair(lone, container)) { continue }
+    effort -= step_effort(openings.size, wagons, waiting)
+    var vacated = copy wagons
+    vacated[at] = wagon.emptied()
+    next = add_pair(vacated, lone, [container]) else continue
+
+    // allow(may-not-terminate): as above.
+    return search(next, others, joins_lone, edit effort) else continue
   }
 
   if effort < 0 { return none }
-  search(try shift_in(wagons, openings, :single(container)), others, edit effort)
+  search(try shift_in(wagons, openings, :single(container)), others, joins_lone, edit effort)
 }

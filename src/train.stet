@@ -36,6 +36,7 @@ pub data Train {
   replan_at: Moment? = none,  // Set while it has bookings that its plan hasn't considered.
   left_behind: List<LeftBehind> = [],
   max_train_kg: TrainWeight? = none,
+  in_blocks: Bool = false,  // If so, `wagons` is from the front, and `stops` is in calling order.
 }
 
 pub table Refusal | message: Literal {
@@ -47,7 +48,9 @@ pub table Refusal | message: Literal {
 
 pub fn Train.positions(self) -> Int { 2 * @wagons.size }
 
-pub fn Train.makeup(self) -> Makeup { Makeup { max_train_kg: @max_train_kg } }
+pub fn Train.makeup(self) -> Makeup {
+  Makeup { max_train_kg: @max_train_kg, block_stops: if @in_blocks { @stops } else { none } }
+}
 
 // Whether containers that weigh this much in all would leave it within any weight limit.
 pub fn Train.can_haul(self, cargo_kg: Int) -> Bool {
@@ -181,7 +184,8 @@ pub fn Train.load(edit self, bookings: [(Text, Shipment)], freedom: Freedom) {
 
 // Why a shipment that the plan left off has no places.
 pub fn Train.obstacle(self, id: Str, shipment: Shipment) -> Obstacle {
-  loading.obstacle(@wagons, shipment.containers(id), @makeup())
+  freedom: Freedom = if @revision > 1 { :keep_pairs } else { :rearrange }
+  loading.obstacle(@wagons, shipment.containers(id), freedom, @makeup())
 }
 
 // Why a shipment isn't on the final list.

@@ -44,6 +44,7 @@ data NewTrain is Json {
   departs_at: Moment,
   stops: Stops,
   wagons: NewWagons,
+  in_blocks: Bool = false,
   max_train_kg: TrainWeight? = none,
 }
 
@@ -56,11 +57,12 @@ data TrainView is Json {
   stage: TrainStage,
   wagon_count: Int,
   booked_positions: Int,  // A wagon has two. This counts the shipments that stand by too.
+  in_blocks: Bool,
   max_train_kg: TrainWeight?,
 }
 
 fn train_view(state: State, id: Str, train: Train) -> TrainView {
-  Train { name, cutoff_at, departs_at, stops, stage, max_train_kg, .. } = train
+  Train { name, cutoff_at, departs_at, stops, stage, in_blocks, max_train_kg, .. } = train
   TrainView {
     id,
     name,
@@ -70,6 +72,7 @@ fn train_view(state: State, id: Str, train: Train) -> TrainView {
     stage,
     wagon_count: train.wagons.size,
     booked_positions: state.booked_positions(id),
+    in_blocks,
     max_train_kg,
   }
 }
@@ -79,6 +82,7 @@ fn NewTrain.to_train(self, now: Moment) -> Train {
     result.stops == @stops
       and result.wagons.size == @wagons.size
       and result.max_train_kg == @max_train_kg
+      and result.in_blocks == @in_blocks
   }
 
   claim if succeeds {
@@ -94,6 +98,8 @@ fn NewTrain.to_train(self, now: Moment) -> Train {
   error.check(@cutoff_at <= @departs_at, "The cutoff is after the departure.", code: "cutoff_late")
   numbers = Set.of(@wagons.map(wagon => wagon.number))
   error.check(numbers.size == @wagons.size, "A wagon is listed twice.", code: "duplicate_wagon")
+  repeats_stop = Set.of(@stops).size < @stops.size
+  error.check(not (@in_blocks and repeats_stop), "A stop is listed twice.", code: "duplicate_stop")
 
   wagons = @wagons.map(NewWagon { number, max_load_kg, max_imbalance_kg, tare_kg } => {
     Wagon(number, Limits { max_load_kg, max_imbalance_kg }, tare_kg)
@@ -106,6 +112,7 @@ fn NewTrain.to_train(self, now: Moment) -> Train {
     stops: @stops,
     wagons,
     max_train_kg: @max_train_kg,
+    in_blocks: @in_blocks,
   }
 
   error.check(
