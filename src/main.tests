@@ -398,10 +398,20 @@ test "a train's weight limit has to cover its tares" with scenarios {
 
 const in_blocks = `"in_blocks":true,`
 
+fn blocks_on(planner: TestClient, train: Str) -> List<Text> {
+  list = planner.get("/trains/{train}/wagons")
+  List.filled_by(list.int_at("blocks.size"), at => {
+    names = ["destination", "first_wagon", "last_wagon"].map(it => list.text_at("blocks.{at}.{it}"))
+    totals = ["containers", "load_kg"].map(it => list.int_at("blocks.{at}.{it}"))
+    "{names.join(" ")} {totals[0]} {totals[1]}"
+  })
+}
+
 test "loads shift to keep a train in blocks, until its final list is revised" with scenarios {
   with_server(() => {
     (planner, officer, ann) = appoint_all()
     train = schedule_abc(planner, [60, 60, 60, 60, 60, 60], in_blocks)
+    expect blocks_on(planner, train) == []
     _ = book_cleared(ann, officer, train, [long(1, 20)], "A")
     _ = book(ann, train, [long(2, 21)], "C")
     held = book_cleared(ann, officer, train, [short(3, 20)], "B")
@@ -410,6 +420,7 @@ test "loads shift to keep a train in blocks, until its final list is revised" wi
     _ = book_cleared(ann, officer, train, [long(6, 23)], "C")
     expect loads(planner, train) == [[2], [6], [3, 5], [1], [4], []]
     expect train_kg(planner, train) == 124_000
+    expect blocks_on(planner, train) == ["C W1 W2 2 44000", "B W3 W3 2 38000", "A W4 W5 2 42000"]
 
     _ = planner.post("/trains/{train}/close", "")
     expect loads(planner, train) == [[6], [3, 5], [1], [4], [], []]
@@ -419,6 +430,16 @@ test "loads shift to keep a train in blocks, until its final list is revised" wi
     expect latest(ann, partner).text_at("last_miss.reason") == "no_partner"
     list = planner.get("/trains/{train}/wagons")
     expect list.int_at("revision") == 2 and list.int_at("train_kg") == 65_000
+    expect blocks_on(planner, train) == ["C W1 W1 1 23000", "A W3 W4 2 42000"]
+  })
+}
+
+test "a block runs from its first loaded wagon to its last" with scenarios {
+  with_server(() => {
+    (planner, _, ann) = appoint_all()
+    train = schedule_abc(planner, [30, 60, 30, 60, 30], in_blocks)
+    _ = book(ann, train, [long(1, 40), long(2, 41)], "B")
+    expect blocks_on(planner, train) == ["B W2 W4 2 81000"]
   })
 }
 
@@ -429,6 +450,7 @@ test "only a train in blocks has to list each stop once" with scenarios {
     expect refused.status() == 400 and refused.text_at("error") == "duplicate_stop"
     plain = planner.post("/trains", abc_body([60], "").replace(`"C"`, `"A"`))
     expect plain.json_at("in_blocks") == "false"
+    expect not planner.get("/trains/{plain.text_at("id")}/wagons").contains("blocks")
     expect planner.post("/trains", abc_body([60], in_blocks)).json_at("in_blocks") == "true"
   })
 }

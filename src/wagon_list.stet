@@ -15,12 +15,21 @@ pub data WagonList {
   revision: Int,
   train_kg: Int,
   max_train_kg: TrainWeight?,
+  blocks: List<BlockLine>?,
   wagons: List<WagonLine>,
   standby: List<StandbyLine>,
   left_behind: List<LeftBehind>,
 }
 
 pub WagonList is Json
+
+pub data BlockLine {
+  destination: Text,
+  first_wagon: Text,
+  last_wagon: Text,
+  containers: Int,
+  load_kg: Int,
+}
 
 pub data WagonLine {
   number: Text,
@@ -77,6 +86,7 @@ pub fn wagon_list(state: State, id: Str, train: Train) -> WagonList {
   bookings = state.bookings(id)
   aboard = train.shipments_aboard()
   cleared = Set.of(bookings.flat_map(((_, shipment)) => shipment.cleared_numbers()))
+  wagons = train.wagons.map(wagon => wagon_line(wagon, cleared))
   WagonList {
     train: id,
     name: train.name,
@@ -86,12 +96,24 @@ pub fn wagon_list(state: State, id: Str, train: Train) -> WagonList {
     train_kg: makeup.train_kg(train.wagons),
     max_train_kg: train.max_train_kg,
     left_behind: train.left_behind,
-    wagons: train.wagons.map(wagon => wagon_line(wagon, cleared)),
+    blocks: if train.in_blocks { block_lines(wagons) } else { none },
+    wagons,
     standby: bookings.filter_map(((shipment_id, shipment)) => {
       if aboard.has(shipment_id) { return none }
       StandbyLine { shipment: shipment_id, reason: train.obstacle(shipment_id, shipment) }
     }),
   }
+}
+
+fn block_lines(wagons: [WagonLine]) -> List<BlockLine> {
+  loaded = wagons.filter(it => it.destination is not none)
+  loaded.chunks_by(it => it.destination).map(block => BlockLine {
+    destination: block[0].destination else panic("it's loaded"),
+    first_wagon: block[0].number,
+    last_wagon: block[block.size - 1].number,
+    containers: block.sum(it => it.containers.size),
+    load_kg: block.sum(it => it.load_kg),
+  })
 }
 
 fn wagon_line(wagon: Wagon, cleared: Set<Text>) -> WagonLine {
