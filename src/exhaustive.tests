@@ -63,6 +63,30 @@ pub fn can_run_in_blocks(wagons: [Wagon], loads: [Load], stops: [Station]) -> Bo
   can_run_in_blocks(wagons[1..], loads, stops)
 }
 
+// Whether the containers could all get on a train in blocks, if its loads only moved whole.
+pub fn can_join_blocks(wagons: [Wagon], containers: [Container], stops: [Station]) -> Bool {
+  can_join(wagons, wagons.map(it => it.load).filter(it => it is not :empty), containers, stops)
+}
+
+fn can_join(wagons: [Wagon], loads: [Load], containers: [Container], stops: [Station]) -> Bool {
+  first = containers.first() else return can_run_in_blocks(wagons, loads, stops)
+  for at, load in loads {
+    :single(front) = load else continue
+    if front.length is :short
+        and front.destination == first.destination
+        and can_join(
+          wagons,
+          loads[..at] + loads[at + 1..] + [:pair(front, first)],
+          containers[1..],
+          stops,
+        ) {
+      return true
+    }
+  }
+
+  can_join(wagons, loads + [:single(first)], containers[1..], stops)
+}
+
 fn stop_of(load: Load, stops: [Station]) -> Size {
   :single(front) | :pair(front, _) = load else panic("it isn't empty")
   stops.find(front.destination) else panic("the train calls there")

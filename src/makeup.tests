@@ -1,0 +1,138 @@
+// Plans small drawn trains that are in blocks or have a weight limit, and compares them with an
+// exhaustive search.
+import sim
+import ./cargo { Container }
+import ./exhaustive { can_all_ride, can_join_blocks }
+import ./loading { ashore, plan, shipments_of }
+import ./packing { containers_on }
+import ./samples { empty_wagon, long, sample, short }
+
+const stops: List<Station> = ["A", "B", "C"]
+
+fn any_shipment(id: Int, size: Size) -> List<Container> {
+  to = sim.one_of(["A", "A", "B", "C"])
+  List.filled_by(size, i => {
+    sample(
+      10 * id + i,
+      if Sim.below(3) == 0 { :long } else { :short },
+      1 + Sim.below(12),
+      "{id}",
+      to,
+    )
+  })
+}
+
+fn any_wagons(are_alike: Bool) -> List<Wagon> {
+  limits = List.filled_by(6, _ => empty_wagon(8 + Sim.below(18), Sim.below(7)).limits)
+  List.filled_by(2 + Sim.below(5), at => {
+    Wagon("W{at}", limits[if are_alike { 0 } else { at }], 1000 * Sim.below(3))
+  })
+}
+
+fn weigh(wagons: [Wagon], added: [Container] = []) -> Int {
+  wagons.sum(it => it.tare_kg) + (containers_on(wagons) + added).sum(it => it.weight_kg)
+}
+
+fn Makeup.can_haul(self, wagons: [Wagon], added: [Container] = []) -> Bool {
+  @max_train_kg is not some(limit) or weigh(wagons, added) <= limit
+}
+
+// The train can run as it's listed.
+fn Makeup.check(self, wagons: [Wagon]) {
+  expect @can_haul(wagons)
+  if @block_stops is none { return }
+  expect containers_on(wagons).map(it => it.destination).reversed().is_sorted()
+}
+
+// Nothing that stands by could get on by itself, or with another container as its partner.
+fn Makeup.check_standby(self, wagons: [Wagon], booked: [Container]) {
+  left_off = ashore(wagons, booked).chunks_by(it => it.shipment).map(it => copy it)
+  lone = left_off.filter(it => it.size == 1).map(it => it[0])
+  var pairs = List<List<Container>>()
+  for at, front in lone {
+    for rear in lone[..at] { pairs.push([front, rear]) }
+  }
+
+  for added in left_off + pairs {
+    if not @can_haul(wagons, added) { continue }
+    if @block_stops is none {
+      expect not can_all_ride(wagons.filter(it => it.load is :empty), added)
+    } else {
+      expect not can_join_blocks(wagons, added, stops)
+    }
+  }
+}
+
+test "as shipments come and go, a train can run as listed, and takes all that it could" (
+  _seed: u32,
+) {
+  for _ in 0..10 {
+    are_alike = Sim.below(3) == 0
+    var wagons = any_wagons(are_alike), booked = List<Container>()
+    makeup = Makeup {
+      max_train_kg: if Sim.below(2) == 0 {
+        weigh(wagons) + 1000 * (1 + Sim.below(60))
+      } else {
+        none
+      },
+      block_stops: if Sim.below(4) > 0 { stops } else { none },
+    }
+
+    for id in 0..12 {
+      before = containers_on(wagons)
+      is_booking = Sim.below(4) > 0
+      leaving = "{Sim.below(id + 1)}"
+      if is_booking {
+        booked.append(any_shipment(id, max(Sim.below(4), 1)))
+      } else {
+        booked.retain(it => it.shipment != leaving)
+      }
+
+      wagons = plan(wagons, booked, :rearrange, makeup)
+      makeup.check(wagons)
+      makeup.check_standby(wagons, booked)
+      if is_booking { expect ashore(wagons, before).is_empty() }
+      if are_alike and makeup.block_stops is not none {
+        expect wagons.map(it => it.load is :empty).is_sorted()
+      }
+    }
+
+    // The list is final now, and is revised until it's empty.
+    while containers_on(wagons) is [_, ..] {
+      (before, aboard) = (copy wagons, containers_on(wagons))
+      held = sim.one_of(aboard)
+      wagons = plan(wagons, aboard.filter(it => it.shipment != held.shipment), :keep_pairs, makeup)
+      makeup.check(wagons)
+      for at, wagon in before {
+        if wagon.containers().any(it => it.destination != held.destination) {
+          expect wagons[at] == wagon
+        }
+      }
+    }
+  }
+}
+
+fn riders(wagons: [Wagon]) -> List<List<Text>> {
+  wagons.map(wagon => wagon.containers().map(it => it.shipment).sorted())
+}
+
+test "on a revised list, a container that lost its partner only moves within its block" {
+  // The short container for B can only ride alone on the wagon with the looser balance limit.
+  is_within = each(true, false)
+  (tight, loose) = (empty_wagon(60, 1), empty_wagon(60, 9))
+  var wagons: List<Wagon> = if is_within { [tight, loose, tight] } else { [tight, tight, loose] }
+  (staying, last) = (short(1, 8, to: "B"), sample(3, :long, 20, "3", "A"))
+  expect wagons[0].set_load(:pair(staying, short(2, 8, to: "B")))
+  expect wagons[if is_within { 2 } else { 1 }].set_load(:single(last))
+
+  revised = plan(wagons, [staying, last], :keep_pairs, Makeup { block_stops: stops })
+  expect riders(revised) == if is_within { [[], ["1"], ["3"]] } else { [[], ["3"], []] }
+}
+
+test "two containers that are alone in one block pair up to make room in another" {
+  var wagons = List.filled(2, empty_wagon())
+  booked = [short(1, 4, to: "B"), short(2, 3, to: "B"), sample(3, :long, 20, "3", "C")]
+  for at, edit wagon in wagons { expect wagon.set_load(:single(booked[at])) }
+  expect riders(plan(wagons, booked, :rearrange, Makeup { block_stops: stops }))
+    == [["3"], ["1", "2"]]
+}
