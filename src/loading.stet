@@ -4,7 +4,7 @@ part proofs/loading
 
 import ./blocks
 import ./cargo { Container, weight_of }
-import ./makeup { Makeup }
+import ./makeup { Makeup, train_kg }
 import ./packing {
   are_same_wagons, carries, containers_on, has_spot_for, has_wagon_for, is_undisturbed,
   moves_nothing, Packing, places,
@@ -165,7 +165,7 @@ pub fn plan(
 
   prove if only_added { has_no_orphans(wagons, booked, promised) }
 
-  mend(edit wagons, booked, promised, freedom, makeup)
+  wagons = mended(wagons, booked, promised, freedom, makeup)
   fill(edit wagons, booked, promised, freedom, makeup)
   closed_up(wagons, freedom, makeup)
 }
@@ -210,6 +210,29 @@ pub fn could_pair_up(wagons: [Wagon], shipment: [Container]) -> Bool {
   has_room(wagons.map(it => Wagon(it.number, loosest)), shipment)
 }
 
+// The first containers to find new partners may use up weight that the others need. So if lighter
+// partners would keep the same shipments and more, they go ahead of older ones.
+fn mended(
+  wagons: [Wagon],
+  booked: [Container],
+  promised: Set<Text>,
+  freedom: Freedom,
+  makeup: Makeup,
+) -> List<Wagon> {
+  var usual = copy wagons
+  mend(edit usual, booked, promised, freedom, makeup, :oldest)
+  waiting = ashore(usual, booked)
+  lost = shipments_of(waiting).intersection(promised)
+  if lost.is_empty() or weight_of(waiting) <= makeup.spare_kg(usual) { return usual }
+
+  var light = copy wagons
+  mend(edit light, booked, promised, freedom, makeup, :lightest)
+  still_lost = shipments_of(ashore(light, booked)).intersection(promised)
+  if still_lost.size < lost.size and lost.has_all(still_lost) { light } else { usual }
+}
+
+type Preference = oldest | lightest
+
 // Finds new partners for the containers that have lost theirs. If it can't, it takes their whole
 // shipment off, and goes on to the containers that this leaves alone.
 fn mend(
@@ -218,6 +241,7 @@ fn mend(
   promised: Set<Text>,
   freedom: Freedom,
   makeup: Makeup,
+  preference: Preference,
 ) {
   proved require carries_only(wagons, booked)
   claim carries_only(wagons, booked), splits_no_shipment(wagons, booked)
@@ -259,17 +283,28 @@ fn mend(
     prove not has_no_orphans(wagons, booked, promised)
     others = waiting.filter(it => it.shipment != orphan.shipment and not dropped.has(it.shipment))
     missing = waiting.filter(it => it.shipment == orphan.shipment)
-    pool = best_partners_first(others, promised)
-    if admit(wagons, missing, pool, freedom, makeup) is some(loaded) {
-      wagons = loaded
-    } else if freedom is :rearrange
-        and swap_in_block(wagons, missing, pool, promised, makeup) is some(loaded) {
+    pool = best_partners_first(
+      if preference is :lightest { lightest_first(others) } else { others },
+      promised,
+    )
+    direct = admit(wagons, missing, pool, freedom, makeup)
+    may_swap = freedom is :rearrange and (direct is none or preference is :lightest)
+    swapped = if may_swap { swap_in_block(wagons, missing, pool, promised, makeup) } else { none }
+    if lighter_of(direct, swapped) is some(loaded) {
       wagons = loaded
     } else {
       unload(edit wagons, it => it.shipment == orphan.shipment)
       dropped.add(orphan.shipment)
     }
   }
+}
+
+fn lighter_of(take first: List<Wagon>?, take second: List<Wagon>?) -> List<Wagon>? {
+  if first is some(one) and second is some(other) and train_kg(other) < train_kg(one) {
+    return second
+  }
+
+  first else second
 }
 
 // Gives each shipment that has no places a turn at those that are left. One that gets on can change
@@ -337,6 +372,16 @@ fn best_partners_first(containers: [Container], promised: Set<Text>) -> List<Con
 
   sizes = shipment_sizes(containers)
   containers.sorted_by(it => (not promised.has(it.shipment), sizes[it.shipment]))
+}
+
+// By the weight of their whole shipments.
+fn lightest_first(containers: [Container]) -> List<Container> {
+  claim every it: Container { result.has(it) == containers.has(it) }
+  claim if has_no_repeats(containers) { has_no_repeats(result) }
+
+  var weights = Map<Text, Int>()
+  for it in containers { weights.get_or_insert(it.shipment, 0) += it.weight_kg }
+  containers.sorted_by(it => weights[it.shipment])
 }
 
 // Like `board`, but the train stays within its weight limit, and in order.
@@ -439,7 +484,12 @@ fn find_partners(
   claim if result is some(after) and is_apart(packed, pool, joined) { doubles_nothing(after) }
 
   var detours: Int = max_detours
-  search(packed, pool, joined, spare_kg, edit detours)
+  found = search(packed, pool, joined, spare_kg, edit detours)
+  if found is not none or detours > 0 or weight_of(pool) <= spare_kg { return found }
+
+  // It may have spent its detours on partners that left too little weight for the rest.
+  detours = max_detours
+  search(packed, lightest_first(pool), joined, spare_kg, edit detours)
 }
 
 // Gives the one container that's left over a partner that brings no others. The search may have

@@ -136,3 +136,63 @@ test "two containers that are alone in one block pair up to make room in another
   expect riders(plan(wagons, booked, :rearrange, Makeup { block_stops: stops }))
     == [["3"], ["1", "2"]]
 }
+
+// Whether `needed` can all ride within the weight limit, with any of the others as partners.
+fn Makeup.can_carry(self, wagons: [Wagon], needed: [Container], others: [Container]) -> Bool {
+  if needed.size > 2 * wagons.size or not @can_haul(wagons, needed) { return false }
+  first = others.first() else return can_all_ride(wagons, needed)
+  @can_carry(wagons, needed, others[1..]) or @can_carry(wagons, needed + [first], others[1..])
+}
+
+test "within a weight limit, a container loses its place only if no loading has it and the others" (
+  _seed: u32,
+) {
+  for _ in 0..40 {
+    empty = List.filled(2 + Sim.below(3), empty_wagon(16 + Sim.below(10), 1 + Sim.below(4)))
+    booked = List.filled_by(7 + Sim.below(5), id => short(id, 3 + Sim.below(8)))
+    makeup = Makeup { max_train_kg: weigh([], booked.first_items(2 * empty.size)) }
+    var wagons = copy empty
+    for count in 1..=booked.size { wagons = plan(wagons, booked[..count], :rearrange, makeup) }
+
+    cleared = booked.filter(_ => Sim.below(3) > 0)
+    placed = cleared.filter(it => containers_on(wagons).has(it))
+    lost = ashore(plan(wagons, cleared, :rearrange, makeup), placed)
+    for container in lost {
+      needed = placed.filter(it => it == container or not lost.has(it))
+      expect not makeup.can_carry(empty, needed, cleared.filter(it => not placed.has(it)))
+    }
+  }
+}
+
+test "a new partner is a lighter one, if that lets another container keep its place too" {
+  (booked, makeup) =
+    ([short(1, 20), short(2, 20), short(3, 10), short(4, 10)], Makeup { max_train_kg: 60_000 })
+  wagons = plan(List.filled(2, empty_wagon()), booked, :rearrange, makeup)
+  cleared = [short(1, 20), short(3, 10), short(5, 22), short(6, 18), short(7, 10)]
+  expect riders(plan(wagons, cleared, :rearrange, makeup)) == [["1", "6"], ["3", "7"]]
+}
+
+test "other wagons swap partners, if that saves the weight to keep another container" {
+  booked = [short(1, 9), short(2, 10), short(3, 6), short(4, 7), short(5, 3), short(6, 3)]
+  makeup = Makeup { max_train_kg: 38_000 }
+  wagons = plan(List.filled(3, empty_wagon(23, 2)), booked, :rearrange, makeup)
+  cleared = [
+    short(1, 9),
+    short(3, 6),
+    short(4, 7),
+    short(5, 3),
+    short(7, 6),
+    short(8, 10),
+    short(9, 4),
+  ]
+  expect riders(plan(wagons, cleared, :rearrange, makeup)).sorted()
+    == [["1", "4"], ["3", "7"], ["5", "9"]]
+}
+
+test "a shipment that needs two partners gets the light ones, however many heavy ones are older" {
+  // Each heavy one suits its first container, but leaves no weight for the second one's partner.
+  heavy = List.filled_by(20, at => short(10 + at, 30))
+  booked = [short(1, 28, "A"), short(2, 10, "A")] + heavy + [short(3, 23), short(4, 8)]
+  wagons = plan(List.filled(2, empty_wagon()), booked, :rearrange, Makeup { max_train_kg: 70_000 })
+  expect riders(wagons) == [["3", "A"], ["4", "A"]]
+}
