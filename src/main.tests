@@ -746,6 +746,21 @@ test "a relief train takes the unscheduled first, and then the oldest from any t
   })
 }
 
+test "a relief train keeps to its blocks and its weight limit" with scenarios {
+  with_server(() => {
+    (planner, _, ann) = appoint_all()
+    first = schedule_abc(planner, [60], "")
+    _ = (book(ann, first, [long(1)], "A"), book(ann, first, [long(2, 30)], "A"))
+    q = book(ann, first, [long(3, 30)], "B")
+    _ = book(ann, first, [long(4, 15)], "C")
+
+    relief = schedule_abc(planner, [60, 60, 60], in_blocks + limit(50_000))
+    expect loads(planner, relief) == [[4], [2], []]
+    expect latest(ann, q).text_at("train") == first
+      and latest(ann, q).text_at("status") == "standby"
+  })
+}
+
 test "of two relief trains and a cancellation at once, each shipment ends up in one place"
     with scenarios {
   with_server(() => {

@@ -78,7 +78,8 @@ pub fn relieve(edit state: State, train_id: Str, now: Moment) -> Set<Text> {
 
       booked = state.bookings(train_id).flat_map(((id, it)) => it.containers(id))
       room = max_booked_positions - state.booked_positions(train_id)
-      chosen = shortlist.choose(state.train(train_id).wagons, booked, waiting, room, freedom)
+      train = state.train(train_id)
+      chosen = shortlist.choose(train.wagons, train.makeup(), booked, waiting, room, freedom)
       if offered.has_all(chosen) { break }
       offered = chosen
       spec before = state

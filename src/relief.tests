@@ -4,7 +4,7 @@ import server/saved_state
 import ./dispatch
 import ./exhaustive { can_all_ride }
 import ./packing
-import ./samples { empty_wagon, long, short }
+import ./samples { empty_wagon, long, sample, short }
 import ./shipment { Item }
 import ./wagon { is_safe, Wagon }
 
@@ -49,8 +49,10 @@ fn standing_by(shipments: [List<Container>]) -> State {
 }
 
 // The serial numbers of the containers that a relief train with these wagons leaves with.
-fn riders(take state: State, wagons: [Wagon]) -> List<Int> {
-  dispatch.schedule(edit state, "relief", train_of(wagons), at_hour(0))
+fn riders(take state: State, wagons: [Wagon]) -> List<Int> { riders_of(state, train_of(wagons)) }
+
+fn riders_of(take state: State, train: Train) -> List<Int> {
+  dispatch.schedule(edit state, "relief", train, at_hour(0))
   expect state.booked_positions("relief") <= 320
   packing.containers_on(state.train("relief").wagons)
     .map(it => it.number[4..].to_int() else panic("it's a serial number"))
@@ -83,6 +85,30 @@ test "a crowd that doesn't suit the last wagons doesn't hide the shipments behin
 
   odd = crowd(it => [short(it, 20), short(it + 1, 20), short(it + 2, 20)])
   expect riders(standing_by(odd + [[long(1, 25)]]), [empty_wagon(), empty_wagon()]) == [1]
+}
+
+test "a crowd that would put the train over doesn't hide the lighter shipments behind it" {
+  train = Train { ..train_of(List.filled(4, empty_wagon())), max_train_kg: 70_000 }
+  behind: List<List<Container>> = [[long(1, 9)], [short(2, 7)], [short(3, 7)]]
+  expect riders_of(standing_by(crowd(it => [long(it, 45)]) + behind), train) == [1, 2, 3, 1000]
+
+  // Each of these is light enough, but not with a partner.
+  expect riders_of(standing_by(crowd(it => [short(it, 22)]) + behind), train)
+    == [1, 2, 3, 1000, 1010]
+}
+
+test "a crowd whose block is full doesn't hide the shipments for other stops" {
+  // The oldest needs the strong wagon, so the other two are only for later stops.
+  wagons = [empty_wagon(30), empty_wagon(30), empty_wagon(60)]
+  train = Train { ..train_of(wagons), stops: ["KZALA", "B", "C"], in_blocks: true }
+  oldest: List<List<Container>> = [[sample(1, :long, 40, "1", "B")]]
+  behind: List<List<Container>> = [
+    [short(2, 9, to: "C")],
+    [short(3, 9, to: "C")],
+    [sample(4, :long, 9, "4", "B")],
+  ]
+  expect riders_of(standing_by(oldest + crowd(it => [long(it, 20)]) + behind), train)
+    == [1, 2, 3, 4]
 }
 
 test "a relief train's own standby list counts toward its limit, and gets partners first" {

@@ -1,7 +1,8 @@
 // Chooses which of the shipments that stand by on other trains a relief train is planned with.
 // There can be hundreds of times as many as one plan can handle, and the oldest may be of no use.
-import ./cargo { Container, Kilograms }
+import ./cargo { Container, Kilograms, Station, weight_of }
 import ./loading { Freedom }
+import ./makeup { Makeup }
 import ./packing
 import ./wagon { Limits, Wagon }
 
@@ -12,25 +13,28 @@ import ./wagon { Limits, Wagon }
 // With :keep_pairs, it takes just those that are sure to suit the places that are free.
 pub fn choose(
   wagons: [Wagon],
+  makeup: Makeup,
   booked: [Container],
   waiting: [Container],
   room: Int,
   freedom: Freedom,
 ) -> Set<Text> {
-  most = min(room, wagons.sum(it => it.free_positions()))
-  small_enough = waiting.chunks_by(it => it.shipment[..]).filter(it => positions(it) <= most)
+  (most, spare_kg) = (min(room, wagons.sum(it => it.free_positions())), makeup.spare_kg(wagons))
+  small_enough = waiting
+    .chunks_by(it => it.shipment[..])
+    .filter(it => positions(it) <= most and weight_of(it) <= spare_kg)
   if freedom is :rearrange {
-    space = Space(wagons.map(it => it.emptied()))
-    return space.pick(loading.ashore(wagons, booked), space.sift(booked, small_enough), room)
+    spaces = Spaces(wagons.map(it => it.emptied()), Makeup {})
+    return spaces.pick(loading.ashore(wagons, booked), spaces.sift(booked, small_enough), room)
   }
 
-  space = Space(wagons)
-  sure = space.sift([], small_enough).filter(it => {
-    it.size == 1 or packing.pack(copy space.wagons, it).left_over.is_empty()
+  spaces = Spaces(wagons, makeup)
+  sure = spaces.sift([], small_enough).filter(it => {
+    it.size == 1 or packing.pack(copy spaces.open_to(it[0]).wagons, it).left_over.is_empty()
   })
 
   // That may have dropped some containers' only partners.
-  space.pick([], space.sift([], sure), room)
+  spaces.pick([], spaces.sift([], sure), room)
 }
 
 fn positions(shipment: [Container]) -> Int { shipment.sum(it => it.length.positions) }
@@ -43,10 +47,12 @@ data Space {
   loosest: Limits?,
 }
 
-fn Space.new(wagons: [Wagon]) -> Space {
+// An empty wagon counts as taking no more than `spare_kg`, which is what the train can still haul.
+fn Space.new(wagons: [Wagon], spare_kg: Int) -> Space {
   open = wagons.filter(it => it.free_positions() > 0)
   lone = open.flat_map(wagon => wagon.containers().map(it => (wagon.limits, it)))
   spare = loading.spare_limits_of(wagons)
+    .map(it => Limits { ..it, max_load_kg: min(it.max_load_kg, spare_kg) })
   Space { wagons: open, lone, spare, loosest: loading.loosest_of(spare) }
 }
 
@@ -64,8 +70,27 @@ fn Space.allows_pair(self, front: Container, rear: Container) -> Bool {
   @any_spare(it => it.allow_pair(front, rear))
 }
 
+// On a train in blocks, each destination has a space of its own.
+data Spaces { whole: Space, blocks: Map<Station, Space> }
+
+fn Spaces.new(wagons: [Wagon], makeup: Makeup) -> Spaces {
+  spare_kg = makeup.spare_kg(wagons)
+  var blocks = Map<Station, Space>()
+  if makeup.block_stops is some(stops) {
+    for stop in stops {
+      blocks[stop] = Space(makeup.cut(wagons, stop, :rearrange).stretch, spare_kg)
+    }
+  }
+
+  Spaces { whole: Space(wagons, spare_kg), blocks }
+}
+
+fn Spaces.open_to(self, container: Container) -> read Space {
+  @blocks.get(container.destination) else @whole
+}
+
 // Keeps the shipments whose containers each have a spot, or a partner among these or `others`.
-fn Space.sift(self, others: [Container], shipments: [[Container]]) -> List<[Container]> {
+fn Spaces.sift(self, others: [Container], shipments: [[Container]]) -> List<[Container]> {
   var shorts = Map<Text, List<Kilograms>>()  // their weights, by destination
   for group in shipments + [others] {
     for it in group {
@@ -75,9 +100,10 @@ fn Space.sift(self, others: [Container], shipments: [[Container]]) -> List<[Cont
 
   for _, edit weights in shorts { weights.sort_by_int(it => it) }
   shipments.filter(shipment => shipment.all(it => {
-    @has_spot_for(it)
+    space = @open_to(it)
+    space.has_spot_for(it)
       or (it.length is :short
-        and @any_spare(limits => has_partner(it.weight_kg, shorts[it.destination], limits)))
+        and space.any_spare(limits => has_partner(it.weight_kg, shorts[it.destination], limits)))
   }))
 }
 
@@ -90,19 +116,21 @@ fn has_partner(weight_kg: Kilograms, weights: [Kilograms], limits: Limits) -> Bo
 
 // Takes shipments in turn until the room runs out. Before each, it takes a partner for any
 // container that needs one, beginning with those that already stand by for the train.
-fn Space.pick(self, ashore: [Container], queue: [[Container]], room: Int) -> Set<Text> {
+fn Spaces.pick(self, ashore: [Container], queue: [[Container]], room: Int) -> Set<Text> {
   smallest_first = queue.sorted_by(it => it.size)
   var picked = Set<Text>(), unpaired = ashore.reversed(), left = room
   for turn in queue {
     while unpaired.pop() is some(container) {
-      if @has_spot_for(container) { continue }
-      if unpaired.find_where(it => @allows_pair(container, it)) is some(at) {
+      space = @open_to(container)
+      if space.has_spot_for(container) { continue }
+      if unpaired.find_where(it => space.allows_pair(container, it)) is some(at) {
         _ = unpaired.remove(at)
         continue
       }
 
       helper = smallest_first.first_where(shipment => {
-        shipment.any(it => @allows_pair(container, it)) and not picked.has(shipment[0].shipment)
+        shipment.any(it => space.allows_pair(container, it))
+          and not picked.has(shipment[0].shipment)
       }) else continue
 
       left -= positions(helper)
