@@ -307,8 +307,13 @@ fn lighter_of(take first: List<Wagon>?, take second: List<Wagon>?) -> List<Wagon
   first else second
 }
 
+// Starting a round again could take seconds on a long train with a long standby list, so a plan
+// repeats at most this many turns for that. Each costs about as much as packing the train.
+const max_repeated_turns = 1_500
+
 // Gives each shipment that has no places a turn at those that are left. One that gets on can change
-// the pairings, so the others then get another turn.
+// the pairings, so the others then get another turn. If a new pairing may have freed a wagon, the
+// round starts again from the oldest.
 fn fill(
   edit wagons: List<Wagon>,
   booked: [Container],
@@ -324,6 +329,7 @@ fn fill(
 
   turns = shipments_of(booked).keys().sorted_by(it => not promised.has(it))
   var waiting = best_partners_first(ashore(wagons, booked), promised), has_changed = true
+  var repeats_left: Int = max_repeated_turns
   while has_changed {
     invariant if has_no_repeats(booked) and not has_changed {
       leaves_no_lone_one_waiting(wagons, booked)
@@ -332,6 +338,7 @@ fn fill(
     invariant if has_no_repeats(booked) { has_no_repeats(waiting) }
 
     has_changed = false
+    var passed = 0
     for done, shipment in turns {
       invariant if has_no_repeats(booked) and not has_changed {
         every it in booked {
@@ -357,11 +364,66 @@ fn fill(
       }
 
       if missing.is_empty() { continue }
-      wagons = admit(wagons, missing, waiting, freedom, makeup) else continue
+      var loaded = admit(wagons, missing, waiting, freedom, makeup) else {
+        passed += 1
+        continue
+      }
+
+      starts_again =
+        freedom is :rearrange and 0 < passed <= repeats_left and eases_loads(loaded, wagons)
+      if starts_again and only_pairings(loaded, wagons, shipment) is some(paired) {
+        loaded = paired
+      }
+
+      wagons = loaded
       waiting = ashore(wagons, waiting)
       has_changed = true
+      if starts_again {
+        repeats_left -= passed
+        break
+      }
     }
   }
+}
+
+// A shipment may get on by giving other containers new partners, which frees a wagon for it. If so,
+// this returns the wagons with those pairings, but without the shipment.
+fn only_pairings(loaded: [Wagon], before: [Wagon], shipment: Text) -> List<Wagon>? {
+  claim if result is some(after) {
+    every it: Container {
+      carries(after, it) == (carries(loaded, it) and it.shipment != shipment)
+    }
+  }
+
+  claim if result is some(after) { are_same_wagons(after, loaded) }
+  claim if result is some(after) and doubles_nothing(loaded) { doubles_nothing(after) }
+
+  var after = copy loaded
+  unload(edit after, it => it.shipment == shipment)
+  if ashore(after, containers_on(loaded)).any(it => it.shipment != shipment) { return none }
+  if eases_loads(after, before) { after } else { none }
+}
+
+// Whether the containers that were aboard before are paired so that they need fewer wagons, or so
+// that one of them could ride on a wagon that it couldn't.
+fn eases_loads(wagons: [Wagon], before: [Wagon]) -> Bool {
+  var origins = Map<Container, Size>(), needed = 0
+  for at, wagon in before {
+    for it in wagon.containers() { origins[it] = at }
+  }
+
+  for wagon in wagons {
+    sources = wagon.containers().filter_map(it => origins.get(it))
+    if not sources.is_empty() { needed += 1 }
+    for at in sources {
+      (now, was) = (wagon.load, before[at].load)
+      if now != was and wagons.any(it => it.limits.allow(now) and not it.limits.allow(was)) {
+        return true
+      }
+    }
+  }
+
+  needed < before.count(it => it.load is not :empty)
 }
 
 // One that has lost its place comes first. After those, a small shipment is the likeliest to fit,

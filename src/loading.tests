@@ -160,3 +160,30 @@ test "as shipments come and go, each rides whole, and none waits for no reason" 
     }
   }
 }
+
+test "a wagon that pairing frees goes to the oldest that can use it" {
+  // The first container needs the strong wagon's balance limit, until it has a partner.
+  makeup = each(Makeup {}, Makeup { block_stops: ["KZALA"] }, Makeup { max_train_kg: 99_000 })
+  wagons = plan([empty_wagon(60, 10), empty_wagon(20, 2)], [short(1, 8)], :rearrange, makeup)
+  booked = [short(1, 8), long(2, 70), long(3, 40), short(4, 7), long(5, 30)]
+  expect riders(plan(wagons, booked, :rearrange, makeup)) == ["1", "3", "4"]
+}
+
+test "an older shipment gets a freed wagon along with the spare one that it needs too" {
+  wagons = [empty_wagon(60, 10), empty_wagon(20, 2), empty_wagon(60, 2)]
+  booked = [short(1, 8), long(2, 40, "A"), long(3, 40, "A"), short(4, 7), long(5, 30)]
+  expect riders(plan(wagons, booked, :rearrange)) == ["1", "4", "A"]
+}
+
+test "on the longest train, each freed wagon goes to the oldest that's waiting" {
+  wagons = List.filled(40, empty_wagon(60, 10)) + List.filled(40, empty_wagon(20, 2))
+  alone = List.filled_by(40, at => short(100 + at, 8, to: "S{at}"))
+  older = List.filled_by(40, at => long(200 + at, 40))
+  newer = alone.flat_map(it => {
+    serial = 300 + 2 * (alone.find(it) else panic("it's one of them"))
+    [short(serial, 7, to: it.destination), long(serial + 1, 30)]
+  })
+
+  loaded = plan(plan(wagons, alone, :rearrange), alone + older + newer, :rearrange)
+  expect ashore(loaded, older).is_empty()
+}

@@ -112,6 +112,25 @@ test "as shipments come and go, a train can run as listed, and takes all that it
   }
 }
 
+test "a long container never passes an older one for its stop that's no heavier" (_seed: u32) {
+  for _ in 0..20 {
+    makeup = Makeup { block_stops: if Sim.below(2) == 0 { stops } else { none } }
+    shipments = List.filled_by(16, id => any_shipment(id, max(Sim.below(3), 1)))
+    wagons = plan(any_wagons(Sim.below(3) == 0), shipments.flat_map(it => it), :rearrange, makeup)
+    (aboard, longs) = (
+      containers_on(wagons),
+      shipments.filter(it => it is [only] and only.length is :long).map(it => it[0]),
+    )
+    for at, newer in longs {
+      for older in longs[..at] {
+        if older.destination == newer.destination and older.weight_kg <= newer.weight_kg {
+          expect aboard.has(older) or not aboard.has(newer)
+        }
+      }
+    }
+  }
+}
+
 fn riders(wagons: [Wagon]) -> List<List<Text>> {
   wagons.map(wagon => wagon.containers().map(it => it.shipment).sorted())
 }
@@ -127,6 +146,36 @@ test "on a revised list, a container that lost its partner only moves within its
 
   revised = plan(wagons, [staying, last], :keep_pairs, Makeup { block_stops: stops })
   expect riders(revised) == if is_within { [[], ["1"], ["3"]] } else { [[], ["3"], []] }
+}
+
+test "an older shipment gets the wagon, even if a newer one finds the partner that frees it" {
+  wagons = [empty_wagon(9, 0), empty_wagon(8, 2), empty_wagon(9, 3), empty_wagon(9, 0)]
+  booked = [
+    sample(1, :long, 9, "1", "A"),
+    short(2, 3, to: "C"),
+    sample(3, :long, 1, "3", "A"),
+    sample(4, :long, 9, "4", "C"),
+    sample(5, :long, 9, "5", "A"),
+    short(6, 1, to: "C"),
+  ]
+
+  expect riders(plan(wagons, booked, :rearrange, Makeup { block_stops: stops })).sorted()
+    == [["1"], ["2", "6"], ["3"], ["4"]]
+}
+
+test "an older shipment gets the wagon, even if a newer one pairs another block afresh to free it" {
+  var wagons: List<Wagon> = [
+    empty_wagon(8, 0),
+    empty_wagon(15, 2),
+    empty_wagon(9, 1),
+    empty_wagon(12, 4),
+  ]
+  shorts = [short(1, 4, to: "B"), short(2, 8, to: "B"), short(3, 7, to: "B"), short(4, 5, to: "B")]
+  expect wagons[1].set_load(:pair(shorts[2], shorts[3]))
+    and wagons[3].set_load(:pair(shorts[0], shorts[1]))
+  longs = [sample(5, :long, 1, "5", "A"), sample(6, :long, 12, "6", "A")]
+  expect riders(plan(wagons, shorts[..] + longs, :rearrange, Makeup { block_stops: stops }))
+    == [[], ["2", "3"], ["1", "4"], ["5"]]
 }
 
 test "two containers that are alone in one block pair up to make room in another" {

@@ -192,14 +192,11 @@ fn check_relief(before: State, wagons: [Wagon]) {
     expect may_move(before, id, was)
     expect state.shipment(id) == Shipment { ..was, stage: :booked("relief") }
 
-    // A long container is nobody's partner. So it only passes an older one that's no heavier if
-    // that had no room at its turn, and a newer short one has since freed a wagon by pairing up.
-    if containers.size > 1 or containers[0].length is :short { continue }
-    for it in left {
-      if it is [older] and older.length is :long and older.weight_kg <= containers[0].weight_kg {
-        expect not can_all_ride(wagons, aboard.filter(one => one.shipment < older.shipment) + it)
-        expect aboard.any(one => one.length is :short and one.shipment > older.shipment)
-      }
+    // A long container is nobody's partner, so it never passes an older one that's no heavier.
+    if containers is [only] and only.length is :long {
+      expect not left.any(
+        it => it is [older] and older.length is :long and older.weight_kg <= only.weight_kg
+      )
     }
   }
 
