@@ -29,6 +29,7 @@ fn any_train(now: Moment) -> Train {
     stops: if Sim.below(3) == 0 { ["KZALA"] } else { ["KZALA", "UZTAS"] },
     wagons: List.filled_by(1 + Sim.below(3), _ => empty_wagon(20 + Sim.below(5), 4)),
     max_train_kg: if Sim.below(3) == 0 { 1000 * (10 + Sim.below(30)) } else { none },
+    in_blocks: Sim.below(2) == 0,
   }
 }
 

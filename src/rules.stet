@@ -60,6 +60,8 @@ pub fn guard(before: State, after: State, edit tx: Tx) {
       "a shipment's train calls at its destination",
       bookings.all(((_, it)) => train.stops.has(it.destination)),
     )
+    tx.guard_rule("a train is within its weight limit", is_light_enough(train))
+    tx.guard_rule("a train in blocks is in order", has_order(train))
     tx.guard_rule(
       "a train carries whole shipments that are booked on it",
       is_whole(train, bookings),
@@ -75,7 +77,12 @@ fn keeps_wagons(before: State, after: State) -> Bool {
   claim if keeps_records(after, before) { result }
 
   after.trains.all_changes(before.trains, (_, was, now) => {
-    was is not some(earlier) or (now is some(later) and supplied(later) == supplied(earlier))
+    was is not some(earlier)
+      or (now is some(later)
+        and supplied(later) == supplied(earlier)
+        and later.max_train_kg == earlier.max_train_kg
+        and later.in_blocks == earlier.in_blocks
+        and (not earlier.in_blocks or later.stops == earlier.stops))
   })
 }
 
@@ -202,6 +209,21 @@ spec fn are_valid(train: Train, bookings: [(Text, Shipment)]) -> Bool {
     and every (id, shipment) in bookings {
       shipment.lists_each_once() and is_placed(train, id, shipment)
     }
+}
+
+fn is_light_enough(train: Train) -> Bool {
+  limit = train.max_train_kg else return true
+  train.wagons.sum(wagon => wagon.tare_kg + wagon.containers().sum(it => it.weight_kg)) <= limit
+}
+
+fn has_order(train: Train) -> Bool {
+  if not train.in_blocks { return true }
+  calls = train.wagons.map(wagon => train.stops.find((try wagon.containers().first()).destination))
+  every back in 0..calls.size {
+    every front in 0..back {
+      not (calls[front] is some(ahead) and calls[back] is some(behind) and ahead < behind)
+    }
+  }
 }
 
 fn is_whole(train: Train, bookings: [(Text, Shipment)]) -> Bool {

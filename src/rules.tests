@@ -1,5 +1,6 @@
 // These break each rule on purpose. The routes never do, so nothing else would notice a weak rule.
 import server/saved_state
+import ./cargo { Station }
 import ./dispatch
 import ./inspections { Slot }
 import ./samples { empty_wagon, long, number }
@@ -64,6 +65,53 @@ test "a fair booking breaks no rule" {
 test "a wagon's limits can't be raised" {
   expect broken_rule(state => state.edit_train("T", it => it.wagons[2] = empty_wagon(99)))
     .contains("limits")
+}
+
+test "a train's tares, weight limit and blocks can't be changed" {
+  var before = sample_state()
+  before.edit_train("U", it => it = Train {
+    ..it,
+    in_blocks: true,
+    max_train_kg: 1,
+    stops: ["A", "B"],
+  })
+
+  was = before.train("U")
+  changed = each(
+    Train { ..was, in_blocks: false },
+    Train { ..was, max_train_kg: none },
+    Train { ..was, stops: ["B", "A"] },
+    Train { ..was, wagons: was.wagons.map(it => Wagon(it.number, it.limits, 1)) },
+  )
+
+  expect broken_rule(before: before, state => state.trains.put("U", changed)).contains("supplied")
+}
+
+test "a train can't be over its weight limit" {
+  var before = sample_state()
+  limit = each(20_002, 20_003)
+  wagons = List.filled(3, Wagon("W", empty_wagon().limits, tare_kg: 1))
+  before.edit_train("U", it => it = Train { ..it, wagons, max_train_kg: limit })
+  broken = broken_rule(before: before, state => {
+    state.shipments.put("B", Shipment { ..booking([3]), stage: :booked("U") })
+    state.edit_train("U", it => expect it.wagons[0].set_load(:single(long(3, 20, "B"))))
+  })
+
+  expect broken == if limit == 20_003 { "" } else { "a train is within its weight limit" }
+}
+
+test "a train in blocks can't be out of order" {
+  var before = sample_state()
+  is_last_stop = each(true, false)
+  stops: List<Station> = if is_last_stop { ["KZALA", "UZTAS"] } else { ["UZTAS", "KZALA"] }
+  before.edit_train("T", it => it = Train { ..it, in_blocks: true, stops })
+  broken = broken_rule(before: before, state => {
+    state.shipments.put("B", Shipment { ..booking([3]), destination: "UZTAS" })
+    last = Container { ..long(3, 20, "B"), destination: "UZTAS" }
+    state.edit_train("T", it => expect it.wagons[2].set_load(:single(last)))
+  })
+
+  expect broken == if is_last_stop { "a train in blocks is in order" } else { "" }
 }
 
 test "a shipment can't be lost, altered or booked for someone else" {
