@@ -309,7 +309,7 @@ fn lighter_of(take first: List<Wagon>?, take second: List<Wagon>?) -> List<Wagon
 
 // Starting a round again could take seconds on a long train with a long standby list, so a plan
 // repeats at most this many turns for that. Each costs about as much as packing the train.
-const max_repeated_turns = 1_500
+const max_repeated_turns = 1_000
 
 // Gives each shipment that has no places a turn at those that are left. One that gets on can change
 // the pairings, so the others then get another turn. If a new pairing may have freed a wagon, the
