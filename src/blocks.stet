@@ -1,8 +1,8 @@
 // Keeps a train's loads in blocks. Each stop uncouples from the rear, so the last stop's block is
 // at the front. Loads move whole, and wagons never do.
 import ./cargo { Container, Station }
-import ./packing { are_same_wagons, places }
-import ./wagon { Limits, Wagon }
+import ./packing { are_same_wagons, gross_kg, places }
+import ./wagon { Limits, Load, Wagon }
 
 // Where the wagon's destination comes in the calling order, if it's loaded.
 fn stop_of(wagon: Wagon, stops: [Station]) -> Size? {
@@ -10,8 +10,39 @@ fn stop_of(wagon: Wagon, stops: [Station]) -> Size? {
   stops.find(front.destination)
 }
 
+spec fn call_of(load: Load, stops: [Station]) -> Int? {
+  :single(front) | :pair(front, _) = load else return none
+  stops.find(front.destination)
+}
+
+// Whether no loaded wagon is ahead of one that's loaded for a later stop.
+pub spec fn keeps_order(wagons: [Wagon], stops: [Station]) -> Bool {
+  every back in 0..wagons.size {
+    every front in 0..back {
+      if call_of(wagons[front].load, stops) is some(ahead)
+          and call_of(wagons[back].load, stops) is some(behind) {
+        ahead >= behind
+      }
+    }
+  }
+}
+
 pub fn is_in_order(wagons: [Wagon], stops: [Station]) -> Bool {
-  wagons.filter_map(it => stop_of(it, stops)).reversed().is_sorted()
+  claim if result { keeps_order(wagons, stops) }
+
+  var latest = stops.size
+  for done, wagon in wagons {
+    invariant keeps_order(wagons[..done], stops)
+    invariant every it in wagons[..done] {
+      if call_of(it.load, stops) is some(call) { call >= latest }
+    }
+
+    stop = stop_of(wagon, stops) else continue
+    if stop > latest { return false }
+    latest = stop
+  }
+
+  true
 }
 
 // Returns the wagons with their loads in order, and as far forward as they can be. It's none only
@@ -43,12 +74,30 @@ pub fn make_way(wagons: [Wagon], stops: [Station], destination: Station) -> List
 // A train in three parts. Only the middle one may be loaded for some destination.
 pub data Cut { ahead: List<Wagon> = [], stretch: List<Wagon>, behind: List<Wagon> = [] }
 
-pub fn Cut.around(self, stretch: [Wagon]) -> List<Wagon> { @ahead + stretch + @behind }
+// Whether its parts add up to these wagons and their loads, wherever each load is.
+pub spec fn Cut.is_of(self, wagons: [Wagon]) -> Bool {
+  are_same_wagons(@ahead + @stretch + @behind, wagons)
+    and gross_kg(@ahead) + gross_kg(@stretch) + gross_kg(@behind) == gross_kg(wagons)
+    and every it: Container {
+      places(@ahead, it) + places(@stretch, it) + places(@behind, it) == places(wagons, it)
+    }
+}
+
+// The whole train, with its middle part loaded afresh.
+pub fn Cut.around(self, stretch: [Wagon]) -> List<Wagon> {
+  claim identical(result, @ahead + stretch + @behind)
+  claim gross_kg(result) == gross_kg(@ahead) + gross_kg(stretch) + gross_kg(@behind)
+  claim every it: Container {
+    places(result, it) == places(@ahead, it) + places(stretch, it) + places(@behind, it)
+  }
+
+  @ahead + stretch + @behind
+}
 
 // Cuts a train that's in order between this destination's block, with the empty wagons on both
 // sides of it, and the others.
 pub fn cut(wagons: [Wagon], stops: [Station], destination: Station) -> Cut {
-  claim identical(result.ahead + result.stretch + result.behind, wagons)
+  claim identical(result.ahead + result.stretch + result.behind, wagons), result.is_of(wagons)
 
   stop = stops.find(destination) else panic("the train calls there")
   calls = wagons.map(it => stop_of(it, stops))
@@ -59,6 +108,7 @@ pub fn cut(wagons: [Wagon], stops: [Station], destination: Station) -> Cut {
 
 pub spec fn has_same_loads(wagons: [Wagon], before: [Wagon]) -> Bool {
   are_same_wagons(wagons, before)
+    and gross_kg(wagons) == gross_kg(before)
     and every it: Container { places(wagons, it) == places(before, it) }
 }
 
@@ -130,5 +180,6 @@ fn moved(wagons: [Wagon], moves: [Move]) -> List<Wagon> {
     }
   }
 
+  proof packing.weight_ignores_places(after, [], wagons, [])
   after
 }

@@ -40,4 +40,14 @@ pub data Container {
   weight_kg: GrossWeight,
 }
 
-pub fn weight_of(containers: [Container]) -> Int { containers.sum(it => it.weight_kg) }
+pub spec fn total_kg(containers: [Container]) -> Int {
+  claim result >= 0
+
+  containers.sum(it => it.weight_kg)
+}
+
+pub fn weight_of(containers: [Container]) -> Int {
+  claim result == total_kg(containers)
+
+  containers.sum(it => it.weight_kg)
+}

@@ -45,6 +45,9 @@ pub spec fn keeps_records(state: State, before: State) -> Bool {
       if before.trains.row(id) is some(was) {
         state.trains.row(id) is some(now)
           and are_same_wagons(now.wagons, was.wagons)
+          and now.stops == was.stops
+          and now.in_blocks == was.in_blocks
+          and now.max_train_kg == was.max_train_kg
           and if was.stage is :departed | :canceled { identical(now, was) }
       }
     })

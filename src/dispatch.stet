@@ -18,6 +18,7 @@ import ./validity {
 
 pub fn schedule(edit state: State, id: Str, take train: Train, now: Moment) {
   proved require train.stage is :open and every wagon in train.wagons { wagon.load is :empty }
+  proved require train.can_run()
   claim if succeeds and is_valid(old state) { is_valid(state) and only_moves(state, old state) }
   claim if succeeds and is_valid(old state) { keeps_places(state, old state) }
   claim if succeeds and is_valid(old state) { keeps_slots(state, old state) }

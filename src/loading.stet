@@ -3,10 +3,10 @@
 part proofs/loading
 
 import ./blocks
-import ./cargo { Container, weight_of }
+import ./cargo { Container, total_kg, weight_of }
 import ./makeup { Makeup, train_kg }
 import ./packing {
-  are_same_wagons, carries, containers_on, has_spot_for, has_wagon_for, is_undisturbed,
+  are_same_wagons, carries, containers_on, gross_kg, has_spot_for, has_wagon_for, is_undisturbed,
   moves_nothing, Packing, places,
 }
 import ./shifting
@@ -77,32 +77,55 @@ pub spec fn is_lone(container: Container, containers: [Container]) -> Bool {
 }
 
 // Whether a container that's a shipment by itself could get on without moving any other: alone,
-// beside one that's alone now, or with another such shipment that's waiting.
-pub spec fn could_board(container: Container, wagons: [Wagon], booked: [Container]) -> Bool {
+// beside one that's alone now, or with another such shipment that's waiting. The train can haul
+// `spare_kg` more.
+pub spec fn could_board(
+  container: Container,
+  wagons: [Wagon],
+  booked: [Container],
+  spare_kg: Int,
+) -> Bool {
   opaque
-  has_spot_for(wagons, container) or any partner in booked {
+  (container.weight_kg <= spare_kg and has_spot_for(wagons, container)) or any partner in booked {
     partner.shipment != container.shipment
+      and container.weight_kg + partner.weight_kg <= spare_kg
       and is_lone(partner, booked)
       and not carries(wagons, partner)
       and has_wagon_for(wagons, container, partner)
   }
 }
 
-spec fn is_stuck_needlessly(container: Container, wagons: [Wagon], booked: [Container]) -> Bool {
+spec fn is_stuck_needlessly(
+  container: Container,
+  wagons: [Wagon],
+  booked: [Container],
+  makeup: Makeup,
+) -> Bool {
   opaque
   is_lone(container, booked)
     and not carries(wagons, container)
-    and could_board(container, wagons, booked)
+    and makeup.block_stops is none
+    and could_board(container, wagons, booked, makeup.margin_kg(wagons))
 }
 
-pub spec fn leaves_no_lone_one_waiting(wagons: [Wagon], booked: [Container]) -> Bool {
-  every it in booked { not is_stuck_needlessly(it, wagons, booked) }
+// This says nothing of a train in blocks, which is only tested.
+pub spec fn leaves_no_lone_one_waiting(
+  wagons: [Wagon],
+  booked: [Container],
+  makeup: Makeup,
+) -> Bool {
+  every it in booked { not is_stuck_needlessly(it, wagons, booked, makeup) }
 }
 
-pub proof fn waiting_ignores_order(wagons: [Wagon], booked: [Container], reordered: [Container]) {
+pub proof fn waiting_ignores_order(
+  wagons: [Wagon],
+  booked: [Container],
+  reordered: [Container],
+  makeup: Makeup,
+) {
   require every it: Container { booked.has(it) == reordered.has(it) }
-  require leaves_no_lone_one_waiting(wagons, booked)
-  claim leaves_no_lone_one_waiting(wagons, reordered)
+  require leaves_no_lone_one_waiting(wagons, booked, makeup)
+  claim leaves_no_lone_one_waiting(wagons, reordered, makeup)
 
   prove every it: Container { is_lone(it, booked) == is_lone(it, reordered) }
 }
@@ -118,9 +141,10 @@ pub fn plan(
   claim carries_only(result, booked), splits_no_shipment(result, booked)
   claim if doubles_nothing(old wagons) and has_no_repeats(booked) { doubles_nothing(result) }
   claim are_same_wagons(result, old wagons)
+  claim if makeup.can_haul(old wagons) { makeup.allows(result) }
 
   // An empty plan would meet all the other claims, if the wagons began empty.
-  claim if has_no_repeats(booked) { leaves_no_lone_one_waiting(result, booked) }
+  claim if has_no_repeats(booked) { leaves_no_lone_one_waiting(result, booked, makeup) }
 
   // If shipments have only been added, none loses its places.
   claim if carries_only(old wagons, booked) and splits_no_shipment(old wagons, booked) {
@@ -172,6 +196,10 @@ pub fn plan(
 
 // Closes the gaps that planning has left in and between a train's blocks, if loads may still move.
 fn closed_up(take wagons: List<Wagon>, freedom: Freedom, makeup: Makeup) -> List<Wagon> {
+  claim blocks.has_same_loads(result, old wagons)
+  claim if makeup.can_haul(old wagons) { makeup.allows(result) }
+  claim if freedom is :keep_pairs or makeup.block_stops is none { identical(result, old wagons) }
+
   stops = makeup.block_stops else return wagons
   if freedom is :rearrange {
     wagons = blocks.close_up(wagons, stops) else panic("it's in order")
@@ -219,6 +247,18 @@ fn mended(
   freedom: Freedom,
   makeup: Makeup,
 ) -> List<Wagon> {
+  proved require carries_only(wagons, booked)
+  claim carries_only(result, booked), splits_no_shipment(result, booked)
+  claim is_reloading(result, wagons, booked, makeup)
+  claim if has_no_orphans(wagons, booked, promised) { identical(result, wagons) }
+  claim every group: List<Text> {
+    every first: List<Wagon> {
+      if freedom is :keep_pairs and is_in_place(group, wagons, first, booked) {
+        is_in_place(group, result, first, booked)
+      }
+    }
+  }
+
   var usual = copy wagons
   mend(edit usual, booked, promised, freedom, makeup, :oldest)
   waiting = ashore(usual, booked)
@@ -245,7 +285,7 @@ fn mend(
 ) {
   proved require carries_only(wagons, booked)
   claim carries_only(wagons, booked), splits_no_shipment(wagons, booked)
-  claim is_reloading(wagons, old wagons, booked)
+  claim is_reloading(wagons, old wagons, booked, makeup)
   claim if has_no_orphans(old wagons, booked, promised) { identical(wagons, old wagons) }
 
   claim every group: List<Text> {
@@ -259,7 +299,7 @@ fn mend(
   var dropped = Set<Text>()  // These can't come back until `fill`, or this might never end.
   loop {
     invariant carries_only(wagons, booked)
-    invariant is_reloading(wagons, old wagons, booked)
+    invariant is_reloading(wagons, old wagons, booked, makeup)
     invariant if has_no_orphans(old wagons, booked, promised) { identical(wagons, old wagons) }
     invariant every group: List<Text> {
       every first: List<Wagon> {
@@ -323,31 +363,36 @@ fn fill(
 ) {
   proved require carries_only(wagons, booked), splits_no_shipment(wagons, booked)
   claim carries_only(wagons, booked), splits_no_shipment(wagons, booked)
-  claim is_reloading(wagons, old wagons, booked), takes_nothing_off(wagons, old wagons)
+  claim is_reloading(wagons, old wagons, booked, makeup), takes_nothing_off(wagons, old wagons)
   claim if freedom is :keep_pairs { moves_nothing(wagons, old wagons) }
-  claim if has_no_repeats(booked) { leaves_no_lone_one_waiting(wagons, booked) }
+  claim if has_no_repeats(booked) { leaves_no_lone_one_waiting(wagons, booked, makeup) }
 
   turns = shipments_of(booked).keys().sorted_by(it => not promised.has(it))
   var waiting = best_partners_first(ashore(wagons, booked), promised), has_changed = true
   var repeats_left: Int = max_repeated_turns
   while has_changed {
     invariant if has_no_repeats(booked) and not has_changed {
-      leaves_no_lone_one_waiting(wagons, booked)
+      leaves_no_lone_one_waiting(wagons, booked, makeup)
     }
 
     invariant if has_no_repeats(booked) { has_no_repeats(waiting) }
+    invariant takes_nothing_off(wagons, old wagons)
+    invariant every it: Container {
+      waiting.has(it) == (booked.has(it) and not carries(wagons, it))
+    }
 
     has_changed = false
     var passed = 0
     for done, shipment in turns {
       invariant if has_no_repeats(booked) and not has_changed {
         every it in booked {
-          if turns[..done].has(it.shipment) { not is_stuck_needlessly(it, wagons, booked) }
+          if turns[..done].has(it.shipment) { not is_stuck_needlessly(it, wagons, booked, makeup) }
         }
       }
 
       invariant if freedom is :keep_pairs { moves_nothing(wagons, old wagons) }
       invariant carries_only(wagons, booked), splits_no_shipment(wagons, booked)
+      invariant takes_nothing_off(wagons, old wagons)
       invariant every it: Container {
         waiting.has(it) == (booked.has(it) and not carries(wagons, it))
       }
@@ -356,11 +401,13 @@ fn fill(
       prove every it in booked {
         if has_no_repeats(booked)
             and it.shipment == shipment
-            and is_stuck_needlessly(it, wagons, booked) {
-          missing == [it] and could_board(it, wagons, waiting)
+            and is_stuck_needlessly(it, wagons, booked, makeup) {
+          missing == [it]
+            and makeup.block_stops is none
+            and could_board(it, wagons, waiting, makeup.margin_kg(wagons))
         }
       } by {
-        lone_one_is_missing(it, wagons, booked, waiting)
+        lone_one_is_missing(it, wagons, booked, waiting, makeup)
       }
 
       if missing.is_empty() { continue }
@@ -375,6 +422,7 @@ fn fill(
         loaded = paired
       }
 
+      prove takes_nothing_off(loaded, wagons)
       wagons = loaded
       waiting = ashore(wagons, waiting)
       has_changed = true
@@ -395,7 +443,10 @@ fn only_pairings(loaded: [Wagon], before: [Wagon], shipment: Text) -> List<Wagon
     }
   }
 
-  claim if result is some(after) { are_same_wagons(after, loaded) }
+  claim if result is some(after) {
+    are_same_wagons(after, loaded) and gross_kg(after) <= gross_kg(loaded)
+  }
+
   claim if result is some(after) and doubles_nothing(loaded) { doubles_nothing(after) }
 
   var after = copy loaded
@@ -454,6 +505,27 @@ fn admit(
   freedom: Freedom,
   makeup: Makeup,
 ) -> List<Wagon>? {
+  proved require every it: Container {
+    if missing.has(it) or pool.has(it) { not carries(wagons, it) }
+  }
+
+  claim if result is some(after) { completes(after, wagons, missing, pool) }
+  claim if result is some(after) { are_same_wagons(after, wagons) and makeup.can_haul(after) }
+  claim if result is some(after) and freedom is :keep_pairs { moves_nothing(after, wagons) }
+  claim if result is some(after)
+      and doubles_nothing(wagons)
+      and has_no_repeats(missing)
+      and has_no_repeats(pool) {
+    doubles_nothing(after)
+  }
+
+  claim if makeup.block_stops is none
+      and missing is [only]
+      and has_no_repeats(pool)
+      and could_board(only, wagons, pool, makeup.margin_kg(wagons)) {
+    result is not none
+  }
+
   spare_kg = makeup.spare_kg(wagons)
   anywhere = board(wagons, missing, pool, freedom, spare_kg)
   stops = makeup.block_stops else return anywhere
@@ -468,6 +540,7 @@ fn admit(
   destination = missing[0].destination
   if missing.any(it => it.destination != destination) { return none }
   cut = makeup.cut(wagons, destination, freedom)
+  prove if doubles_nothing(wagons) { doubles_nothing(cut.stretch) }
   if board(cut.stretch, missing, pool, freedom, spare_kg) is some(loaded) {
     return cut.around(loaded)
   }
@@ -504,7 +577,10 @@ fn board(
     doubles_nothing(after)
   }
 
-  claim if missing is [only] and has_no_repeats(pool) and could_board(only, wagons, pool) {
+  claim if result is some(after) { gross_kg(after) <= gross_kg(wagons) + spare_kg }
+  claim if missing is [only]
+      and has_no_repeats(pool)
+      and could_board(only, wagons, pool, spare_kg) {
     result is not none
   }
 
@@ -542,6 +618,7 @@ fn find_partners(
 ) -> List<Wagon>? {
   claim if result is some(after) { completes(after, packed.wagons, packed.left_over, pool) }
   claim if result is some(after) { are_same_wagons(after, packed.wagons) }
+  claim if result is some(after) { gross_kg(after) <= packed.weight_kg() + max(spare_kg, 0) }
   claim if result is some(after) { moves_nothing(after, packed.wagons) }
   claim if result is some(after) and is_apart(packed, pool, joined) { doubles_nothing(after) }
 
@@ -559,11 +636,14 @@ fn find_partners(
 fn pair_off(packed: Packing, pool: [Container], joined: [Text], spare_kg: Int) -> List<Wagon>? {
   claim if result is some(after) { completes(after, packed.wagons, packed.left_over, pool) }
   claim if result is some(after) { are_same_wagons(after, packed.wagons) }
+  claim if result is some(after) { gross_kg(after) <= packed.weight_kg() + max(spare_kg, 0) }
   claim if result is some(after) { moves_nothing(after, packed.wagons) }
   claim if result is some(after) and is_apart(packed, pool, joined) { doubles_nothing(after) }
   claim if packed.left_over is [only] and has_no_repeats(pool) and result is none {
     every partner in pool {
-      if is_lone(partner, pool) and not joined.has(partner.shipment) {
+      if is_lone(partner, pool)
+          and partner.weight_kg <= spare_kg
+          and not joined.has(partner.shipment) {
         not has_wagon_for(packed.wagons, only, partner)
       }
     }
@@ -598,6 +678,7 @@ fn pair_by_shifting(
 ) -> List<Wagon>? {
   claim if result is some(after) { completes(after, packed.wagons, packed.left_over, pool) }
   claim if result is some(after) { are_same_wagons(after, packed.wagons) }
+  claim if result is some(after) { gross_kg(after) <= packed.weight_kg() + max(spare_kg, 0) }
   claim if result is some(after) and is_apart(packed, pool, joined) { doubles_nothing(after) }
 
   [stranded] = packed.left_over else return none
@@ -618,7 +699,22 @@ fn swap_in_block(
   promised: Set<Text>,
   makeup: Makeup,
 ) -> List<Wagon>? {
+  proved require every it: Container {
+    if missing.has(it) or pool.has(it) { not carries(wagons, it) }
+  }
+
+  proved require every it in missing { not pool.has(it) }
+  claim if result is some(after) {
+    every it: Container {
+      if carries(after, it) { carries(wagons, it) or missing.has(it) or pool.has(it) }
+    }
+  }
+
+  claim if result is some(after) { are_same_wagons(after, wagons) and makeup.can_haul(after) }
+  claim if result is some(after) and doubles_nothing(wagons) { doubles_nothing(after) }
+
   cut = makeup.cut(wagons, missing[0].destination, :rearrange)
+  prove if doubles_nothing(wagons) { doubles_nothing(cut.stretch) }
   cut.around(try swap_partners(cut.stretch, missing, pool, promised, makeup.spare_kg(wagons)))
 }
 
@@ -648,6 +744,7 @@ fn swap_partners(
 
   claim if result is some(after) { are_same_wagons(after, wagons) }
   claim if result is some(after) and doubles_nothing(wagons) { doubles_nothing(after) }
+  claim if result is some(after) { gross_kg(after) <= gross_kg(wagons) + spare_kg }
 
   [orphan] = missing else return none
   if not promised.has(orphan.shipment) { return none }
@@ -668,9 +765,14 @@ fn swap_partners(
       and freed.has(it)
       and orphan.weight_kg - it.weight_kg <= spare_kg
   )
+  emptied = wagons.map(it => it.emptied())
   for leaving in lone_among(newcomers, aboard).first_items(max_swap_tries) {
     staying = aboard.filter(it => it != leaving)
-    repacked = packing.pack(wagons.map(it => it.emptied()), staying + [orphan])
+    prove gross_kg(emptied) + total_kg(staying) <= gross_kg(wagons) - leaving.weight_kg by {
+      one_fewer_is_lighter(wagons, emptied, aboard, leaving)
+    }
+
+    repacked = packing.pack(copy emptied, staying + [orphan])
     if repacked.left_over.is_empty() { return repacked.wagons }
   }
 
@@ -743,6 +845,7 @@ fn search(
 ) -> List<Wagon>? {
   claim if result is some(after) { completes(after, packed.wagons, packed.left_over, pool) }
   claim if result is some(after) { are_same_wagons(after, packed.wagons) }
+  claim if result is some(after) { gross_kg(after) <= packed.weight_kg() + max(spare_kg, 0) }
   claim if result is some(after) { moves_nothing(after, packed.wagons) }
   claim if result is some(after) and is_apart(packed, pool, joined) { doubles_nothing(after) }
 
@@ -783,7 +886,7 @@ fn unload(edit wagons: List<Wagon>, is_leaving: fn(Container) -> Bool) {
   }
 
   claim every it: Container { places(wagons, it) <= places(old wagons, it) }
-  claim are_same_wagons(wagons, old wagons)
+  claim are_same_wagons(wagons, old wagons), gross_kg(wagons) <= gross_kg(old wagons)
 
   claim if every it: Container { not (carries(old wagons, it) and is_leaving(it)) } {
     identical(wagons, old wagons)
@@ -818,6 +921,10 @@ fn unload(edit wagons: List<Wagon>, is_leaving: fn(Container) -> Bool) {
           wagons[at].load == was.load
         }
     }
+  }
+
+  prove gross_kg(wagons) <= gross_kg(old wagons) by {
+    packing.lighter_loads_add_up(wagons, old wagons)
   }
 }
 

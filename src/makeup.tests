@@ -33,13 +33,13 @@ fn weigh(wagons: [Wagon], added: [Container] = []) -> Int {
   wagons.sum(it => it.tare_kg) + (containers_on(wagons) + added).sum(it => it.weight_kg)
 }
 
-fn Makeup.can_haul(self, wagons: [Wagon], added: [Container] = []) -> Bool {
+fn Makeup.has_weight_for(self, wagons: [Wagon], added: [Container] = []) -> Bool {
   @max_train_kg is not some(limit) or weigh(wagons, added) <= limit
 }
 
 // The train can run as it's listed.
 fn Makeup.check(self, wagons: [Wagon]) {
-  expect @can_haul(wagons)
+  expect @has_weight_for(wagons)
   if @block_stops is none { return }
   expect containers_on(wagons).map(it => it.destination).reversed().is_sorted()
 }
@@ -54,7 +54,7 @@ fn Makeup.check_standby(self, wagons: [Wagon], booked: [Container]) {
   }
 
   for added in left_off + pairs {
-    if not @can_haul(wagons, added) { continue }
+    if not @has_weight_for(wagons, added) { continue }
     if @block_stops is none {
       expect not can_all_ride(wagons.filter(it => it.load is :empty), added)
     } else {
@@ -188,7 +188,7 @@ test "two containers that are alone in one block pair up to make room in another
 
 // Whether `needed` can all ride within the weight limit, with any of the others as partners.
 fn Makeup.can_carry(self, wagons: [Wagon], needed: [Container], others: [Container]) -> Bool {
-  if needed.size > 2 * wagons.size or not @can_haul(wagons, needed) { return false }
+  if needed.size > 2 * wagons.size or not @has_weight_for(wagons, needed) { return false }
   first = others.first() else return can_all_ride(wagons, needed)
   @can_carry(wagons, needed, others[1..]) or @can_carry(wagons, needed + [first], others[1..])
 }

@@ -1,5 +1,5 @@
 // Puts containers on wagons. It knows nothing of shipments or customs.
-import ./cargo { Container }
+import ./cargo { Container, total_kg }
 import ./shifting
 import ./wagon { is_safe, Limits, Load, Wagon }
 
@@ -46,6 +46,62 @@ pub spec fn are_same_wagons(wagons: [Wagon], before: [Wagon]) -> Bool {
       and wagons[at].limits == before[at].limits
       and wagons[at].tare_kg == before[at].tare_kg
   }
+}
+
+spec fn contents(load: Load) -> [Container] {
+  match load {
+    :empty => []
+    :single(only) => [only]
+    :pair(front, rear) => [front, rear]
+  }
+}
+
+// What the wagons weigh, with their loads.
+pub spec fn gross_kg(wagons: [Wagon]) -> Int {
+  opaque
+  wagons.sum(wagon => wagon.tare_kg + total_kg(contents(wagon.load)))
+}
+
+pub spec fn Packing.weight_kg(self) -> Int { gross_kg(@wagons) + total_kg(@left_over) }
+
+// A train's weight depends on which containers it has, and not on where they are.
+pub proof fn weight_ignores_places(
+  one: [Wagon],
+  ashore: [Container],
+  other: [Wagon],
+  rest: [Container],
+) {
+  require are_same_wagons(one, other)
+  require every it: Container {
+    places(one, it) + ashore.count_of(it) == places(other, it) + rest.count_of(it)
+  }
+
+  claim gross_kg(one) + total_kg(ashore) == gross_kg(other) + total_kg(rest)
+
+  spec first = one.flat_map(it => contents(it.load))
+  spec second = other.flat_map(it => contents(it.load))
+  lists_contents(one)
+  lists_contents(other)
+  prove is_permutation(first + ashore, second + rest)
+  permutation_sum(first + ashore, second + rest, it => it.weight_kg)
+  prove one.map(it => it.tare_kg) == other.map(it => it.tare_kg)
+  prove one.sum(it => it.tare_kg) == other.sum(it => it.tare_kg)
+}
+
+pub proof fn lighter_loads_add_up(wagons: [Wagon], before: [Wagon]) {
+  require are_same_wagons(wagons, before)
+  require every at, was in before { wagons[at].load.weight_kg() <= was.load.weight_kg() }
+  claim gross_kg(wagons) <= gross_kg(before)
+
+  if wagons.size > 0 {
+    lighter_loads_add_up(wagons[..wagons.size - 1], before[..wagons.size - 1])
+  }
+}
+
+proof fn lists_contents(wagons: [Wagon]) {
+  spec listed = wagons.flat_map(it => contents(it.load))
+  claim every it: Container { listed.count_of(it) == places(wagons, it) }
+  claim gross_kg(wagons) == wagons.sum(it => it.tare_kg) + total_kg(listed)
 }
 
 // Whether every container is where it was. A lone one may have gained a partner.
@@ -101,6 +157,7 @@ pub fn pack(take wagons: List<Wagon>, containers: [Container]) -> Packing {
   }
 
   claim are_same_wagons(result.wagons, old wagons), moves_nothing(result.wagons, old wagons)
+  claim result.weight_kg() == gross_kg(old wagons) + total_kg(containers)
   claim if containers is [only] and not result.left_over.is_empty() {
     result.left_over == [only]
       and identical(result.wagons, old wagons)
@@ -141,6 +198,7 @@ pub fn pack(take wagons: List<Wagon>, containers: [Container]) -> Packing {
     }
   }
 
+  proof weight_ignores_places(wagons, left_over, old wagons, containers)
   Packing { wagons, left_over }
 }
 
@@ -156,6 +214,9 @@ pub fn repack(wagons: [Wagon], containers: [Container]) -> Packing {
   }
 
   claim are_same_wagons(result.wagons, wagons)
+  claim result.weight_kg() == gross_kg(wagons) + total_kg(containers) by {
+    weight_ignores_places(result.wagons, result.left_over, wagons, containers)
+  }
 
   (emptied, all) = (wagons.map(it => it.emptied()), containers_on(wagons) + containers)
   packed = pack(emptied, all)

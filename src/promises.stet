@@ -45,6 +45,31 @@ pub proof fn shipment_travels_together(state: State, train_id: Text, container: 
   }
 }
 
+// No locomotive is given more than it can haul.
+pub proof fn train_is_not_overweight(state: State, train_id: Text) {
+  require is_valid(state)
+  claim if state.trains.row(train_id) is some(train) and train.max_train_kg is some(limit) {
+    train.wagons.sum(it => it.tare_kg)
+        + train.wagons.sum(wagon => wagon.containers().sum(it => it.weight_kg))
+      <= limit
+  }
+}
+
+// On a train in blocks, no stop has to move a container that's going farther to get at its own.
+pub proof fn no_stop_has_to_shunt(state: State, train_id: Text, front: Size, back: Size) {
+  require is_valid(state)
+  claim if state.trains.row(train_id) is some(train)
+      and train.in_blocks
+      and front < back < train.wagons.size {
+    every ahead in train.wagons[front].containers() {
+      every behind in train.wagons[back].containers() {
+        train.stops.find(ahead.destination) is some(stop)
+          and train.stops[..stop + 1].has(behind.destination)
+      }
+    }
+  }
+}
+
 // No container has two places on trains that have yet to leave.
 pub proof fn container_has_one_place(
   state: State,

@@ -212,11 +212,15 @@ spec fn are_valid(train: Train, bookings: [(Text, Shipment)]) -> Bool {
 }
 
 fn is_light_enough(train: Train) -> Bool {
+  claim if train.can_run() { result }
+
   limit = train.max_train_kg else return true
   train.wagons.sum(wagon => wagon.tare_kg + wagon.containers().sum(it => it.weight_kg)) <= limit
 }
 
 fn has_order(train: Train) -> Bool {
+  claim if train.can_run() { result }
+
   if not train.in_blocks { return true }
   calls = train.wagons.map(wagon => train.stops.find((try wagon.containers().first()).destination))
   every back in 0..calls.size {

@@ -1,7 +1,7 @@
 // Makes room on a train whose wagons differ, by shifting whole loads from one wagon to another.
 // `packing.pack` never does that, so it can give away the only wagon that suits a later load.
-import ./cargo { Container }
-import ./packing { are_same_wagons, places, places_in }
+import ./cargo { Container, total_kg }
+import ./packing { are_same_wagons, gross_kg, places, places_in }
 import ./wagon { Limits, Load, Wagon }
 
 // A wagon that's empty, or that will be if its load shifts to an earlier opening in the list.
@@ -61,16 +61,19 @@ pub fn add_pair(wagons: [Wagon], container: Container, partners: [Container]) ->
   claim if result is some(after) { are_same_wagons(after, wagons) }
   claim if result is some(after) {
     any partner in partners {
-      every it: Container {
-        places(after, it) == places(wagons, it) + Int(it == container) + Int(it == partner)
-      }
+      gross_kg(after) == gross_kg(wagons) + container.weight_kg + partner.weight_kg
+        and every it: Container {
+          places(after, it) == places(wagons, it) + Int(it == container) + Int(it == partner)
+        }
     }
   }
 
   if partners.is_empty() { return none }
   openings = find_openings(wagons)
   for partner in partners {
-    return shift_in(wagons, openings, :pair(container, partner)) else continue
+    loaded = shift_in(wagons, openings, :pair(container, partner)) else continue
+    proof packing.weight_ignores_places(loaded, [], wagons, [container, partner])
+    return loaded
   }
 
   none
@@ -97,6 +100,9 @@ pub fn add_all(wagons: [Wagon], containers: [Container]) -> List<Wagon>? {
 pub fn add_to_block(wagons: [Wagon], containers: [Container]) -> List<Wagon>? {
   claim if result is some(after) { are_same_wagons(after, wagons) }
   claim if result is some(after) { adds(after, wagons, containers) }
+  claim if result is some(after) { gross_kg(after) == gross_kg(wagons) + total_kg(containers) } by {
+    if result is some(after) { packing.weight_ignores_places(after, [], wagons, containers) }
+  }
 
   steps = containers.size + wagons.count(it => it.free_positions() == 1)
   var effort = max_effort + steps * step_effort(wagons.size, wagons, containers)

@@ -1,11 +1,12 @@
 // A scheduled departure.
+import ./blocks { keeps_order }
 import ./cargo { Container, Kilograms, Station }
 import ./loading {
   doubles_nothing, Freedom, has_no_repeats, leaves_no_lone_one_waiting, Obstacle, shares_no_wagon,
   stays_put, takes_nothing_off,
 }
 import ./makeup { Makeup, TrainWeight }
-import ./packing { are_same_wagons, carries }
+import ./packing { are_same_wagons, carries, gross_kg }
 import ./shipment { MissReason, Shipment }
 import ./wagon { Wagon }
 
@@ -50,6 +51,13 @@ pub fn Train.positions(self) -> Int { 2 * @wagons.size }
 
 pub fn Train.makeup(self) -> Makeup {
   Makeup { max_train_kg: @max_train_kg, block_stops: if @in_blocks { @stops } else { none } }
+}
+
+// Whether it's within any weight limit, and in order if it's in blocks.
+pub spec fn Train.can_run(self) -> Bool {
+  opaque
+  (if @max_train_kg is some(limit) { gross_kg(@wagons) <= limit })
+    and if @in_blocks { keeps_order(@wagons, @stops) }
 }
 
 // Whether containers that weigh this much in all would leave it within any weight limit.
@@ -139,12 +147,13 @@ pub fn Train.load(edit self, bookings: [(Text, Shipment)], freedom: Freedom) {
   claim has_whole_bookings(@wagons, bookings, @stage)
   claim if doubles_nothing(old @wagons) and lists_each_once(bookings) { doubles_nothing(@wagons) }
   claim are_same_wagons(@wagons, old @wagons)
+  claim if (old self).can_run() { @can_run() }
 
   // No shipment of one container that may ride is left off while a place or a partner is free.
   claim every allowed: List<Container> {
     if lists_each_once(bookings)
         and every it: Container { allowed.has(it) == may_ride(it, bookings, @stage) } {
-      leaves_no_lone_one_waiting(@wagons, allowed)
+      leaves_no_lone_one_waiting(@wagons, allowed, @makeup())
     }
   }
 
@@ -173,10 +182,10 @@ pub fn Train.load(edit self, bookings: [(Text, Shipment)], freedom: Freedom) {
   @wagons = loading.plan(@wagons, booked, freedom, @makeup())
   prove every allowed: List<Container> {
     if has_no_repeats(booked) and every it: Container { booked.has(it) == allowed.has(it) } {
-      leaves_no_lone_one_waiting(@wagons, allowed)
+      leaves_no_lone_one_waiting(@wagons, allowed, @makeup())
     }
   } by {
-    loading.waiting_ignores_order(@wagons, booked, allowed)
+    loading.waiting_ignores_order(@wagons, booked, allowed, @makeup())
   }
 
   @replan_at = none

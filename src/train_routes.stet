@@ -94,6 +94,8 @@ fn NewTrain.to_train(self, now: Moment) -> Train {
     }
   }
 
+  claim if succeeds { result.can_run() }
+
   error.check(now < @cutoff_at, "The cutoff has already passed.", code: "cutoff_passed")
   error.check(@cutoff_at <= @departs_at, "The cutoff is after the departure.", code: "cutoff_late")
   numbers = Set.of(@wagons.map(wagon => wagon.number))

@@ -50,7 +50,7 @@ pub spec fn honors_orders(state: State) -> Bool {
 pub spec fn is_linked(state: State) -> Bool {
   opaque
   (every id: Text {
-    if state.trains.row(id) is some(train) { doubles_nothing(train.wagons) }
+    if state.trains.row(id) is some(train) { doubles_nothing(train.wagons) and train.can_run() }
   })
     and every id: Text {
       if state.shipments.row(id) is some(shipment) {

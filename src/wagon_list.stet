@@ -3,6 +3,7 @@ import json { Json }
 import ./cargo { Container, Length }
 import ./loading { Obstacle }
 import ./makeup { TrainWeight }
+import ./packing { gross_kg }
 import ./state { State }
 import ./train { LeftBehind, Train, TrainStage }
 import ./wagon { Position, Wagon }
@@ -81,6 +82,7 @@ spec fn ContainerLine.shows(self, container: Container, position: Position) -> B
 
 pub fn wagon_list(state: State, id: Str, train: Train) -> WagonList {
   claim result.stage == train.stage and result.wagons.size == train.wagons.size
+  claim result.train_kg == gross_kg(train.wagons) and result.max_train_kg == train.max_train_kg
   claim every at, wagon in train.wagons { result.wagons[at].shows(wagon) }
 
   bookings = state.bookings(id)

@@ -27,9 +27,15 @@ spec fn is_apart(packed: Packing, pool: [Container], joined: [Text]) -> Bool {
   }
 }
 
-// The same wagons, with no container doubled unless it was already.
-spec fn is_reloading(wagons: [Wagon], before: [Wagon], booked: [Container]) -> Bool {
+// The same wagons, with no container doubled and no limit passed, unless that was so already.
+spec fn is_reloading(
+  wagons: [Wagon],
+  before: [Wagon],
+  booked: [Container],
+  makeup: Makeup,
+) -> Bool {
   are_same_wagons(wagons, before)
+    and (if makeup.can_haul(before) { makeup.can_haul(wagons) })
     and if doubles_nothing(before) and has_no_repeats(booked) { doubles_nothing(wagons) }
 }
 
@@ -78,15 +84,30 @@ proof fn lone_one_is_missing(
   wagons: [Wagon],
   booked: [Container],
   waiting: [Container],
+  makeup: Makeup,
 ) {
-  require is_stuck_needlessly(lone, wagons, booked), has_no_repeats(waiting)
+  require is_stuck_needlessly(lone, wagons, booked, makeup), has_no_repeats(waiting)
   require every it: Container {
     waiting.has(it) == (booked.has(it) and not carries(wagons, it))
   }
 
   claim waiting.filter(it => it.shipment == lone.shipment) == [lone]
-  claim could_board(lone, wagons, waiting)
+  claim makeup.block_stops is none, could_board(lone, wagons, waiting, makeup.margin_kg(wagons))
 
   spec missing = waiting.filter(it => it.shipment == lone.shipment)
   prove every it in missing { it == lone }
+}
+
+proof fn one_fewer_is_lighter(
+  wagons: [Wagon],
+  emptied: [Wagon],
+  aboard: [Container],
+  leaving: Container,
+) {
+  require are_same_wagons(emptied, wagons), every wagon in emptied { wagon.load is :empty }
+  require aboard.has(leaving), every it: Container { aboard.count_of(it) == places(wagons, it) }
+  claim gross_kg(emptied) + total_kg(aboard.filter(it => it != leaving))
+    <= gross_kg(wagons) - leaving.weight_kg
+
+  packing.weight_ignores_places(emptied, aboard, wagons, [])
 }
