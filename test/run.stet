@@ -1,6 +1,6 @@
 // Runs the longest train through the built server, on real sockets and files: a full standby list,
 // the largest shipment, a kill, a cutoff that rolls most of it forward, and then the largest urgent
-// booking and a relief train.
+// booking, a relief train, and a train in blocks with a weight limit.
 import exec
 import json { Json }
 import settings
@@ -10,7 +10,7 @@ data Login is Json { name: Text, password: Text }
 data Session is Json { id: Text, token: Text }
 data Saved is Json { id: Text }
 
-data NewWagon { number: Text, max_load_kg: Int, max_imbalance_kg: Int }
+data NewWagon { number: Text, max_load_kg: Int, max_imbalance_kg: Int, tare_kg: Int = 0 }
 
 data NewTrain is Json {
   name: Text,
@@ -18,6 +18,8 @@ data NewTrain is Json {
   departs_at: Moment,
   stops: List<Text>,
   wagons: List<NewWagon>,
+  in_blocks: Bool = false,
+  max_train_kg: Int? = none,
 }
 
 data NewSlot is Json { starts_at: Moment, ends_at: Moment, capacity: Int }
@@ -29,7 +31,7 @@ data NewContainer {
   needs_inspection: Bool = false,
 }
 
-data NewShipment is Json { destination: Text = "KZALA", containers: List<NewContainer> }
+data NewShipment is Json { destination: Text, containers: List<NewContainer> }
 
 data Inspected { slot: Saved }
 data Shipment is Json { containers: List<Inspected> }
@@ -37,7 +39,16 @@ data Shipment is Json { containers: List<Inspected> }
 data Loaded { weight_kg: Int, is_cleared: Bool }
 data Wagon { max_load_kg: Int, max_imbalance_kg: Int, containers: List<Loaded> }
 data Listed { shipment: Text }
-data WagonList is Json { wagons: List<Wagon>, standby: List<Listed>, left_behind: List<Listed> }
+data Block { destination: Text }
+
+data WagonList is Json {
+  stage: Text,
+  train_kg: Int,
+  blocks: List<Block> = [],
+  wagons: List<Wagon>,
+  standby: List<Listed>,
+  left_behind: List<Listed>,
+}
 
 const password = "a long password"
 
@@ -87,8 +98,14 @@ fn schedule(planner: web.Client, at: Moment) -> Text {
   planner.post_json<Saved>("/trains", json.encode(train)).id
 }
 
-fn book(declarant: web.Client, train: Str, take containers: List<NewContainer>) -> Text {
+fn book(
+  declarant: web.Client,
+  train: Str,
+  take containers: List<NewContainer>,
+  destination: Str = "KZALA",
+) -> Text {
   declarant.post_json<Saved>("/trains/{train}/shipments", json.encode(NewShipment {
+    destination,
     containers,
   })).id
 }
@@ -122,6 +139,53 @@ fn check_full(list: WagonList) {
       panic("a wagon is unbalanced")
     }
   }
+}
+
+// Its wagons differ widely, so that loads have to shift. It has a full standby list for 20 stops,
+// and a seventh of that is never cleared.
+fn close_in_blocks(planner: web.Client, officer: web.Client, declarant: web.Client, at: Moment) {
+  stops = List.filled_by(20, i => "S{i.zero_pad(2)}")
+  wagons = List.filled_by(80, i => NewWagon {
+    number: "W{i}",
+    max_load_kg: 30_000 + i * 37 % 80 * 500,
+    max_imbalance_kg: 2_000 + i * 53 % 80 * 100,
+    tare_kg: 20_000,
+  })
+
+  max_train_kg = 3_600_000
+  body = json.encode(NewTrain {
+    name: "Blocks",
+    cutoff_at: at,
+    departs_at: at,
+    stops,
+    wagons,
+    in_blocks: true,
+    max_train_kg,
+  })
+
+  train = planner.post_json<Saved>("/trains", body).id
+  next = planner.post_json<Saved>("/trains", body).id
+  for i in 0..320 {
+    container = NewContainer { number: number(5000 + i), weight_kg: 3_000 + i * 7_919 % 27_000 }
+    id = book(declarant, train, [container], stops[i * 7 % 20])
+    if i % 7 > 0 {
+      _ = officer.post_json<Saved>(
+        "/shipments/{id}/containers/{container.number}/customs",
+        `{"decision":"clear"}`,
+      )
+    }
+  }
+
+  final = planner.post_json<WagonList>("/trains/{train}/close", "\{}")
+  if final.stage != "final" { panic("the train didn't close") }
+  for list in [final, planner.get_json<WagonList>("/trains/{next}/wagons")] {
+    if list.train_kg > max_train_kg { panic("the train is too heavy") }
+    if list.blocks.size < 20 or not list.blocks.map(it => it.destination).reversed().is_sorted() {
+      panic("the blocks are wrong")
+    }
+  }
+
+  if final.train_kg < max_train_kg - 60_000 { panic("the train had weight to spare") }
 }
 
 fn main() {
@@ -185,5 +249,6 @@ fn main() {
   }
 
   check_full(planner.get_json<WagonList>("/trains/{schedule(planner, now + 30h)}/wagons"))
+  close_in_blocks(planner, officer, declarant, now + 40h)
   if exec.stop(server, :term, 10s) is not :exited(0) { panic("the server didn't stop cleanly") }
 }
