@@ -92,11 +92,11 @@ pub fn add_all(wagons: [Wagon], containers: [Container]) -> List<Wagon>? {
   claim if result is some(after) { adds(after, wagons, containers) }
 
   var effort: Int = max_effort
-  search(wagons, lightest_first(containers), false, edit effort)
+  search(wagons, lightest_first(containers), edit effort)
 }
 
-// Like `add_all`, but a container may also join one that's alone, and the search doesn't give up
-// before it has had to go back on a choice. So it misses no way to add one container, or long ones.
+// Like `add_all`, but a container may also join one that's alone, and there's effort enough for a
+// search that takes back no choice. So it misses no way to add one container, or long ones.
 pub fn add_to_block(wagons: [Wagon], containers: [Container]) -> List<Wagon>? {
   claim if result is some(after) { are_same_wagons(after, wagons) }
   claim if result is some(after) { adds(after, wagons, containers) }
@@ -104,9 +104,35 @@ pub fn add_to_block(wagons: [Wagon], containers: [Container]) -> List<Wagon>? {
     if result is some(after) { packing.weight_ignores_places(after, [], wagons, containers) }
   }
 
-  steps = containers.size + wagons.count(it => it.free_positions() == 1)
-  var effort = max_effort + steps * step_effort(wagons.size, wagons, containers)
-  search(wagons, lightest_first(containers), true, edit effort)
+  lone = List.filled_by(wagons.size, at => Size(at)).filter(at => {
+    wagons[at].load is :single(front)
+      and containers.any(rear => wagons.any(it => it.limits.allow_pair(front, rear)))
+  })
+
+  if add_with(wagons, containers, []) is some(after) { return after }
+  if containers.size > 1 and lone.size > 1 { return add_with(wagons, containers, lone) }
+  for at in lone { return add_with(wagons, containers, [at]) else continue }
+  none
+}
+
+// The loads on the wagons at `reloading` come off first, and go back on with the containers.
+fn add_with(wagons: [Wagon], containers: [Container], reloading: [Size]) -> List<Wagon>? {
+  claim if result is some(after) { are_same_wagons(after, wagons) }
+  claim if result is some(after) { adds(after, wagons, containers) }
+
+  var rest = copy wagons, waiting = copy containers
+  for at in reloading {
+    invariant are_same_wagons(rest, wagons)
+    invariant every it: Container {
+      places(rest, it) + waiting.count_of(it) == places(wagons, it) + containers.count_of(it)
+    }
+
+    waiting.append(rest[at].containers())
+    rest[at] = rest[at].emptied()
+  }
+
+  var effort = max_effort + waiting.size * step_effort(wagons.size, wagons, waiting)
+  search(rest, lightest_first(waiting), edit effort)
 }
 
 fn lightest_first(containers: [Container]) -> List<Container> {
@@ -125,19 +151,15 @@ spec fn adds(after: [Wagon], wagons: [Wagon], containers: [Container]) -> Bool {
 
 // Tries the last container with each partner, from the heaviest down, and then alone. Which wagon
 // it takes doesn't matter, since it can be shifted later.
-fn search(
-  wagons: [Wagon],
-  waiting: [Container],
-  joins_lone: Bool,
-  edit effort: Int,
-) -> List<Wagon>? {
+fn search(wagons: [Wagon], waiting: [Container], edit effort: Int) -> List<Wagon>? {
   claim if result is some(after) { are_same_wagons(after, wagons) }
   claim if result is some(after) { adds(after, wagons, waiting) }
 
   container = waiting.last() else return copy wagons
   others = waiting[..waiting.size - 1]
-  room = wagons.sum(it => if joins_lone or it.load is :empty { it.free_positions() } else { 0 })
-  if waiting.sum(it => it.length.positions) > room { return none }
+  if waiting.sum(it => it.length.positions) > 2 * wagons.count(it => it.load is :empty) {
+    return none
+  }
 
   openings = find_openings(wagons)
   effort -= step_effort(openings.size, wagons, waiting)
@@ -149,22 +171,9 @@ fn search(
     next = shift_in(wagons, openings, :pair(container, others[at])) else continue
 
     // allow(may-not-terminate): each level has fewer containers waiting.
-    return search(next, others[..at] + others[at + 1..], joins_lone, edit effort) else continue
-  }
-
-  for at, wagon in wagons {
-    if not joins_lone or effort < 0 { break }
-    :single(lone) = wagon.load else continue
-    if not wagons.any(it => it.limits.allow_pair(lone, container)) { continue }
-    effort -= step_effort(openings.size, wagons, waiting)
-    var vacated = copy wagons
-    vacated[at] = wagon.emptied()
-    next = add_pair(vacated, lone, [container]) else continue
-
-    // allow(may-not-terminate): as above.
-    return search(next, others, joins_lone, edit effort) else continue
+    return search(next, others[..at] + others[at + 1..], edit effort) else continue
   }
 
   if effort < 0 { return none }
-  search(try shift_in(wagons, openings, :single(container)), others, joins_lone, edit effort)
+  search(try shift_in(wagons, openings, :single(container)), others, edit effort)
 }
