@@ -1,5 +1,10 @@
 # Notes
 
+## Open questions
+- Is a limit on the search for a freed wagon's oldest taker acceptable? Without one, an awkward train of
+  80 mixed wagons could miss its cutoff, so rule 14 wins. After 1,000 repeated turns in one plan, a newer
+  shipment can get the wagon.
+
 ## Rules that must always hold
 1. No wagon is overloaded or out of balance, and its containers all go to one place.
 2. The containers of a shipment all travel on the same train, or none of them does.
@@ -33,6 +38,8 @@
 - A shipment that would put the train over as it's loaded stands by, and a lighter, newer one may get on.
   Weight that's freed goes to standby in the usual order.
 - A partner's whole shipment counts too. If it would put the train over, a lighter one is looked for.
+- Lighter partners also go ahead of older ones if that keeps more of the shipments that had places, and
+  costs none of them its own.
 - The reason is `train_weight` if the shipment's own containers would put the train over. Only
   `not_cleared` and `train_canceled` come before it.
 - Declarants see a train's limit, but never what it weighs.
@@ -43,7 +50,10 @@
 - Empty wagons may stand anywhere. If all wagons have the same limits, whatever their tares, the empty
   ones are last until a final list is revised.
 - Up to and including the first final list, loads shift to make room in a block. Blocks never keep a
-  shipment off if moving whole loads would let it on. One that they do keep off has the reason `no_room`.
+  shipment off if moving whole loads would let it on. One that they do keep off has the reason `no_room`,
+  or `no_partner` if its block has a wagon that could take it with the right partner.
+- Other blocks' containers may change partners to make room too, as on any train. A shipment that has
+  places never comes off to make room in a block.
 - On a revised list, a container that lost its partner stays aboard only where the order holds.
 
 **Booking**
@@ -65,7 +75,7 @@
 - Until the cutoff, a new or rolled booking may change other shipments' wagons and partners.
 - Shipments that have places come first, and then those that stand by, oldest first. One that's needed
   as a partner goes ahead of its turn, smallest shipment first. If a later one frees a wagon by pairing
-  up, that wagon goes to the oldest that can use it.
+  up, that wagon goes to the oldest that can use it. That's so even if a newer one found the partner.
 - To keep a container whose partner is late or canceled, other wagons may swap partners, up to and
   including the first final list.
 - Partners come only from shipments that are booked on the same train.

@@ -1,8 +1,8 @@
 // Books containers onto departing trains at a dry port.
 //
-// wagon, packing, shifting, loading and shortlist plan one train, and are pure. dispatch, relief,
-// customs, inspections and giving_way change the stored State, and the _routes modules put them on
-// HTTP.
+// wagon, packing, shifting, blocks, makeup, loading and shortlist plan one train, and are pure.
+// dispatch, relief, customs, inspections and giving_way change the stored State, and the _routes
+// modules put them on HTTP.
 //
 // What enforces each of the rules in NOTES.md. Every route and job is proved to keep validity.stet
 // and changes.stet true, and rules.stet checks each change again as it's made.
@@ -17,6 +17,9 @@
 // 9. Giving way in time: the claims on `inspections.reserve_for_waiting`.
 // 10. A new train costs nothing: the claims on `dispatch.schedule` and `relief.relieve`.
 // 11. The list that departs: the claims on `dispatch.depart`.
+// 12. A train that can run: `Train.can_run` in validity.stet, from the claims on `loading.plan`.
+// 13. Places that are kept: the claims on `dispatch.book` and `dispatch.roll_forward`.
+// 14. Closing in time: the limits on effort in loading.stet and shifting.stet, and test/run.stet.
 
 import cores
 import settings
