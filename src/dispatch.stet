@@ -424,9 +424,10 @@ pub fn cancel_train(edit state: State, train_id: Str, now: Moment) {
   missed =
     state.bookings(train_id).map(((id, _)) => LeftBehind { shipment: id, reason: :train_canceled })
   train.stage = :canceled
-  train.wagons = train.wagons.map(it => it.emptied())
+  train.unload_all()
   train.left_behind.extend(missed)
   state.trains.put(train_id, train)
+  prove if is_valid(old state) { is_linked(state) }
   prove only_moves(state, old state)
   leave_behind(edit state, train_id, missed, now)
 }

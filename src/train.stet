@@ -191,6 +191,14 @@ pub fn Train.load(edit self, bookings: [(Text, Shipment)], freedom: Freedom) {
   @replan_at = none
 }
 
+pub fn Train.unload_all(edit self) {
+  claim are_same_wagons(@wagons, old @wagons), every wagon in @wagons { wagon.load is :empty }
+  claim if (old self).can_run() { @can_run() }
+
+  @wagons = @wagons.map(it => it.emptied())
+  proof packing.lighter_loads_add_up(@wagons, old @wagons)
+}
+
 // Why a shipment that the plan left off has no places.
 pub fn Train.obstacle(self, id: Str, shipment: Shipment) -> Obstacle {
   freedom: Freedom = if @revision > 1 { :keep_pairs } else { :rearrange }
