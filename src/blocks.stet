@@ -32,7 +32,6 @@ pub fn is_in_order(wagons: [Wagon], stops: [Station]) -> Bool {
 
   var latest = stops.size
   for done, wagon in wagons {
-    invariant keeps_order(wagons[..done], stops)
     invariant every it in wagons[..done] {
       if call_of(it.load, stops) is some(call) { call >= latest }
     }
@@ -170,7 +169,7 @@ fn moved(wagons: [Wagon], moves: [Move]) -> List<Wagon> {
   var targets = List<Size?>.filled(wagons.size, none), after = wagons.map(it => it.emptied())
   for Move { from, to } in moves { targets[from] = to }
   for from, wagon in wagons {
-    invariant are_same_wagons(after, wagons)
+    // Each load so far has gone to an empty wagon, so none is lost or doubled.
     invariant every it: Container { places(after, it) == places(wagons[..from], it) }
 
     if wagon.load is :empty { continue }

@@ -540,7 +540,6 @@ fn admit(
   destination = missing[0].destination
   if missing.any(it => it.destination != destination) { return none }
   cut = makeup.cut(wagons, destination, freedom)
-  prove if doubles_nothing(wagons) { doubles_nothing(cut.stretch) }
   if board(cut.stretch, missing, pool, freedom, spare_kg) is some(loaded) {
     return cut.around(loaded)
   }

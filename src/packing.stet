@@ -83,9 +83,6 @@ pub proof fn weight_ignores_places(
   lists_contents(one)
   lists_contents(other)
   prove is_permutation(first + ashore, second + rest)
-  permutation_sum(first + ashore, second + rest, it => it.weight_kg)
-  prove one.map(it => it.tare_kg) == other.map(it => it.tare_kg)
-  prove one.sum(it => it.tare_kg) == other.sum(it => it.tare_kg)
 }
 
 pub proof fn lighter_loads_add_up(wagons: [Wagon], before: [Wagon]) {

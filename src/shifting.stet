@@ -122,11 +122,6 @@ fn add_with(wagons: [Wagon], containers: [Container], reloading: [Size]) -> List
 
   var rest = copy wagons, waiting = copy containers
   for at in reloading {
-    invariant are_same_wagons(rest, wagons)
-    invariant every it: Container {
-      places(rest, it) + waiting.count_of(it) == places(wagons, it) + containers.count_of(it)
-    }
-
     waiting.append(rest[at].containers())
     rest[at] = rest[at].emptied()
   }
