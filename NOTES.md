@@ -1,9 +1,10 @@
 # Notes
 
 ## Open questions
-- Is a limit on the search for a freed wagon's oldest taker acceptable? Without one, an awkward train of
-  80 mixed wagons could miss its cutoff, so rule 14 wins. After 1,000 repeated turns in one plan, a newer
-  shipment can get the wagon.
+- What should a swap do if the replacement can't carry the old wagon's containers, or its tare puts the
+  train over its weight limit? The ticket says that the containers go over, but rules 1 and 12 win. The old
+  wagon can't run, and a refusal could leave the planner only canceling, so the swap goes ahead, and
+  shipments may lose their places (see Swaps). On a final list that can't be undone, even after a typo.
 
 ## Rules that must always hold
 1. No wagon is overloaded or out of balance, and its containers all go to one place.
@@ -24,6 +25,8 @@
     its weight limit, and if it's in blocks, never out of order.
 13. A new or rolled booking never takes another shipment's places.
 14. The largest train, in blocks and with a weight limit, closes at its cutoff.
+15. A train's wagons change only by a planner's swap, and never once it has departed or been canceled.
+16. A swap that's refused changes nothing.
 
 ## Other rules
 **Wagons**
@@ -76,6 +79,7 @@
 - Shipments that have places come first, and then those that stand by, oldest first. One that's needed
   as a partner goes ahead of its turn, smallest shipment first. If a later one frees a wagon by pairing
   up, that wagon goes to the oldest that can use it. That's so even if a newer one found the partner.
+  After 1,000 repeated turns in one plan, a newer one can get the wagon, so that rule 14 holds.
 - To keep a container whose partner is late or canceled, other wagons may swap partners, up to and
   including the first final list.
 - Partners come only from shipments that are booked on the same train.
@@ -88,10 +92,23 @@
 - A departure names the revision that was loaded, which is 1 if it names none. It's refused, and nothing
   changes, unless that's the latest.
 
+**Swaps**
+- A planner may swap a wagon of an open or final train for one whose number isn't on it now. The replacement
+  takes its place, and its containers, each in the position that it had.
+- An open train then offers its room to those that stand by, and to unscheduled shipments. Loads only move if
+  a shipment gets on or comes off, or to put the empty wagons last among identical ones in blocks.
+- A final list gets one new revision for each swap, even of an empty wagon.
+- Containers that the replacement can't carry look for other places, as if they had lost a partner, ahead of
+  those that stand by. A shipment that finds none stands by on an open train, even one that could no longer
+  carry it when empty, and rolls forward from a final list.
+- If the new tare puts the train over its weight limit, shipments keep their places oldest first, each if
+  it's still within the limit. On a final list, those on the old wagon come last. One that comes off can take
+  its partner with it. A swap is refused if the tares alone would be over.
+
 **Rolling forward**
 - A shipment that misses its train moves to the first open one that could carry it and isn't fully
   booked. If all of them are, it stands by for the first. If there's none, it's unscheduled until a
-  train is added or a booking is canceled.
+  train is added, a booking is canceled or a wagon is swapped.
 - A train also counts as fully booked if its tares, its bookings (standby included) and this shipment
   would exceed its weight limit.
 - It never moves to a train that leaves before the one that it was first booked on.
@@ -132,7 +149,7 @@
 - An inspection that customs orders withdraws any clearance.
 - Customs can record an inspection at any time. A container that misses its slot gets another when its
   shipment rolls forward to another train, or when customs orders the inspection again.
-- A slot can't be changed or removed. Nor can a train be changed, only canceled.
+- A slot can't be changed or removed. Nor can a train's times, stops or options.
 
 **Accounts and limits**
 - An admin only gives out roles, and can't change another admin's. Accounts aren't deleted.
