@@ -1,7 +1,7 @@
 // What's proved of each change to the saved data. None of this runs. `State.rules` has every route
 // and job prove `is_fair`.
 import ./access { Role }
-import ./packing { are_same_wagons }
+import ./packing { are_same_wagons, swaps_only }
 import ./shipment { Shipment }
 import ./state { State }
 import ./validity { books_nothing_twice, honors_orders, is_in_shipment }
@@ -10,6 +10,7 @@ import ./validity { books_nothing_twice, honors_orders, is_in_shipment }
 pub spec fn is_fair(state: State, before: State, user: Text, role: Int) -> Bool {
   opaque
   keeps_records(state, before)
+    and swaps_fairly(state, before, role)
     and (role == Role.customs.rank or identical(state.orders, before.orders))
     and every id: Text {
       if state.shipments.row(id) is some(now) {
@@ -32,7 +33,26 @@ pub spec fn may_cancel(shipment: Shipment, user: Text, role: Int) -> Bool {
   role == Role.planner.rank or (role == Role.declarant.rank and user == shipment.declarant)
 }
 
-// Whether nothing is lost, no figures are altered, and what's over is just as it was.
+// Whether each train has the wagons that it had, unless a planner has swapped one.
+pub spec fn swaps_fairly(state: State, before: State, role: Int) -> Bool {
+  every id: Text {
+    if before.trains.row(id) is some(was) and state.trains.row(id) is some(now) {
+      are_same_wagons(now.wagons, was.wagons)
+        or (role == Role.planner.rank
+          and any at in 0..was.wagons.size { swaps_only(now.wagons, was.wagons, at) })
+    }
+  }
+}
+
+pub spec fn swaps_nothing(state: State, before: State) -> Bool {
+  every id: Text {
+    if before.trains.row(id) is some(was) and state.trains.row(id) is some(now) {
+      are_same_wagons(now.wagons, was.wagons)
+    }
+  }
+}
+
+// Whether nothing is lost, no figures but a wagon's are altered, and what's over is just as it was.
 pub spec fn keeps_records(state: State, before: State) -> Bool {
   (every id: Text {
     if before.shipments.row(id) is some(was) {
@@ -44,7 +64,6 @@ pub spec fn keeps_records(state: State, before: State) -> Bool {
     and (every id: Text {
       if before.trains.row(id) is some(was) {
         state.trains.row(id) is some(now)
-          and are_same_wagons(now.wagons, was.wagons)
           and now.stops == was.stops
           and now.in_blocks == was.in_blocks
           and now.max_train_kg == was.max_train_kg
@@ -57,16 +76,19 @@ pub spec fn keeps_records(state: State, before: State) -> Bool {
 }
 
 // Whether a step does just what anyone's change may set off: it moves shipments between trains,
-// wagons and slots, and adds, cancels and clears none.
+// wagons and slots, and adds, cancels and clears none. Each train keeps its wagons.
 pub spec fn only_moves(state: State, before: State) -> Bool {
   opaque
-  keeps_records(state, before) and identical(state.orders, before.orders) and every id: Text {
-    if state.shipments.row(id) is some(now) {
-      before.shipments.row(id) is some(was)
-        and now.is_like(was)
-        and if now.stage is :canceled { was.stage is :canceled }
+  keeps_records(state, before)
+    and swaps_nothing(state, before)
+    and identical(state.orders, before.orders)
+    and every id: Text {
+      if state.shipments.row(id) is some(now) {
+        before.shipments.row(id) is some(was)
+          and now.is_like(was)
+          and if now.stage is :canceled { was.stage is :canceled }
+      }
     }
-  }
 }
 
 proof fn moves_add_up(state: State, between: State, before: State) {

@@ -41,10 +41,20 @@ pub spec fn Packing.copies(self, container: Container) -> Int {
 }
 
 pub spec fn are_same_wagons(wagons: [Wagon], before: [Wagon]) -> Bool {
-  wagons.size == before.size and every at in 0..before.size {
-    wagons[at].number == before[at].number
-      and wagons[at].limits == before[at].limits
-      and wagons[at].tare_kg == before[at].tare_kg
+  wagons.size == before.size
+    and every at in 0..before.size { is_same_wagon(wagons[at], before[at]) }
+}
+
+// Whatever their loads are.
+pub spec fn is_same_wagon(one: Wagon, other: Wagon) -> Bool {
+  one.number == other.number and one.limits == other.limits and one.tare_kg == other.tare_kg
+}
+
+// Whether the wagon at this place has a number that the train didn't, and the rest are the same.
+pub spec fn swaps_only(wagons: [Wagon], before: [Wagon], place: Int) -> Bool {
+  wagons.size == before.size and 0 <= place < before.size and every at in 0..before.size {
+    before[at].number != wagons[place].number
+      and (at == place or is_same_wagon(wagons[at], before[at]))
   }
 }
 

@@ -3,7 +3,7 @@
 import server/saved_state { Tx }
 import ./access { Role }
 import ./cargo { Container }
-import ./changes { is_fair, keeps_records }
+import ./changes { is_fair, keeps_records, swaps_fairly }
 import ./loading { doubles_nothing }
 import ./packing { carries, places }
 import ./shipment { Item, Shipment }
@@ -25,8 +25,8 @@ pub fn guard(before: State, after: State, edit tx: Tx) {
   State { orders: _, shipments: _, slots: _, trains: _ } = after
 
   tx.guard_rule(
-    "a train keeps the wagons and limits that were supplied",
-    keeps_wagons(before, after),
+    "a train keeps the wagons and limits that were supplied, unless a planner swaps a wagon",
+    keeps_wagons(before, after, tx.role),
   )
   tx.guard_rule(
     "a shipment is kept as its declarant booked it",
@@ -73,13 +73,14 @@ pub fn guard(before: State, after: State, edit tx: Tx) {
   }
 }
 
-fn keeps_wagons(before: State, after: State) -> Bool {
-  claim if keeps_records(after, before) { result }
+fn keeps_wagons(before: State, after: State, role: Int) -> Bool {
+  claim if keeps_records(after, before) and swaps_fairly(after, before, role) { result }
 
   after.trains.all_changes(before.trains, (_, was, now) => {
     was is not some(earlier)
       or (now is some(later)
-        and supplied(later) == supplied(earlier)
+        and (supplied(later) == supplied(earlier)
+          or (role == Role.planner.rank and is_one_swap(supplied(earlier), supplied(later))))
         and later.max_train_kg == earlier.max_train_kg
         and later.in_blocks == earlier.in_blocks
         and (not earlier.in_blocks or later.stops == earlier.stops))
@@ -87,6 +88,14 @@ fn keeps_wagons(before: State, after: State) -> Bool {
 }
 
 fn supplied(train: Train) -> List<Wagon> { train.wagons.map(it => it.emptied()) }
+
+fn is_one_swap(earlier: [Wagon], later: [Wagon]) -> Bool {
+  later.size == earlier.size and any place in 0..earlier.size {
+    every at, was in earlier {
+      was.number != later[place].number and (at == place or later[at] == was)
+    }
+  }
+}
 
 fn keeps_cargo(before: State, after: State, user: Str) -> Bool {
   claim every role: Int {

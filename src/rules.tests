@@ -5,6 +5,7 @@ import ./dispatch
 import ./inspections { Slot }
 import ./samples { empty_wagon, long, number }
 import ./shipment { Inspection, Item }
+import ./train { TrainStage }
 
 fn booking(serials: [Int]) -> Shipment {
   items = serials.map(it => Item { number: number(it), length: :long, weight_kg: 20_000 })
@@ -85,6 +86,36 @@ test "a train's tares, weight limit and blocks can't be changed" {
   )
 
   expect broken_rule(before: before, state => state.trains.put("U", changed)).contains("supplied")
+}
+
+fn numbered(numbers: [Str]) -> List<Wagon> { numbers.map(it => Wagon(it, empty_wagon().limits)) }
+
+test "only a planner swaps a wagon, and not on a train that's over" {
+  (role, stage) = (each(Role.all), each(TrainStage.all))
+  var before = sample_state()
+  before.edit_train("U", it => it.stage = stage)
+  broken = broken_rule(role, before: before, state => {
+    state.edit_train("U", it => it.wagons = numbered(["W", "X", "W"]))
+  })
+
+  expect (broken == "") == (role is :planner and stage is :open | :final)
+}
+
+test "a planner can't alter, add, remove or reorder wagons, or swap two at once" {
+  var before = sample_state()
+  before.edit_train("U", it => it.wagons = numbered(["A", "B"]))
+  wagons = each(
+    numbered(["A"]) + [Wagon("B", empty_wagon(99).limits)],
+    numbered(["A", "B", "X"]),
+    numbered(["A"]),
+    numbered(["B", "A"]),
+    numbered(["A", "A"]),
+    numbered(["X", "Y"]),
+  )
+
+  broken =
+    broken_rule(:planner, before: before, state => state.edit_train("U", it => it.wagons = wagons))
+  expect broken.contains("supplied")
 }
 
 test "a train can't be over its weight limit" {
