@@ -15,6 +15,7 @@ import ./validity {
   is_placed, is_valid, keeps_other_places, keeps_places, keeps_slots, spoils_no_other,
   spoils_nothing,
 }
+import ./wagon { Wagon }
 
 pub fn schedule(edit state: State, id: Str, take train: Train, now: Moment) {
   proved require train.stage is :open and every wagon in train.wagons { wagon.load is :empty }
@@ -412,15 +413,36 @@ pub fn depart(edit state: State, train_id: Str, revision: Int) {
   prove if is_valid(old state) { spoils_no_other(state, old state, train_id) }
 }
 
+// Replaces the wagon that has this number with an empty one.
+pub fn swap_wagon(edit state: State, train_id: Str, number: Str, replacement: Wagon, now: Moment) {
+  var train = error.found(state.trains.get(train_id))
+  train.check_live()
+  at = error.found(train.wagons.find_where(it => it.number == number))
+  error.check(
+    train.wagons.all(it => it.number != replacement.number),
+    "The replacement is already on the train.",
+    code: "duplicate_wagon",
+  )
+
+  train.swap(at, replacement)
+  error.check(
+    train.makeup().spare_kg(train.wagons) >= 0,
+    "The replacement would put the train over its weight limit.",
+    code: "over_train_weight",
+  )
+
+  state.trains.put(train_id, train)
+  if train.stage is :final { return revise(edit state, train_id, now) }
+  replan(edit state, train_id)
+  roll_forward(edit state, state.unscheduled(), [train_id], now)
+}
+
 pub fn cancel_train(edit state: State, train_id: Str, now: Moment) {
   claim if succeeds and is_valid(old state) { is_valid(state) and only_moves(state, old state) }
   claim if succeeds and is_valid(old state) { keeps_other_places(state, old state, train_id) }
 
   var train = error.found(state.trains.get(train_id))
-  if train.stage is :departed | :canceled {
-    fail error.conflict("The train is {train.stage}.", code: "train_over")
-  }
-
+  train.check_live()
   missed =
     state.bookings(train_id).map(((id, _)) => LeftBehind { shipment: id, reason: :train_canceled })
   train.stage = :canceled

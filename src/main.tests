@@ -1055,6 +1055,158 @@ test "a canceled train's shipments move to the next" with scenarios {
   })
 }
 
+fn swap_body(wagon: Str, replacement: Str, tonnes: Int = 60, tare_kg: Int? = none) -> Text {
+  var fields = json.object()
+    .put("number", replacement)
+    .put("max_load_kg", 1000 * tonnes)
+    .put("max_imbalance_kg", 5000)
+  if tare_kg is some(kg) { fields = fields.put("tare_kg", kg) }
+  json.object().put("wagon", wagon).object("replacement", fields).finish()
+}
+
+fn swap_wagon(
+  client: TestClient,
+  train: Str,
+  wagon: Str,
+  replacement: Str,
+  tonnes: Int = 60,
+  tare_kg: Int? = none,
+) -> Reply {
+  client.post("/trains/{train}/swap", swap_body(wagon, replacement, tonnes, tare_kg))
+}
+
+fn wagon_numbers(list: Reply) -> List<Text> {
+  List.filled_by(list.int_at("wagons.size"), at => list.text_at("wagons.{at}.number"))
+}
+
+test "a replacement takes a wagon's place and its containers, until the train departs"
+    with scenarios {
+  with_server(() => {
+    (planner, officer, ann) = appoint_all()
+    train = schedule_abc(planner, [60, 60, 60], in_blocks)
+    cargo = [(long(1, 20), "C"), (short(2, 20), "B"), (short(3, 18), "B"), (long(4, 22), "A")]
+    bookings = cargo.map(((it, to)) => book(ann, train, [it], to))
+    provisional = swap_wagon(planner, train, "W2", "X9")
+    expect provisional.status() == 200 and provisional.int_at("revision") == 0
+    expect wagon_numbers(provisional) == ["W1", "X9", "W3"]
+    expect loads(planner, train) == [[1], [2, 3], [4]]
+    expect blocks_on(planner, train)[1] == "B X9 X9 2 38000"
+    expect bookings[1..3].all(it => latest(ann, it).text_at("containers.0.place.wagon") == "X9")
+    kill()
+    start([])
+    expect bookings[1..3].all(it => latest(ann, it).text_at("containers.0.place.wagon") == "X9")
+
+    for at, booking in bookings { _ = decide(officer, booking, at + 1, "clear") }
+    _ = planner.post("/trains/{train}/close", "")
+    revised = swap_wagon(planner, train, "X9", "Y4", 69, tare_kg: 21_000)
+    expect wagon_numbers(revised) == ["W1", "Y4", "W3"] and revised.int_at("revision") == 2
+    expect revised.int_at("wagons.1.max_load_kg") == 69_000
+    expect loads(planner, train) == [[1], [2, 3], [4]]
+    expect reasons(revised) == [] and revised.int_at("train_kg") == 101_000
+
+    stale = planner.post("/trains/{train}/depart", `{"revision":1}`)
+    expect stale.status() == 409 and stale.text_at("error") == "wrong_revision"
+    expect planner.post("/trains/{train}/depart", `{"revision":2}`).text_at("stage") == "departed"
+    late = swap_wagon(planner, train, "Y4", "Z1")
+    expect late.status() == 409 and late.text_at("error") == "train_over"
+  })
+}
+
+test "an open train offers a stronger wagon to those that stand by" with scenarios {
+  with_server(() => {
+    (planner, _, ann) = appoint_all()
+    train = schedule_abc(planner, [60, 30], "")
+    (p, q) = (book(ann, train, [long(1, 40)], "A"), book(ann, train, [long(2, 40)], "A"))
+    expect q.text_at("standby_reason") == "no_room"
+    _ = swap_wagon(planner, train, "W2", "X9")
+    expect [p, q].all(it => latest(ann, it).text_at("status") == "placed")
+  })
+}
+
+test "each swap revises a final list, which gains no shipments, and a wagon may come back"
+    with scenarios {
+  with_server(() => {
+    (planner, officer, ann) = appoint_all()
+    train = schedule_abc(planner, [60, 30], "")
+    bookings = [1, 2].map(serial => book_cleared(ann, officer, train, [long(serial, 40)], "A"))
+    _ = planner.post("/trains/{train}/close", "")
+    revised = swap_wagon(planner, train, "W2", "X9")
+    expect wagon_numbers(revised) == ["W1", "X9"] and revised.int_at("revision") == 2
+    expect loads(planner, train) == [[1], []]
+    expect latest(ann, bookings[1]).text_at("status") == "unscheduled"
+
+    again = swap_wagon(planner, train, "X9", "W2")
+    expect wagon_numbers(again) == ["W1", "W2"] and again.int_at("revision") == 3
+  })
+}
+
+test "an open train offers a stronger wagon to unscheduled shipments" with scenarios {
+  with_server(() => {
+    (planner, _, ann) = appoint_all()
+    (monday, tuesday) = (schedule_abc(planner, [60], ""), schedule_abc(planner, [30], "", day: 1))
+    late = book(ann, monday, [long(1, 40)], "A")
+    _ = planner.post("/trains/{monday}/close", "")
+    expect latest(ann, late).text_at("status") == "unscheduled"
+
+    _ = swap_wagon(planner, tuesday, "W1", "X9")
+    shipment = latest(ann, late)
+    expect shipment.text_at("status") == "placed" and shipment.int_at("trains_missed") == 1
+    expect shipment.text_at("containers.0.place.wagon") == "X9"
+  })
+}
+
+test "a swap that's refused changes nothing" with scenarios {
+  with_server(() => {
+    (planner, officer, ann) = appoint_all()
+    train = schedule_abc(planner, [60, 60], limit(50_000))
+    _ = book(ann, train, [long(1, 20)], "A")
+    before = planner.get("/trains/{train}/wagons")
+    for other in [ann, officer, enter("/login", "admin")] {
+      expect swap_wagon(other, train, "W2", "X9").status() == 403
+    }
+
+    for (refused, status, code) in [
+      (swap_wagon(planner, "nothing", "W2", "X9"), 404, "not_found"),
+      (swap_wagon(planner, train, "W7", "X9"), 404, "not_found"),
+      (swap_wagon(planner, train, "W2", "W1"), 400, "duplicate_wagon"),
+      (swap_wagon(planner, train, "W2", "W2"), 400, "duplicate_wagon"),
+      (swap_wagon(planner, train, "W2", "X9", tare_kg: 50_001), 400, "over_train_weight"),
+    ] {
+      expect refused.status() == status and refused.text_at("error") == code
+    }
+
+    no_limit = swap_body("W2", "X9").replace(`"max_load_kg":60000,`, "")
+    for body in [no_limit, swap_body("W2", ""), swap_body("W2", "X9", 1001)] {
+      expect planner.post("/trains/{train}/swap", body).status() == 400
+    }
+
+    expect planner.get("/trains/{train}/wagons").body == before.body
+    _ = planner.post("/trains/{train}/cancel", "")
+    late = swap_wagon(planner, train, "W2", "X9")
+    expect late.status() == 409 and late.text_at("error") == "train_over"
+  })
+}
+
+test "a pair that's too heavy for the replacement takes an empty wagon, or rolls forward"
+    with scenarios {
+  has_spare = each(true, false)
+  with_server(() => {
+    (planner, officer, ann) = appoint_all()
+    train = schedule_abc(planner, if has_spare { [60, 60, 60] } else { [60, 60] }, "")
+    next = schedule_abc(planner, [60], "", day: 1)
+    _ = book_cleared(ann, officer, train, [long(1, 20)], "A")
+    shorts = [2, 3].map(serial => book_cleared(ann, officer, train, [short(serial, 20)], "A"))
+    _ = planner.post("/trains/{train}/close", "")
+
+    revised = swap_wagon(planner, train, "W2", "X9", 30)
+    expect revised.int_at("revision") == 2
+    expect loads(planner, train) == if has_spare { [[1], [], [2, 3]] } else { [[1], []] }
+    expect shorts.all(
+      it => latest(ann, it).text_at("train") == if has_spare { train } else { next }
+    )
+  })
+}
+
 test "of several who book at once, one gets the container and one the last slot" with scenarios {
   with_server(() => {
     (planner, officer, ann) = appoint_all()
@@ -1150,6 +1302,7 @@ fn set_up_customer(name: Str) -> Customer {
       "/trains/:id/close",
       "/trains/:id/depart",
       "/trains/:id/cancel",
+      "/trains/:id/swap",
       "/shipments/:id/containers/*",
     ],
   }

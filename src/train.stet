@@ -1,4 +1,5 @@
 // A scheduled departure.
+import error
 import ./blocks { keeps_order }
 import ./cargo { Container, Kilograms, Station }
 import ./loading {
@@ -68,6 +69,12 @@ pub fn Train.can_haul(self, cargo_kg: Int) -> Bool {
 
 // The job that closes a train can run late, so this tests the time as well.
 pub fn Train.is_open(self, now: Moment) -> Bool { @stage is :open and now < @cutoff_at }
+
+pub fn Train.check_live(self) {
+  if @stage is :departed | :canceled {
+    fail error.conflict("The train is {@stage}.", code: "train_over")
+  }
+}
 
 pub fn Train.shipments_aboard(self) -> Set<Text> {
   loading.shipments_of(packing.containers_on(@wagons))
@@ -197,6 +204,13 @@ pub fn Train.unload_all(edit self) {
 
   @wagons = @wagons.map(it => it.emptied())
   proof packing.lighter_loads_add_up(@wagons, old @wagons)
+}
+
+// Puts an empty wagon in another's place, and gives it that one's load if it's safe there.
+// Otherwise the load is left off, and the train needs a new plan.
+pub fn Train.swap(edit self, at: Size, take replacement: Wagon) {
+  _ = replacement.set_load(@wagons[at].load)
+  @wagons[at] = replacement
 }
 
 // Why a shipment that the plan left off has no places.

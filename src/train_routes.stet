@@ -23,6 +23,7 @@ pub fn add_routes(edit router: http.Router<Text>) {
   router.write("POST /trains/:id/close", close)
   router.write("POST /trains/:id/depart", depart)
   router.write("POST /trains/:id/cancel", cancel)
+  router.write("POST /trains/:id/swap", swap_wagon)
   router.background(() => {
     jobs.when_due(database, state => state.trains.times(it => it.due), attend)
   })
@@ -33,6 +34,15 @@ data NewWagon {
   max_load_kg: Kilograms,
   max_imbalance_kg: Kilograms,
   tare_kg: Kilograms = 0,
+}
+
+fn NewWagon.to_wagon(self) -> Wagon {
+  claim result.number == @number and result.tare_kg == @tare_kg and result.load is :empty
+  claim result.limits.max_load_kg == @max_load_kg
+  claim result.limits.max_imbalance_kg == @max_imbalance_kg
+
+  NewWagon { number, max_load_kg, max_imbalance_kg, tare_kg } = self
+  Wagon(number, Limits { max_load_kg, max_imbalance_kg }, tare_kg)
 }
 
 type NewWagons = List<NewWagon> where 1 <= it.size <= max_wagons
@@ -103,16 +113,12 @@ fn NewTrain.to_train(self, now: Moment) -> Train {
   repeats_stop = Set.of(@stops).size < @stops.size
   error.check(not (@in_blocks and repeats_stop), "A stop is listed twice.", code: "duplicate_stop")
 
-  wagons = @wagons.map(NewWagon { number, max_load_kg, max_imbalance_kg, tare_kg } => {
-    Wagon(number, Limits { max_load_kg, max_imbalance_kg }, tare_kg)
-  })
-
   train = Train {
     name: @name,
     cutoff_at: @cutoff_at,
     departs_at: @departs_at,
     stops: @stops,
-    wagons,
+    wagons: @wagons.map(it => it.to_wagon()),
     max_train_kg: @max_train_kg,
     in_blocks: @in_blocks,
   }
@@ -196,6 +202,17 @@ fn advance(caller: SignedIn<Text>, request: Request, id: Str, step: Step) -> Res
       :cancel => dispatch.cancel_train(edit state, id, tx.now)
     }
 
+    http.json_of(200, wagon_list(state, id, state.train(id)))
+  })
+}
+
+data Swap is Json { wagon: Text, replacement: NewWagon }
+
+fn swap_wagon(caller: SignedIn<Text>, request: Request, id: Str, sent: Swap) -> Response {
+  access.permit(caller, :run_trains)
+  database.write(request, caller, (state, tx) => {
+    access.permit_change(tx, :run_trains)
+    dispatch.swap_wagon(edit state, id, sent.wagon, sent.replacement.to_wagon(), tx.now)
     http.json_of(200, wagon_list(state, id, state.train(id)))
   })
 }
