@@ -9,6 +9,7 @@ import ./packing { are_same_wagons }
 import ./relief
 import ./shipment { Miss, Shipment }
 import ./state { State }
+import ./swapping
 import ./train { has_whole_bookings, LeftBehind, max_booked_positions, max_open_trains, Train }
 import ./validity {
   books_nothing_twice, carries_only_bookings, honors_orders, is_ashore, is_linked, is_loaded,
@@ -424,16 +425,15 @@ pub fn swap_wagon(edit state: State, train_id: Str, number: Str, replacement: Wa
     code: "duplicate_wagon",
   )
 
-  train.swap(at, replacement)
   error.check(
-    train.makeup().spare_kg(train.wagons) >= 0,
+    replacement.tare_kg - train.wagons[at].tare_kg <= train.makeup().spare_kg(train.wagons),
     "The replacement would put the train over its weight limit.",
     code: "over_train_weight",
   )
 
+  swapping.swap(edit train, at, replacement, state.bookings(train_id))
   state.trains.put(train_id, train)
   if train.stage is :final { return revise(edit state, train_id, now) }
-  replan(edit state, train_id)
   roll_forward(edit state, state.unscheduled(), [train_id], now)
 }
 

@@ -131,12 +131,14 @@ pub proof fn waiting_ignores_order(
 }
 
 // Returns the wagons with as many of the `booked` shipments on them as it can find places for, and
-// nothing else. Those that have places now come first, and then the others in the order given.
+// nothing else. Those that have places now come first, along with any that a swap has `displaced`,
+// and then the others in the order given.
 pub fn plan(
   take wagons: List<Wagon>,
   booked: [Container],
   freedom: Freedom,
   makeup: Makeup = Makeup {},
+  displaced: [Text] = [],
 ) -> List<Wagon> {
   claim carries_only(result, booked), splits_no_shipment(result, booked)
   claim if doubles_nothing(old wagons) and has_no_repeats(booked) { doubles_nothing(result) }
@@ -147,9 +149,10 @@ pub fn plan(
   claim if has_no_repeats(booked) { leaves_no_lone_one_waiting(result, booked, makeup) }
 
   // If shipments have only been added, none loses its places.
-  claim if carries_only(old wagons, booked) and splits_no_shipment(old wagons, booked) {
-    takes_nothing_off(result, old wagons)
-  }
+  spec only_added = carries_only(old wagons, booked)
+    and splits_no_shipment(old wagons, booked)
+    and displaced.is_empty()
+  claim if only_added { takes_nothing_off(result, old wagons) }
 
   // A revision moves no shipment unless a chain of shared wagons links it to one that has changed.
   claim every group: List<Text> {
@@ -158,17 +161,16 @@ pub fn plan(
     }
   }
 
-  promised = shipments_of(containers_on(wagons))
+  promised = shipments_of(containers_on(wagons)).union(Set.of(displaced))
   is_booked = Set.of(booked)
   unload(edit wagons, it => not is_booked.has(it))
   prove every group: List<Text> {
     if is_unaffected(group, old wagons, booked) { is_in_place(group, wagons, old wagons, booked) }
   }
 
-  spec only_added = carries_only(old wagons, booked) and splits_no_shipment(old wagons, booked)
   prove if only_added { identical(wagons, old wagons) }
   prove every it in booked {
-    if promised.has(it.shipment) {
+    if promised.has(it.shipment) and displaced.is_empty() {
       any other: Container { other.shipment == it.shipment and carries(old wagons, other) }
     }
   }

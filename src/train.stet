@@ -150,7 +150,12 @@ spec fn is_up_to_date(
 }
 
 // Plans the wagons for these shipments, which come with their ids, oldest first.
-pub fn Train.load(edit self, bookings: [(Text, Shipment)], freedom: Freedom) {
+pub fn Train.load(
+  edit self,
+  bookings: [(Text, Shipment)],
+  freedom: Freedom,
+  displaced: [Text] = [],
+) {
   claim has_whole_bookings(@wagons, bookings, @stage)
   claim if doubles_nothing(old @wagons) and lists_each_once(bookings) { doubles_nothing(@wagons) }
   claim are_same_wagons(@wagons, old @wagons)
@@ -165,7 +170,7 @@ pub fn Train.load(edit self, bookings: [(Text, Shipment)], freedom: Freedom) {
   }
 
   // If bookings have only been added, none loses its places.
-  claim if has_whole_bookings(old @wagons, bookings, @stage) {
+  claim if has_whole_bookings(old @wagons, bookings, @stage) and displaced.is_empty() {
     takes_nothing_off(@wagons, old @wagons)
   }
 
@@ -186,7 +191,7 @@ pub fn Train.load(edit self, bookings: [(Text, Shipment)], freedom: Freedom) {
     if @stage is :open or shipment.is_cleared() { booked.append(shipment.containers(id)) }
   }
 
-  @wagons = loading.plan(@wagons, booked, freedom, @makeup())
+  @wagons = loading.plan(@wagons, booked, freedom, @makeup(), displaced)
   prove every allowed: List<Container> {
     if has_no_repeats(booked) and every it: Container { booked.has(it) == allowed.has(it) } {
       leaves_no_lone_one_waiting(@wagons, allowed, @makeup())
@@ -204,13 +209,6 @@ pub fn Train.unload_all(edit self) {
 
   @wagons = @wagons.map(it => it.emptied())
   proof packing.lighter_loads_add_up(@wagons, old @wagons)
-}
-
-// Puts an empty wagon in another's place, and gives it that one's load if it's safe there.
-// Otherwise the load is left off, and the train needs a new plan.
-pub fn Train.swap(edit self, at: Size, take replacement: Wagon) {
-  _ = replacement.set_load(@wagons[at].load)
-  @wagons[at] = replacement
 }
 
 // Why a shipment that the plan left off has no places.

@@ -1,0 +1,77 @@
+import ./cargo { Container }
+import ./samples { empty_wagon, long, short }
+import ./shipment { Item }
+
+// Containers that are listed together, and name the same shipment, are booked as one.
+fn bookings_of(containers: [Container]) -> List<(Text, Shipment)> {
+  containers
+    .chunks_by(it => it.shipment)
+    .map(
+      own => (
+        own[0].shipment,
+        Shipment {
+          declarant: "ann",
+          destination: own[0].destination,
+          items: own.map(it => Item {
+            number: it.number,
+            length: it.length,
+            weight_kg: it.weight_kg,
+            is_cleared: true,
+          }),
+          not_before: Moment.epoch(),
+          stage: :booked("T"),
+        },
+      )
+    )
+}
+
+// An open train, which was planned after each booking.
+fn planned(
+  wagons: [Wagon],
+  booked: [Container],
+  max_train_kg: Int? = none,
+  in_blocks: Bool = false,
+) -> Train {
+  var train = Train {
+    name: "T",
+    cutoff_at: Moment.epoch(),
+    departs_at: Moment.epoch(),
+    stops: ["KZALA", "UZTAS"],
+    wagons,
+    max_train_kg,
+    in_blocks,
+  }
+
+  bookings = bookings_of(booked)
+  for count in 1..=bookings.size { train.load(bookings[..count], :rearrange) }
+  train
+}
+
+fn riders(train: Train) -> List<List<Text>> {
+  train.wagons.map(wagon => wagon.containers().map(it => it.shipment).sorted())
+}
+
+test "containers that the replacement can't carry come before an older one that stands by" {
+  booked = [long(1, 20), short(2, 8), long(3, 40)]
+  var train = planned([empty_wagon(50), empty_wagon(60)], booked)
+  expect riders(train) == [["1"], ["3"]]
+
+  // The short container could ride alone on the replacement.
+  swap(edit train, 1, empty_wagon(30, 10), bookings_of(booked))
+  expect riders(train) == [["3"], ["1"]]
+}
+
+test "a pair that would unbalance the replacement changes partners with another" {
+  booked = [short(1, 20), short(2, 18), short(3, 20), short(4, 18), long(5, 10)]
+  var train = planned([empty_wagon(), empty_wagon()], booked)
+  expect riders(train) == [["1", "2"], ["3", "4"]]
+  swap(edit train, 1, empty_wagon(60, 0), bookings_of(booked))
+  expect riders(train).sorted() == [["1", "3"], ["2", "4"]]
+}
+
+test "a shipment that finds no other place comes off whole, and its room goes to standby" {
+  booked = [long(1, 40, "A"), long(2, 40, "A"), long(3, 35), long(4, 20)]
+  var train = planned([empty_wagon(), empty_wagon()], booked)
+  swap(edit train, 1, empty_wagon(30), bookings_of(booked))
+  expect riders(train) == [["3"], ["4"]]
+}
