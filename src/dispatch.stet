@@ -426,8 +426,8 @@ pub fn swap_wagon(edit state: State, train_id: Str, number: Str, replacement: Wa
   )
 
   error.check(
-    replacement.tare_kg - train.wagons[at].tare_kg <= train.makeup().spare_kg(train.wagons),
-    "The replacement would put the train over its weight limit.",
+    train.can_haul(replacement.tare_kg - train.wagons[at].tare_kg),
+    "The wagons alone would be over the train's weight limit.",
     code: "over_train_weight",
   )
 

@@ -881,7 +881,7 @@ fn search(
 }
 
 // Takes off the containers that are leaving, and any partner that can't ride alone.
-fn unload(edit wagons: List<Wagon>, is_leaving: fn(Container) -> Bool) {
+pub fn unload(edit wagons: List<Wagon>, is_leaving: fn(Container) -> Bool) {
   claim every it: Container {
     if carries(wagons, it) { carries(old wagons, it) and not is_leaving(it) }
   }

@@ -1207,6 +1207,35 @@ test "a pair that's too heavy for the replacement takes an empty wagon, or rolls
   })
 }
 
+test "a heavier replacement takes the newest off an open train, and its own load off a final one"
+    with scenarios {
+  is_final = each(true, false)
+  with_server(() => {
+    (planner, officer, ann) = appoint_all()
+    train = schedule_abc(planner, [60, 60], limit(80_000), tare_kg: 20_000)
+    bookings = [1, 2].map(serial => book_cleared(ann, officer, train, [long(serial, 20)], "A"))
+    if is_final { _ = planner.post("/trains/{train}/close", "") }
+
+    list = swap_wagon(planner, train, "W1", "X9", tare_kg: 20_001)
+    expect list.int_at("train_kg") == 60_001
+    if is_final {
+      expect loads(planner, train) == [[], [2]] and list.int_at("revision") == 2
+      expect reasons(list) == ["train_weight"]
+      expect latest(ann, bookings[0]).text_at("status") == "unscheduled"
+    } else {
+      expect loads(planner, train) == [[1], []]
+      expect latest(ann, bookings[1]).text_at("standby_reason") == "train_weight"
+      _ = swap_wagon(planner, train, "X9", "W1", tare_kg: 20_000)
+      expect loads(planner, train) == [[1], [2]]
+    }
+
+    expect swap_wagon(planner, train, "W2", "Y4", tare_kg: 60_001).status() == 400
+    tares = if is_final { 59_999 } else { 60_000 }
+    expect swap_wagon(planner, train, "W2", "Y4", tare_kg: tares).int_at("train_kg") == 80_000
+    expect loads(planner, train) == [[], []]
+  })
+}
+
 test "of several who book at once, one gets the container and one the last slot" with scenarios {
   with_server(() => {
     (planner, officer, ann) = appoint_all()

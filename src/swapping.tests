@@ -75,3 +75,36 @@ test "a shipment that finds no other place comes off whole, and its room goes to
   swap(edit train, 1, empty_wagon(30), bookings_of(booked))
   expect riders(train) == [["3"], ["4"]]
 }
+
+fn with_tare(tonnes: Int) -> Wagon { Wagon("X", empty_wagon().limits, 1000 * tonnes) }
+
+test "a heavier replacement costs the newest their places, unless they're light enough to stay" {
+  cases: List<(Int, List<List<Text>>)> = [
+    (0, [["1"], ["2"], ["3"]]),
+    (1, [["1"], ["2"], []]),
+    (10, [["1"], [], ["3"]]),
+    (25, [["1"], [], []]),
+    (45, [[], [], []]),
+  ]
+
+  (tare, expected) = each(cases)
+  booked = [long(1, 20), long(2, 20), long(3, 5)]
+  var train = planned(List.filled(3, empty_wagon()), booked, max_train_kg: 45_000)
+  swap(edit train, 0, with_tare(tare), bookings_of(booked))
+  expect riders(train) == expected
+}
+
+test "weight that a pair leaves lets a newer container stay where it is" {
+  booked = [short(1, 20), long(2, 15), short(3, 20), long(4, 12)]
+  var train = planned(List.filled(4, empty_wagon()), booked, max_train_kg: 67_000)
+  expect riders(train) == [["2"], ["1", "3"], ["4"], []]
+  swap(edit train, 3, with_tare(25), bookings_of(booked))
+  expect riders(train) == [["2"], [], ["4"], []]
+}
+
+test "a container whose partner comes off for weight takes a lighter one that stood by" {
+  booked = [short(1, 20), short(2, 20), short(3, 18)]
+  var train = planned([empty_wagon()], booked, max_train_kg: 40_000)
+  swap(edit train, 0, with_tare(2), bookings_of(booked))
+  expect riders(train) == [["1", "3"]]
+}
