@@ -95,8 +95,9 @@
 **Swaps**
 - A planner may swap a wagon of an open or final train for one whose number isn't on it now. The replacement
   takes its place, and its containers, each in the position that it had.
-- An open train then offers its room to those that stand by, and to unscheduled shipments. Loads only move if
-  a shipment gets on or comes off, or to put the empty wagons last among identical ones in blocks.
+- An open train then offers its room to those that stand by, and to unscheduled shipments. Its loads only move
+  if one of those gets on or is booked on it, if something has to come off, or to put the empty wagons last
+  among identical ones in blocks.
 - A final list gets one new revision for each swap, even of an empty wagon.
 - Containers that the replacement can't carry look for other places, as if they had lost a partner, ahead of
   those that stand by. A shipment that finds none stands by on an open train, even one that could no longer

@@ -1,5 +1,6 @@
 // Swaps one of a train's wagons for another, which may be weaker or heavier.
-import ./loading { shipments_of, unload }
+import ./loading { ashore, shipments_of, unload }
+import ./packing { containers_on }
 import ./shipment { Shipment }
 import ./train { Train }
 import ./wagon { Wagon }
@@ -17,8 +18,20 @@ pub fn swap(edit train: Train, at: Size, take replacement: Wagon, bookings: [(Te
   turns = bookings.map(((id, _)) => id).filter(id => had_places.has(id))
   lighten(edit train, turns.sorted_by(id => train.stage is :final and transferred.has(id)))
   if train.stage is :open {
-    train.load(bookings, :rearrange, had_places.difference(train.shipments_aboard()).keys())
+    replan(edit train, bookings, had_places.difference(train.shipments_aboard()).keys())
   }
+}
+
+// A plan in blocks gives each load the weakest wagon that suits it, which could take the containers
+// off the replacement again. So the loads stay where they are, unless there's a reason to move.
+fn replan(edit train: Train, bookings: [(Text, Shipment)], displaced: [Text]) {
+  swapped = copy train.wagons
+  train.load(bookings, :rearrange, displaced)
+  has_same_containers = ashore(swapped, containers_on(train.wagons)).is_empty()
+    and ashore(train.wagons, containers_on(swapped)).is_empty()
+  must_close_up =
+    packing.are_alike(swapped) and not swapped.map(it => it.load is :empty).is_sorted()
+  if train.in_blocks and has_same_containers and not must_close_up { train.wagons = swapped }
 }
 
 // Brings the train within its weight limit. Each shipment in turn stays where it is, if there's

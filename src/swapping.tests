@@ -108,3 +108,17 @@ test "a container whose partner comes off for weight takes a lighter one that st
   swap(edit train, 0, with_tare(2), bookings_of(booked))
   expect riders(train) == [["1", "3"]]
 }
+
+test "on a train in blocks, the containers go over to a replacement that's stronger than they need" {
+  booked = [long(1, 20), long(2, 20), long(3, 20)]
+  var train = planned([empty_wagon(), empty_wagon()], booked, in_blocks: true)
+  swap(edit train, 0, empty_wagon(69), bookings_of(booked))
+  expect riders(train) == [["1"], ["2"]]
+}
+
+test "loads close up in their blocks if a swap makes the wagons identical" {
+  (tonnes, in_blocks) = (each(60, 69), each(true, false))
+  var train = planned([empty_wagon(30), empty_wagon()], [long(1, 40)], in_blocks: in_blocks)
+  swap(edit train, 0, empty_wagon(tonnes), bookings_of([long(1, 40)]))
+  expect riders(train) == if in_blocks and tonnes == 60 { [["1"], []] } else { [[], ["1"]] }
+}
