@@ -7,17 +7,27 @@ import ./customs { Decision }
 import ./inspections { Slot }
 import ./samples { empty_wagon, number }
 import ./shipment { Item }
+import ./makeup
 
-type Step = schedule | add_slot | book | decide | cancel_shipment | close | depart | cancel_train
+type Step =
+  | schedule
+  | add_slot
+  | book
+  | decide
+  | cancel_shipment
+  | close
+  | depart
+  | cancel_train
+  | swap
 
 // Bookings and decisions are the commonest, so that trains and slots fill up.
 const steps: List<Step> =
   Step.all + [:schedule, :add_slot, :book, :book, :book, :book, :book, :decide, :decide, :decide]
 
 table role_for(step: Step) -> Role {
-  :book or :cancel_shipment                       => :declarant
-  :add_slot or :decide                            => :customs
-  :schedule or :close or :depart or :cancel_train => :planner
+  :book or :cancel_shipment                                => :declarant
+  :add_slot or :decide                                     => :customs
+  :schedule or :close or :depart or :cancel_train or :swap => :planner
 }
 
 fn any_train(now: Moment) -> Train {
@@ -27,7 +37,10 @@ fn any_train(now: Moment) -> Train {
     cutoff_at,
     departs_at: cutoff_at,
     stops: if Sim.below(3) == 0 { ["KZALA"] } else { ["KZALA", "UZTAS"] },
-    wagons: List.filled_by(1 + Sim.below(3), _ => empty_wagon(20 + Sim.below(5), 4)),
+    wagons: List.filled_by(
+      1 + Sim.below(3),
+      at => Wagon("W{at}", empty_wagon(20 + Sim.below(5), 4).limits),
+    ),
     max_train_kg: if Sim.below(3) == 0 { 1000 * (10 + Sim.below(30)) } else { none },
     in_blocks: Sim.below(2) == 0,
   }
@@ -80,7 +93,41 @@ fn take_step(edit state: State, edit ordered: Set<Text>, step: Step, new_id: Str
     :book => book(edit state, new_id, any_shipment(id, train), id, now)
     :close => close(edit state, id, now)
     :depart => depart(edit state, id, train.revision - Sim.below(2))
+    :swap => swap_any_wagon(edit state, id, new_id, now)
     else => cancel_train(edit state, id, now)
+  }
+}
+
+fn swap_any_wagon(edit state: State, train_id: Str, new_number: Str, now: Moment) {
+  (before, was) = (copy state, state.train(train_id))
+  at = Sim.below(was.wagons.size)
+  var expected = copy was.wagons
+  expected[at] =
+    Wagon(new_number, empty_wagon(5 + Sim.below(25), Sim.below(9)).limits, 1000 * Sim.below(15))
+  limit = was.max_train_kg else Int.max_value()
+  swap_wagon(edit state, train_id, was.wagons[at].number, expected[at], now) catch refusal {
+    expect refusal.status == 400 and expected.sum(it => it.tare_kg) > limit
+    expect state.train(train_id) == was
+    return
+  }
+
+  train = state.train(train_id)
+  (wagons, left_behind, revision, replan_at) =
+    (was.wagons, was.left_behind, was.revision, was.replan_at)
+  expect Train { ..train, wagons, left_behind, revision, replan_at } == was
+  expect train.wagons.map(it => it.emptied()) == expected.map(it => it.emptied())
+  expect train.revision == was.revision + Int(was.stage is :final)
+  (had_places, has_places) = (was.shipments_aboard(), train.shipments_aboard())
+  if was.stage is :final { expect had_places.has_all(has_places) }
+  for id in had_places.difference(has_places) {
+    expect state.shipment(id).trains_missed
+      == before.shipment(id).trains_missed + Int(was.stage is :final)
+  }
+
+  // If the replacement is up to it, nobody loses a place, and nothing on a final list moves.
+  if expected[at].set_load(was.wagons[at].load) and makeup.train_kg(expected) <= limit {
+    expect has_places.has_all(had_places)
+    if was.stage is :final { expect train.wagons == expected }
   }
 }
 

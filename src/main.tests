@@ -1236,6 +1236,28 @@ test "a heavier replacement takes the newest off an open train, and its own load
   })
 }
 
+test "of two swaps of one wagon and a departure that race, just one is recorded" with scenarios {
+  with_server(() => {
+    (planner, officer, ann) = appoint_all()
+    train = schedule(planner, 10)
+    _ = book_cleared(ann, officer, train, [long(1)])
+    _ = planner.post("/trains/{train}/close", "")
+    statuses = simulate(only: [], () => tasks.map_index(3, i => {
+      if i == 0 {
+        return planner.post("/trains/{train}/depart", `{"revision":1}`).status()
+      }
+
+      swap_wagon(planner, train, "W1", "X{i}").status()
+    }))
+
+    expect [[200, 409, 409], [409, 200, 404], [409, 404, 200]].any(it => it[..] == statuses)
+    winner = statuses.find(200) else panic("one is recorded")
+    list = planner.get("/trains/{train}/wagons")
+    expect list.text_at("wagons.0.number") == if winner == 0 { "W1" } else { "X{winner}" }
+    expect list.int_at("revision") == if winner == 0 { 1 } else { 2 }
+  })
+}
+
 test "of several who book at once, one gets the container and one the last slot" with scenarios {
   with_server(() => {
     (planner, officer, ann) = appoint_all()

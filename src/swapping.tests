@@ -1,5 +1,8 @@
+import sim
 import ./cargo { Container }
-import ./samples { empty_wagon, long, short }
+import ./exhaustive { can_all_ride, can_join_blocks }
+import ./makeup { train_kg }
+import ./samples { empty_wagon, long, sample, short }
 import ./shipment { Item }
 
 // Containers that are listed together, and name the same shipment, are booked as one.
@@ -121,4 +124,62 @@ test "loads close up in their blocks if a swap makes the wagons identical" {
   var train = planned([empty_wagon(30), empty_wagon()], [long(1, 40)], in_blocks: in_blocks)
   swap(edit train, 0, empty_wagon(tonnes), bookings_of([long(1, 40)]))
   expect riders(train) == if in_blocks and tonnes == 60 { [["1"], []] } else { [[], ["1"]] }
+}
+
+fn any_wagon() -> Wagon {
+  Wagon("W", empty_wagon(8 + Sim.below(18), Sim.below(7)).limits, 1000 * Sim.below(6))
+}
+
+fn any_shipment(id: Int) -> List<Container> {
+  to = sim.one_of(["KZALA", "KZALA", "UZTAS"])
+  List.filled_by(max(Sim.below(3), 1), i => {
+    sample(
+      10 * id + i,
+      if Sim.below(3) == 0 { :long } else { :short },
+      1 + Sim.below(12),
+      "{id}",
+      to,
+    )
+  })
+}
+
+test "after any swap, an open train can run, and leaves off nothing that could get on" (
+  _seed: u32,
+) {
+  for _ in 0..10 {
+    shipments = List.filled_by(2 + Sim.below(7), id => any_shipment(id))
+    (booked, wagons) =
+      (shipments.flat_map(it => it), List.filled_by(1 + Sim.below(4), _ => any_wagon()))
+    limit = 1000 * (5 * wagons.size + Sim.below(60))
+    var train = planned(wagons, booked, limit, Sim.below(2) == 0)
+    for _ in 0..4 {
+      (at, replacement) = (Sim.below(wagons.size), any_wagon())
+      var expected = copy train.wagons
+      expected[at] = replacement
+      is_up_to_it = expected[at].set_load(train.wagons[at].load) and train_kg(expected) <= limit
+      swap(edit train, at, replacement, bookings_of(booked))
+
+      aboard = containers_on(train.wagons)
+      expect train_kg(train.wagons) <= limit
+      if train.in_blocks {
+        expect aboard.map(it => it.destination).reversed().is_sorted()
+      }
+
+      if is_up_to_it and train.wagons != expected {
+        expect ashore(train.wagons, containers_on(expected)).is_empty()
+        expect aboard.size > containers_on(expected).size or packing.are_alike(expected)
+      }
+
+      for shipment in shipments {
+        if shipment.all(it => aboard.has(it)) { continue }
+        expect not shipment.any(it => aboard.has(it))
+        if train_kg(train.wagons) + shipment.sum(it => it.weight_kg) > limit { continue }
+        expect not if train.in_blocks {
+          can_join_blocks(train.wagons, shipment, train.stops)
+        } else {
+          can_all_ride(train.wagons.map(it => it.emptied()), aboard + shipment)
+        }
+      }
+    }
+  }
 }
