@@ -1,6 +1,6 @@
 // Runs the longest train through the built server, on real sockets and files: a full standby list,
 // the largest shipment, a kill, a cutoff that rolls most of it forward, and then the largest urgent
-// booking, a relief train, and a train in blocks with a weight limit.
+// booking, a relief train, and a train in blocks with a weight limit. It swaps wagons on the way.
 import exec
 import json { Json }
 import settings
@@ -21,6 +21,8 @@ data NewTrain is Json {
   in_blocks: Bool = false,
   max_train_kg: Int? = none,
 }
+
+data Swap is Json { wagon: Text, replacement: NewWagon }
 
 data NewSlot is Json { starts_at: Moment, ends_at: Moment, capacity: Int }
 
@@ -141,6 +143,15 @@ fn check_full(list: WagonList) {
   }
 }
 
+fn swap_wagon(
+  planner: web.Client,
+  train: Str,
+  wagon: Str,
+  take replacement: NewWagon,
+) -> WagonList {
+  planner.post_json<WagonList>("/trains/{train}/swap", json.encode(Swap { wagon, replacement }))
+}
+
 // Its wagons differ widely, so that loads have to shift. It has a full standby list for 20 stops,
 // and a seventh of that is never cleared.
 fn close_in_blocks(planner: web.Client, officer: web.Client, declarant: web.Client, at: Moment) {
@@ -186,6 +197,18 @@ fn close_in_blocks(planner: web.Client, officer: web.Client, declarant: web.Clie
   }
 
   if final.train_kg < max_train_kg - 60_000 { panic("the train had weight to spare") }
+
+  // The heaviest wagon that there can be takes half the cargo off, whether the list is final or
+  // not.
+  heaviest = NewWagon { number: "X", max_load_kg: 0, max_imbalance_kg: 0, tare_kg: 1_000_000 }
+  for id in [train, next] {
+    list = swap_wagon(planner, id, "W40", heaviest)
+    if list.train_kg > max_train_kg { panic("the train is too heavy") }
+    if list.train_kg < max_train_kg - 60_000 { panic("too much came off") }
+    if not list.blocks.map(it => it.destination).reversed().is_sorted() {
+      panic("the blocks are wrong")
+    }
+  }
 }
 
 fn main() {
@@ -227,6 +250,12 @@ fn main() {
   check_full(planner.get_json<WagonList>("/trains/{second}/wagons"))
 
   _ = planner.post_json<WagonList>("/trains/{first}/depart", `{"revision":1}`)
+
+  // The largest shipment needs every wagon, so it stands by while one of them is too weak.
+  weak = NewWagon { number: "X", max_load_kg: 1_000, max_imbalance_kg: 0 }
+  if swap_wagon(planner, second, "W0", weak).train_kg != 0 { panic("a shipment is split") }
+  strong = NewWagon { number: "W0", max_load_kg: 60_000, max_imbalance_kg: 4_000 }
+  check_full(swap_wagon(planner, second, "X", strong))
 
   // The shipment that rolled forward can wait, so all of it gives way.
   late = add_slot(officer, now + 15h)
