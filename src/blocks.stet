@@ -27,6 +27,21 @@ pub spec fn keeps_order(wagons: [Wagon], stops: [Station]) -> Bool {
   }
 }
 
+// Whether each wagon that's loaded was loaded for the same stop before.
+pub spec fn keeps_destinations(wagons: [Wagon], before: [Wagon]) -> Bool {
+  opaque
+  wagons.size == before.size and every at, wagon in wagons {
+    if wagon.load is :single(front) | :pair(front, _) {
+      before[at].load is :single(was) | :pair(was, _) and was.destination == front.destination
+    }
+  }
+}
+
+pub proof fn unloading_keeps_order(wagons: [Wagon], before: [Wagon], stops: [Station]) {
+  require keeps_destinations(wagons, before)
+  claim if keeps_order(before, stops) { keeps_order(wagons, stops) }
+}
+
 pub fn is_in_order(wagons: [Wagon], stops: [Station]) -> Bool {
   claim if result { keeps_order(wagons, stops) }
 

@@ -2,19 +2,20 @@
 part proofs/dispatch
 
 import error
+import ./access { Role }
 import ./changes { is_fair, is_new, may_cancel, only_moves }
 import ./inspections
-import ./loading { doubles_nothing, Freedom }
-import ./packing { are_same_wagons }
+import ./loading { doubles_nothing, Freedom, takes_nothing_off }
+import ./packing { are_same_wagons, carries, swaps_only }
 import ./relief
 import ./shipment { Miss, Shipment }
 import ./state { State }
-import ./swapping
+import ./swapping { has_replacement, is_up_to_it }
 import ./train { has_whole_bookings, LeftBehind, max_booked_positions, max_open_trains, Train }
 import ./validity {
   books_nothing_twice, carries_only_bookings, honors_orders, is_ashore, is_linked, is_loaded,
-  is_placed, is_valid, keeps_other_places, keeps_places, keeps_slots, spoils_no_other,
-  spoils_nothing,
+  is_placed, is_valid, keeps_closed_trains, keeps_other_places, keeps_places, keeps_slots,
+  spoils_no_other, spoils_nothing,
 }
 import ./wagon { Wagon }
 
@@ -116,6 +117,7 @@ fn replan(edit state: State, train_id: Str) {
   claim if (old state).trains.row(train_id)?.stage is some(:open) { only_moves(state, old state) }
   claim if (old state).trains.row(train_id)?.stage is some(:open) { keeps_places(state, old state) }
   claim identical(state.shipments, (old state).shipments)
+  claim state.trains.differs_only_at((old state).trains, train_id)
   claim every id: Text {
     state.trains.row(id)?.stage == (old state).trains.row(id)?.stage
   }
@@ -164,6 +166,10 @@ pub fn revise(edit state: State, train_id: Str, now: Moment) {
       and keeps_other_places(state, old state, train_id)
   }
 
+  claim if (old state).trains.row(train_id) is some(was) {
+    state.trains.row(train_id) is some(listed) and is_next_list(listed, was, old state, train_id)
+  }
+
   // Loading may have begun, so the containers that aren't affected stay where they are.
   issue_final_list(edit state, train_id, :keep_pairs, now)
 }
@@ -177,8 +183,16 @@ fn issue_final_list(edit state: State, train_id: Str, freedom: Freedom, now: Mom
       and keeps_other_places(state, old state, train_id)
   }
 
+  claim if (old state).trains.row(train_id) is some(was) {
+    state.trains.row(train_id) is some(listed) and is_next_list(listed, was, old state, train_id)
+  }
+
   var train = state.train(train_id)
   bookings = state.bookings(train_id)
+  prove if is_loaded(state, train_id) and train.stage is :final {
+    has_whole_bookings(train.wagons, bookings, train.stage)
+  }
+
   train.stage = :final
   train.revision += 1
   train.load(bookings, freedom)
@@ -192,6 +206,8 @@ fn issue_final_list(edit state: State, train_id: Str, freedom: Freedom, now: Mom
 
   train.left_behind.extend(left_behind)
   spec closed = train
+  prove (old state).trains.row(train_id) is some(was)
+    and is_next_list(closed, was, old state, train_id)
   state.trains.put(train_id, train)
   spec is_ready =
     is_linked(old state) and (old state).trains.row(train_id)?.stage is some(:open | :final)
@@ -223,6 +239,8 @@ fn leave_behind(edit state: State, train_id: Str, missed: [LeftBehind], now: Mom
       and only_moves(state, old state)
       and keeps_other_places(state, old state, train_id)
   }
+
+  claim keeps_closed_trains(state, old state)
 
   for done, it in missed {
     invariant unschedules(state, old state, missed[..done])
@@ -262,6 +280,8 @@ fn roll_forward(edit state: State, shipment_ids: [Text], train_ids: [Text], now:
   claim every id: Text {
     state.trains.row(id)?.stage == (old state).trains.row(id)?.stage
   }
+
+  claim keeps_closed_trains(state, old state)
 
   trains = state.trains.get_all(train_ids)
   prove every (id, train) in trains { identical(state.trains.row(id), some(train)) }
@@ -315,6 +335,7 @@ fn roll_forward(edit state: State, shipment_ids: [Text], train_ids: [Text], now:
       spoils_nothing(state, old state) and only_moves(state, old state)
     }
 
+    invariant keeps_closed_trains(state, old state)
     invariant every it in chosen { state.trains.row(it)?.stage is some(:open) }
 
     if at < max_plans_per_roll {
@@ -416,6 +437,40 @@ pub fn depart(edit state: State, train_id: Str, revision: Int) {
 
 // Replaces the wagon that has this number with an empty one.
 pub fn swap_wagon(edit state: State, train_id: Str, number: Str, replacement: Wagon, now: Moment) {
+  proved require replacement.load is :empty
+  claim if succeeds and is_valid(old state) { is_valid(state) }
+  claim every user: Text {
+    if succeeds and is_valid(old state) { is_fair(state, old state, user, Role.planner.rank) }
+  }
+
+  claim if succeeds and is_valid(old state) { keeps_other_places(state, old state, train_id) }
+  claim if fails { identical(state, old state) }
+  claim if (old state).trains.row(train_id) is some(was) and was.stage is :open | :final {
+    if was.max_train_kg is none
+        and was.wagons.any(it => it.number == number)
+        and was.wagons.all(it => it.number != replacement.number) {
+      succeeds
+    }
+  }
+
+  claim if succeeds and is_valid(old state) {
+    (old state).trains.row(train_id) is some(was)
+      and state.trains.row(train_id) is some(saved)
+      and was.wagons.find_where(it => it.number == number) is some(at)
+      and has_replacement(saved.wagons, was.wagons, at, replacement)
+      and if is_up_to_it(replacement, was, at) { takes_nothing_off(saved.wagons, was.wagons) }
+  }
+
+  // A final list gets one new revision, which has nothing that the last one didn't.
+  claim if succeeds
+      and is_valid(old state)
+      and (old state).trains.row(train_id) is some(was)
+      and was.stage is :final {
+    state.trains.row(train_id) is some(saved)
+      and saved.revision == was.revision + 1
+      and takes_nothing_off(was.wagons, saved.wagons)
+  }
+
   var train = error.found(state.trains.get(train_id))
   train.check_live()
   at = error.found(train.wagons.find_where(it => it.number == number))
@@ -431,8 +486,27 @@ pub fn swap_wagon(edit state: State, train_id: Str, number: Str, replacement: Wa
     code: "over_train_weight",
   )
 
-  swapping.swap(edit train, at, replacement, state.bookings(train_id))
+  spec was = train
+  bookings = state.bookings(train_id)
+  prove if is_valid(state) and train.stage is :open {
+    has_whole_bookings(train.wagons, bookings, train.stage)
+  }
+
+  swapping.swap(edit train, at, replacement, bookings)
+  prove swaps_only(train.wagons, was.wagons, at)
   state.trains.put(train_id, train)
+  prove every user: Text { is_fair(state, old state, user, Role.planner.rank) }
+  prove if honors_orders(old state) { honors_orders(state) }
+  prove if books_nothing_twice(old state) { books_nothing_twice(state) }
+  prove if is_valid(old state) {
+    is_linked(state) and spoils_no_other(state, old state, train_id)
+  }
+
+  prove if is_valid(old state) and train.stage is :open { is_loaded(state, train_id) }
+  prove if is_valid(old state) and is_up_to_it(replacement, was, at) {
+    is_loaded(state, train_id) and takes_nothing_off(train.wagons, was.wagons)
+  }
+
   if train.stage is :final { return revise(edit state, train_id, now) }
   roll_forward(edit state, state.unscheduled(), [train_id], now)
 }

@@ -10,7 +10,7 @@ import ./packing {
   moves_nothing, Packing, places,
 }
 import ./shifting
-import ./wagon { is_safe, Limits, Wagon }
+import ./wagon { is_safe, Limits, Load, Wagon }
 
 pub type Freedom = rearrange | keep_pairs
 
@@ -888,6 +888,7 @@ pub fn unload(edit wagons: List<Wagon>, is_leaving: fn(Container) -> Bool) {
 
   claim every it: Container { places(wagons, it) <= places(old wagons, it) }
   claim are_same_wagons(wagons, old wagons), gross_kg(wagons) <= gross_kg(old wagons)
+  claim blocks.keeps_destinations(wagons, old wagons)
 
   claim if every it: Container { not (carries(old wagons, it) and is_leaving(it)) } {
     identical(wagons, old wagons)
@@ -911,17 +912,18 @@ pub fn unload(edit wagons: List<Wagon>, is_leaving: fn(Container) -> Bool) {
     if staying is [only] { _ = wagon.set_load(:single(only)) }
   }
 
-  prove every at, was in old wagons {
-    match was.load {
-      :empty => true
-      :single(only) => is_leaving(only) or wagons[at].load == was.load
-      :pair(front, rear) => is_leaving(front)
-        or if is_leaving(rear) {
-          if is_safe(:single(front), was.limits) { wagons[at].load == :single(front) }
-        } else {
-          wagons[at].load == was.load
+  prove every at, was in old wagons { keeps_the_rest(wagons[at].load, was, is_leaving) }
+  prove every group: List<Text> {
+    every first: List<Wagon> {
+      every booked: List<Container> {
+        if is_in_place(group, old wagons, first, booked)
+            and every it in booked { not (group.has(it.shipment) and is_leaving(it)) } {
+          is_in_place(group, wagons, first, booked)
         }
+      }
     }
+  } by {
+    unloading_leaves_in_place(group, wagons, old wagons, first, booked, is_leaving)
   }
 
   prove gross_kg(wagons) <= gross_kg(old wagons) by {

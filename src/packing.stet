@@ -72,6 +72,8 @@ pub spec fn gross_kg(wagons: [Wagon]) -> Int {
   wagons.sum(wagon => wagon.tare_kg + total_kg(contents(wagon.load)))
 }
 
+pub spec fn tares_kg(wagons: [Wagon]) -> Int { wagons.sum(it => it.tare_kg) }
+
 pub spec fn Packing.weight_kg(self) -> Int { gross_kg(@wagons) + total_kg(@left_over) }
 
 // A train's weight depends on which containers it has, and not on where they are.

@@ -1,30 +1,130 @@
 // Swaps one of a train's wagons for another, which may be weaker or heavier.
-import ./loading { ashore, shipments_of, unload }
-import ./packing { containers_on }
+import ./blocks { keeps_destinations }
+import ./cargo { Container }
+import ./loading { ashore, doubles_nothing, shipments_of, takes_nothing_off, unload }
+import ./packing {
+  are_same_wagons, carries, containers_on, gross_kg, is_same_wagon, places, tares_kg,
+}
 import ./shipment { Shipment }
-import ./train { Train }
-import ./wagon { Wagon }
+import ./train { has_whole_bookings, lists_each_once, Train }
+import ./wagon { is_safe, Wagon }
+
+// Whether the replacement is in that place, and the other wagons are the same.
+pub spec fn has_replacement(
+  wagons: [Wagon],
+  before: [Wagon],
+  place: Int,
+  replacement: Wagon,
+) -> Bool {
+  wagons.size == before.size and every at, was in before {
+    is_same_wagon(wagons[at], if at == place { replacement } else { was })
+  }
+}
+
+// Whether the replacement can carry that wagon's load, and the train can haul its tare.
+pub spec fn is_up_to_it(replacement: Wagon, train: Train, at: Int) -> Bool {
+  0 <= at < train.wagons.size
+    and is_safe(train.wagons[at].load, replacement.limits)
+    and if train.max_train_kg is some(limit) {
+      gross_kg(train.wagons) - train.wagons[at].tare_kg + replacement.tare_kg <= limit
+    }
+}
+
+pub spec fn has_loads_of(wagons: [Wagon], before: [Wagon]) -> Bool {
+  wagons.size == before.size and every at, was in before { wagons[at].load == was.load }
+}
 
 // Puts an empty wagon in the place of the one at `at`, and gives it that one's load if it's safe
 // there. Shipments come off if its tare puts the train over. An open train is then planned again,
 // and a final list is left for the caller to revise.
 pub fn swap(edit train: Train, at: Size, take replacement: Wagon, bookings: [(Text, Shipment)]) {
+  proved require at < train.wagons.size and replacement.load is :empty
+  claim identical(train, Train { ..old train, wagons: train.wagons, replan_at: train.replan_at })
+  claim has_replacement(train.wagons, (old train).wagons, at, old replacement)
+  spec has_light_tares = if (old train).max_train_kg is some(limit) {
+    tares_kg((old train).wagons) - (old train).wagons[at].tare_kg + (old replacement).tare_kg
+      <= limit
+  }
+
+  claim if (old train).can_run() and has_light_tares { train.can_run() }
+  claim if doubles_nothing((old train).wagons) and lists_each_once(bookings) {
+    doubles_nothing(train.wagons)
+  }
+
+  claim if train.stage is :open { has_whole_bookings(train.wagons, bookings, train.stage) }
+  claim if is_up_to_it(old replacement, old train, at) {
+    if train.stage is not :open {
+      has_loads_of(train.wagons, (old train).wagons)
+    } else if has_whole_bookings((old train).wagons, bookings, train.stage) {
+      takes_nothing_off(train.wagons, (old train).wagons)
+    }
+  }
+
   had_places = train.shipments_aboard()
   transferred = shipments_of(train.wagons[at].containers())
-  _ = replacement.set_load(train.wagons[at].load)
-  train.wagons[at] = replacement
+  transfer(edit train.wagons, at, replacement)
+
+  spec swapped = train
+  prove if is_up_to_it(old replacement, old train, at) {
+    swapped.makeup().can_haul(swapped.wagons) and has_loads_of(swapped.wagons, (old train).wagons)
+  }
+
+  prove if has_loads_of(swapped.wagons, (old train).wagons) {
+    every it: Container {
+      carries(swapped.wagons, it) == carries((old train).wagons, it)
+    }
+  }
 
   // Loading may have begun, and the old wagon's containers have to be lifted off anyway.
   turns = bookings.map(((id, _)) => id).filter(id => had_places.has(id))
   lighten(edit train, turns.sorted_by(id => train.stage is :final and transferred.has(id)))
-  if train.stage is :open {
-    replan(edit train, bookings, had_places.difference(train.shipments_aboard()).keys())
+  prove if (old train).can_run() and has_light_tares { train.can_run() } by {
+    blocks.unloading_keeps_order(swapped.wagons, (old train).wagons, train.stops)
+    blocks.unloading_keeps_order(train.wagons, swapped.wagons, train.stops)
   }
+
+  if train.stage is :open {
+    displaced = had_places.difference(train.shipments_aboard()).keys()
+    prove if is_up_to_it(old replacement, old train, at) { displaced.is_empty() }
+    prove if is_up_to_it(old replacement, old train, at)
+        and has_whole_bookings((old train).wagons, bookings, train.stage) {
+      has_whole_bookings(train.wagons, bookings, train.stage)
+    }
+
+    replan(edit train, bookings, displaced)
+  }
+}
+
+fn transfer(edit wagons: List<Wagon>, at: Size, take replacement: Wagon) {
+  proved require at < wagons.size and replacement.load is :empty
+  spec added_kg = old replacement.tare_kg - (old wagons)[at].tare_kg
+  claim has_replacement(wagons, old wagons, at, old replacement)
+  claim every it: Container { places(wagons, it) <= places(old wagons, it) }
+  claim keeps_destinations(wagons, old wagons)
+  claim tares_kg(wagons) == tares_kg(old wagons) + added_kg
+  claim if is_safe((old wagons)[at].load, old replacement.limits) {
+    has_loads_of(wagons, old wagons) and gross_kg(wagons) == gross_kg(old wagons) + added_kg
+  }
+
+  _ = replacement.set_load(wagons[at].load)
+  wagons[at] = replacement
 }
 
 // A plan in blocks gives each load the weakest wagon that suits it, which could take the containers
 // off the replacement again. So the loads stay where they are, unless there's a reason to move.
 fn replan(edit train: Train, bookings: [(Text, Shipment)], displaced: [Text]) {
+  claim identical(train, Train { ..old train, wagons: train.wagons, replan_at: none })
+  claim are_same_wagons(train.wagons, (old train).wagons)
+  claim if (old train).can_run() { train.can_run() }
+  claim if doubles_nothing((old train).wagons) and lists_each_once(bookings) {
+    doubles_nothing(train.wagons)
+  }
+
+  claim has_whole_bookings(train.wagons, bookings, train.stage)
+  claim if has_whole_bookings((old train).wagons, bookings, train.stage) and displaced.is_empty() {
+    takes_nothing_off(train.wagons, (old train).wagons)
+  }
+
   swapped = copy train.wagons
   train.load(bookings, :rearrange, displaced)
   has_same_containers = ashore(swapped, containers_on(train.wagons)).is_empty()
@@ -34,9 +134,24 @@ fn replan(edit train: Train, bookings: [(Text, Shipment)], displaced: [Text]) {
   if train.in_blocks and has_same_containers and not must_close_up { train.wagons = swapped }
 }
 
+spec fn only_unloads(wagons: [Wagon], before: [Wagon]) -> Bool {
+  are_same_wagons(wagons, before)
+    and (every it: Container { places(wagons, it) <= places(before, it) })
+    and keeps_destinations(wagons, before)
+}
+
 // Brings the train within its weight limit. Each shipment in turn stays where it is, if there's
 // weight for it and for the partners that it holds in balance.
 fn lighten(edit train: Train, turns: [Text]) {
+  claim identical(train, Train { ..old train, wagons: train.wagons })
+  claim only_unloads(train.wagons, (old train).wagons)
+  spec has_light_tares = if (old train).max_train_kg is some(limit) {
+    tares_kg((old train).wagons) <= limit
+  }
+
+  claim if has_light_tares { train.makeup().can_haul(train.wagons) }
+  claim if (old train).makeup().can_haul((old train).wagons) { identical(train, old train) }
+
   makeup = train.makeup()
   if makeup.spare_kg(train.wagons) >= 0 { return }
 
@@ -44,6 +159,10 @@ fn lighten(edit train: Train, turns: [Text]) {
   var staying = Set<Text>()
   train.unload_all()
   for id in turns {
+    invariant identical(train, Train { ..old train, wagons: train.wagons })
+    invariant only_unloads(train.wagons, loaded)
+    invariant if has_light_tares { makeup.can_haul(train.wagons) }
+
     var trial = copy loaded
     unload(edit trial, it => it.shipment != id and not staying.has(it.shipment))
     if makeup.spare_kg(trial) < 0 { continue }

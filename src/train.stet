@@ -7,7 +7,7 @@ import ./loading {
   stays_put, takes_nothing_off,
 }
 import ./makeup { Makeup, TrainWeight }
-import ./packing { are_same_wagons, carries, gross_kg }
+import ./packing { are_same_wagons, carries, gross_kg, tares_kg }
 import ./shipment { MissReason, Shipment }
 import ./wagon { Wagon }
 
@@ -63,6 +63,8 @@ pub spec fn Train.can_run(self) -> Bool {
 
 // Whether containers that weigh this much in all would leave it within any weight limit.
 pub fn Train.can_haul(self, cargo_kg: Int) -> Bool {
+  claim result == if @max_train_kg is some(limit) { tares_kg(@wagons) + cargo_kg <= limit }
+
   limit = @max_train_kg else return true
   @wagons.sum(it => it.tare_kg) + cargo_kg <= limit
 }

@@ -137,6 +137,15 @@ spec fn keeps_places_on(state: State, before: State, train_id: Text) -> Bool {
   }
 }
 
+// Whether each train that isn't open is just as it was.
+pub spec fn keeps_closed_trains(state: State, before: State) -> Bool {
+  every id: Text {
+    if before.trains.row(id) is some(was) and was.stage is not :open {
+      identical(state.trains.row(id), some(was))
+    }
+  }
+}
+
 // Whether nothing has changed but the slots that inspections have.
 pub spec fn only_reserves(state: State, before: State) -> Bool {
   identical(state.trains, before.trains)

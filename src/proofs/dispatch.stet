@@ -15,6 +15,16 @@ spec fn is_loaded_without(state: State, train_id: Text, missed: [LeftBehind]) ->
     }
 }
 
+// Whether it's the train's next final list, and has only what was booked on it. If the last one
+// still agreed with those bookings, nothing has come off.
+spec fn is_next_list(train: Train, was: Train, before: State, train_id: Text) -> Bool {
+  train.revision == was.revision + 1
+    and carries_only_bookings(before, train_id, train)
+    and if was.stage is :final and is_loaded(before, train_id) {
+      takes_nothing_off(train.wagons, was.wagons)
+    }
+}
+
 // Whether the only change to the shipments is that these are now unscheduled.
 spec fn unschedules(state: State, before: State, missed: [LeftBehind]) -> Bool {
   every id: Text {
