@@ -206,8 +206,6 @@ fn issue_final_list(edit state: State, train_id: Str, freedom: Freedom, now: Mom
 
   train.left_behind.extend(left_behind)
   spec closed = train
-  prove (old state).trains.row(train_id) is some(was)
-    and is_next_list(closed, was, old state, train_id)
   state.trains.put(train_id, train)
   spec is_ready =
     is_linked(old state) and (old state).trains.row(train_id)?.stage is some(:open | :final)

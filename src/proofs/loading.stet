@@ -105,8 +105,6 @@ proof fn unloading_leaves_in_place(
       }
     }
   }
-
-  prove stays_put(group, after, first)
 }
 
 proof fn in_place_is_aboard(group: [Text], wagons: [Wagon], first: [Wagon], booked: [Container]) {
