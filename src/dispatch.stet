@@ -10,7 +10,7 @@ import ./packing { are_same_wagons, carries, swaps_only }
 import ./relief
 import ./shipment { Miss, Shipment }
 import ./state { State }
-import ./swapping { has_replacement, is_up_to_it }
+import ./swapping { has_replacement, is_up_to_it, suits_tares }
 import ./train { has_whole_bookings, LeftBehind, max_booked_positions, max_open_trains, Train }
 import ./validity {
   books_nothing_twice, carries_only_bookings, honors_orders, is_ashore, is_linked, is_loaded,
@@ -443,13 +443,12 @@ pub fn swap_wagon(edit state: State, train_id: Str, number: Str, replacement: Wa
 
   claim if succeeds and is_valid(old state) { keeps_other_places(state, old state, train_id) }
   claim if fails { identical(state, old state) }
-  claim if (old state).trains.row(train_id) is some(was) and was.stage is :open | :final {
-    if was.max_train_kg is none
-        and was.wagons.any(it => it.number == number)
-        and was.wagons.all(it => it.number != replacement.number) {
-      succeeds
-    }
-  }
+  claim succeeds
+    == ((old state).trains.row(train_id) is some(was)
+      and was.stage is :open | :final
+      and was.wagons.find_where(it => it.number == number) is some(at)
+      and was.wagons.all(it => it.number != replacement.number)
+      and suits_tares(replacement, was, at))
 
   claim if succeeds and is_valid(old state) {
     (old state).trains.row(train_id) is some(was)

@@ -30,7 +30,15 @@ pub spec fn is_up_to_it(replacement: Wagon, train: Train, at: Int) -> Bool {
     }
 }
 
-pub spec fn has_loads_of(wagons: [Wagon], before: [Wagon]) -> Bool {
+// Whether the train could haul its wagons with the replacement, if they were all empty.
+pub spec fn suits_tares(replacement: Wagon, train: Train, at: Int) -> Bool {
+  0 <= at < train.wagons.size
+    and if train.max_train_kg is some(limit) {
+      tares_kg(train.wagons) - train.wagons[at].tare_kg + replacement.tare_kg <= limit
+    }
+}
+
+spec fn has_loads_of(wagons: [Wagon], before: [Wagon]) -> Bool {
   wagons.size == before.size and every at, was in before { wagons[at].load == was.load }
 }
 
@@ -41,11 +49,7 @@ pub fn swap(edit train: Train, at: Size, take replacement: Wagon, bookings: [(Te
   proved require at < train.wagons.size and replacement.load is :empty
   claim identical(train, Train { ..old train, wagons: train.wagons, replan_at: train.replan_at })
   claim has_replacement(train.wagons, (old train).wagons, at, old replacement)
-  spec has_light_tares = if (old train).max_train_kg is some(limit) {
-    tares_kg((old train).wagons) - (old train).wagons[at].tare_kg + (old replacement).tare_kg
-      <= limit
-  }
-
+  spec has_light_tares = suits_tares(old replacement, old train, at)
   claim if (old train).can_run() and has_light_tares { train.can_run() }
   claim if doubles_nothing((old train).wagons) and lists_each_once(bookings) {
     doubles_nothing(train.wagons)
@@ -75,7 +79,8 @@ pub fn swap(edit train: Train, at: Size, take replacement: Wagon, bookings: [(Te
     }
   }
 
-  // Loading may have begun, and the old wagon's containers have to be lifted off anyway.
+  // On a final list, loading may have begun. So the old wagon's containers, which have to be lifted
+  // off anyway, are the first to give up their weight.
   turns = bookings.map(((id, _)) => id).filter(id => had_places.has(id))
   lighten(edit train, turns.sorted_by(id => train.stage is :final and transferred.has(id)))
   prove if (old train).can_run() and has_light_tares { train.can_run() } by {
