@@ -1,8 +1,8 @@
 // Books containers onto departing trains at a dry port.
 //
-// wagon, packing, shifting, blocks, makeup, loading and shortlist plan one train, and are pure.
-// dispatch, relief, customs, inspections and giving_way change the stored State, and the _routes
-// modules put them on HTTP.
+// wagon, packing, shifting, blocks, makeup, loading, swapping and shortlist plan one train, and are
+// pure. dispatch, relief, customs, inspections and giving_way change the stored State, and the
+// _routes modules put them on HTTP.
 //
 // What enforces each of the rules in NOTES.md. Every route and job is proved to keep validity.stet
 // and changes.stet true, and rules.stet checks each change again as it's made.
@@ -20,6 +20,8 @@
 // 12. A train that can run: `Train.can_run` in validity.stet, from the claims on `loading.plan`.
 // 13. Places that are kept: the claims on `dispatch.book` and `dispatch.roll_forward`.
 // 14. Closing in time: the limits on effort in loading.stet and shifting.stet, and test/run.stet.
+// 15. Who changes wagons, and when: `swaps_fairly` and `keeps_records` in changes.stet.
+// 16. A refused swap: the claims on `dispatch.swap_wagon`.
 
 import cores
 import settings
