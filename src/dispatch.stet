@@ -3,6 +3,7 @@ part proofs/dispatch
 
 import error
 import ./access { Role }
+import ./cargo { Container }
 import ./changes { is_fair, is_new, may_cancel, only_moves }
 import ./inspections
 import ./loading { doubles_nothing, Freedom, takes_nothing_off }
@@ -502,6 +503,16 @@ pub fn swap_wagon(edit state: State, train_id: Str, number: Str, replacement: Wa
   prove if is_valid(old state) and train.stage is :open { is_loaded(state, train_id) }
   prove if is_valid(old state) and is_up_to_it(replacement, was, at) {
     is_loaded(state, train_id) and takes_nothing_off(train.wagons, was.wagons)
+  }
+
+  prove every it: Container {
+    if is_valid(old state)
+        and was.stage is :final
+        and state.shipments.row(it.shipment) is some(shipment)
+        and shipment.train() == train_id
+        and shipment.declares(it.shipment, it) {
+      carries(was.wagons, it)
+    }
   }
 
   if train.stage is :final { return revise(edit state, train_id, now) }

@@ -89,8 +89,14 @@ pub fn swap(edit train: Train, at: Size, take replacement: Wagon, bookings: [(Te
   }
 
   if train.stage is :open {
-    displaced = had_places.difference(train.shipments_aboard()).keys()
-    prove if is_up_to_it(old replacement, old train, at) { displaced.is_empty() }
+    has_places = train.shipments_aboard()
+    displaced = turns.filter(id => not has_places.has(id))
+    prove if is_up_to_it(old replacement, old train, at) { displaced.is_empty() } by {
+      prove every it: Container { carries(train.wagons, it) == carries((old train).wagons, it) }
+      prove every id: Text { had_places.has(id) == has_places.has(id) }
+      prove every id in turns { has_places.has(id) }
+    }
+
     prove if is_up_to_it(old replacement, old train, at)
         and has_whole_bookings((old train).wagons, bookings, train.stage) {
       has_whole_bookings(train.wagons, bookings, train.stage)
