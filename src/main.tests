@@ -1342,6 +1342,7 @@ fn set_up_customer(name: Str) -> Customer {
   _ = book(declarant, second, [inspected(serial + 3)])
   _ = cancel(declarant, book(declarant, third, [long(serial + 4)]))
   _ = planner.post("/trains/{first}/close", "")
+  _ = swap_wagon(planner, third, "W1", "X9")
   Customer {
     people: [declarant],
     staff: [planner, officer, enter("/login", "admin")],
