@@ -1236,6 +1236,82 @@ test "a heavier replacement takes the newest off an open train, and its own load
   })
 }
 
+// A wagon's load limit, balance limit and tare, in kg.
+fn wagon_body(name: Str, figures: (Int, Int, Int)) -> Text {
+  json.object()
+    .put("number", name)
+    .put("max_load_kg", figures.0)
+    .put("max_imbalance_kg", figures.1)
+    .put("tare_kg", figures.2)
+    .finish()
+}
+
+// Like `schedule_abc`, but each wagon has its own figures.
+fn schedule_wagons(
+  planner: TestClient,
+  wagons: [(Int, Int, Int)],
+  options: Str = "",
+  day: Int = 0,
+) -> Text {
+  listed = List.filled_by(wagons.size, at => wagon_body("W{at + 1}", wagons[at])).join(",")
+  body = abc_body([], options, day: day).replace(`"wagons":[]`, "\"wagons\":[{listed}]")
+  planner.post("/trains", body).text_at("id")
+}
+
+fn swap_for(planner: TestClient, train: Str, wagon: Str, figures: (Int, Int, Int)) -> Reply {
+  body = "\{\"wagon\":\"{wagon}\",\"replacement\":{wagon_body("X", figures)}}"
+  planner.post("/trains/{train}/swap", body)
+}
+
+test "a shipment that needs no partner stays as it's loaded, though an older one needs it"
+    with scenarios {
+  with_server(() => {
+    (planner, officer, ann) = appoint_all()
+    train =
+      schedule_wagons(planner, [(40_000, 5_000, 20_000), (60_000, 2_000, 20_000)], limit(78_000))
+    p = book_cleared(ann, officer, train, [short(1, 8)], "A")
+    _ = book_cleared(ann, officer, train, [long(2, 25), short(3, 4)], "A")
+    _ = planner.post("/trains/{train}/close", "")
+    expect loads(planner, train) == [[1, 3], [2]]
+
+    list = swap_for(planner, train, "W2", (60_000, 2_000, 22_000))
+    expect loads(planner, train) == [[3], [2]] and list.int_at("train_kg") == 71_000
+    expect reasons(list) == ["train_weight"]
+    expect list.text_at("left_behind.0.shipment") == p.text_at("id")
+  })
+}
+
+test "a partner that comes off for weight doesn't count against an older shipment" with scenarios {
+  is_final = each(true, false)
+  with_server(() => {
+    (planner, officer, ann) = appoint_all()
+    train = schedule_abc(planner, [60, 60, 60], limit(70_000), tare_kg: 18_000)
+    bookings =
+      [short(1, 8), short(2, 4), long(3, 4)].map(it => book_cleared(ann, officer, train, [it], "A"))
+    if is_final { _ = planner.post("/trains/{train}/close", "") }
+
+    expect swap_wagon(planner, train, "W3", "X", tare_kg: 27_000).int_at("train_kg") == 67_000
+    expect loads(planner, train) == [[2], [], []]
+    reason = if is_final { "last_miss.reason" } else { "standby_reason" }
+    expect [0, 2].all(at => latest(ann, bookings[at]).text_at(reason) == "train_weight")
+  })
+}
+
+test "one kilogram takes off the newest shipment, and not the one on the old wagon" with scenarios {
+  with_server(() => {
+    (planner, officer, ann) = appoint_all()
+    train = schedule_abc(planner, [60, 60, 60, 60], limit(205_000), tare_kg: 20_000)
+    _ = book_cleared(ann, officer, train, List.filled_by(6, at => short(at + 1, 20)), "A")
+    _ = book_cleared(ann, officer, train, [long(7, 5)], "A")
+    _ = planner.post("/trains/{train}/close", "")
+    before = loads(planner, train)
+
+    list = swap_wagon(planner, train, "W2", "X", tare_kg: 20_001)
+    expect reasons(list) == ["train_weight"] and list.int_at("train_kg") == 200_001
+    expect loads(planner, train) == before.map(wagon => wagon.filter(it => it != 7))
+  })
+}
+
 test "of two swaps of one wagon and a departure that race, just one is recorded" with scenarios {
   with_server(() => {
     (planner, officer, ann) = appoint_all()
