@@ -4,6 +4,8 @@ import ./exhaustive { can_all_ride, can_join_blocks }
 import ./makeup { train_kg }
 import ./samples { empty_wagon, long, sample, short }
 import ./shipment { Item }
+import ./train { TrainStage }
+import ./wagon { Load }
 
 // Containers that are listed together, and name the same shipment, are booked as one.
 fn bookings_of(containers: [Container]) -> List<(Text, Shipment)> {
@@ -182,4 +184,113 @@ test "after any swap, an open train can run, and leaves off nothing that could g
       }
     }
   }
+}
+
+// A drawn train, open or final, and what's booked on it. Any weight limit leaves little to spare.
+fn any_train(is_final: Bool, has_limit: Bool) -> (Train, List<Container>) {
+  wagons = List.filled_by(2 + Sim.below(5), _ => any_wagon())
+  var booked = List.filled_by(2 + Sim.below(7), id => any_shipment(id)).flat_map(it => it)
+  var train = planned(wagons, booked, in_blocks: Sim.below(2) == 0)
+  if has_limit {
+    train.max_train_kg = train_kg(train.wagons) + 1 + 1000 * Sim.below(3)
+  }
+
+  if is_final {
+    train.stage = :final
+    booked.retain(it => containers_on(train.wagons).has(it))
+  }
+
+  (train, booked)
+}
+
+// The wagons after a swap, and after the revision that follows one on a final list.
+fn after_swap(take train: Train, at: Size, replacement: Wagon, booked: [Container]) -> List<Wagon> {
+  swap(edit train, at, replacement, bookings_of(booked))
+  if train.stage is :final { train.load(bookings_of(booked), :keep_pairs) }
+  train.wagons
+}
+
+fn subsets_of(ids: [Text]) -> List<List<Text>> {
+  var subsets: List<List<Text>> = [[]]
+  for id in ids { subsets.append(subsets.map(it => it + [id])) }
+  subsets
+}
+
+// The shipments that keep their places by the rule, which tries every set of partners. `wagons` has
+// the replacement, and `loads` has what each wagon carried.
+fn oldest_within(limit: Int, wagons: [Wagon], loads: [Load]) -> List<Text> {
+  cargo = loads.flat_map(it => contents(it))
+  ids = shipments_of(cargo).keys().sorted()
+  balanced = subsets_of(ids).filter(subset => {
+    for at, load in loads {
+      :pair(_, _) = load else continue
+      [only] = contents(load).filter(it => subset.has(it.shipment)) else continue
+      if not is_safe(:single(only), wagons[at].limits) { return false }
+    }
+
+    true
+  })
+
+  var kept = List<Text>()
+  for id in ids {
+    fewest = balanced
+        .filter(subset => subset.has(id) and kept.all(it => subset.has(it)))
+        .min_by(it => it.size)
+      else panic("all of them balance")
+    cargo_kg = cargo.sum(it => if fewest.has(it.shipment) { it.weight_kg } else { 0 })
+    if wagons.sum(it => it.tare_kg) + cargo_kg <= limit { kept = fewest }
+  }
+
+  kept
+}
+
+fn contents(load: Load) -> List<Container> {
+  match load {
+    :empty => []
+    :single(only) => [only]
+    :pair(front, rear) => [front, rear]
+  }
+}
+
+test "after a heavier replacement, each shipment in turn stays if it and its partners are in limit" (
+  _seed: u32,
+) {
+  for _ in 0..20 {
+    (train, booked) = any_train(Sim.below(2) == 0, true)
+    (at, limit) = (Sim.below(train.wagons.size), train.max_train_kg else panic("it has one"))
+    was = train.wagons[at]
+    var wagons = train.wagons.map(it => it.emptied())
+    wagons[at] = Wagon("X", was.limits, was.tare_kg + 1000 * Sim.below(20))
+    if train_kg(wagons) > limit { continue }
+
+    kept = oldest_within(limit, wagons, train.wagons.map(it => it.load))
+    after = after_swap(train, at, wagons[at], booked)
+    expect train_kg(after) <= limit and shipments_of(containers_on(after)).has_all(Set.of(kept))
+    if train.stage is :open { continue }
+    for place, wagon in train.wagons {
+      for it in wagon.containers() {
+        if kept.has(it.shipment) { expect after[place].containers().has(it) }
+      }
+    }
+  }
+}
+
+test "a shipment that the replacement can't carry keeps its turn at the weight" {
+  stage = each(TrainStage.open, :final)
+  booked = [long(1, 40), long(2, 20)]
+  train = Train { ..planned(List.filled(3, empty_wagon()), booked, 60_000), stage }
+  after = after_swap(train, 0, Wagon("X", empty_wagon(30).limits, 1), booked)
+  expect containers_on(after) == [long(1, 40)]
+}
+
+test "a shipment that no wagon can carry doesn't count against the rest" {
+  stage = each(TrainStage.open, :final)
+  booked = [long(1, 40), long(2, 20), long(3, 20)]
+  train = Train {
+    ..planned([empty_wagon(), empty_wagon(30), empty_wagon(30)], booked, 80_000),
+    stage,
+  }
+
+  after = after_swap(train, 0, Wagon("X", empty_wagon(30).limits, 30_000), booked)
+  expect after.map(it => it.containers()) == [[], [long(2, 20)], [long(3, 20)]]
 }
