@@ -102,9 +102,13 @@
 - Containers that the replacement can't carry look for other places, as if they had lost a partner, ahead of
   those that stand by. A shipment that finds none stands by on an open train, even one that could no longer
   carry it when empty, and rolls forward from a final list.
-- If the new tare puts the train over its weight limit, shipments keep their places oldest first, each if
-  it's still within the limit. On a final list, those on the old wagon come last. One that comes off can take
-  its partner with it. A swap is refused if the tares alone would be over.
+- If the new tare puts the train over its weight limit, shipments keep their places oldest first, whether it's
+  open or final. Each stays if it's within the limit beside those already kept, together with any partner's
+  shipment that it needs. One that comes off, for weight or for want of a wagon, doesn't count against the rest.
+  A swap is refused if the tares alone would be over.
+- For that, a container needs the partner that it has if it can't ride alone on its wagon, or on any wagon if
+  the replacement can't carry the two. If they're too heavy, it looks for another partner or wagon only once
+  the rest have had their turns, within the weight that's left.
 
 **Rolling forward**
 - A shipment that misses its train moves to the first open one that could carry it and isn't fully

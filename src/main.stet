@@ -1,8 +1,8 @@
 // Books containers onto departing trains at a dry port.
 //
-// wagon, packing, shifting, blocks, makeup, loading, swapping and shortlist plan one train, and are
-// pure. dispatch, relief, customs, inspections and giving_way change the stored State, and the
-// _routes modules put them on HTTP.
+// wagon, packing, shifting, blocks, makeup, loading, swapping, keeping and shortlist plan one
+// train, and are pure. dispatch, relief, customs, inspections and giving_way change the stored
+// State, and the _routes modules put them on HTTP.
 //
 // What enforces each of the rules in NOTES.md. Every route and job is proved to keep validity.stet
 // and changes.stet true, and rules.stet checks each change again as it's made.

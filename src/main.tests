@@ -1207,7 +1207,7 @@ test "a pair that's too heavy for the replacement takes an empty wagon, or rolls
   })
 }
 
-test "a heavier replacement takes the newest off an open train, and its own load off a final one"
+test "a heavier replacement takes the newest off, whether the train is open or final"
     with scenarios {
   is_final = each(true, false)
   with_server(() => {
@@ -1217,13 +1217,11 @@ test "a heavier replacement takes the newest off an open train, and its own load
     if is_final { _ = planner.post("/trains/{train}/close", "") }
 
     list = swap_wagon(planner, train, "W1", "X9", tare_kg: 20_001)
-    expect list.int_at("train_kg") == 60_001
+    expect loads(planner, train) == [[1], []] and list.int_at("train_kg") == 60_001
     if is_final {
-      expect loads(planner, train) == [[], [2]] and list.int_at("revision") == 2
-      expect reasons(list) == ["train_weight"]
-      expect latest(ann, bookings[0]).text_at("status") == "unscheduled"
+      expect reasons(list) == ["train_weight"] and list.int_at("revision") == 2
+      expect latest(ann, bookings[1]).text_at("status") == "unscheduled"
     } else {
-      expect loads(planner, train) == [[1], []]
       expect latest(ann, bookings[1]).text_at("standby_reason") == "train_weight"
       _ = swap_wagon(planner, train, "X9", "W1", tare_kg: 20_000)
       expect loads(planner, train) == [[1], [2]]

@@ -14,7 +14,11 @@ pub data Makeup {
 
 // Whether a train can run with these wagons as they're loaded.
 pub spec fn Makeup.allows(self, wagons: [Wagon]) -> Bool {
-  @can_haul(wagons) and if @block_stops is some(stops) { keeps_order(wagons, stops) }
+  @can_haul(wagons) and @has_order(wagons)
+}
+
+pub spec fn Makeup.has_order(self, wagons: [Wagon]) -> Bool {
+  if @block_stops is some(stops) { keeps_order(wagons, stops) }
 }
 
 pub spec fn Makeup.can_haul(self, wagons: [Wagon]) -> Bool {

@@ -1,7 +1,8 @@
 // Swaps one of a train's wagons for another, which may be weaker or heavier.
-import ./blocks { keeps_destinations }
+import ./blocks { keeps_destinations, keeps_order }
 import ./cargo { Container }
-import ./loading { ashore, doubles_nothing, shipments_of, takes_nothing_off, unload }
+import ./keeping { has_weight_for }
+import ./loading { ashore, doubles_nothing, Freedom, takes_nothing_off }
 import ./packing {
   are_same_wagons, carries, containers_on, gross_kg, is_same_wagon, places, tares_kg,
 }
@@ -65,7 +66,7 @@ pub fn swap(edit train: Train, at: Size, take replacement: Wagon, bookings: [(Te
   }
 
   had_places = train.shipments_aboard()
-  transferred = shipments_of(train.wagons[at].containers())
+  before = copy train.wagons
   transfer(edit train.wagons, at, replacement)
 
   spec swapped = train
@@ -79,13 +80,15 @@ pub fn swap(edit train: Train, at: Size, take replacement: Wagon, bookings: [(Te
     }
   }
 
-  // On a final list, loading may have begun. So the old wagon's containers, which have to be lifted
-  // off anyway, are the first to give up their weight.
-  turns = bookings.map(((id, _)) => id).filter(id => had_places.has(id))
-  lighten(edit train, turns.sorted_by(id => train.stage is :final and transferred.has(id)))
-  prove if (old train).can_run() and has_light_tares { train.can_run() } by {
+  prove if (old train).can_run() and train.in_blocks { keeps_order(train.wagons, train.stops) } by {
     blocks.unloading_keeps_order(swapped.wagons, (old train).wagons, train.stops)
-    blocks.unloading_keeps_order(train.wagons, swapped.wagons, train.stops)
+  }
+
+  turns = bookings.map(((id, _)) => id).filter(id => had_places.has(id))
+  makeup = train.makeup()
+  if not has_weight_for(train.wagons, containers_on(before), makeup) {
+    freedom: Freedom = if train.stage is :open { :rearrange } else { :keep_pairs }
+    train.wagons = keeping.keep_oldest(train.wagons, before, turns, freedom, makeup)
   }
 
   if train.stage is :open {
@@ -143,41 +146,4 @@ fn replan(edit train: Train, bookings: [(Text, Shipment)], displaced: [Text]) {
   must_close_up =
     packing.are_alike(swapped) and not swapped.map(it => it.load is :empty).is_sorted()
   if train.in_blocks and has_same_containers and not must_close_up { train.wagons = swapped }
-}
-
-spec fn only_unloads(wagons: [Wagon], before: [Wagon]) -> Bool {
-  are_same_wagons(wagons, before)
-    and (every it: Container { places(wagons, it) <= places(before, it) })
-    and keeps_destinations(wagons, before)
-}
-
-// Brings the train within its weight limit. Each shipment in turn stays where it is, if there's
-// weight for it and for the partners that it holds in balance.
-fn lighten(edit train: Train, turns: [Text]) {
-  claim identical(train, Train { ..old train, wagons: train.wagons })
-  claim only_unloads(train.wagons, (old train).wagons)
-  spec has_light_tares = if (old train).max_train_kg is some(limit) {
-    tares_kg((old train).wagons) <= limit
-  }
-
-  claim if has_light_tares { train.makeup().can_haul(train.wagons) }
-  claim if (old train).makeup().can_haul((old train).wagons) { identical(train, old train) }
-
-  makeup = train.makeup()
-  if makeup.spare_kg(train.wagons) >= 0 { return }
-
-  loaded = copy train.wagons
-  var staying = Set<Text>()
-  train.unload_all()
-  for id in turns {
-    invariant identical(train, Train { ..old train, wagons: train.wagons })
-    invariant only_unloads(train.wagons, loaded)
-    invariant if has_light_tares { makeup.can_haul(train.wagons) }
-
-    var trial = copy loaded
-    unload(edit trial, it => it.shipment != id and not staying.has(it.shipment))
-    if makeup.spare_kg(trial) < 0 { continue }
-    staying.add(id)
-    train.wagons = trial
-  }
 }

@@ -1,6 +1,7 @@
 import sim
 import ./cargo { Container }
 import ./exhaustive { can_all_ride, can_join_blocks }
+import ./loading { shipments_of }
 import ./makeup { train_kg }
 import ./samples { empty_wagon, long, sample, short }
 import ./shipment { Item }
@@ -99,12 +100,13 @@ test "a heavier replacement costs the newest their places, unless they're light 
   expect riders(train) == expected
 }
 
-test "weight that a pair leaves lets a newer container stay where it is" {
+test "the oldest stays with its partner, or else leaves their weight to newer containers" {
+  tare = each(27, 28)
   booked = [short(1, 20), long(2, 15), short(3, 20), long(4, 12)]
   var train = planned(List.filled(4, empty_wagon()), booked, max_train_kg: 67_000)
   expect riders(train) == [["2"], ["1", "3"], ["4"], []]
-  swap(edit train, 3, with_tare(25), bookings_of(booked))
-  expect riders(train) == [["2"], [], ["4"], []]
+  swap(edit train, 3, with_tare(tare), bookings_of(booked))
+  expect riders(train) == if tare == 27 { [[], ["1", "3"], [], []] } else { [["2"], [], ["4"], []] }
 }
 
 test "a container whose partner comes off for weight takes a lighter one that stood by" {
