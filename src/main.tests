@@ -1310,6 +1310,65 @@ test "one kilogram takes off the newest shipment, and not the one on the old wag
   })
 }
 
+// Books each as a shipment of its own, for the stop that's beside it, and makes the list final.
+fn close_with(
+  members: (TestClient, TestClient, TestClient),
+  train: Str,
+  containers: [(Text, Str)],
+) -> List<List<Int>> {
+  (planner, officer, ann) = members
+  for (it, to) in containers { _ = book_cleared(ann, officer, train, [it], to) }
+  _ = planner.post("/trains/{train}/close", "")
+  loads(planner, train)
+}
+
+test "a final list moves one other load if that keeps a shipment, and otherwise none"
+    with scenarios {
+  cases: List<(Size, List<Int>, List<List<Int>>, List<Text>)> = [
+    (4, [40, 35, 20, 45], [[20], [35], [40], [45]], []),
+    (3, [40, 20], [[], [20], [40]], []),
+    (2, [40, 35], [[], [35]], ["no_room"]),
+  ]
+
+  (wagon_count, weights, expected, left_behind) = each(cases)
+  with_server(() => {
+    (planner, officer, ann) = appoint_all()
+    train = schedule_abc(planner, List.filled(wagon_count, 60), "")
+    before = close_with((planner, officer, ann), train, weights.map(it => (long(it, it), "A"[..])))
+    expect before[..weights.size].map(it => it[0]) == weights
+
+    list = swap_wagon(planner, train, "W1", "X", 30)
+    expect loads(planner, train) == expected
+    expect reasons(list) == left_behind and list.int_at("revision") == 2
+  })
+}
+
+test "a shipment's own loads change places, if the replacement can't balance one" with scenarios {
+  with_server(() => {
+    (planner, officer, ann) = appoint_all()
+    train = schedule_abc(planner, [40, 40], "")
+    _ = book_cleared(ann, officer, train, [long(1, 30), short(2, 12), short(3, 8)], "A")
+    _ = planner.post("/trains/{train}/close", "")
+    expect loads(planner, train) == [[1], [2, 3]]
+
+    expect reasons(swap_for(planner, train, "W2", (60_000, 2_000, 0))) == []
+    expect loads(planner, train) == [[2, 3], [1]]
+  })
+}
+
+test "a block on a final list moves back, to keep a shipment in the one ahead" with scenarios {
+  with_server(() => {
+    (planner, officer, ann) = appoint_all()
+    train = schedule_abc(planner, [60, 60, 60], in_blocks)
+    expect close_with((planner, officer, ann), train, [(long(1, 40), "C"), (long(2, 20), "A")])
+      == [[1], [2], []]
+
+    list = swap_wagon(planner, train, "W1", "X", 30)
+    expect loads(planner, train) == [[], [1], [2]]
+    expect reasons(list) == [] and list.int_at("revision") == 2
+  })
+}
+
 test "of two swaps of one wagon and a departure that race, just one is recorded" with scenarios {
   with_server(() => {
     (planner, officer, ann) = appoint_all()
