@@ -63,6 +63,52 @@ pub fn can_run_in_blocks(wagons: [Wagon], loads: [Load], stops: [Station]) -> Bo
   can_run_in_blocks(wagons[1..], loads, stops)
 }
 
+// Tries every way of giving each load a wagon of its own, with those for later stops ahead if there
+// are `stops`. Each load comes with the wagon that it's on, if any. Returns how few have to leave it.
+pub fn fewest_moves(
+  wagons: [Wagon],
+  loads: [(Load, Size?)],
+  stops: List<Station>?,
+  next: Size = 0,
+) -> Int? {
+  if loads.is_empty() { return 0 }
+  if loads.size > wagons.size - next { return none }
+  var fewest = fewest_moves(wagons, loads, stops, next + 1)
+  for at, (load, place) in loads {
+    if not is_safe(load, wagons[next].limits) { continue }
+    if stops is some(order) and loads.any(it => stop_of(it.0, order) > stop_of(load, order)) {
+      continue
+    }
+
+    rest = fewest_moves(wagons, loads[..at] + loads[at + 1..], stops, next + 1) else continue
+    moves = rest + Int(place is some(from) and from != next)
+    fewest = min(moves, fewest else moves)
+  }
+
+  fewest
+}
+
+// Whether the containers could all get on with nothing else moving, alone or beside any other.
+pub fn can_slip_in(wagons: [Wagon], containers: [Container], stops: List<Station>?) -> Bool {
+  first = containers.first() else {
+    order = stops else return true
+    return wagons.filter(it => it.load is not :empty).map(it => -stop_of(it.load, order)).is_sorted()
+  }
+
+  for at, wagon in wagons {
+    var after = copy wagons
+    load: Load = match wagon.load {
+      :empty => :single(first)
+      :single(front) => :pair(front, first)
+      :pair(_, _) => continue
+    }
+
+    if after[at].set_load(load) and can_slip_in(after, containers[1..], stops) { return true }
+  }
+
+  false
+}
+
 // Whether the containers could all get on a train in blocks, if its loads only moved whole.
 pub fn can_join_blocks(wagons: [Wagon], containers: [Container], stops: [Station]) -> Bool {
   can_join(wagons, wagons.map(it => it.load).filter(it => it is not :empty), containers, stops)

@@ -1,6 +1,6 @@
 import sim
-import ./cargo { Container }
-import ./exhaustive { can_all_ride, can_join_blocks }
+import ./cargo { Container, Station }
+import ./exhaustive { can_all_ride, can_join_blocks, can_slip_in, fewest_moves }
 import ./loading { shipments_of }
 import ./makeup { train_kg }
 import ./samples { empty_wagon, long, sample, short }
@@ -227,7 +227,8 @@ fn oldest_within(limit: Int, wagons: [Wagon], loads: [Load]) -> List<Text> {
     for at, load in loads {
       :pair(_, _) = load else continue
       [only] = contents(load).filter(it => subset.has(it.shipment)) else continue
-      if not is_safe(:single(only), wagons[at].limits) { return false }
+      choices = if is_safe(load, wagons[at].limits) { wagons[at..at + 1] } else { wagons }
+      if not choices.any(it => is_safe(:single(only), it.limits)) { return false }
     }
 
     true
@@ -295,4 +296,99 @@ test "a shipment that no wagon can carry doesn't count against the rest" {
 
   after = after_swap(train, 0, Wagon("X", empty_wagon(30).limits, 30_000), booked)
   expect after.map(it => it.containers()) == [[], [long(2, 20)], [long(3, 20)]]
+}
+
+// A final list whose loads stand anywhere that's in order, as they may after some revisions.
+fn any_final_list() -> Train {
+  stops: List<Station> = ["A", "B", "C"]
+  var wagons = List.filled_by(2 + Sim.below(5), _ => any_wagon())
+  calls = wagons.map(_ => max(Sim.below(4) - 1, 0)).sorted().reversed()
+  for at, edit wagon in wagons {
+    to = stops[calls[at]]
+    for _ in 0..Sim.below(6) {
+      [front, rear] = [0, 1].map(i => {
+        sample(2 * at + i, :short, 1 + Sim.below(9), "{Sim.below(4)}{to}", to)
+      }) else panic("there are two")
+
+      heavy = Container { ..front, length: :long, weight_kg: front.weight_kg + rear.weight_kg }
+      loads: List<Load> = [:single(heavy), :single(front), :pair(front, rear), :pair(front, rear)]
+      if wagon.set_load(sim.one_of(loads)) { break }
+    }
+  }
+
+  Train {
+    ..planned(wagons, [], in_blocks: Sim.below(2) == 0),
+    stops,
+    stage: :final,
+    max_train_kg: if Sim.below(3) == 0 { train_kg(wagons) + 1 } else { none },
+  }
+}
+
+// What's left of each load if only these shipments stay. Each has its wagon, but the one that the
+// replacement can't carry.
+fn loads_of(staying: Set<Text>, wagons: [Wagon], displaced: Size?) -> List<(Load, Size?)> {
+  var loads = List<(Load, Size?)>()
+  for at, wagon in wagons {
+    load: Load = match wagon.containers().filter(it => staying.has(it.shipment)) {
+      [only] => :single(only)
+      [front, rear] => :pair(front, rear)
+      else => continue
+    }
+
+    loads.push((load, if displaced == at { none } else { at }))
+  }
+
+  loads
+}
+
+fn check_swap(train: Train, at: Size, replacement: Wagon) {
+  var wagons = copy train.wagons
+  wagons[at] = replacement
+  (limit, stops) = (train.max_train_kg else Int.max_value(), train.makeup().block_stops)
+  if wagons.sum(it => it.tare_kg) > limit { return }
+
+  booked = containers_on(train.wagons).sorted_by(it => it.shipment[..])
+  after = after_swap(train, at, replacement, booked)
+  aboard = shipments_of(containers_on(after))
+  expect train_kg(after) <= limit and can_slip_in(after, [], stops)
+  expect containers_on(after).sorted_by(it => it.number[..])
+    == booked.filter(it => aboard.has(it.shipment)).sorted_by(it => it.number[..])
+
+  displaced = if is_safe(train.wagons[at].load, replacement.limits) { none } else { some(at) }
+
+  // Those that there's weight for all stay, if moving whole loads would keep them.
+  within = Set.of(oldest_within(limit, wagons, train.wagons.map(it => it.load)))
+  if fewest_moves(wagons, loads_of(within, train.wagons, displaced), stops) is not none {
+    expect aboard.has_all(within)
+  }
+
+  // Only weight takes off a shipment that no chain of shared wagons links to the old one.
+  var linked = shipments_of(train.wagons[at].containers())
+  for _ in wagons {
+    for sharing in train.wagons.map(it => shipments_of(it.containers())) {
+      if linked.has_any(sharing) { linked.add_all(sharing) }
+    }
+  }
+
+  if train.max_train_kg is none { expect aboard.has_all(within.difference(linked)) }
+
+  // No fewer lifts would have kept the same shipments.
+  staying = loads_of(aboard, train.wagons, displaced)
+  lifts = staying.count(((load, place)) => {
+    place is some(from) and not contents(load).all(it => after[from].containers().has(it))
+  })
+
+  if fewest_moves(wagons, staying, stops) is some(fewest) { expect lifts <= fewest }
+  if aboard == shipments_of(booked) and can_slip_in(wagons, train.wagons[at].containers(), stops) {
+    expect lifts == 0
+  }
+}
+
+test "a final list keeps all that moving whole loads would keep, with the fewest lifts" (
+  _seed: u32,
+) {
+  for _ in 0..40 {
+    train = any_final_list()
+    check_swap(train, Sim.below(train.wagons.size), any_wagon())
+  }
 }
