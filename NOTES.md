@@ -1,10 +1,9 @@
 # Notes
 
 ## Open questions
-- What should a swap do if the replacement can't carry the old wagon's containers, or its tare puts the
-  train over its weight limit? The ticket says that the containers go over, but rules 1 and 12 win. The old
-  wagon can't run, and a refusal could leave the planner only canceling, so the swap goes ahead, and
-  shipments may lose their places (see Swaps). On a final list that can't be undone, even after a typo.
+- If a replacement is both too weak for its load and too heavy for the train, which comes first? Today the
+  weight does. So an older shipment from the old wagon can take the wagon of a newer one that comes off for
+  weight, though the newer one could have stayed if the older had come off for want of a wagon.
 
 ## Rules that must always hold
 1. No wagon is overloaded or out of balance, and its containers all go to one place.
@@ -27,6 +26,8 @@
 14. The largest train, in blocks and with a weight limit, closes at its cutoff.
 15. A train's wagons change only by a planner's swap, and never once it has departed or been canceled.
 16. A swap that's refused changes nothing.
+17. A swap costs a final list no shipment if moving whole loads would keep them all.
+18. On a final list, a load that a swap didn't touch changes wagons only to keep a shipment aboard.
 
 ## Other rules
 **Wagons**
@@ -88,7 +89,8 @@
 **Final lists and departures**
 - Clearance is late once the train's cutoff has come. The planner sets the cutoff.
 - Customs may withdraw a clearance until the train's departure is recorded. A final list is then revised.
-- A revised final list gains no shipments, and keeps each pair whose shipments aren't affected.
+- A revised final list gains no shipments, even after a swap that puts right an earlier one. After a hold or a
+  cancellation, it keeps each pair whose shipments aren't affected, on the same wagon.
 - A departure names the revision that was loaded, which is 1 if it names none. It's refused, and nothing
   changes, unless that's the latest.
 
@@ -98,10 +100,13 @@
 - An open train then offers its room to those that stand by, and to unscheduled shipments. Its loads only move
   if one of those gets on or is booked on it, if something has to come off, or to put the empty wagons last
   among identical ones in blocks.
+- A swap goes ahead without confirmation, even if the replacement is too weak or too heavy.
 - A final list gets one new revision for each swap, even of an empty wagon.
 - Containers that the replacement can't carry look for other places, as if they had lost a partner, ahead of
   those that stand by. A shipment that finds none stands by on an open train, even one that could no longer
   carry it when empty, and rolls forward from a final list.
+- If they find none on a final list as it's loaded, other loads move whole, within the blocks' order, and as few
+  of them as can. No other shipment comes off to make room on a wagon.
 - If the new tare puts the train over its weight limit, shipments keep their places oldest first, whether it's
   open or final. Each stays if it's within the limit beside those already kept, together with any partner's
   shipment that it needs. One that comes off, for weight or for want of a wagon, doesn't count against the rest.

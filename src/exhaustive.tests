@@ -64,7 +64,8 @@ pub fn can_run_in_blocks(wagons: [Wagon], loads: [Load], stops: [Station]) -> Bo
 }
 
 // Tries every way of giving each load a wagon of its own, with those for later stops ahead if there
-// are `stops`. Each load comes with the wagon that it's on, if any. Returns how few have to leave it.
+// are `stops`. Each load comes with the wagon that it's on, if any. Returns how few have to leave
+// it.
 pub fn fewest_moves(
   wagons: [Wagon],
   loads: [(Load, Size?)],
@@ -92,7 +93,10 @@ pub fn fewest_moves(
 pub fn can_slip_in(wagons: [Wagon], containers: [Container], stops: List<Station>?) -> Bool {
   first = containers.first() else {
     order = stops else return true
-    return wagons.filter(it => it.load is not :empty).map(it => -stop_of(it.load, order)).is_sorted()
+    return wagons
+      .filter(it => it.load is not :empty)
+      .map(it => -stop_of(it.load, order))
+      .is_sorted()
   }
 
   for at, wagon in wagons {

@@ -4,6 +4,7 @@
 // which is empty if it can't carry the old wagon's load.
 import ./blocks { keeps_destinations }
 import ./cargo { Container, weight_of }
+import ./lifting
 import ./loading { ashore, doubles_nothing, Freedom, shipments_of, unload }
 import ./makeup { Makeup }
 import ./packing { are_same_wagons, containers_on, places, tares_kg }
@@ -14,7 +15,7 @@ pub fn has_weight_for(wagons: [Wagon], containers: [Container], makeup: Makeup) 
   weight_of(ashore(wagons, containers)) <= makeup.spare_kg(wagons)
 }
 
-spec fn has_light_tares(wagons: [Wagon], makeup: Makeup) -> Bool {
+pub spec fn has_light_tares(wagons: [Wagon], makeup: Makeup) -> Bool {
   if makeup.max_train_kg is some(limit) { tares_kg(wagons) <= limit }
 }
 
@@ -39,11 +40,41 @@ pub fn keep_oldest(
     if ashore(selection.wagons, selection.containers).is_empty() { return selection.wagons }
     kept = loading.plan(selection.wagons, selection.containers, freedom, makeup)
     stranded = shipments_of(ashore(kept, selection.containers))
+    if stranded.is_empty() { return kept }
+    if lifting.arrange(wagons, selection.containers, before, makeup) is some(all) { return all }
+
     hopeful.retain(id => not stranded.has(id))
     needs.retain(it => not stranded.has(it.partner))
     selection = weigh_in_turn(wagons, listed, hopeful, needs, makeup)
     if ashore(kept, selection.containers).is_empty() { return kept }
   }
+}
+
+// Returns a final list with the containers that `planned` has, and as few loads lifted as it can. A
+// plan that has to take a shipment off and put it on again may move more of it than it needs to.
+pub fn with_fewest_lifts(
+  planned: [Wagon],
+  wagons: [Wagon],
+  before: [Wagon],
+  makeup: Makeup,
+) -> List<Wagon> {
+  claim if are_same_wagons(planned, wagons) { are_same_wagons(result, wagons) }
+  claim if makeup.allows(planned) { makeup.allows(result) }
+  claim if doubles_nothing(planned) and doubles_nothing(wagons) and doubles_nothing(before) {
+    doubles_nothing(result)
+  }
+
+  var best = copy planned
+  if lifting.lifts(best, wagons) == 0 { return best }
+
+  aboard = containers_on(planned)
+  mended = loading.plan(copy wagons, aboard, :keep_pairs, makeup)
+  for paired in [before, mended[..], planned] {
+    arranged = lifting.arrange(wagons, aboard, paired, makeup) else continue
+    if lifting.lifts(arranged, wagons) < lifting.lifts(best, wagons) { best = arranged }
+  }
+
+  best
 }
 
 // A shipment that has a container which is only in balance beside one of the partner's.

@@ -1,7 +1,7 @@
 // Books containers onto departing trains at a dry port.
 //
-// wagon, packing, shifting, blocks, makeup, loading, swapping, keeping and shortlist plan one
-// train, and are pure. dispatch, relief, customs, inspections and giving_way change the stored
+// wagon, packing, shifting, blocks, makeup, loading, swapping, keeping, lifting and shortlist plan
+// one train, and are pure. dispatch, relief, customs, inspections and giving_way change the stored
 // State, and the _routes modules put them on HTTP.
 //
 // What enforces each of the rules in NOTES.md. Every route and job is proved to keep validity.stet
@@ -22,6 +22,8 @@
 // 14. Closing in time: the limits on effort in loading.stet and shifting.stet, and test/run.stet.
 // 15. Who changes wagons, and when: `swaps_fairly` and `keeps_records` in changes.stet.
 // 16. A refused swap: the claims on `dispatch.swap_wagon`.
+// 17. Shipments that a swap keeps: `keeping.keep_oldest`, and the drawn swaps in swapping.tests.
+// 18. No needless lifts: `keeping.with_fewest_lifts`, and the same tests.
 
 import cores
 import settings

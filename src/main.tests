@@ -1194,7 +1194,7 @@ test "a pair that's too heavy for the replacement takes an empty wagon, or rolls
     (planner, officer, ann) = appoint_all()
     train = schedule_abc(planner, if has_spare { [60, 60, 60] } else { [60, 60] }, "")
     next = schedule_abc(planner, [60], "", day: 1)
-    _ = book_cleared(ann, officer, train, [long(1, 20)], "A")
+    _ = book_cleared(ann, officer, train, [long(1, 35)], "A")
     shorts = [2, 3].map(serial => book_cleared(ann, officer, train, [short(serial, 20)], "A"))
     _ = planner.post("/trains/{train}/close", "")
 

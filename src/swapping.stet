@@ -1,8 +1,8 @@
 // Swaps one of a train's wagons for another, which may be weaker or heavier.
 import ./blocks { keeps_destinations, keeps_order }
 import ./cargo { Container }
-import ./keeping { has_weight_for }
-import ./loading { ashore, doubles_nothing, Freedom, takes_nothing_off }
+import ./keeping { has_light_tares, has_weight_for }
+import ./loading { ashore, doubles_nothing, takes_nothing_off }
 import ./packing {
   are_same_wagons, carries, containers_on, gross_kg, is_same_wagon, places, tares_kg,
 }
@@ -44,14 +44,14 @@ spec fn has_loads_of(wagons: [Wagon], before: [Wagon]) -> Bool {
 }
 
 // Puts an empty wagon in the place of the one at `at`, and gives it that one's load if it's safe
-// there. Shipments come off if its tare puts the train over. An open train is then planned again,
-// and a final list is left for the caller to revise.
+// there. If it isn't, other loads may move to keep it aboard, and shipments come off if the tare
+// puts the train over. An open train is then planned again. The caller revises a final list's
+// bookings.
 pub fn swap(edit train: Train, at: Size, take replacement: Wagon, bookings: [(Text, Shipment)]) {
   proved require at < train.wagons.size and replacement.load is :empty
   claim identical(train, Train { ..old train, wagons: train.wagons, replan_at: train.replan_at })
   claim has_replacement(train.wagons, (old train).wagons, at, old replacement)
-  spec has_light_tares = suits_tares(old replacement, old train, at)
-  claim if (old train).can_run() and has_light_tares { train.can_run() }
+  claim if (old train).can_run() and suits_tares(old replacement, old train, at) { train.can_run() }
   claim if doubles_nothing((old train).wagons) and lists_each_once(bookings) {
     doubles_nothing(train.wagons)
   }
@@ -86,27 +86,30 @@ pub fn swap(edit train: Train, at: Size, take replacement: Wagon, bookings: [(Te
 
   turns = bookings.map(((id, _)) => id).filter(id => had_places.has(id))
   makeup = train.makeup()
-  if not has_weight_for(train.wagons, containers_on(before), makeup) {
-    freedom: Freedom = if train.stage is :open { :rearrange } else { :keep_pairs }
-    train.wagons = keeping.keep_oldest(train.wagons, before, turns, freedom, makeup)
+  has_weight = has_weight_for(train.wagons, containers_on(before), makeup)
+  if train.stage is not :open {
+    if has_weight and train.wagons[at].load == before[at].load { return }
+    return reload(edit train, before, turns, bookings)
   }
 
-  if train.stage is :open {
-    has_places = train.shipments_aboard()
-    displaced = turns.filter(id => not has_places.has(id))
-    prove if is_up_to_it(old replacement, old train, at) { displaced.is_empty() } by {
-      prove every it: Container { carries(train.wagons, it) == carries((old train).wagons, it) }
-      prove every id: Text { had_places.has(id) == has_places.has(id) }
-      prove every id in turns { has_places.has(id) }
-    }
-
-    prove if is_up_to_it(old replacement, old train, at)
-        and has_whole_bookings((old train).wagons, bookings, train.stage) {
-      has_whole_bookings(train.wagons, bookings, train.stage)
-    }
-
-    replan(edit train, bookings, displaced)
+  if not has_weight {
+    train.wagons = keeping.keep_oldest(train.wagons, before, turns, :rearrange, makeup)
   }
+
+  has_places = train.shipments_aboard()
+  displaced = turns.filter(id => not has_places.has(id))
+  prove if is_up_to_it(old replacement, old train, at) { displaced.is_empty() } by {
+    prove every it: Container { carries(train.wagons, it) == carries((old train).wagons, it) }
+    prove every id: Text { had_places.has(id) == has_places.has(id) }
+    prove every id in turns { has_places.has(id) }
+  }
+
+  prove if is_up_to_it(old replacement, old train, at)
+      and has_whole_bookings((old train).wagons, bookings, train.stage) {
+    has_whole_bookings(train.wagons, bookings, train.stage)
+  }
+
+  replan(edit train, bookings, displaced)
 }
 
 fn transfer(edit wagons: List<Wagon>, at: Size, take replacement: Wagon) {
@@ -122,6 +125,33 @@ fn transfer(edit wagons: List<Wagon>, at: Size, take replacement: Wagon) {
 
   _ = replacement.set_load(wagons[at].load)
   wagons[at] = replacement
+}
+
+// Loading may have begun, so a final list moves as little as it can. A shipment that came off for
+// weight may still find another partner or wagon, and putting loads back may make room for one
+// more.
+fn reload(edit train: Train, before: [Wagon], turns: [Text], bookings: [(Text, Shipment)]) {
+  claim identical(train, Train { ..old train, wagons: train.wagons, replan_at: train.replan_at })
+  claim are_same_wagons(train.wagons, (old train).wagons)
+  claim if has_light_tares((old train).wagons, (old train).makeup())
+      and (old train).makeup().has_order((old train).wagons) {
+    train.can_run()
+  }
+
+  claim if doubles_nothing((old train).wagons)
+      and doubles_nothing(before)
+      and lists_each_once(bookings) {
+    doubles_nothing(train.wagons)
+  }
+
+  (swapped, makeup) = (copy train.wagons, train.makeup())
+  train.wagons = keeping.keep_oldest(swapped, before, turns, :keep_pairs, makeup)
+  loop {
+    train.wagons = keeping.with_fewest_lifts(train.wagons, swapped, before, makeup)
+    aboard = train.shipments_aboard()
+    train.load(bookings, :keep_pairs)
+    if aboard.has_all(train.shipments_aboard()) { return }
+  }
 }
 
 // A plan in blocks gives each load the weakest wagon that suits it, which could take the containers

@@ -221,12 +221,12 @@ fn subsets_of(ids: [Text]) -> List<List<Text>> {
 // The shipments that keep their places by the rule, which tries every set of partners. `wagons` has
 // the replacement, and `loads` has what each wagon carried.
 fn oldest_within(limit: Int, wagons: [Wagon], loads: [Load]) -> List<Text> {
-  cargo = loads.flat_map(it => contents(it))
+  cargo = loads.flat_map(it => it.containers())
   ids = shipments_of(cargo).keys().sorted()
   balanced = subsets_of(ids).filter(subset => {
     for at, load in loads {
       :pair(_, _) = load else continue
-      [only] = contents(load).filter(it => subset.has(it.shipment)) else continue
+      [only] = load.containers().filter(it => subset.has(it.shipment)) else continue
       choices = if is_safe(load, wagons[at].limits) { wagons[at..at + 1] } else { wagons }
       if not choices.any(it => is_safe(:single(only), it.limits)) { return false }
     }
@@ -245,14 +245,6 @@ fn oldest_within(limit: Int, wagons: [Wagon], loads: [Load]) -> List<Text> {
   }
 
   kept
-}
-
-fn contents(load: Load) -> List<Container> {
-  match load {
-    :empty => []
-    :single(only) => [only]
-    :pair(front, rear) => [front, rear]
-  }
 }
 
 test "after a heavier replacement, each shipment in turn stays if it and its partners are in limit" (
@@ -375,7 +367,7 @@ fn check_swap(train: Train, at: Size, replacement: Wagon) {
   // No fewer lifts would have kept the same shipments.
   staying = loads_of(aboard, train.wagons, displaced)
   lifts = staying.count(((load, place)) => {
-    place is some(from) and not contents(load).all(it => after[from].containers().has(it))
+    place is some(from) and not load.containers().all(it => after[from].containers().has(it))
   })
 
   if fewest_moves(wagons, staying, stops) is some(fewest) { expect lifts <= fewest }
@@ -391,4 +383,42 @@ test "a final list keeps all that moving whole loads would keep, with the fewest
     train = any_final_list()
     check_swap(train, Sim.below(train.wagons.size), any_wagon())
   }
+}
+
+// A final list with these wagons and loads, for one stop.
+fn final_list(loaded: [(Wagon, Load)], max_train_kg: Int? = none) -> Train {
+  var wagons = loaded.map(it => it.0)
+  for at, edit wagon in wagons { expect wagon.set_load(loaded[at].1) }
+  Train { ..planned(wagons, [], max_train_kg), wagons, stage: :final }
+}
+
+test "a shipment that only gets back on once loads have been put back is lifted no more for that" {
+  train = final_list(
+    [
+      (empty_wagon(16, 4), :single(short(1, 1, "A"))),
+      (empty_wagon(21, 2), :pair(short(2, 7, "C"), short(3, 6, "A"))),
+      (empty_wagon(24, 5), :pair(short(4, 6, "B"), short(5, 7, "A"))),
+      (empty_wagon(11, 3), :single(long(6, 11, "B"))),
+      (empty_wagon(22, 2), :single(short(7, 2, "A"))),
+      (empty_wagon(10, 6), :empty),
+    ],
+    max_train_kg: 40_001,
+  )
+
+  check_swap(train, 3, Wagon("X", empty_wagon(9, 3).limits, 4_000))
+}
+
+test "on the longest train, every block moves back if that's what it takes, and no further" {
+  per_block = each(1, 13, 39)
+  stops: List<Station> = List.filled_by(78 / per_block, at => "S{at}")
+  cargo =
+    List.filled_by(78, at => sample(at, :long, 40, at.zero_pad(2), stops[(77 - at) / per_block]))
+  loaded =
+    cargo.map(it => (empty_wagon(), Load.single(it))) + List.filled(2, (empty_wagon(), Load.empty))
+  train = Train { ..final_list(loaded), stops, in_blocks: true }
+
+  // Only a block's first load has to move, to the wagon behind its last.
+  after = after_swap(train, 0, empty_wagon(30), cargo)
+  expect ashore(after, cargo).is_empty() and can_slip_in(after, [], stops)
+  expect List.filled_by(78, at => after[at].load != loaded[at].1).count(it => it) == stops.size
 }

@@ -133,9 +133,11 @@ pub fn Wagon.positions(self) -> List<(Position, Container)> {
   }
 }
 
+pub fn Wagon.containers(self) -> List<Container> { @load.containers() }
+
 // Front first.
-pub fn Wagon.containers(self) -> List<Container> {
-  match @load {
+pub fn Load.containers(self) -> List<Container> {
+  match self {
     :empty => []
     :single(only) => [only]
     :pair(front, rear) => [front, rear]
