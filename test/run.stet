@@ -3,90 +3,15 @@
 // booking, a relief train, and a train in blocks with a weight limit. It swaps wagons on the way.
 import exec
 import json { Json }
-import settings
 import web
-
-data Login is Json { name: Text, password: Text }
-data Session is Json { id: Text, token: Text }
-data Saved is Json { id: Text }
-
-data NewWagon { number: Text, max_load_kg: Int, max_imbalance_kg: Int, tare_kg: Int = 0 }
-
-data NewTrain is Json {
-  name: Text,
-  cutoff_at: Moment,
-  departs_at: Moment,
-  stops: List<Text>,
-  wagons: List<NewWagon>,
-  in_blocks: Bool = false,
-  max_train_kg: Int? = none,
+import ./client {
+  appoint_all, book, NewContainer, NewTrain, NewWagon, number, Saved, start, swap_wagon, WagonList,
 }
-
-data Swap is Json { wagon: Text, replacement: NewWagon }
 
 data NewSlot is Json { starts_at: Moment, ends_at: Moment, capacity: Int }
 
-data NewContainer {
-  number: Text,
-  length: Text = "short",
-  weight_kg: Int,
-  needs_inspection: Bool = false,
-}
-
-data NewShipment is Json { destination: Text, containers: List<NewContainer> }
-
 data Inspected { slot: Saved }
 data Shipment is Json { containers: List<Inspected> }
-
-data Loaded { weight_kg: Int, is_cleared: Bool }
-data Wagon { max_load_kg: Int, max_imbalance_kg: Int, containers: List<Loaded> }
-data Listed { shipment: Text }
-data Block { destination: Text }
-
-data WagonList is Json {
-  stage: Text,
-  train_kg: Int,
-  blocks: List<Block> = [],
-  wagons: List<Wagon>,
-  standby: List<Listed>,
-  left_behind: List<Listed>,
-}
-
-const password = "a long password"
-
-// Starts the server, and waits until it says that it's ready.
-fn start() -> exec.Child {
-  program = settings.program("PROGRAM") else panic("PROGRAM isn't set")
-  options = exec.Start {
-    output: :pipe,
-    error: :inherit,
-    overrides: exec.any_environment(),
-    settings: [
-      exec.EnvVar { name: "ADMIN_NAME", value: "admin" },
-      exec.EnvVar { name: "ADMIN_PASSWORD", value: "a long password" },
-    ],
-  }
-
-  :started(server) = exec.start(program, options) else panic("the server didn't start")
-  if Exec.stream(server, :output)?.next() is none { panic("the server didn't start") }
-  server
-}
-
-// Returns the member's id, and a client that's signed in as them.
-fn enter(path: Url, name: Str) -> (Text, web.Client) {
-  url = settings.url("URL") else panic("URL isn't set")
-  var api = web.Client { site: web.site(url) }
-  session = api.post_json<Session>(path, json.encode(Login { name, password }))
-  api.auth = web.bearer_from_secret(copy session.token, url)
-  (session.id, api)
-}
-
-fn appoint(admin: web.Client, role: Str) -> web.Client {
-  (id, api) = enter("/join", role)
-  body = json.object().put("role", role).finish()
-  _ = admin.request("/members/{id}/role", web.Request { method: "PUT", body: :json(body) })
-  api
-}
 
 // No two of its wagons have the same limits.
 fn schedule(planner: web.Client, at: Moment) -> Text {
@@ -99,20 +24,6 @@ fn schedule(planner: web.Client, at: Moment) -> Text {
   train = NewTrain { name: "Longest", cutoff_at: at, departs_at: at, stops: ["KZALA"], wagons }
   planner.post_json<Saved>("/trains", json.encode(train)).id
 }
-
-fn book(
-  declarant: web.Client,
-  train: Str,
-  take containers: List<NewContainer>,
-  destination: Str = "KZALA",
-) -> Text {
-  declarant.post_json<Saved>("/trains/{train}/shipments", json.encode(NewShipment {
-    destination,
-    containers,
-  })).id
-}
-
-fn number(serial: Int) -> Text { "TEST{serial.zero_pad(7)}" }
 
 // It fills a train, and a slot.
 fn book_largest(declarant: web.Client, train: Str, first_serial: Int) -> Text {
@@ -141,15 +52,6 @@ fn check_full(list: WagonList) {
       panic("a wagon is unbalanced")
     }
   }
-}
-
-fn swap_wagon(
-  planner: web.Client,
-  train: Str,
-  wagon: Str,
-  take replacement: NewWagon,
-) -> WagonList {
-  planner.post_json<WagonList>("/trains/{train}/swap", json.encode(Swap { wagon, replacement }))
 }
 
 // Its wagons differ widely, so that loads have to shift. It has a full standby list for 20 stops,
@@ -213,9 +115,7 @@ fn close_in_blocks(planner: web.Client, officer: web.Client, declarant: web.Clie
 
 fn main() {
   var server = start()
-  admin = enter("/login", "admin").1
-  (planner, officer, declarant) =
-    (appoint(admin, "planner"), appoint(admin, "customs"), appoint(admin, "declarant"))
+  (planner, officer, declarant) = appoint_all()
   now = Clock.now()
   (first, second) = (schedule(planner, now + 10h), schedule(planner, now + 20h))
 
