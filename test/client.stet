@@ -31,13 +31,14 @@ pub data NewContainer {
 
 data NewShipment is Json { destination: Text, containers: List<NewContainer> }
 
-pub data Loaded { weight_kg: Int, is_cleared: Bool }
+pub data Loaded { shipment: Text, weight_kg: Int, is_cleared: Bool }
 pub data Wagon { max_load_kg: Int, max_imbalance_kg: Int, containers: List<Loaded> }
 pub data Listed { shipment: Text }
 pub data Block { destination: Text }
 
 pub data WagonList is Json {
   stage: Text,
+  revision: Int,
   train_kg: Int,
   blocks: List<Block> = [],
   wagons: List<Wagon>,
@@ -74,7 +75,7 @@ pub fn appoint_all() -> (web.Client, web.Client, web.Client) {
 // Returns the member's id, and a client that's signed in as them.
 fn enter(path: Url, name: Str) -> (Text, web.Client) {
   url = settings.url("URL") else panic("URL isn't set")
-  var api = web.Client { site: web.site(url) }
+  var api = web.Client { site: web.site(url), timeout: 2m }
   session = api.post_json<Session>(path, json.encode(Login { name, password }))
   api.auth = web.bearer_from_secret(copy session.token, url)
   (session.id, api)
