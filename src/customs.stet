@@ -10,6 +10,7 @@ import ./changes { is_fair }
 import ./dispatch
 import ./inspections
 import ./state { State }
+import ./train { Train }
 import ./validity { books_nothing_twice, honors_orders, is_in_shipment, is_valid }
 
 pub type Decision = clear | hold | order_inspection | record_inspection
@@ -20,6 +21,9 @@ pub fn decide(edit state: State, shipment_id: Str, number: Str, decision: Decisi
   claim every user: Text {
     if succeeds and is_valid(old state) { is_fair(state, old state, user, Role.customs.rank) }
   }
+
+  // However full the later trains are, a decision doesn't wait for them to be planned.
+  claim Train.load.calls.size <= 1
 
   var shipment = error.found(state.shipments.get(shipment_id))
   shipment.check_live()

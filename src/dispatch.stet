@@ -1,4 +1,7 @@
 // What happens to shipments and trains together. Each function is all or part of one change.
+//
+// One plan can take seconds, so a change that takes shipments off a train plans no other. The
+// claims that count calls of `Train.load` hold it to that.
 part proofs/dispatch
 
 import error
@@ -149,6 +152,7 @@ pub fn close(edit state: State, train_id: Str, now: Moment) {
   claim if succeeds and is_valid(old state) { is_valid(state) and only_moves(state, old state) }
   claim if succeeds and is_valid(old state) { keeps_other_places(state, old state, train_id) }
   claim succeeds == ((old state).trains.row(train_id)?.stage is some(:open))
+  claim Train.load.calls.size <= 1
 
   if error.found(state.trains.get(train_id)).stage is not :open {
     fail error.conflict("The train is already closed.", code: "train_closed")
@@ -170,6 +174,8 @@ pub fn revise(edit state: State, train_id: Str, now: Moment) {
   claim if (old state).trains.row(train_id) is some(was) {
     state.trains.row(train_id) is some(listed) and is_next_list(listed, was, old state, train_id)
   }
+
+  claim Train.load.calls.size <= 1
 
   // Loading may have begun, so the containers that aren't affected stay where they are.
   issue_final_list(edit state, train_id, :keep_pairs, now)
@@ -522,6 +528,7 @@ pub fn swap_wagon(edit state: State, train_id: Str, number: Str, replacement: Wa
 pub fn cancel_train(edit state: State, train_id: Str, now: Moment) {
   claim if succeeds and is_valid(old state) { is_valid(state) and only_moves(state, old state) }
   claim if succeeds and is_valid(old state) { keeps_other_places(state, old state, train_id) }
+  claim Train.load never called
 
   var train = error.found(state.trains.get(train_id))
   train.check_live()
