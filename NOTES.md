@@ -28,6 +28,8 @@
 16. A swap that's refused changes nothing.
 17. A swap costs a final list no shipment if moving whole loads would keep them all.
 18. On a final list, a load that a swap didn't touch changes wagons only to keep a shipment aboard.
+19. However full the later trains are, customs can take a container off a train whose departure isn't
+    recorded, and a planner can close or cancel a train.
 
 ## Other rules
 **Wagons**
@@ -121,6 +123,7 @@
   train is added, a booking is canceled or a wagon is swapped.
 - A train also counts as fully booked if its tares, its bookings (standby included) and this shipment
   would exceed its weight limit.
+- It's booked on its new train at once, and stands by until that train is planned, which may take a few seconds.
 - It never moves to a train that leaves before the one that it was first booked on.
 - Once it has moved, it stays, even if it's cleared a moment later or a sooner train is added, unless it
   stands by and a relief train takes it.

@@ -39,7 +39,7 @@ pub fn schedule(edit state: State, id: Str, take train: Train, now: Moment) {
 
   state.trains.insert(id, train)
   prove only_moves(state, old state), keeps_slots(state, old state)
-  roll_forward(edit state, state.unscheduled(), [id], now)
+  take_unscheduled(edit state, id, now)
   prove if is_valid(old state) { is_valid(state) and only_moves(state, old state) }
   prove if is_valid(old state) {
     keeps_places(state, old state) and keeps_slots(state, old state)
@@ -263,14 +263,23 @@ fn leave_behind(edit state: State, train_id: Str, missed: [LeftBehind], now: Mom
   roll_forward(edit state, missed.map(it => it.shipment), state.open_trains(), now)
 }
 
-// One train's shipments may scatter over hundreds of others, and planning them all in one change
-// could pass its CPU limit, so that the train could never close. `attend` plans the rest just
-// after.
-const max_plans_per_roll = 3
+// Books unscheduled shipments on this one train, and plans it at once if it gets any.
+fn take_unscheduled(edit state: State, train_id: Str, now: Moment) {
+  claim spoils_nothing(state, old state), only_moves(state, old state)
+  claim if is_linked(old state) { keeps_places(state, old state) }
+  claim keeps_slots(state, old state)
+  claim every id: Text {
+    state.trains.row(id)?.stage == (old state).trains.row(id)?.stage
+  }
+
+  roll_forward(edit state, state.unscheduled(), [train_id], now)
+  train = state.train(train_id)
+  if train.stage is :open and train.replan_at is not none { replan(edit state, train_id) }
+}
 
 // Books each of these unscheduled shipments on one of these trains, if any can take it. It passes
 // over a train that's fully booked, since it could go on missing one after another. If they all
-// are, it stands by for the first.
+// are, it stands by for the first. `attend` plans those trains just after, each in its own change.
 fn roll_forward(edit state: State, shipment_ids: [Text], train_ids: [Text], now: Moment) {
   claim if every id in shipment_ids { (old state).shipments.row(id)?.stage is some(:unscheduled) } {
     spoils_nothing(state, old state)
@@ -329,7 +338,7 @@ fn roll_forward(edit state: State, shipment_ids: [Text], train_ids: [Text], now:
 
   prove if is_ready { keeps_slots(state, old state) }
   inspections.reserve_for_waiting(edit state, now)
-  for at, train_id in chosen.keys() {
+  for train_id in chosen.keys() {
     invariant if is_ready { keeps_slots(state, old state) }
     invariant every id: Text {
       state.trains.row(id)?.stage == (old state).trains.row(id)?.stage
@@ -343,11 +352,7 @@ fn roll_forward(edit state: State, shipment_ids: [Text], train_ids: [Text], now:
     invariant keeps_closed_trains(state, old state)
     invariant every it in chosen { state.trains.row(it)?.stage is some(:open) }
 
-    if at < max_plans_per_roll {
-      replan(edit state, train_id)
-    } else {
-      state.trains.put(train_id, Train { ..state.train(train_id), replan_at: now })
-    }
+    state.trains.put(train_id, Train { ..state.train(train_id), replan_at: now })
   }
 }
 
@@ -522,7 +527,7 @@ pub fn swap_wagon(edit state: State, train_id: Str, number: Str, replacement: Wa
   }
 
   if train.stage is :final { return revise(edit state, train_id, now) }
-  roll_forward(edit state, state.unscheduled(), [train_id], now)
+  take_unscheduled(edit state, train_id, now)
 }
 
 pub fn cancel_train(edit state: State, train_id: Str, now: Moment) {
@@ -572,5 +577,5 @@ pub fn cancel_shipment(edit state: State, id: Str, now: Moment) {
   train_id = shipment.train() else return
   if state.train(train_id).stage is :final { return revise(edit state, train_id, now) }
   replan(edit state, train_id)
-  roll_forward(edit state, state.unscheduled(), [train_id], now)
+  take_unscheduled(edit state, train_id, now)
 }

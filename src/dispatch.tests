@@ -191,7 +191,13 @@ test "no slot is overbooked, no inspection is shed, and nothing waits for a free
     step = sim.one_of(steps)
     var after = copy state, tx = saved_state.fake_tx("ann", now, role_for(step).rank)
     for id in state.open_trains() {
-      if state.train(id).cutoff_at <= now { attend(edit after, id, now) }
+      // A request may come before the job has planned a train for those that rolled onto it.
+      is_due = state.train(id).cutoff_at <= now
+      if after.train(id).replan_at is not none and (is_due or Sim.below(2) == 0) {
+        attend(edit after, id, now)
+      }
+
+      if is_due { attend(edit after, id, now) }
     }
 
     take_step(edit after, edit ordered, step, serial.zero_pad(2), now) catch refusal {

@@ -24,6 +24,8 @@
 // 16. A refused swap: the claims on `dispatch.swap_wagon`.
 // 17. Shipments that a swap keeps: `keeping.keep_oldest`, and the drawn swaps in swapping.tests.
 // 18. No needless lifts: `keeping.with_fewest_lifts`, and the same tests.
+// 19. Holds and closings that go through: the claims on `customs.decide`, `dispatch.close` and
+// `dispatch.cancel_train`, and test/awkward.stet.
 
 import cores
 import settings

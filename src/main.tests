@@ -604,6 +604,7 @@ test "a late shipment passes over full and earlier trains, and never takes a pla
     _ = book(ann, trains[2], [long(3)])
     expect planner.post("/trains/{trains[1]}/close", "").status() == 200
 
+    wait(1s)
     expect trains.map(train => loads(planner, train)[0]) == [[], [], [3], [1]]
     expect latest(ann, late[1]).text_at("train") == trains[2]
     expect latest(ann, late[1]).text_at("status") == "standby"
@@ -635,6 +636,7 @@ test "a late shipment passes over a train that's booked up to its weight limit" 
     _ = planner.post("/trains/{monday}/close", "")
 
     expect latest(ann, late).text_at("train") == last
+    wait(1s)
     if has_wednesday {
       expect latest(ann, late).text_at("status") == "placed"
     } else {
@@ -1049,9 +1051,26 @@ test "a canceled train's shipments move to the next" with scenarios {
     booking = book(ann, train, [long(1), long(2)])
     expect planner.post("/trains/{train}/cancel", "").text_at("left_behind.0.reason")
       == "train_canceled"
+    wait(1s)
     expect loads(planner, train) == [[], []] and loads(planner, next) == [[1], [2]]
     wait(11h)
     expect latest(ann, booking).int_at("trains_missed") == 1
+  })
+}
+
+test "a shipment that has rolled forward gets its places, though the server is killed at once"
+    with scenarios {
+  with_server(() => {
+    (planner, officer, ann) = appoint_all()
+    (train, next) = (schedule(planner, 10), schedule(planner, 20))
+    booking = book_cleared(ann, officer, train, [long(1)])
+    _ = planner.post("/trains/{train}/close", "")
+    expect decide(officer, booking, 1, "hold").text_at("train") == next
+    kill()
+    start([])
+    wait(1s)
+    expect latest(ann, booking).text_at("status") == "placed"
+    expect planner.get("/trains/{next}").text_at("stage") == "open"
   })
 }
 
@@ -1418,6 +1437,7 @@ test "a hold that races with closing the train always takes both partners off" w
     }))
 
     expect statuses == [200, 200]
+    wait(1s)
     expect loads(planner, train) == [[], []] and loads(planner, next) == [[1, 2], []]
   })
 }

@@ -2,10 +2,9 @@
 // A request that's refused ends the script. Each case has stops of its own, which keeps it apart.
 import exec
 import json { Json }
-import tasks
 import web
 import ./client {
-  appoint_all, book, NewContainer, NewTrain, NewWagon, number, Saved, start, WagonList,
+  appoint_all, await_plan, book, NewContainer, NewTrain, NewWagon, number, Saved, start, WagonList,
 }
 
 data Shipment is Json { train: Text }
@@ -66,16 +65,6 @@ fn Terminal.train_of(self, booking: Booking) -> Text {
   @planner.get_json<Shipment>("/shipments/{booking.id}").train
 }
 
-// Waits until the train has been planned for the shipments that rolled onto it.
-fn Terminal.await_places(self, train: Str) {
-  for _ in 0..600 {
-    if @list(train).train_kg > 0 { return }
-    _ = tasks.sleep(100ms)
-  }
-
-  panic("nothing got a place")
-}
-
 fn Terminal.schedule_awkward(self, day: Int, stop: Str) -> Text {
   wagons = List.filled(4, (50_000, 8_000)) + List.filled_by(76, k => (35_000 + 10 * k, 25_000))
   @schedule(day, [stop], wagons, in_blocks: true)
@@ -87,7 +76,7 @@ fn Terminal.fill_awkward(edit self, day: Int, stop: Str, count: Size) -> (Text, 
   (feeder, train) = (@schedule(0, [stop], [(60_000, 5_000)]), @schedule_awkward(day, stop))
   bookings = List.filled_by(count, i => @book_shorts(feeder, stop, [20_000 + 7_919 * i % 5_000]))
   _ = @advance(feeder, "cancel")
-  @await_places(train)
+  _ = await_plan(@planner, train)
   (train, bookings)
 }
 
@@ -133,7 +122,7 @@ fn Terminal.close_awkward(edit self, stop: Str) {
     if @train_of(it) != expected { panic("a shipment is on the wrong train") }
   }
 
-  @await_places(second)
+  _ = await_plan(@planner, second)
 }
 
 fn main() {

@@ -2,6 +2,7 @@
 import exec
 import json { Json }
 import settings
+import tasks
 import web
 
 data Login is Json { name: Text, password: Text }
@@ -109,4 +110,16 @@ pub fn swap_wagon(
   take replacement: NewWagon,
 ) -> WagonList {
   planner.post_json<WagonList>("/trains/{train}/swap", json.encode(Swap { wagon, replacement }))
+}
+
+// The wagon list of a train that was empty, once it's planned for the shipments that rolled onto
+// it.
+pub fn await_plan(planner: web.Client, train: Str) -> WagonList {
+  for _ in 0..600 {
+    list = planner.get_json<WagonList>("/trains/{train}/wagons")
+    if list.wagons.any(it => not it.containers.is_empty()) { return list }
+    _ = tasks.sleep(100ms)
+  }
+
+  panic("nothing got a place")
 }

@@ -5,7 +5,8 @@ import exec
 import json { Json }
 import web
 import ./client {
-  appoint_all, book, NewContainer, NewTrain, NewWagon, number, Saved, start, swap_wagon, WagonList,
+  appoint_all, await_plan, book, NewContainer, NewTrain, NewWagon, number, Saved, start, swap_wagon,
+  WagonList,
 }
 
 data NewSlot is Json { starts_at: Moment, ends_at: Moment, capacity: Int }
@@ -91,7 +92,7 @@ fn close_in_blocks(planner: web.Client, officer: web.Client, declarant: web.Clie
 
   final = planner.post_json<WagonList>("/trains/{train}/close", "\{}")
   if final.stage != "final" { panic("the train didn't close") }
-  for list in [final, planner.get_json<WagonList>("/trains/{next}/wagons")] {
+  for list in [final, await_plan(planner, next)] {
     if list.train_kg > max_train_kg { panic("the train is too heavy") }
     if list.blocks.size < 20 or not list.blocks.map(it => it.destination).reversed().is_sorted() {
       panic("the blocks are wrong")
@@ -147,7 +148,7 @@ fn main() {
   }
 
   if final.left_behind.size != 1 { panic("the wrong shipments are left behind") }
-  check_full(planner.get_json<WagonList>("/trains/{second}/wagons"))
+  check_full(await_plan(planner, second))
 
   _ = planner.post_json<WagonList>("/trains/{first}/depart", `{"revision":1}`)
 
