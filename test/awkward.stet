@@ -125,10 +125,26 @@ fn Terminal.close_awkward(edit self, stop: Str) {
   _ = await_plan(@planner, second)
 }
 
+// Two small trains have 640 bookings, and a long one in blocks is scheduled to relieve them.
+fn Terminal.relieve(edit self, stops: [Text]) {
+  crowded = List.filled_by(2, _ => @schedule(1, stops, List.filled(4, (70_000, 5_000))))
+  for i in 0..640 {
+    _ = @book_shorts(crowded[i / 320], stops[i % 3], [20_000 + 7_919 * i % 10_000])
+  }
+
+  before = crowded.map(it => @list(it).wagons)
+  wagons = List.filled(40, (45_000, 5_000)) + List.filled(40, (55_000, 10_000))
+  relief = @list(@schedule(1, stops, wagons, in_blocks: true))
+  if not relief.wagons.all(it => it.containers.size == 2) { panic("a wagon isn't full") }
+  if relief.blocks.map(it => it.destination) != stops.reversed() { panic("the blocks are wrong") }
+  if crowded.map(it => @list(it).wagons) != before { panic("a shipment that had places moved") }
+}
+
 fn main() {
   server = start()
   (planner, officer, declarant) = appoint_all()
   var terminal = Terminal { planner, officer, declarant }
+  terminal.relieve(["A", "B", "C"])
   for at, action in ["hold", "order_inspection", "cancel"] { terminal.take_off("OFF{at}", action) }
   terminal.close_awkward("CLOSE")
   if exec.stop(server, :term, 10s) is not :exited(0) { panic("the server didn't stop cleanly") }
