@@ -25,7 +25,7 @@
 // 17. Shipments that a swap keeps: `keeping.keep_oldest`, and the drawn swaps in swapping.tests.
 // 18. No needless lifts: `keeping.with_fewest_lifts`, and the same tests.
 // 19. Holds and closings that go through: the claims on `customs.decide`, `dispatch.close` and
-// `dispatch.cancel_train`, and test/awkward.stet.
+// `dispatch.cancel_train`, the time limit in `add_routes`, and test/awkward.stet.
 
 import cores
 import settings
@@ -47,8 +47,9 @@ import ./train_routes
 fn add_routes(edit router: http.Router<Text>) {
   accounts.add_routes(edit router)
 
-  // Planning a full train with a long, awkward standby list can come near the usual CPU limit.
-  router.with(http.Options { cpu: 1s }, group => {
+  // Planning a long train of mixed wagons can take seconds, and asking again wouldn't take less.
+  // With a time limit, a change shares its core, and the CPU limit no longer applies to its total.
+  router.with(http.Options { cpu: 1s, time_limit: 5m }, group => {
     train_routes.add_routes(edit group)
     shipment_routes.add_routes(edit group)
     customs_routes.add_routes(edit group)
