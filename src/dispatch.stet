@@ -142,6 +142,13 @@ pub fn attend(edit state: State, train_id: Str, now: Moment) {
   claim if succeeds and is_valid(old state) { is_valid(state) and only_moves(state, old state) }
   claim if succeeds and is_valid(old state) { keeps_other_places(state, old state, train_id) }
 
+  // Planning a train for the shipments that rolled onto it takes nothing off.
+  claim if (old state).trains.row(train_id) is some(was)
+      and was.stage is :open
+      and was.replan_at is not none {
+    succeeds and keeps_places(state, old state)
+  }
+
   train = state.train(train_id)
   if train.stage is :open and train.replan_at is not none { return replan(edit state, train_id) }
   close(edit state, train_id, now)
@@ -576,6 +583,11 @@ pub fn cancel_shipment(edit state: State, id: Str, now: Moment) {
 
   train_id = shipment.train() else return
   if state.train(train_id).stage is :final { return revise(edit state, train_id, now) }
+  prove if is_valid(old state) {
+    is_linked(state) and spoils_no_other(state, old state, train_id)
+  }
+
   replan(edit state, train_id)
+  prove if is_valid(old state) { is_valid(state) }
   take_unscheduled(edit state, train_id, now)
 }

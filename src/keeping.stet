@@ -7,11 +7,14 @@ import ./cargo { Container, weight_of }
 import ./lifting
 import ./loading { ashore, doubles_nothing, Freedom, shipments_of, unload }
 import ./makeup { Makeup }
-import ./packing { are_same_wagons, containers_on, places, tares_kg }
+import ./packing { are_same_wagons, carries, containers_on, places, tares_kg }
 import ./wagon { Wagon }
 
 // Whether the train could haul its load, and any of these containers that aren't aboard.
 pub fn has_weight_for(wagons: [Wagon], containers: [Container], makeup: Makeup) -> Bool {
+  claim if result { makeup.can_haul(wagons) }
+  claim if makeup.can_haul(wagons) and every it in containers { carries(wagons, it) } { result }
+
   weight_of(ashore(wagons, containers)) <= makeup.spare_kg(wagons)
 }
 

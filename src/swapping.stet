@@ -87,6 +87,7 @@ pub fn swap(edit train: Train, at: Size, take replacement: Wagon, bookings: [(Te
   turns = bookings.map(((id, _)) => id).filter(id => had_places.has(id))
   makeup = train.makeup()
   has_weight = has_weight_for(train.wagons, containers_on(before), makeup)
+  prove if is_up_to_it(old replacement, old train, at) { has_weight }
   if train.stage is not :open {
     if has_weight and train.wagons[at].load == before[at].load { return }
     return reload(edit train, before, turns, bookings)
