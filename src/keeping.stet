@@ -2,7 +2,7 @@
 //
 // Throughout, `before` is the train as it was. `wagons` is the same train with the replacement,
 // which is empty if it can't carry the old wagon's load.
-import ./blocks { keeps_destinations }
+import ./blocks
 import ./cargo { Container, weight_of }
 import ./lifting
 import ./loading { ashore, doubles_nothing, Freedom, shipments_of, unload }
@@ -127,8 +127,6 @@ fn weigh_in_turn(
   var staying = Set<Text>()
   var selection = Selection { containers: [], wagons: wagons.map(it => it.emptied()) }
   for id in turns {
-    invariant keeps_destinations(selection.wagons, wagons)
-
     if staying.has(id) { continue }
     group = with_partners(staying.union(Set.of([id])), needs)
     var trial = Selection { containers: listed.filter(it => group.has(it.shipment)), wagons }

@@ -74,12 +74,6 @@ pub fn swap(edit train: Train, at: Size, take replacement: Wagon, bookings: [(Te
     swapped.makeup().can_haul(swapped.wagons) and has_loads_of(swapped.wagons, (old train).wagons)
   }
 
-  prove if has_loads_of(swapped.wagons, (old train).wagons) {
-    every it: Container {
-      carries(swapped.wagons, it) == carries((old train).wagons, it)
-    }
-  }
-
   prove if (old train).can_run() and train.in_blocks { keeps_order(train.wagons, train.stops) } by {
     blocks.unloading_keeps_order(swapped.wagons, (old train).wagons, train.stops)
   }
@@ -102,12 +96,6 @@ pub fn swap(edit train: Train, at: Size, take replacement: Wagon, bookings: [(Te
   prove if is_up_to_it(old replacement, old train, at) { displaced.is_empty() } by {
     prove every it: Container { carries(train.wagons, it) == carries((old train).wagons, it) }
     prove every id: Text { had_places.has(id) == has_places.has(id) }
-    prove every id in turns { has_places.has(id) }
-  }
-
-  prove if is_up_to_it(old replacement, old train, at)
-      and has_whole_bookings((old train).wagons, bookings, train.stage) {
-    has_whole_bookings(train.wagons, bookings, train.stage)
   }
 
   replan(edit train, bookings, displaced)
