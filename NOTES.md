@@ -1,10 +1,5 @@
 # Notes
 
-## Open questions
-- If a replacement is both too weak for its load and too heavy for the train, which comes first? Today the
-  weight does. So an older shipment from the old wagon can take the wagon of a newer one that comes off for
-  weight, though the newer one could have stayed if the older had come off for want of a wagon.
-
 ## Rules that must always hold
 1. No wagon is overloaded or out of balance, and its containers all go to one place.
 2. The containers of a shipment all travel on the same train, or none of them does.
@@ -17,19 +12,18 @@
 7. A declarant can't see or change another declarant's shipments, though a booking may move their wagons
    or slots. Only its own declarant or a planner cancels one.
 8. A shipment is only ever booked on a train that calls at its destination.
-9. A container that gives way always has a slot that ends by its own cutoff.
-10. Adding a train never costs a shipment its places, its clearance or its slot.
+9. When a container gives way, it gets another slot that ends by the cutoff of the train that it's on then.
+10. Adding a train, or a new or rolled booking, never takes another shipment's places. Nor does adding a
+    train cost a shipment its clearance, or leave it without a slot.
 11. A departure is only ever recorded against the revision that the planner named.
 12. A train can always run as listed, whether the list is provisional, final or revised: it's never over
     its weight limit, and if it's in blocks, never out of order.
-13. A new or rolled booking never takes another shipment's places.
-14. The largest train, in blocks and with a weight limit, closes at its cutoff.
-15. A train's wagons change only by a planner's swap, and never once it has departed or been canceled.
-16. A swap that's refused changes nothing.
-17. A swap costs a final list no shipment if moving whole loads would keep them all.
-18. On a final list, a load that a swap didn't touch changes wagons only to keep a shipment aboard.
-19. However full the later trains are, customs can take a container off a train whose departure isn't
-    recorded, and a planner can close or cancel a train.
+13. However large and full the trains are, each closes at its cutoff, a planner can close or cancel one,
+    and customs can take a container off one whose departure isn't recorded.
+14. A train's wagons change only by a planner's swap, and never once it has departed or been canceled. A
+    swap that's refused changes nothing.
+15. A swap costs a final list no shipment if moving whole loads would keep them all, and a load that it
+    didn't touch changes wagons only to keep a shipment aboard.
 
 ## Other rules
 **Wagons**
@@ -82,7 +76,7 @@
 - Shipments that have places come first, and then those that stand by, oldest first. One that's needed
   as a partner goes ahead of its turn, smallest shipment first. If a later one frees a wagon by pairing
   up, that wagon goes to the oldest that can use it. That's so even if a newer one found the partner.
-  After 1,000 repeated turns in one plan, a newer one can get the wagon, so that rule 14 holds.
+  After 1,000 repeated turns in one plan, a newer one can get the wagon, so that rule 13 holds.
 - To keep a container whose partner is late or canceled, other wagons may swap partners, up to and
   including the first final list.
 - Partners come only from shipments that are booked on the same train.
@@ -116,6 +110,8 @@
 - For that, a container needs the partner that it has if it can't ride alone on its wagon, or on any wagon if
   the replacement can't carry the two. If they're too heavy, it looks for another partner or wagon only once
   the rest have had their turns, within the weight that's left.
+- If a replacement is both too weak and too heavy, weight goes first. So an older shipment from the old wagon
+  can take the wagon of a newer one that comes off for weight.
 
 **Rolling forward**
 - A shipment that misses its train moves to the first open one that could carry it and isn't fully

@@ -15,17 +15,17 @@
 // 7. Declarants kept apart: access.stet, changes.stet, privacy.stet, and the tests in main.tests.
 // 8. The right train: validity.stet.
 // 9. Giving way in time: the claims on `inspections.reserve_for_waiting`.
-// 10. A new train costs nothing: the claims on `dispatch.schedule` and `relief.relieve`.
+// 10. Places that are kept: the claims on `dispatch.schedule`, `relief.relieve`, `dispatch.book`
+//     and `dispatch.roll_forward`.
 // 11. The list that departs: the claims on `dispatch.depart`.
 // 12. A train that can run: `Train.can_run` in validity.stet, from the claims on `loading.plan`.
-// 13. Places that are kept: the claims on `dispatch.book` and `dispatch.roll_forward`.
-// 14. Closing in time: the limits on effort in loading.stet and shifting.stet, and test/run.stet.
-// 15. Who changes wagons, and when: `swaps_fairly` and `keeps_records` in changes.stet.
-// 16. A refused swap: the claims on `dispatch.swap_wagon`.
-// 17. Shipments that a swap keeps: `keeping.keep_oldest`, and the drawn swaps in swapping.tests.
-// 18. No needless lifts: `keeping.with_fewest_lifts`, and the same tests.
-// 19. Holds and closings that go through: the claims on `customs.decide`, `dispatch.close` and
-// `dispatch.cancel_train`, the time limit in `add_routes`, and test/awkward.stet.
+// 13. Closings and holds that go through: the claims on `customs.decide`, `dispatch.close` and
+//     `dispatch.cancel_train`, the limits on effort in loading.stet and shifting.stet, the time
+//     limit in `add_routes`, and test/run.stet and test/awkward.stet.
+// 14. Who changes wagons, and when: `swaps_fairly` and `keeps_records` in changes.stet, and the
+//     claims on `dispatch.swap_wagon`.
+// 15. What a swap keeps on a final list: `keeping.keep_oldest` and `keeping.with_fewest_lifts`,
+//     which the drawn swaps in swapping.tests check.
 
 import cores
 import settings
