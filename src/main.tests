@@ -6,10 +6,9 @@ import server/scenarios { Reply, TestClient, anonymous, as_user, kill, start, wa
 import server/two_worlds
 import ./samples { number }
 import ./scenes/steps {
-  abc_body, add_slot, appoint, appoint_all, blocks_on, book, book_cleared, cancel, decide, enter,
-  in_blocks, inspected, latest, limit, loads, long, reasons, schedule, schedule_abc, schedule_at,
-  schedule_mixed, schedule_wagons, set_role, short, slot_of, swap_body, swap_for, swap_wagon,
-  train_body, train_kg, wagon_numbers,
+  add_slot, appoint, appoint_all, blocks_on, book, book_cleared, cancel, close, decide, enter, hour,
+  inspected, latest, loads, long, NewTrain, NewWagon, plain, post_train, reasons, schedule,
+  set_role, short, slot_of, swap_wagon, train_kg, wagon, wagon_numbers, wait_until,
 }
 
 fn with_server(scene: fn()) {
@@ -19,16 +18,19 @@ fn with_server(scene: fn()) {
 test "a planner schedules a train, and a bad one is refused" with scenarios {
   with_server(() => {
     planner = appoint("pat", "planner")
-    expect planner.post("/trains", train_body(10)).int_at("wagon_count") == 2
-    expect enter("/join", "ann").post("/trains", train_body(10)).status() == 403
+    expect post_train(planner).int_at("wagon_count") == 2
+    expect post_train(enter("/join", "ann")).status() == 403
 
-    expect planner.post("/trains", train_body(-1)).text_at("error") == "cutoff_passed"
-    backward = train_body(10).replace(`"departs_at":"2027`, `"departs_at":"2026`)
-    expect planner.post("/trains", backward).text_at("error") == "cutoff_late"
-    twice = train_body(10).replace("W2", "W1")
-    expect planner.post("/trains", twice).text_at("error") == "duplicate_wagon"
-    for body in [train_body(10, 0), train_body(10, 81), train_body(10, stops: ["Almaty"])] {
-      expect planner.post("/trains", body).status() == 400
+    expect post_train(planner, NewTrain { cutoff: -1 }).text_at("error") == "cutoff_passed"
+    expect post_train(planner, NewTrain { departure: 9 }).text_at("error") == "cutoff_late"
+    twice = NewTrain { wagons: List.filled(2, NewWagon { ..wagon(), number: "W1" }) }
+    expect post_train(planner, twice).text_at("error") == "duplicate_wagon"
+    for bad in [
+      NewTrain { wagons: plain(0) },
+      NewTrain { wagons: plain(81) },
+      NewTrain { stops: ["Almaty"] },
+    ] {
+      expect post_train(planner, bad).status() == 400
     }
   })
 }
@@ -37,7 +39,7 @@ test "the timetable is in order of departure, and outlasts a kill" with scenario
   with_server(() => {
     (planner, ann) = (appoint("pat", "planner"), appoint("ann", "declarant"))
     for hours in [30, 10, 20] {
-      expect planner.post("/trains", train_body(hours)).status() == 201
+      expect post_train(planner, NewTrain { cutoff: hours }).status() == 201
     }
 
     kill()
@@ -45,7 +47,7 @@ test "the timetable is in order of departure, and outlasts a kill" with scenario
     first = ann.get("/trains?limit=2")
     expect first.text_at("items.0.name") == "T10" and first.text_at("items.1.name") == "T20"
     expect ann.get("/trains?from={first.text_at("next")}").text_at("items.0.name") == "T30"
-    expect ann.get("/trains/{first.text_at("items.0.id")}").text_at("stops.1") == "UZTAS"
+    expect ann.get("/trains/{first.text_at("items.0.id")}").text_at("stops.1") == "B"
     expect ann.get("/trains/nothing").status() == 404
   })
 }
@@ -81,10 +83,10 @@ test "a new password takes the old one, and ends the old sessions" with scenario
 test "a heavy container stands by until another declarant's can balance it" with scenarios {
   with_server(() => {
     (ann, bo) = (appoint("ann", "declarant"), appoint("bo", "declarant"))
-    train = schedule(appoint("pat", "planner"), 10, wagon_count: 1)
+    train = schedule(appoint("pat", "planner"), NewTrain { wagons: plain(1) })
     first = book(ann, train, [short(1, 22)])
     expect first.status() == 201 and first.text_at("standby_reason") == "no_partner"
-    expect book(bo, train, [short(2, 22)], to: "UZTAS").text_at("status") == "standby"
+    expect book(bo, train, [short(2, 22)], to: "B").text_at("status") == "standby"
 
     second = book(bo, train, [short(3, 18)])
     expect second.json_at("containers.0.place") == `{"wagon":"W1","position":"rear"}`
@@ -100,7 +102,7 @@ test "a heavy container stands by until another declarant's can balance it" with
 test "a long container leaves a short one the only wagon that can balance it" with scenarios {
   with_server(() => {
     (planner, officer, ann) = appoint_all()
-    train = schedule_mixed(planner, 10, [(60, 10), (69, 4)])
+    train = schedule(planner, NewTrain { wagons: [wagon(60_000, 10_000), wagon(69_000, 4_000)] })
     booking = book_cleared(ann, officer, train, [long(1, 15), short(2, 6)])
     wait(11h)
     expect latest(ann, booking).text_at("status") == "on_final_list"
@@ -111,7 +113,7 @@ test "a long container leaves a short one the only wagon that can balance it" wi
 test "a long container moves over for two short ones that need its wagon" with scenarios {
   with_server(() => {
     (planner, officer, ann) = appoint_all()
-    train = schedule_mixed(planner, 10, [(60, 10), (69, 4)])
+    train = schedule(planner, NewTrain { wagons: [wagon(60_000, 10_000), wagon(69_000, 4_000)] })
     for it in [long(1, 15), short(2, 32), short(3, 20), short(4, 12)] {
       _ = book_cleared(ann, officer, train, [it])
     }
@@ -124,7 +126,7 @@ test "a long container moves over for two short ones that need its wagon" with s
 test "a booking that could never ride is refused" with scenarios {
   with_server(() => {
     (planner, ann) = (appoint("pat", "planner"), appoint("ann", "declarant"))
-    (train, other) = (schedule(planner, 10), schedule(planner, 20))
+    (train, other) = (schedule(planner), schedule(planner, NewTrain { cutoff: 20 }))
     expect book(planner, train, [long(1)]).status() == 403
     expect book(ann, "nothing", [long(1)]).status() == 404
     expect book(ann, train, []).status() == 400 and book(ann, train, [long(1, 0)]).status() == 400
@@ -144,7 +146,7 @@ test "a booking that could never ride is refused" with scenarios {
 test "a train's standby list has a limit" with scenarios {
   with_server(() => {
     ann = appoint("ann", "declarant")
-    train = schedule(appoint("pat", "planner"), 10, wagon_count: 80)
+    train = schedule(appoint("pat", "planner"), NewTrain { wagons: plain(80) })
     for first in [0, 80] {
       expect book(ann, train, List.filled_by(80, i => long(first + i))).status() == 201
     }
@@ -156,14 +158,13 @@ test "a train's standby list has a limit" with scenarios {
 test "the planner gets a wagon list, which declarants can't see" with scenarios {
   with_server(() => {
     (planner, ann) = (appoint("pat", "planner"), appoint("ann", "declarant"))
-    train = schedule(planner, 10, wagon_count: 3)
-    _ = book(ann, train, [short(1, 20), long(2), short(3, 23)], to: "UZTAS")
+    train = schedule(planner, NewTrain { wagons: plain(3) })
+    _ = book(ann, train, [short(1, 20), long(2), short(3, 23)], to: "B")
     waiting = book(ann, train, [short(4, 20)])
     expect loads(planner, train) == [[2], [3, 1], []]
 
     list = planner.get("/trains/{train}/wagons")
-    expect list.int_at("wagons.1.load_kg") == 43_000
-      and list.text_at("wagons.1.destination") == "UZTAS"
+    expect list.int_at("wagons.1.load_kg") == 43_000 and list.text_at("wagons.1.destination") == "B"
     expect list.text_at("wagons.0.containers.0.position") == "whole"
     expect list.int_at("standby.size") == 1
       and list.text_at("standby.0.shipment") == waiting.text_at("id")
@@ -175,16 +176,16 @@ test "a train weighs its containers and all its tares, which don't count against
     with scenarios {
   with_server(() => {
     (planner, _, ann) = appoint_all()
-    train = schedule_abc(planner, [60, 60], "", tare_kg: 1_000_000)
-    expect book(ann, train, [long(1, 60)], "A").text_at("status") == "placed"
+    train = schedule(planner, NewTrain { wagons: plain(2, tare_kg: 1_000_000) })
+    expect book(ann, train, [long(1, 60)]).text_at("status") == "placed"
     expect train_kg(planner, train) == 2_060_000
 
     canceled = planner.post("/trains/{train}/cancel", "")
     expect canceled.int_at("wagons.0.tare_kg") == 1_000_000
     expect canceled.int_at("train_kg") == 2_000_000
-    expect planner.get("/trains/{schedule(planner, 10)}/wagons").int_at("wagons.0.tare_kg") == 0
+    expect planner.get("/trains/{schedule(planner)}/wagons").int_at("wagons.0.tare_kg") == 0
     for tare_kg in [-1, 1_000_001] {
-      expect planner.post("/trains", abc_body([60], "", tare_kg)).status() == 400
+      expect post_train(planner, NewTrain { wagons: plain(1, tare_kg: tare_kg) }).status() == 400
     }
   })
 }
@@ -193,10 +194,10 @@ test "a shipment that would put the train over stands by, until a cancellation f
     with scenarios {
   with_server(() => {
     (planner, _, ann) = appoint_all()
-    train = schedule_abc(planner, [60, 60, 60, 60], limit(140_000), tare_kg: 20_000)
-    [_, q, r, _] = [long(1, 30), long(2, 25), long(3, 10), long(4, 5)].map(
-      it => book(ann, train, [it], "A")
-    ) else panic("there are four")
+    train = schedule(planner, NewTrain { wagons: plain(4, tare_kg: 20_000), max_train_kg: 140_000 })
+    [_, q, r, _] = [long(1, 30), long(2, 25), long(3, 10), long(4, 5)].map(it => book(ann, train, [
+      it,
+    ])) else panic("there are four")
     expect loads(planner, train) == [[1], [2], [4], []] and train_kg(planner, train) == 140_000
     expect latest(ann, r).text_at("standby_reason") == "train_weight"
     list = planner.get("/trains/{train}/wagons")
@@ -205,10 +206,9 @@ test "a shipment that would put the train over stands by, until a cancellation f
 
     _ = cancel(ann, q)
     expect latest(ann, r).text_at("status") == "placed" and train_kg(planner, train) == 125_000
-    too_heavy = book(ann, train, [long(5, 30), long(6, 30).replace("30000", "30001")], "A")
+    too_heavy = book(ann, train, [long(5, 30), long(6, 30).replace("30000", "30001")])
     expect too_heavy.status() == 409 and too_heavy.text_at("error") == "does_not_fit"
-    expect book(ann, train, [long(5, 30), long(6, 30)], "A").text_at("standby_reason")
-      == "train_weight"
+    expect book(ann, train, [long(5, 30), long(6, 30)]).text_at("standby_reason") == "train_weight"
 
     timetable = ann.get("/trains")
     expect timetable.int_at("items.0.max_train_kg") == 140_000
@@ -219,17 +219,20 @@ test "a shipment that would put the train over stands by, until a cancellation f
 test "a train's weight limit has to cover its tares" with scenarios {
   with_server(() => {
     planner = appoint("pat", "planner")
-    refused = planner.post("/trains", abc_body([60, 60, 60, 60], limit(79_999), 20_000))
+    refused =
+      post_train(planner, NewTrain { wagons: plain(4, tare_kg: 20_000), max_train_kg: 79_999 })
     expect refused.status() == 400 and refused.text_at("error") == "over_train_weight"
     for kg in [80_000, 6_000_000, 100_000_000] {
-      expect planner.post("/trains", abc_body([60, 60, 60, 60], limit(kg), 20_000)).status() == 201
+      expect post_train(planner, NewTrain { wagons: plain(4, tare_kg: 20_000), max_train_kg: kg })
+          .status()
+        == 201
     }
 
     for kg in [0, 100_000_001] {
-      expect planner.post("/trains", abc_body([60], limit(kg))).status() == 400
+      expect post_train(planner, NewTrain { wagons: plain(1), max_train_kg: kg }).status() == 400
     }
 
-    unlimited = schedule(planner, 10)
+    unlimited = schedule(planner)
     expect not planner.get("/trains/{unlimited}").contains("max_train_kg")
     expect not planner.get("/trains/{unlimited}/wagons").contains("max_train_kg")
   })
@@ -238,19 +241,19 @@ test "a train's weight limit has to cover its tares" with scenarios {
 test "loads shift to keep a train in blocks, until its final list is revised" with scenarios {
   with_server(() => {
     (planner, officer, ann) = appoint_all()
-    train = schedule_abc(planner, [60, 60, 60, 60, 60, 60], in_blocks)
+    train = schedule(planner, NewTrain { wagons: plain(6), in_blocks: true })
     expect blocks_on(planner, train) == []
-    _ = book_cleared(ann, officer, train, [long(1, 20)], "A")
+    _ = book_cleared(ann, officer, train, [long(1, 20)])
     _ = book(ann, train, [long(2, 21)], "C")
     held = book_cleared(ann, officer, train, [short(3, 20)], "B")
-    _ = book_cleared(ann, officer, train, [long(4, 22)], "A")
+    _ = book_cleared(ann, officer, train, [long(4, 22)])
     partner = book_cleared(ann, officer, train, [short(5, 18)], "B")
     _ = book_cleared(ann, officer, train, [long(6, 23)], "C")
     expect loads(planner, train) == [[2], [6], [3, 5], [1], [4], []]
     expect train_kg(planner, train) == 124_000
     expect blocks_on(planner, train) == ["C W1 W2 2 44000", "B W3 W3 2 38000", "A W4 W5 2 42000"]
 
-    _ = planner.post("/trains/{train}/close", "")
+    _ = close(planner, train)
     expect loads(planner, train) == [[6], [3, 5], [1], [4], [], []]
 
     _ = decide(officer, held, 3, "hold")
@@ -265,7 +268,11 @@ test "loads shift to keep a train in blocks, until its final list is revised" wi
 test "a block runs from its first loaded wagon to its last" with scenarios {
   with_server(() => {
     (planner, _, ann) = appoint_all()
-    train = schedule_abc(planner, [30, 60, 30, 60, 30], in_blocks)
+    train = schedule(planner, NewTrain {
+      wagons: [wagon(30_000), wagon(60_000), wagon(30_000), wagon(60_000), wagon(30_000)],
+      in_blocks: true,
+    })
+
     _ = book(ann, train, [long(1, 40), long(2, 41)], "B")
     expect blocks_on(planner, train) == ["B W2 W4 2 81000"]
   })
@@ -274,12 +281,14 @@ test "a block runs from its first loaded wagon to its last" with scenarios {
 test "only a train in blocks has to list each stop once" with scenarios {
   with_server(() => {
     planner = appoint("pat", "planner")
-    refused = planner.post("/trains", abc_body([60], in_blocks).replace(`"C"`, `"A"`))
+    repeating = NewTrain { stops: ["A", "B", "A"] }
+    refused = post_train(planner, NewTrain { ..repeating, in_blocks: true })
     expect refused.status() == 400 and refused.text_at("error") == "duplicate_stop"
-    plain = planner.post("/trains", abc_body([60], "").replace(`"C"`, `"A"`))
-    expect plain.json_at("in_blocks") == "false"
-    expect not planner.get("/trains/{plain.text_at("id")}/wagons").contains("blocks")
-    expect planner.post("/trains", abc_body([60], in_blocks)).json_at("in_blocks") == "true"
+    accepted = post_train(planner, repeating)
+    expect accepted.json_at("in_blocks") == "false"
+    expect not planner.get("/trains/{accepted.text_at("id")}/wagons").contains("blocks")
+    expect post_train(planner, NewTrain { wagons: plain(1), in_blocks: true }).json_at("in_blocks")
+      == "true"
   })
 }
 
@@ -287,9 +296,13 @@ test "a strong wagon in the middle decides how many fit ahead of it and behind" 
   is_in_blocks = each(true, false)
   with_server(() => {
     (planner, _, ann) = appoint_all()
-    train = schedule_abc(planner, [30, 60, 30], if is_in_blocks { in_blocks } else { "" })
-    _ = (book(ann, train, [long(1, 40)], "B"), book(ann, train, [long(2, 20)], "A"))
-    (r, s) = (book(ann, train, [long(3, 20)], "A"), book(ann, train, [long(4, 20)], "C"))
+    train = schedule(planner, NewTrain {
+      wagons: [wagon(30_000), wagon(60_000), wagon(30_000)],
+      in_blocks: is_in_blocks,
+    })
+
+    _ = (book(ann, train, [long(1, 40)], "B"), book(ann, train, [long(2, 20)]))
+    (r, s) = (book(ann, train, [long(3, 20)]), book(ann, train, [long(4, 20)], "C"))
     expect loads(planner, train) == if is_in_blocks { [[4], [1], [2]] } else { [[2], [1], [3]] }
     expect (if is_in_blocks { r } else { s }).text_at("standby_reason") == "no_room"
   })
@@ -298,11 +311,15 @@ test "a strong wagon in the middle decides how many fit ahead of it and behind" 
 test "an empty wagon between two blocks is only for those that belong there" with scenarios {
   with_server(() => {
     (planner, _, ann) = appoint_all()
-    train = schedule_abc(planner, [60, 30, 60], in_blocks)
+    train = schedule(planner, NewTrain {
+      wagons: [wagon(60_000), wagon(30_000), wagon(60_000)],
+      in_blocks: true,
+    })
+
     _ = (book(ann, train, [long(1, 40)], "B"), book(ann, train, [long(2, 40)], "C"))
-    r = book(ann, train, [long(3, 20)], "A")
+    r = book(ann, train, [long(3, 20)])
     expect r.text_at("standby_reason") == "no_room"
-    expect book(ann, train, [short(5, 10)], "A").text_at("standby_reason") == "no_room"
+    expect book(ann, train, [short(5, 10)]).text_at("standby_reason") == "no_room"
     expect book(ann, train, [short(6, 10)], "C").text_at("standby_reason") == "no_partner"
 
     _ = book(ann, train, [long(4, 20)], "B")
@@ -315,15 +332,15 @@ test "a partner that would put the train over is passed over for a lighter one" 
   has_lighter = each(true, false)
   with_server(() => {
     (planner, officer, ann) = appoint_all()
-    train = schedule_abc(planner, [60, 60], limit(100_000), tare_kg: 20_000)
-    _ = book_cleared(ann, officer, train, [long(1, 20)], "A")
-    _ = book_cleared(ann, officer, train, [short(2, 20)], "A")
-    _ = book(ann, train, [short(3, 20)], "A")
-    _ = book_cleared(ann, officer, train, [short(4, 21)], "A")
-    if has_lighter { _ = book_cleared(ann, officer, train, [short(5, 19)], "A") }
+    train = schedule(planner, NewTrain { wagons: plain(2, tare_kg: 20_000), max_train_kg: 100_000 })
+    _ = book_cleared(ann, officer, train, [long(1, 20)])
+    _ = book_cleared(ann, officer, train, [short(2, 20)])
+    _ = book(ann, train, [short(3, 20)])
+    _ = book_cleared(ann, officer, train, [short(4, 21)])
+    if has_lighter { _ = book_cleared(ann, officer, train, [short(5, 19)]) }
     expect loads(planner, train).map(it => it.sorted()) == [[1], [2, 3]]
 
-    list = planner.post("/trains/{train}/close", "")
+    list = close(planner, train)
     if has_lighter {
       expect loads(planner, train) == [[1], [2, 5]] and list.int_at("train_kg") == 99_000
       expect reasons(list) == ["not_cleared", "train_weight"]
@@ -337,7 +354,7 @@ test "a partner that would put the train over is passed over for a lighter one" 
 test "only customs clears a container, and may hold it again" with scenarios {
   with_server(() => {
     (planner, officer, ann) = appoint_all()
-    train = schedule(planner, 10)
+    train = schedule(planner)
     booking = book(ann, train, [long(1), long(2)])
     for other in [ann, planner, enter("/login", "admin")] {
       expect decide(other, booking, 1, "clear").status() == 403
@@ -356,12 +373,12 @@ test "only customs clears a container, and may hold it again" with scenarios {
 test "at the cutoff, a late container's partner is paired with one that stood by" with scenarios {
   with_server(() => {
     (planner, officer, ann) = appoint_all()
-    train = schedule(planner, 10, wagon_count: 1)
+    train = schedule(planner, NewTrain { wagons: plain(1) })
     late = book(ann, train, [short(1, 22)])
     partner = book_cleared(ann, officer, train, [short(2, 20)])
     _ = book_cleared(ann, officer, train, [short(3, 18)])
     spare = book_cleared(ann, officer, train, [long(4)])
-    wait(599m)
+    wait_until(hour(10) - 1m)
     expect loads(planner, train) == [[1, 2]]
 
     wait(2m)
@@ -378,13 +395,13 @@ test "at the cutoff, a late container's partner is paired with one that stood by
 test "a hold after the list is final revises it, and moves no other container" with scenarios {
   with_server(() => {
     (planner, officer, ann) = appoint_all()
-    train = schedule(planner, 10, wagon_count: 3)
+    train = schedule(planner, NewTrain { wagons: plain(3) })
     held = book_cleared(ann, officer, train, [long(1), short(2, 4)])
     partner = book_cleared(ann, officer, train, [short(3, 9)])
     _ = book_cleared(ann, officer, train, [long(4)])
-    expect ann.post("/trains/{train}/close", "").status() == 403
-    expect planner.post("/trains/{train}/close", "").int_at("revision") == 1
-    expect planner.post("/trains/{train}/close", "").text_at("error") == "train_closed"
+    expect close(ann, train).status() == 403
+    expect close(planner, train).int_at("revision") == 1
+    expect close(planner, train).text_at("error") == "train_closed"
     expect book(ann, train, [short(5, 4)]).text_at("error") == "train_closed"
     expect loads(planner, train) == [[1], [2, 3], [4]]
 
@@ -399,8 +416,11 @@ test "a late container and its partner both move to the next train that goes the
     with scenarios {
   with_server(() => {
     (planner, officer, ann) = appoint_all()
-    (next, first) = (schedule(planner, 30), schedule(planner, 10))
-    _ = (schedule(planner, 20, stops: ["UZTAS"]), schedule(planner, 40))
+    (next, first) = (schedule(planner, NewTrain { cutoff: 30 }), schedule(planner))
+    _ = (
+      schedule(planner, NewTrain { cutoff: 20, stops: ["B"] }),
+      schedule(planner, NewTrain { cutoff: 40 }),
+    )
     late = book(ann, first, [short(1, 22), long(2)])
     _ = decide(officer, late, 2, "clear")
     partner = book_cleared(ann, officer, first, [short(3, 20)])
@@ -422,10 +442,11 @@ test "a late shipment passes over full and earlier trains, and never takes a pla
     with scenarios {
   with_server(() => {
     (planner, _, ann) = appoint_all()
-    trains = [5, 10, 20, 30].map(hours => schedule(planner, hours, wagon_count: 1))
+    trains =
+      [5, 10, 20, 30].map(hours => schedule(planner, NewTrain { cutoff: hours, wagons: plain(1) }))
     late = [1, 2].map(serial => book(ann, trains[1], [long(serial)]))
     _ = book(ann, trains[2], [long(3)])
-    expect planner.post("/trains/{trains[1]}/close", "").status() == 200
+    expect close(planner, trains[1]).status() == 200
 
     wait(1s)
     expect trains.map(train => loads(planner, train)[0]) == [[], [], [3], [1]]
@@ -437,8 +458,11 @@ test "a late shipment passes over full and earlier trains, and never takes a pla
 test "a late shipment passes over a train that couldn't carry it even when empty" with scenarios {
   with_server(() => {
     (planner, _, ann) = appoint_all()
-    first = schedule(planner, 10)
-    (_, able) = (schedule_mixed(planner, 20, [(60, 5), (30, 5)]), schedule(planner, 30))
+    first = schedule(planner)
+    (_, able) = (
+      schedule(planner, NewTrain { cutoff: 20, wagons: [wagon(60_000), wagon(30_000)] }),
+      schedule(planner, NewTrain { cutoff: 30 }),
+    )
     late = book(ann, first, [long(1, 40), long(2, 40)])
     wait(11h)
     expect latest(ann, late).text_at("train") == able
@@ -450,13 +474,13 @@ test "a late shipment passes over a train that's booked up to its weight limit" 
   has_wednesday = each(true, false)
   with_server(() => {
     (planner, _, ann) = appoint_all()
-    wagons = [60, 60, 60, 60]
-    monday = schedule_abc(planner, wagons, "")
-    tuesday = schedule_abc(planner, wagons, limit(50_000), day: 1)
-    last = if has_wednesday { schedule_abc(planner, wagons, "", day: 2) } else { tuesday }
-    _ = book(ann, tuesday, [long(1, 40)], "A")
-    late = book(ann, monday, [long(2, 20)], "A")
-    _ = planner.post("/trains/{monday}/close", "")
+    wagons = plain(4)
+    monday = schedule(planner, NewTrain { wagons })
+    tuesday = schedule(planner, NewTrain { cutoff: 34, wagons, max_train_kg: 50_000 })
+    last = if has_wednesday { schedule(planner, NewTrain { cutoff: 58, wagons }) } else { tuesday }
+    _ = book(ann, tuesday, [long(1, 40)])
+    late = book(ann, monday, [long(2, 20)])
+    _ = close(planner, monday)
 
     expect latest(ann, late).text_at("train") == last
     wait(1s)
@@ -471,12 +495,17 @@ test "a late shipment passes over a train that's booked up to its weight limit" 
 test "tares, standby and others that roll all count toward a weight limit" with scenarios {
   with_server(() => {
     (planner, _, ann) = appoint_all()
-    first = schedule_abc(planner, [60], "")
-    limited = schedule_abc(planner, [60, 60, 60, 60], limit(50_000), tare_kg: 5_000, day: 1)
-    _ = book(ann, limited, [short(1, 10)], "A")
-    late = [long(2, 15), long(3, 6), long(4, 5), long(5, 31)].map(it => book(ann, first, [it], "A"))
-    last = schedule_abc(planner, [60], limit(30_000), day: 2)
-    _ = planner.post("/trains/{first}/close", "")
+    first = schedule(planner, NewTrain { wagons: plain(1) })
+    limited = schedule(planner, NewTrain {
+      cutoff: 34,
+      wagons: plain(4, tare_kg: 5_000),
+      max_train_kg: 50_000,
+    })
+
+    _ = book(ann, limited, [short(1, 10)])
+    late = [long(2, 15), long(3, 6), long(4, 5), long(5, 31)].map(it => book(ann, first, [it]))
+    last = schedule(planner, NewTrain { cutoff: 58, wagons: plain(1), max_train_kg: 30_000 })
+    _ = close(planner, first)
 
     expect late[..3].map(it => latest(ann, it).text_at("train")) == [limited, last, limited]
     expect latest(ann, late[3]).text_at("status") == "unscheduled"
@@ -486,8 +515,8 @@ test "tares, standby and others that roll all count toward a weight limit" with 
 test "shipments that scatter over many trains all get places" with scenarios {
   with_server(() => {
     (planner, _, ann) = appoint_all()
-    first = schedule(planner, 1, wagon_count: 6)
-    later = List.filled_by(6, i => schedule(planner, 10 + i, wagon_count: 1))
+    first = schedule(planner, NewTrain { cutoff: 1, wagons: plain(6) })
+    later = List.filled_by(6, i => schedule(planner, NewTrain { cutoff: 10 + i, wagons: plain(1) }))
     for serial in 0..6 { _ = book(ann, first, [long(serial)]) }
 
     wait(61m)
@@ -500,8 +529,8 @@ test "a shipment with no train to go to gets the next that's scheduled, even aft
     with scenarios {
   with_server(() => {
     (planner, _, ann) = appoint_all()
-    late = book(ann, schedule(planner, 10), [long(1)])
-    _ = schedule(planner, 20)
+    late = book(ann, schedule(planner), [long(1)])
+    _ = schedule(planner, NewTrain { cutoff: 20 })
     kill()
     wait(21h)
     start([])
@@ -509,8 +538,8 @@ test "a shipment with no train to go to gets the next that's scheduled, even aft
     expect latest(ann, late).text_at("status") == "unscheduled"
     expect latest(ann, late).int_at("trains_missed") == 1
 
-    _ = schedule(planner, 5, stops: ["UZTAS"])
-    expect loads(planner, schedule(planner, 10)) == [[1], []]
+    _ = schedule(planner, NewTrain { cutoff: 26, stops: ["B"] })
+    expect loads(planner, schedule(planner, NewTrain { cutoff: 31 })) == [[1], []]
   })
 }
 
@@ -527,13 +556,13 @@ test "a relief train takes those who stand by, if its times suit them and it has
   (cutoff, departure, expected) = each(cases)
   with_server(() => {
     (planner, officer, ann) = appoint_all()
-    first = schedule_at(planner, 10, 12, 1)
+    first = schedule(planner, NewTrain { wagons: plain(1) })
     bookings = [long(1, 20), long(2, 20), short(3, 20), short(4, 9), short(5, 22)].map(it => {
       book(ann, first, [it])
     })
 
     _ = decide(officer, bookings[1], 2, "clear")
-    second = schedule_at(planner, cutoff, departure, expected.size)
+    second = schedule(planner, NewTrain { cutoff, departure, wagons: plain(expected.size) })
     expect loads(planner, first) == [[1]] and loads(planner, second) == expected
     for at, booking in bookings {
       shipment = latest(ann, booking)
@@ -550,16 +579,16 @@ test "a relief train takes the unscheduled first, and then the oldest from any t
     with scenarios {
   with_server(() => {
     (planner, officer, ann) = appoint_all()
-    trains = [12, 11].map(departure => schedule_at(planner, 10, departure, 1))
-    missed = schedule_at(planner, 13, 13, 1)
+    trains = [12, 11].map(departure => schedule(planner, NewTrain { departure, wagons: plain(1) }))
+    missed = schedule(planner, NewTrain { cutoff: 13, departure: 13, wagons: plain(1) })
     _ = book(ann, missed, [short(1, 20)])
-    _ = planner.post("/trains/{missed}/close", "")
+    _ = close(planner, missed)
     slot = add_slot(officer, 2, 1).text_at("id")
     for at, train in trains { _ = book(ann, train, [long(2 + at)]) }
     oldest = book(ann, trains[0], [inspected(4)])
     _ = (book(ann, trains[1], [long(5)]), book(ann, trains[0], [short(6, 17)]))
 
-    expect loads(planner, schedule_at(planner, 10, 13, 2)) == [[1, 6], [4]]
+    expect loads(planner, schedule(planner, NewTrain { departure: 13 })) == [[1, 6], [4]]
     expect slot_of(ann, oldest) == slot
   })
 }
@@ -567,12 +596,12 @@ test "a relief train takes the unscheduled first, and then the oldest from any t
 test "a relief train keeps to its blocks and its weight limit" with scenarios {
   with_server(() => {
     (planner, _, ann) = appoint_all()
-    first = schedule_abc(planner, [60], "")
-    _ = (book(ann, first, [long(1)], "A"), book(ann, first, [long(2, 30)], "A"))
+    first = schedule(planner, NewTrain { wagons: plain(1) })
+    _ = (book(ann, first, [long(1)]), book(ann, first, [long(2, 30)]))
     q = book(ann, first, [long(3, 30)], "B")
     _ = book(ann, first, [long(4, 15)], "C")
 
-    relief = schedule_abc(planner, [60, 60, 60], in_blocks + limit(50_000))
+    relief = schedule(planner, NewTrain { wagons: plain(3), in_blocks: true, max_train_kg: 50_000 })
     expect loads(planner, relief) == [[4], [2], []]
     expect latest(ann, q).text_at("train") == first
       and latest(ann, q).text_at("status") == "standby"
@@ -583,10 +612,13 @@ test "of two relief trains and a cancellation at once, each shipment ends up in 
     with scenarios {
   with_server(() => {
     (planner, _, ann) = appoint_all()
-    first = schedule_at(planner, 10, 12, 1)
+    first = schedule(planner, NewTrain { wagons: plain(1) })
     bookings = [1, 2, 3, 4].map(serial => book(ann, first, [long(serial)]))
     trains = simulate(only: [], () => tasks.map_index(3, i => {
-      if i > 0 { return schedule_at(planner, 10, 13, 1) }
+      if i > 0 {
+        return schedule(planner, NewTrain { departure: 13, wagons: plain(1) })
+      }
+
       cancel(ann, bookings[0]).text_at("status")
     }))
 
@@ -598,7 +630,8 @@ test "a booking gets the soonest inspection slots, or is refused if they'd be to
     with scenarios {
   with_server(() => {
     (planner, officer, ann) = appoint_all()
-    (train, later) = (schedule(planner, 10, wagon_count: 5), schedule(planner, 20))
+    (train, later) =
+      (schedule(planner, NewTrain { wagons: plain(5) }), schedule(planner, NewTrain { cutoff: 20 }))
     expect add_slot(planner, 2, 1).status() == 403 and add_slot(officer, -1, 1).status() == 400
     slots = [add_slot(officer, 10, 1), add_slot(officer, 5, 1), add_slot(officer, 2, 2)].map(
       it => it.text_at("id")
@@ -626,7 +659,7 @@ test "a booking that can wait gives way to an urgent one, but not to one that's 
   with_server(() => {
     (planner, officer, ann) = appoint_all()
     bo = appoint("bo", "declarant")
-    (tonight, next_week) = (schedule(planner, 10), schedule(planner, 10 + 7 * 24))
+    (tonight, next_week) = (schedule(planner), schedule(planner, NewTrain { cutoff: 10 + 7 * 24 }))
     (monday, tuesday) =
       (add_slot(officer, 4, 1).text_at("id"), add_slot(officer, 28, 1).text_at("id"))
     a = book(ann, next_week, [inspected(1)])
@@ -649,7 +682,7 @@ test "containers give way in turn, if each can stay inside its own cutoff" with 
   slot_count = each(2, 3)
   with_server(() => {
     (planner, officer, ann) = appoint_all()
-    trains = [10, 34, 58].map(hours => schedule(planner, hours))
+    trains = [10, 34, 58].map(hours => schedule(planner, NewTrain { cutoff: hours }))
     slots = List.filled_by(slot_count, day => add_slot(officer, 4 + 24 * day, 1).text_at("id"))
     (a, b) = (book(ann, trains[1], [inspected(1)]), book(ann, trains[2], [inspected(2)]))
     expect [a, b].map(it => slot_of(ann, it)) == slots[..2]
@@ -667,7 +700,7 @@ test "containers give way in turn, if each can stay inside its own cutoff" with 
 test "the newest shipment gives way to an inspection that customs orders" with scenarios {
   with_server(() => {
     (planner, officer, ann) = appoint_all()
-    (tonight, next_week) = (schedule(planner, 10), schedule(planner, 10 + 7 * 24))
+    (tonight, next_week) = (schedule(planner), schedule(planner, NewTrain { cutoff: 10 + 7 * 24 }))
     (monday, tuesday) =
       (add_slot(officer, 4, 2).text_at("id"), add_slot(officer, 28, 1).text_at("id"))
     (a, b) = (book(ann, next_week, [inspected(1)]), book(ann, next_week, [inspected(2)]))
@@ -682,7 +715,7 @@ test "a container that waits, rolls forward or comes off a final list can be urg
   cause = each("a new slot", "a missed slot", "an order")
   with_server(() => {
     (planner, officer, ann) = appoint_all()
-    trains = [5, 10, 100].map(hours => schedule(planner, hours))
+    trains = [5, 10, 100].map(hours => schedule(planner, NewTrain { cutoff: hours }))
     urgent =
       book_cleared(ann, officer, trains[if cause == "a new slot" { 1 } else { 0 }], [long(1)])
     if cause == "a missed slot" {
@@ -705,7 +738,7 @@ test "a container that waits, rolls forward or comes off a final list can be urg
 test "of two urgent bookings at once, one gets the place that another gives up" with scenarios {
   with_server(() => {
     (planner, officer, ann) = appoint_all()
-    (tonight, next_week) = (schedule(planner, 10), schedule(planner, 200))
+    (tonight, next_week) = (schedule(planner), schedule(planner, NewTrain { cutoff: 200 }))
     slots = [4, 28, 52].map(hours => add_slot(officer, hours, 1).text_at("id"))
     patient = book(ann, next_week, [inspected(1)])
     statuses = simulate(
@@ -719,7 +752,7 @@ test "of two urgent bookings at once, one gets the place that another gives up" 
 test "an ordered inspection withdraws a clearance, and a missed one is rebooked" with scenarios {
   with_server(() => {
     (planner, officer, ann) = appoint_all()
-    (train, _) = (schedule(planner, 10), schedule(planner, 20))
+    (train, _) = (schedule(planner), schedule(planner, NewTrain { cutoff: 20 }))
     booking = book_cleared(ann, officer, train, [long(1)])
     ordered = decide(officer, booking, 1, "order_inspection")
     expect ordered.text_at("containers.0.inspection") == "awaiting_slot"
@@ -739,7 +772,7 @@ test "an ordered inspection withdraws a clearance, and a missed one is rebooked"
 test "an inspection that customs ordered outlasts canceling and booking again" with scenarios {
   with_server(() => {
     (planner, officer, ann) = appoint_all()
-    train = schedule(planner, 10)
+    train = schedule(planner)
     _ = add_slot(officer, 2, 1)
     first = book(ann, train, [long(1), long(2)])
     _ = decide(officer, first, 1, "order_inspection")
@@ -760,7 +793,7 @@ test "an inspection that customs ordered outlasts canceling and booking again" w
 test "a canceled shipment frees its places, its slot and its containers" with scenarios {
   with_server(() => {
     (planner, officer, ann) = appoint_all()
-    train = schedule(planner, 10, wagon_count: 1)
+    train = schedule(planner, NewTrain { wagons: plain(1) })
     _ = add_slot(officer, 2, 1)
     (first, second) = (book(ann, train, [inspected(1)]), book(ann, train, [long(2)]))
     _ = decide(officer, second, 2, "order_inspection")
@@ -779,7 +812,7 @@ test "only the planner cancels from a final list, and nothing changes once the t
     with scenarios {
   with_server(() => {
     (planner, officer, ann) = appoint_all()
-    (train, next) = (schedule(planner, 10), schedule(planner, 20))
+    (train, next) = (schedule(planner), schedule(planner, NewTrain { cutoff: 20 }))
     bookings = [1, 2].map(serial => book_cleared(ann, officer, train, [long(serial)]))
     expect planner.post("/trains/{train}/depart", "").text_at("error") == "not_final"
     wait(11h)
@@ -800,11 +833,11 @@ test "only the planner cancels from a final list, and nothing changes once the t
 test "a departure is refused unless it names the final list's latest revision" with scenarios {
   with_server(() => {
     (planner, officer, ann) = appoint_all()
-    train = schedule(planner, 10)
+    train = schedule(planner)
     path = "/trains/{train}/depart"
     bookings = [1, 2].map(serial => book_cleared(ann, officer, train, [long(serial)]))
     expect planner.post(path, `{"revision":2}`).text_at("error") == "not_final"
-    expect planner.post("/trains/{train}/close", "").int_at("revision") == 1
+    expect close(planner, train).int_at("revision") == 1
     _ = decide(officer, bookings[0], 1, "hold")
 
     for body in [`{"revision":1}`, "", `{}`, `{"revision":3}`] {
@@ -827,7 +860,7 @@ test "a departure is refused unless it names the final list's latest revision" w
 test "a train whose final list was never revised departs with no body" with scenarios {
   with_server(() => {
     (planner, officer, ann) = appoint_all()
-    train = schedule(planner, 10)
+    train = schedule(planner)
     booking = book_cleared(ann, officer, train, [long(1)])
     wait(11h)
     expect planner.post("/trains/{train}/depart", "").text_at("stage") == "departed"
@@ -838,9 +871,9 @@ test "a train whose final list was never revised departs with no body" with scen
 test "of a hold and a departure that race, just one is recorded" with scenarios {
   with_server(() => {
     (planner, officer, ann) = appoint_all()
-    train = schedule(planner, 10)
+    train = schedule(planner)
     booking = book_cleared(ann, officer, train, [long(1)])
-    _ = planner.post("/trains/{train}/close", "")
+    _ = close(planner, train)
     statuses = simulate(only: [], () => tasks.map_index(2, i => {
       if i == 0 {
         return planner.post("/trains/{train}/depart", `{"revision":1}`).status()
@@ -858,7 +891,7 @@ test "of a hold and a departure that race, just one is recorded" with scenarios 
 test "a canceled train's shipments move to the next" with scenarios {
   with_server(() => {
     (planner, _, ann) = appoint_all()
-    (train, next) = (schedule(planner, 10), schedule(planner, 20))
+    (train, next) = (schedule(planner), schedule(planner, NewTrain { cutoff: 20 }))
     booking = book(ann, train, [long(1), long(2)])
     expect planner.post("/trains/{train}/cancel", "").text_at("left_behind.0.reason")
       == "train_canceled"
@@ -873,9 +906,9 @@ test "a shipment that has rolled forward gets its places, though the server is k
     with scenarios {
   with_server(() => {
     (planner, officer, ann) = appoint_all()
-    (train, next) = (schedule(planner, 10), schedule(planner, 20))
+    (train, next) = (schedule(planner), schedule(planner, NewTrain { cutoff: 20 }))
     booking = book_cleared(ann, officer, train, [long(1)])
-    _ = planner.post("/trains/{train}/close", "")
+    _ = close(planner, train)
     expect decide(officer, booking, 1, "hold").text_at("train") == next
     kill()
     start([])
@@ -889,7 +922,7 @@ test "a replacement takes a wagon's place and its containers, until the train de
     with scenarios {
   with_server(() => {
     (planner, officer, ann) = appoint_all()
-    train = schedule_abc(planner, [60, 60, 60], in_blocks)
+    train = schedule(planner, NewTrain { wagons: plain(3), in_blocks: true })
     cargo = [(long(1, 20), "C"), (short(2, 20), "B"), (short(3, 18), "B"), (long(4, 22), "A")]
     bookings = cargo.map(((it, to)) => book(ann, train, [it], to))
     provisional = swap_wagon(planner, train, "W2", "X9")
@@ -903,8 +936,8 @@ test "a replacement takes a wagon's place and its containers, until the train de
     expect bookings[1..3].all(it => latest(ann, it).text_at("containers.0.place.wagon") == "X9")
 
     for at, booking in bookings { _ = decide(officer, booking, at + 1, "clear") }
-    _ = planner.post("/trains/{train}/close", "")
-    revised = swap_wagon(planner, train, "X9", "Y4", 69, tare_kg: 21_000)
+    _ = close(planner, train)
+    revised = swap_wagon(planner, train, "X9", "Y4", wagon(69_000, tare_kg: 21_000))
     expect wagon_numbers(revised) == ["W1", "Y4", "W3"] and revised.int_at("revision") == 2
     expect revised.int_at("wagons.1.max_load_kg") == 69_000
     expect loads(planner, train) == [[1], [2, 3], [4]]
@@ -921,8 +954,8 @@ test "a replacement takes a wagon's place and its containers, until the train de
 test "an open train offers a stronger wagon to those that stand by" with scenarios {
   with_server(() => {
     (planner, _, ann) = appoint_all()
-    train = schedule_abc(planner, [60, 30], "")
-    (p, q) = (book(ann, train, [long(1, 40)], "A"), book(ann, train, [long(2, 40)], "A"))
+    train = schedule(planner, NewTrain { wagons: [wagon(60_000), wagon(30_000)] })
+    (p, q) = (book(ann, train, [long(1, 40)]), book(ann, train, [long(2, 40)]))
     expect q.text_at("standby_reason") == "no_room"
     _ = swap_wagon(planner, train, "W2", "X9")
     expect [p, q].all(it => latest(ann, it).text_at("status") == "placed")
@@ -933,9 +966,9 @@ test "each swap revises a final list, which gains no shipments, and a wagon may 
     with scenarios {
   with_server(() => {
     (planner, officer, ann) = appoint_all()
-    train = schedule_abc(planner, [60, 30], "")
-    bookings = [1, 2].map(serial => book_cleared(ann, officer, train, [long(serial, 40)], "A"))
-    _ = planner.post("/trains/{train}/close", "")
+    train = schedule(planner, NewTrain { wagons: [wagon(60_000), wagon(30_000)] })
+    bookings = [1, 2].map(serial => book_cleared(ann, officer, train, [long(serial, 40)]))
+    _ = close(planner, train)
     revised = swap_wagon(planner, train, "W2", "X9")
     expect wagon_numbers(revised) == ["W1", "X9"] and revised.int_at("revision") == 2
     expect loads(planner, train) == [[1], []]
@@ -949,9 +982,12 @@ test "each swap revises a final list, which gains no shipments, and a wagon may 
 test "an open train offers a stronger wagon to unscheduled shipments" with scenarios {
   with_server(() => {
     (planner, _, ann) = appoint_all()
-    (monday, tuesday) = (schedule_abc(planner, [60], ""), schedule_abc(planner, [30], "", day: 1))
-    late = book(ann, monday, [long(1, 40)], "A")
-    _ = planner.post("/trains/{monday}/close", "")
+    (monday, tuesday) = (
+      schedule(planner, NewTrain { wagons: plain(1) }),
+      schedule(planner, NewTrain { cutoff: 34, wagons: [wagon(30_000)] }),
+    )
+    late = book(ann, monday, [long(1, 40)])
+    _ = close(planner, monday)
     expect latest(ann, late).text_at("status") == "unscheduled"
 
     _ = swap_wagon(planner, tuesday, "W1", "X9")
@@ -964,8 +1000,8 @@ test "an open train offers a stronger wagon to unscheduled shipments" with scena
 test "a swap that's refused changes nothing" with scenarios {
   with_server(() => {
     (planner, officer, ann) = appoint_all()
-    train = schedule_abc(planner, [60, 60], limit(50_000))
-    _ = book(ann, train, [long(1, 20)], "A")
+    train = schedule(planner, NewTrain { max_train_kg: 50_000 })
+    _ = book(ann, train, [long(1, 20)])
     before = planner.get("/trains/{train}/wagons")
     for other in [ann, officer, enter("/login", "admin")] {
       expect swap_wagon(other, train, "W2", "X9").status() == 403
@@ -976,15 +1012,15 @@ test "a swap that's refused changes nothing" with scenarios {
       (swap_wagon(planner, train, "W7", "X9"), 404, "not_found"),
       (swap_wagon(planner, train, "W2", "W1"), 400, "duplicate_wagon"),
       (swap_wagon(planner, train, "W2", "W2"), 400, "duplicate_wagon"),
-      (swap_wagon(planner, train, "W2", "X9", tare_kg: 50_001), 400, "over_train_weight"),
+      (swap_wagon(planner, train, "W2", "X9", wagon(tare_kg: 50_001)), 400, "over_train_weight"),
     ] {
       expect refused.status() == status and refused.text_at("error") == code
     }
 
-    no_limit = swap_body("W2", "X9").replace(`"max_load_kg":60000,`, "")
-    for body in [no_limit, swap_body("W2", ""), swap_body("W2", "X9", 1001)] {
-      expect planner.post("/trains/{train}/swap", body).status() == 400
-    }
+    no_limit = `{"wagon":"W2","replacement":{"number":"X9","max_imbalance_kg":5000}}`
+    expect planner.post("/trains/{train}/swap", no_limit).status() == 400
+    expect swap_wagon(planner, train, "W2", "").status() == 400
+    expect swap_wagon(planner, train, "W2", "X9", wagon(1_001_000)).status() == 400
 
     expect planner.get("/trains/{train}/wagons").body == before.body
     _ = planner.post("/trains/{train}/cancel", "")
@@ -998,13 +1034,13 @@ test "a pair that's too heavy for the replacement takes an empty wagon, or rolls
   has_spare = each(true, false)
   with_server(() => {
     (planner, officer, ann) = appoint_all()
-    train = schedule_abc(planner, if has_spare { [60, 60, 60] } else { [60, 60] }, "")
-    next = schedule_abc(planner, [60], "", day: 1)
-    _ = book_cleared(ann, officer, train, [long(1, 35)], "A")
-    shorts = [2, 3].map(serial => book_cleared(ann, officer, train, [short(serial, 20)], "A"))
-    _ = planner.post("/trains/{train}/close", "")
+    train = schedule(planner, NewTrain { wagons: plain(if has_spare { 3 } else { 2 }) })
+    next = schedule(planner, NewTrain { cutoff: 34, wagons: plain(1) })
+    _ = book_cleared(ann, officer, train, [long(1, 35)])
+    shorts = [2, 3].map(serial => book_cleared(ann, officer, train, [short(serial, 20)]))
+    _ = close(planner, train)
 
-    revised = swap_wagon(planner, train, "W2", "X9", 30)
+    revised = swap_wagon(planner, train, "W2", "X9", wagon(30_000))
     expect revised.int_at("revision") == 2
     expect loads(planner, train) == if has_spare { [[1], [], [2, 3]] } else { [[1], []] }
     expect shorts.all(
@@ -1018,24 +1054,25 @@ test "a heavier replacement takes the newest off, whether the train is open or f
   is_final = each(true, false)
   with_server(() => {
     (planner, officer, ann) = appoint_all()
-    train = schedule_abc(planner, [60, 60], limit(80_000), tare_kg: 20_000)
-    bookings = [1, 2].map(serial => book_cleared(ann, officer, train, [long(serial, 20)], "A"))
-    if is_final { _ = planner.post("/trains/{train}/close", "") }
+    train = schedule(planner, NewTrain { wagons: plain(2, tare_kg: 20_000), max_train_kg: 80_000 })
+    bookings = [1, 2].map(serial => book_cleared(ann, officer, train, [long(serial, 20)]))
+    if is_final { _ = close(planner, train) }
 
-    list = swap_wagon(planner, train, "W1", "X9", tare_kg: 20_001)
+    list = swap_wagon(planner, train, "W1", "X9", wagon(tare_kg: 20_001))
     expect loads(planner, train) == [[1], []] and list.int_at("train_kg") == 60_001
     if is_final {
       expect reasons(list) == ["train_weight"] and list.int_at("revision") == 2
       expect latest(ann, bookings[1]).text_at("status") == "unscheduled"
     } else {
       expect latest(ann, bookings[1]).text_at("standby_reason") == "train_weight"
-      _ = swap_wagon(planner, train, "X9", "W1", tare_kg: 20_000)
+      _ = swap_wagon(planner, train, "X9", "W1", wagon(tare_kg: 20_000))
       expect loads(planner, train) == [[1], [2]]
     }
 
-    expect swap_wagon(planner, train, "W2", "Y4", tare_kg: 60_001).status() == 400
+    expect swap_wagon(planner, train, "W2", "Y4", wagon(tare_kg: 60_001)).status() == 400
     tares = if is_final { 59_999 } else { 60_000 }
-    expect swap_wagon(planner, train, "W2", "Y4", tare_kg: tares).int_at("train_kg") == 80_000
+    expect swap_wagon(planner, train, "W2", "Y4", wagon(tare_kg: tares)).int_at("train_kg")
+      == 80_000
     expect loads(planner, train) == [[], []]
   })
 }
@@ -1044,14 +1081,17 @@ test "a shipment that needs no partner stays as it's loaded, though an older one
     with scenarios {
   with_server(() => {
     (planner, officer, ann) = appoint_all()
-    train =
-      schedule_wagons(planner, [(40_000, 5_000, 20_000), (60_000, 2_000, 20_000)], limit(78_000))
-    p = book_cleared(ann, officer, train, [short(1, 8)], "A")
-    _ = book_cleared(ann, officer, train, [long(2, 25), short(3, 4)], "A")
-    _ = planner.post("/trains/{train}/close", "")
+    train = schedule(planner, NewTrain {
+      wagons: [wagon(40_000, 5_000, 20_000), wagon(60_000, 2_000, 20_000)],
+      max_train_kg: 78_000,
+    })
+
+    p = book_cleared(ann, officer, train, [short(1, 8)])
+    _ = book_cleared(ann, officer, train, [long(2, 25), short(3, 4)])
+    _ = close(planner, train)
     expect loads(planner, train) == [[1, 3], [2]]
 
-    list = swap_for(planner, train, "W2", (60_000, 2_000, 22_000))
+    list = swap_wagon(planner, train, "W2", "X", wagon(60_000, 2_000, 22_000))
     expect loads(planner, train) == [[3], [2]] and list.int_at("train_kg") == 71_000
     expect reasons(list) == ["train_weight"]
     expect list.text_at("left_behind.0.shipment") == p.text_at("id")
@@ -1062,12 +1102,13 @@ test "a partner that comes off for weight doesn't count against an older shipmen
   is_final = each(true, false)
   with_server(() => {
     (planner, officer, ann) = appoint_all()
-    train = schedule_abc(planner, [60, 60, 60], limit(70_000), tare_kg: 18_000)
+    train = schedule(planner, NewTrain { wagons: plain(3, tare_kg: 18_000), max_train_kg: 70_000 })
     bookings =
-      [short(1, 8), short(2, 4), long(3, 4)].map(it => book_cleared(ann, officer, train, [it], "A"))
-    if is_final { _ = planner.post("/trains/{train}/close", "") }
+      [short(1, 8), short(2, 4), long(3, 4)].map(it => book_cleared(ann, officer, train, [it]))
+    if is_final { _ = close(planner, train) }
 
-    expect swap_wagon(planner, train, "W3", "X", tare_kg: 27_000).int_at("train_kg") == 67_000
+    expect swap_wagon(planner, train, "W3", "X", wagon(tare_kg: 27_000)).int_at("train_kg")
+      == 67_000
     expect loads(planner, train) == [[2], [], []]
     reason = if is_final { "last_miss.reason" } else { "standby_reason" }
     expect [0, 2].all(at => latest(ann, bookings[at]).text_at(reason) == "train_weight")
@@ -1077,15 +1118,15 @@ test "a partner that comes off for weight doesn't count against an older shipmen
 test "one kilogram takes off the newest shipment, and not the one on the old wagon" with scenarios {
   with_server(() => {
     (planner, officer, ann) = appoint_all()
-    train = schedule_abc(planner, [60, 60, 60, 60], limit(205_000), tare_kg: 20_000)
-    _ = book_cleared(ann, officer, train, List.filled_by(6, at => short(at + 1, 20)), "A")
-    _ = book_cleared(ann, officer, train, [long(7, 5)], "A")
-    _ = planner.post("/trains/{train}/close", "")
+    train = schedule(planner, NewTrain { wagons: plain(4, tare_kg: 20_000), max_train_kg: 205_000 })
+    _ = book_cleared(ann, officer, train, List.filled_by(6, at => short(at + 1, 20)))
+    _ = book_cleared(ann, officer, train, [long(7, 5)])
+    _ = close(planner, train)
     before = loads(planner, train)
 
-    list = swap_wagon(planner, train, "W2", "X", tare_kg: 20_001)
+    list = swap_wagon(planner, train, "W2", "X", wagon(tare_kg: 20_001))
     expect reasons(list) == ["train_weight"] and list.int_at("train_kg") == 200_001
-    expect loads(planner, train) == before.map(wagon => wagon.filter(it => it != 7))
+    expect loads(planner, train) == before.map(load => load.filter(it => it != 7))
   })
 }
 
@@ -1097,7 +1138,7 @@ fn close_with(
 ) -> List<List<Int>> {
   (planner, officer, ann) = members
   for (it, to) in containers { _ = book_cleared(ann, officer, train, [it], to) }
-  _ = planner.post("/trains/{train}/close", "")
+  _ = close(planner, train)
   loads(planner, train)
 }
 
@@ -1112,11 +1153,11 @@ test "a final list moves one other load if that keeps a shipment, and otherwise 
   (wagon_count, weights, expected, left_behind) = each(cases)
   with_server(() => {
     (planner, officer, ann) = appoint_all()
-    train = schedule_abc(planner, List.filled(wagon_count, 60), "")
+    train = schedule(planner, NewTrain { wagons: plain(wagon_count) })
     before = close_with((planner, officer, ann), train, weights.map(it => (long(it, it), "A"[..])))
     expect before[..weights.size].map(it => it[0]) == weights
 
-    list = swap_wagon(planner, train, "W1", "X", 30)
+    list = swap_wagon(planner, train, "W1", "X", wagon(30_000))
     expect loads(planner, train) == expected
     expect reasons(list) == left_behind and list.int_at("revision") == 2
   })
@@ -1125,12 +1166,12 @@ test "a final list moves one other load if that keeps a shipment, and otherwise 
 test "a shipment's own loads change places, if the replacement can't balance one" with scenarios {
   with_server(() => {
     (planner, officer, ann) = appoint_all()
-    train = schedule_abc(planner, [40, 40], "")
-    _ = book_cleared(ann, officer, train, [long(1, 30), short(2, 12), short(3, 8)], "A")
-    _ = planner.post("/trains/{train}/close", "")
+    train = schedule(planner, NewTrain { wagons: [wagon(40_000), wagon(40_000)] })
+    _ = book_cleared(ann, officer, train, [long(1, 30), short(2, 12), short(3, 8)])
+    _ = close(planner, train)
     expect loads(planner, train) == [[1], [2, 3]]
 
-    expect reasons(swap_for(planner, train, "W2", (60_000, 2_000, 0))) == []
+    expect reasons(swap_wagon(planner, train, "W2", "X", wagon(60_000, 2_000, 0))) == []
     expect loads(planner, train) == [[2, 3], [1]]
   })
 }
@@ -1138,11 +1179,11 @@ test "a shipment's own loads change places, if the replacement can't balance one
 test "a block on a final list moves back, to keep a shipment in the one ahead" with scenarios {
   with_server(() => {
     (planner, officer, ann) = appoint_all()
-    train = schedule_abc(planner, [60, 60, 60], in_blocks)
+    train = schedule(planner, NewTrain { wagons: plain(3), in_blocks: true })
     expect close_with((planner, officer, ann), train, [(long(1, 40), "C"), (long(2, 20), "A")])
       == [[1], [2], []]
 
-    list = swap_wagon(planner, train, "W1", "X", 30)
+    list = swap_wagon(planner, train, "W1", "X", wagon(30_000))
     expect loads(planner, train) == [[], [1], [2]]
     expect reasons(list) == [] and list.int_at("revision") == 2
   })
@@ -1151,9 +1192,9 @@ test "a block on a final list moves back, to keep a shipment in the one ahead" w
 test "of two swaps of one wagon and a departure that race, just one is recorded" with scenarios {
   with_server(() => {
     (planner, officer, ann) = appoint_all()
-    train = schedule(planner, 10)
+    train = schedule(planner)
     _ = book_cleared(ann, officer, train, [long(1)])
-    _ = planner.post("/trains/{train}/close", "")
+    _ = close(planner, train)
     statuses = simulate(only: [], () => tasks.map_index(3, i => {
       if i == 0 {
         return planner.post("/trains/{train}/depart", `{"revision":1}`).status()
@@ -1174,7 +1215,7 @@ test "of several who book at once, one gets the container and one the last slot"
   with_server(() => {
     (planner, officer, ann) = appoint_all()
     declarants = [ann, appoint("bo", "declarant")]
-    train = schedule(planner, 10, wagon_count: 4)
+    train = schedule(planner, NewTrain { wagons: plain(4) })
     _ = add_slot(officer, 2, 1)
     wanted = [long(1), long(1), inspected(2), inspected(3)]
     statuses = simulate(
@@ -1189,10 +1230,10 @@ test "of several who book at once, one gets the container and one the last slot"
 test "a hold that races with closing the train always takes both partners off" with scenarios {
   with_server(() => {
     (planner, officer, ann) = appoint_all()
-    (train, next) = (schedule(planner, 10), schedule(planner, 20))
+    (train, next) = (schedule(planner), schedule(planner, NewTrain { cutoff: 20 }))
     bookings = [1, 2].map(serial => book_cleared(ann, officer, train, [short(serial, 20)]))
     statuses = simulate(only: [], () => tasks.map_index(2, i => {
-      if i == 0 { return planner.post("/trains/{train}/close", "").status() }
+      if i == 0 { return close(planner, train).status() }
       decide(officer, bookings[0], 1, "hold").status()
     }))
 
@@ -1208,7 +1249,7 @@ test "whatever fails, an acknowledged booking is kept and a retry doesn't repeat
   set_time_limit(5m)
   with_server(() => {
     (planner, _, ann) = appoint_all()
-    train = schedule(planner, 1)
+    train = schedule(planner, NewTrain { cutoff: 1 })
     keyed = [1, 2].map(serial => ann.with_header("idempotency-key", "key-{serial}"))
     replies = simulate(() => tasks.map_index(2, i => book(keyed[i], train, [short(i + 1, 20)])))
     for reply in replies {
@@ -1229,9 +1270,10 @@ test "whatever fails at the cutoff, each shipment is rolled forward once" with s
   set_time_limit(5m)
   with_server(() => {
     (planner, officer, ann) = appoint_all()
-    (train, next) = (schedule(planner, 1), schedule(planner, 20))
+    (train, next) =
+      (schedule(planner, NewTrain { cutoff: 1 }), schedule(planner, NewTrain { cutoff: 20 }))
     bookings = [book(ann, train, [short(1, 20)]), book_cleared(ann, officer, train, [short(2, 19)])]
-    wait(3598s)
+    wait_until(hour(1) - 2s)
     expect loads(planner, train) == [[1, 2], []]
     simulate(() => wait(3s))
 
@@ -1247,14 +1289,18 @@ fn set_up_customer(name: Str) -> Customer {
   declarant = as_user(name).with_login(appoint(name, "declarant").post("/password", unchanged))
   (planner, officer) =
     (appoint("pat{name.bytes[0]}", "planner"), appoint("cy{name.bytes[0]}", "customs"))
-  (first, second, third) = (schedule(planner, 1), schedule(planner, 5), schedule(planner, 30))
+  (first, second, third) = (
+    schedule(planner, NewTrain { cutoff: 1 }),
+    schedule(planner, NewTrain { cutoff: 5 }),
+    schedule(planner, NewTrain { cutoff: 30 }),
+  )
   serial = Int(name.bytes[0]) * 100
   _ = add_slot(officer, 1, 1)
   _ = book_cleared(declarant, officer, first, [short(serial, 20)])
   _ = book_cleared(declarant, officer, first, [short(serial + 1, 20), long(serial + 2)])
   _ = book(declarant, second, [inspected(serial + 3)])
   _ = cancel(declarant, book(declarant, third, [long(serial + 4)]))
-  _ = planner.post("/trains/{first}/close", "")
+  _ = close(planner, first)
   _ = swap_wagon(planner, third, "W1", "X9")
   Customer {
     people: [declarant],
@@ -1298,7 +1344,10 @@ test "a declarant can't tell what another has booked, or how it stands with cust
       (planner, officer, ann) = appoint_all()
       bo = appoint("bo", "declarant")
       outsiders = [bo, enter("/join", "di"), anonymous()]
-      (train, _) = (schedule(planner, 10, wagon_count: 3), schedule(planner, 20))
+      (train, _) = (
+        schedule(planner, NewTrain { wagons: plain(3) }),
+        schedule(planner, NewTrain { cutoff: 20 }),
+      )
 
       // Ann's short container shares a wagon with Bo's.
       _ = book_cleared(bo, officer, train, [short(1, 20)])

@@ -1,6 +1,7 @@
 // What the scenes do at the terminal, and how they read its replies.
-import json
-import server/scenarios { Reply, TestClient, anonymous, as_user }
+import json { Json }
+import time
+import server/scenarios { Reply, TestClient, anonymous, as_user, wait }
 import ../samples { number }
 
 // Members
@@ -25,132 +26,80 @@ pub fn set_role(admin: TestClient, id: Str, role: Str) -> Reply {
   admin.put("/members/{id}/role", json.object().put("role", role).finish())
 }
 
+// Times
+
+// This many hours after 09:00 on the day that every scene begins, which is just before its start.
+pub fn hour(hours: Int) -> Moment {
+  (time.parse("2027-03-01T09:00:00Z") else panic("it's a time")) + 1h * hours
+}
+
+pub fn wait_until(moment: Moment) { wait(moment - Clock.now()) }
+
 // Trains
 
-// A train whose cutoff is `hours` from now. Each wagon takes 60 t, at most 5 t out of balance.
-pub fn train_body(hours: Int, wagon_count: Int = 2, stops: [Str] = ["KZALA", "UZTAS"]) -> Text {
-  cutoff = Clock.now() + 1h * hours
-  train_body_at("T{hours}", cutoff, cutoff + 2h, wagon_count, stops)
+// A train's wagons are W1, W2 and so on, unless they're given numbers.
+pub data NewWagon is Json {
+  number: Text? = none,
+  max_load_kg: Int,
+  max_imbalance_kg: Int,
+  tare_kg: Int? = none,
 }
 
-fn train_body_at(
-  name: Str,
-  cutoff: Moment,
-  departure: Moment,
-  wagon_count: Int,
-  stops: [Str],
-) -> Text {
-  wagons = List.filled_by(wagon_count, i => {
-    "\{\"number\":\"W{i + 1}\",\"max_load_kg\":60000,\"max_imbalance_kg\":5000}"
-  })
-
-  times = "\"cutoff_at\":\"{cutoff}\",\"departs_at\":\"{departure}\""
-  "\{\"name\":\"{name}\",{times},\"stops\":{json.encode(stops)},\"wagons\":[{wagons.join(",")}]}"
+pub fn wagon(
+  max_load_kg: Int = 60_000,
+  max_imbalance_kg: Int = 5_000,
+  tare_kg: Int? = none,
+) -> NewWagon {
+  NewWagon { max_load_kg, max_imbalance_kg, tare_kg }
 }
 
-pub fn schedule(
-  planner: TestClient,
-  hours: Int,
-  wagon_count: Int = 2,
-  stops: [Str] = ["KZALA", "UZTAS"],
-) -> Text {
-  planner.post("/trains", train_body(hours, wagon_count, stops)).text_at("id")
+pub fn plain(count: Size, tare_kg: Int? = none) -> List<NewWagon> {
+  List.filled(count, wagon(tare_kg: tare_kg))
 }
 
-// Like `schedule`, but each wagon has its own limits on load and balance, in tonnes.
-pub fn schedule_mixed(planner: TestClient, hours: Int, limits: [(Int, Int)]) -> Text {
-  var body = train_body(hours, limits.size)
-  for at, (load, imbalance) in limits {
-    body = body.replace(
-      "W{at + 1}\",\"max_load_kg\":60000,\"max_imbalance_kg\":5000",
-      "W{at + 1}\",\"max_load_kg\":{1000 * load},\"max_imbalance_kg\":{1000 * imbalance}",
-    )
-  }
-
-  planner.post("/trains", body).text_at("id")
+// Its times are hours, and it leaves two hours after its cutoff unless it has a `departure`.
+pub data NewTrain {
+  cutoff: Int = 10,
+  departure: Int? = none,
+  stops: List<Text> = ["A", "B", "C"],
+  wagons: List<NewWagon> = plain(2),
+  in_blocks: Bool = false,
+  max_train_kg: Int? = none,
 }
 
-// A train that calls at A, B and C. `wagons` has the tonnes that each takes, and `options` has more
-// fields of the body, each followed by a comma.
-pub fn abc_body(wagons: [Int], options: Str, tare_kg: Int = 0, day: Int = 0) -> Text {
-  cutoff = Moment.epoch() + 24h * (21_000 + day)
-  var body = train_body_at("T", cutoff, cutoff + 2h, wagons.size, ["A", "B", "C"])
-  for at, tonnes in wagons {
-    body = body.replace(
-      "W{at + 1}\",\"max_load_kg\":60000",
-      "W{at + 1}\",\"tare_kg\":{tare_kg},\"max_load_kg\":{1000 * tonnes}",
-    )
-  }
-
-  "\{{options}{body[1..]}"
+// It leaves out the options that the train doesn't use, as a caller may.
+pub fn post_train(client: TestClient, train: NewTrain = NewTrain {}) -> Reply {
+  var wagons = copy train.wagons
+  for at, edit it in wagons { it.number = it.number else "W{at + 1}" }
+  var body = json.object()
+    .put("name", "T{train.cutoff}")
+    .put("cutoff_at", hour(train.cutoff))
+    .put("departs_at", hour(train.departure else (train.cutoff + 2)))
+    .put("stops", train.stops)
+    .put("wagons", wagons)
+  if train.in_blocks { body = body.put("in_blocks", true) }
+  if train.max_train_kg is some(kg) { body = body.put("max_train_kg", kg) }
+  client.post("/trains", body.finish())
 }
 
-pub fn schedule_abc(
-  planner: TestClient,
-  wagons: [Int],
-  options: Str,
-  tare_kg: Int = 0,
-  day: Int = 0,
-) -> Text {
-  planner.post("/trains", abc_body(wagons, options, tare_kg, day)).text_at("id")
+// Returns the train's id.
+pub fn schedule(planner: TestClient, train: NewTrain = NewTrain {}) -> Text {
+  post_train(planner, train).text_at("id")
 }
 
-pub fn limit(max_train_kg: Int) -> Text { "\"max_train_kg\":{max_train_kg}," }
-
-pub const in_blocks = `"in_blocks":true,`
-
-// Like `schedule`, but its cutoff and departure are these hours of one day, so that trains can tie.
-pub fn schedule_at(planner: TestClient, cutoff: Int, departure: Int, wagon_count: Int) -> Text {
-  day = Moment.epoch() + 24h * 21_000
-  body = train_body_at("T", day + 1h * cutoff, day + 1h * departure, wagon_count, ["KZALA"])
-  planner.post("/trains", body).text_at("id")
-}
-
-// A wagon's load limit, balance limit and tare, in kg.
-fn wagon_body(name: Str, figures: (Int, Int, Int)) -> Text {
-  json.object()
-    .put("number", name)
-    .put("max_load_kg", figures.0)
-    .put("max_imbalance_kg", figures.1)
-    .put("tare_kg", figures.2)
-    .finish()
-}
-
-// Like `schedule_abc`, but each wagon has its own figures.
-pub fn schedule_wagons(
-  planner: TestClient,
-  wagons: [(Int, Int, Int)],
-  options: Str = "",
-  day: Int = 0,
-) -> Text {
-  listed = List.filled_by(wagons.size, at => wagon_body("W{at + 1}", wagons[at])).join(",")
-  body = abc_body([], options, day: day).replace(`"wagons":[]`, "\"wagons\":[{listed}]")
-  planner.post("/trains", body).text_at("id")
-}
-
-pub fn swap_body(wagon: Str, replacement: Str, tonnes: Int = 60, tare_kg: Int? = none) -> Text {
-  var fields = json.object()
-    .put("number", replacement)
-    .put("max_load_kg", 1000 * tonnes)
-    .put("max_imbalance_kg", 5000)
-  if tare_kg is some(kg) { fields = fields.put("tare_kg", kg) }
-  json.object().put("wagon", wagon).object("replacement", fields).finish()
-}
+pub fn close(client: TestClient, train: Str) -> Reply { client.post("/trains/{train}/close", "") }
 
 pub fn swap_wagon(
   client: TestClient,
   train: Str,
-  wagon: Str,
-  replacement: Str,
-  tonnes: Int = 60,
-  tare_kg: Int? = none,
+  old_number: Str,
+  new_number: Str,
+  replacement: NewWagon = wagon(),
 ) -> Reply {
-  client.post("/trains/{train}/swap", swap_body(wagon, replacement, tonnes, tare_kg))
-}
-
-pub fn swap_for(planner: TestClient, train: Str, wagon: Str, figures: (Int, Int, Int)) -> Reply {
-  body = "\{\"wagon\":\"{wagon}\",\"replacement\":{wagon_body("X", figures)}}"
-  planner.post("/trains/{train}/swap", body)
+  body = json.object()
+    .put("wagon", old_number)
+    .put("replacement", NewWagon { ..replacement, number: new_number })
+  client.post("/trains/{train}/swap", body.finish())
 }
 
 // Shipments
@@ -169,7 +118,7 @@ pub fn long(serial: Int, tonnes: Int = 25) -> Text { container(serial, "long", t
 
 pub fn inspected(serial: Int) -> Text { long(serial).replace("}", `,"needs_inspection":true}`) }
 
-pub fn book(declarant: TestClient, train: Str, containers: [Text], to: Str = "KZALA") -> Reply {
+pub fn book(declarant: TestClient, train: Str, containers: [Text], to: Str = "A") -> Reply {
   declarant.post(
     "/trains/{train}/shipments",
     "\{\"destination\":\"{to}\",\"containers\":[{containers.join(",")}]}",
@@ -182,7 +131,7 @@ pub fn book_cleared(
   officer: TestClient,
   train: Str,
   containers: [Text],
-  to: Str = "KZALA",
+  to: Str = "A",
 ) -> Reply {
   booking = book(declarant, train, containers, to)
   for at in 0..containers.size {
@@ -208,10 +157,9 @@ pub fn decide(officer: TestClient, booking: Reply, serial: Int, decision: Str) -
   officer.post(path, json.object().put("decision", decision).finish())
 }
 
-// A slot of one hour, which starts `hours` from now.
-pub fn add_slot(officer: TestClient, hours: Int, capacity: Int) -> Reply {
-  starts = Clock.now() + 1h * hours
-  body = json.object().put("starts_at", "{starts}").put("ends_at", "{starts + 1h}")
+// A slot of one hour.
+pub fn add_slot(officer: TestClient, start: Int, capacity: Int) -> Reply {
+  body = json.object().put("starts_at", hour(start)).put("ends_at", hour(start + 1))
   officer.post("/slots", body.put("capacity", capacity).finish())
 }
 
@@ -225,9 +173,9 @@ pub fn slot_of(client: TestClient, booking: Reply) -> Text {
 // The serial numbers of the containers on each wagon.
 pub fn loads(planner: TestClient, train: Str) -> List<List<Int>> {
   list = planner.get("/trains/{train}/wagons")
-  List.filled_by(list.int_at("wagons.size"), wagon => {
-    List.filled_by(list.int_at("wagons.{wagon}.containers.size"), at => {
-      serial_at(list, "wagons.{wagon}.containers.{at}")
+  List.filled_by(list.int_at("wagons.size"), place => {
+    List.filled_by(list.int_at("wagons.{place}.containers.size"), at => {
+      serial_at(list, "wagons.{place}.containers.{at}")
     })
   })
 }
