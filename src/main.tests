@@ -84,11 +84,11 @@ test "a heavy container stands by until another declarant's can balance it" with
   with_server(() => {
     (ann, bo) = (appoint("ann", "declarant"), appoint("bo", "declarant"))
     train = schedule(appoint("pat", "planner"), NewTrain { wagons: plain(1) })
-    first = book(ann, train, [short(1, 22)])
+    first = book(ann, train, [short(1, 22_000)])
     expect first.status() == 201 and first.text_at("standby_reason") == "no_partner"
-    expect book(bo, train, [short(2, 22)], to: "B").text_at("status") == "standby"
+    expect book(bo, train, [short(2, 22_000)], to: "B").text_at("status") == "standby"
 
-    second = book(bo, train, [short(3, 18)])
+    second = book(bo, train, [short(3, 18_000)])
     expect second.json_at("containers.0.place") == `{"wagon":"W1","position":"rear"}`
     expect latest(ann, first).json_at("containers.0.place") == `{"wagon":"W1","position":"front"}`
     expect book(ann, train, [long(4)]).text_at("standby_reason") == "no_room"
@@ -103,7 +103,7 @@ test "a long container leaves a short one the only wagon that can balance it" wi
   with_server(() => {
     (planner, officer, ann) = appoint_all()
     train = schedule(planner, NewTrain { wagons: [wagon(60_000, 10_000), wagon(69_000, 4_000)] })
-    booking = book_cleared(ann, officer, train, [long(1, 15), short(2, 6)])
+    booking = book_cleared(ann, officer, train, [long(1, 15_000), short(2, 6_000)])
     wait(11h)
     expect latest(ann, booking).text_at("status") == "on_final_list"
     expect loads(planner, train) == [[2], [1]]
@@ -114,7 +114,7 @@ test "a long container moves over for two short ones that need its wagon" with s
   with_server(() => {
     (planner, officer, ann) = appoint_all()
     train = schedule(planner, NewTrain { wagons: [wagon(60_000, 10_000), wagon(69_000, 4_000)] })
-    for it in [long(1, 15), short(2, 32), short(3, 20), short(4, 12)] {
+    for it in [long(1, 15_000), short(2, 32_000), short(3, 20_000), short(4, 12_000)] {
       _ = book_cleared(ann, officer, train, [it])
     }
 
@@ -132,11 +132,15 @@ test "a booking that could never ride is refused" with scenarios {
     expect book(ann, train, []).status() == 400 and book(ann, train, [long(1, 0)]).status() == 400
     expect book(ann, train, [long(1), long(1)]).text_at("error") == "duplicate_container"
     expect book(ann, train, [long(1)], to: "CNXIA").text_at("error") == "not_a_stop"
-    for containers in [[long(1, 61)][..], [short(1, 33)], [long(1), long(2), short(3, 4)]] {
+    for containers in [
+      [long(1, 61_000)][..],
+      [short(1, 33_000)],
+      [long(1), long(2), short(3, 4_000)],
+    ] {
       expect book(ann, train, containers).text_at("error") == "does_not_fit"
     }
 
-    expect book(ann, train, [long(1, 60), short(2, 32)]).status() == 201
+    expect book(ann, train, [long(1, 60_000), short(2, 32_000)]).status() == 201
     expect book(ann, other, [long(3), long(1)]).text_at("error") == "already_booked"
     wait(10h)
     expect book(ann, train, [long(3)]).text_at("error") == "train_closed"
@@ -151,7 +155,7 @@ test "a train's standby list has a limit" with scenarios {
       expect book(ann, train, List.filled_by(80, i => long(first + i))).status() == 201
     }
 
-    expect book(ann, train, [short(999, 4)]).text_at("error") == "standby_full"
+    expect book(ann, train, [short(999, 4_000)]).text_at("error") == "standby_full"
   })
 }
 
@@ -159,8 +163,8 @@ test "the planner gets a wagon list, which declarants can't see" with scenarios 
   with_server(() => {
     (planner, ann) = (appoint("pat", "planner"), appoint("ann", "declarant"))
     train = schedule(planner, NewTrain { wagons: plain(3) })
-    _ = book(ann, train, [short(1, 20), long(2), short(3, 23)], to: "B")
-    waiting = book(ann, train, [short(4, 20)])
+    _ = book(ann, train, [short(1, 20_000), long(2), short(3, 23_000)], to: "B")
+    waiting = book(ann, train, [short(4, 20_000)])
     expect loads(planner, train) == [[2], [3, 1], []]
 
     list = planner.get("/trains/{train}/wagons")
@@ -177,7 +181,7 @@ test "a train weighs its containers and all its tares, which don't count against
   with_server(() => {
     (planner, _, ann) = appoint_all()
     train = schedule(planner, NewTrain { wagons: plain(2, tare_kg: 1_000_000) })
-    expect book(ann, train, [long(1, 60)]).text_at("status") == "placed"
+    expect book(ann, train, [long(1, 60_000)]).text_at("status") == "placed"
     expect train_kg(planner, train) == 2_060_000
 
     canceled = planner.post("/trains/{train}/cancel", "")
@@ -195,9 +199,8 @@ test "a shipment that would put the train over stands by, until a cancellation f
   with_server(() => {
     (planner, _, ann) = appoint_all()
     train = schedule(planner, NewTrain { wagons: plain(4, tare_kg: 20_000), max_train_kg: 140_000 })
-    [_, q, r, _] = [long(1, 30), long(2, 25), long(3, 10), long(4, 5)].map(it => book(ann, train, [
-      it,
-    ])) else panic("there are four")
+    cargo = [long(1, 30_000), long(2, 25_000), long(3, 10_000), long(4, 5_000)]
+    [_, q, r, _] = cargo.map(it => book(ann, train, [it])) else panic("there are four")
     expect loads(planner, train) == [[1], [2], [4], []] and train_kg(planner, train) == 140_000
     expect latest(ann, r).text_at("standby_reason") == "train_weight"
     list = planner.get("/trains/{train}/wagons")
@@ -206,9 +209,10 @@ test "a shipment that would put the train over stands by, until a cancellation f
 
     _ = cancel(ann, q)
     expect latest(ann, r).text_at("status") == "placed" and train_kg(planner, train) == 125_000
-    too_heavy = book(ann, train, [long(5, 30), long(6, 30).replace("30000", "30001")])
+    too_heavy = book(ann, train, [long(5, 30_000), long(6, 30_001)])
     expect too_heavy.status() == 409 and too_heavy.text_at("error") == "does_not_fit"
-    expect book(ann, train, [long(5, 30), long(6, 30)]).text_at("standby_reason") == "train_weight"
+    expect book(ann, train, [long(5, 30_000), long(6, 30_000)]).text_at("standby_reason")
+      == "train_weight"
 
     timetable = ann.get("/trains")
     expect timetable.int_at("items.0.max_train_kg") == 140_000
@@ -219,13 +223,11 @@ test "a shipment that would put the train over stands by, until a cancellation f
 test "a train's weight limit has to cover its tares" with scenarios {
   with_server(() => {
     planner = appoint("pat", "planner")
-    refused =
-      post_train(planner, NewTrain { wagons: plain(4, tare_kg: 20_000), max_train_kg: 79_999 })
+    wagons = plain(4, tare_kg: 20_000)
+    refused = post_train(planner, NewTrain { wagons, max_train_kg: 79_999 })
     expect refused.status() == 400 and refused.text_at("error") == "over_train_weight"
     for kg in [80_000, 6_000_000, 100_000_000] {
-      expect post_train(planner, NewTrain { wagons: plain(4, tare_kg: 20_000), max_train_kg: kg })
-          .status()
-        == 201
+      expect post_train(planner, NewTrain { wagons, max_train_kg: kg }).status() == 201
     }
 
     for kg in [0, 100_000_001] {
@@ -243,12 +245,12 @@ test "loads shift to keep a train in blocks, until its final list is revised" wi
     (planner, officer, ann) = appoint_all()
     train = schedule(planner, NewTrain { wagons: plain(6), in_blocks: true })
     expect blocks_on(planner, train) == []
-    _ = book_cleared(ann, officer, train, [long(1, 20)])
-    _ = book(ann, train, [long(2, 21)], "C")
-    held = book_cleared(ann, officer, train, [short(3, 20)], "B")
-    _ = book_cleared(ann, officer, train, [long(4, 22)])
-    partner = book_cleared(ann, officer, train, [short(5, 18)], "B")
-    _ = book_cleared(ann, officer, train, [long(6, 23)], "C")
+    _ = book_cleared(ann, officer, train, [long(1, 20_000)])
+    _ = book(ann, train, [long(2, 21_000)], "C")
+    held = book_cleared(ann, officer, train, [short(3, 20_000)], "B")
+    _ = book_cleared(ann, officer, train, [long(4, 22_000)])
+    partner = book_cleared(ann, officer, train, [short(5, 18_000)], "B")
+    _ = book_cleared(ann, officer, train, [long(6, 23_000)], "C")
     expect loads(planner, train) == [[2], [6], [3, 5], [1], [4], []]
     expect train_kg(planner, train) == 124_000
     expect blocks_on(planner, train) == ["C W1 W2 2 44000", "B W3 W3 2 38000", "A W4 W5 2 42000"]
@@ -269,11 +271,11 @@ test "a block runs from its first loaded wagon to its last" with scenarios {
   with_server(() => {
     (planner, _, ann) = appoint_all()
     train = schedule(planner, NewTrain {
-      wagons: [wagon(30_000), wagon(60_000), wagon(30_000), wagon(60_000), wagon(30_000)],
+      wagons: [wagon(30_000), wagon(), wagon(30_000), wagon(), wagon(30_000)],
       in_blocks: true,
     })
 
-    _ = book(ann, train, [long(1, 40), long(2, 41)], "B")
+    _ = book(ann, train, [long(1, 40_000), long(2, 41_000)], "B")
     expect blocks_on(planner, train) == ["B W2 W4 2 81000"]
   })
 }
@@ -297,12 +299,12 @@ test "a strong wagon in the middle decides how many fit ahead of it and behind" 
   with_server(() => {
     (planner, _, ann) = appoint_all()
     train = schedule(planner, NewTrain {
-      wagons: [wagon(30_000), wagon(60_000), wagon(30_000)],
+      wagons: [wagon(30_000), wagon(), wagon(30_000)],
       in_blocks: is_in_blocks,
     })
 
-    _ = (book(ann, train, [long(1, 40)], "B"), book(ann, train, [long(2, 20)]))
-    (r, s) = (book(ann, train, [long(3, 20)]), book(ann, train, [long(4, 20)], "C"))
+    _ = (book(ann, train, [long(1, 40_000)], "B"), book(ann, train, [long(2, 20_000)]))
+    (r, s) = (book(ann, train, [long(3, 20_000)]), book(ann, train, [long(4, 20_000)], "C"))
     expect loads(planner, train) == if is_in_blocks { [[4], [1], [2]] } else { [[2], [1], [3]] }
     expect (if is_in_blocks { r } else { s }).text_at("standby_reason") == "no_room"
   })
@@ -311,18 +313,16 @@ test "a strong wagon in the middle decides how many fit ahead of it and behind" 
 test "an empty wagon between two blocks is only for those that belong there" with scenarios {
   with_server(() => {
     (planner, _, ann) = appoint_all()
-    train = schedule(planner, NewTrain {
-      wagons: [wagon(60_000), wagon(30_000), wagon(60_000)],
-      in_blocks: true,
-    })
+    train =
+      schedule(planner, NewTrain { wagons: [wagon(), wagon(30_000), wagon()], in_blocks: true })
 
-    _ = (book(ann, train, [long(1, 40)], "B"), book(ann, train, [long(2, 40)], "C"))
-    r = book(ann, train, [long(3, 20)])
+    _ = (book(ann, train, [long(1, 40_000)], "B"), book(ann, train, [long(2, 40_000)], "C"))
+    r = book(ann, train, [long(3, 20_000)])
     expect r.text_at("standby_reason") == "no_room"
-    expect book(ann, train, [short(5, 10)]).text_at("standby_reason") == "no_room"
-    expect book(ann, train, [short(6, 10)], "C").text_at("standby_reason") == "no_partner"
+    expect book(ann, train, [short(5, 10_000)]).text_at("standby_reason") == "no_room"
+    expect book(ann, train, [short(6, 10_000)], "C").text_at("standby_reason") == "no_partner"
 
-    _ = book(ann, train, [long(4, 20)], "B")
+    _ = book(ann, train, [long(4, 20_000)], "B")
     expect loads(planner, train) == [[2], [4], [1]]
     expect latest(ann, r).text_at("standby_reason") == "no_room"
   })
@@ -333,11 +333,11 @@ test "a partner that would put the train over is passed over for a lighter one" 
   with_server(() => {
     (planner, officer, ann) = appoint_all()
     train = schedule(planner, NewTrain { wagons: plain(2, tare_kg: 20_000), max_train_kg: 100_000 })
-    _ = book_cleared(ann, officer, train, [long(1, 20)])
-    _ = book_cleared(ann, officer, train, [short(2, 20)])
-    _ = book(ann, train, [short(3, 20)])
-    _ = book_cleared(ann, officer, train, [short(4, 21)])
-    if has_lighter { _ = book_cleared(ann, officer, train, [short(5, 19)]) }
+    _ = book_cleared(ann, officer, train, [long(1, 20_000)])
+    _ = book_cleared(ann, officer, train, [short(2, 20_000)])
+    _ = book(ann, train, [short(3, 20_000)])
+    _ = book_cleared(ann, officer, train, [short(4, 21_000)])
+    if has_lighter { _ = book_cleared(ann, officer, train, [short(5, 19_000)]) }
     expect loads(planner, train).map(it => it.sorted()) == [[1], [2, 3]]
 
     list = close(planner, train)
@@ -374,9 +374,9 @@ test "at the cutoff, a late container's partner is paired with one that stood by
   with_server(() => {
     (planner, officer, ann) = appoint_all()
     train = schedule(planner, NewTrain { wagons: plain(1) })
-    late = book(ann, train, [short(1, 22)])
-    partner = book_cleared(ann, officer, train, [short(2, 20)])
-    _ = book_cleared(ann, officer, train, [short(3, 18)])
+    late = book(ann, train, [short(1, 22_000)])
+    partner = book_cleared(ann, officer, train, [short(2, 20_000)])
+    _ = book_cleared(ann, officer, train, [short(3, 18_000)])
     spare = book_cleared(ann, officer, train, [long(4)])
     wait_until(hour(10) - 1m)
     expect loads(planner, train) == [[1, 2]]
@@ -396,13 +396,13 @@ test "a hold after the list is final revises it, and moves no other container" w
   with_server(() => {
     (planner, officer, ann) = appoint_all()
     train = schedule(planner, NewTrain { wagons: plain(3) })
-    held = book_cleared(ann, officer, train, [long(1), short(2, 4)])
-    partner = book_cleared(ann, officer, train, [short(3, 9)])
+    held = book_cleared(ann, officer, train, [long(1), short(2, 4_000)])
+    partner = book_cleared(ann, officer, train, [short(3, 9_000)])
     _ = book_cleared(ann, officer, train, [long(4)])
     expect close(ann, train).status() == 403
     expect close(planner, train).int_at("revision") == 1
     expect close(planner, train).text_at("error") == "train_closed"
-    expect book(ann, train, [short(5, 4)]).text_at("error") == "train_closed"
+    expect book(ann, train, [short(5, 4_000)]).text_at("error") == "train_closed"
     expect loads(planner, train) == [[1], [2, 3], [4]]
 
     expect decide(officer, held, 1, "hold").text_at("status") == "unscheduled"
@@ -421,9 +421,9 @@ test "a late container and its partner both move to the next train that goes the
       schedule(planner, NewTrain { cutoff: 20, stops: ["B"] }),
       schedule(planner, NewTrain { cutoff: 40 }),
     )
-    late = book(ann, first, [short(1, 22), long(2)])
+    late = book(ann, first, [short(1, 22_000), long(2)])
     _ = decide(officer, late, 2, "clear")
-    partner = book_cleared(ann, officer, first, [short(3, 20)])
+    partner = book_cleared(ann, officer, first, [short(3, 20_000)])
 
     wait(11h)
     expect loads(planner, first) == [[], []] and loads(planner, next) == [[2], [1, 3]]
@@ -460,10 +460,10 @@ test "a late shipment passes over a train that couldn't carry it even when empty
     (planner, _, ann) = appoint_all()
     first = schedule(planner)
     (_, able) = (
-      schedule(planner, NewTrain { cutoff: 20, wagons: [wagon(60_000), wagon(30_000)] }),
+      schedule(planner, NewTrain { cutoff: 20, wagons: [wagon(), wagon(30_000)] }),
       schedule(planner, NewTrain { cutoff: 30 }),
     )
-    late = book(ann, first, [long(1, 40), long(2, 40)])
+    late = book(ann, first, [long(1, 40_000), long(2, 40_000)])
     wait(11h)
     expect latest(ann, late).text_at("train") == able
     expect loads(planner, able) == [[1], [2]]
@@ -478,8 +478,8 @@ test "a late shipment passes over a train that's booked up to its weight limit" 
     monday = schedule(planner, NewTrain { wagons })
     tuesday = schedule(planner, NewTrain { cutoff: 34, wagons, max_train_kg: 50_000 })
     last = if has_wednesday { schedule(planner, NewTrain { cutoff: 58, wagons }) } else { tuesday }
-    _ = book(ann, tuesday, [long(1, 40)])
-    late = book(ann, monday, [long(2, 20)])
+    _ = book(ann, tuesday, [long(1, 40_000)])
+    late = book(ann, monday, [long(2, 20_000)])
     _ = close(planner, monday)
 
     expect latest(ann, late).text_at("train") == last
@@ -502,8 +502,9 @@ test "tares, standby and others that roll all count toward a weight limit" with 
       max_train_kg: 50_000,
     })
 
-    _ = book(ann, limited, [short(1, 10)])
-    late = [long(2, 15), long(3, 6), long(4, 5), long(5, 31)].map(it => book(ann, first, [it]))
+    _ = book(ann, limited, [short(1, 10_000)])
+    cargo = [long(2, 15_000), long(3, 6_000), long(4, 5_000), long(5, 31_000)]
+    late = cargo.map(it => book(ann, first, [it]))
     last = schedule(planner, NewTrain { cutoff: 58, wagons: plain(1), max_train_kg: 30_000 })
     _ = close(planner, first)
 
@@ -557,10 +558,8 @@ test "a relief train takes those who stand by, if its times suit them and it has
   with_server(() => {
     (planner, officer, ann) = appoint_all()
     first = schedule(planner, NewTrain { wagons: plain(1) })
-    bookings = [long(1, 20), long(2, 20), short(3, 20), short(4, 9), short(5, 22)].map(it => {
-      book(ann, first, [it])
-    })
-
+    cargo = [long(1, 20_000), long(2, 20_000), short(3, 20_000), short(4, 9_000), short(5, 22_000)]
+    bookings = cargo.map(it => book(ann, first, [it]))
     _ = decide(officer, bookings[1], 2, "clear")
     second = schedule(planner, NewTrain { cutoff, departure, wagons: plain(expected.size) })
     expect loads(planner, first) == [[1]] and loads(planner, second) == expected
@@ -581,12 +580,12 @@ test "a relief train takes the unscheduled first, and then the oldest from any t
     (planner, officer, ann) = appoint_all()
     trains = [12, 11].map(departure => schedule(planner, NewTrain { departure, wagons: plain(1) }))
     missed = schedule(planner, NewTrain { cutoff: 13, departure: 13, wagons: plain(1) })
-    _ = book(ann, missed, [short(1, 20)])
+    _ = book(ann, missed, [short(1, 20_000)])
     _ = close(planner, missed)
     slot = add_slot(officer, 2, 1).text_at("id")
     for at, train in trains { _ = book(ann, train, [long(2 + at)]) }
     oldest = book(ann, trains[0], [inspected(4)])
-    _ = (book(ann, trains[1], [long(5)]), book(ann, trains[0], [short(6, 17)]))
+    _ = (book(ann, trains[1], [long(5)]), book(ann, trains[0], [short(6, 17_000)]))
 
     expect loads(planner, schedule(planner, NewTrain { departure: 13 })) == [[1, 6], [4]]
     expect slot_of(ann, oldest) == slot
@@ -597,9 +596,9 @@ test "a relief train keeps to its blocks and its weight limit" with scenarios {
   with_server(() => {
     (planner, _, ann) = appoint_all()
     first = schedule(planner, NewTrain { wagons: plain(1) })
-    _ = (book(ann, first, [long(1)]), book(ann, first, [long(2, 30)]))
-    q = book(ann, first, [long(3, 30)], "B")
-    _ = book(ann, first, [long(4, 15)], "C")
+    _ = (book(ann, first, [long(1)]), book(ann, first, [long(2, 30_000)]))
+    q = book(ann, first, [long(3, 30_000)], "B")
+    _ = book(ann, first, [long(4, 15_000)], "C")
 
     relief = schedule(planner, NewTrain { wagons: plain(3), in_blocks: true, max_train_kg: 50_000 })
     expect loads(planner, relief) == [[4], [2], []]
@@ -923,7 +922,12 @@ test "a replacement takes a wagon's place and its containers, until the train de
   with_server(() => {
     (planner, officer, ann) = appoint_all()
     train = schedule(planner, NewTrain { wagons: plain(3), in_blocks: true })
-    cargo = [(long(1, 20), "C"), (short(2, 20), "B"), (short(3, 18), "B"), (long(4, 22), "A")]
+    cargo = [
+      (long(1, 20_000), "C"),
+      (short(2, 20_000), "B"),
+      (short(3, 18_000), "B"),
+      (long(4, 22_000), "A"),
+    ]
     bookings = cargo.map(((it, to)) => book(ann, train, [it], to))
     provisional = swap_wagon(planner, train, "W2", "X9")
     expect provisional.status() == 200 and provisional.int_at("revision") == 0
@@ -954,8 +958,8 @@ test "a replacement takes a wagon's place and its containers, until the train de
 test "an open train offers a stronger wagon to those that stand by" with scenarios {
   with_server(() => {
     (planner, _, ann) = appoint_all()
-    train = schedule(planner, NewTrain { wagons: [wagon(60_000), wagon(30_000)] })
-    (p, q) = (book(ann, train, [long(1, 40)]), book(ann, train, [long(2, 40)]))
+    train = schedule(planner, NewTrain { wagons: [wagon(), wagon(30_000)] })
+    (p, q) = (book(ann, train, [long(1, 40_000)]), book(ann, train, [long(2, 40_000)]))
     expect q.text_at("standby_reason") == "no_room"
     _ = swap_wagon(planner, train, "W2", "X9")
     expect [p, q].all(it => latest(ann, it).text_at("status") == "placed")
@@ -966,8 +970,8 @@ test "each swap revises a final list, which gains no shipments, and a wagon may 
     with scenarios {
   with_server(() => {
     (planner, officer, ann) = appoint_all()
-    train = schedule(planner, NewTrain { wagons: [wagon(60_000), wagon(30_000)] })
-    bookings = [1, 2].map(serial => book_cleared(ann, officer, train, [long(serial, 40)]))
+    train = schedule(planner, NewTrain { wagons: [wagon(), wagon(30_000)] })
+    bookings = [1, 2].map(serial => book_cleared(ann, officer, train, [long(serial, 40_000)]))
     _ = close(planner, train)
     revised = swap_wagon(planner, train, "W2", "X9")
     expect wagon_numbers(revised) == ["W1", "X9"] and revised.int_at("revision") == 2
@@ -986,7 +990,7 @@ test "an open train offers a stronger wagon to unscheduled shipments" with scena
       schedule(planner, NewTrain { wagons: plain(1) }),
       schedule(planner, NewTrain { cutoff: 34, wagons: [wagon(30_000)] }),
     )
-    late = book(ann, monday, [long(1, 40)])
+    late = book(ann, monday, [long(1, 40_000)])
     _ = close(planner, monday)
     expect latest(ann, late).text_at("status") == "unscheduled"
 
@@ -1001,7 +1005,7 @@ test "a swap that's refused changes nothing" with scenarios {
   with_server(() => {
     (planner, officer, ann) = appoint_all()
     train = schedule(planner, NewTrain { max_train_kg: 50_000 })
-    _ = book(ann, train, [long(1, 20)])
+    _ = book(ann, train, [long(1, 20_000)])
     before = planner.get("/trains/{train}/wagons")
     for other in [ann, officer, enter("/login", "admin")] {
       expect swap_wagon(other, train, "W2", "X9").status() == 403
@@ -1036,8 +1040,8 @@ test "a pair that's too heavy for the replacement takes an empty wagon, or rolls
     (planner, officer, ann) = appoint_all()
     train = schedule(planner, NewTrain { wagons: plain(if has_spare { 3 } else { 2 }) })
     next = schedule(planner, NewTrain { cutoff: 34, wagons: plain(1) })
-    _ = book_cleared(ann, officer, train, [long(1, 35)])
-    shorts = [2, 3].map(serial => book_cleared(ann, officer, train, [short(serial, 20)]))
+    _ = book_cleared(ann, officer, train, [long(1, 35_000)])
+    shorts = [2, 3].map(serial => book_cleared(ann, officer, train, [short(serial, 20_000)]))
     _ = close(planner, train)
 
     revised = swap_wagon(planner, train, "W2", "X9", wagon(30_000))
@@ -1055,7 +1059,7 @@ test "a heavier replacement takes the newest off, whether the train is open or f
   with_server(() => {
     (planner, officer, ann) = appoint_all()
     train = schedule(planner, NewTrain { wagons: plain(2, tare_kg: 20_000), max_train_kg: 80_000 })
-    bookings = [1, 2].map(serial => book_cleared(ann, officer, train, [long(serial, 20)]))
+    bookings = [1, 2].map(serial => book_cleared(ann, officer, train, [long(serial, 20_000)]))
     if is_final { _ = close(planner, train) }
 
     list = swap_wagon(planner, train, "W1", "X9", wagon(tare_kg: 20_001))
@@ -1086,8 +1090,8 @@ test "a shipment that needs no partner stays as it's loaded, though an older one
       max_train_kg: 78_000,
     })
 
-    p = book_cleared(ann, officer, train, [short(1, 8)])
-    _ = book_cleared(ann, officer, train, [long(2, 25), short(3, 4)])
+    p = book_cleared(ann, officer, train, [short(1, 8_000)])
+    _ = book_cleared(ann, officer, train, [long(2, 25_000), short(3, 4_000)])
     _ = close(planner, train)
     expect loads(planner, train) == [[1, 3], [2]]
 
@@ -1103,8 +1107,8 @@ test "a partner that comes off for weight doesn't count against an older shipmen
   with_server(() => {
     (planner, officer, ann) = appoint_all()
     train = schedule(planner, NewTrain { wagons: plain(3, tare_kg: 18_000), max_train_kg: 70_000 })
-    bookings =
-      [short(1, 8), short(2, 4), long(3, 4)].map(it => book_cleared(ann, officer, train, [it]))
+    cargo = [short(1, 8_000), short(2, 4_000), long(3, 4_000)]
+    bookings = cargo.map(it => book_cleared(ann, officer, train, [it]))
     if is_final { _ = close(planner, train) }
 
     expect swap_wagon(planner, train, "W3", "X", wagon(tare_kg: 27_000)).int_at("train_kg")
@@ -1119,8 +1123,8 @@ test "one kilogram takes off the newest shipment, and not the one on the old wag
   with_server(() => {
     (planner, officer, ann) = appoint_all()
     train = schedule(planner, NewTrain { wagons: plain(4, tare_kg: 20_000), max_train_kg: 205_000 })
-    _ = book_cleared(ann, officer, train, List.filled_by(6, at => short(at + 1, 20)))
-    _ = book_cleared(ann, officer, train, [long(7, 5)])
+    _ = book_cleared(ann, officer, train, List.filled_by(6, at => short(at + 1, 20_000)))
+    _ = book_cleared(ann, officer, train, [long(7, 5_000)])
     _ = close(planner, train)
     before = loads(planner, train)
 
@@ -1128,18 +1132,6 @@ test "one kilogram takes off the newest shipment, and not the one on the old wag
     expect reasons(list) == ["train_weight"] and list.int_at("train_kg") == 200_001
     expect loads(planner, train) == before.map(load => load.filter(it => it != 7))
   })
-}
-
-// Books each as a shipment of its own, for the stop that's beside it, and makes the list final.
-fn close_with(
-  members: (TestClient, TestClient, TestClient),
-  train: Str,
-  containers: [(Text, Str)],
-) -> List<List<Int>> {
-  (planner, officer, ann) = members
-  for (it, to) in containers { _ = book_cleared(ann, officer, train, [it], to) }
-  _ = close(planner, train)
-  loads(planner, train)
 }
 
 test "a final list moves one other load if that keeps a shipment, and otherwise none"
@@ -1154,8 +1146,12 @@ test "a final list moves one other load if that keeps a shipment, and otherwise 
   with_server(() => {
     (planner, officer, ann) = appoint_all()
     train = schedule(planner, NewTrain { wagons: plain(wagon_count) })
-    before = close_with((planner, officer, ann), train, weights.map(it => (long(it, it), "A"[..])))
-    expect before[..weights.size].map(it => it[0]) == weights
+    for tonnes in weights {
+      _ = book_cleared(ann, officer, train, [long(tonnes, 1000 * tonnes)])
+    }
+
+    _ = close(planner, train)
+    expect loads(planner, train)[..weights.size].map(it => it[0]) == weights
 
     list = swap_wagon(planner, train, "W1", "X", wagon(30_000))
     expect loads(planner, train) == expected
@@ -1167,7 +1163,7 @@ test "a shipment's own loads change places, if the replacement can't balance one
   with_server(() => {
     (planner, officer, ann) = appoint_all()
     train = schedule(planner, NewTrain { wagons: [wagon(40_000), wagon(40_000)] })
-    _ = book_cleared(ann, officer, train, [long(1, 30), short(2, 12), short(3, 8)])
+    _ = book_cleared(ann, officer, train, [long(1, 30_000), short(2, 12_000), short(3, 8_000)])
     _ = close(planner, train)
     expect loads(planner, train) == [[1], [2, 3]]
 
@@ -1180,8 +1176,10 @@ test "a block on a final list moves back, to keep a shipment in the one ahead" w
   with_server(() => {
     (planner, officer, ann) = appoint_all()
     train = schedule(planner, NewTrain { wagons: plain(3), in_blocks: true })
-    expect close_with((planner, officer, ann), train, [(long(1, 40), "C"), (long(2, 20), "A")])
-      == [[1], [2], []]
+    _ = book_cleared(ann, officer, train, [long(1, 40_000)], "C")
+    _ = book_cleared(ann, officer, train, [long(2, 20_000)], "A")
+    _ = close(planner, train)
+    expect loads(planner, train) == [[1], [2], []]
 
     list = swap_wagon(planner, train, "W1", "X", wagon(30_000))
     expect loads(planner, train) == [[], [1], [2]]
@@ -1231,7 +1229,7 @@ test "a hold that races with closing the train always takes both partners off" w
   with_server(() => {
     (planner, officer, ann) = appoint_all()
     (train, next) = (schedule(planner), schedule(planner, NewTrain { cutoff: 20 }))
-    bookings = [1, 2].map(serial => book_cleared(ann, officer, train, [short(serial, 20)]))
+    bookings = [1, 2].map(serial => book_cleared(ann, officer, train, [short(serial, 20_000)]))
     statuses = simulate(only: [], () => tasks.map_index(2, i => {
       if i == 0 { return close(planner, train).status() }
       decide(officer, bookings[0], 1, "hold").status()
@@ -1251,14 +1249,14 @@ test "whatever fails, an acknowledged booking is kept and a retry doesn't repeat
     (planner, _, ann) = appoint_all()
     train = schedule(planner, NewTrain { cutoff: 1 })
     keyed = [1, 2].map(serial => ann.with_header("idempotency-key", "key-{serial}"))
-    replies = simulate(() => tasks.map_index(2, i => book(keyed[i], train, [short(i + 1, 20)])))
+    replies = simulate(() => tasks.map_index(2, i => book(keyed[i], train, [short(i + 1, 20_000)])))
     for reply in replies {
       if reply.end is :status(201) { expect latest(ann, reply).status() == 200 }
     }
 
     // A client that got no reply can't tell if it has booked, so it tries again.
     for i in 0..2 {
-      expect book(keyed[i], train, [short(i + 1, 20)]).status() == 201
+      expect book(keyed[i], train, [short(i + 1, 20_000)]).status() == 201
     }
 
     expect ann.get("/shipments").int_at("items.size") == 2
@@ -1272,7 +1270,10 @@ test "whatever fails at the cutoff, each shipment is rolled forward once" with s
     (planner, officer, ann) = appoint_all()
     (train, next) =
       (schedule(planner, NewTrain { cutoff: 1 }), schedule(planner, NewTrain { cutoff: 20 }))
-    bookings = [book(ann, train, [short(1, 20)]), book_cleared(ann, officer, train, [short(2, 19)])]
+    bookings = [
+      book(ann, train, [short(1, 20_000)]),
+      book_cleared(ann, officer, train, [short(2, 19_000)]),
+    ]
     wait_until(hour(1) - 2s)
     expect loads(planner, train) == [[1, 2], []]
     simulate(() => wait(3s))
@@ -1296,8 +1297,8 @@ fn set_up_customer(name: Str) -> Customer {
   )
   serial = Int(name.bytes[0]) * 100
   _ = add_slot(officer, 1, 1)
-  _ = book_cleared(declarant, officer, first, [short(serial, 20)])
-  _ = book_cleared(declarant, officer, first, [short(serial + 1, 20), long(serial + 2)])
+  _ = book_cleared(declarant, officer, first, [short(serial, 20_000)])
+  _ = book_cleared(declarant, officer, first, [short(serial + 1, 20_000), long(serial + 2)])
   _ = book(declarant, second, [inspected(serial + 3)])
   _ = cancel(declarant, book(declarant, third, [long(serial + 4)]))
   _ = close(planner, first)
@@ -1350,16 +1351,16 @@ test "a declarant can't tell what another has booked, or how it stands with cust
       )
 
       // Ann's short container shares a wagon with Bo's.
-      _ = book_cleared(bo, officer, train, [short(1, 20)])
+      _ = book_cleared(bo, officer, train, [short(1, 20_000)])
       hidden = if secret == "cargo" {
         worlds.secretly_either(
           owner: ann,
           outsiders,
-          () => book(ann, train, [short(2, 19), long(3, 25)]),
-          () => book(ann, train, [short(4, 17), long(5, 31)]),
+          () => book(ann, train, [short(2, 19_000), long(3, 25_000)]),
+          () => book(ann, train, [short(4, 17_000), long(5, 31_000)]),
         )
       } else {
-        booking = book(ann, train, [short(2, 19), long(3, 25)])
+        booking = book(ann, train, [short(2, 19_000), long(3, 25_000)])
         worlds.secretly_either(
           owner: ann,
           outsiders,
@@ -1370,7 +1371,7 @@ test "a declarant can't tell what another has booked, or how it stands with cust
 
       expect latest(bo, hidden).status() == 404 and cancel(bo, hidden).status() == 404
       expect bo.get("/shipments").text_at("items.0.status") == "placed"
-      expect book(bo, train, [short(6, 4)]).text_at("status") == "placed"
+      expect book(bo, train, [short(6, 4_000)]).text_at("status") == "placed"
     },
     except: ["POST /trains/:id/shipments"],
   )

@@ -1,4 +1,4 @@
-// What the scenes do at the terminal, and how they read its replies.
+// What the scenes do at the terminal, and how they read its replies. Weights are in kilograms.
 import json { Json }
 import time
 import server/scenarios { Reply, TestClient, anonymous, as_user, wait }
@@ -104,25 +104,28 @@ pub fn swap_wagon(
 
 // Shipments
 
-fn container(serial: Int, length: Str, tonnes: Int) -> Text {
-  json.object()
-    .put("number", number(serial))
-    .put("length", length)
-    .put("weight_kg", tonnes * 1000)
-    .finish()
+pub data NewContainer is Json {
+  number: Text,
+  length: Text,
+  weight_kg: Int,
+  needs_inspection: Bool? = none,
 }
 
-pub fn short(serial: Int, tonnes: Int) -> Text { container(serial, "short", tonnes) }
+pub fn short(serial: Int, weight_kg: Int) -> NewContainer {
+  NewContainer { number: number(serial), length: "short", weight_kg }
+}
 
-pub fn long(serial: Int, tonnes: Int = 25) -> Text { container(serial, "long", tonnes) }
+pub fn long(serial: Int, weight_kg: Int = 25_000) -> NewContainer {
+  NewContainer { number: number(serial), length: "long", weight_kg }
+}
 
-pub fn inspected(serial: Int) -> Text { long(serial).replace("}", `,"needs_inspection":true}`) }
+pub fn inspected(serial: Int, weight_kg: Int = 25_000) -> NewContainer {
+  NewContainer { ..long(serial, weight_kg), needs_inspection: true }
+}
 
-pub fn book(declarant: TestClient, train: Str, containers: [Text], to: Str = "A") -> Reply {
-  declarant.post(
-    "/trains/{train}/shipments",
-    "\{\"destination\":\"{to}\",\"containers\":[{containers.join(",")}]}",
-  )
+pub fn book(declarant: TestClient, train: Str, containers: [NewContainer], to: Str = "A") -> Reply {
+  body = json.object().put("destination", to).put("containers", containers)
+  declarant.post("/trains/{train}/shipments", body.finish())
 }
 
 // Books containers, and has customs clear them all.
@@ -130,7 +133,7 @@ pub fn book_cleared(
   declarant: TestClient,
   officer: TestClient,
   train: Str,
-  containers: [Text],
+  containers: [NewContainer],
   to: Str = "A",
 ) -> Reply {
   booking = book(declarant, train, containers, to)
