@@ -11,344 +11,8 @@ import ./scenes/steps {
   set_role, short, slot_of, swap_wagon, train_kg, wagon, wagon_numbers, wait_until,
 }
 
-fn with_server(scene: fn()) {
+pub fn with_server(scene: fn()) {
   scenarios.run(main, settings: ["ADMIN_NAME=admin", "ADMIN_PASSWORD=admin password"], scene)
-}
-
-test "a planner schedules a train, and a bad one is refused" with scenarios {
-  with_server(() => {
-    planner = appoint("pat", "planner")
-    expect post_train(planner).int_at("wagon_count") == 2
-    expect post_train(enter("/join", "ann")).status() == 403
-
-    expect post_train(planner, NewTrain { cutoff: -1 }).text_at("error") == "cutoff_passed"
-    expect post_train(planner, NewTrain { departure: 9 }).text_at("error") == "cutoff_late"
-    twice = NewTrain { wagons: List.filled(2, NewWagon { ..wagon(), number: "W1" }) }
-    expect post_train(planner, twice).text_at("error") == "duplicate_wagon"
-    for bad in [
-      NewTrain { wagons: plain(0) },
-      NewTrain { wagons: plain(81) },
-      NewTrain { stops: ["Almaty"] },
-    ] {
-      expect post_train(planner, bad).status() == 400
-    }
-  })
-}
-
-test "the timetable is in order of departure, and outlasts a kill" with scenarios {
-  with_server(() => {
-    (planner, ann) = (appoint("pat", "planner"), appoint("ann", "declarant"))
-    for hours in [30, 10, 20] {
-      expect post_train(planner, NewTrain { cutoff: hours }).status() == 201
-    }
-
-    kill()
-    start([])
-    first = ann.get("/trains?limit=2")
-    expect first.text_at("items.0.name") == "T10" and first.text_at("items.1.name") == "T20"
-    expect ann.get("/trains?from={first.text_at("next")}").text_at("items.0.name") == "T30"
-    expect ann.get("/trains/{first.text_at("items.0.id")}").text_at("stops.1") == "B"
-    expect ann.get("/trains/nothing").status() == 404
-  })
-}
-
-test "a member can do nothing without a role, which only an admin gives" with scenarios {
-  with_server(() => {
-    (admin, ann) = (enter("/login", "admin"), enter("/join", "ann"))
-    expect admin.get("/members").text_at("items.1.role") == "applicant"
-    id = admin.get("/members").text_at("items.1.id")
-    expect ann.get("/trains").status() == 403
-    expect set_role(ann, id, "planner").status() == 403
-    expect set_role(appoint("pat", "planner"), id, "planner").status() == 403
-    expect set_role(admin, "nobody", "planner").status() == 404
-
-    for (role, status) in [("declarant", 200), ("applicant", 403)] {
-      expect set_role(admin, id, role).status() == 200
-      expect ann.get("/trains").status() == status
-    }
-  })
-}
-
-test "a new password takes the old one, and ends the old sessions" with scenarios {
-  with_server(() => {
-    ann = appoint("ann", "declarant")
-    expect ann.post("/password", `{"old_password":"a guess","password":"a new phrase"}`).status()
-      == 403
-    changed = ann.post("/password", `{"old_password":"ann password","password":"a new phrase"}`)
-    expect ann.get("/trains").status() == 401
-    expect as_user("ann").with_login(changed).get("/trains").status() == 200
-  })
-}
-
-test "a heavy container stands by until another declarant's can balance it" with scenarios {
-  with_server(() => {
-    (ann, bo) = (appoint("ann", "declarant"), appoint("bo", "declarant"))
-    train = schedule(appoint("pat", "planner"), NewTrain { wagons: plain(1) })
-    first = book(ann, train, [short(1, 22_000)])
-    expect first.status() == 201 and first.text_at("standby_reason") == "no_partner"
-    expect book(bo, train, [short(2, 22_000)], to: "B").text_at("status") == "standby"
-
-    second = book(bo, train, [short(3, 18_000)])
-    expect second.json_at("containers.0.place") == `{"wagon":"W1","position":"rear"}`
-    expect latest(ann, first).json_at("containers.0.place") == `{"wagon":"W1","position":"front"}`
-    expect book(ann, train, [long(4)]).text_at("standby_reason") == "no_room"
-
-    expect latest(bo, first).status() == 404
-    expect ann.get("/shipments").int_at("items.size") == 2
-    expect appoint("cy", "customs").get("/shipments").int_at("items.size") == 4
-  })
-}
-
-test "a long container leaves a short one the only wagon that can balance it" with scenarios {
-  with_server(() => {
-    (planner, officer, ann) = appoint_all()
-    train = schedule(planner, NewTrain { wagons: [wagon(60_000, 10_000), wagon(69_000, 4_000)] })
-    booking = book_cleared(ann, officer, train, [long(1, 15_000), short(2, 6_000)])
-    wait(11h)
-    expect latest(ann, booking).text_at("status") == "on_final_list"
-    expect loads(planner, train) == [[2], [1]]
-  })
-}
-
-test "a long container moves over for two short ones that need its wagon" with scenarios {
-  with_server(() => {
-    (planner, officer, ann) = appoint_all()
-    train = schedule(planner, NewTrain { wagons: [wagon(60_000, 10_000), wagon(69_000, 4_000)] })
-    for it in [long(1, 15_000), short(2, 32_000), short(3, 20_000), short(4, 12_000)] {
-      _ = book_cleared(ann, officer, train, [it])
-    }
-
-    wait(11h)
-    expect loads(planner, train) == [[3, 4], [1]]
-  })
-}
-
-test "a booking that could never ride is refused" with scenarios {
-  with_server(() => {
-    (planner, ann) = (appoint("pat", "planner"), appoint("ann", "declarant"))
-    (train, other) = (schedule(planner), schedule(planner, NewTrain { cutoff: 20 }))
-    expect book(planner, train, [long(1)]).status() == 403
-    expect book(ann, "nothing", [long(1)]).status() == 404
-    expect book(ann, train, []).status() == 400 and book(ann, train, [long(1, 0)]).status() == 400
-    expect book(ann, train, [long(1), long(1)]).text_at("error") == "duplicate_container"
-    expect book(ann, train, [long(1)], to: "CNXIA").text_at("error") == "not_a_stop"
-    for containers in [
-      [long(1, 61_000)][..],
-      [short(1, 33_000)],
-      [long(1), long(2), short(3, 4_000)],
-    ] {
-      expect book(ann, train, containers).text_at("error") == "does_not_fit"
-    }
-
-    expect book(ann, train, [long(1, 60_000), short(2, 32_000)]).status() == 201
-    expect book(ann, other, [long(3), long(1)]).text_at("error") == "already_booked"
-    wait(10h)
-    expect book(ann, train, [long(3)]).text_at("error") == "train_closed"
-  })
-}
-
-test "a train's standby list has a limit" with scenarios {
-  with_server(() => {
-    ann = appoint("ann", "declarant")
-    train = schedule(appoint("pat", "planner"), NewTrain { wagons: plain(80) })
-    for first in [0, 80] {
-      expect book(ann, train, List.filled_by(80, i => long(first + i))).status() == 201
-    }
-
-    expect book(ann, train, [short(999, 4_000)]).text_at("error") == "standby_full"
-  })
-}
-
-test "the planner gets a wagon list, which declarants can't see" with scenarios {
-  with_server(() => {
-    (planner, ann) = (appoint("pat", "planner"), appoint("ann", "declarant"))
-    train = schedule(planner, NewTrain { wagons: plain(3) })
-    _ = book(ann, train, [short(1, 20_000), long(2), short(3, 23_000)], to: "B")
-    waiting = book(ann, train, [short(4, 20_000)])
-    expect loads(planner, train) == [[2], [3, 1], []]
-
-    list = planner.get("/trains/{train}/wagons")
-    expect list.int_at("wagons.1.load_kg") == 43_000 and list.text_at("wagons.1.destination") == "B"
-    expect list.text_at("wagons.0.containers.0.position") == "whole"
-    expect list.int_at("standby.size") == 1
-      and list.text_at("standby.0.shipment") == waiting.text_at("id")
-    expect ann.get("/trains/{train}/wagons").status() == 403
-  })
-}
-
-test "a train weighs its containers and all its tares, which don't count against a wagon's load"
-    with scenarios {
-  with_server(() => {
-    (planner, _, ann) = appoint_all()
-    train = schedule(planner, NewTrain { wagons: plain(2, tare_kg: 1_000_000) })
-    expect book(ann, train, [long(1, 60_000)]).text_at("status") == "placed"
-    expect train_kg(planner, train) == 2_060_000
-
-    canceled = planner.post("/trains/{train}/cancel", "")
-    expect canceled.int_at("wagons.0.tare_kg") == 1_000_000
-    expect canceled.int_at("train_kg") == 2_000_000
-    expect planner.get("/trains/{schedule(planner)}/wagons").int_at("wagons.0.tare_kg") == 0
-    for tare_kg in [-1, 1_000_001] {
-      expect post_train(planner, NewTrain { wagons: plain(1, tare_kg: tare_kg) }).status() == 400
-    }
-  })
-}
-
-test "a shipment that would put the train over stands by, until a cancellation frees the weight"
-    with scenarios {
-  with_server(() => {
-    (planner, _, ann) = appoint_all()
-    train = schedule(planner, NewTrain { wagons: plain(4, tare_kg: 20_000), max_train_kg: 140_000 })
-    cargo = [long(1, 30_000), long(2, 25_000), long(3, 10_000), long(4, 5_000)]
-    [_, q, r, _] = cargo.map(it => book(ann, train, [it])) else panic("there are four")
-    expect loads(planner, train) == [[1], [2], [4], []] and train_kg(planner, train) == 140_000
-    expect latest(ann, r).text_at("standby_reason") == "train_weight"
-    list = planner.get("/trains/{train}/wagons")
-    expect list.text_at("standby.0.reason") == "train_weight"
-    expect list.int_at("max_train_kg") == 140_000
-
-    _ = cancel(ann, q)
-    expect latest(ann, r).text_at("status") == "placed" and train_kg(planner, train) == 125_000
-    too_heavy = book(ann, train, [long(5, 30_000), long(6, 30_001)])
-    expect too_heavy.status() == 409 and too_heavy.text_at("error") == "does_not_fit"
-    expect book(ann, train, [long(5, 30_000), long(6, 30_000)]).text_at("standby_reason")
-      == "train_weight"
-
-    timetable = ann.get("/trains")
-    expect timetable.int_at("items.0.max_train_kg") == 140_000
-    expect not timetable.contains(`"train_kg"`) and not timetable.contains("125000")
-  })
-}
-
-test "a train's weight limit has to cover its tares" with scenarios {
-  with_server(() => {
-    planner = appoint("pat", "planner")
-    wagons = plain(4, tare_kg: 20_000)
-    refused = post_train(planner, NewTrain { wagons, max_train_kg: 79_999 })
-    expect refused.status() == 400 and refused.text_at("error") == "over_train_weight"
-    for kg in [80_000, 6_000_000, 100_000_000] {
-      expect post_train(planner, NewTrain { wagons, max_train_kg: kg }).status() == 201
-    }
-
-    for kg in [0, 100_000_001] {
-      expect post_train(planner, NewTrain { wagons: plain(1), max_train_kg: kg }).status() == 400
-    }
-
-    unlimited = schedule(planner)
-    expect not planner.get("/trains/{unlimited}").contains("max_train_kg")
-    expect not planner.get("/trains/{unlimited}/wagons").contains("max_train_kg")
-  })
-}
-
-test "loads shift to keep a train in blocks, until its final list is revised" with scenarios {
-  with_server(() => {
-    (planner, officer, ann) = appoint_all()
-    train = schedule(planner, NewTrain { wagons: plain(6), in_blocks: true })
-    expect blocks_on(planner, train) == []
-    _ = book_cleared(ann, officer, train, [long(1, 20_000)])
-    _ = book(ann, train, [long(2, 21_000)], "C")
-    held = book_cleared(ann, officer, train, [short(3, 20_000)], "B")
-    _ = book_cleared(ann, officer, train, [long(4, 22_000)])
-    partner = book_cleared(ann, officer, train, [short(5, 18_000)], "B")
-    _ = book_cleared(ann, officer, train, [long(6, 23_000)], "C")
-    expect loads(planner, train) == [[2], [6], [3, 5], [1], [4], []]
-    expect train_kg(planner, train) == 124_000
-    expect blocks_on(planner, train) == ["C W1 W2 2 44000", "B W3 W3 2 38000", "A W4 W5 2 42000"]
-
-    _ = close(planner, train)
-    expect loads(planner, train) == [[6], [3, 5], [1], [4], [], []]
-
-    _ = decide(officer, held, 3, "hold")
-    expect loads(planner, train) == [[6], [], [1], [4], [], []]
-    expect latest(ann, partner).text_at("last_miss.reason") == "no_partner"
-    list = planner.get("/trains/{train}/wagons")
-    expect list.int_at("revision") == 2 and list.int_at("train_kg") == 65_000
-    expect blocks_on(planner, train) == ["C W1 W1 1 23000", "A W3 W4 2 42000"]
-  })
-}
-
-test "a block runs from its first loaded wagon to its last" with scenarios {
-  with_server(() => {
-    (planner, _, ann) = appoint_all()
-    train = schedule(planner, NewTrain {
-      wagons: [wagon(30_000), wagon(), wagon(30_000), wagon(), wagon(30_000)],
-      in_blocks: true,
-    })
-
-    _ = book(ann, train, [long(1, 40_000), long(2, 41_000)], "B")
-    expect blocks_on(planner, train) == ["B W2 W4 2 81000"]
-  })
-}
-
-test "only a train in blocks has to list each stop once" with scenarios {
-  with_server(() => {
-    planner = appoint("pat", "planner")
-    repeating = NewTrain { stops: ["A", "B", "A"] }
-    refused = post_train(planner, NewTrain { ..repeating, in_blocks: true })
-    expect refused.status() == 400 and refused.text_at("error") == "duplicate_stop"
-    accepted = post_train(planner, repeating)
-    expect accepted.json_at("in_blocks") == "false"
-    expect not planner.get("/trains/{accepted.text_at("id")}/wagons").contains("blocks")
-    expect post_train(planner, NewTrain { wagons: plain(1), in_blocks: true }).json_at("in_blocks")
-      == "true"
-  })
-}
-
-test "a strong wagon in the middle decides how many fit ahead of it and behind" with scenarios {
-  is_in_blocks = each(true, false)
-  with_server(() => {
-    (planner, _, ann) = appoint_all()
-    train = schedule(planner, NewTrain {
-      wagons: [wagon(30_000), wagon(), wagon(30_000)],
-      in_blocks: is_in_blocks,
-    })
-
-    _ = (book(ann, train, [long(1, 40_000)], "B"), book(ann, train, [long(2, 20_000)]))
-    (r, s) = (book(ann, train, [long(3, 20_000)]), book(ann, train, [long(4, 20_000)], "C"))
-    expect loads(planner, train) == if is_in_blocks { [[4], [1], [2]] } else { [[2], [1], [3]] }
-    expect (if is_in_blocks { r } else { s }).text_at("standby_reason") == "no_room"
-  })
-}
-
-test "an empty wagon between two blocks is only for those that belong there" with scenarios {
-  with_server(() => {
-    (planner, _, ann) = appoint_all()
-    train =
-      schedule(planner, NewTrain { wagons: [wagon(), wagon(30_000), wagon()], in_blocks: true })
-
-    _ = (book(ann, train, [long(1, 40_000)], "B"), book(ann, train, [long(2, 40_000)], "C"))
-    r = book(ann, train, [long(3, 20_000)])
-    expect r.text_at("standby_reason") == "no_room"
-    expect book(ann, train, [short(5, 10_000)]).text_at("standby_reason") == "no_room"
-    expect book(ann, train, [short(6, 10_000)], "C").text_at("standby_reason") == "no_partner"
-
-    _ = book(ann, train, [long(4, 20_000)], "B")
-    expect loads(planner, train) == [[2], [4], [1]]
-    expect latest(ann, r).text_at("standby_reason") == "no_room"
-  })
-}
-
-test "a partner that would put the train over is passed over for a lighter one" with scenarios {
-  has_lighter = each(true, false)
-  with_server(() => {
-    (planner, officer, ann) = appoint_all()
-    train = schedule(planner, NewTrain { wagons: plain(2, tare_kg: 20_000), max_train_kg: 100_000 })
-    _ = book_cleared(ann, officer, train, [long(1, 20_000)])
-    _ = book_cleared(ann, officer, train, [short(2, 20_000)])
-    _ = book(ann, train, [short(3, 20_000)])
-    _ = book_cleared(ann, officer, train, [short(4, 21_000)])
-    if has_lighter { _ = book_cleared(ann, officer, train, [short(5, 19_000)]) }
-    expect loads(planner, train).map(it => it.sorted()) == [[1], [2, 3]]
-
-    list = close(planner, train)
-    if has_lighter {
-      expect loads(planner, train) == [[1], [2, 5]] and list.int_at("train_kg") == 99_000
-      expect reasons(list) == ["not_cleared", "train_weight"]
-    } else {
-      expect loads(planner, train) == [[1], []]
-      expect reasons(list) == ["no_partner", "not_cleared", "no_partner"]
-    }
-  })
 }
 
 test "only customs clears a container, and may hold it again" with scenarios {
@@ -789,24 +453,6 @@ test "an inspection that customs ordered outlasts canceling and booking again" w
   })
 }
 
-test "a canceled shipment frees its places, its slot and its containers" with scenarios {
-  with_server(() => {
-    (planner, officer, ann) = appoint_all()
-    train = schedule(planner, NewTrain { wagons: plain(1) })
-    _ = add_slot(officer, 2, 1)
-    (first, second) = (book(ann, train, [inspected(1)]), book(ann, train, [long(2)]))
-    _ = decide(officer, second, 2, "order_inspection")
-    expect cancel(appoint("bo", "declarant"), first).status() == 404
-    expect cancel(officer, first).status() == 403
-
-    expect cancel(ann, first).text_at("status") == "canceled"
-    expect cancel(ann, first).text_at("error") == "shipment_over"
-    expect loads(planner, train) == [[2]]
-    expect latest(ann, second).text_at("containers.0.inspection") == "reserved"
-    expect book(ann, train, [long(1)]).status() == 201
-  })
-}
-
 test "only the planner cancels from a final list, and nothing changes once the train has left"
     with scenarios {
   with_server(() => {
@@ -1206,22 +852,6 @@ test "of two swaps of one wagon and a departure that race, just one is recorded"
     list = planner.get("/trains/{train}/wagons")
     expect list.text_at("wagons.0.number") == if winner == 0 { "W1" } else { "X{winner}" }
     expect list.int_at("revision") == if winner == 0 { 1 } else { 2 }
-  })
-}
-
-test "of several who book at once, one gets the container and one the last slot" with scenarios {
-  with_server(() => {
-    (planner, officer, ann) = appoint_all()
-    declarants = [ann, appoint("bo", "declarant")]
-    train = schedule(planner, NewTrain { wagons: plain(4) })
-    _ = add_slot(officer, 2, 1)
-    wanted = [long(1), long(1), inspected(2), inspected(3)]
-    statuses = simulate(
-      only: [],
-      () => tasks.map_index(4, i => book(declarants[i % 2], train, [wanted[i]]).status()),
-    )
-    expect statuses[..2].sorted() == [201, 409] and statuses[2..].sorted() == [201, 409]
-    expect loads(planner, train).count(it => not it.is_empty()) == 2
   })
 }
 
