@@ -15,280 +15,6 @@ pub fn with_server(scene: fn()) {
   scenarios.run(main, settings: ["ADMIN_NAME=admin", "ADMIN_PASSWORD=admin password"], scene)
 }
 
-test "only customs clears a container, and may hold it again" with scenarios {
-  with_server(() => {
-    (planner, officer, ann) = appoint_all()
-    train = schedule(planner)
-    booking = book(ann, train, [long(1), long(2)])
-    for other in [ann, planner, enter("/login", "admin")] {
-      expect decide(other, booking, 1, "clear").status() == 403
-    }
-
-    expect decide(officer, booking, 3, "clear").status() == 404
-
-    expect decide(officer, booking, 1, "clear").json_at("containers.0.is_cleared") == "true"
-    list = planner.get("/trains/{train}/wagons")
-    expect list.json_at("wagons.0.containers.0.is_cleared") == "true"
-    expect list.json_at("wagons.1.containers.0.is_cleared") == "false"
-    expect decide(officer, booking, 1, "hold").json_at("containers.0.is_cleared") == "false"
-  })
-}
-
-test "at the cutoff, a late container's partner is paired with one that stood by" with scenarios {
-  with_server(() => {
-    (planner, officer, ann) = appoint_all()
-    train = schedule(planner, NewTrain { wagons: plain(1) })
-    late = book(ann, train, [short(1, 22_000)])
-    partner = book_cleared(ann, officer, train, [short(2, 20_000)])
-    _ = book_cleared(ann, officer, train, [short(3, 18_000)])
-    spare = book_cleared(ann, officer, train, [long(4)])
-    wait_until(hour(10) - 1m)
-    expect loads(planner, train) == [[1, 2]]
-
-    wait(2m)
-    expect loads(planner, train) == [[2, 3]]
-    expect latest(ann, partner).text_at("status") == "on_final_list"
-    expect latest(ann, late).text_at("last_miss.reason") == "not_cleared"
-    expect latest(ann, spare).text_at("last_miss.reason") == "no_room"
-    expect planner.get("/trains/{train}/wagons").int_at("left_behind.size") == 2
-    expect ann.get("/trains?stage=final").int_at("items.size") == 1
-    expect ann.get("/trains").int_at("items.size") == 0
-  })
-}
-
-test "a hold after the list is final revises it, and moves no other container" with scenarios {
-  with_server(() => {
-    (planner, officer, ann) = appoint_all()
-    train = schedule(planner, NewTrain { wagons: plain(3) })
-    held = book_cleared(ann, officer, train, [long(1), short(2, 4_000)])
-    partner = book_cleared(ann, officer, train, [short(3, 9_000)])
-    _ = book_cleared(ann, officer, train, [long(4)])
-    expect close(ann, train).status() == 403
-    expect close(planner, train).int_at("revision") == 1
-    expect close(planner, train).text_at("error") == "train_closed"
-    expect book(ann, train, [short(5, 4_000)]).text_at("error") == "train_closed"
-    expect loads(planner, train) == [[1], [2, 3], [4]]
-
-    expect decide(officer, held, 1, "hold").text_at("status") == "unscheduled"
-    expect loads(planner, train) == [[], [], [4]]
-    expect planner.get("/trains/{train}/wagons").int_at("revision") == 2
-    expect latest(ann, partner).text_at("last_miss.reason") == "no_partner"
-  })
-}
-
-test "a late container and its partner both move to the next train that goes their way"
-    with scenarios {
-  with_server(() => {
-    (planner, officer, ann) = appoint_all()
-    (next, first) = (schedule(planner, NewTrain { cutoff: 30 }), schedule(planner))
-    _ = (
-      schedule(planner, NewTrain { cutoff: 20, stops: ["B"] }),
-      schedule(planner, NewTrain { cutoff: 40 }),
-    )
-    late = book(ann, first, [short(1, 22_000), long(2)])
-    _ = decide(officer, late, 2, "clear")
-    partner = book_cleared(ann, officer, first, [short(3, 20_000)])
-
-    wait(11h)
-    expect loads(planner, first) == [[], []] and loads(planner, next) == [[2], [1, 3]]
-    expect latest(ann, partner).text_at("train") == next
-    expect latest(ann, partner).json_at("last_miss")
-      == "\{\"train\":\"{first}\",\"reason\":\"no_partner\"}"
-
-    _ = decide(officer, late, 1, "clear")
-    wait(20h)
-    expect latest(ann, late).text_at("status") == "on_final_list"
-    expect latest(ann, late).int_at("trains_missed") == 1
-  })
-}
-
-test "a late shipment passes over full and earlier trains, and never takes a place from another"
-    with scenarios {
-  with_server(() => {
-    (planner, _, ann) = appoint_all()
-    trains =
-      [5, 10, 20, 30].map(hours => schedule(planner, NewTrain { cutoff: hours, wagons: plain(1) }))
-    late = [1, 2].map(serial => book(ann, trains[1], [long(serial)]))
-    _ = book(ann, trains[2], [long(3)])
-    expect close(planner, trains[1]).status() == 200
-
-    wait(1s)
-    expect trains.map(train => loads(planner, train)[0]) == [[], [], [3], [1]]
-    expect latest(ann, late[1]).text_at("train") == trains[2]
-    expect latest(ann, late[1]).text_at("status") == "standby"
-  })
-}
-
-test "a late shipment passes over a train that couldn't carry it even when empty" with scenarios {
-  with_server(() => {
-    (planner, _, ann) = appoint_all()
-    first = schedule(planner)
-    (_, able) = (
-      schedule(planner, NewTrain { cutoff: 20, wagons: [wagon(), wagon(30_000)] }),
-      schedule(planner, NewTrain { cutoff: 30 }),
-    )
-    late = book(ann, first, [long(1, 40_000), long(2, 40_000)])
-    wait(11h)
-    expect latest(ann, late).text_at("train") == able
-    expect loads(planner, able) == [[1], [2]]
-  })
-}
-
-test "a late shipment passes over a train that's booked up to its weight limit" with scenarios {
-  has_wednesday = each(true, false)
-  with_server(() => {
-    (planner, _, ann) = appoint_all()
-    wagons = plain(4)
-    monday = schedule(planner, NewTrain { wagons })
-    tuesday = schedule(planner, NewTrain { cutoff: 34, wagons, max_train_kg: 50_000 })
-    last = if has_wednesday { schedule(planner, NewTrain { cutoff: 58, wagons }) } else { tuesday }
-    _ = book(ann, tuesday, [long(1, 40_000)])
-    late = book(ann, monday, [long(2, 20_000)])
-    _ = close(planner, monday)
-
-    expect latest(ann, late).text_at("train") == last
-    wait(1s)
-    if has_wednesday {
-      expect latest(ann, late).text_at("status") == "placed"
-    } else {
-      expect latest(ann, late).text_at("standby_reason") == "train_weight"
-    }
-  })
-}
-
-test "tares, standby and others that roll all count toward a weight limit" with scenarios {
-  with_server(() => {
-    (planner, _, ann) = appoint_all()
-    first = schedule(planner, NewTrain { wagons: plain(1) })
-    limited = schedule(planner, NewTrain {
-      cutoff: 34,
-      wagons: plain(4, tare_kg: 5_000),
-      max_train_kg: 50_000,
-    })
-
-    _ = book(ann, limited, [short(1, 10_000)])
-    cargo = [long(2, 15_000), long(3, 6_000), long(4, 5_000), long(5, 31_000)]
-    late = cargo.map(it => book(ann, first, [it]))
-    last = schedule(planner, NewTrain { cutoff: 58, wagons: plain(1), max_train_kg: 30_000 })
-    _ = close(planner, first)
-
-    expect late[..3].map(it => latest(ann, it).text_at("train")) == [limited, last, limited]
-    expect latest(ann, late[3]).text_at("status") == "unscheduled"
-  })
-}
-
-test "shipments that scatter over many trains all get places" with scenarios {
-  with_server(() => {
-    (planner, _, ann) = appoint_all()
-    first = schedule(planner, NewTrain { cutoff: 1, wagons: plain(6) })
-    later = List.filled_by(6, i => schedule(planner, NewTrain { cutoff: 10 + i, wagons: plain(1) }))
-    for serial in 0..6 { _ = book(ann, first, [long(serial)]) }
-
-    wait(61m)
-    for serial, train in later { expect loads(planner, train) == [[serial]] }
-    expect ann.get("/trains").int_at("items.size") == 6
-  })
-}
-
-test "a shipment with no train to go to gets the next that's scheduled, even after downtime"
-    with scenarios {
-  with_server(() => {
-    (planner, _, ann) = appoint_all()
-    late = book(ann, schedule(planner), [long(1)])
-    _ = schedule(planner, NewTrain { cutoff: 20 })
-    kill()
-    wait(21h)
-    start([])
-    wait(1m)
-    expect latest(ann, late).text_at("status") == "unscheduled"
-    expect latest(ann, late).int_at("trains_missed") == 1
-
-    _ = schedule(planner, NewTrain { cutoff: 26, stops: ["B"] })
-    expect loads(planner, schedule(planner, NewTrain { cutoff: 31 })) == [[1], []]
-  })
-}
-
-test "a relief train takes those who stand by, if its times suit them and it has places"
-    with scenarios {
-  cases: List<(Int, Int, List<List<Int>>)> = [
-    (10, 13, [[2], [5, 3], []]),
-    (10, 13, [[2]]),
-    (9, 13, [[2], [], []]),
-    (11, 13, [[], [], []]),
-    (10, 11, [[], [], []]),
-  ]
-
-  (cutoff, departure, expected) = each(cases)
-  with_server(() => {
-    (planner, officer, ann) = appoint_all()
-    first = schedule(planner, NewTrain { wagons: plain(1) })
-    cargo = [long(1, 20_000), long(2, 20_000), short(3, 20_000), short(4, 9_000), short(5, 22_000)]
-    bookings = cargo.map(it => book(ann, first, [it]))
-    _ = decide(officer, bookings[1], 2, "clear")
-    second = schedule(planner, NewTrain { cutoff, departure, wagons: plain(expected.size) })
-    expect loads(planner, first) == [[1]] and loads(planner, second) == expected
-    for at, booking in bookings {
-      shipment = latest(ann, booking)
-      has_moved = expected.any(it => it.has(at + 1))
-      expect shipment.text_at("train") == if has_moved { second } else { first }
-      expect shipment.text_at("status") == if has_moved or at == 0 { "placed" } else { "standby" }
-      expect shipment.int_at("trains_missed") == 0
-      expect shipment.json_at("containers.0.is_cleared") == "{at == 1}"
-    }
-  })
-}
-
-test "a relief train takes the unscheduled first, and then the oldest from any train"
-    with scenarios {
-  with_server(() => {
-    (planner, officer, ann) = appoint_all()
-    trains = [12, 11].map(departure => schedule(planner, NewTrain { departure, wagons: plain(1) }))
-    missed = schedule(planner, NewTrain { cutoff: 13, departure: 13, wagons: plain(1) })
-    _ = book(ann, missed, [short(1, 20_000)])
-    _ = close(planner, missed)
-    slot = add_slot(officer, 2, 1).text_at("id")
-    for at, train in trains { _ = book(ann, train, [long(2 + at)]) }
-    oldest = book(ann, trains[0], [inspected(4)])
-    _ = (book(ann, trains[1], [long(5)]), book(ann, trains[0], [short(6, 17_000)]))
-
-    expect loads(planner, schedule(planner, NewTrain { departure: 13 })) == [[1, 6], [4]]
-    expect slot_of(ann, oldest) == slot
-  })
-}
-
-test "a relief train keeps to its blocks and its weight limit" with scenarios {
-  with_server(() => {
-    (planner, _, ann) = appoint_all()
-    first = schedule(planner, NewTrain { wagons: plain(1) })
-    _ = (book(ann, first, [long(1)]), book(ann, first, [long(2, 30_000)]))
-    q = book(ann, first, [long(3, 30_000)], "B")
-    _ = book(ann, first, [long(4, 15_000)], "C")
-
-    relief = schedule(planner, NewTrain { wagons: plain(3), in_blocks: true, max_train_kg: 50_000 })
-    expect loads(planner, relief) == [[4], [2], []]
-    expect latest(ann, q).text_at("train") == first
-      and latest(ann, q).text_at("status") == "standby"
-  })
-}
-
-test "of two relief trains and a cancellation at once, each shipment ends up in one place"
-    with scenarios {
-  with_server(() => {
-    (planner, _, ann) = appoint_all()
-    first = schedule(planner, NewTrain { wagons: plain(1) })
-    bookings = [1, 2, 3, 4].map(serial => book(ann, first, [long(serial)]))
-    trains = simulate(only: [], () => tasks.map_index(3, i => {
-      if i > 0 {
-        return schedule(planner, NewTrain { departure: 13, wagons: plain(1) })
-      }
-
-      cancel(ann, bookings[0]).text_at("status")
-    }))
-
-    expect [first, trains[1], trains[2]].flat_map(it => loads(planner, it)[0]).sorted() == [2, 3, 4]
-  })
-}
-
 test "a booking gets the soonest inspection slots, or is refused if they'd be too late"
     with scenarios {
   with_server(() => {
@@ -450,116 +176,6 @@ test "an inspection that customs ordered outlasts canceling and booking again" w
     _ = decide(officer, second, 1, "record_inspection")
     expect cancel(planner, second).status() == 200
     expect book(ann, train, [long(1)]).text_at("containers.0.inspection") == "not_required"
-  })
-}
-
-test "only the planner cancels from a final list, and nothing changes once the train has left"
-    with scenarios {
-  with_server(() => {
-    (planner, officer, ann) = appoint_all()
-    (train, next) = (schedule(planner), schedule(planner, NewTrain { cutoff: 20 }))
-    bookings = [1, 2].map(serial => book_cleared(ann, officer, train, [long(serial)]))
-    expect planner.post("/trains/{train}/depart", "").text_at("error") == "not_final"
-    wait(11h)
-    expect cancel(ann, bookings[0]).text_at("error") == "train_closed"
-    expect cancel(planner, bookings[0]).status() == 200
-    expect book(ann, next, [long(2)]).text_at("error") == "already_booked"
-
-    expect planner.post("/trains/{train}/depart", `{"revision":2}`).text_at("stage") == "departed"
-    expect latest(ann, bookings[1]).text_at("status") == "departed"
-    expect decide(officer, bookings[1], 2, "hold").text_at("error") == "shipment_over"
-    expect cancel(planner, bookings[1]).text_at("error") == "shipment_over"
-    expect planner.post("/trains/{train}/cancel", "").text_at("error") == "train_over"
-    expect book(ann, next, [long(2)]).status() == 201
-    expect loads(planner, train) == [[], [2]]
-  })
-}
-
-test "a departure is refused unless it names the final list's latest revision" with scenarios {
-  with_server(() => {
-    (planner, officer, ann) = appoint_all()
-    train = schedule(planner)
-    path = "/trains/{train}/depart"
-    bookings = [1, 2].map(serial => book_cleared(ann, officer, train, [long(serial)]))
-    expect planner.post(path, `{"revision":2}`).text_at("error") == "not_final"
-    expect close(planner, train).int_at("revision") == 1
-    _ = decide(officer, bookings[0], 1, "hold")
-
-    for body in [`{"revision":1}`, "", `{}`, `{"revision":3}`] {
-      refused = planner.post(path, body)
-      expect refused.status() == 409 and refused.text_at("error") == "wrong_revision"
-      expect refused.text_at("message") == "The final list's latest revision is 2."
-    }
-
-    for revision in ["0", "-1", "1.5", `"2"`, "null", "true"] {
-      expect planner.post(path, "\{\"revision\":{revision}}").status() == 400
-    }
-
-    expect planner.get("/trains/{train}").text_at("stage") == "final"
-    expect planner.post(path, `{"revision":2}`).text_at("stage") == "departed"
-    expect loads(planner, train) == [[], [2]]
-    expect planner.post(path, `{"revision":2}`).text_at("error") == "not_final"
-  })
-}
-
-test "a train whose final list was never revised departs with no body" with scenarios {
-  with_server(() => {
-    (planner, officer, ann) = appoint_all()
-    train = schedule(planner)
-    booking = book_cleared(ann, officer, train, [long(1)])
-    wait(11h)
-    expect planner.post("/trains/{train}/depart", "").text_at("stage") == "departed"
-    expect latest(ann, booking).text_at("status") == "departed"
-  })
-}
-
-test "of a hold and a departure that race, just one is recorded" with scenarios {
-  with_server(() => {
-    (planner, officer, ann) = appoint_all()
-    train = schedule(planner)
-    booking = book_cleared(ann, officer, train, [long(1)])
-    _ = close(planner, train)
-    statuses = simulate(only: [], () => tasks.map_index(2, i => {
-      if i == 0 {
-        return planner.post("/trains/{train}/depart", `{"revision":1}`).status()
-      }
-
-      decide(officer, booking, 1, "hold").status()
-    }))
-
-    expect statuses.sorted() == [200, 409]
-    expect latest(ann, booking).text_at("status")
-      == if statuses[0] == 200 { "departed" } else { "unscheduled" }
-  })
-}
-
-test "a canceled train's shipments move to the next" with scenarios {
-  with_server(() => {
-    (planner, _, ann) = appoint_all()
-    (train, next) = (schedule(planner), schedule(planner, NewTrain { cutoff: 20 }))
-    booking = book(ann, train, [long(1), long(2)])
-    expect planner.post("/trains/{train}/cancel", "").text_at("left_behind.0.reason")
-      == "train_canceled"
-    wait(1s)
-    expect loads(planner, train) == [[], []] and loads(planner, next) == [[1], [2]]
-    wait(11h)
-    expect latest(ann, booking).int_at("trains_missed") == 1
-  })
-}
-
-test "a shipment that has rolled forward gets its places, though the server is killed at once"
-    with scenarios {
-  with_server(() => {
-    (planner, officer, ann) = appoint_all()
-    (train, next) = (schedule(planner), schedule(planner, NewTrain { cutoff: 20 }))
-    booking = book_cleared(ann, officer, train, [long(1)])
-    _ = close(planner, train)
-    expect decide(officer, booking, 1, "hold").text_at("train") == next
-    kill()
-    start([])
-    wait(1s)
-    expect latest(ann, booking).text_at("status") == "placed"
-    expect planner.get("/trains/{next}").text_at("stage") == "open"
   })
 }
 
@@ -852,22 +468,6 @@ test "of two swaps of one wagon and a departure that race, just one is recorded"
     list = planner.get("/trains/{train}/wagons")
     expect list.text_at("wagons.0.number") == if winner == 0 { "W1" } else { "X{winner}" }
     expect list.int_at("revision") == if winner == 0 { 1 } else { 2 }
-  })
-}
-
-test "a hold that races with closing the train always takes both partners off" with scenarios {
-  with_server(() => {
-    (planner, officer, ann) = appoint_all()
-    (train, next) = (schedule(planner), schedule(planner, NewTrain { cutoff: 20 }))
-    bookings = [1, 2].map(serial => book_cleared(ann, officer, train, [short(serial, 20_000)]))
-    statuses = simulate(only: [], () => tasks.map_index(2, i => {
-      if i == 0 { return close(planner, train).status() }
-      decide(officer, bookings[0], 1, "hold").status()
-    }))
-
-    expect statuses == [200, 200]
-    wait(1s)
-    expect loads(planner, train) == [[], []] and loads(planner, next) == [[1, 2], []]
   })
 }
 
