@@ -30,3 +30,14 @@ test "a new password takes the old one, and ends the old sessions" with scenario
     expect as_user("ann").with_login(changed).get("/trains").status() == 200
   })
 }
+
+test "nobody can take an admin's role away, not even that admin" with scenarios {
+  with_server(() => {
+    (first, second) = (enter("/login", "admin"), appoint("ann", "admin"))
+    id = first.get("/members").text_at("items.1.id")
+    for admin in [first, second] {
+      refused = set_role(admin, id, "applicant")
+      expect refused.status() == 403 and refused.text_at("error") == "outranked"
+    }
+  })
+}

@@ -5,7 +5,7 @@ import ../main { with_server }
 import ../samples { number }
 import ./steps {
   add_slot, appoint, appoint_all, book, book_cleared, cancel, decide, inspected, latest, long,
-  NewTrain, plain, schedule, slot_of,
+  NewTrain, plain, schedule, slot_of, standing,
 }
 
 test "a booking gets the soonest inspection slots, or is refused if they'd be too late"
@@ -169,5 +169,43 @@ test "an inspection that customs ordered outlasts canceling and booking again" w
     _ = decide(officer, second, 1, "record_inspection")
     expect cancel(planner, second).status() == 200
     expect book(ann, train, [long(1)]).text_at("containers.0.inspection") == "not_required"
+  })
+}
+
+test "a container keeps a late slot when one in time is added, even if it's ordered again"
+    with scenarios {
+  with_server(() => {
+    (planner, officer, ann) = appoint_all()
+    train = schedule(planner)
+    late = add_slot(officer, 20, 1).text_at("id")
+    p = book(ann, train, [long(1, 20_000)])
+    _ = decide(officer, p, 1, "order_inspection")
+    expect slot_of(ann, p) == late
+
+    early = add_slot(officer, 5, 1).text_at("id")
+    expect slot_of(ann, p) == late
+    expect decide(officer, p, 1, "order_inspection").text_at("containers.0.slot.id") == late
+    expect slot_of(ann, book(ann, train, [inspected(2, 20_000)])) == early
+  })
+}
+
+test "a container that gave way keeps its slot, though it rolls to a train with an earlier cutoff"
+    with scenarios {
+  with_server(() => {
+    (planner, officer, ann) = appoint_all()
+    trains = [(10, 12), (40, 42), (20, 50)].map(((cutoff, departure)) => {
+      schedule(planner, NewTrain { cutoff, departure, wagons: plain(1) })
+    })
+
+    (early, late) = (add_slot(officer, 5, 1).text_at("id"), add_slot(officer, 30, 1).text_at("id"))
+    p = book(ann, trains[1], [inspected(1, 20_000)])
+    expect slot_of(ann, p) == early
+    _ = book(ann, trains[0], [inspected(2, 20_000)])
+    expect slot_of(ann, p) == late
+
+    _ = add_slot(officer, 15, 1)
+    _ = planner.post("/trains/{trains[1]}/cancel", "")
+    wait(1s)
+    expect standing(ann, p) == (trains[2], "placed") and slot_of(ann, p) == late
   })
 }

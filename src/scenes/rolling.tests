@@ -3,7 +3,7 @@ import server/scenarios { kill, start, wait }
 import ../main { with_server }
 import ./steps {
   appoint_all, book, book_cleared, close, decide, latest, loads, long, NewTrain, plain, schedule,
-  short, wagon,
+  short, standing, wagon,
 }
 
 test "a late container and its partner both move to the next train that goes their way"
@@ -165,5 +165,35 @@ test "a shipment that has rolled forward gets its places, though the server is k
     wait(1s)
     expect latest(ann, booking).text_at("status") == "placed"
     expect planner.get("/trains/{next}").text_at("stage") == "open"
+  })
+}
+
+test "partners that roll forward are parted, if the next train has a position for just one"
+    with scenarios {
+  with_server(() => {
+    (planner, _, ann) = appoint_all()
+    trains = [10, 34, 58].map(cutoff => schedule(planner, NewTrain { cutoff, wagons: plain(1) }))
+    (p, q) = (book(ann, trains[0], [short(1, 20_000)]), book(ann, trains[0], [short(2, 20_000)]))
+    _ = book(ann, trains[1], [short(3, 4_000)])
+    expect loads(planner, trains[0]) == [[1, 2]]
+
+    _ = close(planner, trains[0])
+    wait(1s)
+    expect standing(ann, p) == (trains[1], "no_room")
+    expect standing(ann, q) == (trains[2], "no_partner")
+  })
+}
+
+test "a late shipment stands by where there are positions but no wagon, though a later train is empty"
+    with scenarios {
+  with_server(() => {
+    (planner, _, ann) = appoint_all()
+    trains = [10, 34, 58].map(cutoff => schedule(planner, NewTrain { cutoff, stops: ["A", "B"] }))
+    p = book(ann, trains[0], [long(1, 20_000)])
+    _ = (book(ann, trains[1], [short(2, 4_000)]), book(ann, trains[1], [short(3, 4_000)], "B"))
+
+    _ = close(planner, trains[0])
+    wait(1s)
+    expect standing(ann, p) == (trains[1], "no_room") and loads(planner, trains[2]) == [[], []]
   })
 }

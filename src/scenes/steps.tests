@@ -149,6 +149,16 @@ pub fn latest(client: TestClient, booking: Reply) -> Reply {
   client.get("/shipments/{booking.text_at("id")}")
 }
 
+// The shipment's train, and why it stands by for it, or else its status.
+pub fn standing(client: TestClient, booking: Reply) -> (Text, Text) {
+  shipment = latest(client, booking)
+  status = shipment.text_at("status")
+  (
+    shipment.text_at("train"),
+    if status == "standby" { shipment.text_at("standby_reason") } else { status },
+  )
+}
+
 pub fn cancel(client: TestClient, booking: Reply) -> Reply {
   client.post("/shipments/{booking.text_at("id")}/cancel", "")
 }

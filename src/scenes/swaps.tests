@@ -1,10 +1,10 @@
 // Swapping a wagon.
 import tasks
-import server/scenarios { kill, start }
+import server/scenarios { kill, start, wait }
 import ../main { with_server }
 import ./steps {
   appoint_all, blocks_on, book, book_cleared, close, decide, enter, latest, loads, long, NewTrain,
-  plain, reasons, schedule, short, swap_wagon, wagon, wagon_numbers,
+  plain, reasons, schedule, short, standing, swap_wagon, wagon, wagon_numbers,
 }
 
 test "a replacement takes a wagon's place and its containers, until the train departs"
@@ -296,5 +296,60 @@ test "of two swaps of one wagon and a departure that race, just one is recorded"
     list = planner.get("/trains/{train}/wagons")
     expect list.text_at("wagons.0.number") == if winner == 0 { "W1" } else { "X{winner}" }
     expect list.int_at("revision") == if winner == 0 { 1 } else { 2 }
+  })
+}
+
+test "if a replacement is too weak and too heavy, an older load takes a newer one's wagon"
+    with scenarios {
+  with_server(() => {
+    (planner, officer, ann) = appoint_all()
+    train = schedule(planner, NewTrain { wagons: plain(2, tare_kg: 20_000), max_train_kg: 115_000 })
+    _ = book_cleared(ann, officer, train, [long(1, 40_000)])
+    q = book_cleared(ann, officer, train, [long(2, 35_000)])
+    _ = close(planner, train)
+    expect loads(planner, train) == [[1], [2]]
+
+    list = swap_wagon(planner, train, "W1", "X", wagon(30_000, 5_000, 21_000))
+    expect loads(planner, train) == [[], [1]] and list.int_at("train_kg") == 81_000
+    expect reasons(list) == ["train_weight"]
+    expect list.text_at("left_behind.0.shipment") == q.text_at("id")
+  })
+}
+
+test "a swap parts another shipment's pair on an open train, but not on a final list"
+    with scenarios {
+  is_final = each(true, false)
+  with_server(() => {
+    (planner, officer, ann) = appoint_all()
+    train = schedule(planner)
+    p = book_cleared(ann, officer, train, [short(1, 20_000), short(2, 16_000)])
+    _ = book_cleared(ann, officer, train, [short(3, 19_000), short(4, 15_000)])
+    if is_final { _ = close(planner, train) }
+    expect loads(planner, train) == [[1, 2], [3, 4]]
+
+    list = swap_wagon(planner, train, "W1", "X", wagon(60_000, 2_000))
+    if is_final {
+      expect loads(planner, train) == [[], [3, 4]] and reasons(list) == ["no_room"]
+      expect list.text_at("left_behind.0.shipment") == p.text_at("id")
+    } else {
+      expect loads(planner, train).sorted() == [[1, 3], [2, 4]]
+    }
+  })
+}
+
+test "a shipment stands by for a train that can no longer carry it, until that train is final"
+    with scenarios {
+  with_server(() => {
+    (planner, officer, ann) = appoint_all()
+    monday = schedule(planner, NewTrain { wagons: plain(1) })
+    tuesday = schedule(planner, NewTrain { cutoff: 34, wagons: plain(1) })
+    p = book_cleared(ann, officer, monday, [long(1, 40_000)])
+    _ = swap_wagon(planner, monday, "W1", "X", wagon(30_000))
+    wait(1s)
+    expect standing(ann, p) == (monday, "no_room")
+
+    _ = close(planner, monday)
+    wait(1s)
+    expect standing(ann, p) == (tuesday, "placed") and latest(ann, p).int_at("trains_missed") == 1
   })
 }
