@@ -1,7 +1,6 @@
 import sim
 import ./exhaustive { can_run_in_blocks }
 import ./samples { empty_wagon, sample }
-import ./wagon { Load }
 
 const stops: List<Station> = ["A", "B", "C"]
 

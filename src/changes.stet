@@ -4,7 +4,7 @@ import ./access { Role }
 import ./packing { are_same_wagons, swaps_only }
 import ./shipment { Shipment }
 import ./state { State }
-import ./validity { books_nothing_twice, honors_orders, is_in_shipment }
+import ./validity { books_nothing_twice, honors_orders }
 
 // Whether this user, who has this role, may have made the change.
 pub spec fn is_fair(state: State, before: State, user: Text, role: Int) -> Bool {

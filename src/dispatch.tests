@@ -2,12 +2,11 @@
 // store's totals, and that nothing waits for a slot or a train that it could have.
 import sim
 import server/saved_state
-import ./access { Role }
 import ./customs { Decision }
 import ./inspections { Slot }
+import ./makeup
 import ./samples { empty_wagon, number }
 import ./shipment { Item }
-import ./makeup
 
 type Step =
   | schedule

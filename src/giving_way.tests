@@ -2,7 +2,7 @@
 import sim
 import ./inspections { Slot }
 import ./samples { empty_wagon, number }
-import ./shipment { Item, Shipment }
+import ./shipment { Item }
 import ./train { Train }
 
 // A container that needs an inspection. It has a cutoff if its train is open.

@@ -3,9 +3,9 @@
 import sim
 import ./cargo { Container }
 import ./exhaustive { can_all_ride, can_join_blocks }
-import ./loading { ashore, plan, shipments_of }
+import ./loading { ashore, plan }
 import ./packing { containers_on }
-import ./samples { empty_wagon, long, sample, short }
+import ./samples { empty_wagon, sample, short }
 
 const stops: List<Station> = ["A", "B", "C"]
 

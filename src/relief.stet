@@ -3,7 +3,7 @@ part proofs/relief
 
 import ./cargo { Container }
 import ./changes { only_moves }
-import ./loading { doubles_nothing, Freedom, takes_nothing_off }
+import ./loading { Freedom, takes_nothing_off }
 import ./packing { carries }
 import ./shipment { Shipment }
 import ./shortlist

@@ -3,7 +3,6 @@ import sim
 import server/saved_state
 import ./dispatch
 import ./exhaustive { can_all_ride }
-import ./packing
 import ./samples { empty_wagon, long, sample, short }
 import ./shipment { Item }
 import ./wagon { is_safe, Wagon }

@@ -4,7 +4,7 @@ import ./cargo { Station }
 import ./dispatch
 import ./inspections { Slot }
 import ./samples { empty_wagon, long, number }
-import ./shipment { Inspection, Item }
+import ./shipment { Inspection }
 import ./train { TrainStage }
 
 fn booking(serials: [Int]) -> Shipment {

@@ -1,5 +1,5 @@
 import sim
-import ./cargo { Container, Station }
+import ./cargo { Station }
 import ./exhaustive { can_all_ride, can_join_blocks, can_slip_in, fewest_moves }
 import ./loading { shipments_of }
 import ./makeup { train_kg }
