@@ -5,7 +5,8 @@
 import ./blocks
 import ./cargo { Container, weight_of }
 import ./lifting
-import ./loading { ashore, doubles_nothing, Freedom, shipments_of, unload }
+import ./loading { ashore, Freedom, shipments_of, unload }
+import ./loading_terms { doubles_nothing }
 import ./makeup { Makeup }
 import ./packing { are_same_wagons, carries, containers_on, places, tares_kg }
 import ./wagon { Wagon }

@@ -3,7 +3,8 @@ part proofs/relief
 
 import ./cargo { Container }
 import ./changes { only_moves }
-import ./loading { Freedom, takes_nothing_off }
+import ./loading { Freedom }
+import ./loading_terms { takes_nothing_off }
 import ./packing { carries }
 import ./shipment { Shipment }
 import ./shortlist

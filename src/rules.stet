@@ -4,7 +4,7 @@ import server/saved_state { Tx }
 import ./access { Role }
 import ./cargo { Container }
 import ./changes { is_fair, keeps_records, swaps_fairly }
-import ./loading { doubles_nothing }
+import ./loading_terms { doubles_nothing }
 import ./packing { carries, places }
 import ./shipment { Item, Shipment }
 import ./state { State }

@@ -2,7 +2,8 @@
 import ./blocks { keeps_destinations, keeps_order }
 import ./cargo { Container }
 import ./keeping { has_light_tares, has_weight_for }
-import ./loading { ashore, doubles_nothing, takes_nothing_off }
+import ./loading { ashore }
+import ./loading_terms { doubles_nothing, takes_nothing_off }
 import ./packing {
   are_same_wagons, carries, containers_on, gross_kg, is_same_wagon, places, tares_kg,
 }

@@ -2,9 +2,10 @@
 import error
 import ./blocks { keeps_order }
 import ./cargo { Container, Kilograms, Station }
-import ./loading {
-  doubles_nothing, Freedom, has_no_repeats, leaves_no_lone_one_waiting, Obstacle, shares_no_wagon,
-  stays_put, takes_nothing_off,
+import ./loading { Freedom, Obstacle }
+import ./loading_terms {
+  doubles_nothing, has_no_repeats, leaves_no_lone_one_waiting, shares_no_wagon, stays_put,
+  takes_nothing_off,
 }
 import ./makeup { Makeup, TrainWeight }
 import ./packing { are_same_wagons, carries, gross_kg, tares_kg }
@@ -199,7 +200,7 @@ pub fn Train.load(
       leaves_no_lone_one_waiting(@wagons, allowed, @makeup())
     }
   } by {
-    loading.waiting_ignores_order(@wagons, booked, allowed, @makeup())
+    loading_terms.waiting_ignores_order(@wagons, booked, allowed, @makeup())
   }
 
   @replan_at = none

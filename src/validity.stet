@@ -1,7 +1,7 @@
 // What's proved of the saved data. None of this runs. `State.rules` has every route and job prove
 // that it keeps `is_valid` true, and the claims in dispatch, customs and inspections are the steps.
 import ./cargo { Container }
-import ./loading { doubles_nothing, takes_nothing_off }
+import ./loading_terms { doubles_nothing, takes_nothing_off }
 import ./packing { carries }
 import ./shipment { Shipment }
 import ./state { State }

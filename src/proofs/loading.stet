@@ -46,29 +46,6 @@ spec fn has_no_orphans(wagons: [Wagon], booked: [Container], promised: Set<Text>
   }
 }
 
-// Whether a group that was unaffected on the `first` wagons is still as it was there.
-spec fn is_in_place(group: [Text], wagons: [Wagon], first: [Wagon], booked: [Container]) -> Bool {
-  opaque
-  is_unaffected(group, first, booked)
-    and are_same_wagons(wagons, first)
-    and stays_put(group, wagons, first)
-}
-
-proof fn adding_leaves_in_place(
-  group: [Text],
-  after: [Wagon],
-  wagons: [Wagon],
-  first: [Wagon],
-  booked: [Container],
-) {
-  about is_in_place(group, wagons, first, booked), moves_nothing(after, wagons)
-
-  require is_in_place(group, wagons, first, booked)
-  require are_same_wagons(after, wagons), moves_nothing(after, wagons)
-
-  claim is_in_place(group, after, first, booked)
-}
-
 // Whether the wagon's front container is where it was, unless it had to come off.
 spec fn keeps_the_rest(load: Load, was: Wagon, is_leaving: fn(Container) -> Bool) -> Bool {
   match was.load {
@@ -104,16 +81,6 @@ proof fn unloading_leaves_in_place(
         not is_leaving(front) and not is_leaving(rear)
       }
     }
-  }
-}
-
-proof fn in_place_is_aboard(group: [Text], wagons: [Wagon], first: [Wagon], booked: [Container]) {
-  about is_in_place(group, wagons, first, booked)
-
-  require is_in_place(group, wagons, first, booked)
-
-  claim every it in booked {
-    if group.has(it.shipment) { carries(wagons, it) }
   }
 }
 
