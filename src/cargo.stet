@@ -51,3 +51,11 @@ pub fn weight_of(containers: [Container]) -> Int {
 
   containers.sum(it => it.weight_kg)
 }
+
+pub fn shipments_of(containers: [Container]) -> Set<Text> {
+  claim every id: Text {
+    result.has(id) == any it in containers { it.shipment == id }
+  }
+
+  Set.of(containers.map(it => it.shipment))
+}

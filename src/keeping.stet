@@ -3,12 +3,13 @@
 // Throughout, `before` is the train as it was. `wagons` is the same train with the replacement,
 // which is empty if it can't carry the old wagon's load.
 import ./blocks
-import ./cargo { Container, weight_of }
+import ./cargo { Container, shipments_of, weight_of }
 import ./lifting
-import ./loading { ashore, Freedom, shipments_of, unload }
+import ./loading { Freedom }
 import ./loading_terms { doubles_nothing }
 import ./makeup { Makeup }
-import ./packing { are_same_wagons, carries, containers_on, places, tares_kg }
+import ./packing { are_same_wagons, ashore, carries, containers_on, places, tares_kg }
+import ./unloading { unload }
 import ./wagon { Wagon }
 
 // Whether the train could haul its load, and any of these containers that aren't aboard.

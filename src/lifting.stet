@@ -3,7 +3,7 @@
 import ./blocks
 import ./cargo { Container }
 import ./makeup { Makeup }
-import ./packing { are_same_wagons, containers_on, places, places_in }
+import ./packing { are_same_wagons, containers_on, homes_on, places, places_in }
 import ./wagon { Limits, Load, Wagon }
 
 // How many of the loads on `before` have a container that's now on another wagon.
@@ -63,15 +63,6 @@ fn load_of(wagon: Wagon, staying: Set<Container>) -> Load {
     :pair(_, only) if staying.has(only) => :single(only)
     else => :empty
   }
-}
-
-fn homes_on(wagons: [Wagon]) -> Map<Container, Size> {
-  var homes = Map<Container, Size>()
-  for at, wagon in wagons {
-    for it in wagon.containers() { homes[it] = at }
-  }
-
-  homes
 }
 
 // A load, with the least limits that allow it, and the wagon that it's on now, if any.

@@ -3,7 +3,7 @@
 part proofs/loading
 
 import ./blocks
-import ./cargo { Container, total_kg, weight_of }
+import ./cargo { Container, shipments_of, total_kg, weight_of }
 import ./loading_terms {
   carries_only, could_board, doubles_nothing, has_no_repeats, is_in_place, is_lone,
   is_stuck_needlessly, is_unaffected, leaves_no_lone_one_waiting, splits_no_shipment, stays_put,
@@ -11,10 +11,12 @@ import ./loading_terms {
 }
 import ./makeup { Makeup, train_kg }
 import ./packing {
-  are_same_wagons, carries, containers_on, gross_kg, has_wagon_for, moves_nothing, Packing, places,
+  are_same_wagons, ashore, carries, containers_on, gross_kg, has_wagon_for, homes_on, moves_nothing,
+  Packing, places,
 }
 import ./shifting
-import ./wagon { is_safe, Limits, Load, Wagon }
+import ./unloading { unload }
+import ./wagon { loosest_of, spare_limits_of, Wagon }
 
 pub type Freedom = rearrange | keep_pairs
 
@@ -348,11 +350,8 @@ fn only_pairings(loaded: [Wagon], before: [Wagon], shipment: Text) -> List<Wagon
 // Whether the containers that were aboard before are paired so that they need fewer wagons, or so
 // that one of them could ride on a wagon that it couldn't.
 fn eases_loads(wagons: [Wagon], before: [Wagon]) -> Bool {
-  var origins = Map<Container, Size>(), needed = 0
-  for at, wagon in before {
-    for it in wagon.containers() { origins[it] = at }
-  }
-
+  origins = homes_on(before)
+  var needed = 0
   for wagon in wagons {
     sources = wagon.containers().filter_map(it => origins.get(it))
     if not sources.is_empty() { needed += 1 }
@@ -690,18 +689,6 @@ fn freed_by_swaps(wagons: [Wagon], newcomer: Container) -> List<Container> {
   freed
 }
 
-pub fn spare_limits_of(wagons: [Wagon]) -> List<Limits> {
-  wagons.filter_map(it => if it.load is :empty { it.limits } else { none })
-}
-
-// Most of a pool is ruled out by these, without trying each wagon.
-pub fn loosest_of(limits: [Limits]) -> Limits? {
-  Limits {
-    max_load_kg: try limits.map(it => it.max_load_kg).max(),
-    max_imbalance_kg: try limits.map(it => it.max_imbalance_kg).max(),
-  }
-}
-
 fn lone_among(some_of_pool: [Container], pool: [Container]) -> List<Container> {
   proved require every it in some_of_pool { pool.has(it) }
   claim every it in result { some_of_pool.has(it) and is_lone(it, pool) }
@@ -766,74 +753,4 @@ fn search(
   }
 
   none
-}
-
-// Takes off the containers that are leaving, and any partner that can't ride alone.
-pub fn unload(edit wagons: List<Wagon>, is_leaving: fn(Container) -> Bool) {
-  claim every it: Container {
-    if carries(wagons, it) { carries(old wagons, it) and not is_leaving(it) }
-  }
-
-  claim every it: Container { places(wagons, it) <= places(old wagons, it) }
-  claim are_same_wagons(wagons, old wagons), gross_kg(wagons) <= gross_kg(old wagons)
-  claim blocks.keeps_destinations(wagons, old wagons)
-
-  claim if every it: Container { not (carries(old wagons, it) and is_leaving(it)) } {
-    identical(wagons, old wagons)
-  }
-
-  claim every group: List<Text> {
-    every first: List<Wagon> {
-      every booked: List<Container> {
-        if is_in_place(group, old wagons, first, booked)
-            and every it in booked { not (group.has(it.shipment) and is_leaving(it)) } {
-          is_in_place(group, wagons, first, booked)
-        }
-      }
-    }
-  }
-
-  for edit wagon in wagons {
-    if not wagon.containers().any(it => is_leaving(it)) { continue }
-    staying = wagon.containers().filter(it => not is_leaving(it))
-    wagon = wagon.emptied()
-    if staying is [only] { _ = wagon.set_load(:single(only)) }
-  }
-
-  prove every at, was in old wagons { keeps_the_rest(wagons[at].load, was, is_leaving) }
-  prove every group: List<Text> {
-    every first: List<Wagon> {
-      every booked: List<Container> {
-        if is_in_place(group, old wagons, first, booked)
-            and every it in booked { not (group.has(it.shipment) and is_leaving(it)) } {
-          is_in_place(group, wagons, first, booked)
-        }
-      }
-    }
-  } by {
-    unloading_leaves_in_place(group, wagons, old wagons, first, booked, is_leaving)
-  }
-
-  prove gross_kg(wagons) <= gross_kg(old wagons) by {
-    packing.lighter_loads_add_up(wagons, old wagons)
-  }
-}
-
-pub fn ashore(wagons: [Wagon], containers: [Container]) -> List<Container> {
-  claim every it: Container {
-    result.has(it) == (containers.has(it) and not carries(wagons, it))
-  }
-
-  claim if has_no_repeats(containers) { has_no_repeats(result) }
-
-  aboard = Set.of(containers_on(wagons))
-  containers.filter(it => not aboard.has(it))
-}
-
-pub fn shipments_of(containers: [Container]) -> Set<Text> {
-  claim every id: Text {
-    result.has(id) == any it in containers { it.shipment == id }
-  }
-
-  Set.of(containers.map(it => it.shipment))
 }

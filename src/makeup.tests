@@ -3,8 +3,8 @@
 import sim
 import ./cargo { Container }
 import ./exhaustive { can_all_ride, can_join_blocks }
-import ./loading { ashore, plan }
-import ./packing { containers_on }
+import ./loading { plan }
+import ./packing { ashore, containers_on }
 import ./samples { empty_wagon, sample, short }
 
 const stops: List<Station> = ["A", "B", "C"]

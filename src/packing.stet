@@ -1,5 +1,6 @@
 // Puts containers on wagons. It knows nothing of shipments or customs.
 import ./cargo { Container, total_kg }
+import ./loading_terms { has_no_repeats }
 import ./shifting
 import ./wagon { is_safe, Limits, Load, Wagon }
 
@@ -149,6 +150,28 @@ pub fn containers_on(wagons: [Wagon]) -> List<Container> {
   claim every it: Container { result.count_of(it) == places(wagons, it) }
 
   wagons.flat_map(it => it.containers())
+}
+
+// Those of the containers that aren't on the wagons.
+pub fn ashore(wagons: [Wagon], containers: [Container]) -> List<Container> {
+  claim every it: Container {
+    result.has(it) == (containers.has(it) and not carries(wagons, it))
+  }
+
+  claim if has_no_repeats(containers) { has_no_repeats(result) }
+
+  aboard = Set.of(containers_on(wagons))
+  containers.filter(it => not aboard.has(it))
+}
+
+// Which wagon each container is on.
+pub fn homes_on(wagons: [Wagon]) -> Map<Container, Size> {
+  var homes = Map<Container, Size>()
+  for at, wagon in wagons {
+    for it in wagon.containers() { homes[it] = at }
+  }
+
+  homes
 }
 
 // Adds containers to the wagons, without moving any that are already on one.

@@ -1,7 +1,7 @@
 // Moves shipments that stand by onto a train that has just been scheduled.
 part proofs/relief
 
-import ./cargo { Container }
+import ./cargo { Container, shipments_of }
 import ./changes { only_moves }
 import ./loading { Freedom }
 import ./loading_terms { takes_nothing_off }
@@ -143,7 +143,7 @@ fn offer(edit state: State, train_id: Str, containers: [Container], edit sources
   claim if is_ready { is_valid(state) and only_moves(state, old state) }
   claim if is_ready { only_relieves(state, old state, train_id) }
 
-  ids = loading.shipments_of(containers).keys()
+  ids = shipments_of(containers).keys()
   prove ids.all_distinct(it => it)
   offered = ids.map(id => (id, state.shipment(id)))
   prove every (id, shipment) in offered { identical(state.shipments.row(id), some(shipment)) }

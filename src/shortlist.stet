@@ -3,8 +3,8 @@
 import ./cargo { Container, Kilograms, Station, weight_of }
 import ./loading { Freedom }
 import ./makeup { Makeup }
-import ./packing
-import ./wagon { Limits, Wagon }
+import ./packing { ashore }
+import ./wagon { Limits, loosest_of, spare_limits_of, Wagon }
 
 // Returns the oldest shipments in `waiting` that might get places, and the partners that they need,
 // up to `room` positions in all. `booked` is what the train already has, placed or not.
@@ -25,7 +25,7 @@ pub fn choose(
     .filter(it => positions(it) <= most and weight_of(it) <= spare_kg)
   if freedom is :rearrange {
     spaces = Spaces(wagons.map(it => it.emptied()), Makeup {})
-    return spaces.pick(loading.ashore(wagons, booked), spaces.sift(booked, small_enough), room)
+    return spaces.pick(ashore(wagons, booked), spaces.sift(booked, small_enough), room)
   }
 
   spaces = Spaces(wagons, makeup)
@@ -51,9 +51,9 @@ data Space {
 fn Space.new(wagons: [Wagon], spare_kg: Int) -> Space {
   open = wagons.filter(it => it.free_positions() > 0)
   lone = open.flat_map(wagon => wagon.containers().map(it => (wagon.limits, it)))
-  spare = loading.spare_limits_of(wagons)
-    .map(it => Limits { ..it, max_load_kg: min(it.max_load_kg, spare_kg) })
-  Space { wagons: open, lone, spare, loosest: loading.loosest_of(spare) }
+  spare =
+    spare_limits_of(wagons).map(it => Limits { ..it, max_load_kg: min(it.max_load_kg, spare_kg) })
+  Space { wagons: open, lone, spare, loosest: loosest_of(spare) }
 }
 
 fn Space.any_spare(self, allows: fn(Limits) -> Bool) -> Bool {

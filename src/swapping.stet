@@ -2,10 +2,9 @@
 import ./blocks { keeps_destinations, keeps_order }
 import ./cargo { Container }
 import ./keeping { has_light_tares, has_weight_for }
-import ./loading { ashore }
 import ./loading_terms { doubles_nothing, takes_nothing_off }
 import ./packing {
-  are_same_wagons, carries, containers_on, gross_kg, is_same_wagon, places, tares_kg,
+  are_same_wagons, ashore, carries, containers_on, gross_kg, is_same_wagon, places, tares_kg,
 }
 import ./shipment { Shipment }
 import ./train { has_whole_bookings, lists_each_once, Train }

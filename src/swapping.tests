@@ -1,7 +1,6 @@
 import sim
-import ./cargo { Station }
+import ./cargo { shipments_of, Station }
 import ./exhaustive { can_all_ride, can_join_blocks, can_slip_in, fewest_moves }
-import ./loading { shipments_of }
 import ./makeup { train_kg }
 import ./samples { empty_wagon, long, sample, short }
 import ./shipment { Item }

@@ -1,7 +1,7 @@
 // A scheduled departure.
 import error
 import ./blocks { keeps_order }
-import ./cargo { Container, Kilograms, Station }
+import ./cargo { Container, Kilograms, shipments_of, Station }
 import ./loading { Freedom, Obstacle }
 import ./loading_terms {
   doubles_nothing, has_no_repeats, leaves_no_lone_one_waiting, shares_no_wagon, stays_put,
@@ -79,9 +79,7 @@ pub fn Train.check_live(self) {
   }
 }
 
-pub fn Train.shipments_aboard(self) -> Set<Text> {
-  loading.shipments_of(packing.containers_on(@wagons))
-}
+pub fn Train.shipments_aboard(self) -> Set<Text> { shipments_of(packing.containers_on(@wagons)) }
 
 // Why the shipment can't be booked on this train, whatever else is.
 pub fn Train.refusal(self, shipment: Shipment, now: Moment) -> Refusal? {

@@ -123,6 +123,19 @@ pub fn Limits.cover(self, needs: Limits) -> Bool {
   needs.max_load_kg <= @max_load_kg and needs.max_imbalance_kg <= @max_imbalance_kg
 }
 
+// The most that any of them allows. A load that this rules out needn't be tried on each wagon.
+pub fn loosest_of(limits: [Limits]) -> Limits? {
+  Limits {
+    max_load_kg: try limits.map(it => it.max_load_kg).max(),
+    max_imbalance_kg: try limits.map(it => it.max_imbalance_kg).max(),
+  }
+}
+
+// The limits of the wagons that are empty.
+pub fn spare_limits_of(wagons: [Wagon]) -> List<Limits> {
+  wagons.filter_map(it => if it.load is :empty { it.limits } else { none })
+}
+
 pub type Position = front | rear | whole
 
 pub fn Wagon.positions(self) -> List<(Position, Container)> {

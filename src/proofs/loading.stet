@@ -46,44 +46,6 @@ spec fn has_no_orphans(wagons: [Wagon], booked: [Container], promised: Set<Text>
   }
 }
 
-// Whether the wagon's front container is where it was, unless it had to come off.
-spec fn keeps_the_rest(load: Load, was: Wagon, is_leaving: fn(Container) -> Bool) -> Bool {
-  match was.load {
-    :empty => true
-    :single(only) => is_leaving(only) or load == was.load
-    :pair(front, rear) => is_leaving(front)
-      or if is_leaving(rear) {
-        if is_safe(:single(front), was.limits) { load == :single(front) }
-      } else {
-        load == was.load
-      }
-  }
-}
-
-proof fn unloading_leaves_in_place(
-  group: [Text],
-  after: [Wagon],
-  wagons: [Wagon],
-  first: [Wagon],
-  booked: [Container],
-  is_leaving: fn(Container) -> Bool,
-) {
-  require is_in_place(group, wagons, first, booked), are_same_wagons(after, wagons)
-  require every it in booked { not (group.has(it.shipment) and is_leaving(it)) }
-  require every at, was in wagons { keeps_the_rest(after[at].load, was, is_leaving) }
-  claim is_in_place(group, after, first, booked)
-
-  prove every wagon in first {
-    match wagon.load {
-      :empty => true
-      :single(only) => if group.has(only.shipment) { not is_leaving(only) }
-      :pair(front, rear) => if group.has(front.shipment) {
-        not is_leaving(front) and not is_leaving(rear)
-      }
-    }
-  }
-}
-
 proof fn lone_one_is_missing(
   lone: Container,
   wagons: [Wagon],
