@@ -1,32 +1,6 @@
 // The terms and lemmas that only the proofs inside loading.stet use.
 part of loading
 
-// Whether `after` has all of `missing` and of what's on `wagons`, and otherwise just whole
-// shipments from `pool`.
-spec fn completes(
-  after: [Wagon],
-  wagons: [Wagon],
-  missing: [Container],
-  pool: [Container],
-) -> Bool {
-  every it: Container {
-    if carries(wagons, it) or missing.has(it) {
-      carries(after, it)
-    } else if carries(after, it) {
-      pool.has(it) and every other in pool {
-        if other.shipment == it.shipment { carries(after, other) }
-      }
-    }
-  }
-}
-
-// Whether a search can add any of `pool`'s shipments but those in `joined`, and double nothing.
-spec fn is_apart(packed: Packing, pool: [Container], joined: [Text]) -> Bool {
-  has_no_repeats(pool) and every it: Container {
-    packed.copies(it) <= 1 and (if packed.has(it) and pool.has(it) { joined.has(it.shipment) })
-  }
-}
-
 // The same wagons, with no container doubled and no limit passed, unless that was so already.
 spec fn is_reloading(
   wagons: [Wagon],
