@@ -13,7 +13,7 @@ import ./packing {
   are_same_wagons, ashore, carries, containers_on, gross_kg, homes_on, moves_nothing, places,
 }
 import ./partners {
-  best_partners_first, completes, find_partners, is_apart, lightest_first, lone_among,
+  best_partners_first, completes, find_partners, is_apart, lightest_shipments_first, lone_among,
   pair_by_shifting, pair_off,
 }
 import ./shifting
@@ -53,7 +53,7 @@ pub fn plan(
     }
   }
 
-  promised = shipments_of(containers_on(wagons)).union(Set.of(displaced))
+  had_places = shipments_of(containers_on(wagons)).union(Set.of(displaced))
   is_booked = Set.of(booked)
   unload(edit wagons, it => not is_booked.has(it))
   prove every group: List<Text> {
@@ -62,29 +62,29 @@ pub fn plan(
 
   prove if only_added { identical(wagons, old wagons) }
   prove every it in booked {
-    if promised.has(it.shipment) and displaced.is_empty() {
+    if had_places.has(it.shipment) and displaced.is_empty() {
       any other: Container { other.shipment == it.shipment and carries(old wagons, other) }
     }
   }
 
-  prove if only_added { has_no_orphans(wagons, booked, promised) }
+  prove if only_added { has_no_orphans(wagons, booked, had_places) }
 
   // Shipments may pair up in a ring, which looking for one partner at a time could miss.
   if admit(wagons, ashore(wagons, booked), [], freedom, makeup) is some(loaded) {
     return closed_up(loaded, freedom, makeup)
   }
 
-  orphans = ashore(wagons, booked).filter(it => promised.has(it.shipment))
+  orphans = ashore(wagons, booked).filter(it => had_places.has(it.shipment))
   if admit(wagons, orphans, [], freedom, makeup) is some(loaded) { wagons = loaded }
 
   prove if only_added {
     every it: Container { carries(wagons, it) == carries(old wagons, it) }
   }
 
-  prove if only_added { has_no_orphans(wagons, booked, promised) }
+  prove if only_added { has_no_orphans(wagons, booked, had_places) }
 
-  wagons = mended(wagons, booked, promised, freedom, makeup)
-  fill(edit wagons, booked, promised, freedom, makeup)
+  wagons = mended(wagons, booked, had_places, freedom, makeup)
+  fill(edit wagons, booked, had_places, freedom, makeup)
   closed_up(wagons, freedom, makeup)
 }
 
@@ -137,14 +137,14 @@ pub fn could_pair_up(wagons: [Wagon], shipment: [Container]) -> Bool {
 fn mended(
   wagons: [Wagon],
   booked: [Container],
-  promised: Set<Text>,
+  had_places: Set<Text>,
   freedom: Freedom,
   makeup: Makeup,
 ) -> List<Wagon> {
   proved require carries_only(wagons, booked)
   claim carries_only(result, booked), splits_no_shipment(result, booked)
   claim is_reloading(result, wagons, booked, makeup)
-  claim if has_no_orphans(wagons, booked, promised) { identical(result, wagons) }
+  claim if has_no_orphans(wagons, booked, had_places) { identical(result, wagons) }
   claim every group: List<Text> {
     every first: List<Wagon> {
       if freedom is :keep_pairs and is_in_place(group, wagons, first, booked) {
@@ -154,14 +154,14 @@ fn mended(
   }
 
   var usual = copy wagons
-  mend(edit usual, booked, promised, freedom, makeup, :oldest)
+  mend(edit usual, booked, had_places, freedom, makeup, :oldest)
   waiting = ashore(usual, booked)
-  lost = shipments_of(waiting).intersection(promised)
+  lost = shipments_of(waiting).intersection(had_places)
   if lost.is_empty() or weight_of(waiting) <= makeup.spare_kg(usual) { return usual }
 
   var light = copy wagons
-  mend(edit light, booked, promised, freedom, makeup, :lightest)
-  still_lost = shipments_of(ashore(light, booked)).intersection(promised)
+  mend(edit light, booked, had_places, freedom, makeup, :lightest)
+  still_lost = shipments_of(ashore(light, booked)).intersection(had_places)
   if still_lost.size < lost.size and lost.has_all(still_lost) { light } else { usual }
 }
 
@@ -172,7 +172,7 @@ type Preference = oldest | lightest
 fn mend(
   edit wagons: List<Wagon>,
   booked: [Container],
-  promised: Set<Text>,
+  had_places: Set<Text>,
   freedom: Freedom,
   makeup: Makeup,
   preference: Preference,
@@ -180,7 +180,7 @@ fn mend(
   proved require carries_only(wagons, booked)
   claim carries_only(wagons, booked), splits_no_shipment(wagons, booked)
   claim is_reloading(wagons, old wagons, booked, makeup)
-  claim if has_no_orphans(old wagons, booked, promised) { identical(wagons, old wagons) }
+  claim if has_no_orphans(old wagons, booked, had_places) { identical(wagons, old wagons) }
 
   claim every group: List<Text> {
     every first: List<Wagon> {
@@ -194,7 +194,7 @@ fn mend(
   loop {
     invariant carries_only(wagons, booked)
     invariant is_reloading(wagons, old wagons, booked, makeup)
-    invariant if has_no_orphans(old wagons, booked, promised) { identical(wagons, old wagons) }
+    invariant if has_no_orphans(old wagons, booked, had_places) { identical(wagons, old wagons) }
     invariant every group: List<Text> {
       every first: List<Wagon> {
         if freedom is :keep_pairs and is_in_place(group, old wagons, first, booked) {
@@ -206,7 +206,7 @@ fn mend(
     waiting = ashore(wagons, booked)
     aboard = shipments_of(containers_on(wagons))
     orphan = waiting.first_where(it => {
-      aboard.has(it.shipment) or (promised.has(it.shipment) and not dropped.has(it.shipment))
+      aboard.has(it.shipment) or (had_places.has(it.shipment) and not dropped.has(it.shipment))
     }) else break
 
     prove booked.has(orphan) and not carries(wagons, orphan)
@@ -214,16 +214,16 @@ fn mend(
       any it in booked { it.shipment == orphan.shipment and carries(wagons, it) }
     }
 
-    prove not has_no_orphans(wagons, booked, promised)
+    prove not has_no_orphans(wagons, booked, had_places)
     others = waiting.filter(it => it.shipment != orphan.shipment and not dropped.has(it.shipment))
     missing = waiting.filter(it => it.shipment == orphan.shipment)
     pool = best_partners_first(
-      if preference is :lightest { lightest_first(others) } else { others },
-      promised,
+      if preference is :lightest { lightest_shipments_first(others) } else { others },
+      had_places,
     )
     direct = admit(wagons, missing, pool, freedom, makeup)
     may_swap = freedom is :rearrange and (direct is none or preference is :lightest)
-    swapped = if may_swap { swap_in_block(wagons, missing, pool, promised, makeup) } else { none }
+    swapped = if may_swap { swap_in_block(wagons, missing, pool, had_places, makeup) } else { none }
     if lighter_of(direct, swapped) is some(loaded) {
       wagons = loaded
     } else {
@@ -251,7 +251,7 @@ const max_repeated_turns = 1_000
 fn fill(
   edit wagons: List<Wagon>,
   booked: [Container],
-  promised: Set<Text>,
+  had_places: Set<Text>,
   freedom: Freedom,
   makeup: Makeup,
 ) {
@@ -261,8 +261,8 @@ fn fill(
   claim if freedom is :keep_pairs { moves_nothing(wagons, old wagons) }
   claim if has_no_repeats(booked) { leaves_no_lone_one_waiting(wagons, booked, makeup) }
 
-  turns = shipments_of(booked).keys().sorted_by(it => not promised.has(it))
-  var waiting = best_partners_first(ashore(wagons, booked), promised), has_changed = true
+  turns = shipments_of(booked).keys().sorted_by(it => not had_places.has(it))
+  var waiting = best_partners_first(ashore(wagons, booked), had_places), has_changed = true
   var repeats_left: Int = max_repeated_turns
   while has_changed {
     invariant if has_no_repeats(booked) and not has_changed {
@@ -481,7 +481,7 @@ fn swap_in_block(
   wagons: [Wagon],
   missing: [Container],
   pool: [Container],
-  promised: Set<Text>,
+  had_places: Set<Text>,
   makeup: Makeup,
 ) -> List<Wagon>? {
   proved require every it: Container {
@@ -500,7 +500,7 @@ fn swap_in_block(
 
   cut = makeup.cut(wagons, missing[0].destination, :rearrange)
   prove if doubles_nothing(wagons) { doubles_nothing(cut.stretch) }
-  cut.around(try swap_partners(cut.stretch, missing, pool, promised, makeup.spare_kg(wagons)))
+  cut.around(try swap_partners(cut.stretch, missing, pool, had_places, makeup.spare_kg(wagons)))
 }
 
 // Each try packs the whole train again.
@@ -513,7 +513,7 @@ fn swap_partners(
   wagons: [Wagon],
   missing: [Container],
   pool: [Container],
-  promised: Set<Text>,
+  had_places: Set<Text>,
   spare_kg: Int,
 ) -> List<Wagon>? {
   proved require every it: Container {
@@ -532,7 +532,7 @@ fn swap_partners(
   claim if result is some(after) { gross_kg(after) <= gross_kg(wagons) + spare_kg }
 
   [orphan] = missing else return none
-  if not promised.has(orphan.shipment) { return none }
+  if not had_places.has(orphan.shipment) { return none }
   loosest = try loosest_of(spare_limits_of(wagons))
   freed = freed_by_swaps(wagons, orphan)
   near = pool.filter(
@@ -546,7 +546,7 @@ fn swap_partners(
 
   aboard = containers_on(wagons)
   newcomers = aboard.filter(
-    it => not promised.has(it.shipment)
+    it => not had_places.has(it.shipment)
       and freed.has(it)
       and orphan.weight_kg - it.weight_kg <= spare_kg
   )

@@ -5,7 +5,7 @@ import ./cargo { Container, weight_of }
 import ./loading_terms { doubles_nothing, has_no_repeats, is_lone }
 import ./packing { are_same_wagons, carries, gross_kg, has_wagon_for, moves_nothing, Packing }
 import ./shifting
-import ./wagon { loosest_of, spare_limits_of, Wagon }
+import ./wagon { Limits, loosest_of, spare_limits_of, Wagon }
 
 // Whether `after` has all of `missing` and of what's on `wagons`, and otherwise just whole
 // shipments from `pool`.
@@ -55,7 +55,7 @@ pub fn find_partners(
 
   // It may have spent its detours on partners that left too little weight for the rest.
   detours = max_detours
-  search(packed, lightest_first(pool), joined, spare_kg, edit detours)
+  search(packed, lightest_shipments_first(pool), joined, spare_kg, edit detours)
 }
 
 fn search(
@@ -120,13 +120,7 @@ pub fn pair_off(packed: Packing, pool: [Container], joined: [Text], spare_kg: In
   }
 
   [stranded] = packed.left_over else return none
-  loosest = try loosest_of(spare_limits_of(packed.wagons))
-  near = pool.filter(
-    it => loosest.allow_pair(stranded, it)
-      and it.weight_kg <= spare_kg
-      and not joined.has(it.shipment)
-  )
-  for partner in lone_among(near, pool) {
+  for partner in lone_partners(stranded, spare_limits_of(packed.wagons), pool, joined, spare_kg) {
     at = packed.wagons.find_where(it => {
       it.load is :empty and it.limits.allow_pair(stranded, partner)
     }) else continue
@@ -152,27 +146,38 @@ pub fn pair_by_shifting(
   claim if result is some(after) and is_apart(packed, pool, joined) { doubles_nothing(after) }
 
   [stranded] = packed.left_over else return none
-  loosest = try loosest_of(packed.wagons.map(it => it.limits))
+  partners = lone_partners(stranded, packed.wagons.map(it => it.limits), pool, joined, spare_kg)
+  shifting.add_pair(packed.wagons, stranded, partners)
+}
+
+// The shipments of one container that might ride beside `stranded`, on a wagon with these limits.
+fn lone_partners(
+  stranded: Container,
+  limits: [Limits],
+  pool: [Container],
+  joined: [Text],
+  spare_kg: Int,
+) -> List<Container> {
+  loosest = loosest_of(limits) else return []
   near = pool.filter(
     it => loosest.allow_pair(stranded, it)
       and it.weight_kg <= spare_kg
       and not joined.has(it.shipment)
   )
-  shifting.add_pair(packed.wagons, stranded, lone_among(near, pool))
+  lone_among(near, pool)
 }
 
 // One that has lost its place comes first. After those, a small shipment is the likeliest to fit,
 // and takes the least room from others.
-pub fn best_partners_first(containers: [Container], promised: Set<Text>) -> List<Container> {
+pub fn best_partners_first(containers: [Container], had_places: Set<Text>) -> List<Container> {
   claim every it: Container { result.has(it) == containers.has(it) }
   claim if has_no_repeats(containers) { has_no_repeats(result) }
 
   sizes = shipment_sizes(containers)
-  containers.sorted_by(it => (not promised.has(it.shipment), sizes[it.shipment]))
+  containers.sorted_by(it => (not had_places.has(it.shipment), sizes[it.shipment]))
 }
 
-// By the weight of their whole shipments.
-pub fn lightest_first(containers: [Container]) -> List<Container> {
+pub fn lightest_shipments_first(containers: [Container]) -> List<Container> {
   claim every it: Container { result.has(it) == containers.has(it) }
   claim if has_no_repeats(containers) { has_no_repeats(result) }
 
@@ -181,6 +186,7 @@ pub fn lightest_first(containers: [Container]) -> List<Container> {
   containers.sorted_by(it => weights[it.shipment])
 }
 
+// Those that are the only container of their shipment in the pool.
 pub fn lone_among(some_of_pool: [Container], pool: [Container]) -> List<Container> {
   proved require every it in some_of_pool { pool.has(it) }
   claim every it in result { some_of_pool.has(it) and is_lone(it, pool) }

@@ -14,9 +14,9 @@ spec fn is_reloading(
 }
 
 // Whether `mend` has nothing to do.
-spec fn has_no_orphans(wagons: [Wagon], booked: [Container], promised: Set<Text>) -> Bool {
+spec fn has_no_orphans(wagons: [Wagon], booked: [Container], had_places: Set<Text>) -> Bool {
   splits_no_shipment(wagons, booked) and every it in booked {
-    if promised.has(it.shipment) { carries(wagons, it) }
+    if had_places.has(it.shipment) { carries(wagons, it) }
   }
 }
 
