@@ -77,7 +77,7 @@
   as a partner goes ahead of its turn, smallest shipment first. If a later one frees a wagon by pairing
   up, that wagon goes to the oldest that can use it. That's so even if a newer one found the partner.
   After 1,000 repeated turns in one plan, a newer one can get the wagon, so that rule 13 holds.
-- To keep a container whose partner is late or canceled, other wagons may swap partners, up to and
+- To keep a container whose partner is late or canceled, other wagons may exchange partners, up to and
   including the first final list.
 - Partners come only from shipments that are booked on the same train.
 - If a partner is canceled before the cutoff and there's no other, the shipment goes back to standby.

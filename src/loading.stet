@@ -3,22 +3,23 @@
 part proofs/loading
 
 import ./blocks
-import ./cargo { Container, shipments_of, total_kg, weight_of }
+import ./cargo { Container, shipments_of, weight_of }
+import ./exchanging { exchange_partners }
 import ./loading_terms {
   carries_only, could_board, doubles_nothing, has_no_repeats, is_in_place, is_stuck_needlessly,
   is_unaffected, leaves_no_lone_one_waiting, splits_no_shipment, stays_put, takes_nothing_off,
 }
 import ./makeup { Makeup, train_kg }
 import ./packing {
-  are_same_wagons, ashore, carries, containers_on, gross_kg, homes_on, moves_nothing, places,
+  are_same_wagons, ashore, carries, containers_on, gross_kg, homes_on, moves_nothing,
 }
 import ./partners {
-  best_partners_first, completes, find_partners, is_apart, lightest_shipments_first, lone_among,
+  best_partners_first, completes, find_partners, is_apart, lightest_shipments_first,
   pair_by_shifting, pair_off,
 }
 import ./shifting
 import ./unloading { unload }
-import ./wagon { loosest_of, spare_limits_of, Wagon }
+import ./wagon { loosest_of, Wagon }
 
 pub type Freedom = rearrange | keep_pairs
 
@@ -222,9 +223,14 @@ fn mend(
       had_places,
     )
     direct = admit(wagons, missing, pool, freedom, makeup)
-    may_swap = freedom is :rearrange and (direct is none or preference is :lightest)
-    swapped = if may_swap { swap_in_block(wagons, missing, pool, had_places, makeup) } else { none }
-    if lighter_of(direct, swapped) is some(loaded) {
+    may_exchange = freedom is :rearrange and (direct is none or preference is :lightest)
+    exchanged = if may_exchange {
+      exchange_partners(wagons, missing, pool, had_places, makeup)
+    } else {
+      none
+    }
+
+    if lighter_of(direct, exchanged) is some(loaded) {
       wagons = loaded
     } else {
       unload(edit wagons, it => it.shipment == orphan.shipment)
@@ -474,114 +480,4 @@ fn board(
     else find_partners(rearranged, pool, joined, partners_kg)
     else pair_off(added, pool, joined, partners_kg)
     else pair_by_shifting(added, pool, joined, partners_kg)
-}
-
-// Like `swap_partners`, but the train stays within its weight limit, and in order.
-fn swap_in_block(
-  wagons: [Wagon],
-  missing: [Container],
-  pool: [Container],
-  had_places: Set<Text>,
-  makeup: Makeup,
-) -> List<Wagon>? {
-  proved require every it: Container {
-    if missing.has(it) or pool.has(it) { not carries(wagons, it) }
-  }
-
-  proved require every it in missing { not pool.has(it) }
-  claim if result is some(after) {
-    every it: Container {
-      if carries(after, it) { carries(wagons, it) or missing.has(it) or pool.has(it) }
-    }
-  }
-
-  claim if result is some(after) { are_same_wagons(after, wagons) and makeup.can_haul(after) }
-  claim if result is some(after) and doubles_nothing(wagons) { doubles_nothing(after) }
-
-  cut = makeup.cut(wagons, missing[0].destination, :rearrange)
-  prove if doubles_nothing(wagons) { doubles_nothing(cut.stretch) }
-  cut.around(try swap_partners(cut.stretch, missing, pool, had_places, makeup.spare_kg(wagons)))
-}
-
-// Each try packs the whole train again.
-const max_swap_tries = 3
-
-// Boards a container that has lost its place and can have none of the pool as a partner, by giving
-// it another wagon's. That starts a chain of swaps, which ends with a lone container that stood by:
-// either one gets on as the last partner, or one that has only just got on comes off again.
-fn swap_partners(
-  wagons: [Wagon],
-  missing: [Container],
-  pool: [Container],
-  had_places: Set<Text>,
-  spare_kg: Int,
-) -> List<Wagon>? {
-  proved require every it: Container {
-    if missing.has(it) or pool.has(it) { not carries(wagons, it) }
-  }
-
-  proved require every it in missing { not pool.has(it) }
-  claim if result is some(after) {
-    every it: Container {
-      if carries(after, it) { carries(wagons, it) or missing.has(it) or pool.has(it) }
-    }
-  }
-
-  claim if result is some(after) { are_same_wagons(after, wagons) }
-  claim if result is some(after) and doubles_nothing(wagons) { doubles_nothing(after) }
-  claim if result is some(after) { gross_kg(after) <= gross_kg(wagons) + spare_kg }
-
-  [orphan] = missing else return none
-  if not had_places.has(orphan.shipment) { return none }
-  loosest = try loosest_of(spare_limits_of(wagons))
-  freed = freed_by_swaps(wagons, orphan)
-  near = pool.filter(
-    partner => orphan.weight_kg + partner.weight_kg <= spare_kg
-      and freed.any(it => loosest.allow_pair(it, partner))
-  )
-  for partner in lone_among(near, pool).first_items(max_swap_tries) {
-    repacked = packing.repack(wagons, [orphan, partner])
-    if repacked.left_over.is_empty() { return repacked.wagons }
-  }
-
-  aboard = containers_on(wagons)
-  newcomers = aboard.filter(
-    it => not had_places.has(it.shipment)
-      and freed.has(it)
-      and orphan.weight_kg - it.weight_kg <= spare_kg
-  )
-  emptied = wagons.map(it => it.emptied())
-  for leaving in lone_among(newcomers, aboard).first_items(max_swap_tries) {
-    staying = aboard.filter(it => it != leaving)
-    prove gross_kg(emptied) + total_kg(staying) <= gross_kg(wagons) - leaving.weight_kg by {
-      one_fewer_is_lighter(wagons, emptied, aboard, leaving)
-    }
-
-    repacked = packing.pack(copy emptied, staying + [orphan])
-    if repacked.left_over.is_empty() { return repacked.wagons }
-  }
-
-  none
-}
-
-// The containers whose place the newcomer could take, those whose place one of these could take,
-// and so on. A chain may use a wagon twice, so this is only a guide.
-fn freed_by_swaps(wagons: [Wagon], newcomer: Container) -> List<Container> {
-  var freed = List<Container>(), to_follow: List<Container> = [newcomer]
-  var seats = wagons.flat_map(wagon => match wagon.load {
-    :pair(front, rear) => [(wagon.limits, front, rear), (wagon.limits, rear, front)]
-    :empty | :single(_) => []
-  })
-
-  while to_follow.pop() is some(mover) {
-    for at in reverse 0..seats.size {
-      (limits, staying, leaving) = seats[at]
-      if not limits.allow_pair(mover, staying) or mover == staying { continue }
-      freed.push(leaving)
-      to_follow.push(leaving)
-      _ = seats.swap_remove(at)
-    }
-  }
-
-  freed
 }

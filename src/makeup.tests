@@ -221,7 +221,7 @@ test "a new partner is a lighter one, if that lets another container keep its pl
   expect riders(plan(wagons, cleared, :rearrange, makeup)) == [["1", "6"], ["3", "7"]]
 }
 
-test "other wagons swap partners, if that saves the weight to keep another container" {
+test "other wagons exchange partners, if that saves the weight to keep another container" {
   booked = [short(1, 9), short(2, 10), short(3, 6), short(4, 7), short(5, 3), short(6, 3)]
   makeup = Makeup { max_train_kg: 38_000 }
   wagons = plan(List.filled(3, empty_wagon(23, 2)), booked, :rearrange, makeup)

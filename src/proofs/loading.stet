@@ -38,17 +38,3 @@ proof fn lone_one_is_missing(
   spec missing = waiting.filter(it => it.shipment == lone.shipment)
   prove every it in missing { it == lone }
 }
-
-proof fn one_fewer_is_lighter(
-  wagons: [Wagon],
-  emptied: [Wagon],
-  aboard: [Container],
-  leaving: Container,
-) {
-  require are_same_wagons(emptied, wagons), every wagon in emptied { wagon.load is :empty }
-  require aboard.has(leaving), every it: Container { aboard.count_of(it) == places(wagons, it) }
-  claim gross_kg(emptied) + total_kg(aboard.filter(it => it != leaving))
-    <= gross_kg(wagons) - leaving.weight_kg
-
-  packing.weight_ignores_places(emptied, aboard, wagons, [])
-}
