@@ -9,8 +9,8 @@ import ./access { Role }
 import ./cargo { Container }
 import ./changes { is_fair, is_new, may_cancel, only_moves }
 import ./inspections
-import ./loading { Freedom }
 import ./loading_terms { takes_nothing_off }
+import ./makeup { Freedom }
 import ./packing { are_same_wagons, carries, swaps_only }
 import ./relief
 import ./shipment { Miss, Shipment }

@@ -4,7 +4,6 @@ import sim
 import server/saved_state
 import ./customs { Decision }
 import ./inspections { Slot }
-import ./makeup
 import ./samples { empty_wagon, number }
 import ./shipment { Item }
 

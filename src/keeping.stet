@@ -5,9 +5,9 @@
 import ./blocks
 import ./cargo { Container, shipments_of, weight_of }
 import ./lifting
-import ./loading { Freedom }
+import ./loading
 import ./loading_terms { doubles_nothing }
-import ./makeup { Makeup }
+import ./makeup { Freedom, Makeup }
 import ./packing { are_same_wagons, ashore, carries, containers_on, places, tares_kg }
 import ./unloading { unload }
 import ./wagon { Wagon }

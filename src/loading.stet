@@ -1,27 +1,25 @@
 // Decides which of a train's shipments ride, and on which wagons. A shipment rides whole or not at
 // all, so one that drops out can take its partners' shipments with it, and those theirs.
+//
+// This module decides whose turn it is. boarding.stet finds the places, with partners.stet, and
+// exchanging.stet is the last resort for a container that has lost its partner.
 part proofs/loading
 
 import ./blocks
+import ./boarding { admit }
 import ./cargo { Container, shipments_of, weight_of }
 import ./exchanging { exchange_partners }
 import ./loading_terms {
   carries_only, could_board, doubles_nothing, has_no_repeats, is_in_place, is_stuck_needlessly,
   is_unaffected, leaves_no_lone_one_waiting, splits_no_shipment, stays_put, takes_nothing_off,
 }
-import ./makeup { Makeup, train_kg }
+import ./makeup { Freedom, Makeup, train_kg }
 import ./packing {
   are_same_wagons, ashore, carries, containers_on, gross_kg, homes_on, moves_nothing,
 }
-import ./partners {
-  best_partners_first, completes, find_partners, is_apart, lightest_shipments_first,
-  pair_by_shifting, pair_off,
-}
-import ./shifting
+import ./partners { best_partners_first, lightest_shipments_first }
 import ./unloading { unload }
-import ./wagon { loosest_of, Wagon }
-
-pub type Freedom = rearrange | keep_pairs
+import ./wagon { Wagon }
 
 // Returns the wagons with as many of the `booked` shipments on them as it can find places for, and
 // nothing else. Those that have places now come first, along with any that a swap has `displaced`,
@@ -102,35 +100,6 @@ fn closed_up(take wagons: List<Wagon>, freedom: Freedom, makeup: Makeup) -> List
 
   if not blocks.is_in_order(wagons, stops) { panic("each step kept the train in order") }
   wagons
-}
-
-pub type Obstacle = no_partner | no_room | train_weight
-
-// Why a shipment that `plan` left off isn't on these wagons.
-pub fn obstacle(
-  wagons: [Wagon],
-  shipment: [Container],
-  freedom: Freedom,
-  makeup: Makeup,
-) -> Obstacle {
-  if weight_of(shipment) > makeup.spare_kg(wagons) { return :train_weight }
-  cut = makeup.cut(wagons, shipment[0].destination, freedom)
-  if has_room(cut.stretch, shipment) { :no_partner } else { :no_room }
-}
-
-// Whether the shipment would fit, given partners.
-fn has_room(wagons: [Wagon], shipment: [Container]) -> Bool {
-  packed = packing.pack(copy wagons, shipment)
-  spare = packed.wagons.filter(it => it.load is :empty)
-  packed.left_over.size <= spare.size and packed.left_over.all(container => {
-    spare.any(it => it.limits.could_take(container.length, container.weight_kg))
-  })
-}
-
-// Whether the shipment would need no more wagons than these, if each were as good as the best.
-pub fn could_pair_up(wagons: [Wagon], shipment: [Container]) -> Bool {
-  loosest = loosest_of(wagons.map(it => it.limits)) else return false
-  has_room(wagons.map(it => Wagon(it.number, loosest)), shipment)
 }
 
 // The first containers to find new partners may use up weight that the others need. So if lighter
@@ -372,112 +341,4 @@ fn eases_loads(wagons: [Wagon], before: [Wagon]) -> Bool {
   }
 
   needed < before.count(it => it.load is not :empty)
-}
-
-// Like `board`, but the train stays within its weight limit, and in order.
-fn admit(
-  wagons: [Wagon],
-  missing: [Container],
-  pool: [Container],
-  freedom: Freedom,
-  makeup: Makeup,
-) -> List<Wagon>? {
-  proved require every it: Container {
-    if missing.has(it) or pool.has(it) { not carries(wagons, it) }
-  }
-
-  claim if result is some(after) { completes(after, wagons, missing, pool) }
-  claim if result is some(after) { are_same_wagons(after, wagons) and makeup.can_haul(after) }
-  claim if result is some(after) and freedom is :keep_pairs { moves_nothing(after, wagons) }
-  claim if result is some(after)
-      and doubles_nothing(wagons)
-      and has_no_repeats(missing)
-      and has_no_repeats(pool) {
-    doubles_nothing(after)
-  }
-
-  claim if makeup.block_stops is none
-      and missing is [only]
-      and has_no_repeats(pool)
-      and could_board(only, wagons, pool, makeup.margin_kg(wagons)) {
-    result is not none
-  }
-
-  spare_kg = makeup.spare_kg(wagons)
-  anywhere = board(wagons, missing, pool, freedom, spare_kg)
-  stops = makeup.block_stops else return anywhere
-  if anywhere is some(loaded) {
-    if blocks.is_in_order(loaded, stops) { return loaded }
-    if freedom is :rearrange and blocks.close_up(loaded, stops) is some(ordered) { return ordered }
-  } else if packing.are_alike(wagons) or not might_fit(wagons, missing, spare_kg) {
-    return none
-  }
-
-  // Other pairings may suit the wagons that its own block can have.
-  destination = missing[0].destination
-  if missing.any(it => it.destination != destination) { return none }
-  cut = makeup.cut(wagons, destination, freedom)
-  if board(cut.stretch, missing, pool, freedom, spare_kg) is some(loaded) {
-    return cut.around(loaded)
-  }
-
-  if freedom is :keep_pairs { return none }
-  cut.around(try shifting.add_to_block(cut.stretch, missing))
-}
-
-fn might_fit(wagons: [Wagon], containers: [Container], spare_kg: Int) -> Bool {
-  containers.sum(it => it.length.positions) <= wagons.sum(it => it.free_positions())
-    and weight_of(containers) <= spare_kg
-}
-
-// Returns the wagons with all of `missing` added, and any shipments from `pool` that they need as
-// partners, if all those weigh no more than `spare_kg`. Nothing comes off.
-fn board(
-  wagons: [Wagon],
-  missing: [Container],
-  pool: [Container],
-  freedom: Freedom,
-  spare_kg: Int,
-) -> List<Wagon>? {
-  proved require every it: Container {
-    if missing.has(it) or pool.has(it) { not carries(wagons, it) }
-  }
-
-  claim if result is some(after) { completes(after, wagons, missing, pool) }
-  claim if result is some(after) { are_same_wagons(after, wagons) }
-  claim if result is some(after) and freedom is :keep_pairs { moves_nothing(after, wagons) }
-  claim if result is some(after)
-      and doubles_nothing(wagons)
-      and has_no_repeats(missing)
-      and has_no_repeats(pool) {
-    doubles_nothing(after)
-  }
-
-  claim if result is some(after) { gross_kg(after) <= gross_kg(wagons) + spare_kg }
-  claim if missing is [only]
-      and has_no_repeats(pool)
-      and could_board(only, wagons, pool, spare_kg) {
-    result is not none
-  }
-
-  if not might_fit(wagons, missing, spare_kg) { return none }
-  partners_kg = spare_kg - weight_of(missing)
-
-  added = packing.pack(copy wagons, missing)
-  if added.left_over.is_empty() { return added.wagons }
-  joined = missing.map(it => it.shipment)
-
-  spec is_sound = doubles_nothing(wagons) and has_no_repeats(missing) and has_no_repeats(pool)
-  prove if is_sound { is_apart(added, pool, joined) }
-  if freedom is :keep_pairs {
-    return find_partners(added, pool, joined, partners_kg)
-      else pair_off(added, pool, joined, partners_kg)
-  }
-
-  rearranged = packing.repack(wagons, missing)
-  if rearranged.left_over.is_empty() { return rearranged.wagons }
-  find_partners(added, pool, joined, partners_kg)
-    else find_partners(rearranged, pool, joined, partners_kg)
-    else pair_off(added, pool, joined, partners_kg)
-    else pair_by_shifting(added, pool, joined, partners_kg)
 }

@@ -1,11 +1,13 @@
 // What's asked of a train as a whole, beyond each wagon's limits.
 import ./blocks { Cut, keeps_order }
 import ./cargo { Station }
-import ./loading { Freedom }
 import ./packing { gross_kg }
 import ./wagon { Wagon }
 
 pub type TrainWeight = Int where 1 <= it <= 100_000_000
+
+// How much a plan may move. Once loading may have begun, it has to keep each pair on its wagon.
+pub type Freedom = rearrange | keep_pairs
 
 pub data Makeup {
   max_train_kg: TrainWeight? = none,

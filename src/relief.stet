@@ -3,8 +3,8 @@ part proofs/relief
 
 import ./cargo { Container, shipments_of }
 import ./changes { only_moves }
-import ./loading { Freedom }
 import ./loading_terms { takes_nothing_off }
+import ./makeup { Freedom }
 import ./packing { carries }
 import ./shipment { Shipment }
 import ./shortlist

@@ -2,7 +2,7 @@
 import json { Json }
 import ./access
 import ./cargo { Length }
-import ./loading { Obstacle }
+import ./obstacles { Obstacle }
 import ./shipment { Inspection, Miss, Shipment }
 import ./state { State }
 import ./wagon { Position, Wagon }

@@ -1,8 +1,7 @@
 // Chooses which of the shipments that stand by on other trains a relief train is planned with.
 // There can be hundreds of times as many as one plan can handle, and the oldest may be of no use.
 import ./cargo { Container, Kilograms, Station, weight_of }
-import ./loading { Freedom }
-import ./makeup { Makeup }
+import ./makeup { Freedom, Makeup }
 import ./packing { ashore }
 import ./wagon { Limits, loosest_of, spare_limits_of, Wagon }
 

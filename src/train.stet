@@ -2,12 +2,13 @@
 import error
 import ./blocks { keeps_order }
 import ./cargo { Container, Kilograms, shipments_of, Station }
-import ./loading { Freedom, Obstacle }
+import ./loading
 import ./loading_terms {
   doubles_nothing, has_no_repeats, leaves_no_lone_one_waiting, shares_no_wagon, stays_put,
   takes_nothing_off,
 }
-import ./makeup { Makeup, TrainWeight }
+import ./makeup { Freedom, Makeup, TrainWeight }
+import ./obstacles { Obstacle }
 import ./packing { are_same_wagons, carries, gross_kg, tares_kg }
 import ./shipment { MissReason, Shipment }
 import ./wagon { Wagon }
@@ -107,7 +108,7 @@ fn Train.has_strength_for(self, shipment: Shipment) -> Bool {
 
 // Whether enough of the containers can share a wagon, if there aren't wagons for one each.
 fn Train.has_wagons_for(self, shipment: Shipment) -> Bool {
-  shipment.items.size <= @wagons.size or loading.could_pair_up(@wagons, shipment.containers(""))
+  shipment.items.size <= @wagons.size or obstacles.could_pair_up(@wagons, shipment.containers(""))
 }
 
 // Whether a plan for these bookings may have the container: it has to be as it was booked, and once
@@ -215,7 +216,7 @@ pub fn Train.unload_all(edit self) {
 // Why a shipment that the plan left off has no places.
 pub fn Train.obstacle(self, id: Str, shipment: Shipment) -> Obstacle {
   freedom: Freedom = if @revision > 1 { :keep_pairs } else { :rearrange }
-  loading.obstacle(@wagons, shipment.containers(id), freedom, @makeup())
+  obstacles.obstacle(@wagons, shipment.containers(id), freedom, @makeup())
 }
 
 // Why a shipment isn't on the final list.

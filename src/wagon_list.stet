@@ -1,8 +1,8 @@
 // The planner's wagon list for one departure.
 import json { Json }
 import ./cargo { Container, Length }
-import ./loading { Obstacle }
 import ./makeup { TrainWeight }
+import ./obstacles { Obstacle }
 import ./packing { gross_kg }
 import ./state { State }
 import ./train { LeftBehind, Train, TrainStage }
