@@ -1,12 +1,12 @@
 // Gets some waiting containers onto a train, with any partners that they need. Nothing comes off.
 // loading.stet decides whose turn it is.
-import ./blocks
+import ./block_order
 import ./cargo { Container, weight_of }
 import ./loading_terms { could_board, doubles_nothing, has_no_repeats }
 import ./makeup { Freedom, Makeup }
 import ./packing { are_same_wagons, carries, gross_kg, moves_nothing }
 import ./partners { completes, find_partners, is_apart, pair_by_shifting, pair_off }
-import ./shifting
+import ./making_room
 import ./wagon { Wagon }
 
 // Like `board`, but the train stays within its weight limit, and in order.
@@ -42,8 +42,10 @@ pub fn admit(
   anywhere = board(wagons, missing, pool, freedom, spare_kg)
   stops = makeup.block_stops else return anywhere
   if anywhere is some(loaded) {
-    if blocks.is_in_order(loaded, stops) { return loaded }
-    if freedom is :rearrange and blocks.close_up(loaded, stops) is some(ordered) { return ordered }
+    if block_order.is_in_order(loaded, stops) { return loaded }
+    if freedom is :rearrange and block_order.close_up(loaded, stops) is some(ordered) {
+      return ordered
+    }
   } else if packing.are_alike(wagons) or not might_fit(wagons, missing, spare_kg) {
     return none
   }
@@ -57,7 +59,7 @@ pub fn admit(
   }
 
   if freedom is :keep_pairs { return none }
-  cut.around(try shifting.add_to_block(cut.stretch, missing))
+  cut.around(try making_room.add_to_block(cut.stretch, missing))
 }
 
 fn might_fit(wagons: [Wagon], containers: [Container], spare_kg: Int) -> Bool {

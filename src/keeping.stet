@@ -2,9 +2,9 @@
 //
 // Throughout, `before` is the train as it was. `wagons` is the same train with the replacement,
 // which is empty if it can't carry the old wagon's load.
-import ./blocks
+import ./block_order
 import ./cargo { Container, shipments_of, weight_of }
-import ./lifting
+import ./fewest_lifts
 import ./loading
 import ./loading_terms { doubles_nothing }
 import ./makeup { Freedom, Makeup }
@@ -46,7 +46,9 @@ pub fn keep_oldest(
     kept = loading.plan(selection.wagons, selection.containers, freedom, makeup)
     stranded = shipments_of(ashore(kept, selection.containers))
     if stranded.is_empty() { return kept }
-    if lifting.arrange(wagons, selection.containers, before, makeup) is some(all) { return all }
+    if fewest_lifts.arrange(wagons, selection.containers, before, makeup) is some(all) {
+      return all
+    }
 
     hopeful.retain(id => not stranded.has(id))
     needs.retain(it => not stranded.has(it.partner))
@@ -70,13 +72,13 @@ pub fn with_fewest_lifts(
   }
 
   var best = copy planned
-  if lifting.lifts(best, wagons) == 0 { return best }
+  if fewest_lifts.lifts(best, wagons) == 0 { return best }
 
   aboard = containers_on(planned)
   mended = loading.plan(copy wagons, aboard, :keep_pairs, makeup)
   for paired in [before, mended[..], planned] {
-    arranged = lifting.arrange(wagons, aboard, paired, makeup) else continue
-    if lifting.lifts(arranged, wagons) < lifting.lifts(best, wagons) { best = arranged }
+    arranged = fewest_lifts.arrange(wagons, aboard, paired, makeup) else continue
+    if fewest_lifts.lifts(arranged, wagons) < fewest_lifts.lifts(best, wagons) { best = arranged }
   }
 
   best
@@ -116,7 +118,7 @@ fn weigh_in_turn(
   claim are_same_wagons(result.wagons, wagons)
   claim if makeup.has_order(wagons) { makeup.has_order(result.wagons) } by {
     if makeup.block_stops is some(stops) {
-      blocks.unloading_keeps_order(result.wagons, wagons, stops)
+      block_order.unloading_keeps_order(result.wagons, wagons, stops)
     }
   }
 

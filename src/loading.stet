@@ -5,7 +5,7 @@
 // exchanging.stet is the last resort for a container that has lost its partner.
 part proofs/loading
 
-import ./blocks
+import ./block_order
 import ./boarding { admit }
 import ./cargo { Container, shipments_of, weight_of }
 import ./exchanging { exchange_partners }
@@ -89,16 +89,16 @@ pub fn plan(
 
 // Closes the gaps that planning has left in and between a train's blocks, if loads may still move.
 fn closed_up(take wagons: List<Wagon>, freedom: Freedom, makeup: Makeup) -> List<Wagon> {
-  claim blocks.has_same_loads(result, old wagons)
+  claim block_order.has_same_loads(result, old wagons)
   claim if makeup.can_haul(old wagons) { makeup.allows(result) }
   claim if freedom is :keep_pairs or makeup.block_stops is none { identical(result, old wagons) }
 
   stops = makeup.block_stops else return wagons
   if freedom is :rearrange {
-    wagons = blocks.close_up(wagons, stops) else panic("it's in order")
+    wagons = block_order.close_up(wagons, stops) else panic("it's in order")
   }
 
-  if not blocks.is_in_order(wagons, stops) { panic("each step kept the train in order") }
+  if not block_order.is_in_order(wagons, stops) { panic("each step kept the train in order") }
   wagons
 }
 

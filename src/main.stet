@@ -20,7 +20,7 @@
 // 11. The list that departs: the claims on `dispatch.depart`.
 // 12. A train that can run: `Train.can_run` in validity.stet, from the claims on `loading.plan`.
 // 13. Closings and holds that go through: the claims on `customs.decide`, `dispatch.close` and
-//     `dispatch.cancel_train`, the limits on effort in loading.stet and shifting.stet, the time
+//     `dispatch.cancel_train`, the limits on effort in loading.stet and making_room.stet, the time
 //     limit in `add_routes`, and test/run.stet and test/awkward.stet.
 // 14. Who changes wagons, and when: `swaps_fairly` and `keeps_records` in changes.stet, and the
 //     claims on `dispatch.swap_wagon`.

@@ -1,5 +1,5 @@
 // What's asked of a train as a whole, beyond each wagon's limits.
-import ./blocks { Cut, keeps_order }
+import ./block_order { Cut, keeps_order }
 import ./cargo { Station }
 import ./packing { gross_kg }
 import ./wagon { Wagon }
@@ -54,6 +54,6 @@ pub fn Makeup.cut(self, wagons: [Wagon], destination: Station, freedom: Freedom)
   }
 
   stops = @block_stops else return Cut { stretch: wagons }
-  if freedom is :keep_pairs { return blocks.cut(wagons, stops, destination) }
-  blocks.cut(blocks.make_way(wagons, stops, destination), stops, destination)
+  if freedom is :keep_pairs { return block_order.cut(wagons, stops, destination) }
+  block_order.cut(block_order.make_way(wagons, stops, destination), stops, destination)
 }

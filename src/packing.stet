@@ -1,7 +1,7 @@
 // Puts containers on wagons. It knows nothing of shipments or customs.
 import ./cargo { Container, total_kg }
 import ./loading_terms { has_no_repeats }
-import ./shifting
+import ./making_room
 import ./wagon { is_safe, Limits, Load, Wagon }
 
 pub data Packing { wagons: List<Wagon>, left_over: List<Container> }
@@ -253,8 +253,8 @@ pub fn repack(wagons: [Wagon], containers: [Container]) -> Packing {
   (emptied, all) = (wagons.map(it => it.emptied()), containers_on(wagons) + containers)
   packed = pack(emptied, all)
   if packed.left_over.is_empty() or are_alike(wagons) { return packed }
-  loaded = shifting.add_all(packed.wagons, packed.left_over)
-    else shifting.add_all(emptied, all)
+  loaded = making_room.add_all(packed.wagons, packed.left_over)
+    else making_room.add_all(emptied, all)
     else return packed
   Packing { wagons: loaded, left_over: [] }
 }

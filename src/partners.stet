@@ -4,7 +4,7 @@
 import ./cargo { Container, weight_of }
 import ./loading_terms { doubles_nothing, has_no_repeats, is_lone }
 import ./packing { are_same_wagons, carries, gross_kg, has_wagon_for, moves_nothing, Packing }
-import ./shifting
+import ./making_room
 import ./wagon { Limits, loosest_of, spare_limits_of, Wagon }
 
 // Whether `after` has all of `missing` and of what's on `wagons`, and otherwise just whole
@@ -147,7 +147,7 @@ pub fn pair_by_shifting(
 
   [stranded] = packed.left_over else return none
   partners = lone_partners(stranded, packed.wagons.map(it => it.limits), pool, joined, spare_kg)
-  shifting.add_pair(packed.wagons, stranded, partners)
+  making_room.add_pair(packed.wagons, stranded, partners)
 }
 
 // The shipments of one container that might ride beside `stranded`, on a wagon with these limits.

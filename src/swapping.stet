@@ -1,5 +1,5 @@
 // Swaps one of a train's wagons for another, which may be weaker or heavier.
-import ./blocks { keeps_destinations, keeps_order }
+import ./block_order { keeps_destinations, keeps_order }
 import ./cargo { Container }
 import ./keeping { has_light_tares, has_weight_for }
 import ./loading_terms { doubles_nothing, takes_nothing_off }
@@ -75,7 +75,7 @@ pub fn swap(edit train: Train, at: Size, take replacement: Wagon, bookings: [(Te
   }
 
   prove if (old train).can_run() and train.in_blocks { keeps_order(train.wagons, train.stops) } by {
-    blocks.unloading_keeps_order(swapped.wagons, (old train).wagons, train.stops)
+    block_order.unloading_keeps_order(swapped.wagons, (old train).wagons, train.stops)
   }
 
   turns = bookings.map(((id, _)) => id).filter(id => had_places.has(id))

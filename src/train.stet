@@ -1,6 +1,6 @@
 // A scheduled departure.
 import error
-import ./blocks { keeps_order }
+import ./block_order { keeps_order }
 import ./cargo { Container, Kilograms, shipments_of, Station }
 import ./loading
 import ./loading_terms {

@@ -1,5 +1,5 @@
 // Takes containers off wagons, and leaves the rest where they are.
-import ./blocks
+import ./block_order
 import ./cargo { Container }
 import ./loading_terms { is_in_place }
 import ./packing { are_same_wagons, carries, gross_kg, places }
@@ -13,7 +13,7 @@ pub fn unload(edit wagons: List<Wagon>, is_leaving: fn(Container) -> Bool) {
 
   claim every it: Container { places(wagons, it) <= places(old wagons, it) }
   claim are_same_wagons(wagons, old wagons), gross_kg(wagons) <= gross_kg(old wagons)
-  claim blocks.keeps_destinations(wagons, old wagons)
+  claim block_order.keeps_destinations(wagons, old wagons)
 
   claim if every it: Container { not (carries(old wagons, it) and is_leaving(it)) } {
     identical(wagons, old wagons)

@@ -1,6 +1,6 @@
 // Moves whole loads between wagons with the fewest crane lifts, for a train whose loading may have
 // begun. It misses no way to seat them, in blocks or not.
-import ./blocks
+import ./block_order
 import ./cargo { Container }
 import ./makeup { Makeup }
 import ./packing { are_same_wagons, containers_on, homes_on, places, places_in }
@@ -33,7 +33,7 @@ pub fn arrange(
   staying = Set.of(containers)
   if not Set.of(containers_on(paired)).has_all(staying) { return none }
   loads = paired.map(it => load_of(it, staying))
-  seats = try seat_blocks(wagons.map(it => it.limits), blocks_of(loads, wagons, makeup))
+  seats = try seat_blocks(wagons.map(it => it.limits), blocks_from_front(loads, wagons, makeup))
 
   var after = wagons.map(it => it.emptied())
   for from, load in loads {
@@ -46,7 +46,7 @@ pub fn arrange(
     }
   }
 
-  if makeup.block_stops is some(stops) and not blocks.is_in_order(after, stops) {
+  if makeup.block_stops is some(stops) and not block_order.is_in_order(after, stops) {
     panic("each block is seated behind the last")
   }
 
@@ -71,7 +71,7 @@ data Rider { load: Size, needs: Limits, home: Size? }
 fn Rider.lifts_to(self, wagon: Size) -> Int { Int(@home != wagon) }
 
 // From the front of the train. One that isn't in blocks has just one.
-fn blocks_of(loads: [Load], wagons: [Wagon], makeup: Makeup) -> List<List<Rider>> {
+fn blocks_from_front(loads: [Load], wagons: [Wagon], makeup: Makeup) -> List<List<Rider>> {
   homes = homes_on(wagons)
   stops = makeup.block_stops else []
   var blocks = List.filled(stops.size + 1, List<Rider>())
@@ -101,7 +101,7 @@ fn seat_blocks(wagons: [Limits], blocks: [List<Rider>]) -> List<Seat>? {
       var best: Seating? = none, to_beat = longer.last()?.lifts else Int.max_value()
       for ahead in seatings {
         if ahead.end + block.size > end or ahead.lifts >= to_beat { continue }
-        own = seat(wagons, block, ahead.end, end) else continue
+        own = seat_near_home(wagons, block, ahead.end, end) else continue
         lifts = ahead.lifts + own.lifts
         if lifts >= to_beat { continue }
         best = Seating { seats: ahead.seats + own.seats, end, lifts }
@@ -119,7 +119,7 @@ fn seat_blocks(wagons: [Limits], blocks: [List<Rider>]) -> List<Seat>? {
 
 // Seats a block on the wagons from `start` to `end`. Those that can stay where they are begin
 // there, and each of the rest takes the cheapest chain of moves, which keeps the total the least.
-fn seat(wagons: [Limits], block: [Rider], start: Size, end: Size) -> Seating? {
+fn seat_near_home(wagons: [Limits], block: [Rider], start: Size, end: Size) -> Seating? {
   var seated = List<Rider?>.filled(end, none), waiting = List<Rider>()
   for rider in block {
     if rider.home is some(home)

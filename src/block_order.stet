@@ -65,7 +65,7 @@ pub fn close_up(wagons: [Wagon], stops: [Station]) -> List<Wagon>? {
   claim if result is some(after) { has_same_loads(after, wagons) }
 
   var moves = List<Move>()
-  _ = try line_up(wagons, blocks_of(wagons, stops).reversed(), span(0, wagons.size), edit moves)
+  _ = try line_up(wagons, loads_by_stop(wagons, stops).reversed(), span(0, wagons.size), edit moves)
   moved(wagons, moves)
 }
 
@@ -75,13 +75,13 @@ pub fn make_way(wagons: [Wagon], stops: [Station], destination: Station) -> List
   claim has_same_loads(result, wagons)
 
   stop = stops.find(destination) else panic("the train calls there")
-  (blocks, line) = (blocks_of(wagons, stops), span(0, wagons.size))
+  (blocks, line) = (loads_by_stop(wagons, stops), span(0, wagons.size))
   var moves = List<Move>()
   ahead = line_up(wagons, blocks[stop + 1..].reversed(), line, edit moves)
     else panic("the train is in order")
   behind =
     line_up(wagons, blocks[..stop], line.reversed(), edit moves) else panic("the train is in order")
-  moves.append(seat(wagons, blocks[stop], span(ahead, wagons.size - behind)))
+  moves.append(seat_on_weakest(wagons, blocks[stop], span(ahead, wagons.size - behind)))
   moved(wagons, moves)
 }
 
@@ -131,14 +131,14 @@ fn span(start: Size, end: Size) -> List<Size> {
 }
 
 // A load, by the wagon that it's on now and the least limits that allow it.
-data Rider { from: Size, needs: Limits }
+data BlockLoad { from: Size, needs: Limits }
 data Move { from: Size, to: Size }
 
 // Each stop's loads, in calling order. Within a block, the least balanced come first.
-fn blocks_of(wagons: [Wagon], stops: [Station]) -> List<List<Rider>> {
-  var blocks = List.filled(stops.size, List<Rider>())
+fn loads_by_stop(wagons: [Wagon], stops: [Station]) -> List<List<BlockLoad>> {
+  var blocks = List.filled(stops.size, List<BlockLoad>())
   for from, wagon in wagons {
-    blocks[stop_of(wagon, stops) else continue].push(Rider { from, needs: wagon.load.needs() })
+    blocks[stop_of(wagon, stops) else continue].push(BlockLoad { from, needs: wagon.load.needs() })
   }
 
   for edit block in blocks { block.sort_by(it => -it.needs.max_imbalance_kg) }
@@ -147,7 +147,12 @@ fn blocks_of(wagons: [Wagon], stops: [Station]) -> List<List<Rider>> {
 
 // Gives each block in turn the shortest run of the wagons in `line` that can carry it, which leaves
 // the most for the rest. Returns how far along the line they reach.
-fn line_up(wagons: [Wagon], blocks: [List<Rider>], line: [Size], edit moves: List<Move>) -> Size? {
+fn line_up(
+  wagons: [Wagon],
+  blocks: [List<BlockLoad>],
+  line: [Size],
+  edit moves: List<Move>,
+) -> Size? {
   var end: Size = 0
   for block in blocks {
     start = end
@@ -157,7 +162,7 @@ fn line_up(wagons: [Wagon], blocks: [List<Rider>], line: [Size], edit moves: Lis
     while seated.size < block.size {
       end += block.size - seated.size
       if end > line.size { return none }
-      seated = seat(wagons, block, line[start..end])
+      seated = seat_on_weakest(wagons, block, line[start..end])
     }
 
     moves.append(seated)
@@ -168,9 +173,9 @@ fn line_up(wagons: [Wagon], blocks: [List<Rider>], line: [Size], edit moves: Lis
 
 // Seats as many of the loads on these wagons as there's any way to. A wagon that can balance one
 // load can balance all those after it, so each need only take the weakest that bears it.
-fn seat(wagons: [Wagon], block: [Rider], run: [Size]) -> List<Move> {
+fn seat_on_weakest(wagons: [Wagon], block: [BlockLoad], run: [Size]) -> List<Move> {
   var free = run.sorted_by(at => wagons[at].limits.max_load_kg), moves = List<Move>()
-  for Rider { from, needs } in block {
+  for BlockLoad { from, needs } in block {
     weakest = free.find_where(at => wagons[at].limits.cover(needs)) else continue
     moves.push(Move { from, to: free.remove(weakest) })
   }
