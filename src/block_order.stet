@@ -1,6 +1,8 @@
 // Keeps a train's loads in blocks. Each stop uncouples from the rear, so the last stop's block is
-// at the front. Loads move whole, and wagons never do.
+// at the front. Loads move whole, and wagons never do. moving.stet compares it with the other
+// modules that move loads.
 import ./cargo { Container, Station }
+import ./moving { Move, reloaded }
 import ./packing { are_same_wagons, gross_kg, places }
 import ./wagon { Limits, Load, Wagon }
 
@@ -132,7 +134,6 @@ fn span(start: Size, end: Size) -> List<Size> {
 
 // A load, by the wagon that it's on now and the least limits that allow it.
 data BlockLoad { from: Size, needs: Limits }
-data Move { from: Size, to: Size }
 
 // Each stop's loads, in calling order. Within a block, the least balanced come first.
 fn loads_by_stop(wagons: [Wagon], stops: [Station]) -> List<List<BlockLoad>> {
@@ -186,19 +187,7 @@ fn seat_on_weakest(wagons: [Wagon], block: [BlockLoad], run: [Size]) -> List<Mov
 fn moved(wagons: [Wagon], moves: [Move]) -> List<Wagon> {
   claim has_same_loads(result, wagons)
 
-  var targets = List<Size?>.filled(wagons.size, none), after = wagons.map(it => it.emptied())
-  for Move { from, to } in moves { targets[from] = to }
-  for from, wagon in wagons {
-    // Each load so far has gone to an empty wagon, so none is lost or doubled.
-    invariant every it: Container { places(after, it) == places(wagons[..from], it) }
-
-    if wagon.load is :empty { continue }
-    to = targets[from] else panic("every load was given a wagon")
-    if after[to].load is not :empty or not after[to].set_load(wagon.load) {
-      panic("the wagon was chosen for this load")
-    }
-  }
-
+  after = reloaded(wagons, wagons.map(it => it.load), moves)
   proof packing.weight_ignores_places(after, [], wagons, [])
   after
 }

@@ -1,8 +1,10 @@
 // Moves whole loads between wagons with the fewest crane lifts, for a train whose loading may have
-// begun. It misses no way to seat them, in blocks or not.
+// begun. It misses no way to seat them, in blocks or not. moving.stet compares it with the other
+// modules that move loads.
 import ./block_order
 import ./cargo { Container }
 import ./makeup { Makeup }
+import ./moving { Move, reloaded }
 import ./packing { are_same_wagons, containers_on, homes_on, places, places_in }
 import ./wagon { Limits, Load, Wagon }
 
@@ -33,19 +35,8 @@ pub fn arrange(
   staying = Set.of(containers)
   if not Set.of(containers_on(paired)).has_all(staying) { return none }
   loads = paired.map(it => load_of(it, staying))
-  seats = try seat_blocks(wagons.map(it => it.limits), blocks_from_front(loads, wagons, makeup))
-
-  var after = wagons.map(it => it.emptied())
-  for from, load in loads {
-    invariant every it: Container { places(after, it) <= places(paired[..from], it) }
-
-    if load is :empty { continue }
-    to = seats.first_where(it => it.load == from)?.wagon else panic("every load has a seat")
-    if after[to].load is not :empty or not after[to].set_load(load) {
-      panic("the wagon was chosen for this load")
-    }
-  }
-
+  moves = try seat_blocks(wagons.map(it => it.limits), blocks_from_front(loads, wagons, makeup))
+  after = reloaded(wagons, loads, moves)
   if makeup.block_stops is some(stops) and not block_order.is_in_order(after, stops) {
     panic("each block is seated behind the last")
   }
@@ -85,14 +76,12 @@ fn blocks_from_front(loads: [Load], wagons: [Wagon], makeup: Makeup) -> List<Lis
   blocks.filter(it => not it.is_empty()).reversed()
 }
 
-data Seat { load: Size, wagon: Size }
-
 // Seats for some blocks, all ahead of the wagon at `end`.
-data Seating { seats: List<Seat> = [], end: Size = 0, lifts: Int = 0 }
+data Seating { moves: List<Move> = [], end: Size = 0, lifts: Int = 0 }
 
 // Tries each block in each run of wagons behind those ahead of it. A seating that reaches further
 // back is only kept if it takes fewer lifts.
-fn seat_blocks(wagons: [Limits], blocks: [List<Rider>]) -> List<Seat>? {
+fn seat_blocks(wagons: [Limits], blocks: [List<Rider>]) -> List<Move>? {
   var seatings: List<Seating> = [Seating {}], behind = blocks.sum(it => it.size)
   for block in blocks {
     behind -= block.size
@@ -104,7 +93,7 @@ fn seat_blocks(wagons: [Limits], blocks: [List<Rider>]) -> List<Seat>? {
         own = seat_near_home(wagons, block, ahead.end, end) else continue
         lifts = ahead.lifts + own.lifts
         if lifts >= to_beat { continue }
-        best = Seating { seats: ahead.seats + own.seats, end, lifts }
+        best = Seating { moves: ahead.moves + own.moves, end, lifts }
         to_beat = lifts
       }
 
@@ -114,7 +103,7 @@ fn seat_blocks(wagons: [Limits], blocks: [List<Rider>]) -> List<Seat>? {
     seatings = longer
   }
 
-  seatings.last()?.seats
+  seatings.last()?.moves
 }
 
 // Seats a block on the wagons from `start` to `end`. Those that can stay where they are begin
@@ -146,7 +135,7 @@ fn seat_near_home(wagons: [Limits], block: [Rider], start: Size, end: Size) -> S
   var seating = Seating { end }
   for wagon, place in seated {
     rider = place else continue
-    seating.seats.push(Seat { load: rider.load, wagon })
+    seating.moves.push(Move { from: rider.load, to: wagon })
     seating.lifts += rider.lifts_to(wagon)
   }
 

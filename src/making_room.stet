@@ -1,5 +1,6 @@
 // Makes room on a train whose wagons differ, by shifting whole loads from one wagon to another.
 // `packing.pack` never does that, so it can give away the only wagon that suits a later load.
+// moving.stet compares it with the other modules that move loads.
 import ./cargo { Container, total_kg }
 import ./packing { are_same_wagons, gross_kg, places, places_in }
 import ./wagon { Limits, Load, Wagon }
