@@ -10,8 +10,9 @@ import ./boarding { admit }
 import ./cargo { Container, shipments_of, weight_of }
 import ./exchanging { exchange_partners }
 import ./loading_terms {
-  carries_only, could_board, doubles_nothing, has_no_repeats, is_in_place, is_stuck_needlessly,
-  is_unaffected, leaves_no_lone_one_waiting, splits_no_shipment, stays_put, takes_nothing_off,
+  carries_only, could_board, doubles_nothing, has_no_orphans, has_no_repeats, is_in_place,
+  is_stuck_needlessly, is_unaffected, leaves_no_lone_one_waiting, splits_no_shipment, stays_put,
+  takes_nothing_off,
 }
 import ./makeup { Freedom, Makeup, train_kg }
 import ./packing {
@@ -22,14 +23,12 @@ import ./unloading { unload }
 import ./wagon { Wagon }
 
 // Returns the wagons with as many of the `booked` shipments on them as it can find places for, and
-// nothing else. Those that have places now come first, along with any that a swap has `displaced`,
-// and then the others in the order given.
+// nothing else. Those that have places now come first, and then the others in the order given.
 pub fn plan(
   take wagons: List<Wagon>,
   booked: [Container],
   freedom: Freedom,
   makeup: Makeup = Makeup {},
-  displaced: [Text] = [],
 ) -> List<Wagon> {
   claim carries_only(result, booked), splits_no_shipment(result, booked)
   claim if doubles_nothing(old wagons) and has_no_repeats(booked) { doubles_nothing(result) }
@@ -40,10 +39,9 @@ pub fn plan(
   claim if has_no_repeats(booked) { leaves_no_lone_one_waiting(result, booked, makeup) }
 
   // If shipments have only been added, none loses its places.
-  spec only_added = carries_only(old wagons, booked)
-    and splits_no_shipment(old wagons, booked)
-    and displaced.is_empty()
-  claim if only_added { takes_nothing_off(result, old wagons) }
+  claim if carries_only(old wagons, booked) and splits_no_shipment(old wagons, booked) {
+    takes_nothing_off(result, old wagons)
+  }
 
   // A revision moves no shipment unless a chain of shared wagons links it to one that has changed.
   claim every group: List<Text> {
@@ -52,7 +50,33 @@ pub fn plan(
     }
   }
 
-  had_places = shipments_of(containers_on(wagons)).union(Set.of(displaced))
+  had_places = shipments_of(containers_on(wagons))
+  plan_favoring(had_places, wagons, booked, freedom, makeup)
+}
+
+// Like `plan`, but the shipments that `had_places` come first even if they've lost them all since.
+pub fn plan_favoring(
+  had_places: Set<Text>,
+  take wagons: List<Wagon>,
+  booked: [Container],
+  freedom: Freedom,
+  makeup: Makeup,
+) -> List<Wagon> {
+  claim carries_only(result, booked), splits_no_shipment(result, booked)
+  claim if doubles_nothing(old wagons) and has_no_repeats(booked) { doubles_nothing(result) }
+  claim are_same_wagons(result, old wagons)
+  claim if makeup.can_haul(old wagons) { makeup.allows(result) }
+  claim if has_no_repeats(booked) { leaves_no_lone_one_waiting(result, booked, makeup) }
+
+  spec only_added =
+    carries_only(old wagons, booked) and has_no_orphans(old wagons, booked, had_places)
+  claim if only_added { takes_nothing_off(result, old wagons) }
+  claim every group: List<Text> {
+    if freedom is :keep_pairs and is_unaffected(group, old wagons, booked) {
+      stays_put(group, result, old wagons)
+    }
+  }
+
   is_booked = Set.of(booked)
   unload(edit wagons, it => not is_booked.has(it))
   prove every group: List<Text> {
@@ -60,12 +84,6 @@ pub fn plan(
   }
 
   prove if only_added { identical(wagons, old wagons) }
-  prove every it in booked {
-    if had_places.has(it.shipment) and displaced.is_empty() {
-      any other: Container { other.shipment == it.shipment and carries(old wagons, other) }
-    }
-  }
-
   prove if only_added { has_no_orphans(wagons, booked, had_places) }
 
   // Shipments may pair up in a ring, which looking for one partner at a time could miss.

@@ -20,6 +20,13 @@ pub spec fn splits_no_shipment(wagons: [Wagon], booked: [Container]) -> Bool {
   }
 }
 
+// Whether each shipment that has a place, or had one, is aboard in full.
+pub spec fn has_no_orphans(wagons: [Wagon], booked: [Container], had_places: Set<Text>) -> Bool {
+  splits_no_shipment(wagons, booked) and every it in booked {
+    if had_places.has(it.shipment) { carries(wagons, it) }
+  }
+}
+
 pub spec fn doubles_nothing(wagons: [Wagon]) -> Bool {
   every it: Container { places(wagons, it) <= 1 }
 }

@@ -2,9 +2,10 @@
 import ./block_order { keeps_destinations, keeps_order }
 import ./cargo { Container }
 import ./keeping { has_light_tares, has_weight_for }
+import ./loading
 import ./loading_terms { doubles_nothing, takes_nothing_off }
 import ./packing {
-  are_same_wagons, ashore, carries, containers_on, gross_kg, is_same_wagon, places, tares_kg,
+  are_same_wagons, ashore, containers_on, gross_kg, is_same_wagon, places, tares_kg,
 }
 import ./shipment { Shipment }
 import ./train { has_whole_bookings, lists_each_once, Train }
@@ -91,14 +92,7 @@ pub fn swap(edit train: Train, at: Size, take replacement: Wagon, bookings: [(Te
     train.wagons = keeping.keep_oldest(train.wagons, before, turns, :rearrange, makeup)
   }
 
-  has_places = train.shipments_aboard()
-  displaced = turns.filter(id => not has_places.has(id))
-  prove if is_up_to_it(old replacement, old train, at) { displaced.is_empty() } by {
-    prove every it: Container { carries(train.wagons, it) == carries((old train).wagons, it) }
-    prove every id: Text { had_places.has(id) == has_places.has(id) }
-  }
-
-  replan(edit train, bookings, displaced)
+  replan(edit train, bookings, had_places)
 }
 
 fn transfer(edit wagons: List<Wagon>, at: Size, take replacement: Wagon) {
@@ -145,7 +139,7 @@ fn reload(edit train: Train, before: [Wagon], turns: [Text], bookings: [(Text, S
 
 // A plan in blocks gives each load the weakest wagon that suits it, which could take the containers
 // off the replacement again. So the loads stay where they are, unless there's a reason to move.
-fn replan(edit train: Train, bookings: [(Text, Shipment)], displaced: [Text]) {
+fn replan(edit train: Train, bookings: [(Text, Shipment)], had_places: Set<Text>) {
   claim identical(train, Train { ..old train, wagons: train.wagons, replan_at: none })
   claim are_same_wagons(train.wagons, (old train).wagons)
   claim if (old train).can_run() { train.can_run() }
@@ -154,12 +148,15 @@ fn replan(edit train: Train, bookings: [(Text, Shipment)], displaced: [Text]) {
   }
 
   claim has_whole_bookings(train.wagons, bookings, train.stage)
-  claim if has_whole_bookings((old train).wagons, bookings, train.stage) and displaced.is_empty() {
+  claim if has_whole_bookings((old train).wagons, bookings, train.stage)
+      and had_places == (old train).shipments_aboard() {
     takes_nothing_off(train.wagons, (old train).wagons)
   }
 
   swapped = copy train.wagons
-  train.load(bookings, :rearrange, displaced)
+  booked = train.candidates(bookings)
+  train.wagons = loading.plan_favoring(had_places, swapped, booked, :rearrange, train.makeup())
+  train.replan_at = none
   has_same_containers = ashore(swapped, containers_on(train.wagons)).is_empty()
     and ashore(train.wagons, containers_on(swapped)).is_empty()
   must_close_up =

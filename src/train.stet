@@ -113,7 +113,11 @@ fn Train.has_wagons_for(self, shipment: Shipment) -> Bool {
 
 // Whether a plan for these bookings may have the container: it has to be as it was booked, and once
 // the train has closed, all of its shipment has to be cleared.
-spec fn may_ride(container: Container, bookings: [(Text, Shipment)], stage: TrainStage) -> Bool {
+pub spec fn may_ride(
+  container: Container,
+  bookings: [(Text, Shipment)],
+  stage: TrainStage,
+) -> Bool {
   any booking in bookings {
     booking.1.declares(booking.0, container)
       and (stage is :open or every item in booking.1.items { item.is_cleared })
@@ -151,13 +155,24 @@ spec fn is_up_to_date(
   }
 }
 
+// The containers that a plan for these bookings may have.
+pub fn Train.candidates(self, bookings: [(Text, Shipment)]) -> List<Container> {
+  claim every it: Container { result.has(it) == may_ride(it, bookings, @stage) }
+  claim if lists_each_once(bookings) { has_no_repeats(result) }
+
+  var booked = List<Container>()
+  for done, (id, shipment) in bookings {
+    invariant every it: Container { booked.has(it) == may_ride(it, bookings[..done], @stage) }
+    invariant if lists_each_once(bookings) { has_no_repeats(booked) }
+
+    if @stage is :open or shipment.is_cleared() { booked.append(shipment.containers(id)) }
+  }
+
+  booked
+}
+
 // Plans the wagons for these shipments, which come with their ids, oldest first.
-pub fn Train.load(
-  edit self,
-  bookings: [(Text, Shipment)],
-  freedom: Freedom,
-  displaced: [Text] = [],
-) {
+pub fn Train.load(edit self, bookings: [(Text, Shipment)], freedom: Freedom) {
   claim has_whole_bookings(@wagons, bookings, @stage)
   claim if doubles_nothing(old @wagons) and lists_each_once(bookings) { doubles_nothing(@wagons) }
   claim are_same_wagons(@wagons, old @wagons)
@@ -172,7 +187,7 @@ pub fn Train.load(
   }
 
   // If bookings have only been added, none loses its places.
-  claim if has_whole_bookings(old @wagons, bookings, @stage) and displaced.is_empty() {
+  claim if has_whole_bookings(old @wagons, bookings, @stage) {
     takes_nothing_off(@wagons, old @wagons)
   }
 
@@ -185,15 +200,8 @@ pub fn Train.load(
     }
   }
 
-  var booked = List<Container>()
-  for done, (id, shipment) in bookings {
-    invariant every it: Container { booked.has(it) == may_ride(it, bookings[..done], @stage) }
-    invariant if lists_each_once(bookings) { has_no_repeats(booked) }
-
-    if @stage is :open or shipment.is_cleared() { booked.append(shipment.containers(id)) }
-  }
-
-  @wagons = loading.plan(@wagons, booked, freedom, @makeup(), displaced)
+  booked = @candidates(bookings)
+  @wagons = loading.plan(@wagons, booked, freedom, @makeup())
   prove every allowed: List<Container> {
     if has_no_repeats(booked) and every it: Container { booked.has(it) == allowed.has(it) } {
       leaves_no_lone_one_waiting(@wagons, allowed, @makeup())

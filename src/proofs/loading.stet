@@ -13,13 +13,6 @@ spec fn is_reloading(
     and if doubles_nothing(before) and has_no_repeats(booked) { doubles_nothing(wagons) }
 }
 
-// Whether `mend` has nothing to do.
-spec fn has_no_orphans(wagons: [Wagon], booked: [Container], had_places: Set<Text>) -> Bool {
-  splits_no_shipment(wagons, booked) and every it in booked {
-    if had_places.has(it.shipment) { carries(wagons, it) }
-  }
-}
-
 proof fn lone_one_is_missing(
   lone: Container,
   wagons: [Wagon],
