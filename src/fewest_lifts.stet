@@ -9,7 +9,7 @@ import ./packing { are_same_wagons, containers_on, homes_on, places, places_in }
 import ./wagon { Limits, Load, Wagon }
 
 // How many of the loads on `before` have a container that's now on another wagon.
-pub fn lifts(wagons: [Wagon], before: [Wagon]) -> Int {
+pub fn count_lifts(wagons: [Wagon], before: [Wagon]) -> Int {
   homes = homes_on(wagons)
   var count = 0
   for at, was in before {

@@ -164,6 +164,12 @@ pub fn ashore(wagons: [Wagon], containers: [Container]) -> List<Container> {
   containers.filter(it => not aboard.has(it))
 }
 
+pub fn carries_all(wagons: [Wagon], containers: [Container]) -> Bool {
+  claim result == every it in containers { carries(wagons, it) }
+
+  ashore(wagons, containers).is_empty()
+}
+
 // Which wagon each container is on.
 pub fn homes_on(wagons: [Wagon]) -> Map<Container, Size> {
   var homes = Map<Container, Size>()

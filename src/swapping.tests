@@ -1,7 +1,8 @@
 import sim
-import ./cargo { shipments_of, Station }
+import ./cargo { Station }
 import ./exhaustive { can_all_ride, can_join_blocks, can_slip_in, fewest_moves }
 import ./makeup { train_kg }
+import ./packing { ashore }
 import ./samples { empty_wagon, long, sample, short }
 import ./shipment { Item }
 import ./train { TrainStage }
