@@ -9,7 +9,7 @@ import ./access { Role }
 import ./cargo { Container }
 import ./changes { is_fair, is_new, may_cancel, only_moves }
 import ./inspections
-import ./loading_terms { takes_nothing_off }
+import ./loading_terms { doubles_nothing, takes_nothing_off }
 import ./makeup { Freedom }
 import ./packing { are_same_wagons, carries, swaps_only }
 import ./relief
@@ -166,7 +166,7 @@ pub fn close(edit state: State, train_id: Str, now: Moment) {
     fail error.conflict("The train is already closed.", code: "train_closed")
   }
 
-  issue_final_list(edit state, train_id, :rearrange, now)
+  make_final_list(edit state, train_id, :rearrange, now)
 }
 
 // Call this after a change to one of the train's shipments that may take it off a final list.
@@ -186,10 +186,10 @@ pub fn revise(edit state: State, train_id: Str, now: Moment) {
   claim Train.load.calls.size <= 1
 
   // Loading may have begun, so the containers that aren't affected stay where they are.
-  issue_final_list(edit state, train_id, :keep_pairs, now)
+  make_final_list(edit state, train_id, :keep_pairs, now)
 }
 
-fn issue_final_list(edit state: State, train_id: Str, freedom: Freedom, now: Moment) {
+fn make_final_list(edit state: State, train_id: Str, freedom: Freedom, now: Moment) {
   claim if is_linked(old state)
       and (old state).trains.row(train_id)?.stage is some(:open | :final) {
     spoils_nothing(state, old state)
@@ -209,9 +209,33 @@ fn issue_final_list(edit state: State, train_id: Str, freedom: Freedom, now: Mom
   }
 
   train.stage = :final
-  train.revision += 1
   train.load(bookings, freedom)
+  issue_final_list(edit state, train_id, train, bookings, now)
+}
 
+// Saves a train that has just been planned as its next revision, and moves on the shipments that it
+// leaves behind.
+fn issue_final_list(
+  edit state: State,
+  train_id: Str,
+  take train: Train,
+  bookings: [(Text, Shipment)],
+  now: Moment,
+) {
+  proved require train.stage is :final
+  spec is_ready = is_linked(old state) and is_final_plan(old train, bookings, old state, train_id)
+  claim if is_ready {
+    spoils_nothing(state, old state)
+      and is_loaded(state, train_id)
+      and only_moves(state, old state)
+      and keeps_other_places(state, old state, train_id)
+  }
+
+  claim state.trains.row(train_id) is some(listed)
+    and listed.revision == (old train).revision + 1
+    and identical(listed.wagons, (old train).wagons)
+
+  train.revision += 1
   aboard = train.shipments_aboard()
   missed = bookings.filter(((id, _)) => not aboard.has(id))
   left_behind = missed.map(((id, shipment)) => LeftBehind {
@@ -222,16 +246,15 @@ fn issue_final_list(edit state: State, train_id: Str, freedom: Freedom, now: Mom
   train.left_behind.extend(left_behind)
   spec closed = train
   state.trains.put(train_id, train)
-  spec is_ready =
-    is_linked(old state) and (old state).trains.row(train_id)?.stage is some(:open | :final)
-
   prove if is_ready { is_linked(state) }
   prove if is_ready { only_moves(state, old state) }
   prove every (id, shipment) in bookings {
-    if aboard.has(id) { is_placed(closed, id, shipment) } else { is_ashore(closed, id) }
+    if is_ready and aboard.has(id) { is_placed(closed, id, shipment) }
   } by {
     rider_is_placed(closed, bookings, id, shipment)
   }
+
+  prove every (id, _) in bookings { aboard.has(id) or is_ashore(closed, id) }
 
   prove every (id, _) in bookings {
     aboard.has(id) or any it in left_behind { it.shipment == id }
@@ -505,10 +528,7 @@ pub fn swap_wagon(edit state: State, train_id: Str, number: Str, replacement: Wa
 
   spec was = train
   bookings = state.bookings(train_id)
-  prove if is_valid(state) and train.stage is :open {
-    has_whole_bookings(train.wagons, bookings, train.stage)
-  }
-
+  prove if is_valid(state) { has_whole_bookings(train.wagons, bookings, train.stage) }
   swapping.swap(edit train, at, replacement, bookings)
   prove swaps_only(train.wagons, was.wagons, at)
   state.trains.put(train_id, train)
@@ -534,7 +554,10 @@ pub fn swap_wagon(edit state: State, train_id: Str, number: Str, replacement: Wa
     }
   }
 
-  if train.stage is :final { return revise(edit state, train_id, now) }
+  if train.stage is :final {
+    return issue_final_list(edit state, train_id, train, bookings, now)
+  }
+
   take_unscheduled(edit state, train_id, now)
 }
 

@@ -205,10 +205,8 @@ fn any_train(is_final: Bool, has_limit: Bool) -> (Train, List<Container>) {
   (train, booked)
 }
 
-// The wagons after a swap, and after the revision that follows one on a final list.
 fn after_swap(take train: Train, at: Size, replacement: Wagon, booked: [Container]) -> List<Wagon> {
   swap(edit train, at, replacement, bookings_of(booked))
-  if train.stage is :final { train.load(bookings_of(booked), :keep_pairs) }
   train.wagons
 }
 

@@ -15,6 +15,30 @@ spec fn is_loaded_without(state: State, train_id: Text, missed: [LeftBehind]) ->
     }
 }
 
+// Whether it's the stored train with a final plan for these, which are all of its bookings.
+spec fn is_final_plan(
+  train: Train,
+  bookings: [(Text, Shipment)],
+  state: State,
+  train_id: Text,
+) -> Bool {
+  state.trains.row(train_id) is some(was)
+    and was.stage is :open | :final
+    and identical(train, Train { ..was, stage: :final, wagons: train.wagons, replan_at: none })
+    and are_same_wagons(train.wagons, was.wagons)
+    and doubles_nothing(train.wagons)
+    and train.can_run()
+    and has_whole_bookings(train.wagons, bookings, train.stage)
+    and (every (id, shipment) in bookings {
+      identical(state.shipments.row(id), some(shipment)) and shipment.train() == train_id
+    })
+    and every id: Text {
+      if state.shipments.row(id)?.train() == train_id {
+        any booking in bookings { booking.0 == id }
+      }
+    }
+}
+
 // Whether it's the train's next final list, and has only what was booked on it. If the last one
 // still agreed with those bookings, nothing has come off.
 spec fn is_next_list(train: Train, was: Train, before: State, train_id: Text) -> Bool {
