@@ -13,14 +13,15 @@ import ./loading_terms { doubles_nothing, takes_nothing_off }
 import ./makeup { Freedom }
 import ./packing { are_same_wagons, carries, swaps_only }
 import ./relief
-import ./shipment { Miss, Shipment }
+import ./rolling { is_loaded_without }
+import ./shipment { Shipment }
 import ./state { State }
 import ./swapping { has_replacement, is_up_to_it, suits_tares }
 import ./train { has_whole_bookings, LeftBehind, max_booked_positions, max_open_trains, Train }
 import ./validity {
   books_nothing_twice, carries_only_bookings, honors_orders, is_ashore, is_linked, is_loaded,
-  is_placed, is_valid, keeps_closed_trains, keeps_other_places, keeps_places, keeps_slots,
-  spoils_no_other, spoils_nothing,
+  is_placed, is_valid, keeps_other_places, keeps_places, keeps_slots, spoils_no_other,
+  spoils_nothing,
 }
 import ./wagon { Wagon }
 
@@ -55,6 +56,20 @@ pub fn schedule(edit state: State, id: Str, take train: Train, now: Moment) {
   take_standby(edit state, id, now)
 }
 
+// Books unscheduled shipments on this one train, and plans it at once if it gets any.
+fn take_unscheduled(edit state: State, train_id: Str, now: Moment) {
+  claim spoils_nothing(state, old state), only_moves(state, old state)
+  claim if is_linked(old state) { keeps_places(state, old state) }
+  claim keeps_slots(state, old state)
+  claim every id: Text {
+    state.trains.row(id)?.stage == (old state).trains.row(id)?.stage
+  }
+
+  rolling.roll_forward(edit state, state.unscheduled(), [train_id], now)
+  train = state.train(train_id)
+  if train.stage is :open and train.replan_at is not none { replan(edit state, train_id) }
+}
+
 fn take_standby(edit state: State, train_id: Str, now: Moment) {
   spec is_ready = is_valid(old state) and (old state).trains.row(train_id)?.stage is some(:open)
   claim if is_ready { is_valid(state) and only_moves(state, old state) }
@@ -67,7 +82,7 @@ fn take_standby(edit state: State, train_id: Str, now: Moment) {
 
   // A full standby list may have room now.
   with_room = state.open_trains().filter(it => relieved.has(it))
-  roll_forward(edit state, state.unscheduled(), with_room, now)
+  rolling.roll_forward(edit state, state.unscheduled(), with_room, now)
 }
 
 pub fn book(edit state: State, id: Str, take shipment: Shipment, train_id: Str, now: Moment) {
@@ -265,167 +280,7 @@ fn issue_final_list(
   }
 
   prove if is_ready { is_loaded_without(state, train_id, left_behind) }
-  leave_behind(edit state, train_id, left_behind, now)
-}
-
-fn leave_behind(edit state: State, train_id: Str, missed: [LeftBehind], now: Moment) {
-  claim if is_linked(old state) and is_loaded_without(old state, train_id, missed) {
-    spoils_nothing(state, old state)
-      and is_loaded(state, train_id)
-      and only_moves(state, old state)
-      and keeps_other_places(state, old state, train_id)
-  }
-
-  claim keeps_closed_trains(state, old state)
-
-  for done, it in missed {
-    invariant unschedules(state, old state, missed[..done])
-
-    var shipment = state.shipment(it.shipment)
-    shipment.miss_train(Miss { train: train_id, reason: it.reason })
-    state.shipments.put(it.shipment, shipment)
-  }
-
-  spec is_ready = is_linked(old state) and is_loaded_without(old state, train_id, missed)
-  prove unschedules(state, old state, missed)
-  prove if is_ready { is_loaded(state, train_id) }
-  prove if is_ready { spoils_no_other(state, old state, train_id) }
-  prove if is_ready { only_moves(state, old state) }
-  roll_forward(edit state, missed.map(it => it.shipment), state.open_trains(), now)
-}
-
-// Books unscheduled shipments on this one train, and plans it at once if it gets any.
-fn take_unscheduled(edit state: State, train_id: Str, now: Moment) {
-  claim spoils_nothing(state, old state), only_moves(state, old state)
-  claim if is_linked(old state) { keeps_places(state, old state) }
-  claim keeps_slots(state, old state)
-  claim every id: Text {
-    state.trains.row(id)?.stage == (old state).trains.row(id)?.stage
-  }
-
-  roll_forward(edit state, state.unscheduled(), [train_id], now)
-  train = state.train(train_id)
-  if train.stage is :open and train.replan_at is not none { replan(edit state, train_id) }
-}
-
-// Books each of these unscheduled shipments on one of these trains, if any can take it. It passes
-// over a train that's fully booked, since it could go on missing one after another. If they all
-// are, it stands by for the first. `attend` plans those trains just after, each in its own change.
-fn roll_forward(edit state: State, shipment_ids: [Text], train_ids: [Text], now: Moment) {
-  claim if every id in shipment_ids { (old state).shipments.row(id)?.stage is some(:unscheduled) } {
-    spoils_nothing(state, old state)
-      and only_moves(state, old state)
-      and if is_linked(old state) { keeps_places(state, old state) }
-  }
-
-  claim if every id in shipment_ids { (old state).shipments.row(id)?.stage is some(:unscheduled) } {
-    keeps_slots(state, old state)
-  }
-
-  claim every id: Text {
-    state.trains.row(id)?.stage == (old state).trains.row(id)?.stage
-  }
-
-  claim keeps_closed_trains(state, old state)
-
-  trains = state.trains.get_all(train_ids)
-  prove every (id, train) in trains { identical(state.trains.row(id), some(train)) }
-  var chosen = Set<Text>()
-  var booked = trains.map(((id, _)) => Booked {
-    positions: state.booked_positions(id),
-    weight_kg: state.booked_kg(id),
-  })
-
-  for id in shipment_ids {
-    invariant identical(state.trains, (old state).trains), identical(state.slots, (old state).slots)
-    invariant rebooks(state, old state, shipment_ids)
-
-    var shipment = state.shipment(id)
-    spec was = shipment
-    first = first_with_room(trains, booked, shipment, now, can_carry_all)
-      else first_with_room(trains, booked, shipment, now, can_list_all)
-      else continue
-    train_id = trains[first].0
-    booked[first] = booked[first].plus(Booked.of(shipment))
-    shipment.stage = :booked(train_id)
-    for edit item in shipment.items {
-      invariant shipment.stage == :booked(train_id) and shipment.is_like(was)
-
-      if inspections.has_lapsed(state, item.inspection, now) { item.inspection = :awaiting_slot }
-    }
-
-    state.shipments.put(id, shipment)
-    chosen.add(train_id)
-  }
-
-  spec is_ready = every id in shipment_ids {
-    (old state).shipments.row(id)?.stage is some(:unscheduled)
-  }
-
-  prove if is_ready and is_linked(old state) { is_linked(state) }
-  prove if is_ready {
-    spoils_nothing(state, old state) and only_moves(state, old state)
-  }
-
-  prove if is_ready { keeps_slots(state, old state) }
-  inspections.reserve_for_waiting(edit state, now)
-  for train_id in chosen.keys() {
-    invariant if is_ready { keeps_slots(state, old state) }
-    invariant every id: Text {
-      state.trains.row(id)?.stage == (old state).trains.row(id)?.stage
-    }
-
-    invariant if is_ready and is_linked(old state) { keeps_places(state, old state) }
-    invariant if is_ready {
-      spoils_nothing(state, old state) and only_moves(state, old state)
-    }
-
-    invariant keeps_closed_trains(state, old state)
-    invariant every it in chosen { state.trains.row(it)?.stage is some(:open) }
-
-    state.trains.put(train_id, Train { ..state.train(train_id), replan_at: now })
-  }
-}
-
-// What some shipments come to, whether they have places or stand by.
-data Booked { positions: Int, weight_kg: Int }
-
-fn Booked.of(shipment: Shipment) -> Booked {
-  Booked { positions: shipment.positions(), weight_kg: shipment.weight_kg() }
-}
-
-fn Booked.plus(self, other: Booked) -> Booked {
-  Booked { positions: @positions + other.positions, weight_kg: @weight_kg + other.weight_kg }
-}
-
-fn can_carry_all(train: Train, booked: Booked) -> Bool {
-  booked.positions <= train.positions() and train.can_haul(booked.weight_kg)
-}
-
-fn can_list_all(_train: Train, booked: Booked) -> Bool { booked.positions <= max_booked_positions }
-
-// `booked` has what each train has now, and `has_room` is given what it would have.
-fn first_with_room(
-  trains: [(Text, Train)],
-  booked: [Booked],
-  shipment: Shipment,
-  now: Moment,
-  has_room: fn(Train, Booked) -> Bool,
-) -> Size? {
-  claim if result is some(at) {
-    at < trains.size
-      and trains[at].1.stage is :open
-      and trains[at].1.stops.has(shipment.destination)
-  }
-
-  added = Booked.of(shipment)
-  for at, (_, train) in trains {
-    if has_room(train, booked[at].plus(added)) and train.refusal(shipment, now) is none {
-      return at
-    }
-  }
-
-  none
+  rolling.leave_behind(edit state, train_id, left_behind, now)
 }
 
 // `revision` is the final list that the planner loaded.
@@ -576,7 +431,7 @@ pub fn cancel_train(edit state: State, train_id: Str, now: Moment) {
   state.trains.put(train_id, train)
   prove if is_valid(old state) { is_linked(state) }
   prove only_moves(state, old state)
-  leave_behind(edit state, train_id, missed, now)
+  rolling.leave_behind(edit state, train_id, missed, now)
 }
 
 pub fn cancel_shipment(edit state: State, id: Str, now: Moment) {

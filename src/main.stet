@@ -16,7 +16,7 @@
 // 8. The right train: validity.stet.
 // 9. Giving way in time: the claims on `inspections.reserve_for_waiting`.
 // 10. Places that are kept: the claims on `dispatch.schedule`, `relief.relieve`, `dispatch.book`
-//     and `dispatch.roll_forward`.
+//     and `rolling.roll_forward`.
 // 11. The list that departs: the claims on `dispatch.depart`.
 // 12. A train that can run: `Train.can_run` in validity.stet, from the claims on `loading.plan`.
 // 13. Closings and holds that go through: the claims on `customs.decide`, `dispatch.close` and

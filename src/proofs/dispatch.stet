@@ -1,20 +1,6 @@
 // The terms and lemmas that only the proofs inside dispatch.stet use.
 part of dispatch
 
-// Whether the train's wagons would agree with its bookings, if these were no longer among them.
-spec fn is_loaded_without(state: State, train_id: Text, missed: [LeftBehind]) -> Bool {
-  train = state.trains.row(train_id) else return false
-  carries_only_bookings(state, train_id, train)
-    and (every it in missed {
-      state.shipments.row(it.shipment)?.stage == :booked(train_id) and is_ashore(train, it.shipment)
-    })
-    and every id: Text {
-      if state.shipments.row(id) is some(shipment) and shipment.train() == train_id {
-        is_placed(train, id, shipment) or any it in missed { it.shipment == id }
-      }
-    }
-}
-
 // Whether it's the stored train with a final plan for these, which are all of its bookings.
 spec fn is_final_plan(
   train: Train,
@@ -47,35 +33,6 @@ spec fn is_next_list(train: Train, was: Train, before: State, train_id: Text) ->
     and if was.stage is :final and is_loaded(before, train_id) {
       takes_nothing_off(train.wagons, was.wagons)
     }
-}
-
-// Whether the only change to the shipments is that these are now unscheduled.
-spec fn unschedules(state: State, before: State, missed: [LeftBehind]) -> Bool {
-  every id: Text {
-    if any it in missed { it.shipment == id } {
-      state.shipments.row(id) is some(now)
-        and before.shipments.row(id) is some(was)
-        and now.stage is :unscheduled
-        and now.is_like(was)
-    } else {
-      identical(state.shipments.row(id), before.shipments.row(id))
-    }
-  }
-}
-
-// Whether the only change is that some of these shipments are now booked on open trains.
-spec fn rebooks(state: State, before: State, ids: [Text]) -> Bool {
-  every id: Text {
-    identical(state.shipments.row(id), before.shipments.row(id))
-      or (ids.has(id)
-        and state.shipments.row(id) is some(now)
-        and before.shipments.row(id) is some(was)
-        and now.is_like(was)
-        and now.stage is :booked(train_id)
-        and before.trains.row(train_id) is some(train)
-        and train.stage is :open
-        and train.stops.has(now.destination))
-  }
 }
 
 // Whether the only change to the shipments is that these have now left on the train.
