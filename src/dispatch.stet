@@ -376,7 +376,7 @@ pub fn swap_wagon(edit state: State, train_id: Str, number: Str, replacement: Wa
   )
 
   error.check(
-    train.can_haul(replacement.tare_kg - train.wagons[at].tare_kg),
+    swapping.can_run_empty(train, at, replacement),
     "The wagons alone would be over the train's weight limit.",
     code: "over_train_weight",
   )

@@ -1,8 +1,11 @@
 // Books containers onto departing trains at a dry port.
 //
-// wagon, packing, shifting, blocks, makeup, loading, swapping, keeping, lifting and shortlist plan
-// one train, and are pure. dispatch, relief, customs, inspections and giving_way change the stored
-// State, and the _routes modules put them on HTTP.
+// The modules are in three layers:
+// - Planning one train is pure. Start at loading.stet for a plan, swapping.stet for a swap, and
+//   shortlist.stet for a relief train. moving.stet introduces the three that move whole loads, and
+//   wagon.stet and packing.stet are below them all.
+// - dispatch, rolling, relief, customs, inspections and giving_way change the stored State.
+// - accounts and the _routes modules put those changes on HTTP.
 //
 // What enforces each of the rules in NOTES.md. Every route and job is proved to keep validity.stet
 // and changes.stet true, and rules.stet checks each change again as it's made.
@@ -20,7 +23,7 @@
 // 11. The list that departs: the claims on `dispatch.depart`.
 // 12. A train that can run: `Train.can_run` in validity.stet, from the claims on `loading.plan`.
 // 13. Closings and holds that go through: the claims on `customs.decide`, `dispatch.close` and
-//     `dispatch.cancel_train`, the limits on effort in loading.stet and making_room.stet, the time
+//     `dispatch.cancel_train`, the planner's limits on effort, the time
 //     limit in `add_routes`, and test/run.stet and test/awkward.stet.
 // 14. Who changes wagons, and when: `swaps_fairly` and `keeps_records` in changes.stet, and the
 //     claims on `dispatch.swap_wagon`.

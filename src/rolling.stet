@@ -54,9 +54,7 @@ pub fn leave_behind(edit state: State, train_id: Str, missed: [LeftBehind], now:
   roll_forward(edit state, missed.map(it => it.shipment), state.open_trains(), now)
 }
 
-// Books each of these unscheduled shipments on one of these trains, if any can take it. It passes
-// over a train that's fully booked, since it could go on missing one after another. If they all
-// are, it stands by for the first.
+// Books each of these unscheduled shipments on one of these trains, if any can take it.
 pub fn roll_forward(edit state: State, shipment_ids: [Text], train_ids: [Text], now: Moment) {
   claim if every id in shipment_ids { (old state).shipments.row(id)?.stage is some(:unscheduled) } {
     spoils_nothing(state, old state)
@@ -88,9 +86,7 @@ pub fn roll_forward(edit state: State, shipment_ids: [Text], train_ids: [Text], 
 
     var shipment = state.shipment(id)
     spec was = shipment
-    first = first_with_room(trains, booked, shipment, now, can_carry_all)
-      else first_with_room(trains, booked, shipment, now, can_list_all)
-      else continue
+    first = next_train(trains, booked, shipment, now) else continue
     train_id = trains[first].0
     booked[first] = booked[first].plus(Booked.of(shipment))
     shipment.stage = :booked(train_id)
@@ -144,13 +140,24 @@ fn Booked.plus(self, other: Booked) -> Booked {
   Booked { positions: @positions + other.positions, weight_kg: @weight_kg + other.weight_kg }
 }
 
-fn can_carry_all(train: Train, booked: Booked) -> Bool {
-  booked.positions <= train.positions() and train.can_haul(booked.weight_kg)
+// A shipment passes over a train that's fully booked, since it could go on missing one after
+// another. If they all are, it stands by for the first whose standby list has room. `booked` has
+// what each train has now.
+fn next_train(trains: [(Text, Train)], booked: [Booked], shipment: Shipment, now: Moment) -> Size? {
+  first_with_room(trains, booked, shipment, now, has_room_on_wagons)
+    else first_with_room(trains, booked, shipment, now, has_room_on_standby)
 }
 
-fn can_list_all(_train: Train, booked: Booked) -> Bool { booked.positions <= max_booked_positions }
+// This counts positions and weight, and doesn't ask whether the containers could share wagons.
+fn has_room_on_wagons(train: Train, booked: Booked) -> Bool {
+  booked.positions <= train.positions() and train.can_take_cargo(booked.weight_kg)
+}
 
-// `booked` has what each train has now, and `has_room` is given what it would have.
+fn has_room_on_standby(_train: Train, booked: Booked) -> Bool {
+  booked.positions <= max_booked_positions
+}
+
+// `has_room` is given what a train would have with the shipment.
 fn first_with_room(
   trains: [(Text, Train)],
   booked: [Booked],

@@ -48,6 +48,15 @@ spec fn has_loads_of(wagons: [Wagon], before: [Wagon]) -> Bool {
   wagons.size == before.size and every at, was in before { wagons[at].load == was.load }
 }
 
+// Whether the tares alone would be within any weight limit, with the replacement at `at`.
+pub fn can_run_empty(train: Train, at: Size, replacement: Wagon) -> Bool {
+  proved require at < train.wagons.size
+  claim result == suits_tares(replacement, train, at)
+
+  limit = train.max_train_kg else return true
+  train.wagons.sum(it => it.tare_kg) - train.wagons[at].tare_kg + replacement.tare_kg <= limit
+}
+
 // A train's wagons at the moment of a swap, before any other load has moved.
 pub data Swap {
   before: List<Wagon>,

@@ -64,7 +64,7 @@ pub spec fn Train.can_run(self) -> Bool {
 }
 
 // Whether containers that weigh this much in all would leave it within any weight limit.
-pub fn Train.can_haul(self, cargo_kg: Int) -> Bool {
+pub fn Train.can_take_cargo(self, cargo_kg: Int) -> Bool {
   claim result == if @max_train_kg is some(limit) { tares_kg(@wagons) + cargo_kg <= limit }
 
   limit = @max_train_kg else return true
@@ -87,7 +87,7 @@ pub fn Train.refusal(self, shipment: Shipment, now: Moment) -> Refusal? {
   if not @is_open(now) { return :train_closed }
   if @departs_at < shipment.not_before { return :too_early }
   if not @stops.has(shipment.destination) { return :not_a_stop }
-  if not @can_haul(shipment.weight_kg()) { return :does_not_fit }
+  if not @can_take_cargo(shipment.weight_kg()) { return :does_not_fit }
   if @has_strength_for(shipment) and @has_wagons_for(shipment) { none } else { :does_not_fit }
 }
 
@@ -221,10 +221,15 @@ pub fn Train.unload_all(edit self) {
   proof packing.lighter_loads_add_up(@wagons, old @wagons)
 }
 
-// Why a shipment that the plan left off has no places.
+// How much its latest plan could move. Loading may begin once the first final list is out, so
+// that's the last one that's free to rearrange.
+fn Train.latest_freedom(self) -> Freedom {
+  if @revision > 1 { :keep_pairs } else { :rearrange }
+}
+
+// Why a shipment that the plan left off has no places. It only counts room that the plan could use.
 pub fn Train.obstacle(self, id: Str, shipment: Shipment) -> Obstacle {
-  freedom: Freedom = if @revision > 1 { :keep_pairs } else { :rearrange }
-  obstacles.obstacle(@wagons, shipment.containers(id), freedom, @makeup())
+  obstacles.obstacle(@wagons, shipment.containers(id), @latest_freedom(), @makeup())
 }
 
 // Why a shipment isn't on the final list.

@@ -124,7 +124,7 @@ fn NewTrain.to_train(self, now: Moment) -> Train {
   }
 
   error.check(
-    train.can_haul(0),
+    train.can_take_cargo(0),
     "The wagons alone are over the train's weight limit.",
     code: "over_train_weight",
   )
