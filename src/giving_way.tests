@@ -1,8 +1,7 @@
 // Compares how slots are handed out with a slow model, which follows the rule word for word.
 import sim
 import ./inspections { Slot }
-import ./samples { empty_wagon, number }
-import ./shipment { Item }
+import ./samples { empty_wagon, long, shipment_of }
 import ./train { Train }
 
 // A container that needs an inspection. It has a cutoff if its train is open.
@@ -82,19 +81,9 @@ fn state_of(cases: [Case], slots: [Slot]) -> State {
   var state = State {}
   for at, slot in slots { state.slots.put("{at}", slot) }
   for run in cases.chunks_by(it => it.shipment) {
-    items = run.map(it => Item {
-      number: number(10 * it.shipment + it.item),
-      length: :long,
-      weight_kg: 20_000,
-      inspection: if it.slot is some(at) { :reserved("{at}") } else { :awaiting_slot },
-    })
-
-    var shipment = Shipment {
-      declarant: "ann",
-      destination: "KZALA",
-      items,
-      not_before: Moment.epoch(),
-      stage: :unscheduled,
+    var shipment = shipment_of(run.map(it => long(10 * it.shipment + it.item, 20)), :unscheduled)
+    for i, edit item in shipment.items {
+      item.inspection = if run[i].slot is some(at) { :reserved("{at}") } else { :awaiting_slot }
     }
 
     if run[0].cutoff_at is some(at) {

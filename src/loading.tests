@@ -1,46 +1,52 @@
 import sim
-import ./samples { empty_wagon, long, sample, short }
+import ./samples { empty_wagon, long, riders, sample, short }
 
-fn planned(wagon_count: Size, booked: [Container]) -> List<Wagon> {
+fn plan_afresh(wagon_count: Size, booked: [Container]) -> List<Wagon> {
   plan(List.filled(wagon_count, empty_wagon()), booked, :rearrange)
 }
 
-fn riders(wagons: [Wagon]) -> List<Text> { shipments_of(containers_on(wagons)).keys().sorted() }
-
 test "a heavy container waits for a partner, and the oldest booking gets the first" {
-  expect riders(planned(2, [short(1, 19)])) == []
-  expect riders(planned(2, [short(1, 19), short(2, 20), short(3, 21)])) == ["1", "2"]
+  expect riders(plan_afresh(2, [short(1, 19)])) == []
+  expect riders(plan_afresh(2, [short(1, 19), short(2, 20), short(3, 21)])) == ["1", "2"]
 }
 
 test "a shipment that doesn't fit whole leaves the room to a later one" {
-  expect riders(planned(2, [long(1, 20), long(2, 20, "A"), long(3, 20, "A"), long(4, 20)]))
+  expect riders(plan_afresh(2, [long(1, 20), long(2, 20, "A"), long(3, 20, "A"), long(4, 20)]))
     == ["1", "4"]
 }
 
 test "a shipment that has places keeps them against an older one" {
-  expect riders(plan(planned(1, [long(2, 20)]), [long(1, 20), long(2, 20)], :rearrange)) == ["2"]
+  expect riders(plan(plan_afresh(1, [long(2, 20)]), [long(1, 20), long(2, 20)], :rearrange))
+    == ["2"]
 }
 
 test "a container that loses its partner gets another, or else comes off too" {
-  wagons = planned(1, [short(1, 20), short(2, 20)])
+  wagons = plan_afresh(1, [short(1, 20), short(2, 20)])
   expect riders(plan(wagons, [short(1, 20), short(3, 9), short(4, 18)], :rearrange)) == ["1", "4"]
   expect riders(plan(wagons, [short(1, 20), short(3, 9)], :rearrange)) == []
 }
 
 test "a light container stays when it loses its partner" {
-  expect riders(plan(planned(1, [short(1, 8), short(2, 5)]), [short(2, 5)], :keep_pairs)) == ["2"]
+  expect riders(plan(plan_afresh(1, [short(1, 8), short(2, 5)]), [short(2, 5)], :keep_pairs))
+    == ["2"]
 }
 
 test "two containers that lose their partners pair up, ahead of one that never had a place" {
-  wagons =
-    planned(3, [short(1, 22), short(2, 21), short(3, 20), short(4, 19), short(5, 9), short(6, 9)])
+  wagons = plan_afresh(3, [
+    short(1, 22),
+    short(2, 21),
+    short(3, 20),
+    short(4, 19),
+    short(5, 9),
+    short(6, 9),
+  ])
   expect riders(plan(wagons, [short(7, 22), short(1, 22), short(3, 20), short(5, 9)], :rearrange))
     == ["1", "3"]
 }
 
 test "a lost partner can take a chain of shipments off, and one new partner keeps them all" {
   chain = [short(2, 28, "A"), short(3, 20, "A"), short(4, 20, "B"), short(5, 10, "B"), short(6, 10)]
-  wagons = planned(4, [short(1, 28), long(7, 30)] + chain)
+  wagons = plan_afresh(4, [short(1, 28), long(7, 30)] + chain)
   expect riders(wagons) == ["1", "6", "7", "A", "B"]
   expect riders(plan(wagons, [long(7, 30)] + chain, :rearrange)) == ["7"]
   expect riders(plan(wagons, [long(7, 30), short(8, 27)] + chain, :rearrange))
@@ -49,12 +55,12 @@ test "a lost partner can take a chain of shipments off, and one new partner keep
 
 test "a partner may bring a container that needs a partner of its own" {
   booked = [short(1, 28), short(2, 28, "A"), short(3, 12, "A"), short(4, 12), short(5, 20)]
-  expect riders(planned(3, booked)) == ["1", "4", "A"]
+  expect riders(plan_afresh(3, booked)) == ["1", "4", "A"]
 }
 
 test "other wagons are paired afresh only if that's allowed" {
   wagons = plan(
-    planned(3, [short(1, 15), short(2, 11)]),
+    plan_afresh(3, [short(1, 15), short(2, 11)]),
     [short(1, 15), short(2, 11), short(3, 20), short(4, 20), short(5, 7), short(6, 7)],
     :keep_pairs,
   )
@@ -69,7 +75,7 @@ test "on mixed wagons, a shipment gets another turn once its partner is on" {
 }
 
 test "a container takes another wagon's partner, if one that stands by can replace that" {
-  wagons = planned(2, [short(1, 12), short(2, 13), short(3, 17), short(4, 20)])
+  wagons = plan_afresh(2, [short(1, 12), short(2, 13), short(3, 17), short(4, 20)])
   rest = [short(1, 12), short(3, 17), short(4, 20), long(5, 20), short(6, 25)]
   expect riders(plan(wagons, rest, :rearrange)) == ["1", "3", "4", "6"]
   expect riders(plan(wagons, rest, :keep_pairs)) == ["3", "4", "5"]
@@ -92,7 +98,7 @@ test "shipments that can't ride don't keep a container from a partner that can" 
   // Each of these loses the partner of its heavier container, and no other is light enough.
   stuck = [0, 1, 2, 3, 4].flat_map(i => [short(10 + i, 20, "S{i}"), short(20 + i, 31, "S{i}")])
   late = List.filled_by(5, i => short(30 + i, 29)) + List.filled_by(5, i => short(40 + i, 20))
-  wagons = planned(11, stuck + late + [short(1, 20), short(2, 20)])
+  wagons = plan_afresh(11, stuck + late + [short(1, 20), short(2, 20)])
   expect containers_on(wagons).size == 22
 
   freedom = each(Freedom.all)

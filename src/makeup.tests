@@ -5,7 +5,7 @@ import ./cargo { Container }
 import ./exhaustive { can_all_ride, can_join_blocks }
 import ./loading { plan }
 import ./packing { ashore, containers_on }
-import ./samples { empty_wagon, sample, short }
+import ./samples { empty_wagon, riders_by_wagon, sample, short }
 
 const stops: List<Station> = ["A", "B", "C"]
 
@@ -131,10 +131,6 @@ test "a long container never passes an older one for its stop that's no heavier"
   }
 }
 
-fn riders(wagons: [Wagon]) -> List<List<Text>> {
-  wagons.map(wagon => wagon.containers().map(it => it.shipment).sorted())
-}
-
 test "on a revised list, a container that lost its partner only moves within its block" {
   // The short container for B can only ride alone on the wagon with the looser balance limit.
   is_within = each(true, false)
@@ -145,7 +141,7 @@ test "on a revised list, a container that lost its partner only moves within its
   expect wagons[if is_within { 2 } else { 1 }].set_load(:single(last))
 
   revised = plan(wagons, [staying, last], :keep_pairs, Makeup { block_stops: stops })
-  expect riders(revised) == if is_within { [[], ["1"], ["3"]] } else { [[], ["3"], []] }
+  expect riders_by_wagon(revised) == if is_within { [[], ["1"], ["3"]] } else { [[], ["3"], []] }
 }
 
 test "an older shipment gets the wagon, even if a newer one finds the partner that frees it" {
@@ -159,7 +155,7 @@ test "an older shipment gets the wagon, even if a newer one finds the partner th
     short(6, 1, to: "C"),
   ]
 
-  expect riders(plan(wagons, booked, :rearrange, Makeup { block_stops: stops })).sorted()
+  expect riders_by_wagon(plan(wagons, booked, :rearrange, Makeup { block_stops: stops })).sorted()
     == [["1"], ["2", "6"], ["3"], ["4"]]
 }
 
@@ -174,15 +170,16 @@ test "an older shipment gets the wagon, even if a newer one pairs another block 
   expect wagons[1].set_load(:pair(shorts[2], shorts[3]))
     and wagons[3].set_load(:pair(shorts[0], shorts[1]))
   longs = [sample(5, :long, 1, "5", "A"), sample(6, :long, 12, "6", "A")]
-  expect riders(plan(wagons, shorts[..] + longs, :rearrange, Makeup { block_stops: stops }))
-    == [[], ["2", "3"], ["1", "4"], ["5"]]
+  expect riders_by_wagon(plan(wagons, shorts[..] + longs, :rearrange, Makeup {
+    block_stops: stops,
+  })) == [[], ["2", "3"], ["1", "4"], ["5"]]
 }
 
 test "two containers that are alone in one block pair up to make room in another" {
   var wagons = List.filled(2, empty_wagon())
   booked = [short(1, 4, to: "B"), short(2, 3, to: "B"), sample(3, :long, 20, "3", "C")]
   for at, edit wagon in wagons { expect wagon.set_load(:single(booked[at])) }
-  expect riders(plan(wagons, booked, :rearrange, Makeup { block_stops: stops }))
+  expect riders_by_wagon(plan(wagons, booked, :rearrange, Makeup { block_stops: stops }))
     == [["3"], ["1", "2"]]
 }
 
@@ -218,7 +215,7 @@ test "a new partner is a lighter one, if that lets another container keep its pl
     ([short(1, 20), short(2, 20), short(3, 10), short(4, 10)], Makeup { max_train_kg: 60_000 })
   wagons = plan(List.filled(2, empty_wagon()), booked, :rearrange, makeup)
   cleared = [short(1, 20), short(3, 10), short(5, 22), short(6, 18), short(7, 10)]
-  expect riders(plan(wagons, cleared, :rearrange, makeup)) == [["1", "6"], ["3", "7"]]
+  expect riders_by_wagon(plan(wagons, cleared, :rearrange, makeup)) == [["1", "6"], ["3", "7"]]
 }
 
 test "other wagons exchange partners, if that saves the weight to keep another container" {
@@ -234,7 +231,7 @@ test "other wagons exchange partners, if that saves the weight to keep another c
     short(8, 10),
     short(9, 4),
   ]
-  expect riders(plan(wagons, cleared, :rearrange, makeup)).sorted()
+  expect riders_by_wagon(plan(wagons, cleared, :rearrange, makeup)).sorted()
     == [["1", "4"], ["3", "7"], ["5", "9"]]
 }
 
@@ -243,5 +240,5 @@ test "a shipment that needs two partners gets the light ones, however many heavy
   heavy = List.filled_by(20, at => short(10 + at, 30))
   booked = [short(1, 28, "A"), short(2, 10, "A")] + heavy + [short(3, 23), short(4, 8)]
   wagons = plan(List.filled(2, empty_wagon()), booked, :rearrange, Makeup { max_train_kg: 70_000 })
-  expect riders(wagons) == [["3", "A"], ["4", "A"]]
+  expect riders_by_wagon(wagons) == [["3", "A"], ["4", "A"]]
 }

@@ -3,8 +3,7 @@ import sim
 import server/saved_state
 import ./dispatch
 import ./exhaustive { can_all_ride }
-import ./samples { empty_wagon, long, sample, short }
-import ./shipment { Item }
+import ./samples { empty_wagon, long, sample, shipment_of, short }
 import ./wagon { is_safe, Wagon }
 
 fn at_hour(hour: Int) -> Moment { Moment.epoch() + 1h * hour }
@@ -19,26 +18,12 @@ fn train_of(wagons: [Wagon], cutoff: Int = 10, departure: Int = 13) -> Train {
   }
 }
 
-fn shipment_of(containers: [Container], train_id: Str, train: Train, is_cleared: Bool) -> Shipment {
-  items = containers.map(Container { number, length, weight_kg, .. } => {
-    Item { number, length, weight_kg, is_cleared }
-  })
-
-  Shipment {
-    declarant: "ann",
-    destination: containers[0].destination,
-    items,
-    not_before: train.departs_at,
-    stage: :booked(train_id),
-  }
-}
-
 // Has the shipments stand by, oldest first, on as many trains as they need. None has a place.
 fn standing_by(shipments: [List<Container>]) -> State {
   var state = State {}, source = 0
   train = train_of([empty_wagon()], departure: 12)
   for serial, containers in shipments {
-    shipment = shipment_of(containers, "", train, false)
+    shipment = shipment_of(containers, not_before: train.departs_at)
     if state.booked_positions("{source}") + shipment.positions() > 320 { source += 1 }
     state.trains.put("{source}", train)
     state.shipments.put(serial.zero_pad(4), Shipment { ..shipment, stage: :booked("{source}") })
@@ -47,10 +32,8 @@ fn standing_by(shipments: [List<Container>]) -> State {
   state
 }
 
-// The serial numbers of the containers that a relief train with these wagons leaves with.
-fn riders(take state: State, wagons: [Wagon]) -> List<Int> { riders_of(state, train_of(wagons)) }
-
-fn riders_of(take state: State, train: Train) -> List<Int> {
+// The serial numbers of the containers that a relief train leaves with.
+fn taken_by(train: Train, take state: State) -> List<Int> {
   dispatch.schedule(edit state, "relief", train, at_hour(0))
   expect state.booked_positions("relief") <= 320
   packing.containers_on(state.train("relief").wagons)
@@ -65,7 +48,7 @@ fn crowd(shipment: fn(Int) -> List<Container>) -> List<List<Container>> {
 
 test "an old container goes first, though its only partner is at the end of a long list" {
   shipments = [[short(1, 20)]] + crowd(it => [long(it, 25)]) + [[short(2, 22)], [short(3, 19)]]
-  expect riders(standing_by(shipments), [empty_wagon(), empty_wagon()]) == [1, 2, 1000]
+  expect taken_by(train_of([empty_wagon(), empty_wagon()]), standing_by(shipments)) == [1, 2, 1000]
 }
 
 test "a crowd that can have no partners doesn't hide the shipments behind it" {
@@ -74,25 +57,27 @@ test "a crowd that can have no partners doesn't hide the shipments behind it" {
     [short(4, 9), short(5, 9), short(6, 17)],
   ]
   state = standing_by(crowd(it => [short(it, 31)]) + threes)
-  expect riders(state, List.filled(3, empty_wagon())) == [1, 2, 3, 4, 5, 6]
+  expect taken_by(train_of(List.filled(3, empty_wagon())), state) == [1, 2, 3, 4, 5, 6]
 }
 
 test "a crowd that doesn't suit the last wagons doesn't hide the shipments behind it" {
   behind: List<List<Container>> = [[long(1, 9), long(2, 9)], [short(3, 7)], [short(4, 7)]]
   wagons = [empty_wagon(), empty_wagon(15), empty_wagon(15), empty_wagon(15)]
-  expect riders(standing_by(crowd(it => [long(it, 50)]) + behind), wagons) == [1, 2, 3, 4, 1000]
+  expect taken_by(train_of(wagons), standing_by(crowd(it => [long(it, 50)]) + behind))
+    == [1, 2, 3, 4, 1000]
 
   odd = crowd(it => [short(it, 20), short(it + 1, 20), short(it + 2, 20)])
-  expect riders(standing_by(odd + [[long(1, 25)]]), [empty_wagon(), empty_wagon()]) == [1]
+  expect taken_by(train_of([empty_wagon(), empty_wagon()]), standing_by(odd + [[long(1, 25)]]))
+    == [1]
 }
 
 test "a crowd that would put the train over doesn't hide the lighter shipments behind it" {
   train = Train { ..train_of(List.filled(4, empty_wagon())), max_train_kg: 70_000 }
   behind: List<List<Container>> = [[long(1, 9)], [short(2, 7)], [short(3, 7)]]
-  expect riders_of(standing_by(crowd(it => [long(it, 45)]) + behind), train) == [1, 2, 3, 1000]
+  expect taken_by(train, standing_by(crowd(it => [long(it, 45)]) + behind)) == [1, 2, 3, 1000]
 
   // Each of these is light enough, but not with a partner.
-  expect riders_of(standing_by(crowd(it => [short(it, 22)]) + behind), train)
+  expect taken_by(train, standing_by(crowd(it => [short(it, 22)]) + behind))
     == [1, 2, 3, 1000, 1010]
 }
 
@@ -106,26 +91,24 @@ test "a crowd whose block is full doesn't hide the shipments for other stops" {
     [short(3, 9, to: "C")],
     [sample(4, :long, 9, "4", "B")],
   ]
-  expect riders_of(standing_by(oldest + crowd(it => [long(it, 20)]) + behind), train)
-    == [1, 2, 3, 4]
+  expect taken_by(train, standing_by(oldest + crowd(it => [long(it, 20)]) + behind)) == [1, 2, 3, 4]
 }
 
 test "a relief train's own standby list counts toward its limit, and gets partners first" {
   var state = standing_by(crowd(it => [long(it, 25)]) + [[short(2, 9)]])
   for serial in 0..315 {
     container = if serial == 0 { short(1, 9) } else { short(100 + serial, 31) }
-    shipment = shipment_of([container], "", train_of([]), false)
-    state.shipments.put("late {serial}", Shipment { ..shipment, stage: :unscheduled })
+    state.shipments.put("late {serial}", shipment_of([container], :unscheduled, at_hour(13)))
   }
 
-  expect riders(state, List.filled(9, empty_wagon())) == [1, 2, 1000, 1010]
+  expect taken_by(train_of(List.filled(9, empty_wagon())), state) == [1, 2, 1000, 1010]
 }
 
 test "an unscheduled shipment takes the room that a relief train makes on a full list" {
   var state = standing_by(List.filled_by(160, at => [long(at, 25)]))
   expect state.trains.update("0", it => it.stops.push("UZTAS"))
-  late = shipment_of([short(999, 4, to: "UZTAS")], "", state.train("0"), false)
-  state.shipments.put("late", Shipment { ..late, stage: :unscheduled })
+  late = shipment_of([short(999, 4, to: "UZTAS")], :unscheduled, state.train("0").departs_at)
+  state.shipments.put("late", late)
 
   dispatch.schedule(edit state, "relief", train_of([empty_wagon()]), at_hour(0))
   expect state.shipment("late").stage == :booked("0")
@@ -149,7 +132,12 @@ fn any_terminal(train_count: Int, shipment_count: Int) -> State {
 
   for serial in 0..shipment_count {
     id = "{Sim.below(train_count)}"
-    shipment = shipment_of(any_containers(serial), id, state.train(id), Sim.below(2) == 0)
+    shipment = shipment_of(
+      any_containers(serial),
+      :booked(id),
+      state.train(id).departs_at,
+      Sim.below(2) == 0,
+    )
     state.shipments.put(serial.zero_pad(4), shipment)
   }
 

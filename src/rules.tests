@@ -3,20 +3,11 @@ import server/saved_state
 import ./cargo { Station }
 import ./dispatch
 import ./inspections { Slot }
-import ./samples { empty_wagon, long, number }
+import ./samples { empty_wagon, long, number, shipment_of }
 import ./shipment { Inspection }
 import ./train { TrainStage }
 
-fn booking(serials: [Int]) -> Shipment {
-  items = serials.map(it => Item { number: number(it), length: :long, weight_kg: 20_000 })
-  Shipment {
-    declarant: "ann",
-    destination: "KZALA",
-    items,
-    not_before: Moment.epoch(),
-    stage: :booked("T"),
-  }
-}
+fn booking(serials: [Int]) -> Shipment { shipment_of(serials.map(it => long(it, 20))) }
 
 // Train T has three wagons, and the first two carry Ann's shipment A. V and Z are canceled.
 fn sample_state() -> State {

@@ -3,83 +3,33 @@ import ./cargo { Station }
 import ./exhaustive { can_all_ride, can_join_blocks, can_slip_in, fewest_moves }
 import ./makeup { train_kg }
 import ./packing { ashore }
-import ./samples { empty_wagon, long, sample, short }
-import ./shipment { Item }
+import ./samples { bookings_of, empty_wagon, long, planned, riders_by_wagon, sample, short }
 import ./train { TrainStage }
 import ./wagon { Load }
-
-// Containers that are listed together, and name the same shipment, are booked as one.
-fn bookings_of(containers: [Container]) -> List<(Text, Shipment)> {
-  containers
-    .chunks_by(it => it.shipment)
-    .map(
-      own => (
-        own[0].shipment,
-        Shipment {
-          declarant: "ann",
-          destination: own[0].destination,
-          items: own.map(it => Item {
-            number: it.number,
-            length: it.length,
-            weight_kg: it.weight_kg,
-            is_cleared: true,
-          }),
-          not_before: Moment.epoch(),
-          stage: :booked("T"),
-        },
-      )
-    )
-}
-
-// An open train, which was planned after each booking.
-fn planned(
-  wagons: [Wagon],
-  booked: [Container],
-  max_train_kg: Int? = none,
-  in_blocks: Bool = false,
-) -> Train {
-  var train = Train {
-    name: "T",
-    cutoff_at: Moment.epoch(),
-    departs_at: Moment.epoch(),
-    stops: ["KZALA", "UZTAS"],
-    wagons,
-    max_train_kg,
-    in_blocks,
-  }
-
-  bookings = bookings_of(booked)
-  for count in 1..=bookings.size { train.load(bookings[..count], :rearrange) }
-  train
-}
-
-fn riders(train: Train) -> List<List<Text>> {
-  train.wagons.map(wagon => wagon.containers().map(it => it.shipment).sorted())
-}
 
 test "containers that the replacement can't carry come before an older one that stands by" {
   booked = [long(1, 20), short(2, 8), long(3, 40)]
   var train = planned([empty_wagon(50), empty_wagon(60)], booked)
-  expect riders(train) == [["1"], ["3"]]
+  expect riders_by_wagon(train.wagons) == [["1"], ["3"]]
 
   // The short container could ride alone on the replacement.
   swap(edit train, 1, empty_wagon(30, 10), bookings_of(booked))
-  expect riders(train) == [["3"], ["1"]]
+  expect riders_by_wagon(train.wagons) == [["3"], ["1"]]
 }
 
 test "a pair that would unbalance the replacement changes partners with another" {
   booked = [short(1, 20), short(2, 18), short(3, 20), short(4, 18), long(5, 10)]
   var train = planned([empty_wagon(), empty_wagon()], booked)
-  expect riders(train) == [["1", "2"], ["3", "4"]]
+  expect riders_by_wagon(train.wagons) == [["1", "2"], ["3", "4"]]
   swap(edit train, 1, empty_wagon(60, 0), bookings_of(booked))
-  expect riders(train).sorted() == [["1", "3"], ["2", "4"]]
+  expect riders_by_wagon(train.wagons).sorted() == [["1", "3"], ["2", "4"]]
 }
 
 test "a shipment that finds no other place comes off whole, and its room goes to standby" {
   booked = [long(1, 40, "A"), long(2, 40, "A"), long(3, 35), long(4, 20)]
   var train = planned([empty_wagon(), empty_wagon()], booked)
   swap(edit train, 1, empty_wagon(30), bookings_of(booked))
-  expect riders(train) == [["3"], ["4"]]
+  expect riders_by_wagon(train.wagons) == [["3"], ["4"]]
 }
 
 fn with_tare(tonnes: Int) -> Wagon { Wagon("X", empty_wagon().limits, 1000 * tonnes) }
@@ -97,37 +47,39 @@ test "a heavier replacement costs the newest their places, unless they're light 
   booked = [long(1, 20), long(2, 20), long(3, 5)]
   var train = planned(List.filled(3, empty_wagon()), booked, max_train_kg: 45_000)
   swap(edit train, 0, with_tare(tare), bookings_of(booked))
-  expect riders(train) == expected
+  expect riders_by_wagon(train.wagons) == expected
 }
 
 test "the oldest stays with its partner, or else leaves their weight to newer containers" {
   tare = each(27, 28)
   booked = [short(1, 20), long(2, 15), short(3, 20), long(4, 12)]
   var train = planned(List.filled(4, empty_wagon()), booked, max_train_kg: 67_000)
-  expect riders(train) == [["2"], ["1", "3"], ["4"], []]
+  expect riders_by_wagon(train.wagons) == [["2"], ["1", "3"], ["4"], []]
   swap(edit train, 3, with_tare(tare), bookings_of(booked))
-  expect riders(train) == if tare == 27 { [[], ["1", "3"], [], []] } else { [["2"], [], ["4"], []] }
+  expect riders_by_wagon(train.wagons)
+    == if tare == 27 { [[], ["1", "3"], [], []] } else { [["2"], [], ["4"], []] }
 }
 
 test "a container whose partner comes off for weight takes a lighter one that stood by" {
   booked = [short(1, 20), short(2, 20), short(3, 18)]
   var train = planned([empty_wagon()], booked, max_train_kg: 40_000)
   swap(edit train, 0, with_tare(2), bookings_of(booked))
-  expect riders(train) == [["1", "3"]]
+  expect riders_by_wagon(train.wagons) == [["1", "3"]]
 }
 
 test "on a train in blocks, the containers go over to a replacement that's stronger than they need" {
   booked = [long(1, 20), long(2, 20), long(3, 20)]
   var train = planned([empty_wagon(), empty_wagon()], booked, in_blocks: true)
   swap(edit train, 0, empty_wagon(69), bookings_of(booked))
-  expect riders(train) == [["1"], ["2"]]
+  expect riders_by_wagon(train.wagons) == [["1"], ["2"]]
 }
 
 test "loads close up in their blocks if a swap makes the wagons identical" {
   (tonnes, in_blocks) = (each(60, 69), each(true, false))
   var train = planned([empty_wagon(30), empty_wagon()], [long(1, 40)], in_blocks: in_blocks)
   swap(edit train, 0, empty_wagon(tonnes), bookings_of([long(1, 40)]))
-  expect riders(train) == if in_blocks and tonnes == 60 { [["1"], []] } else { [[], ["1"]] }
+  expect riders_by_wagon(train.wagons)
+    == if in_blocks and tonnes == 60 { [["1"], []] } else { [[], ["1"]] }
 }
 
 fn any_wagon() -> Wagon {

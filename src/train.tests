@@ -1,28 +1,15 @@
 // Compares final lists and refusals with an exhaustive search, on small trains.
 import sim
+import ./cargo { Length }
 import ./exhaustive { can_all_be_carried, can_all_ride, can_ride_with_help, can_ride_with_luck }
-import ./samples { empty_wagon, number }
-import ./shipment { Item }
+import ./samples { bookings_of, empty_wagon, planned, sample, shipment_of }
 
-fn any_booking(id: Int, size: Size) -> (Text, Shipment) {
-  items = List.filled_by(size, i => Item {
-    number: number(10 * id + i),
-    length: if Sim.below(8) == 0 { :long } else { :short },
-    weight_kg: 1000 * (3 + Sim.below(10)),
-    is_cleared: true,
+fn any_shipment(id: Int, size: Size) -> List<Container> {
+  to = if Sim.below(10) == 0 { "UZTAS" } else { "KZALA" }
+  List.filled_by(size, i => {
+    length: Length = if Sim.below(8) == 0 { :long } else { :short }
+    sample(10 * id + i, length, 3 + Sim.below(10), "{id}", to)
   })
-
-  destination = if Sim.below(10) == 0 { "UZTAS" } else { "KZALA" }
-  (
-    "{id}",
-    Shipment {
-      declarant: "ann",
-      destination,
-      items,
-      not_before: Moment.epoch(),
-      stage: :booked("T"),
-    },
-  )
 }
 
 fn identical_wagons() -> List<Wagon> {
@@ -31,20 +18,6 @@ fn identical_wagons() -> List<Wagon> {
 
 fn mixed_wagons() -> List<Wagon> {
   List.filled_by(2 + Sim.below(3), _ => empty_wagon(8 + Sim.below(18), Sim.below(9)))
-}
-
-// An open train, which was planned after each booking.
-fn any_train(bookings: [(Text, Shipment)], wagons: [Wagon]) -> Train {
-  var train = Train {
-    name: "T",
-    cutoff_at: Moment.epoch(),
-    departs_at: Moment.epoch(),
-    stops: ["KZALA", "UZTAS"],
-    wagons,
-  }
-
-  for count in 1..=bookings.size { train.load(bookings[..count], :rearrange) }
-  train
 }
 
 // The shipments on the final list.
@@ -71,8 +44,8 @@ test "a cleared container loses its place only if no loading has it and the othe
   _seed: u32,
 ) {
   for _ in 0..trains_per_run {
-    var bookings = List.filled_by(5 + Sim.below(6), id => any_booking(id, 1))
-    var train = any_train(bookings, identical_wagons())
+    booked = List.filled_by(5 + Sim.below(6), id => any_shipment(id, 1)).flat_map(it => it)
+    var train = planned(identical_wagons(), booked), bookings = bookings_of(booked)
     placed = train.shipments_aboard()
     for edit booking in bookings { booking.1.items[0].is_cleared = Sim.below(4) > 0 }
 
@@ -88,8 +61,10 @@ test "one late container costs no shipment its place, if lone containers can mak
   _seed: u32,
 ) {
   for _ in 0..trains_per_run {
-    var bookings = List.filled_by(5 + Sim.below(5), id => any_booking(id, max(Sim.below(4), 1)))
-    var train = any_train(bookings, identical_wagons())
+    booked = List
+      .filled_by(5 + Sim.below(5), id => any_shipment(id, max(Sim.below(4), 1)))
+      .flat_map(it => it)
+    var train = planned(identical_wagons(), booked), bookings = bookings_of(booked)
     var others = train.shipments_aboard()
     edit late =
       bookings.first_where(((id, it)) => others.has(id) and it.items.size == 1) else continue
@@ -105,8 +80,10 @@ test "on mixed wagons, no cleared shipment is left off that could ride with thos
   _seed: u32,
 ) {
   for _ in 0..trains_per_run {
-    var bookings = List.filled_by(1 + Sim.below(7), id => any_booking(id, max(Sim.below(5), 1)))
-    var train = any_train(bookings, mixed_wagons())
+    booked = List
+      .filled_by(1 + Sim.below(7), id => any_shipment(id, max(Sim.below(5), 1)))
+      .flat_map(it => it)
+    var train = planned(mixed_wagons(), booked), bookings = bookings_of(booked)
     for edit booking in bookings { booking.1.items[0].is_cleared = Sim.below(4) > 0 }
 
     aboard = train.close(bookings)
@@ -134,8 +111,8 @@ test "a train takes every shipment that it could carry, and refuses those that i
 ) {
   for _ in 0..trains_per_run {
     are_identical = Sim.below(2) == 0
-    train = any_train([], if are_identical { identical_wagons() } else { mixed_wagons() })
-    var shipment = any_booking(0, 1 + Sim.below(7)).1
+    train = planned(if are_identical { identical_wagons() } else { mixed_wagons() }, [])
+    var shipment = shipment_of(any_shipment(0, 1 + Sim.below(7)), is_cleared: true)
     if Sim.below(3) == 0 {
       for edit item in shipment.items { item.length = :long }
     }
