@@ -4,8 +4,7 @@ import sim
 import server/saved_state
 import ./customs { Decision }
 import ./inspections { Slot }
-import ./samples { empty_wagon, number }
-import ./shipment { Item }
+import ./samples { empty_wagon, sample, shipment_of }
 
 type Step =
   | schedule
@@ -46,20 +45,17 @@ fn any_train(now: Moment) -> Train {
 
 fn any_shipment(train_id: Str, train: Train) -> Shipment {
   first = Sim.below(30)
-  items = List.filled_by(1 + Sim.below(2), i => Item {
-    number: number(first + i),
-    length: if Sim.below(4) == 0 { :long } else { :short },
-    weight_kg: 1000 * (2 + Sim.below(10)),
-    inspection: if Sim.below(3) == 0 { :awaiting_slot } else { :not_required },
+  to = if Sim.below(4) == 0 { "UZTAS" } else { "KZALA" }
+  containers = List.filled_by(1 + Sim.below(2), i => {
+    sample(first + i, if Sim.below(4) == 0 { :long } else { :short }, 2 + Sim.below(10), "", to)
   })
 
-  Shipment {
-    declarant: "ann",
-    destination: if Sim.below(4) == 0 { "UZTAS" } else { "KZALA" },
-    items,
-    not_before: train.departs_at,
-    stage: :booked(train_id),
+  var shipment = shipment_of(containers, :booked(train_id), train.departs_at)
+  for edit item in shipment.items {
+    if Sim.below(3) == 0 { item.inspection = :awaiting_slot }
   }
+
+  shipment
 }
 
 // `ordered` has the containers that customs has ordered to be inspected, and has yet to inspect.

@@ -1,5 +1,6 @@
 import sim
-import ./samples { empty_wagon, long, riders, sample, short }
+import ./drawn { Traffic }
+import ./samples { empty_wagon, long, riders, short }
 
 fn plan_afresh(wagon_count: Size, booked: [Container]) -> List<Wagon> {
   plan(List.filled(wagon_count, empty_wagon()), booked, :rearrange)
@@ -105,17 +106,9 @@ test "shipments that can't ride don't keep a container from a partner that can" 
   expect riders(plan(wagons, stuck + [short(3, 20), short(4, 20)], freedom)) == ["3", "4"]
 }
 
-fn any_shipment(id: Int) -> List<Container> {
-  to = if Sim.below(5) == 0 { "UZTAS" } else { "KZALA" }
-  List.filled_by(1 + Sim.below(3), i => {
-    sample(
-      id * 10 + i,
-      if Sim.below(6) == 0 { :long } else { :short },
-      1 + Sim.below(12),
-      "{id}",
-      to,
-    )
-  })
+const traffic = Traffic {
+  destinations: ["UZTAS", "KZALA", "KZALA", "KZALA", "KZALA"],
+  long_one_in: 6,
 }
 
 // The shipment, those that share a wagon with it, those that share one with them, and so on.
@@ -140,7 +133,7 @@ test "as shipments come and go, each rides whole, and none waits for no reason" 
     is_booking = Sim.below(3) > 0
     leaving = "{Sim.below(id + 1)}"
     if is_booking {
-      booked.append(any_shipment(id))
+      booked.append(traffic.any_shipment(id, 1 + Sim.below(3)))
     } else {
       booked.retain(it => it.shipment != leaving)
     }

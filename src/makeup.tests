@@ -2,6 +2,7 @@
 // exhaustive search.
 import sim
 import ./cargo { Container }
+import ./drawn { Traffic }
 import ./exhaustive { can_all_ride, can_join_blocks }
 import ./loading { plan }
 import ./packing { ashore, containers_on }
@@ -9,18 +10,7 @@ import ./samples { empty_wagon, riders_by_wagon, sample, short }
 
 const stops: List<Station> = ["A", "B", "C"]
 
-fn any_shipment(id: Int, size: Size) -> List<Container> {
-  to = sim.one_of(["A", "A", "B", "C"])
-  List.filled_by(size, i => {
-    sample(
-      10 * id + i,
-      if Sim.below(3) == 0 { :long } else { :short },
-      1 + Sim.below(12),
-      "{id}",
-      to,
-    )
-  })
-}
+const traffic = Traffic { destinations: ["A", "A", "B", "C"], long_one_in: 3 }
 
 fn any_wagons(are_alike: Bool) -> List<Wagon> {
   limits = List.filled_by(6, _ => empty_wagon(8 + Sim.below(18), Sim.below(7)).limits)
@@ -83,7 +73,7 @@ test "as shipments come and go, a train can run as listed, and takes all that it
       is_booking = Sim.below(4) > 0
       leaving = "{Sim.below(id + 1)}"
       if is_booking {
-        booked.append(any_shipment(id, max(Sim.below(4), 1)))
+        booked.append(traffic.any_shipment(id, max(Sim.below(4), 1)))
       } else {
         booked.retain(it => it.shipment != leaving)
       }
@@ -115,7 +105,7 @@ test "as shipments come and go, a train can run as listed, and takes all that it
 test "a long container never passes an older one for its stop that's no heavier" (_seed: u32) {
   for _ in 0..20 {
     makeup = Makeup { block_stops: if Sim.below(2) == 0 { stops } else { none } }
-    shipments = List.filled_by(16, id => any_shipment(id, max(Sim.below(3), 1)))
+    shipments = List.filled_by(16, id => traffic.any_shipment(id, max(Sim.below(3), 1)))
     wagons = plan(any_wagons(Sim.below(3) == 0), shipments.flat_map(it => it), :rearrange, makeup)
     (aboard, longs) = (
       containers_on(wagons),

@@ -1,5 +1,6 @@
 import sim
 import ./cargo { Station }
+import ./drawn { Traffic }
 import ./exhaustive { can_all_ride, can_join_blocks, can_slip_in, fewest_moves }
 import ./makeup { train_kg }
 import ./packing { ashore }
@@ -86,24 +87,14 @@ fn any_wagon() -> Wagon {
   Wagon("W", empty_wagon(8 + Sim.below(18), Sim.below(7)).limits, 1000 * Sim.below(6))
 }
 
-fn any_shipment(id: Int) -> List<Container> {
-  to = sim.one_of(["KZALA", "KZALA", "UZTAS"])
-  List.filled_by(max(Sim.below(3), 1), i => {
-    sample(
-      10 * id + i,
-      if Sim.below(3) == 0 { :long } else { :short },
-      1 + Sim.below(12),
-      "{id}",
-      to,
-    )
-  })
-}
+const traffic = Traffic { destinations: ["KZALA", "KZALA", "UZTAS"], long_one_in: 3 }
 
 test "after any swap, an open train can run, and leaves off nothing that could get on" (
   _seed: u32,
 ) {
   for _ in 0..10 {
-    shipments = List.filled_by(2 + Sim.below(7), id => any_shipment(id))
+    shipments =
+      List.filled_by(2 + Sim.below(7), id => traffic.any_shipment(id, max(Sim.below(3), 1)))
     (booked, wagons) =
       (shipments.flat_map(it => it), List.filled_by(1 + Sim.below(4), _ => any_wagon()))
     limit = 1000 * (5 * wagons.size + Sim.below(60))
@@ -143,7 +134,7 @@ test "after any swap, an open train can run, and leaves off nothing that could g
 // A drawn train, open or final, and what's booked on it. Any weight limit leaves little to spare.
 fn any_train(is_final: Bool, has_limit: Bool) -> (Train, List<Container>) {
   wagons = List.filled_by(2 + Sim.below(5), _ => any_wagon())
-  var booked = List.filled_by(2 + Sim.below(7), id => any_shipment(id)).flat_map(it => it)
+  var booked = traffic.any_cargo(2 + Sim.below(7), () => max(Sim.below(3), 1))
   var train = planned(wagons, booked, in_blocks: Sim.below(2) == 0)
   if has_limit {
     train.max_train_kg = train_kg(train.wagons) + 1 + 1000 * Sim.below(3)

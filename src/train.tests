@@ -1,15 +1,13 @@
 // Compares final lists and refusals with an exhaustive search, on small trains.
 import sim
-import ./cargo { Length }
+import ./drawn { Traffic }
 import ./exhaustive { can_all_be_carried, can_all_ride, can_ride_with_help, can_ride_with_luck }
-import ./samples { bookings_of, empty_wagon, planned, sample, shipment_of }
+import ./samples { bookings_of, empty_wagon, planned, shipment_of }
 
-fn any_shipment(id: Int, size: Size) -> List<Container> {
-  to = if Sim.below(10) == 0 { "UZTAS" } else { "KZALA" }
-  List.filled_by(size, i => {
-    length: Length = if Sim.below(8) == 0 { :long } else { :short }
-    sample(10 * id + i, length, 3 + Sim.below(10), "{id}", to)
-  })
+const traffic = Traffic {
+  destinations: List<Text>.filled(9, "KZALA") + ["UZTAS"],
+  long_one_in: 8,
+  lightest: 3,
 }
 
 fn identical_wagons() -> List<Wagon> {
@@ -44,7 +42,7 @@ test "a cleared container loses its place only if no loading has it and the othe
   _seed: u32,
 ) {
   for _ in 0..trains_per_run {
-    booked = List.filled_by(5 + Sim.below(6), id => any_shipment(id, 1)).flat_map(it => it)
+    booked = traffic.any_cargo(5 + Sim.below(6), () => 1)
     var train = planned(identical_wagons(), booked), bookings = bookings_of(booked)
     placed = train.shipments_aboard()
     for edit booking in bookings { booking.1.items[0].is_cleared = Sim.below(4) > 0 }
@@ -61,9 +59,7 @@ test "one late container costs no shipment its place, if lone containers can mak
   _seed: u32,
 ) {
   for _ in 0..trains_per_run {
-    booked = List
-      .filled_by(5 + Sim.below(5), id => any_shipment(id, max(Sim.below(4), 1)))
-      .flat_map(it => it)
+    booked = traffic.any_cargo(5 + Sim.below(5), () => max(Sim.below(4), 1))
     var train = planned(identical_wagons(), booked), bookings = bookings_of(booked)
     var others = train.shipments_aboard()
     edit late =
@@ -80,9 +76,7 @@ test "on mixed wagons, no cleared shipment is left off that could ride with thos
   _seed: u32,
 ) {
   for _ in 0..trains_per_run {
-    booked = List
-      .filled_by(1 + Sim.below(7), id => any_shipment(id, max(Sim.below(5), 1)))
-      .flat_map(it => it)
+    booked = traffic.any_cargo(1 + Sim.below(7), () => max(Sim.below(5), 1))
     var train = planned(mixed_wagons(), booked), bookings = bookings_of(booked)
     for edit booking in bookings { booking.1.items[0].is_cleared = Sim.below(4) > 0 }
 
@@ -112,7 +106,7 @@ test "a train takes every shipment that it could carry, and refuses those that i
   for _ in 0..trains_per_run {
     are_identical = Sim.below(2) == 0
     train = planned(if are_identical { identical_wagons() } else { mixed_wagons() }, [])
-    var shipment = shipment_of(any_shipment(0, 1 + Sim.below(7)), is_cleared: true)
+    var shipment = shipment_of(traffic.any_shipment(0, 1 + Sim.below(7)), is_cleared: true)
     if Sim.below(3) == 0 {
       for edit item in shipment.items { item.length = :long }
     }
