@@ -2,52 +2,51 @@
 // to plan. Each case has a stop of its own, which keeps it apart.
 import exec
 import web
-import ./client { appoint_all, await_plan, number, start }
-import ./terminal { Booking, Terminal }
+import ./client { start }
+import ./terminal { Booking, day, Terminal, wagon }
 
-fn schedule_awkward(terminal: Terminal, day: Int, stop: Str) -> Text {
-  wagons = List.filled(4, (50_000, 8_000)) + List.filled_by(76, k => (35_000 + 10 * k, 25_000))
-  terminal.schedule(day, [stop], wagons, in_blocks: true)
+fn schedule_awkward(terminal: Terminal, at: Moment, stop: Str) -> Text {
+  wagons =
+    List.filled(4, wagon(50_000, 8_000)) + List.filled_by(76, k => wagon(35_000 + 10 * k, 25_000))
+  terminal.schedule(at, [stop], wagons, in_blocks: true)
 }
 
 // Schedules an awkward train, ahead of any other for the stop, with this many shorts. They roll
 // onto it in one plan, where booking them there would take a plan for each.
 fn fill_awkward(
   edit terminal: Terminal,
-  day: Int,
+  at: Moment,
   stop: Str,
   count: Size,
 ) -> (Text, List<Booking>) {
-  (feeder, train) =
-    (terminal.schedule(0, [stop], [(60_000, 5_000)]), schedule_awkward(terminal, day, stop))
+  (feeder, train) = (
+    terminal.schedule(day(0), [stop], [wagon(60_000, 5_000)]),
+    schedule_awkward(terminal, at, stop),
+  )
   bookings =
     List.filled_by(count, i => terminal.book_shorts(feeder, stop, [20_000 + 7_919 * i % 5_000]))
   _ = terminal.advance(feeder, "cancel")
-  _ = await_plan(terminal.planner, train)
+  _ = terminal.await_plan(train)
   (train, bookings)
 }
 
 // Three shipments come off a final list, and each rolls onto another train that's nearly full.
 fn take_off(edit terminal: Terminal, stop: Str, action: Str) {
-  monday = terminal.schedule(0, [stop], List.filled(2, (60_000, 5_000)))
-  first = terminal.serial
+  monday = terminal.schedule(day(0), [stop], List.filled(2, wagon(60_000, 5_000)))
   cargo: List<List<Int>> = [[12_000, 24_000], [12_000], [24_000]]
   bookings = cargo.map(weights => terminal.book_shorts(monday, stop, weights))
-  for at, owner in [0, 0, 1, 2] {
-    terminal.decide(bookings[owner].id, number(first + at), "clear")
-  }
-
+  for it in bookings { terminal.clear(it) }
   if terminal.advance(monday, "close").train_kg != 72_000 {
     panic("a shipment missed the final list")
   }
 
-  third = fill_awkward(edit terminal, 3, stop, 319).0
-  second = fill_awkward(edit terminal, 2, stop, 319).0
-  later = [fill_awkward(edit terminal, 1, stop, 318).0, second, third]
+  third = fill_awkward(edit terminal, day(3), stop, 319).0
+  second = fill_awkward(edit terminal, day(2), stop, 319).0
+  later = [fill_awkward(edit terminal, day(1), stop, 318).0, second, third]
   if action == "cancel" {
     _ = terminal.advance(monday, "cancel")
   } else {
-    terminal.decide(bookings[0].id, bookings[0].first_number, action)
+    terminal.decide(bookings[0], bookings[0].numbers[0], action)
     if terminal.list(monday).revision != 2 { panic("the list wasn't revised") }
     departure = web.Request { method: "POST", body: :json(`{"revision":1}`) }
     if terminal.planner.send("/trains/{monday}/depart", departure).status() != 409 {
@@ -62,10 +61,10 @@ fn take_off(edit terminal: Terminal, stop: Str, action: Str) {
 }
 
 fn close_awkward(edit terminal: Terminal, stop: Str) {
-  (first, bookings) = fill_awkward(edit terminal, 1, stop, 320)
-  second = schedule_awkward(terminal, 2, stop)
+  (first, bookings) = fill_awkward(edit terminal, day(1), stop, 320)
+  second = schedule_awkward(terminal, day(2), stop)
   for i, it in bookings {
-    if i % 20 > 0 { terminal.decide(it.id, it.first_number, "clear") }
+    if i % 20 > 0 { terminal.clear(it) }
   }
 
   final = terminal.advance(first, "close")
@@ -76,13 +75,12 @@ fn close_awkward(edit terminal: Terminal, stop: Str) {
     if terminal.train_of(it) != expected { panic("a shipment is on the wrong train") }
   }
 
-  _ = await_plan(terminal.planner, second)
+  _ = terminal.await_plan(second)
 }
 
 fn main() {
   server = start()
-  (planner, officer, declarant) = appoint_all()
-  var terminal = Terminal { planner, officer, declarant }
+  var terminal = Terminal()
   for at, action in ["hold", "order_inspection", "cancel"] {
     take_off(edit terminal, "OFF{at}", action)
   }
