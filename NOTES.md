@@ -26,34 +26,26 @@
     didn't touch changes wagons only to keep a shipment aboard.
 
 ## Other rules
-**Wagons**
-- A wagon holds one long (40 ft) container or two short (20 ft) ones.
-- Its balance limit is the most that its two short containers may differ in weight. An empty position
-  weighs nothing, so a short container that's heavier than the limit can't ride alone. A long container
-  is centered, and so always balanced.
-
-**A train's weight**
-- A train weighs all its wagons' tares, empty or not, plus its containers, and may weigh exactly its
-  limit, if it has one. A tare doesn't count against its wagon's load. Tares alone can't exceed the limit.
-- A shipment that would put the train over as it's loaded stands by, and a lighter, newer one may get on.
-  Weight that's freed goes to standby in the usual order.
-- A partner's whole shipment counts too. If it would put the train over, a lighter one is looked for.
-- Lighter partners also go ahead of older ones if that keeps more of the shipments that had places, and
-  costs none of them its own.
+**Wagons and weight**
+- An empty position weighs nothing, so a short container that's heavier than the balance limit can't ride
+  alone. A long container is centered, and so always balanced.
+- A train's weight counts the tares of its empty wagons too, and may be exactly its limit. A tare doesn't count
+  against its wagon's load. A train whose tares alone are over its limit can't be scheduled.
+- A lighter, newer shipment may get on past one that would put the train over. Weight that's freed goes to
+  standby in the usual order.
+- A partner's whole shipment counts too. If it would put the train over, a lighter one is looked for. Lighter
+  partners also go ahead of older ones if that keeps more of the shipments that had places, and costs none of
+  them its own.
 - The reason is `train_weight` if the shipment's own containers would put the train over. Only
   `not_cleared` and `train_canceled` come before it.
-- Declarants see a train's limit, but never what it weighs.
 
 **Blocks**
-- A train in blocks lists its wagons from the locomotive back, and its stops in calling order, each once.
-  Every loaded wagon is ahead of all those that are loaded for an earlier stop. Only loads move.
+- Every loaded wagon is ahead of all those that are loaded for an earlier stop. Only loads move.
 - Empty wagons may stand anywhere. If all wagons have the same limits, whatever their tares, the empty
   ones are last until a final list is revised.
-- Up to and including the first final list, loads shift to make room in a block. Blocks never keep a
-  shipment off if moving whole loads would let it on. One that they do keep off has the reason `no_room`,
-  or `no_partner` if its block has a wagon that could take it with the right partner.
-- Other blocks' containers may change partners to make room too, as on any train. A shipment that has
-  places never comes off to make room in a block.
+- Up to and including the first final list, loads shift or change partners to make room in a block. Blocks
+  never keep a shipment off if moving whole loads would let it on. One that they do keep off has the reason
+  `no_room`, or `no_partner` if its block has a wagon that could take it with the right partner.
 - On a revised list, a container that lost its partner stays aboard only where the order holds.
 
 **Booking**
@@ -61,107 +53,82 @@
   real booking until they or a planner cancel.
 - Of others' bookings, a declarant learns only what sharing a terminal can't hide: how full a train or
   a slot is, that a container is already booked, and whether their own has a place, which hints at its
-  partner's weight and destination. The reason `train_weight` hints at the train's weight likewise.
+  partner's weight and destination. They never see what a train weighs, though `train_weight` hints at it.
 - A shipment has one destination. A station is a code of up to 16 capitals or digits.
 - A container's number is 4 capitals and 7 digits. Its check digit isn't tested.
-- A booking that has no room or no partner stands by for its train. One is refused if the train
-  couldn't carry it even when empty: too few of its containers can share a wagon, too few wagons
-  are strong enough, or it would put the train over its weight limit.
+- A booking is refused if the train couldn't carry it even when empty: too few of its containers can share a
+  wagon, too few wagons are strong enough, or it would put the train over its weight limit.
 - A booking can't be edited, only canceled and made again. The new one starts uncleared. If it
   inherits an inspection that customs ordered, it needs a slot that ends by the cutoff, like any other.
 - A container can be booked again once the planner records that its train has left.
 
 **Places**
-- Until the cutoff, a new or rolled booking may change other shipments' wagons and partners.
+- Up to and including the first final list, other shipments' wagons and partners may change, to make room for
+  a new or rolled booking, or to keep a container whose partner is late or canceled.
 - Shipments that have places come first, and then those that stand by, oldest first. One that's needed
   as a partner goes ahead of its turn, smallest shipment first. If a later one frees a wagon by pairing
   up, that wagon goes to the oldest that can use it. That's so even if a newer one found the partner.
   After 1,000 repeated turns in one plan, a newer one can get the wagon, so that rule 13 holds.
-- To keep a container whose partner is late or canceled, other wagons may exchange partners, up to and
-  including the first final list.
-- Partners come only from shipments that are booked on the same train.
-- If a partner is canceled before the cutoff and there's no other, the shipment goes back to standby.
-
-**Final lists and departures**
-- Clearance is late once the train's cutoff has come. The planner sets the cutoff.
-- Customs may withdraw a clearance until the train's departure is recorded. A final list is then revised.
-- A revised final list gains no shipments, even after a swap that puts right an earlier one. After a hold or a
-  cancellation, it keeps each pair whose shipments aren't affected, on the same wagon.
-- A departure names the revision that was loaded, which is 1 if it names none. It's refused, and nothing
-  changes, unless that's the latest.
+- Partners come only from shipments that are booked on the same train. If a partner is canceled before the
+  cutoff and there's no other, the shipment goes back to standby.
+- A revised final list gains no shipments. After a hold or a cancellation, it keeps each pair whose shipments
+  aren't affected, on the same wagon.
+- If the server is down at a cutoff, the train closes when the server is back.
 
 **Swaps**
-- A planner may swap a wagon of an open or final train for one whose number isn't on it now. The replacement
-  takes its place, and its containers, each in the position that it had.
+- The old wagon's containers keep their positions on the replacement. A wagon that was swapped out may come
+  back. Even the swap of an empty wagon gives a final list a new revision.
 - An open train then offers its room to those that stand by, and to unscheduled shipments. Its loads only move
   if one of those gets on or is booked on it, if something has to come off, or to put the empty wagons last
   among identical ones in blocks.
-- A swap goes ahead without confirmation, even if the replacement is too weak or too heavy.
-- A final list gets one new revision for each swap, even of an empty wagon.
 - Containers that the replacement can't carry look for other places, as if they had lost a partner, ahead of
-  those that stand by. A shipment that finds none stands by on an open train, even one that could no longer
-  carry it when empty, and rolls forward from a final list.
-- If they find none on a final list as it's loaded, other loads move whole, within the blocks' order, and as few
-  of them as can. No other shipment comes off to make room on a wagon.
-- If the new tare puts the train over its weight limit, shipments keep their places oldest first, whether it's
-  open or final. Each stays if it's within the limit beside those already kept, together with any partner's
-  shipment that it needs. One that comes off, for weight or for want of a wagon, doesn't count against the rest.
-  A swap is refused if the tares alone would be over.
-- For that, a container needs the partner that it has if it can't ride alone on its wagon, or on any wagon if
+  those that stand by. On a final list, other loads only move if those find none as it's loaded, and then
+  within the blocks' order. No other shipment comes off to make room on a wagon.
+- If the new tare puts the train over its limit, open or final, each shipment in turn stays if it's within the
+  limit beside those already kept, together with any partner's shipment that it needs. One that comes off, for
+  weight or for want of a wagon, doesn't count against the rest.
+- The partner that a container needs is the one on its wagon, if it can't ride alone there, or on any wagon if
   the replacement can't carry the two. If they're too heavy, it looks for another partner or wagon only once
   the rest have had their turns, within the weight that's left.
-- If a replacement is both too weak and too heavy, weight goes first. So an older shipment from the old wagon
-  can take the wagon of a newer one that comes off for weight.
 
 **Rolling forward**
 - A shipment that misses its train moves to the first open one that could carry it and isn't fully
   booked. If all of them are, it stands by for the first. If there's none, it's unscheduled until a
-  train is added, a booking is canceled or a wagon is swapped.
+  train is added, a booking is canceled, a wagon is swapped or a relief train makes room on a standby list.
 - A train also counts as fully booked if its tares, its bookings (standby included) and this shipment
   would exceed its weight limit.
-- It's booked on its new train at once, and stands by until that train is planned, which may take a few seconds.
-- It never moves to a train that leaves before the one that it was first booked on.
+- A shipment never moves to a train that leaves before the one that it was first booked on.
 - Once it has moved, it stays, even if it's cleared a moment later or a sooner train is added, unless it
-  stands by and a relief train takes it.
-- It goes on rolling until it leaves or is canceled.
-- If the server is down at a cutoff, the train closes when the server is back.
+  stands by and a relief train takes it. It goes on rolling until it leaves or is canceled.
 
 **Relief trains**
-- A new train first takes unscheduled shipments. It then takes those that stand by on other open trains,
-  oldest first, if all of these are true:
-  - It calls there, could carry the shipment, has room among its 320 booked positions, and doesn't leave
-    before the train that the shipment was first booked on.
-  - Its cutoff is the same as that of the shipment's train, or is earlier and the whole shipment is cleared.
-  - The shipment gets places on it, within its weight limit and its blocks. Those that move may be
-    partners of each other, or of the shipments that it already has. One that's needed as a partner may go
-    ahead of its turn.
-- The others stay where they stand by, and a shipment that has places never moves.
-- One that moves keeps its clearances and its slots, even one that it has missed, and hasn't missed a train.
-- The room that it leaves on a full standby list goes to unscheduled shipments, as after a cancellation.
+- Of the shipments that may move to it, as README.md says, a relief train takes the oldest first, from any open
+  train. It needs room for each among its 320 booked positions.
+- Those that move may be partners of each other, or of the shipments that it already has. One that's needed as
+  a partner may go ahead of its turn.
+- One that moves keeps its slots, even one that it has missed, and hasn't missed a train.
 
 **Inspections**
-- Either the declarant, when booking, or customs, later, says that an inspection is required.
-- Customs' order lasts until customs records the inspection, whoever books the container next and however
-  much later. That declarant can see that it's needed. An inspection that only a declarant asked for ends
-  with its booking.
+- Customs' order withdraws any clearance, and lasts until customs records the inspection, whoever books the
+  container next and however much later. That declarant can see that it's needed. An inspection that only a
+  declarant asked for ends with its booking. So does one that was ordered before the service filed orders,
+  unless customs orders it again.
 - A container gets the soonest-ending slot that has room and hasn't started, oldest shipment first.
 - If it's on an open train, and no such slot ends by its cutoff, another container gives way. Of those in
   slots that haven't started and that end by that cutoff, it's the one whose own train is open and has the
   latest cutoff. On a tie, it's the newest shipment's, and of those the one whose slot ends last. That
   container moves to the soonest-ending free slot that ends by its own cutoff, or has another give way in turn.
-- That's so whenever a container is given a slot, even when a new train takes its unscheduled shipment. The
-  one that gives way then has another slot in time, which is what rule 10 asks. A container that an order
-  takes off a final list rolls forward first, so its new train's cutoff counts.
+- That's so whenever a container is given a slot, even when a new train takes its unscheduled shipment. A
+  container that an order takes off a final list rolls forward first, so its new train's cutoff counts.
 - If giving way can't leave each of them inside its own cutoff, nothing moves. A booking is then refused, and
   moves nobody. Any other inspection takes a late slot, or waits for one.
 - A container that gives way changes only its slot, and the declarant who caused that is told nothing of it.
-- An inspection that customs orders withdraws any clearance.
 - Customs can record an inspection at any time. A container that misses its slot gets another when its
   shipment rolls forward to another train, or when customs orders the inspection again.
-- A slot can't be changed or removed. Nor can a train's times, stops or options.
 
 **Accounts and limits**
-- An admin only gives out roles, and can't change another admin's. Accounts aren't deleted.
+- Accounts aren't deleted.
 - Members who have a role are trusted not to fill the store, and have no quota. Old records are kept.
+- A train's times can't be changed.
 - A train has up to 80 wagons, and 320 positions booked, counting standby. A wagon has two positions.
 - There can be 500 open trains, and 10,000 slots to come, each for up to 1,000 containers.
