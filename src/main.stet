@@ -23,8 +23,8 @@
 // 11. The list that departs: the claims on `dispatch.depart`.
 // 12. A train that can run: `Train.can_run` in validity.stet, from the claims on `loading.plan`.
 // 13. Closings and holds that go through: the claims on `customs.decide`, `dispatch.close` and
-//     `dispatch.cancel_train`, the planner's limits on effort, the time
-//     limit in `add_routes`, and test/run.stet and test/awkward.stet.
+//     `dispatch.cancel_train`, the limits on a plan's effort, the time limit in `add_routes`, and
+//     test/run.stet and test/awkward.stet.
 // 14. Who changes wagons, and when: `swaps_fairly` and `keeps_records` in changes.stet, and the
 //     claims on `dispatch.swap_wagon`.
 // 15. What a swap keeps on a final list: `keeping.keep_oldest` and `keeping.with_fewest_lifts`,
