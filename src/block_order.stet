@@ -187,7 +187,7 @@ fn seat_on_weakest(wagons: [Wagon], block: [BlockLoad], run: [Size]) -> List<Mov
 fn moved(wagons: [Wagon], moves: [Move]) -> List<Wagon> {
   claim has_same_loads(result, wagons)
 
-  after = reloaded(wagons, wagons.map(it => it.load), moves)
+  after = reloaded(wagons, wagons, it => it.load, moves)
   proof packing.weight_ignores_places(after, [], wagons, [])
   after
 }

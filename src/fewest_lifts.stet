@@ -36,7 +36,7 @@ pub fn arrange(
   if not Set.of(containers_on(paired)).has_all(staying) { return none }
   loads = paired.map(it => load_of(it, staying))
   moves = try seat_blocks(wagons.map(it => it.limits), blocks_from_front(loads, wagons, makeup))
-  after = reloaded(wagons, loads, moves)
+  after = reloaded(wagons, loads, it => it, moves)
   if makeup.block_stops is some(stops) and not block_order.is_in_order(after, stops) {
     panic("each block is seated behind the last")
   }

@@ -10,22 +10,29 @@ import ./wagon { Load, Wagon }
 // The load at `from` in some list goes on the wagon at `to`.
 pub data Move { from: Size, to: Size }
 
-// Returns the wagons with just these loads. Each that isn't empty needs a move to a wagon of its
-// own, on which it's safe.
-pub fn reloaded(wagons: [Wagon], take loads: List<Load>, moves: [Move]) -> List<Wagon> {
+// Returns the wagons with just the loads of these items. Each that isn't empty needs a move to a
+// wagon of its own, on which it's safe. The loads are borrowed, since a plan may do this thousands
+// of times.
+pub fn reloaded<T>(
+  wagons: [Wagon],
+  items: [T],
+  load_of: fn(T) -> read Load,
+  moves: [Move],
+) -> List<Wagon> {
   claim are_same_wagons(result, wagons)
   claim every it: Container {
-    places(result, it) == (old loads).sum(load => places_in(load, it))
+    places(result, it) == items.sum(item => places_in(load_of(item), it))
   }
 
-  var targets = List<Size?>.filled(loads.size, none), after = wagons.map(it => it.emptied())
+  var targets = List<Size?>.filled(items.size, none), after = wagons.map(it => it.emptied())
   for Move { from, to } in moves { targets[from] = to }
-  for from, load in take loads {
+  for from, item in items {
     // Each load so far has gone to an empty wagon, so none is lost or doubled.
     invariant every it: Container {
-      places(after, it) == (old loads)[..from].sum(done => places_in(done, it))
+      places(after, it) == items[..from].sum(done => places_in(load_of(done), it))
     }
 
+    load = load_of(item)
     if load is :empty { continue }
     to = targets[from] else panic("every load was given a wagon")
     if after[to].load is not :empty or not after[to].set_load(load) {
