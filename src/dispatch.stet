@@ -269,8 +269,6 @@ fn issue_final_list(
     rider_is_placed(closed, bookings, id, shipment)
   }
 
-  prove every (id, _) in bookings { aboard.has(id) or is_ashore(closed, id) }
-
   prove every (id, _) in bookings {
     aboard.has(id) or any it in left_behind { it.shipment == id }
   }

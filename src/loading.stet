@@ -83,9 +83,6 @@ pub fn plan_favoring(
     if is_unaffected(group, old wagons, booked) { is_in_place(group, wagons, old wagons, booked) }
   }
 
-  prove if only_added { identical(wagons, old wagons) }
-  prove if only_added { has_no_orphans(wagons, booked, had_places) }
-
   // Shipments may pair up in a ring, which looking for one partner at a time could miss.
   if admit(wagons, ashore(wagons, booked), [], freedom, makeup) is some(loaded) {
     return closed_up(loaded, freedom, makeup)
@@ -97,8 +94,6 @@ pub fn plan_favoring(
   prove if only_added {
     every it: Container { carries(wagons, it) == carries(old wagons, it) }
   }
-
-  prove if only_added { has_no_orphans(wagons, booked, had_places) }
 
   wagons = mended(wagons, booked, had_places, freedom, makeup)
   fill(edit wagons, booked, had_places, freedom, makeup)

@@ -103,9 +103,7 @@ pub fn swap(edit train: Train, at: Size, take replacement: Wagon, bookings: [(Te
     swap.makeup.can_haul(swap.after) and has_loads_of(swap.after, swap.before)
   }
 
-  prove if (old train).can_run() and train.in_blocks { keeps_order(swap.after, train.stops) } by {
-    block_order.unloading_keeps_order(swap.after, swap.before, train.stops)
-  }
+  prove if (old train).can_run() and train.in_blocks { keeps_order(swap.after, train.stops) }
 
   train.replan_at = none
   train.wagons = if train.stage is :open {
