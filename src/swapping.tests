@@ -203,9 +203,18 @@ test "after a heavier replacement, each shipment in turn stays if it and its par
     after = after_swap(train, at, wagons[at], booked)
     expect train_kg(after) <= limit and shipments_of(containers_on(after)).has_all(Set.of(kept))
     if train.stage is :open { continue }
+
+    // One of those only moves to keep another shipment aboard, as its partner or to free a wagon.
+    keeps_more = containers_on(after).any(it => not kept.has(it.shipment))
     for place, wagon in train.wagons {
       for it in wagon.containers() {
-        if kept.has(it.shipment) { expect after[place].containers().has(it) }
+        if not kept.has(it.shipment) or after[place].containers().has(it) { continue }
+        is_partner = after.map(now => now.containers()).any(load => {
+          load.has(it) and load.any(other => not kept.has(other.shipment))
+        })
+
+        frees_wagon = after[place].containers().any(other => not wagon.containers().has(other))
+        expect keeps_more and (is_partner or frees_wagon)
       }
     }
   }
@@ -331,6 +340,39 @@ fn final_list(loaded: [(Wagon, Load)], max_train_kg: Int? = none) -> Train {
   var wagons = loaded.map(it => it.0)
   for at, edit wagon in wagons { expect wagon.set_load(loaded[at].1) }
   Train { ..planned(wagons, [], max_train_kg), wagons, stage: :final }
+}
+
+test "a container that stays moves over to be a partner, if that keeps another with fewer lifts" {
+  train = final_list(
+    [
+      (empty_wagon(8, 0), :single(long(1, 1, "B"))),
+      (empty_wagon(10, 1), :pair(short(2, 5, "D"), short(3, 5, "C"))),
+      (empty_wagon(9, 4), :pair(short(4, 4, "A"), short(5, 1, "C"))),
+    ],
+    max_train_kg: 16_001,
+  )
+
+  // There's no weight for C with its partner D. It could stay without A moving, but only if both of
+  // its own containers did.
+  booked = containers_on(train.wagons).sorted_by(it => it.shipment[..])
+  after = after_swap(train, 0, Wagon("X", empty_wagon(8, 0).limits, 1_000), booked)
+  expect riders_by_wagon(after) == [["B"], ["A", "C"], ["C"]]
+}
+
+test "a load that stays gives up its wagon, to keep one whose partner came off for weight" {
+  train = final_list(
+    [
+      (empty_wagon(17, 4), :single(long(1, 1, "A"))),
+      (empty_wagon(8, 1), :pair(short(2, 1, "C"), short(3, 1, "D"))),
+      (empty_wagon(10, 2), :pair(short(4, 4, "B"), short(5, 4, "D"))),
+      (empty_wagon(13, 4), :pair(short(6, 7, "E"), short(7, 5, "B"))),
+    ],
+    max_train_kg: 23_001,
+  )
+
+  booked = containers_on(train.wagons).sorted_by(it => it.shipment[..])
+  after = after_swap(train, 0, Wagon("X", empty_wagon(17, 4).limits, 3_000), booked)
+  expect riders_by_wagon(after) == [["D"], ["C", "D"], ["A"], ["B", "B"]]
 }
 
 test "a shipment that only gets back on once loads have been put back is lifted no more for that" {
